@@ -1,0 +1,31 @@
+# Notes
+
+## Open questions
+- **Is money counted for each house, or for each owner?** For each house. One house's shortfall doesn't hold back the rent from its owner's other houses.
+- **How is a shortfall covered?** By later rent, or by a *top-up* that the owner sends and a manager records. A top-up can't be more than the shortfall. It pays for repairs and the reserve in place of rent, so more of the later rent is left to draw. If it turns out not to be needed, the owner can draw it back, and only then can payouts come to more than the rent.
+- **What if the money goes between a request and the transfer,** as when a check bounces or a repair is approved? The payout is put on hold, and can't be marked as sent until the house can afford it again.
+- **Is there a management fee?** The brief names none, so none is taken.
+
+## Rules that always hold
+Who may do what:
+- An **owner** sees only their own houses. Only they can approve or decline a quote for one, or request a payout from it.
+- A **manager** sees every house. Only a manager can add or change a house, set its reserve, record or void money that came in, propose or withdraw a repair, enter a bill, or mark a payout as sent. Managers invite owners.
+- An **admin** is a manager who also gives out roles.
+- The owner or a manager can cancel a payout that hasn't been sent.
+
+The money:
+- A payout is never more than the rent (and top-ups) left after bills, earlier payouts, the reserve and approved quotes, even if two requests arrive together. That holds when it's requested, and again when it's sent.
+- An owner can request all that the app says they can draw.
+- A repair counts as its quote or its bill, never both. It counts as nothing until it's approved, or once it's declined or withdrawn.
+- No repair is billed unless its owner approved it.
+- Nobody approves a repair without being shown what it does to this month's payout, and any shortfall. If those figures have changed since, the approval is refused.
+- Nothing is recorded twice because a reply was lost.
+- A house never changes owner, no entry is erased from its book, and the amount of a receipt, a quote or a payout never changes. A payout that was sent stays sent.
+
+## Other rules
+- Amounts are US dollars, from $0.01 to $1,000,000. A reserve or a monthly rent may be 0.
+- "This month's payout" is what has been sent in this calendar month, plus all that could be sent now. Rent that hasn't come in isn't counted. What isn't drawn carries over.
+- An owner may approve a repair that the house can't afford yet, and a bill may be more than its quote. Either can leave a shortfall, which includes refilling the reserve.
+- To change a quote, a manager withdraws the repair and proposes it again. An owner can't take back an approval, since the work may have begun, but a manager can withdraw the repair until it's billed.
+- A receipt that was a mistake, or that bounced, is voided. It stays listed, and no longer counts.
+- A receipt or a bill can't be dated in the future.
