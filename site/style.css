@@ -1,0 +1,14 @@
+@import "stet/look";
+
+/* The build works out the page's colors from this one. `stet doc PAGE-PARTS.look` has the other settings, and the classes. */
+@palette { color: #1f5c4a; gray: warm }
+
+:root { --font-heading: "Iowan Old Style", Charter, Georgia, serif }
+
+.sign-in { width: 100%; max-width: 24rem; margin-inline: auto }
+.signed-out { visibility: hidden }
+.sign-in-again { width: 26rem; border: 0; background: none; box-shadow: none }
+.sign-in-again[open] { display: grid; gap: 1rem }
+.sign-in-again > .row { order: -1 }
+.sign-in-again::backdrop { background: var(--background) }
+fieldset[name=code] { display: contents }

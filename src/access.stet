@@ -1,0 +1,43 @@
+// Who may see and do what. Queries and mutations get their houses from these functions, and don't
+// test the user themselves.
+import calls
+import server/backend { User }
+import server/private_rows { Private }
+import ./roles { Role }
+import ./state { House, State }
+
+pub fn is_manager(user: User) -> Bool { user.role >= Role.manager.rank() }
+
+// Returns none unless the user owns the house or is a manager. main.stet claims that no query or
+// mutation has another way to look inside one.
+pub fn open(user: User, stored: Private<House>) -> read House? {
+  from stored
+
+  claim (result is not none) == (stored.owner == user.id or user.role >= Role.manager.rank())
+
+  if stored.owner != user.id and not is_manager(user) { return none }
+  stored.read(private_rows.read_as(stored.owner))
+}
+
+// A house that a user may see.
+pub data Visible { id: Text, owner_id: Text, house: House }
+
+// Someone else's house gets the same answer as one that doesn't exist.
+pub fn house(db: State, user: User, id: Str) -> Visible {
+  stored = db.houses.get(id) else fail calls.not_found(no_such_house)
+  opened = open(user, stored) else fail calls.not_found(no_such_house)
+  Visible { id, owner_id: stored.owner, house: opened }
+}
+
+const no_such_house = "We can't find that house."
+
+// All the houses that a user may see, oldest first.
+pub fn houses(db: State, user: User) -> List<Visible> {
+  ids = if is_manager(user) {
+    db.houses.all().keys()
+  } else {
+    db.houses.all_with_key(it => it.owner, user.id).keys()
+  }
+
+  ids.map(id => house(db, user, id))
+}

@@ -1,0 +1,16 @@
+// What most scenes start from. They begin on Monday, March 1, 2027.
+import server/scenarios { TestClient }
+import ./account { signed_in }
+import ./houses { Terms }
+import ./people { invited }
+
+// Ann owns `elm`, which is 12 Elm Street. It rents for $2,000.
+pub data Office { manager: TestClient, ann: TestClient, ann_id: Text, elm: Text }
+
+pub fn open_office() -> Office {
+  (manager, (ann, ann_id)) = (signed_in("admin"), invited("ann"))
+  elm = manager.send(Server.houses.add(ann_id, terms_for("12 Elm Street")))
+  Office { manager, ann, ann_id, elm }
+}
+
+pub fn terms_for(address: Str) -> Terms { Terms { address, monthly_rent: 2_000 } }

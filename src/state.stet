@@ -1,0 +1,67 @@
+// What the server saves, and the rules that it follows. Rows are held in memory, and each change is
+// synced to a log on disk before the reply is sent.
+import server/members
+import server/private_rows { Private }
+import server/saved_state
+import server/store
+import ../share/money { AmountOrZero }
+import ./roles { Role }
+
+// A form shows the message that follows each `where`.
+pub type UserName = Text
+  where not it.is_blank() and it.char_count() <= 100, "Enter a name of up to 100 characters."
+
+pub type Address = Text
+  where not it.is_blank() and it.char_count() <= 100, "Enter an address of up to 100 characters."
+
+// `monthly_rent` is what's expected, and is 0 while the house is vacant.
+pub data House { address: Address, monthly_rent: AmountOrZero }
+
+pub type State {
+  // By user id. Show these to others, and not email addresses.
+  pub names: store.Table<Text, UserName> = store.Table(),
+
+  // By id. Each row belongs to the house's owner, and only access.stet can open it for a caller.
+  pub houses: store.Table<Text, Private<House>, store.InMemory, HouseIndexes> = store.Table(),
+}
+
+pub State is store.Tables
+
+pub data HouseIndexes { owner: store.Index<Text> }
+
+pub HouseIndexes is store.Indexes<Text, Private<House>> {
+  fn add_keys(edit self, _id: Text, stored: Private<House>) { @owner.add(stored.owner) }
+}
+
+pub const database = saved_state.Database<State>.new()
+
+// Users sign in with an email address that they've shown is theirs. Their session is in a cookie.
+pub const store_options: saved_state.Options = saved_state.Options {
+  members: members.Options {
+    token_transport: :cookie,
+    names: :confirmed_emails,
+    top_role: Role.admin.rank(),  // so that an admin who leaves can be removed by another
+  },
+}
+
+pub State is saved_state.Stored {
+  keeps_members = true
+  keeps_jobs = true
+  staff_role = Role.manager.rank()  // The lowest rank for an export that takes `Staff`.
+
+  // This runs after every change, whichever mutation, job or sign-up made it. If a rule is broken,
+  // nothing is saved.
+  fn rules(before: State, after: State, edit tx: saved_state.Tx) {
+    State { names, houses } = after
+    is_manager = tx.role >= Role.manager.rank()
+
+    only_own_name = names.all_changes(before.names, (member_id, _, _) => member_id == tx.user_id)
+    tx.guard_rule("only a manager can set someone else's name", only_own_name or is_manager)
+
+    same_owner = houses.all_changes(before.houses, (_, old_row, new_row) => {
+      old_row is none or new_row is none or old_row?.owner == new_row?.owner
+    })
+
+    tx.guard_rule("a house never changes owner", same_owner)
+  }
+}
