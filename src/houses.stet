@@ -5,9 +5,10 @@ import server/private_rows { Private }
 import ../share/money { AmountOrZero }
 import ./access
 import ./account
+import ./book { Book }
 import ./state { Address, House, State }
 
-pub data Terms { address: Address, monthly_rent: AmountOrZero }
+pub data Terms { address: Address, monthly_rent: AmountOrZero, reserve: AmountOrZero }
 
 pub data Summary { key id: Text, address: Text, owner: Text }
 
@@ -22,7 +23,8 @@ export query list(user: User, db: State) -> List<Summary> {
 export mutation add(_: Staff, edit db: State, edit tx: Tx, owner_id: Text, terms: Terms) -> Text {
   if not db.names.has(owner_id) { fail calls.invalid("Choose an owner.", field: "owner_id") }
   id = tx.new_id()
-  house = House { address: terms.address, monthly_rent: terms.monthly_rent }
+  Terms { address, monthly_rent, reserve } = terms
+  house = House { address, monthly_rent, book: Book { reserve } }
   db.houses.insert(id, Private(owner_id, house))
   id
 }

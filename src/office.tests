@@ -4,7 +4,7 @@ import ./account { signed_in }
 import ./houses { Terms }
 import ./people { invited }
 
-// Ann owns `elm`, which is 12 Elm Street. It rents for $2,000.
+// Ann owns `elm`, which is 12 Elm Street. It rents for $2,000, and has a reserve of $500.
 pub data Office { manager: TestClient, ann: TestClient, ann_id: Text, elm: Text }
 
 pub fn open_office() -> Office {
@@ -13,4 +13,4 @@ pub fn open_office() -> Office {
   Office { manager, ann, ann_id, elm }
 }
 
-pub fn terms_for(address: Str) -> Terms { Terms { address, monthly_rent: 2_000 } }
+pub fn terms_for(address: Str) -> Terms { Terms { address, monthly_rent: 2_000, reserve: 500 } }

@@ -5,6 +5,7 @@ import server/private_rows { Private }
 import server/saved_state
 import server/store
 import ../share/money { AmountOrZero }
+import ./book { Book }
 import ./roles { Role }
 
 // A form shows the message that follows each `where`.
@@ -15,7 +16,7 @@ pub type Address = Text
   where not it.is_blank() and it.char_count() <= 100, "Enter an address of up to 100 characters."
 
 // `monthly_rent` is what's expected, and is 0 while the house is vacant.
-pub data House { address: Address, monthly_rent: AmountOrZero }
+pub data House { address: Address, monthly_rent: AmountOrZero, book: Book }
 
 pub type State {
   // By user id. Show these to others, and not email addresses.

@@ -1,7 +1,10 @@
 // These tests break each rule in `State.rules` on purpose. The mutations never do, so nothing else
 // would notice if a rule were weakened or removed.
+import ./book { busy_book }
 
-fn elm_street() -> House { House { address: "12 Elm Street", monthly_rent: 2_000 } }
+fn elm_street() -> House {
+  House { address: "12 Elm Street", monthly_rent: 2_000, book: busy_book() }
+}
 
 // Returns whether the rules let `user_id` make this edit, starting from a State in which Ann owns
 // one house. Meg is a manager.

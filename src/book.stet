@@ -1,0 +1,106 @@
+// A house's book, which has every entry that its figures come from. No total is saved, so none can
+// disagree with the entries. Entries are never removed, so each one's position is its id.
+import time { Date, YearMonth }
+import ../share/money { Amount, AmountOrZero, Usd }
+import ../share/totals { Totals }
+
+pub type Name = Text
+  where not it.is_blank() and it.char_count() <= 100, "Fill this in, with up to 100 characters."
+
+pub type Note = Text where it.char_count() <= 1_000, "Keep this to 1,000 characters."
+
+pub data Book {
+  reserve: AmountOrZero,
+  receipts: List<Receipt> = [],
+  repairs: List<Repair> = [],
+  payouts: List<Payout> = [],
+}
+
+// ## Money that came in
+
+// A top-up is the owner's own money, which they sent to cover a shortfall.
+pub type Source = rent(YearMonth) | top_up
+
+pub data Receipt {
+  source: Source,
+  amount: Amount,
+  date: Date,
+  note: Note = "",
+  is_void: Bool = false,
+}
+
+pub fn Receipt.as_rent(self) -> Usd {
+  if not @is_void and @source is :rent(_) { @amount } else { 0 }
+}
+
+pub fn Receipt.as_top_up(self) -> Usd {
+  if not @is_void and @source is :top_up { @amount } else { 0 }
+}
+
+// ## Repairs
+
+pub data Proposal { title: Name, contractor: Name, quote: Amount, description: Note = "" }
+pub data Bill { amount: Amount, date: Date }
+
+// Only a billed repair has a bill, so a quote can't be held beside one.
+pub type Stage = proposed | approved | declined | withdrawn | billed(Bill)
+
+// `by` is the name of whoever moved the repair to this stage.
+pub data Step { stage: Stage, date: Date, by: Text, note: Note = "" }
+
+pub data Repair { proposal: Proposal, stage: Stage, history: List<Step> = [] }
+
+pub fn Repair.held(self) -> Usd {
+  if @stage is :approved { @proposal.quote } else { 0 }
+}
+
+pub fn Repair.billed(self) -> Usd {
+  if @stage is :billed(bill) { bill.amount } else { 0 }
+}
+
+// ## Payouts
+
+pub type PayoutStatus = requested | canceled(Date) | sent(Date)
+
+// `note` is the transfer's reference, once it's sent.
+pub data Payout {
+  amount: Amount,
+  requested_on: Date,
+  status: PayoutStatus = :requested,
+  note: Note = "",
+}
+
+pub fn Payout.waiting(self) -> Usd {
+  if @status is :requested { @amount } else { 0 }
+}
+
+pub fn Payout.paid(self) -> Usd {
+  if @status is :sent(_) { @amount } else { 0 }
+}
+
+// ## Adding up
+
+pub fn Book.totals(self) -> Totals {
+  Totals {
+    rent: @receipts.sum(receipt => receipt.as_rent()),
+    top_ups: @receipts.sum(receipt => receipt.as_top_up()),
+    bills: @repairs.sum(repair => repair.billed()),
+    sent: @payouts.sum(payout => payout.paid()),
+    requested: @payouts.sum(payout => payout.waiting()),
+    reserve: @reserve,
+    quotes: @repairs.sum(repair => repair.held()),
+  }
+}
+
+pub fn month_of(date: Date) -> YearMonth { YearMonth { year: date.year, month: date.month } }
+
+// This goes by the month that the rent pays for, and not by the day that it came.
+pub fn Book.rent_for(self, month: YearMonth) -> Usd {
+  @receipts.sum(receipt => if receipt.source == :rent(month) { receipt.as_rent() } else { 0 })
+}
+
+pub fn Book.sent_in(self, month: YearMonth) -> Usd {
+  @payouts.sum(payout => {
+    if payout.status is :sent(date) and month_of(date) == month { payout.paid() } else { 0 }
+  })
+}
