@@ -6,6 +6,7 @@ import server/saved_state
 import server/store
 import ../share/money { AmountOrZero }
 import ./book { Book }
+import ./book_rules
 import ./roles { Role }
 
 // A form shows the message that follows each `where`.
@@ -64,5 +65,51 @@ pub State is saved_state.Stored {
     })
 
     tx.guard_rule("a house never changes owner", same_owner)
+
+    are_covered = houses.all_changes(before.houses, (_, old_row, new_row) => {
+      book_rules.payouts_are_covered(book_in(old_row), book_in(new_row))
+    })
+
+    tx.guard_rule("a payout is never more than what's left", are_covered)
+
+    are_in_order = houses.all_changes(before.houses, (_, old_row, new_row) => {
+      book_rules.repairs_go_in_order(book_in(old_row), book_in(new_row))
+    })
+
+    tx.guard_rule("a repair is proposed, then approved, and only then billed", are_in_order)
+
+    are_kept = houses.all_changes(before.houses, (_, old_row, new_row) => {
+      book_rules.keeps_its_entries(book_in(old_row), book_in(new_row))
+    })
+
+    tx.guard_rule("no entry is erased or rewritten", are_kept)
+
+    owner_decides = houses.all_changes(before.houses, (_, old_row, new_row) => {
+      old_row?.owner == tx.user_id
+        or not book_rules.needs_the_owner(book_in(old_row), book_in(new_row))
+    })
+
+    tx.guard_rule("only the owner answers a quote or requests a payout", owner_decides)
+
+    is_owners_own = houses.all_changes(before.houses, (_, old_row, new_row) => {
+      old_row?.owner == tx.user_id and is_for_an_owner(house_in(old_row), house_in(new_row))
+    })
+
+    tx.guard_rule("only a manager keeps the books", is_manager or is_owners_own)
   }
 }
+
+fn is_for_an_owner(before: House?, after: House?) -> Bool {
+  (some(old_house), some(new_house)) = (before, after) else return false
+  new_house.address == old_house.address
+    and new_house.monthly_rent == old_house.monthly_rent
+    and not book_rules.needs_a_manager(old_house.book, new_house.book)
+}
+
+fn house_in(row: Private<House>?) -> House? {
+  stored = try row
+  stored.read(private_rows.read_as(stored.owner))
+}
+
+// Before a house is added, and after it's removed, its book counts as empty.
+fn book_in(row: Private<House>?) -> Book { house_in(row)?.book else Book { reserve: 0 } }

@@ -1,6 +1,6 @@
 // These tests break each rule in `State.rules` on purpose. The mutations never do, so nothing else
 // would notice if a rule were weakened or removed.
-import ./book { busy_book }
+import ./book { Stage, bill_of, busy_book, day, payout_of, rent_of, repair_of }
 
 fn elm_street() -> House {
   House { address: "12 Elm Street", monthly_rent: 2_000, book: busy_book() }
@@ -26,4 +26,72 @@ test "only a manager can set someone else's name" {
 test "a house never changes owner" {
   bos_house = Private("bo", elm_street())
   expect not is_allowed(each("ann", "bo", "meg"), current => current.houses.put("elm", bos_house))
+}
+
+// The house starts with `busy_book`, from which $979.50 can be drawn. Its repairs are proposed,
+// approved, declined, withdrawn and billed, in that order, and its last payout is waiting.
+fn may_write(user_id: Str, make_edit: fn(edit Book)) -> Bool {
+  var house = elm_street()
+  make_edit(edit house.book)
+  is_allowed(user_id, current => current.houses.put("elm", Private("ann", house)))
+}
+
+test "a payout isn't requested for more than what's left" {
+  expect may_write("ann", it => it.payouts.push(payout_of(979.5)))
+  expect not may_write("ann", it => it.payouts.push(payout_of(979.51)))
+}
+
+test "a payout isn't sent once the money for it has gone" {
+  reserve: AmountOrZero = each(1_479.5, 1_479.51)
+  is_sent = may_write("meg", it => {
+    it.reserve = reserve
+    it.payouts[3].status = :sent(day("2027-03-02"))
+  })
+
+  expect is_sent == (reserve == 1_479.5)
+}
+
+test "a repair is proposed, then approved, and only then billed" {
+  billed = Stage.billed(bill_of(50))
+  expect may_write("meg", it => { it.repairs[each(1, 4)].stage = billed })
+  expect not may_write("meg", it => { it.repairs[each(0, 2, 3)].stage = billed })
+  expect not may_write("meg", it => it.repairs.push(repair_of(50, billed)))
+  expect not may_write("meg", it => { it.repairs[4].stage = :withdrawn })
+  expect not may_write("ann", it => { it.repairs[each(2, 3, 4)].stage = :approved })
+  expect not may_write("ann", it => { it.repairs[1].stage = :declined })
+}
+
+test "no entry is erased or rewritten" {
+  expect may_write("meg", it => { it.receipts[0].is_void = true })
+  expect not may_write("meg", it => { it.receipts[2].is_void = false })
+  expect not may_write("meg", it => { it.receipts[0].amount = 1 })
+  expect not may_write("meg", it => it.receipts.truncate(3))
+  expect not may_write("meg", it => { it.repairs[1].proposal.quote = 1 })
+  expect not may_write("ann", it => { it.payouts[3].amount = 9_000 })
+  expect not may_write("meg", it => { it.payouts[each(0, 2)].status = :requested })
+  expect not is_allowed("meg", current => current.houses.remove("elm"))
+}
+
+test "only the owner answers a quote or requests a payout" {
+  who = each("ann", "bo", "meg")
+  expect may_write(who, it => { it.repairs[0].stage = each(:approved, :declined) })
+    == (who == "ann")
+  expect may_write(who, it => it.payouts.push(payout_of(1))) == (who == "ann")
+}
+
+test "only a manager keeps the books" {
+  who = each("ann", "bo", "meg")
+  (is_manager, today) = (who == "meg", day("2027-03-02"))
+  expect may_write(who, it => { it.reserve = 0 }) == is_manager
+  expect may_write(who, it => it.receipts.push(rent_of(1))) == is_manager
+  expect may_write(who, it => it.repairs.push(repair_of(1, :proposed))) == is_manager
+  expect may_write(who, it => { it.repairs[1].stage = :withdrawn }) == is_manager
+  expect may_write(who, it => { it.repairs[4].stage = :billed(bill_of(1)) }) == is_manager
+  expect may_write(who, it => { it.payouts[3].status = :sent(today) }) == is_manager
+  expect may_write(who, it => { it.payouts[3].status = :canceled(today) }) == (who != "bo")
+
+  vacant = Private("ann", House { ..elm_street(), monthly_rent: 0 })
+  expect is_allowed(who, current => current.houses.put("elm", vacant)) == is_manager
+  added = Private(who, House { ..elm_street(), book: Book { reserve: 0 } })
+  expect is_allowed(who, current => current.houses.put("oak", added)) == is_manager
 }
