@@ -29,3 +29,5 @@ The money:
 - To change a quote, a manager withdraws the repair and proposes it again. An owner can't take back an approval, since the work may have begun, but a manager can withdraw the repair until it's billed.
 - A receipt that was a mistake, or that bounced, is voided. It stays listed, and no longer counts.
 - A receipt or a bill can't be dated in the future.
+- A house that was added by mistake can be removed, with its book, if it has no payouts, and all its other entries are voided, declined or withdrawn. An invitation can't be deleted while that person has a house.
+- Days and months go by the server's time zone.

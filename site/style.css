@@ -12,3 +12,21 @@
 .sign-in-again > .row { order: -1 }
 .sign-in-again::backdrop { background: var(--background) }
 fieldset[name=code] { display: contents }
+
+.form-dialog { width: 30rem }
+.form-dialog > hgroup { margin-bottom: 1.25rem }
+
+/* The one figure that a screen or a card is about, under its label. */
+.headline p { margin: 0; color: var(--muted-foreground) }
+.headline strong { font: 600 var(--headline-size, 3rem) / 1.15 var(--font-heading); color: var(--primary-text) }
+.headline .nothing { color: var(--muted-foreground) }
+
+/* Amounts in a column, as on a till receipt. */
+.sum { display: grid; grid-template-columns: 1fr; align-content: center; gap: 0.375rem; margin: 0 }
+.sum > div { display: flex; justify-content: space-between; gap: 1rem }
+.sum dt { color: var(--muted-foreground); font-weight: 400 }
+.sum dd { margin: 0; font-variant-numeric: tabular-nums; white-space: nowrap }
+.sum .total { padding-top: 0.375rem; border-top: 1px solid var(--input); font-weight: 600 }
+.sum .total:not(:last-child) { margin-bottom: 0.625rem }
+.sum .total dt { color: inherit; font-weight: inherit }
+.sum .short { color: var(--destructive) }

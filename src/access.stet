@@ -1,7 +1,7 @@
 // Who may see and do what. Queries and mutations get their houses from these functions, and don't
 // test the user themselves.
 import calls
-import server/backend { User }
+import server/backend { Staff, User }
 import server/private_rows { Private }
 import ./roles { Role }
 import ./state { House, State }
@@ -30,6 +30,18 @@ pub fn house(db: State, user: User, id: Str) -> Visible {
 }
 
 const no_such_house = "We can't find that house."
+
+pub fn is_owner(user: User, visible: Visible) -> Bool { visible.owner_id == user.id }
+
+// Only a manager can get a `Staff`, and they may manage any house.
+pub fn managed_house(db: State, staff: Staff, id: Str) -> Visible {
+  house(db, User.of_staff(staff), id)
+}
+
+pub fn save(edit db: State, take visible: Visible) {
+  Visible { id, owner_id, house: changed } = take visible
+  db.houses.put(id, Private(owner_id, changed))
+}
 
 // All the houses that a user may see, oldest first.
 pub fn houses(db: State, user: User) -> List<Visible> {

@@ -1,6 +1,7 @@
 // A house's book, which has every entry that its figures come from. No total is saved, so none can
 // disagree with the entries. Entries are never removed, so each one's position is its id.
 import time { Date, YearMonth }
+import ../share/calendar { month_of }
 import ../share/money { Amount, AmountOrZero, Usd }
 import ../share/totals { Totals }
 
@@ -92,7 +93,12 @@ pub fn Book.totals(self) -> Totals {
   }
 }
 
-pub fn month_of(date: Date) -> YearMonth { YearMonth { year: date.year, month: date.month } }
+// Whether everything in the book, if anything, has been taken back.
+pub fn Book.is_blank(self) -> Bool {
+  @payouts.is_empty()
+    and @receipts.all(receipt => receipt.is_void)
+    and @repairs.all(repair => repair.stage is :withdrawn | :declined)
+}
 
 // This goes by the month that the rent pays for, and not by the day that it came.
 pub fn Book.rent_for(self, month: YearMonth) -> Usd {

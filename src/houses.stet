@@ -1,30 +1,84 @@
-// The houses that are managed, and who owns each.
-import calls
-import server/backend { Staff, Tx, User }
+// The houses that are managed, and where each one's money stands.
+import calls { Edit }
+import time { Date }
+import server/backend { Now, ServerZone, Staff, Tx, User }
 import server/private_rows { Private }
-import ../share/money { AmountOrZero }
-import ./access
+import ../share/calendar { month_of }
+import ../share/money { AmountOrZero, Usd }
+import ../share/totals { Totals }
+import ./access { Visible }
 import ./account
 import ./book { Book }
 import ./state { Address, House, State }
+import ./today { today }
 
+// The part of a house that a manager types in.
 pub data Terms { address: Address, monthly_rent: AmountOrZero, reserve: AmountOrZero }
 
-pub data Summary { key id: Text, address: Text, owner: Text }
+pub data Standing {
+  key id: Text,
+  terms: Terms,
+  owner: Text,
+  today: Date,
+  totals: Totals,
+  rent_due: Usd,  // the part of this month's that hasn't come in
+  sent_this_month: Usd,
+  may_draw: Bool,
+  may_manage: Bool,
+  may_remove: Bool,
+}
 
-export query list(user: User, db: State) -> List<Summary> {
-  access.houses(db, user).map(visible => Summary {
+fn terms_of(house: House) -> Terms {
+  Terms { address: house.address, monthly_rent: house.monthly_rent, reserve: house.book.reserve }
+}
+
+fn standing(db: State, user: User, visible: Visible, date: Date) -> Standing {
+  (house, month) = (visible.house, month_of(date))
+  Standing {
     id: visible.id,
-    address: visible.house.address,
+    terms: terms_of(house),
     owner: account.name_of(db, visible.owner_id),
-  })
+    today: date,
+    totals: house.book.totals(),
+    rent_due: max(0, house.monthly_rent - house.book.rent_for(month)),
+    sent_this_month: house.book.sent_in(month),
+    may_draw: access.is_owner(user, visible),
+    may_manage: access.is_manager(user),
+    may_remove: access.is_manager(user) and house.book.is_blank(),
+  }
+}
+
+export query list(user: User, db: State, zone: ServerZone, now: Now) -> List<Standing> {
+  access.houses(db, user).map(visible => standing(db, user, visible, today(zone, now)))
+}
+
+export query one(user: User, db: State, zone: ServerZone, now: Now, id: Text) -> Standing {
+  standing(db, user, access.house(db, user, id), today(zone, now))
 }
 
 export mutation add(_: Staff, edit db: State, edit tx: Tx, owner_id: Text, terms: Terms) -> Text {
   if not db.names.has(owner_id) { fail calls.invalid("Choose an owner.", field: "owner_id") }
-  id = tx.new_id()
   Terms { address, monthly_rent, reserve } = terms
-  house = House { address, monthly_rent, book: Book { reserve } }
-  db.houses.insert(id, Private(owner_id, house))
+  id = tx.new_id()
+  db.houses.insert(id, Private(owner_id, House { address, monthly_rent, book: Book { reserve } }))
   id
+}
+
+export mutation change(staff: Staff, edit db: State, id: Text, change: Edit<Terms>) -> Terms {
+  var visible = access.managed_house(db, staff, id)
+  terms = change.over(terms_of(visible.house))
+  visible.house.address = terms.address
+  visible.house.monthly_rent = terms.monthly_rent
+  visible.house.book.reserve = terms.reserve
+  access.save(edit db, visible)
+  terms
+}
+
+// This is for a house that was added by mistake, or under the wrong owner.
+export mutation remove(staff: Staff, edit db: State, id: Text) {
+  if not access.managed_house(db, staff, id).house.book.is_blank() {
+    fail calls.invalid("This house has entries in its book, so it can't be removed.")
+  }
+
+  db.houses.remove(id)
 }

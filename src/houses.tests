@@ -1,7 +1,7 @@
 import test_tabs { css }
 import server/scenarios { anonymous }
 import ./main { play }
-import ./office { Office, open_office, terms_for }
+import ./office { Office, open_office, sum_lines, terms_for }
 import ./people { invited }
 
 test "an owner's list has only their houses, and a manager's has all" with scenarios, test_tabs {
@@ -21,5 +21,59 @@ test "only a manager adds a house, and only for someone who has an account" with
     expect ann.send(Server.houses.add(ann_id, terms)) fails e and e.kind is :forbidden
     expect manager.send(Server.houses.add("nobody", terms)) fails e
       and e.message == "Choose an owner."
+  })
+}
+
+test "a manager adds a house, changes its reserve, and removes it" with scenarios, test_tabs {
+  play(() => {
+    tab = open_office().manager.open_tab("/")
+    tab.click("Add a house")
+    tab.type("Address", "7 Oak Lane")
+    tab.type(css("[role=combobox]"), "ann")
+    tab.press("enter")
+    tab.type("Monthly rent", "1850")
+    tab.type("Standing reserve", "-1")
+    tab.click("Add house")
+    expect tab.is_visible("Enter an amount from $0 to $1,000,000.")
+    tab.type("Standing reserve", "400")
+    tab.click("Add house")
+    expect tab.is_visible("Owned by ann · $1,850.00 a month")
+    expect sum_lines(tab).last() == "Shortfall −$400.00"
+    expect tab.has_text(css(".rent-due"), "With it, there would be $1,450.00 to draw.")
+
+    tab.click("Edit house")
+    tab.type("Standing reserve", "2000")
+    tab.click("Save")
+    expect tab.has_text(css(".rent-due"), "With it, the house would still be $150.00 short.")
+
+    tab.click("Edit house")
+    tab.click("Remove this house")
+    tab.click("Remove")
+    expect tab.texts(css(".address")) == ["12 Elm Street"]
+  })
+}
+
+test "an owner can't change their house, or open someone else's" with scenarios, test_tabs {
+  play(() => {
+    (Office { ann, elm, .. }, (bo, _)) = (open_office(), invited("bo"))
+    terms = terms_for("12 Elm Street")
+    no_reserve = Edit.of(terms, Terms { ..terms, reserve: 0 })
+    expect not ann.open_tab("/houses/{elm}").is_visible("Edit house")
+    expect ann.send(Server.houses.change(elm, no_reserve)) fails e and e.kind is :forbidden
+    expect ann.send(Server.houses.remove(elm)) fails e and e.kind is :forbidden
+    expect bo.open_tab("/houses/{elm}").is_visible("We can't find that house.")
+  })
+}
+
+test "an invitation isn't deleted while its owner has a house" with scenarios {
+  play(() => {
+    manager = open_office().manager
+    manager.send(Server.people.invite("Cy", "cy@example.com", :owner))
+    everyone = manager.send(Server.people.list())
+    cy = everyone.first_where(person => person.is_invited) else panic("Cy was just invited")
+    oak = manager.send(Server.houses.add(cy.id, terms_for("7 Oak Lane")))
+    expect manager.send(Server.people.withdraw(cy.id)) fails e and e.message.contains("own a house")
+    manager.send(Server.houses.remove(oak))
+    manager.send(Server.people.withdraw(cy.id))
   })
 }

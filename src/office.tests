@@ -1,4 +1,5 @@
 // What most scenes start from. They begin on Monday, March 1, 2027.
+import test_tabs { BrowserTab, css }
 import server/scenarios { TestClient }
 import ./account { signed_in }
 import ./houses { Terms }
@@ -14,3 +15,9 @@ pub fn open_office() -> Office {
 }
 
 pub fn terms_for(address: Str) -> Terms { Terms { address, monthly_rent: 2_000, reserve: 500 } }
+
+// The lines of the sum at the top of a house's screen, such as "In hand $5.00".
+pub fn sum_lines(tab: BrowserTab, within: Str = ".standing") -> List<Text> {
+  (labels, amounts) = (tab.texts(css("{within} .sum dt")), tab.texts(css("{within} .sum dd")))
+  List.filled_by(labels.size, i => "{labels[i]} {amounts[i]}")
+}

@@ -79,6 +79,7 @@ pub State is saved_state.Stored {
     tx.guard_rule("a repair is proposed, then approved, and only then billed", are_in_order)
 
     are_kept = houses.all_changes(before.houses, (_, old_row, new_row) => {
+      if new_row is none { return book_in(old_row).is_blank() }
       book_rules.keeps_its_entries(book_in(old_row), book_in(new_row))
     })
 

@@ -1,0 +1,71 @@
+// What can be drawn from a house, beside the sum that it comes from.
+import ../../share/money { Usd, dollars }
+import ../../share/totals { Totals }
+import ../../src/houses { Standing }
+import ./money_bar { MoneyBar }
+import ./wording { month_name }
+
+// `children` are the buttons that go under the figure.
+pub view StandingCard(house: Standing, children: view()) {
+  live totals = house.totals
+
+  <div class="card standing">
+    <div class="stack">
+      <div class="headline">
+        <p>
+          if house.may_draw { "You can draw" } else { "{house.owner} can draw" }
+        </p>
+        <strong class.nothing={@totals.available() == 0}>{dollars(@totals.available())}</strong>
+      </div>
+      <MoneyBar totals={@totals}/>
+      if @totals.shortfall() > 0 {
+        <p class="alert danger shortfall">
+          "This house is {dollars(@totals.shortfall())} short. Nothing can be drawn until rent, or a top-up sent to the manager, covers that."
+        </p>
+      }
+      if house.rent_due > 0 {
+        with_rent = Totals { ..@totals, rent: @totals.rent + house.rent_due }
+        <p class="muted rent-due">
+          "{dollars(house.rent_due)} of {month_name(house.today)}'s rent hasn't come in. "
+          if with_rent.shortfall() > 0 {
+            "With it, the house would still be {dollars(with_rent.shortfall())} short."
+          } else {
+            "With it, there would be {dollars(with_rent.available())} to draw."
+          }
+        </p>
+      }
+      <div class="row">children()</div>
+    </div>
+    <Sum totals={@totals}/>
+  </div>
+}
+
+view Sum(totals: Totals) {
+  <dl class="sum">
+    <Line label="Rent collected to date" amount={totals.rent}/>
+    if totals.top_ups > 0 { <Line label="Owner's top-ups" amount={totals.top_ups}/> }
+    <Line label="Repair bills" amount={-totals.bills}/>
+    <Line label="Payouts sent" amount={-totals.sent}/>
+    <Line label="In hand" amount={totals.balance()} class="total"/>
+    <Line label="Standing reserve" amount={-totals.reserve}/>
+    <Line label="Approved quotes" amount={-totals.quotes}/>
+    if totals.shortfall() > 0 {
+      <Line label="Shortfall" amount={-totals.shortfall()} class="total short"/>
+    } else if totals.requested > totals.sendable() {
+      <Line
+        label="Toward the {dollars(totals.requested)} requested"
+        amount={totals.sendable()}
+        class="total"
+      />
+    } else {
+      if totals.requested > 0 {
+        <Line label="Payouts requested" amount={-totals.requested}/>
+      }
+      <Line label="Free to draw" amount={totals.available()} class="total"/>
+    }
+  </dl>
+}
+
+view Line(label: Str, amount: Usd, ...div) {
+  <div ...><dt>{label}</dt><dd>{dollars(amount)}</dd></div>
+}
