@@ -28,6 +28,7 @@ The money:
 - An owner may approve a repair that the house can't afford yet, and a bill may be more than its quote. Either can leave a shortfall, which includes refilling the reserve.
 - To change a quote, a manager withdraws the repair and proposes it again. An owner can't take back an approval, since the work may have begun, but a manager can withdraw the repair until it's billed.
 - A receipt that was a mistake, or that bounced, is voided. It stays listed, and no longer counts.
-- A receipt or a bill can't be dated in the future.
+- A receipt or a bill can't be dated in the future, or more than ten calendar years back. Rent can be for a month as far back as that, or up to the end of next year.
+- If someone else records or voids rent while a manager's rent form is open, their first press is stopped, in case it's the same payment.
 - A house that was added by mistake can be removed, with its book, if it has no payouts, and all its other entries are voided, declined or withdrawn. An invitation can't be deleted while that person has a house.
 - Days and months go by the server's time zone.

@@ -13,7 +13,8 @@
 .sign-in-again::backdrop { background: var(--background) }
 fieldset[name=code] { display: contents }
 
-.form-dialog { width: 30rem }
+.form-dialog { width: 30rem; text-align: start; white-space: normal }
+.form-dialog .columns { --column-width: 10rem; --gap: 1rem }
 .form-dialog > hgroup { margin-bottom: 1.25rem }
 
 /* The one figure that a screen or a card is about, under its label. */
@@ -24,7 +25,7 @@ fieldset[name=code] { display: contents }
 /* Amounts in a column, as on a till receipt. */
 .sum { display: grid; grid-template-columns: 1fr; align-content: center; gap: 0.375rem; margin: 0 }
 .sum > div { display: flex; justify-content: space-between; gap: 1rem }
-.sum dt { color: var(--muted-foreground); font-weight: 400 }
+.sum dt { color: var(--muted-foreground); font-size: inherit; font-weight: 400 }
 .sum dd { margin: 0; font-variant-numeric: tabular-nums; white-space: nowrap }
 .sum .total { padding-top: 0.375rem; border-top: 1px solid var(--input); font-weight: 600 }
 .sum .total:not(:last-child) { margin-bottom: 0.625rem }

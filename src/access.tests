@@ -3,9 +3,10 @@ import server/scenarios { anonymous }
 import server/two_worlds
 import ./account { joined, signed_in }
 import ./main { play }
-import ./office { terms_for }
+import ./office { Office, payment_of, terms_for }
 import ./people { invited }
 import ./houses
+import ./receipts
 
 // This fails if a user can see or change what's another's, or use what's only for staff. It finds
 // each export by itself.
@@ -32,6 +33,16 @@ test "only staff can tell what a member's email address is" with scenarios {
   })
 }
 
+const only_for_managers: List<Text> = [
+  "/_calls/people/*",
+  "/_calls/houses/add",
+  "/_calls/houses/change",
+  "/_calls/houses/remove",
+  "/_calls/receipts/record_rent",
+  "/_calls/receipts/record_top_up",
+  "/_calls/receipts/void",
+]
+
 // List what a lower role may use after `except`, so that a route that's added later is refused too.
 const only_for_admins = """
   /_calls/people/* except /_calls/people/list /_calls/people/invite /_calls/people/withdraw
@@ -45,14 +56,18 @@ fn set_up_users(name: Str) -> Customer {
   expect signed_out.post("/_calls/sign_out", "").status() == 204
   ((clerk, _), (leaver, leaver_id)) =
     (invited("clerk-{name}", :manager), invited("left-{name}", :manager))
-  _ = admin.send(Server.houses.add(user_id, terms_for("{name} Street")))
+  elm = admin.send(Server.houses.add(user_id, terms_for("{name} Street")))
+  fill_book(Office { manager: admin, ann: user, ann_id: user_id, elm })
   Customer {
     people: [user],
     staff: [copy admin, copy clerk],  // They may see every user's data.
-    staff_only: [
-      "/_calls/people/*", "/_calls/houses/add", "/_calls/houses/change", "/_calls/houses/remove",
-    ],
+    staff_only: only_for_managers,
     refused: [(signed_out, "/_calls/account/my_name"), (clerk, only_for_admins)],
     leavers: [(leaver, admin.new_call(Server.people.set_disabled(leaver_id, true)))],
   }
+}
+
+fn fill_book(firm: Office) {
+  firm.manager.send(Server.receipts.record_top_up(firm.elm, payment_of(5)))
+  firm.collect(2_000)
 }

@@ -10,7 +10,7 @@ import ./access { Visible }
 import ./account
 import ./book { Book }
 import ./state { Address, House, State }
-import ./today { today }
+import ./dates { today }
 
 // The part of a house that a manager types in.
 pub data Terms { address: Address, monthly_rent: AmountOrZero, reserve: AmountOrZero }

@@ -1,9 +1,14 @@
 // What most scenes start from. They begin on Monday, March 1, 2027.
+import calls { ExportCall, Seen }
 import test_tabs { BrowserTab, css }
 import server/scenarios { TestClient }
+import ../share/money { Amount, Usd }
+import ../share/totals { Totals }
 import ./account { signed_in }
+import ./book { day, month }
 import ./houses { Terms }
 import ./people { invited }
+import ./receipts { Payment }
 
 // Ann owns `elm`, which is 12 Elm Street. It rents for $2,000, and has a reserve of $500.
 pub data Office { manager: TestClient, ann: TestClient, ann_id: Text, elm: Text }
@@ -15,6 +20,32 @@ pub fn open_office() -> Office {
 }
 
 pub fn terms_for(address: Str) -> Terms { Terms { address, monthly_rent: 2_000, reserve: 500 } }
+
+pub fn Office.totals(self) -> Totals { @ann.send(Server.houses.one(@elm)).totals }
+
+// Records rent for March.
+pub fn Office.collect(self, amount: Amount) {
+  @manager.send(rent_call(@elm, @totals().rent, amount))
+}
+
+pub fn rent_call(id: Str, rent_so_far: Usd, amount: Amount) -> ExportCall<()> {
+  Server.receipts.record_rent(id, Seen.of(rent_so_far), month("2027-03"), payment_of(amount))
+}
+
+pub fn payment_of(amount: Amount) -> Payment { Payment { amount, date: day("2027-03-01") } }
+
+// ## Reading a screen
+
+// Each row of the table that's showing, without its blank cells.
+pub fn table_rows(tab: BrowserTab) -> List<Text> {
+  cells = tab.texts(css("tbody tr > *"))
+  var rows = List<Text>()
+  for row in cells.chunks(tab.count(css("thead th"))) {
+    rows.push(row.filter(cell => not cell.is_blank()).join(" | "))
+  }
+
+  rows
+}
 
 // The lines of the sum at the top of a house's screen, such as "In hand $5.00".
 pub fn sum_lines(tab: BrowserTab, within: Str = ".standing") -> List<Text> {

@@ -1,5 +1,7 @@
 // The pieces that the app's forms are made of.
+import time { Date }
 import widgets/dialog
+import ./layout { Field }
 
 pub view FormDialog(title: Str, about: Str = "", on.close, children: view()) {
   <dialog.Dialog aria-label={title} class="form-dialog" on.close={on.close()}>
@@ -29,4 +31,9 @@ pub view MoneyField(label: Str, hint: Str = "", ...input) {
     </label>
     if not hint.is_empty() { <small class="muted">{hint}</small> }
   </div>
+}
+
+// The date of an entry, which the server won't let be in the future.
+pub view DateField(label: Str, today: Date, initial: Date? = none) {
+  <Field label={label} name="date" type="date" value="{initial else today}" required/>
 }

@@ -4,6 +4,8 @@ import ../../share/money { dollars }
 import ../../src/houses { Standing }
 import ./house_forms { TermsForm }
 import ./layout { Shell }
+import ./receipt_forms { RentForm, TopUpForm }
+import ./receipts_table { ReceiptsTable }
 import ./standing_card { StandingCard }
 
 view HouseScreen(id: Text) at "/houses/{id}" in Shell {
@@ -11,7 +13,10 @@ view HouseScreen(id: Text) at "/houses/{id}" in Shell {
 
   <title>{@house.terms.address}</title>
   <Heading house={@house}/>
-  <StandingCard house={@house}></StandingCard>
+  <StandingCard house={@house}>
+    if @house.may_manage { <ManagerButtons house={@house}/> }
+  </StandingCard>
+  <ReceiptsTable house={@house}/>
 }
 
 view Heading(house: Standing) {
@@ -38,4 +43,17 @@ view Heading(house: Standing) {
   if @is_editing {
     <TermsForm house={house} on.close={@is_editing = false}/>
   }
+}
+
+type Entry = rent | top_up
+
+view ManagerButtons(house: Standing) {
+  var adding: Entry? = none
+
+  <button class.primary={not house.may_draw} on.click={@adding = :rent}>"Record rent"</button>
+  if house.totals.shortfall() > 0 {
+    <button on.click={@adding = :top_up}>"Record a top-up"</button>
+  }
+  if @adding == :rent { <RentForm house={house} on.close={@adding = none}/> }
+  if @adding == :top_up { <TopUpForm house={house} on.close={@adding = none}/> }
 }

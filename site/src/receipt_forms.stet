@@ -1,0 +1,74 @@
+// A manager's forms for the money that comes in.
+import calls
+import time { Date, YearMonth }
+import widgets/toasts
+import ../../share/calendar { month_of }
+import ../../share/money { dollars }
+import ../../src/houses { Standing }
+import ../../src/receipts
+import ./forms { DateField, FormButtons, FormDialog, MoneyField }
+import ./layout { Field }
+import ./wording { month_and_year }
+
+pub view RentForm(house: Standing, on.close) {
+  live decision = calls.deciding_on(house.totals.rent)
+  live suggested = if house.rent_due > 0 { "{house.rent_due}" } else { "" }
+
+  <FormDialog title="Record rent" about={house.terms.address} on.close={on.close()}>
+    <form
+      on.submit={
+        await Server.receipts.record_rent(house.id, @decision.seen, form)
+        toasts.show("The rent is recorded.", kind: :success)
+        on.close()
+      }
+    >
+      <MoneyField
+        label="Amount"
+        name="amount"
+        value={@suggested}
+        hint="{dollars(house.rent_due)} is still due this month."
+      />
+      <div class="columns">
+        <label>
+          "Rent for"
+          <select name="month" value="{month_of(house.today)}">
+            for month in months_around(house.today) key "{month}" {
+              <option value="{month}">{month_and_year(month)}</option>
+            }
+          </select>
+        </label>
+        <DateField label="Received on" today={house.today}/>
+      </div>
+      <Field label="Note (optional)" name="note" placeholder="Check 1042" autocomplete="off"/>
+      <FormButtons submit="Record" on.close={on.close()}/>
+    </form>
+  </FormDialog>
+}
+
+// Rent may come a little early, or long overdue. The latest month is first.
+fn months_around(today: Date) -> List<YearMonth> {
+  List.filled_by(16, i => 3 - i).filter_map(offset => month_of(today).plus_months(offset))
+}
+
+pub view TopUpForm(house: Standing, on.close) {
+  <FormDialog
+    title="Record a top-up"
+    about="This is money that {house.owner} sent to cover the shortfall."
+    on.close={on.close()}
+  >
+    <form
+      on.submit={
+        await Server.receipts.record_top_up(house.id, form)
+        toasts.show("The top-up is recorded.", kind: :success)
+        on.close()
+      }
+    >
+      <div class="columns">
+        <MoneyField label="Amount" name="amount" value="{house.totals.shortfall()}"/>
+        <DateField label="Received on" today={house.today}/>
+      </div>
+      <Field label="Note (optional)" name="note" autocomplete="off"/>
+      <FormButtons submit="Record" on.close={on.close()}/>
+    </form>
+  </FormDialog>
+}

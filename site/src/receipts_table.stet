@@ -1,0 +1,74 @@
+// The money that has come in for a house, newest first.
+import fields
+import locale
+import time { Date }
+import extra/data_table { column }
+import widgets/dialog
+import ../../share/money { Usd, dollars }
+import ../../src/book { Receipt }
+import ../../src/houses { Standing }
+import ../../src/receipts
+import ./wording { month_and_year }
+
+data Row { number: Int, date: Date, title: Text, note: Text, amount: Usd, is_void: Bool }
+
+Row is fields.Fields
+
+fn row_for(number: Int, receipt: Receipt) -> Row {
+  Receipt { source, amount, date, note, is_void } = receipt
+  title: Text = if source is :rent(month) {
+    "Rent for {month_and_year(month)}"
+  } else {
+    "Owner's top-up"
+  }
+
+  Row { number, date, title, note, amount, is_void }
+}
+
+pub view ReceiptsTable(house: Standing) {
+  live found = Server.receipts.list(house.id)
+  live rows = @found.map(all => List.filled_by(all.size, i => row_for(i, all[i])).reversed())
+  live columns = [
+    column("title", "Receipt", sortable: false),
+    column("date", "Received"),
+    column("note", "Note", sortable: false, cell_class: "wrap"),
+    column("amount", "Amount"),
+    data_table.actions_column("Actions", width: 90),
+  ]
+  live table = data_table.table(@rows, row => "{row.number}", @columns, default_sort: "-date")
+
+  <data_table.Table table={@table} label="Money in" empty="No rent has been recorded yet.">
+    view cell(row, field) {
+      match field {
+        "amount" => if row.is_void {
+          <del>{dollars(row.amount)}</del>
+        } else {
+          {dollars(row.amount)}
+        }
+        "date" => "{locale.date(row.date)}"
+        "actions" => <VoidButton house={house} row={row}/>
+        else => "{@table.cell_text(row, field)}"
+      }
+    }
+  </data_table.Table>
+  if @table.page_count > 1 { <data_table.Footer table={@table}/> }
+}
+
+view VoidButton(house: Standing, row: Row) {
+  fn void() {
+    question = "Void this receipt for {dollars(row.amount)}?"
+    detail =
+      "Do this if it was a mistake, or the payment bounced. It stays listed, but no longer counts."
+    if await dialog.confirm(question, detail: detail, accept: "Void it", is_destructive: true) {
+      await Server.receipts.void(house.id, row.number)
+    }
+  }
+
+  if row.is_void {
+    <span class="badge">"Voided"</span>
+  } else if house.may_manage {
+    <button class="ghost small" aria-label="Void {dollars(row.amount)}" on.click={await void()}>
+      "Void"
+    </button>
+  }
+}

@@ -1,0 +1,76 @@
+// The money that comes in for a house: its rent, and its owner's top-ups.
+import calls { Seen }
+import time { Date, YearMonth }
+import server/backend { Now, ServerZone, Staff, User }
+import ../share/money { Amount, Usd, dollars }
+import ./access
+import ./book { Note, Receipt }
+import ./dates { check_entry_date, max_years_back, today }
+import ./state { State }
+
+pub data Payment { amount: Amount, date: Date, note: Note = "" }
+
+// Each receipt's position in this list is its number.
+export query list(user: User, db: State, id: Text) -> List<Receipt> {
+  access.house(db, user, id).house.book.receipts
+}
+
+// `rent_so_far` keeps two managers from recording the same check at once, which would let the owner
+// draw money that isn't there.
+export mutation record_rent(
+  staff: Staff,
+  edit db: State,
+  zone: ServerZone,
+  now: Now,
+  id: Text,
+  rent_so_far: Seen<Usd>,
+  month: YearMonth,
+  payment: Payment,
+) {
+  var visible = access.managed_house(db, staff, id)
+  rent_so_far.check_unchanged(visible.house.book.totals().rent, message: rent_has_changed)
+  (Payment { amount, date, note }, current) = (payment, today(zone, now))
+  check_entry_date(date, current)
+  if not (current.year - max_years_back <= month.year <= current.year + 1) {
+    fail calls.invalid("That month is too far from now.", field: "month")
+  }
+
+  visible.house.book.receipts.push(Receipt { source: :rent(month), amount, date, note })
+  access.save(edit db, visible)
+}
+
+const rent_has_changed =
+  "Someone has just changed this house's rent. Check that this isn't the same payment."
+
+// A top-up is limited to the shortfall, so that it never makes money to draw by itself.
+export mutation record_top_up(
+  staff: Staff,
+  edit db: State,
+  zone: ServerZone,
+  now: Now,
+  id: Text,
+  payment: Payment,
+) {
+  var visible = access.managed_house(db, staff, id)
+  Payment { amount, date, note } = payment
+  check_entry_date(date, today(zone, now))
+  shortfall = visible.house.book.totals().shortfall()
+  if amount > shortfall {
+    fail calls.invalid(
+      "A top-up can't be more than the shortfall, which is {dollars(shortfall)}.",
+      field: "amount",
+    )
+  }
+
+  visible.house.book.receipts.push(Receipt { source: :top_up, amount, date, note })
+  access.save(edit db, visible)
+}
+
+// Nothing else about a receipt can change, so a screen that's out of date can't mislead anyone.
+export mutation void(staff: Staff, edit db: State, id: Text, number: Int) {
+  var visible = access.managed_house(db, staff, id)
+  edit receipt =
+    visible.house.book.receipts.get(number) else fail calls.not_found("We can't find that receipt.")
+  receipt.is_void = true
+  access.save(edit db, visible)
+}

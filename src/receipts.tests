@@ -1,0 +1,99 @@
+import test_tabs { css }
+import server/scenarios { wait }
+import ./book { day, month }
+import ./houses
+import ./main { play }
+import ./office { Office, open_office, payment_of, rent_call, sum_lines, table_rows }
+
+with scenarios
+
+test "a manager records rent in two parts, and voids one that bounced" with test_tabs {
+  play(() => {
+    Office { manager, ann, elm, .. } = open_office()
+    tab = manager.open_tab("/houses/{elm}?tab=receipts")
+    expect tab.is_visible("No rent has been recorded yet.")
+    tab.click("Record rent")
+    tab.type("Amount", "1,200.50")
+    tab.type("Received on", "2027-02-27")
+    tab.type("Note (optional)", "Check 7")
+    tab.click("Record")
+    tab.click("Record rent")
+    expect tab.value("Amount") == "799.50"
+    tab.click("Record")
+    expect sum_lines(tab).last() == "Free to draw $1,500.00" and tab.count(css(".rent-due")) == 0
+
+    tab.click("Void $1,200.50")
+    tab.click("Void it")
+    owners_tab = ann.open_tab("/houses/{elm}?tab=receipts")
+    expect table_rows(owners_tab) == [
+      "Rent for March 2027 | Mar 1, 2027 | $799.50",
+      "Rent for March 2027 | Feb 27, 2027 | Check 7 | $1,200.50 | Voided",
+    ]
+    expect owners_tab.texts(css("figcaption span")) == ["Reserve $500.00", "Free to draw $299.50"]
+    expect not owners_tab.is_visible("Record rent")
+  })
+}
+
+test "a top-up covers a shortfall, and no more" with test_tabs {
+  play(() => {
+    firm = open_office()
+    firm.collect(120)
+    tab = firm.manager.open_tab("/houses/{firm.elm}")
+    tab.click("Record a top-up")
+    tab.type("Amount", "380.01")
+    tab.click("Record")
+    expect tab.is_visible("A top-up can't be more than the shortfall, which is $380.00.")
+    tab.type("Amount", "380")
+    tab.click("Record")
+    expect sum_lines(tab)[..2] == ["Rent collected to date $120.00", "Owner's top-ups $380.00"]
+    expect sum_lines(tab).last() == "Free to draw $0.00" and not tab.is_visible("Record a top-up")
+  })
+}
+
+test "two managers who record the same check at once record it once" {
+  play(() => {
+    firm = open_office()
+    firm.manager.send(rent_call(firm.elm, 0, 2_000))
+    expect firm.manager.send(rent_call(firm.elm, 0, 2_000)) fails e
+      and e.message == rent_has_changed
+    expect firm.totals().rent == 2_000
+  })
+}
+
+test "rent is recorded once, whatever the network does" with test_tabs {
+  play(() => {
+    firm = open_office()
+    tab = firm.manager.open_tab("/houses/{firm.elm}")
+    tab.click("Record rent")
+    tab.set_network(each(:lost_request(1), :lost_reply(1), :repeat(5s)))
+    tab.click("Record")
+    wait(45s)
+    expect firm.totals().rent == 2_000 and not tab.is_visible("Cancel")
+  })
+}
+
+test "a receipt can't be dated tomorrow, or in a mistyped year" {
+  play(() => {
+    Office { manager, elm, .. } = open_office()
+    payment = Payment { amount: 5, date: day(each("2027-03-02", "0027-03-01")) }
+    rent = Server.receipts.record_rent(elm, Seen.of(0), month("2027-03"), payment)
+    expect manager.send(rent) fails e and e.kind is :invalid
+    expect manager.send(Server.receipts.record_top_up(elm, payment)) fails e and e.kind is :invalid
+    far_off = Server.receipts.record_rent(elm, Seen.of(0), month("9999-12"), payment_of(5))
+    expect manager.send(far_off) fails e and e.message == "That month is too far from now."
+  })
+}
+
+test "an owner can't record or void money, and a house that has some isn't removed" {
+  play(() => {
+    firm = open_office()
+    Office { manager, ann, elm, .. } = firm
+    firm.collect(100)
+    expect ann.send(rent_call(elm, 100, 5)) fails e and e.kind is :forbidden
+    expect ann.send(Server.receipts.record_top_up(elm, payment_of(5))) fails e
+      and e.kind is :forbidden
+    expect ann.send(Server.receipts.void(elm, 0)) fails e and e.kind is :forbidden
+    expect manager.send(Server.receipts.void(elm, 1)) fails e and e.kind is :not_found
+    expect manager.send(Server.houses.remove(elm)) fails e and e.message.contains("has entries")
+  })
+}
