@@ -15,7 +15,7 @@ Who may do what:
 
 The money:
 - A payout is never more than the rent (and top-ups) left after bills, earlier payouts, the reserve and approved quotes, even if two requests arrive together. That holds when it's requested, and again when it's sent.
-- An owner can request all that the app says they can draw.
+- An owner can request all that the app says they can draw, in up to ten requests a day for each house.
 - A repair counts as its quote or its bill, never both. It counts as nothing until it's approved, or once it's declined or withdrawn.
 - No repair is billed unless its owner approved it.
 - Nobody approves a repair without being shown what it does to this month's payout, and any shortfall. If those figures have changed since, the approval is refused.
@@ -32,3 +32,4 @@ The money:
 - If someone else records or voids rent while a manager's rent form is open, their first press is stopped, in case it's the same payment.
 - A house that was added by mistake can be removed, with its book, if it has no payouts, and all its other entries are voided, declined or withdrawn. An invitation can't be deleted while that person has a house.
 - Days and months go by the server's time zone.
+- The app moves no money. A manager marks a payout as sent, and makes the transfer at their bank. If two payouts are waiting and only one fits, either may be sent.

@@ -33,6 +33,12 @@ const no_such_house = "We can't find that house."
 
 pub fn is_owner(user: User, visible: Visible) -> Bool { visible.owner_id == user.id }
 
+pub fn owned_house(db: State, user: User, id: Str) -> Visible {
+  visible = house(db, user, id)
+  if not is_owner(user, visible) { fail calls.forbidden("Only the house's owner can do that.") }
+  visible
+}
+
 // Only a manager can get a `Staff`, and they may manage any house.
 pub fn managed_house(db: State, staff: Staff, id: Str) -> Visible {
   house(db, User.of_staff(staff), id)

@@ -38,6 +38,7 @@ const only_for_managers: List<Text> = [
   "/_calls/houses/add",
   "/_calls/houses/change",
   "/_calls/houses/remove",
+  "/_calls/payouts/send",
   "/_calls/receipts/record_rent",
   "/_calls/receipts/record_top_up",
   "/_calls/receipts/void",
@@ -70,4 +71,6 @@ fn set_up_users(name: Str) -> Customer {
 fn fill_book(firm: Office) {
   firm.manager.send(Server.receipts.record_top_up(firm.elm, payment_of(5)))
   firm.collect(2_000)
+  firm.draw(10)
+  firm.draw(20)
 }

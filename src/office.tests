@@ -9,6 +9,7 @@ import ./book { day, month }
 import ./houses { Terms }
 import ./people { invited }
 import ./receipts { Payment }
+import ./payouts
 
 // Ann owns `elm`, which is 12 Elm Street. It rents for $2,000, and has a reserve of $500.
 pub data Office { manager: TestClient, ann: TestClient, ann_id: Text, elm: Text }
@@ -17,6 +18,13 @@ pub fn open_office() -> Office {
   (manager, (ann, ann_id)) = (signed_in("admin"), invited("ann"))
   elm = manager.send(Server.houses.add(ann_id, terms_for("12 Elm Street")))
   Office { manager, ann, ann_id, elm }
+}
+
+// March's rent has come in, so Ann can draw $1,500.
+pub fn office_with_rent() -> Office {
+  firm = open_office()
+  firm.collect(2_000)
+  firm
 }
 
 pub fn terms_for(address: Str) -> Terms { Terms { address, monthly_rent: 2_000, reserve: 500 } }
@@ -33,6 +41,8 @@ pub fn rent_call(id: Str, rent_so_far: Usd, amount: Amount) -> ExportCall<()> {
 }
 
 pub fn payment_of(amount: Amount) -> Payment { Payment { amount, date: day("2027-03-01") } }
+
+pub fn Office.draw(self, amount: Amount) { @ann.send(Server.payouts.request(@elm, amount)) }
 
 // ## Reading a screen
 

@@ -1,22 +1,51 @@
 // One house: what can be drawn from it, and the entries in its book.
 import icons { Icon }
+import widgets/tabs
 import ../../share/money { dollars }
 import ../../src/houses { Standing }
 import ./house_forms { TermsForm }
 import ./layout { Shell }
+import ./payout_forms { RequestButton }
+import ./payouts_table { PayoutsTable }
 import ./receipt_forms { RentForm, TopUpForm }
 import ./receipts_table { ReceiptsTable }
 import ./standing_card { StandingCard }
+import ../../src/receipts
+import ../../src/payouts
 
-view HouseScreen(id: Text) at "/houses/{id}" in Shell {
+table Tab  | label: Str {
+  receipts | "Money in"
+  payouts  | "Payouts"
+}
+
+view HouseScreen(id: Text, edit tab: Tab = :receipts) at "/houses/{id}" in Shell {
   live house = await Server.houses.one(id)
+  live all_receipts = await Server.receipts.list(id)
+  live all_payouts = await Server.payouts.list(id)
 
   <title>{@house.terms.address}</title>
   <Heading house={@house}/>
   <StandingCard house={@house}>
+    if @house.may_draw { <RequestButton house={@house} class="primary"/> }
     if @house.may_manage { <ManagerButtons house={@house}/> }
   </StandingCard>
-  <ReceiptsTable house={@house}/>
+  <div class="stack">
+    <tabs.Tabs
+      id="book"
+      aria-label="This house's book"
+      items={Tab.all}
+      selected={@tab}
+      on.select={@tab = value}
+    >
+      view label(choice) { {choice.label} }
+    </tabs.Tabs>
+    <tabs.Panel id="book">
+      match @tab {
+        :receipts => <ReceiptsTable house={@house} all={@all_receipts}/>
+        :payouts => <PayoutsTable house={@house} all={@all_payouts}/>
+      }
+    </tabs.Panel>
+  </div>
 }
 
 view Heading(house: Standing) {
@@ -54,6 +83,10 @@ view ManagerButtons(house: Standing) {
   if house.totals.shortfall() > 0 {
     <button on.click={@adding = :top_up}>"Record a top-up"</button>
   }
-  if @adding == :rent { <RentForm house={house} on.close={@adding = none}/> }
-  if @adding == :top_up { <TopUpForm house={house} on.close={@adding = none}/> }
+  if @adding == :rent {
+    <RentForm key={house.id} house={house} on.close={@adding = none}/>
+  }
+  if @adding == :top_up {
+    <TopUpForm key={house.id} house={house} on.close={@adding = none}/>
+  }
 }

@@ -12,7 +12,7 @@ import ./wording { month_and_year }
 
 pub view RentForm(house: Standing, on.close) {
   live decision = calls.deciding_on(house.totals.rent)
-  live suggested = if house.rent_due > 0 { "{house.rent_due}" } else { "" }
+  var suggested: Text = if house.rent_due > 0 { "{house.rent_due}" } else { "" }
 
   <FormDialog title="Record rent" about={house.terms.address} on.close={on.close()}>
     <form
@@ -51,6 +51,8 @@ fn months_around(today: Date) -> List<YearMonth> {
 }
 
 pub view TopUpForm(house: Standing, on.close) {
+  var suggested = house.totals.shortfall()
+
   <FormDialog
     title="Record a top-up"
     about="This is money that {house.owner} sent to cover the shortfall."
@@ -64,7 +66,7 @@ pub view TopUpForm(house: Standing, on.close) {
       }
     >
       <div class="columns">
-        <MoneyField label="Amount" name="amount" value="{house.totals.shortfall()}"/>
+        <MoneyField label="Amount" name="amount" value="{@suggested}"/>
         <DateField label="Received on" today={house.today}/>
       </div>
       <Field label="Note (optional)" name="note" autocomplete="off"/>

@@ -25,9 +25,8 @@ fn row_for(number: Int, receipt: Receipt) -> Row {
   Row { number, date, title, note, amount, is_void }
 }
 
-pub view ReceiptsTable(house: Standing) {
-  live found = Server.receipts.list(house.id)
-  live rows = @found.map(all => List.filled_by(all.size, i => row_for(i, all[i])).reversed())
+pub view ReceiptsTable(house: Standing, all: [Receipt]) {
+  live rows = List.filled_by(all.size, i => row_for(i, all[i])).reversed()
   live columns = [
     column("title", "Receipt", sortable: false),
     column("date", "Received"),

@@ -23,6 +23,11 @@ pub view StandingCard(house: Standing, children: view()) {
           "This house is {dollars(@totals.shortfall())} short. Nothing can be drawn until rent, or a top-up sent to the manager, covers that."
         </p>
       }
+      if @totals.requested > @totals.sendable() {
+        <p class="alert warning on-hold">
+          "{dollars(@totals.requested)} has been requested, but the house can only spare {dollars(@totals.sendable())} now. A payout that doesn't fit is on hold until more comes in, or it's canceled."
+        </p>
+      }
       if house.rent_due > 0 {
         with_rent = Totals { ..@totals, rent: @totals.rent + house.rent_due }
         <p class="muted rent-due">

@@ -1,0 +1,112 @@
+// An owner requests a payout, and a manager sends it. Each mutation is one transaction, so of two
+// requests that arrive together, the second is checked against a book that has the first.
+import calls
+import time { Date }
+import server/backend { Now, ServerZone, Staff, User }
+import ../share/money { Amount, dollars }
+import ./access
+import ./book { Book, Note, Payout }
+import ./dates { today }
+import ./state { State }
+
+// A payout is on hold if the money for it has gone since it was requested.
+pub data ListedPayout { key number: Int, payout: Payout, is_on_hold: Bool }
+
+pub fn listed(ledger: Book) -> List<ListedPayout> {
+  sendable = ledger.totals().sendable()
+  var found = List<ListedPayout>()
+  for number, payout in ledger.payouts {
+    found.push(ListedPayout { number, payout, is_on_hold: payout.waiting() > sendable })
+  }
+
+  found
+}
+
+export query list(user: User, db: State, id: Text) -> List<ListedPayout> {
+  listed(access.house(db, user, id).house.book)
+}
+
+// Canceled payouts stay in the book, so without this limit an owner could make it grow without end.
+const max_requests_a_day = 10
+
+export mutation request(
+  user: User,
+  edit db: State,
+  zone: ServerZone,
+  now: Now,
+  id: Text,
+  amount: Amount,
+) {
+  var visible = access.owned_house(db, user, id)
+  date = today(zone, now)
+  if visible.house.book.payouts.count(payout => payout.requested_on == date) >= max_requests_a_day {
+    fail calls.invalid(
+      "You've made {max_requests_a_day} requests for this house today. Try again tomorrow."
+    )
+  }
+
+  add_request(edit visible.house.book, amount, date)
+  access.save(edit db, visible)
+}
+
+fn add_request(edit ledger: Book, amount: Amount, date: Date) {
+  available = ledger.totals().available()
+  if amount > available {
+    fail calls.invalid(
+      "That's more than the {dollars(available)} that you can draw now.",
+      field: "amount",
+    )
+  }
+
+  ledger.payouts.push(Payout { amount, requested_on: date })
+}
+
+// The owner and the managers may each do this, and nobody else can see the house.
+export mutation cancel(
+  user: User,
+  edit db: State,
+  zone: ServerZone,
+  now: Now,
+  id: Text,
+  number: Int,
+) {
+  var visible = access.house(db, user, id)
+  check_is_waiting(visible.house.book, number)
+  visible.house.book.payouts[number].status = :canceled(today(zone, now))
+  access.save(edit db, visible)
+}
+
+export mutation send(
+  staff: Staff,
+  edit db: State,
+  zone: ServerZone,
+  now: Now,
+  id: Text,
+  number: Int,
+  note: Note,
+) {
+  var visible = access.managed_house(db, staff, id)
+  mark_sent(edit visible.house.book, number, today(zone, now), note)
+  access.save(edit db, visible)
+}
+
+fn mark_sent(edit ledger: Book, number: Int, date: Date, note: Note) {
+  check_is_waiting(ledger, number)
+  sendable = ledger.totals().sendable()
+  if ledger.payouts[number].amount > sendable {
+    fail calls.invalid(
+      "This payout is on hold, since the house can only spare {dollars(sendable)} now."
+    )
+  }
+
+  ledger.payouts[number] = Payout { ..ledger.payouts[number], status: :sent(date), note }
+}
+
+fn check_is_waiting(ledger: Book, number: Int) {
+  payout = ledger.payouts.get(number) else fail calls.not_found("We can't find that payout.")
+  match payout.status {
+    :requested => {}
+    :canceled(_) => fail calls.invalid("That payout has been canceled.")
+    :sent(_) => fail calls.invalid("That payout has already been sent.")
+  }
+}

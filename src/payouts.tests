@@ -1,0 +1,140 @@
+import tasks
+import test_tabs { css }
+import server/scenarios { becomes_true, kill, start, wait }
+import ./main { play }
+import ./office { Office, office_with_rent, sum_lines, table_rows }
+import ./people { invited }
+import ./receipts
+
+with scenarios
+
+test "an owner requests payouts, and a manager sends one while she cancels another" with test_tabs {
+  play(() => {
+    Office { manager, ann, elm, .. } = office_with_rent()
+    tab = ann.open_tab("/houses/{elm}?tab=payouts")
+    tab.click("Request a payout")
+    tab.type("Amount", "1500.01")
+    tab.click("Request")
+    expect tab.is_visible("That's more than the $1,500.00 that you can draw now.")
+    tab.type("Amount", "1100")
+    tab.click("Request")
+    tab.click("Request a payout")
+    tab.click("Request")
+    expect tab.is_disabled("Request a payout") and not tab.is_visible("Send $400.00")
+    expect sum_lines(tab)[6..] == ["Payouts requested −$1,500.00", "Free to draw $0.00"]
+
+    desk = manager.open_tab("/houses/{elm}?tab=payouts")
+    desk.click("Send $1,100.00")
+    desk.type("Reference (optional)", "ACH 881")
+    desk.click("Mark as sent")
+    tab.click("Cancel $400.00")
+    tab.click("Cancel payout")
+    expect table_rows(tab) == [
+      "Mar 1, 2027 | Canceled Mar 1, 2027 | $400.00",
+      "Mar 1, 2027 | Sent Mar 1, 2027 | ACH 881 | $1,100.00",
+    ]
+    expect sum_lines(tab)[2..4] == ["Payouts sent −$1,100.00", "In hand $900.00"]
+    expect tab.texts(css(".headline strong")) == ["$400.00"]
+  })
+}
+
+test "of five requests that arrive together, only those that fit are accepted" {
+  play(() => {
+    firm = office_with_rent()
+    simulate(only: [], () => {
+      replies = tasks.map_index(5, _ => firm.ann.post_call(Server.payouts.request(firm.elm, 600)))
+      expect replies.count(reply => reply.status() == 200) == 2
+    })
+
+    expect firm.totals().requested == 1_200
+  })
+}
+
+test "a request that another device overtakes is told what's left" with test_tabs {
+  play(() => {
+    firm = office_with_rent()
+    phone = firm.ann.open_tab("/houses/{firm.elm}")
+    phone.click("Request a payout")
+    phone.set_network(:late_request(2s))
+    phone.click("Request")
+    firm.draw(1_000)
+    expect becomes_true(
+      10s,
+      () => phone.is_visible("That's more than the $500.00 that you can draw now."),
+    )
+    expect firm.totals().requested == 1_000
+  })
+}
+
+test "a request is saved once, even if the server crashes or its disk fails" {
+  play(() => {
+    firm = office_with_rent()
+    same_call = firm.ann.with_header("idempotency-key", "first-request")
+    _ = simulate(() => same_call.post_call(Server.payouts.request(firm.elm, 600)))
+    same_call.send(Server.payouts.request(firm.elm, 600))
+    kill()
+    start([])
+    expect firm.totals().requested == 600
+  })
+}
+
+test "a payout is on hold from when its rent bounces until that's made good" with test_tabs {
+  play(() => {
+    firm = office_with_rent()
+    Office { manager, elm, .. } = firm
+    firm.draw(1_500)
+    manager.send(Server.receipts.void(elm, 0))
+    firm.collect(1_999.99)
+    desk = manager.open_tab("/houses/{elm}?tab=payouts")
+    expect desk.is_visible("On hold") and not desk.is_visible("Send $1,500.00")
+    expect sum_lines(desk).last() == "Toward the $1,500.00 requested $1,499.99"
+    expect manager.send(Server.payouts.send(elm, 0, "")) fails e
+      and e.message.contains("can only spare $1,499.99")
+    firm.collect(0.01)
+    manager.send(Server.payouts.send(elm, 0, ""))
+  })
+}
+
+test "a payout that's sent and canceled at once ends up as just one of those" {
+  play(() => {
+    firm = office_with_rent()
+    firm.draw(900)
+    simulate(only: [], () => {
+      replies = tasks.map_index(2, i => {
+        if i == 0 {
+          return firm.manager.post_call(Server.payouts.send(firm.elm, 0, ""))
+        }
+
+        firm.ann.post_call(Server.payouts.cancel(firm.elm, 0))
+      })
+
+      if replies[0].status() == 200 {
+        expect replies[1].contains("already been sent") and firm.totals().available() == 600
+      } else {
+        expect replies[0].contains("has been canceled") and firm.totals().available() == 1_500
+      }
+    })
+  })
+}
+
+test "only the owner requests, only a manager sends, and a stranger can do nothing" {
+  play(() => {
+    (firm, (bo, _)) = (office_with_rent(), invited("bo"))
+    Office { manager, ann, elm, .. } = firm
+    firm.draw(5)
+    expect manager.send(Server.payouts.request(elm, 5)) fails e and e.kind is :forbidden
+    expect ann.send(Server.payouts.send(elm, 0, "")) fails e and e.kind is :forbidden
+    expect bo.send(Server.payouts.request(elm, 5)) fails e and e.kind is :not_found
+    expect bo.send(Server.payouts.cancel(elm, 0)) fails e and e.kind is :not_found
+  })
+}
+
+test "an eleventh request waits for the next day" {
+  play(() => {
+    firm = office_with_rent()
+    for _ in 0..10 { firm.draw(1) }
+    expect firm.draw(1) fails e and "{e}".contains("Try again tomorrow.")
+    wait(15h)
+    firm.draw(1)
+  })
+}
