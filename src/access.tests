@@ -7,6 +7,7 @@ import ./office { Office, payment_of, terms_for }
 import ./people { invited }
 import ./houses
 import ./receipts
+import ./payouts
 
 // This fails if a user can see or change what's another's, or use what's only for staff. It finds
 // each export by itself.
@@ -42,6 +43,9 @@ const only_for_managers: List<Text> = [
   "/_calls/receipts/record_rent",
   "/_calls/receipts/record_top_up",
   "/_calls/receipts/void",
+  "/_calls/repairs/propose",
+  "/_calls/repairs/withdraw",
+  "/_calls/repairs/enter_bill",
 ]
 
 // List what a lower role may use after `except`, so that a route that's added later is refused too.
@@ -58,7 +62,7 @@ fn set_up_users(name: Str) -> Customer {
   ((clerk, _), (leaver, leaver_id)) =
     (invited("clerk-{name}", :manager), invited("left-{name}", :manager))
   elm = admin.send(Server.houses.add(user_id, terms_for("{name} Street")))
-  fill_book(Office { manager: admin, ann: user, ann_id: user_id, elm })
+  fill_book(Office { manager: admin, ann: user, ann_id: user_id, elm }, name)
   Customer {
     people: [user],
     staff: [copy admin, copy clerk],  // They may see every user's data.
@@ -68,9 +72,12 @@ fn set_up_users(name: Str) -> Customer {
   }
 }
 
-fn fill_book(firm: Office) {
+fn fill_book(firm: Office, name: Str) {
   firm.manager.send(Server.receipts.record_top_up(firm.elm, payment_of(5)))
   firm.collect(2_000)
   firm.draw(10)
   firm.draw(20)
+  firm.manager.send(Server.payouts.send(firm.elm, 1, "To {name}'s bank"))
+  _ = firm.propose("{name}'s gate", 30)
+  firm.approve(firm.propose("{name}'s roof", 40))
 }

@@ -5,10 +5,11 @@ import server/scenarios { TestClient }
 import ../share/money { Amount, Usd }
 import ../share/totals { Totals }
 import ./account { signed_in }
-import ./book { day, month }
+import ./book { Proposal, bill_of, day, month }
 import ./houses { Terms }
 import ./people { invited }
 import ./receipts { Payment }
+import ./repairs { ListedRepair, Preview }
 import ./payouts
 
 // Ann owns `elm`, which is 12 Elm Street. It rents for $2,000, and has a reserve of $500.
@@ -43,6 +44,31 @@ pub fn rent_call(id: Str, rent_so_far: Usd, amount: Amount) -> ExportCall<()> {
 pub fn payment_of(amount: Amount) -> Payment { Payment { amount, date: day("2027-03-01") } }
 
 pub fn Office.draw(self, amount: Amount) { @ann.send(Server.payouts.request(@elm, amount)) }
+
+pub fn proposal_of(title: Str, quote: Amount) -> Proposal {
+  Proposal { title, contractor: "Ace Repairs", quote }
+}
+
+fn Office.all_repairs(self) -> List<ListedRepair> { @ann.send(Server.repairs.list(@elm)) }
+
+// Returns the repair's number.
+pub fn Office.propose(self, title: Str, quote: Amount) -> Int {
+  @manager.send(Server.repairs.propose(@elm, proposal_of(title, quote)))
+  @all_repairs().size - 1
+}
+
+pub fn Office.preview(self, number: Int) -> Seen<Preview> {
+  Seen.of(@all_repairs()[number].preview else panic("it isn't waiting for an answer"))
+}
+
+pub fn Office.approve(self, number: Int) {
+  @ann.send(Server.repairs.approve(@elm, @preview(number)))
+}
+
+pub fn Office.bill(self, number: Int, amount: Amount, on: Str = "2027-03-01") {
+  seen = Seen.of(@all_repairs()[number].repair.stage)
+  @manager.send(Server.repairs.enter_bill(@elm, number, seen, bill_of(amount, on), ""))
+}
 
 // ## Reading a screen
 

@@ -7,6 +7,7 @@ import ./houses
 import ./payouts
 import ./people
 import ./receipts
+import ./repairs
 import ./reset
 import ./state { database }
 
@@ -24,6 +25,7 @@ pub fn add(edit router: backend.Router) {
   payouts.add_routes(edit router)
   people.add_routes(edit router)
   receipts.add_routes(edit router)
+  repairs.add_routes(edit router)
   reset.add_routes(edit router)
   backend.add_sign_out(edit router, database)
   router.background(() => account_mail.send_codes(database))

@@ -1,0 +1,66 @@
+// What each step of a repair does to a book. repairs.stet says who may take it.
+import calls
+import time { Date }
+import ../share/totals { Totals }
+import ./book { Bill, Book, Note, Proposal, Repair, Stage, Step }
+
+// Who takes a step and when, and what they have to say about it.
+pub data Signature { by: Text, date: Date, note: Note = "" }
+
+pub fn find(ledger: Book, number: Int) -> read Repair {
+  ledger.repairs.get(number) else fail calls.not_found("We can't find that repair.")
+}
+
+// What an owner is shown before they approve a repair.
+pub fn totals_if_approved(totals: Totals, proposal: Proposal) -> Totals {
+  Totals { ..totals, quotes: totals.quotes + proposal.quote }
+}
+
+pub fn propose(edit ledger: Book, proposal: Proposal, signature: Signature) {
+  ledger.repairs.push(Repair { proposal, stage: :proposed, history: [step(:proposed, signature)] })
+}
+
+pub fn approve(edit ledger: Book, number: Int, signature: Signature) {
+  stage = find(ledger, number).stage
+  if stage is not :proposed { fail calls.invalid(why_not(stage)) }
+  advance(edit ledger.repairs[number], :approved, signature)
+}
+
+pub fn decline(edit ledger: Book, number: Int, signature: Signature) {
+  stage = find(ledger, number).stage
+  if stage is not :proposed { fail calls.invalid(why_not(stage)) }
+  advance(edit ledger.repairs[number], :declined, signature)
+}
+
+pub fn withdraw(edit ledger: Book, number: Int, signature: Signature) {
+  stage = find(ledger, number).stage
+  if stage is not (:proposed | :approved) { fail calls.invalid(why_not(stage)) }
+  advance(edit ledger.repairs[number], :withdrawn, signature)
+}
+
+// The bill takes the place of the quote, or of an earlier bill that was wrong.
+pub fn enter_bill(edit ledger: Book, number: Int, bill: Bill, signature: Signature) {
+  stage = find(ledger, number).stage
+  if stage is not (:approved | :billed(_)) { fail calls.invalid(why_not(stage)) }
+  advance(edit ledger.repairs[number], :billed(bill), signature)
+}
+
+fn advance(edit repair: Repair, stage: Stage, signature: Signature) {
+  repair.stage = stage
+  repair.history.push(step(stage, signature))
+}
+
+fn step(stage: Stage, signature: Signature) -> Step {
+  Step { stage, date: signature.date, by: signature.by, note: signature.note }
+}
+
+// Why a step can't be taken from this stage.
+fn why_not(stage: Stage) -> Str {
+  match stage {
+    :proposed => "The owner hasn't approved this repair yet."
+    :approved => "This repair has already been approved."
+    :declined => "This repair has been declined."
+    :withdrawn => "This repair has been withdrawn."
+    :billed(_) => "This repair has already been billed."
+  }
+}

@@ -1,0 +1,136 @@
+// A manager proposes a repair, its owner approves or declines it, and a manager enters its bill.
+import calls { Seen }
+import time { Date }
+import server/backend { Now, ServerZone, Staff, User }
+import ../share/calendar { month_of }
+import ../share/money { Usd }
+import ../share/totals { Totals }
+import ./access
+import ./account
+import ./book { Bill, Book, Note, Proposal, Repair, Stage }
+import ./dates { check_entry_date, today }
+import ./repair_steps { Signature, totals_if_approved }
+import ./state { State }
+
+// What approving a repair would do. An approval brings this back, to show what the owner saw.
+pub data Preview { number: Int, sent_this_month: Usd, current: Totals, if_approved: Totals }
+
+// Only a repair that's waiting for an answer has a preview.
+pub data ListedRepair { key number: Int, repair: Repair, preview: Preview? }
+
+fn preview_of(ledger: Book, number: Int, date: Date) -> Preview? {
+  repair = try ledger.repairs.get(number)
+  if repair.stage is not :proposed { return none }
+  current = ledger.totals()
+  if_approved = totals_if_approved(current, repair.proposal)
+  Preview { number, sent_this_month: ledger.sent_in(month_of(date)), current, if_approved }
+}
+
+pub fn listed(ledger: Book, date: Date) -> List<ListedRepair> {
+  var found = List<ListedRepair>()
+  for number, repair in ledger.repairs {
+    found.push(ListedRepair { number, repair, preview: preview_of(ledger, number, date) })
+  }
+
+  found
+}
+
+export query list(
+  user: User,
+  db: State,
+  zone: ServerZone,
+  now: Now,
+  id: Text,
+) -> List<ListedRepair> {
+  listed(access.house(db, user, id).house.book, today(zone, now))
+}
+
+export mutation propose(
+  staff: Staff,
+  edit db: State,
+  zone: ServerZone,
+  now: Now,
+  id: Text,
+  proposal: Proposal,
+) {
+  var visible = access.managed_house(db, staff, id)
+  repair_steps.propose(edit visible.house.book, proposal, signed(db, staff.id, today(zone, now)))
+  access.save(edit db, visible)
+}
+
+export mutation approve(
+  user: User,
+  edit db: State,
+  zone: ServerZone,
+  now: Now,
+  id: Text,
+  seen: Seen<Preview>,
+) {
+  var visible = access.owned_house(db, user, id)
+  (number, date) = (seen.value.number, today(zone, now))
+
+  // If there's no preview, the repair isn't waiting for an answer, and `approve` says why.
+  if preview_of(visible.house.book, number, date) is some(preview) {
+    seen.check_unchanged(preview, message: figures_have_changed)
+  }
+
+  repair_steps.approve(edit visible.house.book, number, signed(db, user.id, date))
+  access.save(edit db, visible)
+}
+
+const figures_have_changed =
+  "The figures have changed since you saw them. Look again before you approve."
+
+export mutation decline(
+  user: User,
+  edit db: State,
+  zone: ServerZone,
+  now: Now,
+  id: Text,
+  number: Int,
+  note: Note,
+) {
+  var visible = access.owned_house(db, user, id)
+  repair_steps.decline(edit visible.house.book, number, signed(db, user.id, today(zone, now), note))
+  access.save(edit db, visible)
+}
+
+export mutation withdraw(
+  staff: Staff,
+  edit db: State,
+  zone: ServerZone,
+  now: Now,
+  id: Text,
+  number: Int,
+  seen: Seen<Stage>,
+  note: Note,
+) {
+  var visible = access.managed_house(db, staff, id)
+  seen.check_unchanged(repair_steps.find(visible.house.book, number).stage)
+  signature = signed(db, staff.id, today(zone, now), note)
+  repair_steps.withdraw(edit visible.house.book, number, signature)
+  access.save(edit db, visible)
+}
+
+export mutation enter_bill(
+  staff: Staff,
+  edit db: State,
+  zone: ServerZone,
+  now: Now,
+  id: Text,
+  number: Int,
+  seen: Seen<Stage>,
+  bill: Bill,
+  note: Note,
+) {
+  var visible = access.managed_house(db, staff, id)
+  seen.check_unchanged(repair_steps.find(visible.house.book, number).stage)
+  signature = signed(db, staff.id, today(zone, now), note)
+  check_entry_date(bill.date, signature.date)
+  repair_steps.enter_bill(edit visible.house.book, number, bill, signature)
+  access.save(edit db, visible)
+}
+
+fn signed(db: State, user_id: Str, date: Date, note: Note = "") -> Signature {
+  Signature { by: account.name_of(db, user_id), date, note }
+}
