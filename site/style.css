@@ -14,8 +14,12 @@
 fieldset[name=code] { display: contents }
 
 .form-dialog { width: 30rem; text-align: start; white-space: normal }
-.form-dialog .columns { --column-width: 10rem; --gap: 1rem }
+.form-dialog:has(.review) { width: 42rem }
+.form-dialog form .columns { --column-width: 10rem; --gap: 1rem }
 .form-dialog > hgroup { margin-bottom: 1.25rem }
+
+/* Text that someone wrote, with their line breaks. */
+.as-typed { white-space: pre-line; overflow-wrap: anywhere }
 
 /* The one figure that a screen or a card is about, under its label. */
 .headline p { margin: 0; color: var(--muted-foreground) }

@@ -1,8 +1,10 @@
 import tasks
-import server/scenarios
+import test_tabs { css }
+import server/scenarios { becomes_true, wait }
+import ./account { signed_in }
 import ./book { bill_of }
 import ./main { play }
-import ./office { Office, office_with_rent, proposal_of }
+import ./office { Office, office_with_rent, proposal_of, sum_lines }
 import ./payouts
 import ./people { invited }
 
@@ -102,5 +104,83 @@ test "a bill can't be dated tomorrow" {
     firm = office_with_rent()
     firm.approve(firm.propose("Boiler", 600))
     expect firm.bill(0, 600, on: "2027-03-02") fails e and "{e}".contains("hasn't come yet")
+  })
+}
+
+// ## Through the page
+
+test "an owner sees what a quote would take off this month's payout, and approves" with test_tabs {
+  play(() => {
+    firm = office_with_rent()
+    firm.draw(200)
+    firm.manager.send(Server.payouts.send(firm.elm, 0, ""))
+    firm.approve(firm.propose("Gate", 50))
+    _ = firm.propose("Boiler", 600)
+    expect not firm.manager.open_tab("/houses/{firm.elm}").is_visible("Review Boiler")
+
+    tab = firm.ann.open_tab("/houses/{firm.elm}")
+    tab.click("Review Boiler")
+    expect tab.texts(css(".outlook strong")) == ["$1,450.00", "$850.00"]
+    expect tab.texts(css(".if-approved figcaption span"))
+      == ["Reserve $500.00", "Repairs $650.00", "Free to draw $650.00"]
+    expect tab.is_visible("Approving takes $600.00 off March's payout, and leaves no shortfall.")
+    tab.click("Approve")
+    expect sum_lines(tab)[5..] == ["Approved quotes −$650.00", "Free to draw $650.00"]
+  })
+}
+
+test "a quote that the house can't afford shows its shortfall, and is declined" with test_tabs {
+  play(() => {
+    firm = office_with_rent()
+    firm.draw(300)
+    _ = firm.propose("Roof", 3_600)
+    tab = firm.ann.open_tab("/houses/{firm.elm}")
+    tab.click("Review Roof")
+    expect tab.texts(css(".outlook strong")) == ["$1,500.00", "$0.00"]
+    expect tab.texts(css(".if-approved figcaption span"))
+      == ["Reserve $500.00", "Repairs $1,500.00", "Short $2,100.00"]
+    expect tab.has_text(css(".verdict"), "takes $1,500.00 off March's payout")
+    expect tab.has_text(css(".verdict"), "$2,100.00 short. 2 months' rent would cover that")
+    expect tab.has_text(css(".puts-on-hold"), "You've requested $300.00, but only $0.00 could be")
+
+    tab.click("Decline")
+    tab.type("Tell your manager why (optional)", "Too dear")
+    tab.click("Decline repair")
+    expect tab.texts(css(".history li"))
+      == ["Proposed by Admin on Mar 1, 2027", "Declined by ann on Mar 1, 2027: “Too dear”"]
+    expect firm.totals().quotes == 0
+  })
+}
+
+test "last month's payouts aren't part of this month's, and rent that's due is shown apart"
+    with test_tabs {
+  play(() => {
+    firm = office_with_rent()
+    firm.draw(1_400)
+    firm.manager.send(Server.payouts.send(firm.elm, 0, ""))
+    _ = firm.propose("Boiler", 600)
+    wait(744h)
+    tab = signed_in("ann").open_tab("/houses/{firm.elm}")
+    tab.click("Review Boiler")
+    expect tab.texts(css(".outlook strong")) == ["$100.00", "$0.00"]
+    expect tab.texts(css(".review .rent-due")) == [
+      "$2,000.00 of April's rent hasn't come in. With it and this repair, there would be $1,500.00 to draw.",
+    ]
+  })
+}
+
+test "Approve is stopped once if the figures change while the owner is looking" with test_tabs {
+  play(() => {
+    firm = office_with_rent()
+    firm.approve(firm.propose("Gate", 50))
+    _ = firm.propose("Boiler", 600)
+    tab = firm.ann.open_tab("/houses/{firm.elm}")
+    tab.click("Review Boiler")
+    firm.bill(0, 1_000)
+    expect becomes_true(15s, () => tab.has_text(css(".verdict"), "$100.00 short"))
+    tab.click("Approve")
+    expect tab.has_text(css("body"), "has changed since") and firm.totals().quotes == 0
+    tab.click("Approve")
+    expect firm.totals().quotes == 600
   })
 }

@@ -9,17 +9,21 @@ import ./payout_forms { RequestButton }
 import ./payouts_table { PayoutsTable }
 import ./receipt_forms { RentForm, TopUpForm }
 import ./receipts_table { ReceiptsTable }
+import ./repair_list { RepairList }
 import ./standing_card { StandingCard }
 import ../../src/receipts
 import ../../src/payouts
+import ../../src/repairs
 
 table Tab  | label: Str {
+  repairs  | "Repairs"
   receipts | "Money in"
   payouts  | "Payouts"
 }
 
-view HouseScreen(id: Text, edit tab: Tab = :receipts) at "/houses/{id}" in Shell {
+view HouseScreen(id: Text, edit tab: Tab = :repairs) at "/houses/{id}" in Shell {
   live house = await Server.houses.one(id)
+  live all_repairs = await Server.repairs.list(id)
   live all_receipts = await Server.receipts.list(id)
   live all_payouts = await Server.payouts.list(id)
 
@@ -41,6 +45,7 @@ view HouseScreen(id: Text, edit tab: Tab = :receipts) at "/houses/{id}" in Shell
     </tabs.Tabs>
     <tabs.Panel id="book">
       match @tab {
+        :repairs => <RepairList house={@house} all={@all_repairs}/>
         :receipts => <ReceiptsTable house={@house} all={@all_receipts}/>
         :payouts => <PayoutsTable house={@house} all={@all_payouts}/>
       }

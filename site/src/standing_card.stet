@@ -28,21 +28,27 @@ pub view StandingCard(house: Standing, children: view()) {
           "{dollars(@totals.requested)} has been requested, but the house can only spare {dollars(@totals.sendable())} now. A payout that doesn't fit is on hold until more comes in, or it's canceled."
         </p>
       }
-      if house.rent_due > 0 {
-        with_rent = Totals { ..@totals, rent: @totals.rent + house.rent_due }
-        <p class="muted rent-due">
-          "{dollars(house.rent_due)} of {month_name(house.today)}'s rent hasn't come in. "
-          if with_rent.shortfall() > 0 {
-            "With it, the house would still be {dollars(with_rent.shortfall())} short."
-          } else {
-            "With it, there would be {dollars(with_rent.available())} to draw."
-          }
-        </p>
-      }
+      <RentDue house={house} totals={@totals} opening="With it"/>
       <div class="row">children()</div>
     </div>
     <Sum totals={@totals}/>
   </div>
+}
+
+// Says what `totals` would leave once the rest of this month's rent has come in.
+pub view RentDue(house: Standing, totals: Totals, opening: Str) {
+  live with_rent = Totals { ..totals, rent: totals.rent + house.rent_due }
+
+  if house.rent_due > 0 {
+    <p class="muted rent-due">
+      "{dollars(house.rent_due)} of {month_name(house.today)}'s rent hasn't come in. {opening}, "
+      if @with_rent.shortfall() > 0 {
+        "the house would still be {dollars(@with_rent.shortfall())} short."
+      } else {
+        "there would be {dollars(@with_rent.available())} to draw."
+      }
+    </p>
+  }
 }
 
 view Sum(totals: Totals) {

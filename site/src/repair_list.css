@@ -1,0 +1,16 @@
+ul, ol { margin: 0; padding: 0; list-style: none }
+.repairs > li { display: flex; gap: 0.75rem 2rem; padding-block: 1rem; border-bottom: 1px solid var(--border) }
+.about { flex: 1; display: grid; align-content: start; gap: 0.375rem; min-width: 0; overflow-wrap: anywhere }
+.about > p { max-width: 46rem }
+.history { font-size: 0.8125rem; color: var(--muted-foreground) }
+.history > li { margin: 0 }
+.cost { display: grid; align-content: start; justify-items: end; gap: 0.5rem }
+.cost > p { display: grid; text-align: end }
+.cost b, .cost del { font-size: 1.125rem; font-variant-numeric: tabular-nums }
+.cost del, .cost small:not(.danger) { color: var(--muted-foreground) }
+
+@media (width < 40rem) {
+  .repairs > li { flex-direction: column }
+  .cost { grid-auto-flow: column; align-items: center; justify-content: space-between }
+  .cost > p { text-align: start }
+}
