@@ -184,3 +184,52 @@ test "Approve is stopped once if the figures change while the owner is looking" 
     expect firm.totals().quotes == 600
   })
 }
+
+test "a manager proposes a repair, enters its bill, and corrects that" with test_tabs {
+  play(() => {
+    firm = office_with_rent()
+    tab = firm.manager.open_tab("/houses/{firm.elm}")
+    tab.click("Propose a repair")
+    tab.type("What needs doing", "Boiler")
+    tab.type("Contractor", "Ace Heating")
+    tab.type("Quote", "600")
+    tab.click("Propose")
+    expect not tab.is_visible("Enter bill for Boiler")
+    firm.approve(0)
+    expect becomes_true(15s, () => tab.is_visible("Enter bill for Boiler"))
+    expect not firm.ann.open_tab("/houses/{firm.elm}").is_visible("Enter bill for Boiler")
+
+    tab.click("Enter bill for Boiler")
+    tab.type("Amount billed", "5400")
+    tab.click("Save bill")
+    expect tab.is_visible("$4,800.00 over the quote")
+    expect tab.texts(css("figcaption span")) == ["Short $3,900.00"]
+
+    tab.click("Correct bill for Boiler")
+    tab.type("Amount billed", "540")
+    tab.click("Save bill")
+    expect tab.texts(css(".cost p > *")) == ["$540.00", "$60.00 under the quote"]
+    expect sum_lines(tab) == [
+      "Rent collected to date $2,000.00",
+      "Repair bills −$540.00",
+      "Payouts sent $0.00",
+      "In hand $1,460.00",
+      "Standing reserve −$500.00",
+      "Approved quotes $0.00",
+      "Free to draw $960.00",
+    ]
+  })
+}
+
+test "withdrawing an approved repair frees its quote" with test_tabs {
+  play(() => {
+    firm = office_with_rent()
+    _ = firm.propose("Gate", 50)
+    firm.approve(firm.propose("Boiler", 600))
+    tab = firm.manager.open_tab("/houses/{firm.elm}")
+    tab.click("Withdraw Boiler")
+    tab.click("Withdraw repair")
+    expect tab.texts(css(".repairs .badge")) == ["Needs an answer", "Withdrawn"]
+    expect sum_lines(tab).last() == "Free to draw $1,500.00"
+  })
+}

@@ -9,6 +9,7 @@ import ./payout_forms { RequestButton }
 import ./payouts_table { PayoutsTable }
 import ./receipt_forms { RentForm, TopUpForm }
 import ./receipts_table { ReceiptsTable }
+import ./repair_forms { ProposalForm }
 import ./repair_list { RepairList }
 import ./standing_card { StandingCard }
 import ../../src/receipts
@@ -79,18 +80,20 @@ view Heading(house: Standing) {
   }
 }
 
-type Entry = rent | top_up
+type Entry = rent | top_up | repair
 
 view ManagerButtons(house: Standing) {
   var adding: Entry? = none
 
   <button class.primary={not house.may_draw} on.click={@adding = :rent}>"Record rent"</button>
+  <button on.click={@adding = :repair}>"Propose a repair"</button>
   if house.totals.shortfall() > 0 {
     <button on.click={@adding = :top_up}>"Record a top-up"</button>
   }
   if @adding == :rent {
     <RentForm key={house.id} house={house} on.close={@adding = none}/>
   }
+  if @adding == :repair { <ProposalForm house={house} on.close={@adding = none}/> }
   if @adding == :top_up {
     <TopUpForm key={house.id} house={house} on.close={@adding = none}/>
   }

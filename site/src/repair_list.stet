@@ -5,6 +5,7 @@ import ../../src/book { Repair, Stage, Step }
 import ../../src/houses { Standing }
 import ../../src/repairs { ListedRepair }
 import ./quote_review { ReviewButton }
+import ./repair_forms { RepairButtons }
 
 pub view RepairList(house: Standing, all: [ListedRepair]) {
   live ordered = all.sorted_by(listed => (urgency(listed.repair.stage), -listed.number))
@@ -40,6 +41,7 @@ view RepairRow(house: Standing, listed: ListedRepair) {
     <div class="cost">
       <Cost repair={listed.repair}/>
       <ReviewButton house={house} listed={listed}/>
+      <RepairButtons house={house} listed={listed}/>
     </div>
   </li>
 }

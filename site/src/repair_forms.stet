@@ -1,0 +1,125 @@
+// A manager's forms for proposing a repair, billing it and withdrawing it.
+import calls
+import widgets/toasts
+import ../../share/money { dollars }
+import ../../src/book { Bill }
+import ../../src/houses { Standing }
+import ../../src/repairs { ListedRepair }
+import ./forms { DateField, FormButtons, FormDialog, MoneyField }
+import ./layout { Field }
+
+pub view ProposalForm(house: Standing, on.close) {
+  <FormDialog
+    title="Propose a repair"
+    about="Nothing is held back until {house.owner} approves it."
+    on.close={on.close()}
+  >
+    <form
+      on.submit={
+        await Server.repairs.propose(house.id, form)
+        toasts.show("The quote is waiting for {house.owner}.", kind: :success)
+        on.close()
+      }
+    >
+      <Field label="What needs doing" name="title" required autocomplete="off"/>
+      <div class="columns">
+        <Field label="Contractor" name="contractor" required/>
+        <MoneyField label="Quote" name="quote"/>
+      </div>
+      <label>"Details for the owner (optional)" <textarea name="description"></textarea></label>
+      <FormButtons submit="Propose" on.close={on.close()}/>
+    </form>
+  </FormDialog>
+}
+
+type Chore = bill | withdraw
+
+pub view RepairButtons(house: Standing, listed: ListedRepair) {
+  var chore: Chore? = none
+  live stage = listed.repair.stage
+  live title = listed.repair.proposal.title
+
+  if house.may_manage and @stage is not (:declined | :withdrawn) {
+    <div class="row buttons">
+      if @stage is :billed(_) {
+        <button
+          class="ghost small"
+          aria-label="Correct bill for {@title}"
+          on.click={@chore = :bill}
+        >
+          "Correct bill"
+        </button>
+      } else {
+        <button class="ghost small" aria-label="Withdraw {@title}" on.click={@chore = :withdraw}>
+          "Withdraw"
+        </button>
+      }
+      if @stage is :approved {
+        <button class="small" aria-label="Enter bill for {@title}" on.click={@chore = :bill}>
+          "Enter bill"
+        </button>
+      }
+    </div>
+  }
+  if @chore == :bill {
+    <BillForm house={house} listed={listed} on.close={@chore = none}/>
+  }
+  if @chore == :withdraw {
+    <WithdrawForm house={house} listed={listed} on.close={@chore = none}/>
+  }
+}
+
+view BillForm(house: Standing, listed: ListedRepair, on.close) {
+  live decision = calls.deciding_on(listed.repair.stage)
+  live earlier: Bill? = if listed.repair.stage is :billed(bill) { bill } else { none }
+  live replaced = if @earlier is some(bill) {
+    "bill of {dollars(bill.amount)}"
+  } else {
+    "quote of {dollars(listed.repair.proposal.quote)}"
+  }
+
+  <FormDialog
+    title={listed.repair.proposal.title}
+    about="This bill takes the place of the {@replaced}."
+    on.close={on.close()}
+  >
+    <form
+      on.submit={
+        await Server.repairs.enter_bill(house.id, listed.number, @decision.seen, form)
+        on.close()
+      }
+    >
+      <div class="columns">
+        <MoneyField label="Amount billed" name="amount"/>
+        <DateField label="Billed on" today={house.today} initial={@earlier?.date}/>
+      </div>
+      <Field
+        label="Note (optional)"
+        name="note"
+        placeholder="Invoice number, or why it differs"
+        autocomplete="off"
+      />
+      <FormButtons submit="Save bill" on.close={on.close()}/>
+    </form>
+  </FormDialog>
+}
+
+view WithdrawForm(house: Standing, listed: ListedRepair, on.close) {
+  live decision = calls.deciding_on(listed.repair.stage)
+
+  <FormDialog
+    title="Withdraw “{listed.repair.proposal.title}”?"
+    about="Nothing will be held for it, and it can't be billed. For a new quote, propose it again."
+    on.close={on.close()}
+  >
+    <form
+      on.submit={
+        await Server.repairs.withdraw(house.id, listed.number, @decision.seen, form)
+        on.close()
+      }
+    >
+      <Field label="Tell the owner why (optional)" name="note" autocomplete="off"/>
+      <FormButtons submit="Withdraw repair" on.close={on.close()}/>
+    </form>
+  </FormDialog>
+}
