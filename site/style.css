@@ -35,3 +35,12 @@ fieldset[name=code] { display: contents }
 .sum .total:not(:last-child) { margin-bottom: 0.625rem }
 .sum .total dt { color: inherit; font-weight: inherit }
 .sum .short { color: var(--destructive) }
+
+/* The first screen. */
+.house-cards { --headline-size: 2.25rem; display: grid; grid-template-columns: repeat(auto-fit, minmax(min(21rem, 100%), 1fr)); gap: 1rem }
+.house-cards article > .row { margin-top: auto }
+.address { color: inherit; font-weight: 600; text-decoration-color: var(--input) }
+.waiting { display: grid; gap: 0.5rem }
+.waiting [role=tabpanel] { max-height: 20rem; overflow-y: auto }
+.for-you { border-inline-start: 4px solid var(--warning-mark) }
+.buttons { flex-wrap: nowrap; justify-content: end }

@@ -32,7 +32,7 @@ fn terms_of(house: House) -> Terms {
   Terms { address: house.address, monthly_rent: house.monthly_rent, reserve: house.book.reserve }
 }
 
-fn standing(db: State, user: User, visible: Visible, date: Date) -> Standing {
+pub fn standing(db: State, user: User, visible: Visible, date: Date) -> Standing {
   (house, month) = (visible.house, month_of(date))
   Standing {
     id: visible.id,
@@ -46,10 +46,6 @@ fn standing(db: State, user: User, visible: Visible, date: Date) -> Standing {
     may_manage: access.is_manager(user),
     may_remove: access.is_manager(user) and house.book.is_blank(),
   }
-}
-
-export query list(user: User, db: State, zone: ServerZone, now: Now) -> List<Standing> {
-  access.houses(db, user).map(visible => standing(db, user, visible, today(zone, now)))
 }
 
 export query one(user: User, db: State, zone: ServerZone, now: Now, id: Text) -> Standing {

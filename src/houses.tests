@@ -3,14 +3,15 @@ import server/scenarios { anonymous }
 import ./main { play }
 import ./office { Office, open_office, sum_lines, terms_for }
 import ./people { invited }
+import ./overview
 
 test "an owner's list has only their houses, and a manager's has all" with scenarios, test_tabs {
   play(() => {
     (Office { manager, ann, .. }, (_, bo_id)) = (open_office(), invited("bo"))
     _ = manager.send(Server.houses.add(bo_id, terms_for("7 Oak Lane")))
     expect ann.open_tab("/").texts(css(".address")) == ["12 Elm Street"]
-    expect manager.open_tab("/").texts(css(".address")) == ["12 Elm Street", "7 Oak Lane"]
-    expect anonymous().send(Server.houses.list()) fails e and e.kind is :signed_out
+    expect manager.open_tab("/").texts(css(".address")) == ["7 Oak Lane", "12 Elm Street"]
+    expect anonymous().send(Server.overview.list()) fails e and e.kind is :signed_out
   })
 }
 

@@ -18,21 +18,25 @@ pub view StandingCard(house: Standing, children: view()) {
         <strong class.nothing={@totals.available() == 0}>{dollars(@totals.available())}</strong>
       </div>
       <MoneyBar totals={@totals}/>
-      if @totals.shortfall() > 0 {
-        <p class="alert danger shortfall">
-          "This house is {dollars(@totals.shortfall())} short. Nothing can be drawn until rent, or a top-up sent to the manager, covers that."
-        </p>
-      }
-      if @totals.requested > @totals.sendable() {
-        <p class="alert warning on-hold">
-          "{dollars(@totals.requested)} has been requested, but the house can only spare {dollars(@totals.sendable())} now. A payout that doesn't fit is on hold until more comes in, or it's canceled."
-        </p>
-      }
+      <Warnings totals={@totals}/>
       <RentDue house={house} totals={@totals} opening="With it"/>
       <div class="row">children()</div>
     </div>
     <Sum totals={@totals}/>
   </div>
+}
+
+pub view Warnings(totals: Totals) {
+  if totals.shortfall() > 0 {
+    <p class="alert danger shortfall">
+      "This house is {dollars(totals.shortfall())} short. Nothing can be drawn until rent, or a top-up sent to the manager, covers that."
+    </p>
+  }
+  if totals.requested > totals.sendable() {
+    <p class="alert warning on-hold">
+      "{dollars(totals.requested)} has been requested, but the house can only spare {dollars(totals.sendable())} now. A payout that doesn't fit is on hold until more comes in, or it's canceled."
+    </p>
+  }
 }
 
 // Says what `totals` would leave once the rest of this month's rent has come in.

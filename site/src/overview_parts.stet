@@ -1,0 +1,66 @@
+// The figures and the lists of things to do that the first screen is made of.
+import locale
+import ../../share/money { Usd, dollars }
+import ../../src/houses { Standing }
+import ../../src/overview { Overview }
+import ./payout_forms { WaitingPayoutButtons }
+import ./quote_review { ReviewButton }
+import ./repair_forms { RepairButtons }
+
+pub view Stat(label: Str, amount: Usd, is_bad: Bool = false) {
+  <div><dt>{label}</dt><dd class.danger={is_bad}>{dollars(amount)}</dd></div>
+}
+
+pub view QuotesToAnswer(all: [Overview]) {
+  <ul class="list to-answer">
+    for it in all key it.house.id {
+      for listed in it.to_answer {
+        proposal = listed.repair.proposal
+        <Waiting house={it.house} title={proposal.title} amount={proposal.quote}>
+          <ReviewButton house={it.house} listed={listed}/>
+        </Waiting>
+      }
+    }
+  </ul>
+}
+
+pub view RepairsToBill(all: [Overview]) {
+  <ul class="list to-bill">
+    for it in all key it.house.id {
+      for listed in it.to_bill {
+        proposal = listed.repair.proposal
+        <Waiting house={it.house} title={proposal.title} amount={proposal.quote}>
+          <RepairButtons house={it.house} listed={listed}/>
+        </Waiting>
+      }
+    }
+  </ul>
+}
+
+pub view PayoutsToSend(all: [Overview]) {
+  <ul class="list to-send">
+    for it in all key it.house.id {
+      for listed in it.to_send {
+        asked = locale.date(listed.payout.requested_on, :month_and_day)
+        <Waiting
+          house={it.house}
+          title="{it.house.owner}, since {asked}"
+          amount={listed.payout.amount}
+        >
+          if listed.is_on_hold { <span class="badge danger">"On hold"</span> }
+          <WaitingPayoutButtons house={it.house} listed={listed}/>
+        </Waiting>
+      }
+    }
+  </ul>
+}
+
+view Waiting(house: Standing, title: Str, amount: Usd, children: view()) {
+  <li>
+    <div>
+      <p><b>{dollars(amount)}</b>" · {title}"</p>
+      <small><a href="/houses/{house.id}">{house.terms.address}</a></small>
+    </div>
+    children()
+  </li>
+}
