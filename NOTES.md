@@ -33,3 +33,4 @@ The money:
 - A house that was added by mistake can be removed, with its book, if it has no payouts, and all its other entries are voided, declined or withdrawn. An invitation can't be deleted while that person has a house.
 - Days and months go by the server's time zone.
 - The app moves no money. A manager marks a payout as sent, and makes the transfer at their bank. If two payouts are waiting and only one fits, either may be sent.
+- A statement goes by each entry's own date, so voiding a receipt or correcting a bill changes the statement for that entry's year.

@@ -44,3 +44,6 @@ fieldset[name=code] { display: contents }
 .waiting [role=tabpanel] { max-height: 20rem; overflow-y: auto }
 .for-you { border-inline-start: 4px solid var(--warning-mark) }
 .buttons { flex-wrap: nowrap; justify-content: end }
+
+.statement select { flex: none; width: 7rem }
+.statement .stats dd { font-size: 1.375rem }

@@ -4,6 +4,7 @@ import server/http
 import ./account
 import ./account_mail
 import ./houses
+import ./movements
 import ./overview
 import ./payouts
 import ./people
@@ -23,6 +24,7 @@ pub fn config() -> http.Config {
 pub fn add(edit router: backend.Router) {
   account.add_routes(edit router)
   houses.add_routes(edit router)
+  movements.add_routes(edit router)
   overview.add_routes(edit router)
   payouts.add_routes(edit router)
   people.add_routes(edit router)

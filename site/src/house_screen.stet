@@ -12,14 +12,17 @@ import ./receipts_table { ReceiptsTable }
 import ./repair_forms { ProposalForm }
 import ./repair_list { RepairList }
 import ./standing_card { StandingCard }
+import ./statement_panel { StatementPanel }
 import ../../src/receipts
 import ../../src/payouts
 import ../../src/repairs
+import ../../src/movements
 
-table Tab  | label: Str {
-  repairs  | "Repairs"
-  receipts | "Money in"
-  payouts  | "Payouts"
+table Tab   | label: Str {
+  repairs   | "Repairs"
+  receipts  | "Money in"
+  payouts   | "Payouts"
+  statement | "Statement"
 }
 
 view HouseScreen(id: Text, edit tab: Tab = :repairs) at "/houses/{id}" in Shell {
@@ -27,6 +30,7 @@ view HouseScreen(id: Text, edit tab: Tab = :repairs) at "/houses/{id}" in Shell 
   live all_repairs = await Server.repairs.list(id)
   live all_receipts = await Server.receipts.list(id)
   live all_payouts = await Server.payouts.list(id)
+  live all_movements = await Server.movements.list(id)
 
   <title>{@house.terms.address}</title>
   <Heading house={@house}/>
@@ -49,6 +53,7 @@ view HouseScreen(id: Text, edit tab: Tab = :repairs) at "/houses/{id}" in Shell 
         :repairs => <RepairList house={@house} all={@all_repairs}/>
         :receipts => <ReceiptsTable house={@house} all={@all_receipts}/>
         :payouts => <PayoutsTable house={@house} all={@all_payouts}/>
+        :statement => <StatementPanel key={id} house={@house} all={@all_movements}/>
       }
     </tabs.Panel>
   </div>

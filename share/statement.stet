@@ -1,0 +1,34 @@
+// A year's statement for a house, which has all the money that really moved.
+import time { Date }
+import ./money { Usd }
+
+pub table Kind | label: Str {
+  rent         | "Rent"
+  top_up       | "Top-up"
+  bill         | "Repair bill"
+  payout       | "Payout"
+}
+
+// `amount` is below zero for money that went out.
+pub data Movement { date: Date, kind: Kind, detail: Text, amount: Usd }
+
+pub data Line { movement: Movement, balance: Usd }
+
+pub data Statement { opening: Usd, lines: List<Line>, closing: Usd }
+
+// Within a day, money that came in is listed before money that went out.
+pub fn for_year(movements: [Movement], year: Int) -> Statement {
+  opening = movements.filter(it => it.date.year < year).sum(it => it.amount)
+  in_order = movements.filter(it => it.date.year == year).sorted_by(it => (it.date, Int(it.kind)))
+  var balance = opening, lines = List<Line>()
+  for movement in in_order {
+    balance += movement.amount
+    lines.push(Line { movement, balance })
+  }
+
+  Statement { opening, lines, closing: balance }
+}
+
+pub fn Statement.total(self, kind: Kind) -> Usd {
+  @lines.filter(line => line.movement.kind == kind).sum(line => line.movement.amount)
+}

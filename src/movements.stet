@@ -1,0 +1,33 @@
+// The money that has moved in and out of a house, from which the page makes its statements.
+import server/backend { User }
+import ../share/statement { Kind, Movement }
+import ./access
+import ./book { Book, Payout, Receipt, Repair }
+import ./state { State }
+
+export query list(user: User, db: State, id: Text) -> List<Movement> {
+  all_in(access.house(db, user, id).house.book)
+}
+
+fn all_in(ledger: Book) -> List<Movement> {
+  ledger.receipts.filter_map(of_receipt)
+    + ledger.repairs.filter_map(of_repair)
+    + ledger.payouts.filter_map(of_payout)
+}
+
+fn of_receipt(receipt: Receipt) -> Movement? {
+  if receipt.is_void { return none }
+  kind: Kind = if receipt.source is :top_up { :top_up } else { :rent }
+  Movement { date: receipt.date, kind, detail: receipt.note, amount: receipt.amount }
+}
+
+fn of_repair(repair: Repair) -> Movement? {
+  :billed(bill) = repair.stage else return none
+  detail: Text = "{repair.proposal.title} ({repair.proposal.contractor})"
+  Movement { date: bill.date, kind: :bill, detail, amount: -bill.amount }
+}
+
+fn of_payout(payout: Payout) -> Movement? {
+  :sent(date) = payout.status else return none
+  Movement { date, kind: :payout, detail: payout.note, amount: -payout.amount }
+}

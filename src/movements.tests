@@ -1,0 +1,50 @@
+import calls { Seen }
+import test_tabs { css }
+import server/scenarios
+import ./book { day, month }
+import ./main { play }
+import ./office { Office, office_with_rent, table_rows }
+import ./payouts
+import ./receipts { Payment }
+
+test "the last statement ends with the money that's in hand" (ledger: Book) {
+  last_year = all_in(ledger).map(it => it.date.year).max() else 2027
+  expect statement.for_year(all_in(ledger), last_year).closing == ledger.totals().balance()
+}
+
+// December's rent is recorded last, and a quote and a request are left waiting.
+fn office_with_two_years() -> Office {
+  firm = office_with_rent()
+  firm.draw(300)
+  firm.draw(7)
+  firm.manager.send(Server.payouts.send(firm.elm, 0, "=ACH"))
+  firm.approve(firm.propose("Gate", 50))
+  firm.approve(firm.propose("Boiler", 600))
+  firm.bill(1, 640, on: "2027-01-01")
+  late = Payment { amount: 1_900, date: day("2026-12-31") }
+  firm.manager.send(Server.receipts.record_rent(firm.elm, Seen.of(2_000), month("2026-12"), late))
+  firm
+}
+
+test "an owner reads each year's statement, and downloads one" with scenarios, test_tabs {
+  play(() => {
+    firm = office_with_two_years()
+    tab = firm.ann.open_tab("/houses/{firm.elm}")
+    tab.click("Statement")
+    expect tab.texts(css(".stats dd"))
+      == ["$1,900.00", "$2,000.00", "−$640.00", "−$300.00", "$2,960.00"]
+    expect table_rows(tab) == [
+      "Repair bill | Jan 1, 2027 | Boiler (Ace Repairs) | −$640.00 | $1,260.00",
+      "Rent | Mar 1, 2027 | $2,000.00 | $3,260.00",
+      "Payout | Mar 1, 2027 | =ACH | −$300.00 | $2,960.00",
+    ]
+
+    tab.click("Download")
+    [file] = tab.downloads() else panic("there should be one download")
+    expect file.name == "12 Elm Street 2027.csv"
+    expect file.text().replace(`"`, "").lines().last() == "2027-03-01,Payout,'=ACH,-300.00,2960.00"
+
+    tab.type("Year", "2026")
+    expect table_rows(tab) == ["Rent | Dec 31, 2026 | $1,900.00 | $1,900.00"]
+  })
+}
