@@ -34,3 +34,4 @@ The money:
 - Days and months go by the server's time zone.
 - The app moves no money. A manager marks a payout as sent, and makes the transfer at their bank. If two payouts are waiting and only one fits, either may be sent.
 - A statement goes by each entry's own date, so voiding a receipt or correcting a bill changes the statement for that entry's year.
+- An owner is mailed a link when a manager proposes or bills a repair, or sends or cancels a payout. Managers get no mail, and find what's waiting on their first screen.

@@ -2,11 +2,12 @@
 // requests that arrive together, the second is checked against a book that has the first.
 import calls
 import time { Date }
-import server/backend { Now, ServerZone, Staff, User }
+import server/backend { Now, ServerZone, Staff, Tx, User }
 import ../share/money { Amount, dollars }
 import ./access
 import ./book { Book, Note, Payout }
 import ./dates { today }
+import ./owner_mail
 import ./state { State }
 
 // A payout is on hold if the money for it has gone since it was requested.
@@ -65,6 +66,7 @@ fn add_request(edit ledger: Book, amount: Amount, date: Date) {
 export mutation cancel(
   user: User,
   edit db: State,
+  edit tx: Tx,
   zone: ServerZone,
   now: Now,
   id: Text,
@@ -73,12 +75,14 @@ export mutation cancel(
   var visible = access.house(db, user, id)
   check_is_waiting(visible.house.book, number)
   visible.house.book.payouts[number].status = :canceled(today(zone, now))
+  if not access.is_owner(user, visible) { owner_mail.tell(edit tx, visible, :payout_canceled) }
   access.save(edit db, visible)
 }
 
 export mutation send(
   staff: Staff,
   edit db: State,
+  edit tx: Tx,
   zone: ServerZone,
   now: Now,
   id: Text,
@@ -87,6 +91,7 @@ export mutation send(
 ) {
   var visible = access.managed_house(db, staff, id)
   mark_sent(edit visible.house.book, number, today(zone, now), note)
+  owner_mail.tell(edit tx, visible, :payout_sent)
   access.save(edit db, visible)
 }
 

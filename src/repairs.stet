@@ -1,7 +1,7 @@
 // A manager proposes a repair, its owner approves or declines it, and a manager enters its bill.
 import calls { Seen }
 import time { Date }
-import server/backend { Now, ServerZone, Staff, User }
+import server/backend { Now, ServerZone, Staff, Tx, User }
 import ../share/calendar { month_of }
 import ../share/money { Usd }
 import ../share/totals { Totals }
@@ -9,6 +9,7 @@ import ./access
 import ./account
 import ./book { Bill, Book, Note, Proposal, Repair, Stage }
 import ./dates { check_entry_date, today }
+import ./owner_mail
 import ./repair_steps { Signature, totals_if_approved }
 import ./state { State }
 
@@ -48,6 +49,7 @@ export query list(
 export mutation propose(
   staff: Staff,
   edit db: State,
+  edit tx: Tx,
   zone: ServerZone,
   now: Now,
   id: Text,
@@ -55,6 +57,7 @@ export mutation propose(
 ) {
   var visible = access.managed_house(db, staff, id)
   repair_steps.propose(edit visible.house.book, proposal, signed(db, staff.id, today(zone, now)))
+  owner_mail.tell(edit tx, visible, :quote)
   access.save(edit db, visible)
 }
 
@@ -115,6 +118,7 @@ export mutation withdraw(
 export mutation enter_bill(
   staff: Staff,
   edit db: State,
+  edit tx: Tx,
   zone: ServerZone,
   now: Now,
   id: Text,
@@ -128,6 +132,7 @@ export mutation enter_bill(
   signature = signed(db, staff.id, today(zone, now), note)
   check_entry_date(bill.date, signature.date)
   repair_steps.enter_bill(edit visible.house.book, number, bill, signature)
+  owner_mail.tell(edit tx, visible, :bill)
   access.save(edit db, visible)
 }
 

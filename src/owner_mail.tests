@@ -1,0 +1,44 @@
+import server/scenarios { Checkpoint, checkpoint, last_as_reply, wait }
+import ./main { play }
+import ./office { office_with_rent }
+import ./payouts
+import ./people
+
+with scenarios
+
+// Returns the one mail that `act` causes Ann to get, or none if she gets none.
+fn mail_after(act: fn()) -> Text? {
+  since = checkpoint()
+  act()
+  wait(20s)
+  sent = since.outgoing_calls("MAIL ann@example.com")
+  expect sent.size <= 1
+  if sent.is_empty() { none } else { last_as_reply(sent).body }
+}
+
+test "an owner is mailed about what a manager does, and not about what she does" {
+  play(() => {
+    firm = office_with_rent()
+    quoted = mail_after(() => _ = firm.propose("Boiler", 600)) else ""
+    expect quoted.starts_with(News.quote.subject)
+    expect quoted.contains("https://app.example/houses/{firm.elm}")
+    expect mail_after(() => firm.approve(0)) is none
+    expect (mail_after(() => firm.bill(0, 600)) else "").starts_with(News.bill.subject)
+
+    for _ in 0..3 { firm.draw(10) }
+    sent = mail_after(() => firm.manager.send(Server.payouts.send(firm.elm, 0, ""))) else ""
+    expect sent.starts_with(News.payout_sent.subject)
+    canceled = mail_after(() => firm.manager.send(Server.payouts.cancel(firm.elm, 1))) else ""
+    expect canceled.starts_with(News.payout_canceled.subject)
+    expect mail_after(() => firm.ann.send(Server.payouts.cancel(firm.elm, 2))) is none
+  })
+}
+
+test "an owner who has been disabled isn't mailed" {
+  play(() => {
+    firm = office_with_rent()
+    firm.draw(10)
+    firm.manager.send(Server.people.set_disabled(firm.ann_id, true))
+    expect mail_after(() => firm.manager.send(Server.payouts.cancel(firm.elm, 0))) is none
+  })
+}
