@@ -23,3 +23,13 @@ pub fn Totals.sendable(self) -> Usd { max(0, @balance() - @held()) }
 pub fn Totals.available(self) -> Usd { max(0, @balance() - @held() - @requested) }
 
 pub fn Totals.shortfall(self) -> Usd { max(0, @held() - @balance()) }
+
+// Drawing all that's offered never leaves a house short, and a cent more would.
+pub proof fn offers_just_what_is_spare(totals: Totals) {
+  require totals.requested >= 0
+
+  spec money_in = totals.rent + totals.top_ups
+  spec spoken_for = totals.bills + totals.sent + totals.requested + totals.reserve + totals.quotes
+  claim totals.available() == if money_in > spoken_for { money_in - spoken_for } else { 0 }
+  claim totals.available() == 0 or totals.shortfall() == 0
+}

@@ -1,5 +1,5 @@
 // A house's book, which has every entry that its figures come from. No total is saved, so none can
-// disagree with the entries. Entries are never removed, so each one's position is its id.
+// disagree with the entries. Entries are never removed, so each one's position is its number.
 import time { Date, YearMonth }
 import ../share/calendar { month_of }
 import ../share/money { Amount, AmountOrZero, Usd }
@@ -59,6 +59,15 @@ pub fn Repair.billed(self) -> Usd {
   if @stage is :billed(bill) { bill.amount } else { 0 }
 }
 
+pub proof fn counts_as_quote_or_bill(repair: Repair) {
+  claim repair.held() == 0 or repair.billed() == 0
+  claim repair.held() + repair.billed() == match repair.stage {
+    :approved => repair.proposal.quote
+    :billed(bill) => bill.amount
+    :proposed | :declined | :withdrawn => 0
+  }
+}
+
 // ## Payouts
 
 pub type PayoutStatus = requested | canceled(Date) | sent(Date)
@@ -108,5 +117,24 @@ pub fn Book.rent_for(self, month: YearMonth) -> Usd {
 pub fn Book.sent_in(self, month: YearMonth) -> Usd {
   @payouts.sum(payout => {
     if payout.status is :sent(date) and month_of(date) == month { payout.paid() } else { 0 }
+  })
+}
+
+// ## For claims
+// These go straight to the entries, so that they can't share a mistake with `totals`.
+
+pub spec fn Book.cents_received(self) -> Int {
+  @receipts.sum(receipt => if receipt.is_void { 0 } else { receipt.amount.units })
+}
+
+pub spec fn Book.cents_promised(self) -> Int {
+  @payouts.sum(payout => if payout.status is :canceled(_) { 0 } else { payout.amount.units })
+}
+
+pub spec fn Book.cents_for_repairs(self) -> Int {
+  @repairs.sum(repair => match repair.stage {
+    :approved => repair.proposal.quote.units
+    :billed(bill) => bill.amount.units
+    else => 0
   })
 }

@@ -12,8 +12,12 @@ pub fn payouts_are_covered(before: Book, after: Book) -> Bool {
 }
 
 pub fn repairs_go_in_order(before: Book, after: Book) -> Bool {
-  for id, repair in after.repairs {
-    if not may_follow(before.repairs.get(id)?.stage, repair.stage) { return false }
+  claim result == every i in 0..after.repairs.size {
+    may_follow(before.repairs.get(i)?.stage, after.repairs[i].stage)
+  }
+
+  for i, repair in after.repairs {
+    if not may_follow(before.repairs.get(i)?.stage, repair.stage) { return false }
   }
 
   true
@@ -37,10 +41,13 @@ pub fn keeps_its_entries(before: Book, after: Book) -> Bool {
     and all_kept(before.payouts, after.payouts, is_same_payout)
 }
 
-fn all_kept<T>(before: [T], after: [T], is_same: fn(T, T) -> Bool) -> Bool {
+fn all_kept<T>(before: [T], after: [T], is_same: pure fn(T, T) -> Bool) -> Bool {
+  claim result
+    == (before.size <= after.size and every i in 0..before.size { is_same(before[i], after[i]) })
+
   if after.size < before.size { return false }
-  for id, entry in before {
-    if not is_same(entry, after[id]) { return false }
+  for i, entry in before {
+    if not is_same(entry, after[i]) { return false }
   }
 
   true
@@ -58,22 +65,32 @@ fn is_same_payout(before: Payout, after: Payout) -> Bool {
 
 // Whether the change requests a payout, or answers a quote.
 pub fn needs_the_owner(before: Book, after: Book) -> Bool {
-  for id, repair in after.repairs {
-    is_answer = repair.stage is :approved | :declined
-    if is_answer and before.repairs.get(id)?.stage != repair.stage { return true }
-  }
-
-  after.payouts.size > before.payouts.size
+  moves_a_repair(before, after, as_owner: true) or after.payouts.size > before.payouts.size
 }
 
 // Whether the change does more than answer quotes, and request or cancel payouts.
 pub fn needs_a_manager(before: Book, after: Book) -> Bool {
-  for id, repair in after.repairs {
-    is_answer = repair.stage is :approved | :declined
-    if not is_answer and before.repairs.get(id)?.stage != repair.stage { return true }
+  moves_a_repair(before, after, as_owner: false)
+    or after.reserve != before.reserve
+    or after.receipts != before.receipts
+    or count_sent(after) != count_sent(before)
+}
+
+fn count_sent(ledger: Book) -> Int { ledger.payouts.count(payout => payout.status is :sent(_)) }
+
+fn moves_a_repair(before: Book, after: Book, as_owner: Bool) -> Bool {
+  claim result == any i in 0..after.repairs.size {
+    is_move(before.repairs.get(i)?.stage, after.repairs[i].stage, as_owner)
   }
 
-  after.reserve != before.reserve
-    or after.receipts != before.receipts
-    or after.totals().sent != before.totals().sent
+  for i, repair in after.repairs {
+    if is_move(before.repairs.get(i)?.stage, repair.stage, as_owner) { return true }
+  }
+
+  false
+}
+
+// Approving and declining are the owner's moves, and the rest are a manager's.
+fn is_move(old_stage: Stage?, new_stage: Stage, as_owner: Bool) -> Bool {
+  old_stage != new_stage and (new_stage is :approved | :declined) == as_owner
 }

@@ -51,6 +51,16 @@ export mutation request(
 }
 
 fn add_request(edit ledger: Book, amount: Amount, date: Date) {
+  spec was = (old ledger).totals()
+  claim succeeds == (amount <= was.available())
+  claim if succeeds { ledger.totals().requested == was.requested + amount }
+
+  // The manager never promises an owner money that they don't have, or will need for a repair.
+  claim if succeeds {
+    ledger.cents_promised() + ledger.cents_for_repairs() + ledger.reserve.units
+      <= ledger.cents_received()
+  }
+
   available = ledger.totals().available()
   if amount > available {
     fail calls.invalid(
@@ -96,6 +106,13 @@ export mutation send(
 }
 
 fn mark_sent(edit ledger: Book, number: Int, date: Date, note: Note) {
+  spec was = (old ledger).totals()
+  claim succeeds
+    == ((old ledger).payouts.get(number) is some(payout)
+      and payout.status is :requested
+      and payout.amount <= was.sendable())
+  claim if succeeds and ledger.totals() returns totals { totals.shortfall() == 0 }
+
   check_is_waiting(ledger, number)
   sendable = ledger.totals().sendable()
   if ledger.payouts[number].amount > sendable {

@@ -21,6 +21,18 @@ pub fn propose(edit ledger: Book, proposal: Proposal, signature: Signature) {
 }
 
 pub fn approve(edit ledger: Book, number: Int, signature: Signature) {
+  spec was = (old ledger).totals()
+  claim succeeds == ((old ledger).repairs.get(number)?.stage == :proposed)
+  claim if succeeds {
+    ledger.totals() == totals_if_approved(was, ledger.repairs[number].proposal)
+  }
+
+  // Every cent of the quote shows, as less to pay out or as more of a shortfall.
+  claim if succeeds {
+    was.sendable() - ledger.totals().sendable() + ledger.totals().shortfall() - was.shortfall()
+      == ledger.repairs[number].proposal.quote
+  }
+
   stage = find(ledger, number).stage
   if stage is not :proposed { fail calls.invalid(why_not(stage)) }
   advance(edit ledger.repairs[number], :approved, signature)
@@ -40,6 +52,13 @@ pub fn withdraw(edit ledger: Book, number: Int, signature: Signature) {
 
 // The bill takes the place of the quote, or of an earlier bill that was wrong.
 pub fn enter_bill(edit ledger: Book, number: Int, bill: Bill, signature: Signature) {
+  spec was = (old ledger).totals()
+  claim if (old ledger).repairs.get(number) is some(repair) and repair.stage is :approved {
+    succeeds
+      and ledger.totals().quotes == was.quotes - repair.proposal.quote
+      and ledger.totals().bills == was.bills + bill.amount
+  }
+
   stage = find(ledger, number).stage
   if stage is not (:approved | :billed(_)) { fail calls.invalid(why_not(stage)) }
   advance(edit ledger.repairs[number], :billed(bill), signature)

@@ -52,7 +52,8 @@ pub State is saved_state.Stored {
   staff_role = Role.manager.rank()  // The lowest rank for an export that takes `Staff`.
 
   // This runs after every change, whichever mutation, job or sign-up made it. If a rule is broken,
-  // nothing is saved.
+  // nothing is saved. Each `proved require` has the prover show that no mutation can break its
+  // rule.
   fn rules(before: State, after: State, edit tx: saved_state.Tx) {
     State { names, houses } = after
     is_manager = tx.role >= Role.manager.rank()
@@ -64,47 +65,52 @@ pub State is saved_state.Stored {
       old_row is none or new_row is none or old_row?.owner == new_row?.owner
     })
 
-    tx.guard_rule("a house never changes owner", same_owner)
+    kept_same_owner = tx.keeps_rule("a house never changes owner", same_owner)
+    proved require kept_same_owner
 
     are_covered = houses.all_changes(before.houses, (_, old_row, new_row) => {
       book_rules.payouts_are_covered(book_in(old_row), book_in(new_row))
     })
 
-    tx.guard_rule("a payout is never more than what's left", are_covered)
+    kept_are_covered = tx.keeps_rule("a payout is never more than what's left", are_covered)
+    proved require kept_are_covered
 
     are_in_order = houses.all_changes(before.houses, (_, old_row, new_row) => {
       book_rules.repairs_go_in_order(book_in(old_row), book_in(new_row))
     })
 
-    tx.guard_rule("a repair is proposed, then approved, and only then billed", are_in_order)
+    kept_are_in_order =
+      tx.keeps_rule("a repair is proposed, then approved, and only then billed", are_in_order)
+    proved require kept_are_in_order
 
     are_kept = houses.all_changes(before.houses, (_, old_row, new_row) => {
       if new_row is none { return book_in(old_row).is_blank() }
       book_rules.keeps_its_entries(book_in(old_row), book_in(new_row))
     })
 
-    tx.guard_rule("no entry is erased or rewritten", are_kept)
+    kept_are_kept = tx.keeps_rule("no entry is erased or rewritten", are_kept)
+    proved require kept_are_kept
 
     owner_decides = houses.all_changes(before.houses, (_, old_row, new_row) => {
       old_row?.owner == tx.user_id
         or not book_rules.needs_the_owner(book_in(old_row), book_in(new_row))
     })
 
-    tx.guard_rule("only the owner answers a quote or requests a payout", owner_decides)
+    kept_owner_decides =
+      tx.keeps_rule("only the owner answers a quote or requests a payout", owner_decides)
+    proved require kept_owner_decides
 
     is_owners_own = houses.all_changes(before.houses, (_, old_row, new_row) => {
-      old_row?.owner == tx.user_id and is_for_an_owner(house_in(old_row), house_in(new_row))
+      old_row?.owner == tx.user_id
+        and house_in(new_row)?.address == house_in(old_row)?.address
+        and house_in(new_row)?.monthly_rent == house_in(old_row)?.monthly_rent
+        and not book_rules.needs_a_manager(book_in(old_row), book_in(new_row))
     })
 
-    tx.guard_rule("only a manager keeps the books", is_manager or is_owners_own)
+    kept_managers_only =
+      tx.keeps_rule("only a manager keeps the books", is_manager or is_owners_own)
+    proved require kept_managers_only
   }
-}
-
-fn is_for_an_owner(before: House?, after: House?) -> Bool {
-  (some(old_house), some(new_house)) = (before, after) else return false
-  new_house.address == old_house.address
-    and new_house.monthly_rent == old_house.monthly_rent
-    and not book_rules.needs_a_manager(old_house.book, new_house.book)
 }
 
 fn house_in(row: Private<House>?) -> House? {

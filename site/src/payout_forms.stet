@@ -25,6 +25,7 @@ view RequestForm(house: Standing, on.close) {
   <FormDialog title="Request a payout" about={house.terms.address} on.close={on.close()}>
     <form
       on.submit={
+        // allow(unchecked-edit): This adds a request, and its amount is only a suggestion.
         await Server.payouts.request(house.id, form)
         toasts.show("Your manager has your request.", kind: :success)
         on.close()

@@ -60,6 +60,7 @@ pub view TopUpForm(house: Standing, on.close) {
   >
     <form
       on.submit={
+        // allow(unchecked-edit): This adds a receipt, and its amount is only a suggestion.
         await Server.receipts.record_top_up(house.id, form)
         toasts.show("The top-up is recorded.", kind: :success)
         on.close()
