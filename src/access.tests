@@ -1,9 +1,9 @@
 import server/access_test { Customer }
-import server/scenarios { anonymous }
+import server/scenarios { TestClient, anonymous }
 import server/two_worlds
 import ./account { joined, signed_in }
 import ./main { play }
-import ./office { Office, payment_of, terms_for }
+import ./office { Office, open_office, payment_of, rent_call, terms_for }
 import ./people { invited }
 import ./houses
 import ./receipts
@@ -21,7 +21,7 @@ test "each route keeps users apart" with scenarios {
 
 // The test above lets a `:shared` route send anything. This one plays a scene twice, changing only
 // a secret, and fails if any route then sends an outsider something different.
-test "only staff can tell what a member's email address is" with scenarios {
+test "only managers can tell what an owner's email address is" with scenarios {
   set_time_limit(5m)
   two_worlds.run(play, worlds => {
     (admin, (bo, _)) = (signed_in("admin"), invited("bo"))
@@ -31,7 +31,27 @@ test "only staff can tell what a member's email address is" with scenarios {
       () => admin.post_call(Server.people.invite("Ann", "ann@example.com", :owner)),
       () => admin.post_call(Server.people.invite("Ann", "amy@example.com", :owner)),
     )
+    try_to_record_rent([bo, anonymous()], "any-house")
   })
+}
+
+test "an owner can't tell what goes on at someone else's house" with scenarios {
+  set_time_limit(5m)
+  two_worlds.run(play, worlds => {
+    (firm, (bo, bo_id)) = (open_office(), invited("bo"))
+    _ = firm.manager.send(Server.houses.add(bo_id, terms_for("7 Oak Lane")))
+    _ = worlds.secretly(owner: firm.ann, outsiders: [bo, anonymous()], () => {
+      fill_book(firm, "ann")
+      firm.ann.post_call(Server.payouts.request(firm.elm, 5))
+    })
+
+    try_to_record_rent([bo, anonymous()], firm.elm)
+  })
+}
+
+// `two_worlds` can't make up this call's arguments by itself.
+fn try_to_record_rent(outsiders: [TestClient], id: Str) {
+  for outsider in outsiders { expect outsider.send(rent_call(id, 2_000, 5)) fails _ }
 }
 
 const only_for_managers: List<Text> = [

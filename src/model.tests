@@ -1,0 +1,112 @@
+// Plays random histories on the real server, beside a model that only keeps running balances.
+import calls { Seen }
+import server/scenarios
+import ../share/money { Usd }
+import ./main { play }
+import ./office { Office, office_with_rent, payment_of }
+import ./payouts
+import ./receipts
+import ./repairs
+
+// Money comes in lots of $250, so that a request is often for exactly what's left.
+type Lots = Int where 1 <= it <= 8
+
+// An action that needs an entry takes the newest one that's open.
+type Action =
+  | collect(Lots)
+  | top_up(Lots)
+  | bounce
+  | approve(Lots)
+  | bill(Lots)
+  | withdraw
+  | request(Lots)
+  | send
+  | cancel
+
+fn usd(lots: Lots) -> Usd { Usd.units(lots * 250_00) }
+
+// Each list has its open entries' numbers and amounts.
+data Model {
+  cash: Usd = 2_000,
+  receipt_count: Int = 1,
+  received: List<(Int, Usd)> = [(0, 2_000)],
+  approved: List<(Int, Usd)> = [],
+  payout_count: Int = 0,
+  waiting: List<(Int, Usd)> = [],
+}
+
+fn Model.spare(self) -> Usd { @cash - 500 - @approved.sum(it => it.1) }
+
+fn Model.free(self) -> Usd { @spare() - @waiting.sum(it => it.1) }
+
+fn Model.receive(edit self, amount: Usd) {
+  @received.push((@receipt_count, amount))
+  @receipt_count += 1
+  @cash += amount
+}
+
+fn Model.act(edit self, firm: Office, action: Action) {
+  Office { manager, ann, elm, .. } = firm
+  match action {
+    :collect(size) => {
+      firm.collect(usd(size))
+      @receive(usd(size))
+    }
+    :top_up(size) => {
+      is_refused = manager.send(Server.receipts.record_top_up(elm, payment_of(usd(size)))) fails _
+      expect is_refused == (usd(size) > -@spare())
+      if not is_refused { @receive(usd(size)) }
+    }
+    :bounce => {
+      (number, amount) = @received.pop() else return
+      manager.send(Server.receipts.void(elm, number))
+      @cash -= amount
+    }
+    :approve(size) => {
+      number = firm.propose("Boiler", usd(size))
+      firm.approve(number)
+      @approved.push((number, usd(size)))
+    }
+    :bill(size) => {
+      (number, _) = @approved.pop() else return
+      firm.bill(number, usd(size))
+      @cash -= usd(size)
+    }
+    :withdraw => {
+      (number, _) = @approved.pop() else return
+      manager.send(Server.repairs.withdraw(elm, number, Seen.of(:approved), ""))
+    }
+    :request(size) => {
+      is_refused = firm.draw(usd(size)) fails _
+      expect is_refused == (usd(size) > @free() or @payout_count == 10)  // That's a day's limit.
+      if is_refused { return }
+      @waiting.push((@payout_count, usd(size)))
+      @payout_count += 1
+    }
+    :send => {
+      (number, amount) = @waiting.pop() else return
+      is_refused = manager.send(Server.payouts.send(elm, number, "")) fails _
+      expect is_refused == (amount > @spare())
+      if is_refused { @waiting.push((number, amount)) } else { @cash -= amount }
+    }
+    :cancel => {
+      (number, _) = @waiting.pop() else return
+      ann.send(Server.payouts.cancel(elm, number))
+    }
+  }
+}
+
+test "a house's figures match the model after every action" (actions: List<Action>) with scenarios {
+  set_time_limit(5m)
+  play(() => {
+    firm = office_with_rent()
+    var model = Model {}
+    for action in actions {
+      model.act(firm, action)
+      totals = firm.totals()
+      expect totals.balance() == model.cash
+      expect totals.available() == max(0, model.free())
+      expect totals.shortfall() == max(0, -model.spare())
+    }
+  })
+}
