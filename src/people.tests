@@ -2,6 +2,7 @@ import test_tabs { open_tab }
 import server/scenarios { TestClient, anonymous, checkpoint }
 import ./account { mailed_code, signed_in }
 import ./main { play }
+import ./office { table_rows }
 import ./people
 import ./reset
 import ./roles { Role }
@@ -22,19 +23,23 @@ fn id_of(staff: TestClient, name: Str) -> Text {
 test "an admin invites someone as a manager, demotes them, and disables them"
     with scenarios, test_tabs {
   play(() => {
-    (office, since) = (signed_in("admin").open_tab("/account"), checkpoint())
-    office.click("People")
-    office.type("Their name", "ann")
-    office.type("Their email", "ann@example.com")
-    office.type("Their role", "manager")
-    office.click("Invite")
+    (tab, since) = (signed_in("admin").open_tab("/account"), checkpoint())
+    tab.click("People")
+    tab.click("Invite someone")
+    tab.type("Their name", "ann")
+    tab.type("Their email", "ann@example.com")
+    tab.type("Their role", "manager")
+    tab.click("Invite")
     anonymous().send(Server.reset.set_password(mailed_code("ann", since), "a-password"))
 
     ann = signed_in("ann")
     expect ann.send(Server.people.list()).size == 2
-    office.click("Make ann@example.com owner")
+    tab.click("Change ann@example.com")
+    tab.click("Make owner")
     expect ann.send(Server.people.list()) fails e and e.kind is :forbidden
-    office.click("Disable ann@example.com")
+    tab.click("Change ann@example.com")
+    tab.click("Disable")
+    expect table_rows(tab)[1] == "ann | ann@example.com | Owner | Disabled"
     expect ann.send(Server.people.list()) fails e and e.kind is :signed_out
   })
 }
@@ -56,5 +61,21 @@ test "an admin can disable another, even the first, but not themselves" with sce
     ann.send(Server.people.set_disabled(id_of(ann, "admin"), true))
     expect first.send(Server.people.list()) fails e and e.kind is :signed_out
     expect ann.send(Server.people.set_disabled(ann_id, true)) fails e and e.kind is :forbidden
+  })
+}
+
+test "a manager sends a new link, and then deletes the invitation" with scenarios, test_tabs {
+  play(() => {
+    (admin, first) = (signed_in("admin"), checkpoint())
+    admin.send(Server.people.invite("Ann", "ann@example.com", :owner))
+    old_code = mailed_code("ann", first)
+    (tab, since) = (admin.open_tab("/people"), checkpoint())
+    tab.click("Change ann@example.com")
+    tab.click("Send a new link")
+    expect tab.is_visible("A new link is on its way to ann@example.com.")
+    expect mailed_code("ann", since) != old_code
+    tab.click("Change ann@example.com")
+    tab.click("Delete invitation")
+    expect table_rows(tab) == ["Admin | admin@example.com | Admin | Active"]
   })
 }
