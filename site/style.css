@@ -5,6 +5,20 @@
 
 :root { --font-heading: "Iowan Old Style", Charter, Georgia, serif }
 
+.problem { justify-items: center; padding: 15vh 1rem; text-align: center }
+.account { max-width: 30rem }
+.alert { max-width: none }
+
+/* The screens for visitors. */
+.porch { max-width: 27rem; padding-top: 10vh }
+.porch > .brand {
+  display: flex;
+  align-items: center;
+  justify-content: center;
+  gap: 0.5rem;
+  font: 600 1.25rem var(--font-heading);
+  text-decoration: none;
+}
 .sign-in { width: 100%; max-width: 24rem; margin-inline: auto }
 .signed-out { visibility: hidden }
 .sign-in-again { width: 26rem; border: 0; background: none; box-shadow: none }
@@ -13,9 +27,11 @@
 .sign-in-again::backdrop { background: var(--background) }
 fieldset[name=code] { display: contents }
 
+/* A dialog may be drawn in a table's cell, and mustn't inherit that cell's alignment. */
 .form-dialog { width: 30rem; text-align: start; white-space: normal }
 .form-dialog:has(.review) { width: 42rem }
 .form-dialog form .columns { --column-width: 10rem; --gap: 1rem }
+.form-dialog [role=combobox] { width: 100% }
 .form-dialog > hgroup { margin-bottom: 1.25rem }
 
 /* Text that someone wrote, with their line breaks. */
@@ -23,7 +39,10 @@ fieldset[name=code] { display: contents }
 
 /* The one figure that a screen or a card is about, under its label. */
 .headline p { margin: 0; color: var(--muted-foreground) }
-.headline strong { font: 600 var(--headline-size, 3rem) / 1.15 var(--font-heading); color: var(--primary-text) }
+.headline strong {
+  font: 600 var(--headline-size, 3rem) / 1.15 var(--font-heading);
+  color: var(--primary-text);
+}
 .headline .nothing { color: var(--muted-foreground) }
 
 /* Amounts in a column, as on a till receipt. */
@@ -37,13 +56,19 @@ fieldset[name=code] { display: contents }
 .sum .short { color: var(--destructive) }
 
 /* The first screen. */
-.house-cards { --headline-size: 2.25rem; display: grid; grid-template-columns: repeat(auto-fit, minmax(min(21rem, 100%), 1fr)); gap: 1rem }
-.house-cards article > .row { margin-top: auto }
+.house-cards {
+  margin-top: 1.75rem;
+  --headline-size: 2.25rem;
+  display: grid;
+  grid-template-columns: repeat(auto-fit, minmax(min(21rem, 100%), 1fr));
+  gap: 1rem;
+}
+.house-cards .card > .row { margin-top: auto }
 .address { color: inherit; font-weight: 600; text-decoration-color: var(--input) }
-.waiting { display: grid; gap: 0.5rem }
+.waiting { display: grid; gap: 0.5rem; margin-block: 1.75rem; padding-bottom: 0.75rem }
 .waiting [role=tabpanel] { max-height: 20rem; overflow-y: auto }
 .for-you { border-inline-start: 4px solid var(--warning-mark) }
-.buttons { flex-wrap: nowrap; justify-content: end }
+.buttons { flex-wrap: nowrap; align-self: center; justify-content: end }
 
 .statement select { flex: none; width: 7rem }
 .statement .stats dd { font-size: 1.375rem }

@@ -27,6 +27,7 @@ test "an owner requests payouts, and a manager sends one while she cancels anoth
     desk.click("Send $1,100.00")
     desk.type("Reference (optional)", "ACH 881")
     desk.click("Mark as sent")
+    expect desk.is_visible("It's marked as sent. Now transfer $1,100.00 to ann.")
     tab.click("Cancel $400.00")
     tab.click("Cancel payout")
     expect table_rows(tab) == [

@@ -141,7 +141,7 @@ test "a quote that the house can't afford shows its shortfall, and is declined" 
       == ["Reserve $500.00", "Repairs $1,500.00", "Short $2,100.00"]
     expect tab.has_text(css(".verdict"), "takes $1,500.00 off March's payout")
     expect tab.has_text(css(".verdict"), "$2,100.00 short. 2 months' rent would cover that")
-    expect tab.has_text(css(".puts-on-hold"), "You've requested $300.00, but only $0.00 could be")
+    expect tab.has_text(css(".puts-on-hold"), "You've requested $300.00, but nothing could be")
 
     tab.click("Decline")
     tab.type("Tell your manager why (optional)", "Too dear")

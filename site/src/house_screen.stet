@@ -75,7 +75,7 @@ view Heading(house: Standing) {
       </p>
     </hgroup>
     if house.may_manage {
-      <button class="ghost" on.click={@is_editing = true}>
+      <button on.click={@is_editing = true}>
         <Icon name={icons.pencil}/>"Edit house"
       </button>
     }

@@ -35,7 +35,7 @@ pub view HousesTable(all: [Standing]) {
     column("address", "House", cell_class: "wrap"),
     column("owner", "Owner", filter: true, cell_class: "wrap"),
     column("balance", "In hand"),
-    column("held", "Reserve and quotes"),
+    column("held", "To hold back"),
     column("spare", "Free to draw"),
     column("rent_due", "This month's rent"),
   ]

@@ -20,7 +20,11 @@ pub view Layout(children: view()) {
 }
 
 // Goes around the screens that a visitor can see.
-pub view Porch(children: view()) in Layout {
+pub view VisitorLayout(children: view()) in Layout {
+  <Porch>children()</Porch>
+}
+
+pub view Porch(children: view()) {
   <main class="flow narrow porch">
     <Brand/>
     children()

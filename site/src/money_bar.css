@@ -1,9 +1,22 @@
 .money-bar { display: grid; gap: 0.625rem; margin: 0 }
-.money-bar > div { display: flex; gap: 2px; height: 0.875rem; overflow: hidden; border-radius: 0.25rem }
+.money-bar > div {
+  display: flex;
+  gap: 2px;
+  height: 0.875rem;
+  overflow: hidden;
+  border-radius: 0.25rem;
+}
 .money-bar > div:empty { background: var(--secondary) }
 .money-bar > div > span { min-width: 3px; background: var(--fill); print-color-adjust: exact }
 
-figcaption { display: flex; flex-wrap: wrap; gap: 0.25rem 1rem; margin: 0; font-size: 0.8125rem; color: var(--muted-foreground) }
+figcaption {
+  display: flex;
+  flex-wrap: wrap;
+  gap: 0.25rem 1rem;
+  margin: 0;
+  font-size: 0.8125rem;
+  color: var(--muted-foreground);
+}
 figcaption b { font-weight: 600; color: var(--foreground) }
 figcaption span::before {
   content: "";
@@ -19,4 +32,6 @@ figcaption span::before {
 .for-repairs { --fill: light-dark(#dba13a, #d9a441) }
 .for-requested { --fill: light-dark(#a5d2bf, #38705d) }
 .for-available { --fill: light-dark(#24795f, #5cc5a0) }
-.for-shortfall { --fill: repeating-linear-gradient(135deg, var(--destructive) 0 2px, var(--destructive-soft) 2px 6px) }
+.for-shortfall {
+  --fill: repeating-linear-gradient(135deg, var(--destructive) 0 2px, var(--destructive-soft) 2px 6px);
+}

@@ -39,7 +39,7 @@ pub view OwnerHome(all: [Overview]) {
 view HouseCard(house: Standing) {
   live available = house.totals.available()
 
-  <article class="card stack">
+  <div class="card stack">
     <h2><a class="address" href="/houses/{house.id}">{house.terms.address}</a></h2>
     <div class="headline">
       <p>"You can draw"</p>
@@ -56,5 +56,5 @@ view HouseCard(house: Standing) {
       />
       <a class="button ghost" href="/houses/{house.id}">"See the details"</a>
     </div>
-  </article>
+  </div>
 }

@@ -76,7 +76,7 @@ pub view WaitingPayoutButtons(house: Standing, listed: ListedPayout) {
 view SendForm(house: Standing, listed: ListedPayout, on.close) {
   <FormDialog
     title="Send {dollars(listed.payout.amount)} to {house.owner}"
-    about="Mark it as sent first, which checks that the money is still there. Then make the transfer at your bank."
+    about="This is from {house.terms.address}. Mark it as sent first, which checks that the money is still there. Then make the transfer at your bank."
     on.close={on.close()}
   >
     <form

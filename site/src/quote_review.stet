@@ -11,7 +11,7 @@ import ./forms { FormButtons, FormDialog }
 import ./layout { Field }
 import ./money_bar { MoneyBar }
 import ./standing_card { RentDue }
-import ./wording { month_name }
+import ./wording { month_name, only }
 
 pub view ReviewButton(house: Standing, listed: ListedRepair) {
   var is_open = false
@@ -84,7 +84,7 @@ view Outlook(title: Str, house: Standing, sent: Usd, totals: Totals, ...div) {
         {dollars(sent + totals.sendable())}
       </strong>
       if sent > 0 {
-        <p><small>"with the {dollars(sent)} already sent"</small></p>
+        <p><small>"including {dollars(sent)} already sent"</small></p>
       }
     </div>
     <MoneyBar totals={totals}/>
@@ -110,7 +110,7 @@ view Effects(house: Standing, preview: Preview) {
   </p>
   if @approved.requested > @approved.sendable() {
     <p class="alert warning puts-on-hold">
-      "You've requested {dollars(@approved.requested)}, but only {dollars(@approved.sendable())} could be sent. A payout that doesn't fit would be put on hold."
+      "You've requested {dollars(@approved.requested)}, but {only(@approved.sendable())} could be sent. A payout that doesn't fit would be put on hold."
     </p>
   }
   <RentDue house={house} totals={@approved} opening="With it and this repair"/>
@@ -122,5 +122,6 @@ fn how_to_cover(shortfall: Usd, monthly_rent: Usd) -> Text {
   }
 
   months = shortfall.units.ceil_div(monthly_rent.units)
-  "{months.with_noun("month's", "months'")} rent would cover that, or you can send your manager a top-up."
+  period: Text = if months == 1 { "A month's" } else { "{months} months'" }
+  "{period} rent would cover that, or you can send your manager a top-up."
 }

@@ -66,7 +66,7 @@ view VoidButton(house: Standing, row: Row) {
   if row.is_void {
     <span class="badge">"Voided"</span>
   } else if house.may_manage {
-    <button class="ghost small" aria-label="Void {dollars(row.amount)}" on.click={await void()}>
+    <button class="small" aria-label="Void {dollars(row.amount)}" on.click={await void()}>
       "Void"
     </button>
   }

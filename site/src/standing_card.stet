@@ -3,7 +3,7 @@ import ../../share/money { Usd, dollars }
 import ../../share/totals { Totals }
 import ../../src/houses { Standing }
 import ./money_bar { MoneyBar }
-import ./wording { month_name }
+import ./wording { month_name, only }
 
 // `children` are the buttons that go under the figure.
 pub view StandingCard(house: Standing, children: view()) {
@@ -34,7 +34,7 @@ pub view Warnings(totals: Totals) {
   }
   if totals.requested > totals.sendable() {
     <p class="alert warning on-hold">
-      "{dollars(totals.requested)} has been requested, but the house can only spare {dollars(totals.sendable())} now. A payout that doesn't fit is on hold until more comes in, or it's canceled."
+      "{dollars(totals.requested)} has been requested, but the house can spare {only(totals.sendable())} now. A payout that doesn't fit is on hold until more comes in, or it's canceled."
     </p>
   }
 }

@@ -55,6 +55,7 @@ fn row_for(number: Int, line: Line) -> Row {
 }
 
 view Lines(lines: [Line]) {
+  var query = data_table.Query { page_size: 100 }
   live columns = [
     column("kind", "Entry", sortable: false),
     column("date", "Date", sortable: false),
@@ -63,9 +64,11 @@ view Lines(lines: [Line]) {
     column("balance", "In hand", sortable: false, numeric: true),
   ]
   live rows = List.filled_by(lines.size, i => row_for(i, lines[i]))
-  live table = data_table.table(@rows, row => "{row.number}", @columns, is_paged: false)
+  live table =
+    data_table.table(@rows, row => "{row.number}", @columns, @query, on.query: @query = value)
 
   <data_table.Table table={@table} label="Statement" empty="No money moved in this year."/>
+  if @table.page_count > 1 { <data_table.Footer table={@table}/> }
 }
 
 fn download(shown: Statement, name: Str) {
