@@ -1,7 +1,8 @@
 import test_tabs { css }
-import server/scenarios { anonymous }
+import server/scenarios { anonymous, start }
+import ./book { day }
 import ./main { play }
-import ./office { Office, open_office, sum_lines, terms_for }
+import ./office { Office, office_with_rent, open_office, sum_lines, terms_for }
 import ./people { invited }
 import ./overview
 
@@ -76,5 +77,29 @@ test "an invitation isn't deleted while its owner has a house" with scenarios {
     expect manager.send(Server.people.withdraw(cy.id)) fails e and e.message.contains("own a house")
     manager.send(Server.houses.remove(oak))
     manager.send(Server.people.withdraw(cy.id))
+  })
+}
+
+test "each part of a house's bar is as wide as its amount" with scenarios, test_tabs {
+  play(() => {
+    firm = office_with_rent()
+    firm.draw(250)
+    firm.approve(firm.propose("Boiler", 400))
+    tab = firm.ann.open_tab("/houses/{firm.elm}")
+    drawn = ["reserve", "repairs", "requested", "available"].map(purpose => {
+      part = css("rect.for-{purpose}")
+      "{tab.attribute(part, "width") else ""} from {tab.attribute(part, "x") else ""}"
+    })
+
+    expect drawn == ["25% from 0%", "20% from 25%", "12.5% from 45%", "42.5% from 57.5%"]
+  })
+}
+
+test "a month begins by the office's clock, and not by UTC" with scenarios {
+  play(() => {
+    firm = office_with_rent()
+    start(["TZ=HST10"])
+    house = firm.ann.send(Server.houses.one(firm.elm))
+    expect house.today == day("2027-02-28") and house.rent_due == 2_000
   })
 }

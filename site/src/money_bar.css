@@ -1,13 +1,10 @@
-.money-bar { display: grid; gap: 0.625rem; margin: 0 }
-.money-bar > div {
-  display: flex;
-  gap: 2px;
-  height: 0.875rem;
-  overflow: hidden;
-  border-radius: 0.25rem;
-}
-.money-bar > div:empty { background: var(--secondary) }
-.money-bar > div > span { min-width: 3px; background: var(--fill); print-color-adjust: exact }
+.money-bar { display: grid; gap: 0.625rem; margin: 0; print-color-adjust: exact }
+svg { width: 100%; height: 0.875rem; border-radius: 0.25rem; background: var(--secondary) }
+rect { fill: var(--fill); shape-rendering: crispEdges }
+
+/* A gradient can't fill a shape, so the shortfall's stripes show through from behind. */
+svg.short { background: var(--fill) }
+rect.for-shortfall { fill: none }
 
 figcaption {
   display: flex;
@@ -32,6 +29,6 @@ figcaption span::before {
 .for-repairs { --fill: light-dark(#dba13a, #d9a441) }
 .for-requested { --fill: light-dark(#a5d2bf, #38705d) }
 .for-available { --fill: light-dark(#24795f, #5cc5a0) }
-.for-shortfall {
+.for-shortfall, svg.short {
   --fill: repeating-linear-gradient(135deg, var(--destructive) 0 2px, var(--destructive-soft) 2px 6px);
 }

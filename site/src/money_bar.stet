@@ -27,15 +27,24 @@ fn shares_of(totals: Totals) -> List<Share> {
   shares.filter(share => share.amount > 0)
 }
 
+fn percent_of(part: Usd, whole: Usd) -> F64 { 100.0 * F64(part.units) / F64(whole.units) }
+
 pub view MoneyBar(totals: Totals) {
   live shares = shares_of(totals)
+  live whole = @shares.sum(it => it.amount)
 
   <figure class="money-bar">
-    <div aria-hidden="true">
-      for share in @shares {
-        <span class="for-{share.purpose.name}" style.flex-grow={share.amount.units}></span>
+    <svg aria-hidden="true" class.short={totals.shortfall() > 0}>
+      for i, share in @shares {
+        start = percent_of(@shares[..i].sum(it => it.amount), @whole)
+        <rect
+          class="for-{share.purpose.name}"
+          x="{start}%"
+          width="{percent_of(share.amount, @whole)}%"
+          height="100%"
+        />
       }
-    </div>
+    </svg>
     <figcaption>
       for share in @shares {
         <span class="for-{share.purpose.name}">
