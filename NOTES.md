@@ -29,7 +29,7 @@ The money:
 - To change a quote, a manager withdraws the repair and proposes it again. An owner can't take back an approval, since the work may have begun, but a manager can withdraw the repair until it's billed.
 - A receipt that was a mistake, or that bounced, is voided. It stays listed, and no longer counts.
 - A receipt or a bill can't be dated in the future, or more than ten calendar years back. Rent can be for a month as far back as that, or up to the end of next year.
-- If someone else records or voids rent while a manager's rent form is open, their first press is stopped, in case it's the same payment.
+- If someone else records or voids rent, or a top-up, while a manager's form for one is open, their first press is stopped, in case it's the same payment.
 - A house that was added by mistake can be removed, with its book, if it has no payouts, and all its other entries are voided, declined or withdrawn. An invitation can't be deleted while that person has a house.
 - Days and months go by the server's time zone.
 - The app moves no money. A manager marks a payout as sent, and makes the transfer at their bank. If two payouts are waiting and only one fits, either may be sent.

@@ -6,7 +6,6 @@ import ./main { play }
 import ./office { Office, open_office, payment_of, rent_call, terms_for }
 import ./people { invited }
 import ./houses
-import ./receipts
 import ./payouts
 
 // This fails if a user can see or change what's another's, or use what's only for staff. It finds
@@ -93,7 +92,7 @@ fn set_up_users(name: Str) -> Customer {
 }
 
 fn fill_book(firm: Office, name: Str) {
-  firm.manager.send(Server.receipts.record_top_up(firm.elm, payment_of(5)))
+  firm.top_up(5)
   firm.collect(2_000)
   firm.draw(10)
   firm.draw(20)

@@ -53,7 +53,7 @@ fn Model.act(edit self, firm: Office, action: Action) {
       @receive(usd(size))
     }
     :top_up(size) => {
-      is_refused = manager.send(Server.receipts.record_top_up(elm, payment_of(usd(size)))) fails _
+      is_refused = firm.top_up(usd(size)) fails _
       expect is_refused == (usd(size) > -@spare())
       if not is_refused { @receive(usd(size)) }
     }

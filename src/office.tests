@@ -37,6 +37,10 @@ pub fn Office.collect(self, amount: Amount) {
   @manager.send(rent_call(@elm, @totals().rent, amount))
 }
 
+pub fn Office.top_up(self, amount: Amount) {
+  @manager.send(Server.receipts.record_top_up(@elm, Seen.of(@totals().top_ups), payment_of(amount)))
+}
+
 pub fn rent_call(id: Str, rent_so_far: Usd, amount: Amount) -> ExportCall<()> {
   Server.receipts.record_rent(id, Seen.of(rent_so_far), month("2027-03"), payment_of(amount))
 }

@@ -28,7 +28,7 @@ export mutation record_rent(
   payment: Payment,
 ) {
   var visible = access.managed_house(db, staff, id)
-  rent_so_far.check_unchanged(visible.house.book.totals().rent, message: rent_has_changed)
+  rent_so_far.check_unchanged(visible.house.book.totals().rent, message: may_be_the_same)
   (Payment { amount, date, note }, current) = (payment, today(zone, now))
   check_entry_date(date, current)
   if not (current.year - max_years_back <= month.year <= current.year + 1) {
@@ -39,8 +39,8 @@ export mutation record_rent(
   access.save(edit db, visible)
 }
 
-const rent_has_changed =
-  "Someone has just changed this house's rent. Check that this isn't the same payment."
+const may_be_the_same =
+  "Someone has just changed this house's receipts. Check that this isn't the same payment."
 
 // A top-up is limited to the shortfall, so that it never makes money to draw by itself.
 export mutation record_top_up(
@@ -49,9 +49,11 @@ export mutation record_top_up(
   zone: ServerZone,
   now: Now,
   id: Text,
+  top_ups_so_far: Seen<Usd>,
   payment: Payment,
 ) {
   var visible = access.managed_house(db, staff, id)
+  top_ups_so_far.check_unchanged(visible.house.book.totals().top_ups, message: may_be_the_same)
   Payment { amount, date, note } = payment
   check_entry_date(date, today(zone, now))
   shortfall = visible.house.book.totals().shortfall()

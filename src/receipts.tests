@@ -1,3 +1,4 @@
+import tasks
 import test_tabs { css }
 import server/scenarios { wait }
 import ./book { day, month }
@@ -54,9 +55,17 @@ test "two managers who record the same check at once record it once" {
   play(() => {
     firm = open_office()
     firm.manager.send(rent_call(firm.elm, 0, 2_000))
-    expect firm.manager.send(rent_call(firm.elm, 0, 2_000)) fails e
-      and e.message == rent_has_changed
+    expect firm.manager.send(rent_call(firm.elm, 0, 2_000)) fails e and e.message == may_be_the_same
     expect firm.totals().rent == 2_000
+  })
+}
+
+test "two managers who record the same top-up at once record it once" {
+  play(() => {
+    firm = open_office()
+    same_top_up = Server.receipts.record_top_up(firm.elm, Seen.of(0), payment_of(100))
+    simulate(only: [], () => _ = tasks.map_index(2, _ => firm.manager.post_call(same_top_up)))
+    expect firm.totals().top_ups == 100
   })
 }
 
@@ -78,7 +87,8 @@ test "a receipt can't be dated tomorrow, or in a mistyped year" {
     payment = Payment { amount: 5, date: day(each("2027-03-02", "0027-03-01")) }
     rent = Server.receipts.record_rent(elm, Seen.of(0), month("2027-03"), payment)
     expect manager.send(rent) fails e and e.kind is :invalid
-    expect manager.send(Server.receipts.record_top_up(elm, payment)) fails e and e.kind is :invalid
+    expect manager.send(Server.receipts.record_top_up(elm, Seen.of(0), payment)) fails e
+      and e.kind is :invalid
     far_off = Server.receipts.record_rent(elm, Seen.of(0), month("9999-12"), payment_of(5))
     expect manager.send(far_off) fails e and e.message == "That month is too far from now."
   })
@@ -90,7 +100,7 @@ test "an owner can't record or void money, and a house that has some isn't remov
     Office { manager, ann, elm, .. } = firm
     firm.collect(100)
     expect ann.send(rent_call(elm, 100, 5)) fails e and e.kind is :forbidden
-    expect ann.send(Server.receipts.record_top_up(elm, payment_of(5))) fails e
+    expect ann.send(Server.receipts.record_top_up(elm, Seen.of(0), payment_of(5))) fails e
       and e.kind is :forbidden
     expect ann.send(Server.receipts.void(elm, 0)) fails e and e.kind is :forbidden
     expect manager.send(Server.receipts.void(elm, 1)) fails e and e.kind is :not_found

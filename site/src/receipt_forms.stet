@@ -51,6 +51,7 @@ fn months_around(today: Date) -> List<YearMonth> {
 }
 
 pub view TopUpForm(house: Standing, on.close) {
+  live decision = calls.deciding_on(house.totals.top_ups)
   var suggested = house.totals.shortfall()
 
   <FormDialog
@@ -60,8 +61,7 @@ pub view TopUpForm(house: Standing, on.close) {
   >
     <form
       on.submit={
-        // allow(unchecked-edit): This adds a receipt, and its amount is only a suggestion.
-        await Server.receipts.record_top_up(house.id, form)
+        await Server.receipts.record_top_up(house.id, @decision.seen, form)
         toasts.show("The top-up is recorded.", kind: :success)
         on.close()
       }
