@@ -91,7 +91,13 @@ test "a payout is on hold from when its rent bounces until that's made good" wit
     expect sum_lines(desk).last() == "Toward the $1,500.00 requested $1,499.99"
     expect manager.send(Server.payouts.send(elm, 0, "")) fails e
       and e.message.contains("can only spare $1,499.99")
+    expect desk.has_text(
+      css(".on-hold"),
+      "$1,500.00 has been requested, but the house can spare only $1,499.99",
+    )
     firm.collect(0.01)
+    expect becomes_true(15s, () => desk.is_visible("Send $1,500.00"))
+    expect desk.count(css(".on-hold")) == 0
     manager.send(Server.payouts.send(elm, 0, ""))
   })
 }

@@ -40,6 +40,7 @@ test "a top-up covers a shortfall, and no more" with test_tabs {
     firm = open_office()
     firm.collect(120)
     tab = firm.manager.open_tab("/houses/{firm.elm}")
+    expect tab.has_text(css(".shortfall"), "This house is $380.00 short.")
     tab.click("Record a top-up")
     tab.type("Amount", "380.01")
     tab.click("Record")
