@@ -4,6 +4,7 @@
 - **Is money counted for each house, or for each owner?** For each house. One house's shortfall doesn't hold back the rent from its owner's other houses.
 - **How is a shortfall covered?** By later rent, or by a *top-up* that the owner sends and a manager records. A top-up can't be more than the shortfall. It pays for repairs and the reserve in place of rent, so more of the later rent is left to draw. If it turns out not to be needed, the owner can draw it back, and only then can payouts come to more than the rent.
 - **What if the money goes between a request and the transfer,** as when a check bounces or a repair is approved? The payout is put on hold, and can't be marked as sent until the house can afford it again.
+- **What if a transfer fails at the bank?** A payout that's marked as sent can't be taken back, so the manager makes the transfer again.
 - **Is there a management fee?** The brief names none, so none is taken.
 
 ## Rules that always hold
@@ -11,6 +12,7 @@ Who may do what:
 - An **owner** sees only their own houses. Only they can approve or decline a quote for one, or request a payout from it.
 - A **manager** sees every house. Only a manager can add or change a house, set its reserve, record or void money that came in, propose or withdraw a repair, enter a bill, or mark a payout as sent. Managers invite owners.
 - An **admin** is a manager who also gives out roles.
+- A manager who owns a house is both, for that house.
 - The owner or a manager can cancel a payout that hasn't been sent.
 
 The money:
@@ -26,7 +28,7 @@ The money:
 - Amounts are US dollars, from $0.01 to $1,000,000. A reserve or a monthly rent may be 0.
 - "This month's payout" is what has been sent in this calendar month, plus all that could be sent now. Rent that hasn't come in isn't counted. What isn't drawn carries over.
 - An owner may approve a repair that the house can't afford yet, and a bill may be more than its quote. Either can leave a shortfall, which includes refilling the reserve.
-- To change a quote, a manager withdraws the repair and proposes it again. An owner can't take back an approval, since the work may have begun, but a manager can withdraw the repair until it's billed.
+- To change a quote, a manager withdraws the repair and proposes it again. An owner can't take back an approval, since the work may have begun, but a manager can withdraw the repair until it's billed. After that, the bill can be corrected, but not removed.
 - A receipt that was a mistake, or that bounced, is voided. It stays listed, and no longer counts.
 - A receipt or a bill can't be dated in the future, or more than ten calendar years back. Rent can be for a month as far back as that, or up to the end of next year.
 - If someone else records or voids rent, or a top-up, while a manager's form for one is open, their first press is stopped, in case it's the same payment.
