@@ -1,0 +1,110 @@
+// Nothing is recorded twice because a reply was lost. These try each form that adds something.
+import calls { ExportCall, Seen }
+import test_tabs { BrowserTab, css }
+import server/scenarios { TestClient, kill, start, wait }
+import ./main { play }
+import ./office { Office, open_office, payment_of, proposal_of, rent_call }
+import ./payouts
+import ./receipts
+import ./repairs
+
+with scenarios
+
+table Entry | opener: Str        | submit: Str {
+  rent      | "Record rent"      | "Record"
+  top_up    | "Record a top-up"  | "Record"
+  repair    | "Propose a repair" | "Propose"
+  payout    | "Request a payout" | "Request"
+}
+
+// Each entry is for $100, and the house has room for several, so no limit would stop a second one.
+fn office_for(entry: Entry) -> Office {
+  firm = open_office()
+  if entry is :payout { firm.collect(2_000) }
+  firm
+}
+
+fn author(firm: Office, entry: Entry) -> TestClient {
+  if entry is :payout { firm.ann } else { firm.manager }
+}
+
+fn fill_in(tab: BrowserTab, entry: Entry) {
+  tab.click(entry.opener)
+  if entry is :repair {
+    tab.type("What needs doing", "Boiler")
+    tab.type("Contractor", "Ace Heating")
+    tab.type("Quote", "100")
+  } else {
+    tab.type("Amount", "100")
+  }
+}
+
+fn call_for(entry: Entry, id: Str) -> ExportCall<()> {
+  match entry {
+    :rent => rent_call(id, 0, 100)
+    :top_up => Server.receipts.record_top_up(id, Seen.of(0), payment_of(100))
+    :repair => Server.repairs.propose(id, proposal_of("Boiler", 100))
+    :payout => Server.payouts.request(id, 100)
+  }
+}
+
+fn count_saved(firm: Office, entry: Entry) -> Int {
+  match entry {
+    :rent | :top_up => firm.ann.send(Server.receipts.list(firm.elm)).size
+    :repair => firm.ann.send(Server.repairs.list(firm.elm)).size
+    :payout => firm.ann.send(Server.payouts.list(firm.elm)).size
+  }
+}
+
+test "one press saves one entry, whatever the network does" with test_tabs {
+  set_time_limit(120s)
+  entry = each(Entry.all)
+  play(() => {
+    firm = office_for(entry)
+    tab = author(firm, entry).open_tab("/houses/{firm.elm}")
+    fill_in(tab, entry)
+    tab.set_network(each(:lost_request(1), :lost_reply(1), :repeat(5s)))
+    tab.click(entry.submit)
+    wait(45s)
+    expect count_saved(firm, entry) == 1 and tab.count(css(".form-dialog")) == 0
+  })
+}
+
+test "pressing again, after the page has given up on a reply, saves nothing more" with test_tabs {
+  entry = each(Entry.all)
+  play(() => {
+    firm = office_for(entry)
+    tab = author(firm, entry).open_tab("/houses/{firm.elm}")
+    submit_unanswered(tab, entry)
+    tab.click(entry.submit)
+    expect count_saved(firm, entry) == 1
+
+    // A receipt's call has the total so far, which has moved, so it isn't quite the same call.
+    expect tab.is_visible(match entry {
+      :rent | :top_up => "Your earlier try was saved, so this one wasn't sent. Please check."
+      :repair | :payout => "That was the same as your earlier try, so it's been saved only once."
+    })
+  })
+}
+
+fn submit_unanswered(tab: BrowserTab, entry: Entry) {
+  fill_in(tab, entry)
+  tab.set_network(:lost_reply(1_000))
+  tab.click(entry.submit)
+  wait(1m)
+  expect tab.is_visible("This may or may not have been saved. Please check.")
+  tab.set_network(:ok)
+}
+
+test "a call that's sent again after a restart succeeds, and saves nothing more" {
+  entry = each(Entry.all)
+  play(() => {
+    firm = office_for(entry)
+    same_key = author(firm, entry).with_header("idempotency-key", "first-try")
+    same_key.send(call_for(entry, firm.elm))
+    kill()
+    start([])
+    same_key.send(call_for(entry, firm.elm))
+    expect count_saved(firm, entry) == 1
+  })
+}
