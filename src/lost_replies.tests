@@ -87,6 +87,20 @@ test "pressing again, after the page has given up on a reply, saves nothing more
   })
 }
 
+// A payout isn't here, since an owner may ask for the same amount twice (NOTES.md).
+test "an entry that's typed again after a reload is refused" with test_tabs {
+  entry: Entry = each(:rent, :top_up, :repair)
+  play(() => {
+    firm = office_for(entry)
+    tab = author(firm, entry).open_tab("/houses/{firm.elm}")
+    submit_unanswered(tab, entry)
+    tab.reload()
+    fill_in(tab, entry)
+    tab.click(entry.submit)
+    expect count_saved(firm, entry) == 1 and tab.has_text(css(".form-dialog"), "has already been")
+  })
+}
+
 fn submit_unanswered(tab: BrowserTab, entry: Entry) {
   fill_in(tab, entry)
   tab.set_network(:lost_reply(1_000))

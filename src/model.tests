@@ -49,11 +49,11 @@ fn Model.act(edit self, firm: Office, action: Action) {
   Office { manager, ann, elm, .. } = firm
   match action {
     :collect(size) => {
-      firm.collect(usd(size))
+      firm.collect(usd(size), note: "Check {@receipt_count}")
       @receive(usd(size))
     }
     :top_up(size) => {
-      is_refused = firm.top_up(usd(size)) fails _
+      is_refused = firm.top_up(usd(size), note: "Check {@receipt_count}") fails _
       expect is_refused == (usd(size) > -@spare())
       if not is_refused { @receive(usd(size)) }
     }
@@ -63,7 +63,7 @@ fn Model.act(edit self, firm: Office, action: Action) {
       @cash -= amount
     }
     :approve(size) => {
-      number = firm.propose("Boiler", usd(size))
+      number = firm.propose("Job {@approved.size}", usd(size))
       firm.approve(number)
       @approved.push((number, usd(size)))
     }

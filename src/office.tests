@@ -33,19 +33,22 @@ pub fn terms_for(address: Str) -> Terms { Terms { address, monthly_rent: 2_000, 
 pub fn Office.totals(self) -> Totals { @ann.send(Server.houses.one(@elm)).totals }
 
 // Records rent for March.
-pub fn Office.collect(self, amount: Amount) {
-  @manager.send(rent_call(@elm, @totals().rent, amount))
+pub fn Office.collect(self, amount: Amount, note: Str = "") {
+  @manager.send(rent_call(@elm, @totals().rent, amount, note))
 }
 
-pub fn Office.top_up(self, amount: Amount) {
-  @manager.send(Server.receipts.record_top_up(@elm, Seen.of(@totals().top_ups), payment_of(amount)))
+pub fn Office.top_up(self, amount: Amount, note: Str = "") {
+  seen = Seen.of(@totals().top_ups)
+  @manager.send(Server.receipts.record_top_up(@elm, seen, payment_of(amount, note)))
 }
 
-pub fn rent_call(id: Str, rent_so_far: Usd, amount: Amount) -> ExportCall<()> {
-  Server.receipts.record_rent(id, Seen.of(rent_so_far), month("2027-03"), payment_of(amount))
+pub fn rent_call(id: Str, rent_so_far: Usd, amount: Amount, note: Str = "") -> ExportCall<()> {
+  Server.receipts.record_rent(id, Seen.of(rent_so_far), month("2027-03"), payment_of(amount, note))
 }
 
-pub fn payment_of(amount: Amount) -> Payment { Payment { amount, date: day("2027-03-01") } }
+pub fn payment_of(amount: Amount, note: Str = "") -> Payment {
+  Payment { amount, date: day("2027-03-01"), note }
+}
 
 pub fn Office.draw(self, amount: Amount) { @ann.send(Server.payouts.request(@elm, amount)) }
 

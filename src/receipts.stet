@@ -1,10 +1,11 @@
 // The money that comes in for a house: its rent, and its owner's top-ups.
 import calls { Seen }
 import time { Date, YearMonth }
+import unicode
 import server/backend { Now, ServerZone, Staff, User }
 import ../share/money { Amount, Usd, dollars }
 import ./access
-import ./book { Note, Receipt }
+import ./book { Book, Note, Receipt }
 import ./dates { check_entry_date, max_years_back, today }
 import ./state { State }
 
@@ -35,7 +36,7 @@ export mutation record_rent(
     fail calls.invalid("That month is too far from now.", field: "month")
   }
 
-  visible.house.book.receipts.push(Receipt { source: :rent(month), amount, date, note })
+  add_receipt(edit visible.house.book, Receipt { source: :rent(month), amount, date, note })
   access.save(edit db, visible)
 }
 
@@ -64,9 +65,30 @@ export mutation record_top_up(
     )
   }
 
-  visible.house.book.receipts.push(Receipt { source: :top_up, amount, date, note })
+  add_receipt(edit visible.house.book, Receipt { source: :top_up, amount, date, note })
   access.save(edit db, visible)
 }
+
+// The page's own retries are saved once. But if its reply is lost and it's reloaded, a manager may
+// enter the payment again, and only what they typed shows that it's the same one.
+fn add_receipt(edit ledger: Book, receipt: Receipt) {
+  if ledger.receipts.any(earlier => is_repeat(receipt, earlier)) {
+    fail calls.invalid(already_recorded)
+  }
+
+  ledger.receipts.push(receipt)
+}
+
+fn is_repeat(receipt: Receipt, earlier: Receipt) -> Bool {
+  not earlier.is_void
+    and earlier.source == receipt.source
+    and earlier.amount == receipt.amount
+    and earlier.date == receipt.date
+    and unicode.name_key(earlier.note) == unicode.name_key(receipt.note)
+}
+
+const already_recorded =
+  "This payment has already been recorded. If there really was a second one, say so in its note."
 
 // Nothing else about a receipt can change, so a screen that's out of date can't mislead anyone.
 export mutation void(staff: Staff, edit db: State, id: Text, number: Int) {

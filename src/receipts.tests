@@ -82,6 +82,26 @@ test "rent is recorded once, whatever the network does" with test_tabs {
   })
 }
 
+test "a payment is only taken for a repeat if it's just like one that still counts" {
+  play(() => {
+    firm = open_office()
+    Office { manager, elm, .. } = firm
+    firm.collect(100, note: "Check 7")
+    expect firm.collect(100, note: " check 7 ") fails e and "{e}".contains(already_recorded)
+    manager.send(Server.receipts.void(elm, 0))
+    firm.collect(100, note: "Check 7")
+
+    firm.collect(100, note: "Check 8")
+    firm.collect(101, note: "Check 7")
+    firm.top_up(100, note: "Check 7")
+    same = payment_of(100, note: "Check 7")
+    manager.send(Server.receipts.record_rent(elm, Seen.of(301), month("2027-02"), same))
+    earlier = Payment { ..same, date: day("2027-02-28") }
+    manager.send(Server.receipts.record_rent(elm, Seen.of(401), month("2027-03"), earlier))
+    expect firm.totals().rent == 501 and firm.totals().top_ups == 100
+  })
+}
+
 test "a receipt can't be dated tomorrow, or in a mistyped year" {
   play(() => {
     Office { manager, elm, .. } = open_office()

@@ -1,6 +1,7 @@
 // What each step of a repair does to a book. repairs.stet says who may take it.
 import calls
 import time { Date }
+import unicode
 import ../share/totals { Totals }
 import ./book { Bill, Book, Note, Proposal, Repair, Stage, Step }
 
@@ -16,9 +17,25 @@ pub fn totals_if_approved(totals: Totals, proposal: Proposal) -> Totals {
   Totals { ..totals, quotes: totals.quotes + proposal.quote }
 }
 
+// A repair that was entered twice, as after a lost reply, could be approved and held twice.
 pub fn propose(edit ledger: Book, proposal: Proposal, signature: Signature) {
+  if ledger.repairs.any(earlier => is_repeat(proposal, earlier)) {
+    fail calls.invalid(already_proposed)
+  }
+
   ledger.repairs.push(Repair { proposal, stage: :proposed, history: [step(:proposed, signature)] })
 }
+
+// A job that's over may be needed again, at the same price.
+fn is_repeat(proposal: Proposal, earlier: Repair) -> Bool {
+  earlier.stage is (:proposed | :approved)
+    and earlier.proposal.quote == proposal.quote
+    and unicode.name_key(earlier.proposal.title) == unicode.name_key(proposal.title)
+    and unicode.name_key(earlier.proposal.contractor) == unicode.name_key(proposal.contractor)
+}
+
+const already_proposed =
+  "This repair has already been proposed. If it's another job, say so in what needs doing."
 
 pub fn approve(edit ledger: Book, number: Int, signature: Signature) {
   spec was = (old ledger).totals()

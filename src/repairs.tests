@@ -99,6 +99,48 @@ test "only the owner answers a quote, and only a manager does the rest" {
   })
 }
 
+test "a repair can't be proposed again until it's declined, withdrawn or billed" {
+  play(() => {
+    firm = office_with_rent()
+    Office { manager, ann, elm, .. } = firm
+    again = Server.repairs.propose(elm, proposal_of(" boiler ", 600))
+    boiler = firm.propose("Boiler", 600)
+    expect manager.send(again) fails e and e.message.contains("already been proposed")
+    firm.approve(boiler)
+    expect manager.send(again) fails e and e.message.contains("already been proposed")
+
+    firm.bill(boiler, 600)
+    ann.send(Server.repairs.decline(elm, firm.propose("Boiler", 600), ""))
+    manager.send(Server.repairs.withdraw(elm, firm.propose("Boiler", 600), Seen.of(:proposed), ""))
+    expect firm.propose("Boiler", 600) == 3
+  })
+}
+
+test "another job, price or contractor isn't taken for a repeat" {
+  play(() => {
+    firm = office_with_rent()
+    rival = Proposal { title: "Boiler", contractor: "Best Heating", quote: 600 }
+    firm.manager.send(Server.repairs.propose(firm.elm, rival))
+    expect firm.propose("Boiler", 600) == 1
+    expect firm.propose("Boiler", 599) == 2
+    expect firm.propose("Gate", 600) == 3
+  })
+}
+
+test "two managers who propose the same repair at once propose it once" {
+  play(() => {
+    firm = office_with_rent()
+    same_repair = Server.repairs.propose(firm.elm, proposal_of("Boiler", 600))
+    managers = [firm.manager, invited("meg", :manager).0]
+    simulate(only: [], () => {
+      replies = tasks.map_index(2, i => managers[i].post_call(same_repair))
+      expect replies.count(reply => reply.contains("already been proposed")) == 1
+    })
+
+    expect firm.ann.send(Server.repairs.list(firm.elm)).size == 1
+  })
+}
+
 test "a bill can't be dated tomorrow" {
   play(() => {
     firm = office_with_rent()
