@@ -91,6 +91,15 @@ pub fn Payout.paid(self) -> Usd {
 // ## Adding up
 
 pub fn Book.totals(self) -> Totals {
+  claim result.rent.units + result.top_ups.units == @cents_received()
+  claim result.bills.units == @cents_billed() and result.quotes.units == @cents_quoted()
+  claim result.sent.units == @cents_sent()
+  claim result.sent.units + result.requested.units == @cents_promised()
+  claim result.reserve == @reserve
+
+  // Each repair is counted once, as its quote or as its bill.
+  claim result.bills.units + result.quotes.units == @cents_for_repairs()
+
   Totals {
     rent: @receipts.sum(receipt => receipt.as_rent()),
     top_ups: @receipts.sum(receipt => receipt.as_top_up()),
@@ -131,10 +140,40 @@ pub spec fn Book.cents_promised(self) -> Int {
   @payouts.sum(payout => if payout.status is :canceled(_) { 0 } else { payout.amount.units })
 }
 
+pub spec fn Book.cents_sent(self) -> Int {
+  @payouts.sum(payout => if payout.status is :sent(_) { payout.amount.units } else { 0 })
+}
+
+pub spec fn Book.cents_quoted(self) -> Int {
+  @repairs.sum(repair => if repair.stage is :approved { repair.proposal.quote.units } else { 0 })
+}
+
+pub spec fn Book.cents_billed(self) -> Int {
+  @repairs.sum(repair => if repair.stage is :billed(bill) { bill.amount.units } else { 0 })
+}
+
 pub spec fn Book.cents_for_repairs(self) -> Int {
   @repairs.sum(repair => match repair.stage {
     :approved => repair.proposal.quote.units
     :billed(bill) => bill.amount.units
     else => 0
   })
+}
+
+// What was received, less the repairs, the reserve and the payouts that have been sent. It's below
+// zero if the house is short.
+pub spec fn Book.cents_spare(self) -> Int {
+  @cents_received() - @cents_for_repairs() - @reserve.units - @cents_sent()
+}
+
+// The same, less the payouts that are waiting too.
+pub spec fn Book.cents_free(self) -> Int {
+  @cents_received() - @cents_for_repairs() - @reserve.units - @cents_promised()
+}
+
+// The three figures that the screens show, and that limit payouts and top-ups.
+pub proof fn figures_follow_from_entries(ledger: Book) {
+  claim ledger.totals().available().units == max(0, ledger.cents_free())
+  claim ledger.totals().sendable().units == max(0, ledger.cents_spare())
+  claim ledger.totals().shortfall().units == max(0, -ledger.cents_spare())
 }

@@ -4,6 +4,11 @@ import ./book { Book, Payout, Receipt, Repair, Stage }
 
 // A payout has to be covered when it's requested, and again when it's sent.
 pub fn payouts_are_covered(before: Book, after: Book) -> Bool {
+  // This adds up the entries by itself, so a mistake in `totals` can't loosen the rule.
+  claim result
+    == ((if after.payouts.size > before.payouts.size { after.cents_free() >= 0 })
+      and (if after.cents_sent() > before.cents_sent() { after.cents_spare() >= 0 }))
+
   totals = after.totals()
   left = totals.rent + totals.top_ups - totals.bills - totals.sent - totals.reserve - totals.quotes
   is_requesting = after.payouts.size > before.payouts.size

@@ -53,6 +53,7 @@ export mutation request(
 fn add_request(edit ledger: Book, amount: Amount, date: Date) {
   spec was = (old ledger).totals()
   claim succeeds == (amount <= was.available())
+  claim succeeds == (amount.units <= (old ledger).cents_free())
   claim if succeeds { ledger.totals().requested == was.requested + amount }
 
   // The manager never promises an owner money that they don't have, or will need for a repair.
@@ -112,6 +113,12 @@ fn mark_sent(edit ledger: Book, number: Int, date: Date, note: Note) {
       and payout.status is :requested
       and payout.amount <= was.sendable())
   claim if succeeds and ledger.totals() returns totals { totals.shortfall() == 0 }
+
+  // The manager never sends money that they don't have, or will need for a repair.
+  claim if succeeds {
+    ledger.cents_sent() == (old ledger).cents_sent() + ledger.payouts[number].amount.units
+      and ledger.cents_spare() >= 0
+  }
 
   check_is_waiting(ledger, number)
   sendable = ledger.totals().sendable()
