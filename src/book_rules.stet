@@ -40,6 +40,30 @@ fn may_follow(old_stage: Stage?, new_stage: Stage) -> Bool {
   }
 }
 
+// Each move of a repair adds one step to its history, which has the new stage and the name `by`.
+pub fn steps_are_signed(before: Book, after: Book, by: Str) -> Bool {
+  claim result
+    == every i in 0..after.repairs.size { is_signed(before.repairs.get(i), after.repairs[i], by) }
+
+  for i, repair in after.repairs {
+    if not is_signed(before.repairs.get(i), repair, by) { return false }
+  }
+
+  true
+}
+
+fn is_signed(before: read Repair?, after: Repair, by: Str) -> Bool {
+  (steps_before, has_moved) = (before?.history.size else 0, before?.stage != after.stage)
+  if after.history.size == steps_before { return not has_moved }
+  step = after.history.last() else return false
+
+  // A bill may be entered again unchanged, with a new note.
+  (has_moved or after.stage is :billed(_))
+    and after.history.size == steps_before + 1
+    and step.stage == after.stage
+    and step.by == by
+}
+
 pub fn keeps_its_entries(before: Book, after: Book) -> Bool {
   all_kept(before.receipts, after.receipts, is_same_receipt)
     and all_kept(before.repairs, after.repairs, is_same_repair)
@@ -62,10 +86,19 @@ fn is_same_receipt(before: Receipt, after: Receipt) -> Bool {
   after == before or after == Receipt { ..before, is_void: true }
 }
 
-fn is_same_repair(before: Repair, after: Repair) -> Bool { after.proposal == before.proposal }
+// Its history is the only record of who approved it, and of a bill's earlier amounts.
+fn is_same_repair(before: Repair, after: Repair) -> Bool {
+  after.proposal == before.proposal
+    and before.history.size <= after.history.size
+    and after.history[..before.history.size] == before.history
+}
 
 fn is_same_payout(before: Payout, after: Payout) -> Bool {
-  after == before or (before.status is :requested and after.amount == before.amount)
+  if before.status is :requested and after.status is not :requested {
+    return after.amount == before.amount and after.requested_on == before.requested_on
+  }
+
+  after == before
 }
 
 // Whether the change requests a payout, or answers a quote.
@@ -84,18 +117,18 @@ pub fn needs_a_manager(before: Book, after: Book) -> Bool {
 fn count_sent(ledger: Book) -> Int { ledger.payouts.count(payout => payout.status is :sent(_)) }
 
 fn moves_a_repair(before: Book, after: Book, as_owner: Bool) -> Bool {
-  claim result == any i in 0..after.repairs.size {
-    is_move(before.repairs.get(i)?.stage, after.repairs[i].stage, as_owner)
-  }
+  claim result
+    == any i in 0..after.repairs.size { is_move(before.repairs.get(i), after.repairs[i], as_owner) }
 
   for i, repair in after.repairs {
-    if is_move(before.repairs.get(i)?.stage, repair.stage, as_owner) { return true }
+    if is_move(before.repairs.get(i), repair, as_owner) { return true }
   }
 
   false
 }
 
 // Approving and declining are the owner's moves, and the rest are a manager's.
-fn is_move(old_stage: Stage?, new_stage: Stage, as_owner: Bool) -> Bool {
-  old_stage != new_stage and (new_stage is :approved | :declined) == as_owner
+fn is_move(before: read Repair?, after: Repair, as_owner: Bool) -> Bool {
+  (before?.stage != after.stage or before?.history.size != after.history.size)
+    and (after.stage is :approved | :declined) == as_owner
 }

@@ -6,6 +6,7 @@ import server/backend { Now, ServerZone, Staff, Tx, User }
 import ../share/money { Amount, dollars }
 import ./access
 import ./book { Book, Note, Payout }
+import ./book_rules
 import ./dates { today }
 import ./owner_mail
 import ./state { State }
@@ -55,6 +56,8 @@ fn add_request(edit ledger: Book, amount: Amount, date: Date) {
   claim succeeds == (amount <= was.available())
   claim succeeds == (amount.units <= (old ledger).cents_free())
   claim if succeeds { ledger.totals().requested == was.requested + amount }
+  claim identical(ledger, Book { ..old ledger, payouts: ledger.payouts })
+  claim not book_rules.needs_a_manager(old ledger, ledger)
 
   // The manager never promises an owner money that they don't have, or will need for a repair.
   claim if succeeds {

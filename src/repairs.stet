@@ -56,7 +56,7 @@ export mutation propose(
   proposal: Proposal,
 ) {
   var visible = access.managed_house(db, staff, id)
-  repair_steps.propose(edit visible.house.book, proposal, signed(db, staff.id, today(zone, now)))
+  repair_steps.propose(edit visible.house.book, proposal, signed(db, tx.user_id, today(zone, now)))
   owner_mail.tell(edit tx, visible, :quote)
   access.save(edit db, visible)
 }
@@ -101,6 +101,7 @@ export mutation decline(
 export mutation withdraw(
   staff: Staff,
   edit db: State,
+  edit tx: Tx,
   zone: ServerZone,
   now: Now,
   id: Text,
@@ -110,7 +111,7 @@ export mutation withdraw(
 ) {
   var visible = access.managed_house(db, staff, id)
   seen.check_unchanged(repair_steps.find(visible.house.book, number).stage)
-  signature = signed(db, staff.id, today(zone, now), note)
+  signature = signed(db, tx.user_id, today(zone, now), note)
   repair_steps.withdraw(edit visible.house.book, number, signature)
   access.save(edit db, visible)
 }
@@ -129,7 +130,7 @@ export mutation enter_bill(
 ) {
   var visible = access.managed_house(db, staff, id)
   seen.check_unchanged(repair_steps.find(visible.house.book, number).stage)
-  signature = signed(db, staff.id, today(zone, now), note)
+  signature = signed(db, tx.user_id, today(zone, now), note)
   check_entry_date(bill.date, signature.date)
   repair_steps.enter_bill(edit visible.house.book, number, bill, signature)
   owner_mail.tell(edit tx, visible, :bill)

@@ -91,6 +91,14 @@ pub State is saved_state.Stored {
     kept_are_kept = tx.keeps_rule("no entry is erased or rewritten", are_kept)
     proved require kept_are_kept
 
+    author = before.names.get(tx.user_id) else ""
+    are_signed = houses.all_changes(before.houses, (_, old_row, new_row) => {
+      book_rules.steps_are_signed(book_in(old_row), book_in(new_row), author)
+    })
+
+    kept_are_signed = tx.keeps_rule("a repair's history says who took each step", are_signed)
+    proved require kept_are_signed
+
     owner_decides = houses.all_changes(before.houses, (_, old_row, new_row) => {
       old_row?.owner == tx.user_id
         or not book_rules.needs_the_owner(book_in(old_row), book_in(new_row))

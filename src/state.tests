@@ -1,15 +1,23 @@
 // These tests break each rule in `State.rules` on purpose. The mutations never do, so nothing else
 // would notice if a rule were weakened or removed.
-import ./book { Stage, bill_of, busy_book, day, payout_of, rent_of, repair_of }
+import ./book { Repair, Stage, Step, bill_of, busy_book, day, payout_of, rent_of, repair_of }
 
 fn elm_street() -> House {
-  House { address: "12 Elm Street", monthly_rent: 2_000, book: busy_book() }
+  var ledger = busy_book()
+  for edit repair in ledger.repairs { repair.history.push(step_by("someone", repair.stage)) }
+  House { address: "12 Elm Street", monthly_rent: 2_000, book: ledger }
+}
+
+// In these tests, each person's name is their id in capitals.
+fn step_by(user_id: Str, stage: Stage) -> Step {
+  Step { stage, date: day("2027-03-01"), by: user_id.upper_ascii() }
 }
 
 // Returns whether the rules let `user_id` make this edit, starting from a State in which Ann owns
 // one house. Meg is a manager.
 fn is_allowed(user_id: Str, make_edit: fn(edit State)) -> Bool {
   var before = State {}
+  before.names.insert(user_id, user_id.upper_ascii())
   before.houses.insert("elm", Private("ann", elm_street()))
   role = if user_id == "meg" { Role.manager } else { Role.owner }
   var after = copy before, tx = saved_state.fake_tx(user_id, Moment.epoch(), role.rank())
@@ -36,6 +44,19 @@ fn may_write(user_id: Str, make_edit: fn(edit Book)) -> Bool {
   is_allowed(user_id, current => current.houses.put("elm", Private("ann", house)))
 }
 
+// These two sign the step properly, so that only its stage and its author are in question.
+fn may_move(user_id: Str, number: Int, stage: Stage) -> Bool {
+  may_write(user_id, it => {
+    it.repairs[number].stage = stage
+    it.repairs[number].history.push(step_by(user_id, stage))
+  })
+}
+
+fn may_add_repair(user_id: Str, stage: Stage) -> Bool {
+  repair = Repair { ..repair_of(50, stage), history: [step_by(user_id, stage)] }
+  may_write(user_id, it => it.repairs.push(repair))
+}
+
 test "a payout isn't requested for more than what's left" {
   expect may_write("ann", it => it.payouts.push(payout_of(979.5)))
   expect not may_write("ann", it => it.payouts.push(payout_of(979.51)))
@@ -53,12 +74,12 @@ test "a payout isn't sent once the money for it has gone" {
 
 test "a repair is proposed, then approved, and only then billed" {
   billed = Stage.billed(bill_of(50))
-  expect may_write("meg", it => { it.repairs[each(1, 4)].stage = billed })
-  expect not may_write("meg", it => { it.repairs[each(0, 2, 3)].stage = billed })
-  expect not may_write("meg", it => it.repairs.push(repair_of(50, billed)))
-  expect not may_write("meg", it => { it.repairs[4].stage = :withdrawn })
-  expect not may_write("ann", it => { it.repairs[each(2, 3, 4)].stage = :approved })
-  expect not may_write("ann", it => { it.repairs[1].stage = :declined })
+  expect may_move("meg", each(1, 4), billed)
+  expect not may_move("meg", each(0, 2, 3), billed)
+  expect not may_add_repair("meg", billed)
+  expect not may_move("meg", 4, :withdrawn)
+  expect not may_move("ann", each(2, 3, 4), :approved)
+  expect not may_move("ann", 1, :declined)
 }
 
 test "no entry is erased or rewritten" {
@@ -68,14 +89,54 @@ test "no entry is erased or rewritten" {
   expect not may_write("meg", it => it.receipts.truncate(3))
   expect not may_write("meg", it => { it.repairs[1].proposal.quote = 1 })
   expect not may_write("ann", it => { it.payouts[3].amount = 9_000 })
+  expect not may_write("ann", it => { it.payouts[3].requested_on = day("2027-01-01") })
+  expect not may_write("ann", it => { it.payouts[3].note = "ACH 881" })
+  expect not may_write("meg", it => it.payouts.truncate(3))
+  expect not may_write("meg", it => it.repairs.truncate(4))
   expect not may_write("meg", it => { it.payouts[each(0, 2)].status = :requested })
   expect not is_allowed("meg", current => current.houses.remove("elm"))
 }
 
+test "no step in a repair's history is erased or rewritten, even as a bill is corrected" {
+  expect may_correct_bill(_ => {})
+  expect not may_correct_bill(step => { step.stage = :billed(bill_of(50)) })
+  expect not may_correct_bill(step => { step.by = "MEG" })
+  expect not may_correct_bill(step => { step.date = day("2027-01-01") })
+  expect not may_correct_bill(step => { step.note = "Agreed by phone" })
+  expect not may_write("meg", it => { it.repairs[1].history[0].by = "ANN" })
+  expect not may_write("meg", it => it.repairs[1].history.clear())
+}
+
+fn may_correct_bill(edit_earlier_step: fn(edit Step)) -> Bool {
+  may_write("meg", it => {
+    edit repair = it.repairs[4]
+    edit_earlier_step(edit repair.history[0])
+    repair.stage = :billed(bill_of(50))
+    repair.history.push(step_by("meg", repair.stage))
+  })
+}
+
+test "a repair's history says who took each step" {
+  approval = step_by("ann", :approved)
+  expect may_approve_with([approval])
+  expect not may_approve_with([])
+  expect not may_approve_with([approval, approval])
+  expect not may_approve_with([step_by("bo", :approved)])
+  expect not may_approve_with([step_by("ann", :declined)])
+  expect not may_write("meg", it => it.repairs.push(repair_of(50, :proposed)))
+  expect not may_move("ann", 1, :approved)  // It was approved already.
+}
+
+fn may_approve_with(steps: [Step]) -> Bool {
+  may_write("ann", it => {
+    it.repairs[0].stage = :approved
+    it.repairs[0].history.extend(steps)
+  })
+}
+
 test "only the owner answers a quote or requests a payout" {
   who = each("ann", "bo", "meg")
-  expect may_write(who, it => { it.repairs[0].stage = each(:approved, :declined) })
-    == (who == "ann")
+  expect may_move(who, 0, each(:approved, :declined)) == (who == "ann")
   expect may_write(who, it => it.payouts.push(payout_of(1))) == (who == "ann")
 }
 
@@ -84,9 +145,10 @@ test "only a manager keeps the books" {
   (is_manager, today) = (who == "meg", day("2027-03-02"))
   expect may_write(who, it => { it.reserve = 0 }) == is_manager
   expect may_write(who, it => it.receipts.push(rent_of(1))) == is_manager
-  expect may_write(who, it => it.repairs.push(repair_of(1, :proposed))) == is_manager
-  expect may_write(who, it => { it.repairs[1].stage = :withdrawn }) == is_manager
-  expect may_write(who, it => { it.repairs[4].stage = :billed(bill_of(1)) }) == is_manager
+  expect may_add_repair(who, :proposed) == is_manager
+  expect may_move(who, 1, :withdrawn) == is_manager
+  expect may_move(who, 4, :billed(bill_of(1))) == is_manager
+  expect may_move(who, 4, busy_book().repairs[4].stage) == is_manager
   expect may_write(who, it => { it.payouts[3].status = :sent(today) }) == is_manager
   expect may_write(who, it => { it.payouts[3].status = :canceled(today) }) == (who != "bo")
 
