@@ -19,6 +19,18 @@ pub fn totals_if_approved(totals: Totals, proposal: Proposal) -> Totals {
 
 // A repair that was entered twice, as after a lost reply, could be approved and held twice.
 pub fn propose(edit ledger: Book, proposal: Proposal, signature: Signature) {
+  claim fails == (old ledger).repairs.any(earlier => is_repeat(proposal, earlier))
+  claim ledger.totals() == (old ledger).totals()
+  claim if succeeds {
+    ledger.repairs.size == (old ledger).repairs.size + 1
+      and ledger.repairs.last()?.proposal == proposal
+  }
+
+  // An owner is never asked about a quote that they're already being asked about, or have approved.
+  claim every earlier in (old ledger).repairs {
+    if earlier.proposal == proposal and earlier.stage is (:proposed | :approved) { fails }
+  }
+
   if ledger.repairs.any(earlier => is_repeat(proposal, earlier)) {
     fail calls.invalid(already_proposed)
   }
@@ -40,6 +52,7 @@ const already_proposed =
 pub fn approve(edit ledger: Book, number: Int, signature: Signature) {
   spec was = (old ledger).totals()
   claim succeeds == ((old ledger).repairs.get(number)?.stage == :proposed)
+  claim if succeeds { moves_just(old ledger, ledger, number, :approved) }
   claim if succeeds {
     ledger.totals() == totals_if_approved(was, ledger.repairs[number].proposal)
   }
@@ -56,12 +69,26 @@ pub fn approve(edit ledger: Book, number: Int, signature: Signature) {
 }
 
 pub fn decline(edit ledger: Book, number: Int, signature: Signature) {
+  claim succeeds == ((old ledger).repairs.get(number)?.stage == :proposed)
+  claim if succeeds { moves_just(old ledger, ledger, number, :declined) }
+  claim ledger.totals() == (old ledger).totals()
+
   stage = find(ledger, number).stage
   if stage is not :proposed { fail calls.invalid(why_not(stage)) }
   advance(edit ledger.repairs[number], :declined, signature)
 }
 
 pub fn withdraw(edit ledger: Book, number: Int, signature: Signature) {
+  spec was = (old ledger).totals()
+  spec old_stage = (old ledger).repairs.get(number)?.stage
+  claim succeeds == (old_stage is some(:proposed | :approved))
+  claim if succeeds { moves_just(old ledger, ledger, number, :withdrawn) }
+
+  // It frees the quote if that was held, and no other total moves.
+  claim ledger.totals() == Totals { ..was, quotes: ledger.totals().quotes }
+  claim was.quotes - ledger.totals().quotes
+    == if old_stage == :approved { ledger.repairs[number].proposal.quote } else { 0 }
+
   stage = find(ledger, number).stage
   if stage is not (:proposed | :approved) { fail calls.invalid(why_not(stage)) }
   advance(edit ledger.repairs[number], :withdrawn, signature)
@@ -76,9 +103,29 @@ pub fn enter_bill(edit ledger: Book, number: Int, bill: Bill, signature: Signatu
       and ledger.totals().bills == was.bills + bill.amount
   }
 
+  // A correction isn't added to the earlier bill, and doesn't free the quote a second time.
+  claim if (old ledger).repairs.get(number)?.stage is some(:billed(earlier)) {
+    ledger.totals().bills == was.bills - earlier.amount + bill.amount
+      and ledger.totals().quotes == was.quotes
+  }
+
+  claim succeeds == ((old ledger).repairs.get(number)?.stage is some(:approved | :billed(_)))
+  claim if succeeds { moves_just(old ledger, ledger, number, :billed(bill)) }
+  claim was == Totals { ..ledger.totals(), bills: was.bills, quotes: was.quotes }
+
   stage = find(ledger, number).stage
   if stage is not (:approved | :billed(_)) { fail calls.invalid(why_not(stage)) }
   advance(edit ledger.repairs[number], :billed(bill), signature)
+}
+
+// Whether that repair is now at `stage`, and the rest of the book is as it was.
+pub spec fn moves_just(before: Book, after: Book, number: Int, stage: Stage) -> Bool {
+  identical(after, Book { ..before, repairs: after.repairs })
+    and after.repairs.size == before.repairs.size
+    and after.repairs.get(number)?.stage == stage
+    and every i in 0..before.repairs.size {
+      i == number or identical(after.repairs[i], before.repairs[i])
+    }
 }
 
 fn advance(edit repair: Repair, stage: Stage, signature: Signature) {
