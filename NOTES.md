@@ -19,6 +19,7 @@ Who may do what:
 The money:
 - A payout is never more than the rent (and top-ups) left after bills, earlier payouts, the reserve and approved quotes, even if two requests arrive together. That holds when it's requested, and again when it's sent.
 - An owner can request all that the app says they can draw, in up to ten requests a day for each house.
+- A top-up is never more than the shortfall, so it never makes money to draw by itself.
 - A repair counts as its quote or its bill, never both. It counts as nothing until it's approved, or once it's declined or withdrawn.
 - No repair is billed unless its owner approved it.
 - Nobody approves a repair without being shown what it does to this month's payout, and any shortfall. If those figures have changed since, the approval is refused.

@@ -92,6 +92,7 @@ pub fn Payout.paid(self) -> Usd {
 
 pub fn Book.totals(self) -> Totals {
   claim result.rent.units + result.top_ups.units == @cents_received()
+  claim result.top_ups.units == @cents_topped_up()
   claim result.bills.units == @cents_billed() and result.quotes.units == @cents_quoted()
   claim result.sent.units == @cents_sent()
   claim result.sent.units + result.requested.units == @cents_promised()
@@ -134,6 +135,10 @@ pub fn Book.sent_in(self, month: YearMonth) -> Usd {
 
 pub spec fn Book.cents_received(self) -> Int {
   @receipts.sum(receipt => if receipt.is_void { 0 } else { receipt.amount.units })
+}
+
+pub spec fn Book.cents_topped_up(self) -> Int {
+  @receipts.sum(it => if it.source is :top_up and not it.is_void { it.amount.units } else { 0 })
 }
 
 pub spec fn Book.cents_promised(self) -> Int {

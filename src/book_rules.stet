@@ -16,6 +16,14 @@ pub fn payouts_are_covered(before: Book, after: Book) -> Bool {
   (not is_requesting or totals.requested <= left) and (not is_sending or left >= 0)
 }
 
+pub fn top_ups_are_needed(before: Book, after: Book) -> Bool {
+  claim result
+    == (after.cents_topped_up() - before.cents_topped_up() <= max(0, -before.cents_spare()))
+
+  was = before.totals()
+  after.totals().top_ups - was.top_ups <= was.shortfall()
+}
+
 pub fn repairs_go_in_order(before: Book, after: Book) -> Bool {
   claim result == every i in 0..after.repairs.size {
     may_follow(before.repairs.get(i)?.stage, after.repairs[i].stage)

@@ -75,6 +75,13 @@ pub State is saved_state.Stored {
     kept_are_covered = tx.keeps_rule("a payout is never more than what's left", are_covered)
     proved require kept_are_covered
 
+    are_needed = houses.all_changes(before.houses, (_, old_row, new_row) => {
+      book_rules.top_ups_are_needed(book_in(old_row), book_in(new_row))
+    })
+
+    kept_are_needed = tx.keeps_rule("a top-up is never more than the shortfall", are_needed)
+    proved require kept_are_needed
+
     are_in_order = houses.all_changes(before.houses, (_, old_row, new_row) => {
       book_rules.repairs_go_in_order(book_in(old_row), book_in(new_row))
     })

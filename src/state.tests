@@ -1,6 +1,9 @@
 // These tests break each rule in `State.rules` on purpose. The mutations never do, so nothing else
 // would notice if a rule were weakened or removed.
-import ./book { Repair, Stage, Step, bill_of, busy_book, day, payout_of, rent_of, repair_of }
+import ../share/money { Amount }
+import ./book {
+  Receipt, Repair, Stage, Step, bill_of, busy_book, day, payout_of, rent_of, repair_of,
+}
 
 fn elm_street() -> House {
   var ledger = busy_book()
@@ -15,10 +18,10 @@ fn step_by(user_id: Str, stage: Stage) -> Step {
 
 // Returns whether the rules let `user_id` make this edit, starting from a State in which Ann owns
 // one house. Meg is a manager.
-fn is_allowed(user_id: Str, make_edit: fn(edit State)) -> Bool {
+fn is_allowed(user_id: Str, make_edit: fn(edit State), house: House = elm_street()) -> Bool {
   var before = State {}
   before.names.insert(user_id, user_id.upper_ascii())
-  before.houses.insert("elm", Private("ann", elm_street()))
+  before.houses.insert("elm", Private("ann", house))
   role = if user_id == "meg" { Role.manager } else { Role.owner }
   var after = copy before, tx = saved_state.fake_tx(user_id, Moment.epoch(), role.rank())
   make_edit(edit after)
@@ -70,6 +73,24 @@ test "a payout isn't sent once the money for it has gone" {
   })
 
   expect is_sent == (reserve == 1_479.5)
+}
+
+test "a top-up is never more than the shortfall" {
+  expect may_top_up([120.5], reserve: 2_000) and may_top_up([100, 20.5], reserve: 2_000)
+  expect not may_top_up([120.51], reserve: 2_000)
+  expect not may_top_up([100, 20.51], reserve: 2_000)
+  expect not may_top_up([0.01], reserve: each(500, 1_879.5))
+}
+
+// The house has $1,879.50 toward its reserve.
+fn may_top_up(amounts: [Amount], reserve: AmountOrZero) -> Bool {
+  house = House { ..elm_street(), book: Book { ..elm_street().book, reserve } }
+  var topped_up = house
+  for amount in amounts {
+    topped_up.book.receipts.push(Receipt { ..rent_of(amount), source: :top_up })
+  }
+
+  is_allowed("meg", current => current.houses.put("elm", Private("ann", topped_up)), house)
 }
 
 test "a repair is proposed, then approved, and only then billed" {
