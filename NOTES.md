@@ -25,6 +25,7 @@ The money:
 - Nobody approves a repair without being shown what it does to this month's payout, and any shortfall. If those figures have changed since, the approval is refused.
 - Each step of a repair is added to its history, under the name that whoever took it had then. No step is ever erased or rewritten.
 - Nothing is recorded twice because a reply was lost.
+- A call about one house leaves every other house as it was.
 - A house never changes owner, no entry is erased from its book, and the amount of a receipt, a quote or a payout never changes. A payout that was sent stays sent.
 
 ## Other rules

@@ -61,6 +61,13 @@ pub State is saved_state.Stored {
     only_own_name = names.all_changes(before.names, (member_id, _, _) => member_id == tx.user_id)
     tx.guard_rule("only a manager can set someone else's name", only_own_name or is_manager)
 
+    is_one_house = houses.all_changes(before.houses, (id, _, _) => {
+      houses.all_changes(before.houses, (other_id, _, _) => other_id == id)
+    })
+
+    kept_is_one_house = tx.keeps_rule("a change is to one house at most", is_one_house)
+    proved require kept_is_one_house
+
     same_owner = houses.all_changes(before.houses, (_, old_row, new_row) => {
       old_row is none or new_row is none or old_row?.owner == new_row?.owner
     })

@@ -34,6 +34,18 @@ test "only a manager can set someone else's name" {
   expect not is_allowed("bo", current => current.names.put("ann", "Ann"))
 }
 
+test "a change is to one house at most" {
+  (changes_elm, adds_oak) = (each(false, true), each(false, true))
+  is_saved = is_allowed("meg", current => {
+    vacant = House { ..elm_street(), monthly_rent: 0 }
+    unused = House { ..vacant, book: Book { reserve: 0 } }
+    if changes_elm { current.houses.put("elm", Private("ann", vacant)) }
+    if adds_oak { current.houses.put("oak", Private("ann", unused)) }
+  })
+
+  expect is_saved == not (changes_elm and adds_oak)
+}
+
 test "a house never changes owner" {
   bos_house = Private("bo", elm_street())
   expect not is_allowed(each("ann", "bo", "meg"), current => current.houses.put("elm", bos_house))

@@ -1,0 +1,88 @@
+// Every mutation that names a house, so that one claim can cover them all. Add a case for each new
+// one. Nothing runs this code, which is only for `stet prove`.
+import calls { Edit, Seen }
+import time { YearMonth }
+import server/backend { Now, ServerZone, Staff, Tx, User }
+import ../share/money { Amount, Usd }
+import ./book { Bill, Note, Proposal, Stage }
+import ./houses { Terms }
+import ./payouts
+import ./receipts { Payment }
+import ./repairs { Preview }
+import ./state { State }
+
+// Anyone who is signed in can make these calls.
+pub type UserCall =
+  | request(Amount)
+  | cancel(number: Int)
+  | approve(Seen<Preview>)
+  | decline(number: Int, note: Note)
+
+pub type StaffCall =
+  | change(Edit<Terms>)
+  | remove
+  | record_rent(seen: Seen<Usd>, month: YearMonth, payment: Payment)
+  | record_top_up(seen: Seen<Usd>, payment: Payment)
+  | void(number: Int)
+  | propose(Proposal)
+  | withdraw(number: Int, seen: Seen<Stage>, note: Note)
+  | enter_bill(number: Int, seen: Seen<Stage>, bill: Bill, note: Note)
+  | send(number: Int, note: Note)
+
+pub fn as_user(
+  user: User,
+  edit db: State,
+  edit tx: Tx,
+  zone: ServerZone,
+  now: Now,
+  id: Text,
+  call: UserCall,
+) {
+  claim db.houses.differs_only_at(old db.houses, id)
+
+  match call {
+    :request(amount) => payouts.request(user, edit db, zone, now, id, amount)
+    :cancel(number) => payouts.cancel(user, edit db, edit tx, zone, now, id, number)
+    :approve(seen) => repairs.approve(user, edit db, zone, now, id, seen)
+    :decline(number, note) => repairs.decline(user, edit db, zone, now, id, number, note)
+  }
+}
+
+pub fn as_staff(
+  staff: Staff,
+  edit db: State,
+  edit tx: Tx,
+  zone: ServerZone,
+  now: Now,
+  id: Text,
+  call: StaffCall,
+) {
+  claim db.houses.differs_only_at(old db.houses, id)
+
+  match call {
+    :change(terms) => _ = houses.change(staff, edit db, id, terms)
+    :remove => houses.remove(staff, edit db, id)
+    :record_rent(seen, month, payment) =>
+      receipts.record_rent(staff, edit db, zone, now, id, seen, month, payment)
+    :record_top_up(seen, payment) =>
+      receipts.record_top_up(staff, edit db, zone, now, id, seen, payment)
+    :void(number) => receipts.void(staff, edit db, id, number)
+    :propose(proposal) => repairs.propose(staff, edit db, edit tx, zone, now, id, proposal)
+    :withdraw(number, seen, note) =>
+      repairs.withdraw(staff, edit db, edit tx, zone, now, id, number, seen, note)
+    :enter_bill(number, seen, bill, note) =>
+      repairs.enter_bill(staff, edit db, edit tx, zone, now, id, number, seen, bill, note)
+    :send(number, note) => payouts.send(staff, edit db, edit tx, zone, now, id, number, note)
+  }
+}
+
+// Adding a house never replaces or changes another.
+pub fn add(staff: Staff, edit db: State, edit tx: Tx, owner_id: Text, terms: Terms) -> Text {
+  claim if succeeds {
+    (old db.houses).row(result) is none
+      and db.houses.row(result)?.owner == owner_id
+      and db.houses.differs_only_at(old db.houses, result)
+  }
+
+  houses.add(staff, edit db, edit tx, owner_id, terms)
+}
