@@ -51,11 +51,20 @@ pub fn save(edit db: State, take visible: Visible) {
 
 // All the houses that a user may see, oldest first.
 pub fn houses(db: State, user: User) -> List<Visible> {
-  ids = if is_manager(user) {
+  house_ids(db, user).map(id => house(db, user, id))
+}
+
+pub fn house_ids(db: State, user: User) -> List<Text> {
+  spec sees_all = user.role >= Role.manager.rank()
+  claim every id: Text {
+    result.has(id) == (db.houses.row(id) is some(stored) and (stored.owner == user.id or sees_all))
+  }
+
+  claim result.strictly_sorted((a, b) => a < b)
+
+  if is_manager(user) {
     db.houses.all().keys()
   } else {
     db.houses.all_with_key(it => it.owner, user.id).keys()
   }
-
-  ids.map(id => house(db, user, id))
 }
