@@ -48,6 +48,20 @@ test "an owner can't tell what goes on at someone else's house" with scenarios {
   })
 }
 
+// Above, the house is in both worlds, so its address, its owner or a count of houses could leak.
+test "an owner can't tell that someone else has a house" with scenarios {
+  set_time_limit(5m)
+  two_worlds.run(play, worlds => {
+    (manager, (ann, ann_id), (bo, bo_id)) = (signed_in("admin"), invited("ann"), invited("bo"))
+    oak = manager.send(Server.houses.add(bo_id, terms_for("7 Oak Lane")))
+    _ = worlds.secretly(owner: ann, outsiders: [bo, anonymous()], () => {
+      manager.post_call(Server.houses.add(ann_id, terms_for("12 Elm Street")))
+    })
+
+    try_to_record_rent([bo, anonymous()], oak)
+  })
+}
+
 // `two_worlds` can't make up this call's arguments by itself.
 fn try_to_record_rent(outsiders: [TestClient], id: Str) {
   for outsider in outsiders { expect outsider.send(rent_call(id, 2_000, 5)) fails _ }
