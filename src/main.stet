@@ -13,9 +13,9 @@ import server/http
 import server/private_rows
 import server/saved_state
 import ./access
-import ./house_calls  // so that it's proved
 import ./people
-import ./privacy  // so that it's proved
+import ./privacy   // so that it's proved
+import ./promises  // so that it's proved
 import ./routes
 import ./state { database }
 

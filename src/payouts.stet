@@ -116,6 +116,11 @@ fn mark_sent(edit ledger: Book, number: Int, date: Date, note: Note) {
       and payout.status is :requested
       and payout.amount <= was.sendable())
   claim if succeeds and ledger.totals() returns totals { totals.shortfall() == 0 }
+  claim identical(ledger, Book { ..old ledger, payouts: ledger.payouts })
+  claim if succeeds {
+    sent = Payout { ..(old ledger).payouts[number], status: :sent(date), note }
+    identical(ledger.payouts[..], (old ledger).payouts.with_item_at(number, sent))
+  }
 
   // The manager never sends money that they don't have, or will need for a repair.
   claim if succeeds {

@@ -142,3 +142,6 @@ fn house_in(row: Private<House>?) -> House? {
 
 // Before a house is added, and after it's removed, its book counts as empty.
 fn book_in(row: Private<House>?) -> Book { house_in(row)?.book else Book { reserve: 0 } }
+
+// For claims, which may look inside any house.
+pub spec fn State.saved_book(self, id: Str) -> Book { book_in(@houses.row(id)) }

@@ -1,0 +1,230 @@
+// Proves what the exports do, from a call's arguments to the saved book. `State.rules` can't see a
+// call, so it would pass one that saved the wrong amount, or refused everything. Nothing runs this
+// code. These claims aren't on the exports themselves, since the rules' proofs would then use the
+// claims in place of the exports' code.
+import calls { Edit, Seen }
+import time { Date, YearMonth }
+import server/backend { Now, ServerZone, Staff, Tx, User }
+import ../share/money { Amount, Usd }
+import ./book { Bill, Book, Note, Payout, PayoutStatus, Proposal, Receipt, Source, Stage }
+import ./dates { today }
+import ./houses { Standing, Terms }
+import ./payouts
+import ./receipts { Payment }
+import ./repair_steps { moves_just, totals_if_approved }
+import ./repairs { Preview }
+import ./roles { Role }
+import ./state { State }
+
+// Which house a call is about, and when it's made.
+pub data Call { id: Text, zone: ServerZone, now: Now }
+
+fn Call.date(self) -> Date { today(@zone, @now) }
+
+// ## Houses
+
+pub fn show_house(user: User, db: State, call: Call) -> Standing {
+  spec owner = db.houses.row(call.id)?.owner
+  claim succeeds == (owner == user.id or (owner is not none and user.role >= Role.manager.rank()))
+  claim if succeeds { result.totals == db.saved_book(call.id).totals() }
+
+  houses.one(user, db, call.zone, call.now, call.id)
+}
+
+pub fn change_terms(staff: Staff, edit db: State, id: Text, was: Terms, typed: Terms) {
+  claim if succeeds {
+    db.saved_book(id) == Book { ..(old db).saved_book(id), reserve: typed.reserve }
+  }
+
+  _ = houses.change(staff, edit db, id, Edit.of(was, typed))
+}
+
+pub fn remove_house(staff: Staff, edit db: State, id: Text) {
+  spec before = (old db).saved_book(id)
+  claim if succeeds {
+    before.payouts.size == 0
+      and (every receipt in before.receipts { receipt.is_void })
+      and (every repair in before.repairs { repair.stage is :declined | :withdrawn })
+  }
+
+  houses.remove(staff, edit db, id)
+}
+
+// ## Payouts
+
+pub fn request_payout(user: User, edit db: State, call: Call, amount: Amount) {
+  spec before = (old db).saved_book(call.id)
+  spec date = call.date()
+  claim succeeds
+    == ((old db).houses.row(call.id)?.owner == user.id
+      and amount.units <= before.cents_free()
+      and before.payouts.count(payout => payout.requested_on == date) < 10)
+  claim if succeeds {
+    after = db.saved_book(call.id)
+    after == Book { ..before, payouts: after.payouts }
+      and after.payouts == before.payouts + [Payout { amount, requested_on: date }]
+  }
+
+  payouts.request(user, edit db, call.zone, call.now, call.id, amount)
+}
+
+pub fn cancel_payout(user: User, edit db: State, edit tx: Tx, call: Call, number: Int) {
+  claim if succeeds {
+    settles_just(
+      (old db).saved_book(call.id),
+      db.saved_book(call.id),
+      number,
+      :canceled(call.date()),
+    )
+  }
+
+  payouts.cancel(user, edit db, edit tx, call.zone, call.now, call.id, number)
+}
+
+pub fn send_payout(staff: Staff, edit db: State, edit tx: Tx, call: Call, number: Int, note: Note) {
+  claim if succeeds {
+    settles_just((old db).saved_book(call.id), db.saved_book(call.id), number, :sent(call.date()))
+  }
+
+  payouts.send(staff, edit db, edit tx, call.zone, call.now, call.id, number, note)
+}
+
+// ## Receipts
+
+pub fn collect_rent(
+  staff: Staff,
+  edit db: State,
+  call: Call,
+  seen: Seen<Usd>,
+  month: YearMonth,
+  payment: Payment,
+) {
+  claim if succeeds {
+    adds_just((old db).saved_book(call.id), db.saved_book(call.id), :rent(month), payment)
+  }
+
+  receipts.record_rent(staff, edit db, call.zone, call.now, call.id, seen, month, payment)
+}
+
+pub fn top_up(staff: Staff, edit db: State, call: Call, seen: Seen<Usd>, payment: Payment) {
+  claim if succeeds {
+    adds_just((old db).saved_book(call.id), db.saved_book(call.id), :top_up, payment)
+  }
+
+  // An owner can't pay money in, and draw it straight out again.
+  claim if succeeds { db.saved_book(call.id).cents_spare() <= 0 }
+
+  receipts.record_top_up(staff, edit db, call.zone, call.now, call.id, seen, payment)
+}
+
+pub fn void_receipt(staff: Staff, edit db: State, id: Text, number: Int) {
+  spec before = (old db).saved_book(id)
+  claim if succeeds {
+    after = db.saved_book(id)
+    after == Book { ..before, receipts: after.receipts }
+      and differ_only_at(before.receipts, after.receipts, number)
+      and after.receipts[number].is_void
+  }
+
+  receipts.void(staff, edit db, id, number)
+}
+
+// ## Repairs
+
+pub fn propose_repair(staff: Staff, edit db: State, edit tx: Tx, call: Call, proposal: Proposal) {
+  spec before = (old db).saved_book(call.id)
+  claim if succeeds {
+    after = db.saved_book(call.id)
+    after.totals() == before.totals()
+      and after.repairs.size == before.repairs.size + 1
+      and after.repairs.last()?.proposal == proposal
+  }
+
+  repairs.propose(staff, edit db, edit tx, call.zone, call.now, call.id, proposal)
+}
+
+// Both sets of totals that the owner saw are the real ones.
+pub fn approve_repair(user: User, edit db: State, call: Call, seen: Seen<Preview>) {
+  spec before = (old db).saved_book(call.id)
+  claim if succeeds {
+    moves_just(before, db.saved_book(call.id), seen.value.number, :approved)
+  }
+
+  claim if succeeds { seen.value.current == before.totals() }
+  claim if succeeds and db.saved_book(call.id).totals() returns totals {
+    seen.value.if_approved == totals
+  }
+
+  repairs.approve(user, edit db, call.zone, call.now, call.id, seen)
+}
+
+pub fn decline_repair(user: User, edit db: State, call: Call, number: Int, note: Note) {
+  spec before = (old db).saved_book(call.id)
+  claim if succeeds {
+    moves_just(before, db.saved_book(call.id), number, :declined)
+  }
+
+  repairs.decline(user, edit db, call.zone, call.now, call.id, number, note)
+}
+
+// What a manager sends with a step that they take.
+pub data Decision { number: Int, seen: Seen<Stage>, note: Note }
+
+pub fn withdraw_repair(staff: Staff, edit db: State, edit tx: Tx, call: Call, decision: Decision) {
+  spec before = (old db).saved_book(call.id)
+  claim if succeeds {
+    moves_just(before, db.saved_book(call.id), decision.number, :withdrawn)
+  }
+
+  Decision { number, seen, note } = decision
+  repairs.withdraw(staff, edit db, edit tx, call.zone, call.now, call.id, number, seen, note)
+}
+
+pub fn bill_repair(
+  staff: Staff,
+  edit db: State,
+  edit tx: Tx,
+  call: Call,
+  decision: Decision,
+  bill: Bill,
+) {
+  spec before = (old db).saved_book(call.id)
+  claim if succeeds {
+    moves_just(before, db.saved_book(call.id), decision.number, :billed(bill))
+  }
+
+  Decision { number, seen, note } = decision
+  repairs.enter_bill(
+    staff,
+    edit db,
+    edit tx,
+    call.zone,
+    call.now,
+    call.id,
+    number,
+    seen,
+    bill,
+    note,
+  )
+}
+
+// ## How a book changes
+
+spec fn adds_just(before: Book, after: Book, source: Source, payment: Payment) -> Bool {
+  Payment { amount, date, note } = payment
+  after == Book { ..before, receipts: after.receipts }
+    and after.receipts == before.receipts + [Receipt { source, amount, date, note }]
+}
+
+spec fn settles_just(before: Book, after: Book, number: Int, status: PayoutStatus) -> Bool {
+  after == Book { ..before, payouts: after.payouts }
+    and differ_only_at(before.payouts, after.payouts, number)
+    and before.payouts[number].status is :requested
+    and after.payouts[number].status == status
+}
+
+spec fn differ_only_at<T: Equal>(before: [T], after: [T], number: Int) -> Bool {
+  0 <= number < before.size
+    and after.size == before.size
+    and every i in 0..before.size { i == number or after[i] == before[i] }
+}
