@@ -54,11 +54,13 @@ test "an owner can't tell that someone else has a house" with scenarios {
   two_worlds.run(play, worlds => {
     (manager, (ann, ann_id), (bo, bo_id)) = (signed_in("admin"), invited("ann"), invited("bo"))
     oak = manager.send(Server.houses.add(bo_id, terms_for("7 Oak Lane")))
+    fill_book(Office { manager, ann: bo, ann_id: bo_id, elm: oak }, "bo")
     _ = worlds.secretly(owner: ann, outsiders: [bo, anonymous()], () => {
       manager.post_call(Server.houses.add(ann_id, terms_for("12 Elm Street")))
     })
 
     try_to_record_rent([bo, anonymous()], oak)
+    bo.send(Server.payouts.request(oak, 5))
   })
 }
 
