@@ -1,9 +1,12 @@
 // Plays random histories on the real server, beside a model that only keeps running balances.
-import calls { Seen }
+import calls { Edit, Seen }
 import server/scenarios
 import ../share/money { Usd }
+import ../share/statement
+import ./houses { Terms }
 import ./main { play }
-import ./office { Office, office_with_rent, payment_of }
+import ./movements
+import ./office { Office, office_with_rent, payment_of, terms_for }
 import ./payouts
 import ./receipts
 import ./repairs
@@ -17,25 +20,30 @@ type Action =
   | top_up(Lots)
   | bounce
   | approve(Lots)
+  | decline(Lots)
   | bill(Lots)
+  | correct_bill(Lots)
   | withdraw
   | request(Lots)
   | send
   | cancel
+  | set_reserve(Lots)
 
 fn usd(lots: Lots) -> Usd { Usd.units(lots * 250_00) }
 
 // Each list has its open entries' numbers and amounts.
 data Model {
   cash: Usd = 2_000,
+  reserve: Usd = 500,
   receipt_count: Int = 1,
   received: List<(Int, Usd)> = [(0, 2_000)],
   approved: List<(Int, Usd)> = [],
+  billed: List<(Int, Usd)> = [],
   payout_count: Int = 0,
   waiting: List<(Int, Usd)> = [],
 }
 
-fn Model.spare(self) -> Usd { @cash - 500 - @approved.sum(it => it.1) }
+fn Model.spare(self) -> Usd { @cash - @reserve - @approved.sum(it => it.1) }
 
 fn Model.free(self) -> Usd { @spare() - @waiting.sum(it => it.1) }
 
@@ -67,10 +75,18 @@ fn Model.act(edit self, firm: Office, action: Action) {
       firm.approve(number)
       @approved.push((number, usd(size)))
     }
+    :decline(size) => ann.send(Server.repairs.decline(elm, firm.propose("Pool", usd(size)), ""))
     :bill(size) => {
       (number, _) = @approved.pop() else return
       firm.bill(number, usd(size))
+      @billed.push((number, usd(size)))
       @cash -= usd(size)
+    }
+    :correct_bill(size) => {
+      (number, mistaken) = @billed.pop() else return
+      firm.bill(number, usd(size))
+      @billed.push((number, usd(size)))
+      @cash += mistaken - usd(size)
     }
     :withdraw => {
       (number, _) = @approved.pop() else return
@@ -93,6 +109,12 @@ fn Model.act(edit self, firm: Office, action: Action) {
       (number, _) = @waiting.pop() else return
       ann.send(Server.payouts.cancel(elm, number))
     }
+    :set_reserve(size) => {
+      terms = Terms { ..terms_for("12 Elm Street"), reserve: @reserve }
+      @reserve = usd(size)
+      change = Edit.of(terms, Terms { ..terms, reserve: @reserve })
+      _ = manager.send(Server.houses.change(elm, change))
+    }
   }
 }
 
@@ -108,5 +130,8 @@ test "a house's figures match the model after every action" (actions: List<Actio
       expect totals.available() == max(0, model.free())
       expect totals.shortfall() == max(0, -model.spare())
     }
+
+    expect statement.for_year(firm.ann.send(Server.movements.list(firm.elm)), 2027).closing
+      == model.cash
   })
 }
