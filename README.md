@@ -16,29 +16,41 @@ People join only by invitation. Admins give out roles, and any admin can demote 
 
 ## What's proved
 
-`stet prove` shows that no mutation can break these rules, which are also checked on every change (src/state.stet):
-- A payout is never more than what the sum above leaves, both when it's requested and when it's sent.
+**For every mutation, including any that's added later.** These rules are in src/state.stet, and are also checked on each change as it runs.
+- A payout is never more than what the sum above leaves, both when it's requested and when it's sent. A top-up is never more than the shortfall. Both are proved against sums that go straight to the entries, and share no code with the app's totals.
 - A repair is only billed after it was approved.
+- Each move of a repair adds one step to its history, with the new stage and the caller's name. No earlier step changes. That a step gets the right date and note is only tested.
 - Only a house's owner approves or declines its quotes, or requests its payouts.
 - Only a manager changes its terms, records money, proposes, withdraws or bills a repair, or sends a payout.
-- A house never changes owner, the amount of a receipt, a quote or a payout never changes, and a sent payout stays sent. No entry is erased, unless its whole house is removed. That such a house has nothing left that counts is only tested.
+- A house never changes owner, the amount of a receipt, a quote or a payout never changes, and a sent payout stays sent. No entry is erased, unless its whole house is removed.
+- No change touches two houses.
 
-These are proved of the functions that decide. That the exports pass those the right values is only tested.
-- A request is accepted exactly when it's within what's free to draw. The limit of ten requests a day comes before that, and is only tested.
-- After a request, the payouts, the repairs and the reserve never come to more than was received. This claim adds up the entries by itself, without the app's totals.
-- A repair counts as its quote while it's approved, as its bill once it's billed, and otherwise as nothing. Its first bill frees the whole quote.
-- Approving leaves just the totals that the preview works out, and every cent of the quote shows there as less payout or more shortfall.
-- The only function that opens a saved house for a caller does so just for its owner or a manager.
+**For today's exports.** A new one has to be added to these proofs by hand.
+- No reply to an owner about houses depends on someone else's house, or on whether it exists. That covers the first screen, a house's five queries, and requesting, canceling, approving and declining, with their refusals and the rows that they save (src/privacy.stet). It says nothing of mail, of how long a reply takes, or of what a house's id shows about when it was added.
+- A call changes no house but the one that it names (src/house_calls.stet).
+- A call that succeeds saves the amount, the bill or the answer that it was given, in the entry that it names (src/promises.stet, as are the next three).
+- A request is accepted exactly when it's the owner's, is within what's free to draw, and is among the first ten that day. That the other mutations accept a valid call is only tested.
+- An approval goes through only if the totals that came with it, before and after, are the real ones. That the page showed those, and the part of this month's payout that's already sent, are only tested.
+- A house is only removed if it has no payouts, and its other entries are all voided, declined or withdrawn.
 
-The proofs take Stet's store and accounts on trust, including that changes happen one at a time.
+**Of the functions that those call.**
+- What's free to draw, what can be sent and the shortfall are just what the entries add up to.
+- A repair counts as its quote while it's approved, as its bill once it's billed, and otherwise as nothing.
+- Proposing and declining move no total. Every cent of an approved quote shows as less payout or more shortfall. Withdrawing frees the quote if it was held. A first bill frees the whole quote, and a corrected one replaces the bill before it. None of these moves another total.
+- A repair can't be proposed while the very same one is waiting for an answer or a bill. Catching one that's typed a little differently, or a repeated receipt, is only tested.
 
-## What's only tested
+The proofs take Stet's store and accounts on trust, including who the caller is, and that changes happen one at a time. They say nothing of a call that panics, which saves nothing. The rules are about changes, so they don't check rows that an earlier release saved.
+
+## What's only checked or tested
+
+That only a manager sets someone else's name is checked on each change, and isn't proved.
 
 Nothing about the page, the statements, the mail or the dates is proved. `stet test --thorough --scripts` covers:
 - the screens' figures, lists and bars, against answers that were worked out by hand;
-- requests that arrive together, screens that are out of date, lost replies, crashes and restarts;
-- that an approval is refused if its figures have changed since the owner saw them;
-- that no reply tells an owner anything about another's house;
+- requests that arrive together, screens that are out of date, crashes and restarts;
+- that a lost reply or a second press doesn't repeat rent, a top-up, a repair or a payout request, and that the first three are refused if they're typed again after a reload (src/lost_replies.tests);
+- that no export, including those for accounts, tells an owner anything about another's house, or that there is one (src/access.tests);
+- that each of the store's rules refuses a bad change (src/state.tests);
 - random histories, against a plain model (src/model.tests);
 - the built server with ten years of rent for 40 houses (test/ten_years.py).
 

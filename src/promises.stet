@@ -11,7 +11,7 @@ import ./dates { today }
 import ./houses { Standing, Terms }
 import ./payouts
 import ./receipts { Payment }
-import ./repair_steps { moves_just, totals_if_approved }
+import ./repair_steps { moves_just }
 import ./repairs { Preview }
 import ./roles { Role }
 import ./state { State }
