@@ -87,9 +87,8 @@ test "pressing again, after the page has given up on a reply, saves nothing more
   })
 }
 
-// A payout isn't here, since an owner may ask for the same amount twice (NOTES.md).
-test "an entry that's typed again after a reload is refused" with test_tabs {
-  entry: Entry = each(:rent, :top_up, :repair)
+test "an entry that's typed again after a reload is stopped" with test_tabs {
+  entry = each(Entry.all)
   play(() => {
     firm = office_for(entry)
     tab = author(firm, entry).open_tab("/houses/{firm.elm}")
@@ -97,7 +96,8 @@ test "an entry that's typed again after a reload is refused" with test_tabs {
     tab.reload()
     fill_in(tab, entry)
     tab.click(entry.submit)
-    expect count_saved(firm, entry) == 1 and tab.has_text(css(".form-dialog"), "has already been")
+    expect count_saved(firm, entry) == 1
+    expect tab.texts(css("dialog")).any(text => text.contains("has already been"))
   })
 }
 
