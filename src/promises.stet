@@ -68,6 +68,19 @@ pub fn request_payout(user: User, edit db: State, call: Call, amount: Amount) {
   payouts.request(user, edit db, call.zone, call.now, call.id, amount)
 }
 
+// An owner who asks once more, not knowing that the first request arrived, isn't paid twice.
+pub fn request_unawares(user: User, edit db: State, call: Call, amount: Amount) {
+  claim every earlier in (old db).saved_book(call.id).payouts {
+    earlier.amount != amount or match earlier.status {
+      :requested => fails
+      :sent(date) => fails or call.date().day_number() >= date.day_number() + 7
+      :canceled(_) => true
+    }
+  }
+
+  payouts.request(user, edit db, call.zone, call.now, call.id, amount)
+}
+
 pub fn cancel_payout(user: User, edit db: State, edit tx: Tx, call: Call, number: Int) {
   claim if succeeds {
     settles_just(
