@@ -29,7 +29,7 @@ People join only by invitation. Admins give out roles, and any admin can demote 
 - No reply to an owner about houses depends on someone else's house, or on whether it exists. That covers the first screen, a house's five queries, and requesting, canceling, approving and declining, with their refusals and the rows that they save (src/privacy.stet). It says nothing of mail, of how long a reply takes, or of what a house's id shows about when it was added.
 - A call changes no house but the one that it names (src/house_calls.stet).
 - A call that succeeds saves the amount, the bill or the answer that it was given, in the entry that it names (src/promises.stet, as are the next three).
-- A request is accepted exactly when it's the owner's, is within what's free to draw, and is among the first ten that day. That the other mutations accept a valid call is only tested.
+- A request is accepted exactly when it's the owner's, is within what's free to draw, is among the first ten that day, and either matches no payout that's waiting or was sent in the last week, or is confirmed as another. That the page asks before it confirms is only tested. That the other mutations accept a valid call is only tested.
 - An approval goes through only if the totals that came with it, before and after, are the real ones. That the page showed those, and the part of this month's payout that's already sent, are only tested.
 - A house is only removed if it has no payouts, and its other entries are all voided, declined or withdrawn.
 
@@ -48,7 +48,7 @@ That only a manager sets someone else's name is checked on each change, and isn'
 Nothing about the page, the statements, the mail or the dates is proved. `stet test --thorough --scripts` covers:
 - the screens' figures, lists and bars, against answers that were worked out by hand;
 - requests that arrive together, screens that are out of date, crashes and restarts;
-- that a lost reply or a second press doesn't repeat rent, a top-up, a repair or a payout request, and that the first three are refused if they're typed again after a reload (src/lost_replies.tests);
+- that a lost reply or a second press doesn't repeat rent, a top-up, a repair or a payout request, and that each is stopped if it's typed again after a reload (src/lost_replies.tests);
 - that no export, including those for accounts, tells an owner anything about another's house, or that there is one (src/access.tests);
 - that each of the store's rules refuses a bad change (src/state.tests);
 - random histories, against a plain model (src/model.tests);

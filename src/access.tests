@@ -110,7 +110,7 @@ fn set_up_users(name: Str) -> Customer {
 fn fill_book(firm: Office, name: Str) {
   firm.top_up(5)
   firm.collect(2_000)
-  firm.draw(10)
+  firm.ann.send(Server.payouts.request(firm.elm, 10))
   firm.draw(20)
   firm.manager.send(Server.payouts.send(firm.elm, 1, "To {name}'s bank"))
   _ = firm.propose("{name}'s gate", 30)

@@ -13,7 +13,7 @@ import ./state { State }
 
 // Anyone who is signed in can make these calls.
 pub type UserCall =
-  | request(Amount)
+  | request(amount: Amount, is_another: Bool)
   | cancel(number: Int)
   | approve(Seen<Preview>)
   | decline(number: Int, note: Note)
@@ -41,7 +41,8 @@ pub fn as_user(
   claim db.houses.differs_only_at(old db.houses, id)
 
   match call {
-    :request(amount) => payouts.request(user, edit db, zone, now, id, amount)
+    :request(amount, is_another) =>
+      payouts.request(user, edit db, zone, now, id, amount, is_another: is_another)
     :cancel(number) => payouts.cancel(user, edit db, edit tx, zone, now, id, number)
     :approve(seen) => repairs.approve(user, edit db, zone, now, id, seen)
     :decline(number, note) => repairs.decline(user, edit db, zone, now, id, number, note)

@@ -101,6 +101,24 @@ test "an entry that's typed again after a reload is stopped" with test_tabs {
   })
 }
 
+test "a request that's confirmed as another is saved once, though its reply is lost"
+    with test_tabs {
+  play(() => {
+    firm = office_for(:payout)
+    firm.draw(100)
+    tab = firm.ann.open_tab("/houses/{firm.elm}")
+    fill_in(tab, :payout)
+    tab.click("Request")
+    tab.set_network(:lost_reply(1_000))
+    tab.click("Request another")
+    wait(1m)
+    tab.set_network(:ok)
+    tab.click("Request")
+    expect count_saved(firm, :payout) == 2
+    expect tab.is_visible("Your earlier try was saved, so this one wasn't sent. Please check.")
+  })
+}
+
 fn submit_unanswered(tab: BrowserTab, entry: Entry) {
   fill_in(tab, entry)
   tab.set_network(:lost_reply(1_000))

@@ -50,7 +50,9 @@ pub fn payment_of(amount: Amount, note: Str = "") -> Payment {
   Payment { amount, date: day("2027-03-01"), note }
 }
 
-pub fn Office.draw(self, amount: Amount) { @ann.send(Server.payouts.request(@elm, amount)) }
+pub fn Office.draw(self, amount: Amount) {
+  @ann.send(Server.payouts.request(@elm, amount, is_another: true))
+}
 
 pub fn proposal_of(title: Str, quote: Amount) -> Proposal {
   Proposal { title, contractor: "Ace Repairs", quote }

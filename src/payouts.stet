@@ -4,6 +4,7 @@ import calls
 import time { Date }
 import server/backend { Now, ServerZone, Staff, Tx, User }
 import ../share/money { Amount, dollars }
+import ../share/refusals
 import ./access
 import ./book { Book, Note, Payout }
 import ./book_rules
@@ -31,6 +32,7 @@ export query list(user: User, db: State, id: Text) -> List<ListedPayout> {
 // Canceled payouts stay in the book, so without this limit an owner could make it grow without end.
 const max_requests_a_day = 10
 
+// `is_another` says that the owner has been told of an equal request, and wants this one as well.
 export mutation request(
   user: User,
   edit db: State,
@@ -38,6 +40,7 @@ export mutation request(
   now: Now,
   id: Text,
   amount: Amount,
+  is_another: Bool = false,
 ) {
   var visible = access.owned_house(db, user, id)
   date = today(zone, now)
@@ -47,8 +50,29 @@ export mutation request(
     )
   }
 
+  if not is_another { check_is_no_repeat(visible.house.book, amount, date) }
   add_request(edit visible.house.book, amount, date)
   access.save(edit db, visible)
+}
+
+// An owner who got no reply may ask again, after a reload or on another device.
+fn check_is_no_repeat(ledger: Book, amount: Amount, date: Date) {
+  times = ledger.payouts.count(payout => payout.amount == amount and is_recent(payout, date))
+  if times == 0 { return }
+  how_often: Text = if times == 1 { "once" } else { "{times} times" }
+  fail calls.invalid("{dollars(amount)} has already been requested {how_often} for this house.")
+    .with_code(refusals.repeated_request)
+}
+
+// A payout that was sent this many days ago has had time to show at the owner's bank.
+const days_to_arrive = 7
+
+fn is_recent(payout: Payout, date: Date) -> Bool {
+  match payout.status {
+    :requested => true
+    :sent(sent_on) => date.day_number() - sent_on.day_number() < days_to_arrive
+    :canceled(_) => false
+  }
 }
 
 fn add_request(edit ledger: Book, amount: Amount, date: Date) {

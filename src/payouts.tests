@@ -42,12 +42,46 @@ test "an owner requests payouts, and a manager sends one while she cancels anoth
 test "of five requests that arrive together, only those that fit are accepted" {
   play(() => {
     firm = office_with_rent()
+    another = Server.payouts.request(firm.elm, 600, is_another: true)
     simulate(only: [], () => {
-      replies = tasks.map_index(5, _ => firm.ann.post_call(Server.payouts.request(firm.elm, 600)))
+      replies = tasks.map_index(5, _ => firm.ann.post_call(another))
       expect replies.count(reply => reply.status() == 200) == 2
     })
 
     expect firm.totals().requested == 1_200
+  })
+}
+
+test "an owner is asked before an equal request is added, and may still have it" with test_tabs {
+  play(() => {
+    firm = office_with_rent()
+    firm.draw(500)
+    firm.draw(500)
+    tab = firm.ann.open_tab("/houses/{firm.elm}")
+    tab.click("Request a payout")
+    tab.click("Request")
+    expect tab.is_visible("$500.00 has already been requested 2 times for this house.")
+
+    is_wanted = each(false, true)
+    tab.click(if is_wanted { "Request another" } else { "No, that's all" })
+    expect firm.totals().requested == if is_wanted { 1_500 } else { 1_000 }
+    expect tab.is_visible("Your manager has your request.") == is_wanted
+    expect tab.count(css(".form-dialog")) == 0
+  })
+}
+
+test "a payout stops counting as a repeat once it's canceled, or a week after it's sent" {
+  play(() => {
+    Office { manager, ann, elm, .. } = office_with_rent()
+    request = Server.payouts.request(elm, 100)
+    ann.send(request)
+    ann.send(Server.payouts.cancel(elm, 0))
+    ann.send(request)
+    manager.send(Server.payouts.send(elm, 1, ""))
+    wait(144h)
+    expect ann.send(request) fails e and e.code == refusals.repeated_request
+    wait(24h)
+    ann.send(request)
   })
 }
 

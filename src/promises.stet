@@ -52,20 +52,27 @@ pub fn remove_house(staff: Staff, edit db: State, id: Text) {
 
 // ## Payouts
 
-pub fn request_payout(user: User, edit db: State, call: Call, amount: Amount) {
+pub fn request_payout(user: User, edit db: State, call: Call, amount: Amount, is_another: Bool) {
   spec before = (old db).saved_book(call.id)
   spec date = call.date()
+  spec may_be_a_repeat = any earlier in before.payouts {
+    earlier.amount == amount
+      and (earlier.status is :requested
+        or (earlier.status is :sent(sent_on) and date.day_number() < sent_on.day_number() + 7))
+  }
+
   claim succeeds
     == ((old db).houses.row(call.id)?.owner == user.id
       and amount.units <= before.cents_free()
-      and before.payouts.count(payout => payout.requested_on == date) < 10)
+      and before.payouts.count(payout => payout.requested_on == date) < 10
+      and (is_another or not may_be_a_repeat))
   claim if succeeds {
     after = db.saved_book(call.id)
     after == Book { ..before, payouts: after.payouts }
       and after.payouts == before.payouts + [Payout { amount, requested_on: date }]
   }
 
-  payouts.request(user, edit db, call.zone, call.now, call.id, amount)
+  payouts.request(user, edit db, call.zone, call.now, call.id, amount, is_another: is_another)
 }
 
 // An owner who asks once more, not knowing that the first request arrived, isn't paid twice.

@@ -65,7 +65,7 @@ def check_office(pool):
     houses = list(pool.map(lambda number: add_old_house(cookie, owner_id, number), range(HOUSES)))
 
     def request_300(house):
-        return Client(cookie).post("payouts/request", id=house, amount=300)[1]
+        return Client(cookie).post("payouts/request", id=house, amount=300, is_another=True)[1]
 
     for house in houses:
         refusals = [result["message"] for result in pool.map(request_300, [house] * THREADS) if result]

@@ -1,7 +1,8 @@
 // Requesting a payout, and sending or canceling one that's waiting.
 import widgets/dialog
 import widgets/toasts
-import ../../share/money { dollars }
+import ../../share/money { Amount, dollars }
+import ../../share/refusals
 import ../../src/houses { Standing }
 import ../../src/payouts { ListedPayout }
 import ./forms { FormButtons, FormDialog, MoneyField }
@@ -26,8 +27,9 @@ view RequestForm(house: Standing, on.close) {
     <form
       on.submit={
         // allow(unchecked-edit): This adds a request, and its amount is only a suggestion.
-        await Server.payouts.request(house.id, form)
-        toasts.show("Your manager has your request.", kind: :success)
+        if await request(house.id, form) {
+          toasts.show("Your manager has your request.", kind: :success)
+        }
         on.close()
       }
     >
@@ -40,6 +42,24 @@ view RequestForm(house: Standing, on.close) {
       <FormButtons submit="Request" on.close={on.close()}/>
     </form>
   </FormDialog>
+}
+
+// Returns false if it was a repeat, which the owner didn't want.
+fn request(house_id: Text, amount: Amount) -> Bool {
+  await Server.payouts.request(house_id, amount) catch error {
+    if error.code != refusals.repeated_request { fail error }
+    is_wanted = await dialog.confirm(
+      "Request another {dollars(amount)}?",
+      detail: error.message,
+      accept: "Request another",
+      decline: "No, that's all",
+    )
+
+    if not is_wanted { return false }
+    await Server.payouts.request(house_id, amount, is_another: true)
+  }
+
+  true
 }
 
 pub view WaitingPayoutButtons(house: Standing, listed: ListedPayout) {
