@@ -1,9 +1,11 @@
 // Nothing is recorded twice because a reply was lost. These try each form that adds something.
-import calls { ExportCall, Seen }
+import calls { Seen }
 import test_tabs { BrowserTab, css }
 import server/scenarios { TestClient, kill, start, wait }
+import ./houses
 import ./main { play }
-import ./office { Office, open_office, payment_of, proposal_of, rent_call }
+import ./office { Office, open_office, payment_of, proposal_of, rent_call, terms_for }
+import ./overview
 import ./payouts
 import ./receipts
 import ./repairs
@@ -15,6 +17,7 @@ table Entry | opener: Str        | submit: Str {
   top_up    | "Record a top-up"  | "Record"
   repair    | "Propose a repair" | "Propose"
   payout    | "Request a payout" | "Request"
+  house     | "Add a house"      | "Add house"
 }
 
 // Each entry is for $100, and the house has room for several, so no limit would stop a second one.
@@ -28,23 +31,36 @@ fn author(firm: Office, entry: Entry) -> TestClient {
   if entry is :payout { firm.ann } else { firm.manager }
 }
 
+fn screen_for(firm: Office, entry: Entry) -> BrowserTab {
+  if entry is :house { return firm.manager.open_tab("/") }
+  author(firm, entry).open_tab("/houses/{firm.elm}")
+}
+
 fn fill_in(tab: BrowserTab, entry: Entry) {
   tab.click(entry.opener)
   if entry is :repair {
     tab.type("What needs doing", "Boiler")
     tab.type("Contractor", "Ace Heating")
     tab.type("Quote", "100")
+  } else if entry is :house {
+    tab.type("Address", "7 Oak Lane")
+    tab.type(css("[role=combobox]"), "ann")
+    tab.press("enter")
+    tab.type("Monthly rent", "100")
+    tab.type("Standing reserve", "100")
   } else {
     tab.type("Amount", "100")
   }
 }
 
-fn call_for(entry: Entry, id: Str) -> ExportCall<()> {
+fn send_entry(client: TestClient, firm: Office, entry: Entry) {
+  id = firm.elm
   match entry {
-    :rent => rent_call(id, 0, 100)
-    :top_up => Server.receipts.record_top_up(id, Seen.of(0), payment_of(100))
-    :repair => Server.repairs.propose(id, proposal_of("Boiler", 100))
-    :payout => Server.payouts.request(id, 100)
+    :rent => client.send(rent_call(id, 0, 100))
+    :top_up => client.send(Server.receipts.record_top_up(id, Seen.of(0), payment_of(100)))
+    :repair => client.send(Server.repairs.propose(id, proposal_of("Boiler", 100)))
+    :payout => client.send(Server.payouts.request(id, 100))
+    :house => _ = client.send(Server.houses.add(firm.ann_id, terms_for("7 Oak Lane")))
   }
 }
 
@@ -53,6 +69,7 @@ fn count_saved(firm: Office, entry: Entry) -> Int {
     :rent | :top_up => firm.ann.send(Server.receipts.list(firm.elm)).size
     :repair => firm.ann.send(Server.repairs.list(firm.elm)).size
     :payout => firm.ann.send(Server.payouts.list(firm.elm)).size
+    :house => firm.ann.send(Server.overview.list()).count(it => it.house.id != firm.elm)
   }
 }
 
@@ -61,7 +78,7 @@ test "one press saves one entry, whatever the network does" with test_tabs {
   entry = each(Entry.all)
   play(() => {
     firm = office_for(entry)
-    tab = author(firm, entry).open_tab("/houses/{firm.elm}")
+    tab = screen_for(firm, entry)
     fill_in(tab, entry)
     tab.set_network(each(:lost_request(1), :lost_reply(1), :repeat(5s)))
     tab.click(entry.submit)
@@ -74,7 +91,7 @@ test "pressing again, after the page has given up on a reply, saves nothing more
   entry = each(Entry.all)
   play(() => {
     firm = office_for(entry)
-    tab = author(firm, entry).open_tab("/houses/{firm.elm}")
+    tab = screen_for(firm, entry)
     submit_unanswered(tab, entry)
     tab.click(entry.submit)
     expect count_saved(firm, entry) == 1
@@ -82,7 +99,8 @@ test "pressing again, after the page has given up on a reply, saves nothing more
     // A receipt's call has the total so far, which has moved, so it isn't quite the same call.
     expect tab.is_visible(match entry {
       :rent | :top_up => "Your earlier try was saved, so this one wasn't sent. Please check."
-      :repair | :payout => "That was the same as your earlier try, so it's been saved only once."
+      :repair | :payout | :house =>
+        "That was the same as your earlier try, so it's been saved only once."
     })
   })
 }
@@ -91,7 +109,7 @@ test "an entry that's typed again after a reload is stopped" with test_tabs {
   entry = each(Entry.all)
   play(() => {
     firm = office_for(entry)
-    tab = author(firm, entry).open_tab("/houses/{firm.elm}")
+    tab = screen_for(firm, entry)
     submit_unanswered(tab, entry)
     tab.reload()
     fill_in(tab, entry)
@@ -133,10 +151,10 @@ test "a call that's sent again after a restart succeeds, and saves nothing more"
   play(() => {
     firm = office_for(entry)
     same_key = author(firm, entry).with_header("idempotency-key", "first-try")
-    same_key.send(call_for(entry, firm.elm))
+    send_entry(same_key, firm, entry)
     kill()
     start([])
-    same_key.send(call_for(entry, firm.elm))
+    send_entry(same_key, firm, entry)
     expect count_saved(firm, entry) == 1
   })
 }
