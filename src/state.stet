@@ -1,5 +1,6 @@
 // What the server saves, and the rules that it follows. Rows are held in memory, and each change is
 // synced to a log on disk before the reply is sent.
+import unicode
 import server/members
 import server/private_rows { Private }
 import server/saved_state
@@ -15,6 +16,9 @@ pub type UserName = Text
 
 pub type Address = Text
   where not it.is_blank() and it.char_count() <= 100, "Enter an address of up to 100 characters."
+
+// Two addresses are the same if they differ only in capitals, or in spaces at their ends.
+pub fn address_key(address: Str) -> Text { unicode.name_key(address) }
 
 // `monthly_rent` is what's expected, and is 0 while the house is vacant.
 pub data House { address: Address, monthly_rent: AmountOrZero, book: Book }
@@ -74,6 +78,18 @@ pub State is saved_state.Stored {
 
     kept_same_owner = tx.keeps_rule("a house never changes owner", same_owner)
     proved require kept_same_owner
+
+    has_own_address = houses.all_changes(before.houses, (_, old_row, new_row) => {
+      stored = new_row else return true
+      address = address_in(new_row)
+      owned = before.houses.all_with_key(it => it.owner, stored.owner).keys()
+      address == address_in(old_row)
+        or owned.all(id => address_in(before.houses.get(id)) != address)
+    })
+
+    kept_has_own_address =
+      tx.keeps_rule("an owner never gets two books for one address", has_own_address)
+    proved require kept_has_own_address
 
     are_covered = houses.all_changes(before.houses, (_, old_row, new_row) => {
       book_rules.payouts_are_covered(book_in(old_row), book_in(new_row))
@@ -139,6 +155,8 @@ fn house_in(row: Private<House>?) -> House? {
   stored = try row
   stored.read(private_rows.read_as(stored.owner))
 }
+
+fn address_in(row: Private<House>?) -> Text? { house_in(row).map(it => address_key(it.address)) }
 
 // Before a house is added, and after it's removed, its book counts as empty.
 fn book_in(row: Private<House>?) -> Book { house_in(row)?.book else Book { reserve: 0 } }

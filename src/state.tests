@@ -38,7 +38,7 @@ test "a change is to one house at most" {
   (changes_elm, adds_oak) = (each(false, true), each(false, true))
   is_saved = is_allowed("meg", current => {
     vacant = House { ..elm_street(), monthly_rent: 0 }
-    unused = House { ..vacant, book: Book { reserve: 0 } }
+    unused = House { ..vacant, address: "7 Oak Lane", book: Book { reserve: 0 } }
     if changes_elm { current.houses.put("elm", Private("ann", vacant)) }
     if adds_oak { current.houses.put("oak", Private("ann", unused)) }
   })
@@ -49,6 +49,13 @@ test "a change is to one house at most" {
 test "a house never changes owner" {
   bos_house = Private("bo", elm_street())
   expect not is_allowed(each("ann", "bo", "meg"), current => current.houses.put("elm", bos_house))
+}
+
+test "an owner never gets two books for one address" {
+  (owner, address) = (each("ann", "bo"), each(" 12 ELM street", "12 Elm Street, Unit B"))
+  added = Private(owner, House { address, monthly_rent: 0, book: Book { reserve: 0 } })
+  expect is_allowed("meg", current => current.houses.put("oak", added))
+    == (owner == "bo" or address.contains("Unit B"))
 }
 
 // The house starts with `busy_book`, from which $979.50 can be drawn. Its repairs are proposed,
@@ -187,6 +194,6 @@ test "only a manager keeps the books" {
 
   vacant = Private("ann", House { ..elm_street(), monthly_rent: 0 })
   expect is_allowed(who, current => current.houses.put("elm", vacant)) == is_manager
-  added = Private(who, House { ..elm_street(), book: Book { reserve: 0 } })
+  added = Private(who, House { ..elm_street(), address: "7 Oak Lane", book: Book { reserve: 0 } })
   expect is_allowed(who, current => current.houses.put("oak", added)) == is_manager
 }
