@@ -5,7 +5,6 @@
 - **How is a shortfall covered?** By later rent, or by a *top-up* that the owner sends and a manager records. A top-up can't be more than the shortfall. It pays for repairs and the reserve in place of rent, so more of the later rent is left to draw. If it turns out not to be needed, the owner can draw it back, and only then can payouts come to more than the rent.
 - **What if the money goes between a request and the transfer,** as when a check bounces or a repair is approved? The payout is put on hold, and can't be marked as sent until the house can afford it again.
 - **What if a transfer fails at the bank?** A payout that's marked as sent can't be taken back, so the manager makes the transfer again.
-- **What if someone reloads after a lost reply, and enters the same thing by hand?** A receipt or a repair is refused if it matches the first, as "Other rules" says. The owner is asked about a payout request. A second house is added, and can be removed.
 - **Is there a management fee?** The brief names none, so none is taken.
 
 ## Rules that always hold
@@ -37,7 +36,7 @@ The money:
 - A receipt or a bill can't be dated in the future, or more than ten calendar years back. Rent can be for a month as far back as that, or up to the end of next year.
 - If someone else records or voids rent, or a top-up, while a manager's form for one is open, their first press is stopped, in case it's the same payment.
 - A receipt is refused if one that isn't voided has the same kind, month, amount, date and note. So a second, equal payment on one day needs a note of its own.
-- A repair is refused if one with the same title, contractor and quote is waiting for an answer or a bill. Here and in a receipt's note, capitals and spaces at the ends make no difference.
+- A repair is refused if one with the same title, contractor and quote is waiting for an answer or a bill. So is a house whose owner has another at that address. In these, and in a receipt's note, capitals and spaces at the ends make no difference.
 - If an owner requests the same amount as a payout that's waiting, or that was sent less than seven days ago, they're told so, and asked whether they want another.
 - A house that was added by mistake can be removed, with its book, if it has no payouts, and all its other entries are voided, declined or withdrawn. An invitation can't be deleted while that person has a house.
 - Days and months go by the server's time zone.

@@ -43,12 +43,12 @@ The proofs take Stet's store and accounts on trust, including who the caller is,
 
 ## What's only checked or tested
 
-That only a manager sets someone else's name is checked on each change, and isn't proved.
+Two rules are checked on each change, and aren't proved: only a manager sets someone else's name, and an owner never gets a second house with the same address.
 
 Nothing about the page, the statements, the mail or the dates is proved. `stet test --thorough --scripts` covers:
 - the screens' figures, lists and bars, against answers that were worked out by hand;
 - requests that arrive together, screens that are out of date, crashes and restarts;
-- that a lost reply or a second press doesn't repeat rent, a top-up, a repair or a payout request, and that each is stopped if it's typed again after a reload (src/lost_replies.tests);
+- that a lost reply or a second press doesn't repeat rent, a top-up, a repair, a payout request or a house, and that each is stopped if it's typed again after a reload (src/lost_replies.tests);
 - that no export, including those for accounts, tells an owner anything about another's house, or that there is one (src/access.tests);
 - that each of the store's rules refuses a bad change (src/state.tests);
 - random histories, against a plain model (src/model.tests);

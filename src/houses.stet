@@ -9,7 +9,7 @@ import ../share/totals { Totals }
 import ./access { Visible }
 import ./account
 import ./book { Book }
-import ./state { Address, House, State }
+import ./state { Address, House, State, address_key }
 import ./dates { today }
 
 // The part of a house that a manager types in.
@@ -52,9 +52,16 @@ export query one(user: User, db: State, zone: ServerZone, now: Now, id: Text) ->
   standing(db, user, access.house(db, user, id), today(zone, now))
 }
 
-export mutation add(_: Staff, edit db: State, edit tx: Tx, owner_id: Text, terms: Terms) -> Text {
+export mutation add(
+  staff: Staff,
+  edit db: State,
+  edit tx: Tx,
+  owner_id: Text,
+  terms: Terms,
+) -> Text {
   if not db.names.has(owner_id) { fail calls.invalid("Choose an owner.", field: "owner_id") }
   Terms { address, monthly_rent, reserve } = terms
+  check_address_is_free(db, staff, owner_id, address)
   id = tx.new_id()
   db.houses.insert(id, Private(owner_id, House { address, monthly_rent, book: Book { reserve } }))
   id
@@ -63,12 +70,26 @@ export mutation add(_: Staff, edit db: State, edit tx: Tx, owner_id: Text, terms
 export mutation change(staff: Staff, edit db: State, id: Text, change: Edit<Terms>) -> Terms {
   var visible = access.managed_house(db, staff, id)
   terms = change.over(terms_of(visible.house))
+  if address_key(terms.address) != address_key(visible.house.address) {
+    check_address_is_free(db, staff, visible.owner_id, terms.address)
+  }
+
   visible.house.address = terms.address
   visible.house.monthly_rent = terms.monthly_rent
   visible.house.book.reserve = terms.reserve
   access.save(edit db, visible)
   terms
 }
+
+// With two books, a house's repairs could be in one while its rent is drawn from the other.
+fn check_address_is_free(db: State, staff: Staff, owner_id: Text, address: Str) {
+  owned = db.houses.all_with_key(it => it.owner, owner_id).keys()
+  taken = owned.map(id => address_key(access.managed_house(db, staff, id).house.address))
+  if taken.has(address_key(address)) { fail calls.invalid(already_added, field: "address") }
+}
+
+const already_added =
+  "This house has already been added for this owner. If it's another unit, say so in its address."
 
 // This is for a house that was added by mistake, or under the wrong owner.
 export mutation remove(staff: Staff, edit db: State, id: Text) {

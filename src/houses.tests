@@ -55,6 +55,24 @@ test "a manager adds a house, changes its reserve, and removes it" with scenario
   })
 }
 
+test "a house can't be given the address of its owner's other house" with scenarios, test_tabs {
+  play(() => {
+    (Office { manager, ann_id, .. }, (_, bo_id)) = (open_office(), invited("bo"))
+    oak = manager.send(Server.houses.add(ann_id, terms_for("7 oak lane")))
+    tab = manager.open_tab("/houses/{oak}")
+    tab.click("Edit house")
+    tab.type("Address", "12 elm street ")
+    tab.click("Save")
+    expect tab.has_text(css(".form-dialog"), already_added)
+    tab.type("Address", "7 Oak Lane")
+    tab.click("Save")
+    expect tab.texts(css("h1")) == ["7 Oak Lane"]
+
+    // A house that's sold gets a new book under its new owner.
+    _ = manager.send(Server.houses.add(bo_id, terms_for("12 Elm Street")))
+  })
+}
+
 test "an owner can't change their house, or open someone else's" with scenarios, test_tabs {
   play(() => {
     (Office { ann, elm, .. }, (bo, _)) = (open_office(), invited("bo"))

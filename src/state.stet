@@ -79,18 +79,6 @@ pub State is saved_state.Stored {
     kept_same_owner = tx.keeps_rule("a house never changes owner", same_owner)
     proved require kept_same_owner
 
-    has_own_address = houses.all_changes(before.houses, (_, old_row, new_row) => {
-      stored = new_row else return true
-      address = address_in(new_row)
-      owned = before.houses.all_with_key(it => it.owner, stored.owner).keys()
-      address == address_in(old_row)
-        or owned.all(id => address_in(before.houses.get(id)) != address)
-    })
-
-    kept_has_own_address =
-      tx.keeps_rule("an owner never gets two books for one address", has_own_address)
-    proved require kept_has_own_address
-
     are_covered = houses.all_changes(before.houses, (_, old_row, new_row) => {
       book_rules.payouts_are_covered(book_in(old_row), book_in(new_row))
     })
@@ -148,6 +136,16 @@ pub State is saved_state.Stored {
     kept_managers_only =
       tx.keeps_rule("only a manager keeps the books", is_manager or is_owners_own)
     proved require kept_managers_only
+
+    has_own_address = houses.all_changes(before.houses, (_, old_row, new_row) => {
+      stored = new_row else return true
+      address = address_in(new_row)
+      owned = before.houses.all_with_key(it => it.owner, stored.owner).keys()
+      address == address_in(old_row)
+        or owned.all(id => address_in(before.houses.get(id)) != address)
+    })
+
+    tx.guard_rule("an owner never gets two books for one address", has_own_address)
   }
 }
 

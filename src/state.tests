@@ -58,6 +58,15 @@ test "an owner never gets two books for one address" {
     == (owner == "bo" or address.contains("Unit B"))
 }
 
+test "two books that were saved for one address can still be changed" {
+  var before = State {}, tx = saved_state.fake_tx("meg", Moment.epoch(), Role.manager.rank())
+  for id in ["elm", "twin"] { before.houses.insert(id, Private("ann", elm_street())) }
+  var after = copy before
+  after.houses.put("twin", Private("ann", House { ..elm_street(), monthly_rent: 0 }))
+  saved_state.run_rules(before, after, edit tx)
+  expect tx.broken_rule is none
+}
+
 // The house starts with `busy_book`, from which $979.50 can be drawn. Its repairs are proposed,
 // approved, declined, withdrawn and billed, in that order, and its last payout is waiting.
 fn may_write(user_id: Str, make_edit: fn(edit Book)) -> Bool {
