@@ -1,5 +1,5 @@
 import tasks
-import test_tabs { css }
+import test_tabs { BrowserTab, css }
 import server/scenarios { wait }
 import ./book { day, month }
 import ./houses
@@ -68,6 +68,32 @@ test "two managers who record the same top-up at once record it once" {
     simulate(only: [], () => _ = tasks.map_index(2, _ => firm.manager.post_call(same_top_up)))
     expect firm.totals().top_ups == 100
   })
+}
+
+test "two managers who record the replacement for a bounced check record it once" with test_tabs {
+  play(() => {
+    firm = open_office()
+    firm.collect(2_000, note: "Check 7")
+    tab = firm.manager.open_tab("/houses/{firm.elm}")
+    tab.click("Record rent")
+    tab.type("Amount", "2000")
+    while_hidden(tab, () => {
+      firm.manager.send(Server.receipts.void(firm.elm, 0))
+      firm.collect(2_000, note: "Check 8")
+    })
+
+    tab.click("Record")
+    expect firm.totals().rent == 2_000
+  })
+}
+
+// A hidden tab doesn't follow each change, and only gets their result once it's shown again.
+fn while_hidden(tab: BrowserTab, act: fn()) {
+  tab.hide()
+  act()
+  wait(20s)
+  tab.show()
+  wait(2s)
 }
 
 test "rent is recorded once, whatever the network does" with test_tabs {
