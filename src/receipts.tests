@@ -87,6 +87,44 @@ test "two managers who record the replacement for a bounced check record it once
   })
 }
 
+type Meanwhile = rent | top_up | void_rent | void_top_up | repair
+
+test "a receipt's form is stopped once by any changes to the receipts, and by no other"
+    with test_tabs {
+  set_time_limit(120s)
+  opener = each("Record rent", "Record a top-up")
+  changes = [each(Meanwhile.all), each(Meanwhile.all)]
+  play(() => {
+    firm = open_office()
+    firm.collect(100)
+    firm.top_up(100)
+    tab = firm.manager.open_tab("/houses/{firm.elm}")
+    tab.click(opener)
+    tab.type("Amount", "100")
+    while_hidden(tab, () => {
+      for i, change in changes {
+        match change {
+          :rent => firm.collect(100, note: "Check {i}")
+          :top_up => firm.top_up(100, note: "Check {i}")
+          :void_rent => firm.manager.send(Server.receipts.void(firm.elm, 0))
+          :void_top_up => firm.manager.send(Server.receipts.void(firm.elm, 1))
+          :repair => firm.approve(firm.propose("Job {i}", 100))
+        }
+      }
+    })
+
+    count_before = firm.ann.send(Server.receipts.list(firm.elm)).size
+    tab.type("Note (optional)", "By post")
+    if changes.any(change => change is not :repair) {
+      tab.click("Record")
+      expect firm.ann.send(Server.receipts.list(firm.elm)).size == count_before
+    }
+
+    tab.click("Record")
+    expect firm.ann.send(Server.receipts.list(firm.elm)).size == count_before + 1
+  })
+}
+
 // A hidden tab doesn't follow each change, and only gets their result once it's shown again.
 fn while_hidden(tab: BrowserTab, act: fn()) {
   tab.hide()
