@@ -34,7 +34,7 @@ The money:
 - To change a quote, a manager withdraws the repair and proposes it again. An owner can't take back an approval, since the work may have begun, but a manager can withdraw the repair until it's billed. After that, the bill can be corrected, but not removed.
 - A receipt that was a mistake, or that bounced, is voided. It stays listed, and no longer counts.
 - A receipt or a bill can't be dated in the future, or more than ten calendar years back. Rent can be for a month as far back as that, or up to the end of next year.
-- If someone else records or voids rent, or a top-up, while a manager's form for one is open, their first press is stopped, in case it's the same payment.
+- If someone else records or voids any of a house's receipts while a manager's form for its rent or a top-up is open, their first press is stopped, in case it's the same payment.
 - A receipt is refused if one that isn't voided has the same kind, month, amount, date and note. So a second, equal payment on one day needs a note of its own.
 - A repair is refused if one with the same title, contractor and quote is waiting for an answer or a bill. So is a house whose owner has another at that address. In these, and in a receipt's note, capitals and spaces at the ends make no difference.
 - If an owner requests the same amount as a payout that's waiting, or that was sent less than seven days ago, they're told so, and asked whether they want another.

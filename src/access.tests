@@ -66,7 +66,7 @@ test "an owner can't tell that someone else has a house" with scenarios {
 
 // `two_worlds` can't make up this call's arguments by itself.
 fn try_to_record_rent(outsiders: [TestClient], id: Str) {
-  for outsider in outsiders { expect outsider.send(rent_call(id, 2_000, 5)) fails _ }
+  for outsider in outsiders { expect outsider.send(rent_call(id, 2, 5)) fails _ }
 }
 
 const only_for_managers: List<Text> = [

@@ -119,6 +119,10 @@ pub fn Book.is_blank(self) -> Bool {
     and @repairs.all(repair => repair.stage is :withdrawn | :declined)
 }
 
+// How many times a receipt has been recorded or voided. Unlike a total, this never goes back to
+// what it was.
+pub fn Book.receipt_changes(self) -> Int { @receipts.size + @receipts.count(it => it.is_void) }
+
 // This goes by the month that the rent pays for, and not by the day that it came.
 pub fn Book.rent_for(self, month: YearMonth) -> Usd {
   @receipts.sum(receipt => if receipt.source == :rent(month) { receipt.as_rent() } else { 0 })

@@ -3,7 +3,7 @@
 import calls { Edit, Seen }
 import time { YearMonth }
 import server/backend { Now, ServerZone, Staff, Tx, User }
-import ../share/money { Amount, Usd }
+import ../share/money { Amount }
 import ./book { Bill, Note, Proposal, Stage }
 import ./houses { Terms }
 import ./payouts
@@ -21,8 +21,8 @@ pub type UserCall =
 pub type StaffCall =
   | change(Edit<Terms>)
   | remove
-  | record_rent(seen: Seen<Usd>, month: YearMonth, payment: Payment)
-  | record_top_up(seen: Seen<Usd>, payment: Payment)
+  | record_rent(seen: Seen<Int>, month: YearMonth, payment: Payment)
+  | record_top_up(seen: Seen<Int>, payment: Payment)
   | void(number: Int)
   | propose(Proposal)
   | withdraw(number: Int, seen: Seen<Stage>, note: Note)

@@ -23,6 +23,7 @@ pub data Standing {
   totals: Totals,
   rent_due: Usd,  // the part of this month's that hasn't come in
   sent_this_month: Usd,
+  receipt_changes: Int,
   may_draw: Bool,
   may_manage: Bool,
   may_remove: Bool,
@@ -42,6 +43,7 @@ pub fn standing(db: State, user: User, visible: Visible, date: Date) -> Standing
     totals: house.book.totals(),
     rent_due: max(0, house.monthly_rent - house.book.rent_for(month)),
     sent_this_month: house.book.sent_in(month),
+    receipt_changes: house.book.receipt_changes(),
     may_draw: access.is_owner(user, visible),
     may_manage: access.is_manager(user),
     may_remove: access.is_manager(user) and house.book.is_blank(),

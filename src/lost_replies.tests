@@ -96,7 +96,8 @@ test "pressing again, after the page has given up on a reply, saves nothing more
     tab.click(entry.submit)
     expect count_saved(firm, entry) == 1
 
-    // A receipt's call has the total so far, which has moved, so it isn't quite the same call.
+    // A receipt's call counts the changes so far, which have grown, so it isn't quite the same
+    // call.
     expect tab.is_visible(match entry {
       :rent | :top_up => "Your earlier try was saved, so this one wasn't sent. Please check."
       :repair | :payout | :house =>

@@ -22,7 +22,7 @@ fn office_with_two_years() -> Office {
   firm.approve(firm.propose("Boiler", 600))
   firm.bill(1, 640, on: "2027-01-01")
   late = Payment { amount: 1_900, date: day("2026-12-31") }
-  firm.manager.send(Server.receipts.record_rent(firm.elm, Seen.of(2_000), month("2026-12"), late))
+  firm.manager.send(Server.receipts.record_rent(firm.elm, Seen.of(1), month("2026-12"), late))
   firm
 }
 

@@ -2,7 +2,7 @@
 import calls { ExportCall, Seen }
 import test_tabs { BrowserTab, css }
 import server/scenarios { TestClient }
-import ../share/money { Amount, Usd }
+import ../share/money { Amount }
 import ../share/totals { Totals }
 import ./account { signed_in }
 import ./book { Proposal, bill_of, day, month }
@@ -32,18 +32,20 @@ pub fn terms_for(address: Str) -> Terms { Terms { address, monthly_rent: 2_000, 
 
 pub fn Office.totals(self) -> Totals { @ann.send(Server.houses.one(@elm)).totals }
 
+fn Office.receipt_changes(self) -> Int { @ann.send(Server.houses.one(@elm)).receipt_changes }
+
 // Records rent for March.
 pub fn Office.collect(self, amount: Amount, note: Str = "") {
-  @manager.send(rent_call(@elm, @totals().rent, amount, note))
+  @manager.send(rent_call(@elm, @receipt_changes(), amount, note))
 }
 
 pub fn Office.top_up(self, amount: Amount, note: Str = "") {
-  seen = Seen.of(@totals().top_ups)
+  seen = Seen.of(@receipt_changes())
   @manager.send(Server.receipts.record_top_up(@elm, seen, payment_of(amount, note)))
 }
 
-pub fn rent_call(id: Str, rent_so_far: Usd, amount: Amount, note: Str = "") -> ExportCall<()> {
-  Server.receipts.record_rent(id, Seen.of(rent_so_far), month("2027-03"), payment_of(amount, note))
+pub fn rent_call(id: Str, changes_seen: Int, amount: Amount, note: Str = "") -> ExportCall<()> {
+  Server.receipts.record_rent(id, Seen.of(changes_seen), month("2027-03"), payment_of(amount, note))
 }
 
 pub fn payment_of(amount: Amount, note: Str = "") -> Payment {

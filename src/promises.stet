@@ -5,7 +5,7 @@
 import calls { Edit, Seen }
 import time { Date, YearMonth }
 import server/backend { Now, ServerZone, Staff, Tx, User }
-import ../share/money { Amount, Usd }
+import ../share/money { Amount }
 import ./book { Bill, Book, Note, Payout, PayoutStatus, Proposal, Receipt, Source, Stage }
 import ./dates { today }
 import ./houses { Standing, Terms }
@@ -115,7 +115,7 @@ pub fn collect_rent(
   staff: Staff,
   edit db: State,
   call: Call,
-  seen: Seen<Usd>,
+  seen: Seen<Int>,
   month: YearMonth,
   payment: Payment,
 ) {
@@ -126,7 +126,7 @@ pub fn collect_rent(
   receipts.record_rent(staff, edit db, call.zone, call.now, call.id, seen, month, payment)
 }
 
-pub fn top_up(staff: Staff, edit db: State, call: Call, seen: Seen<Usd>, payment: Payment) {
+pub fn top_up(staff: Staff, edit db: State, call: Call, seen: Seen<Int>, payment: Payment) {
   claim if succeeds {
     adds_just((old db).saved_book(call.id), db.saved_book(call.id), :top_up, payment)
   }

@@ -3,7 +3,7 @@ import calls { Seen }
 import time { Date, YearMonth }
 import unicode
 import server/backend { Now, ServerZone, Staff, User }
-import ../share/money { Amount, Usd, dollars }
+import ../share/money { Amount, dollars }
 import ./access
 import ./book { Book, Note, Receipt }
 import ./dates { check_entry_date, max_years_back, today }
@@ -16,20 +16,20 @@ export query list(user: User, db: State, id: Text) -> List<Receipt> {
   access.house(db, user, id).house.book.receipts
 }
 
-// `rent_so_far` keeps two managers from recording the same check at once, which would let the owner
-// draw money that isn't there.
+// `changes_seen` keeps two managers from recording the same check at once, which would let the
+// owner draw money that isn't there.
 export mutation record_rent(
   staff: Staff,
   edit db: State,
   zone: ServerZone,
   now: Now,
   id: Text,
-  rent_so_far: Seen<Usd>,
+  changes_seen: Seen<Int>,
   month: YearMonth,
   payment: Payment,
 ) {
   var visible = access.managed_house(db, staff, id)
-  rent_so_far.check_unchanged(visible.house.book.totals().rent, message: may_be_the_same)
+  changes_seen.check_unchanged(visible.house.book.receipt_changes(), message: may_be_the_same)
   (Payment { amount, date, note }, current) = (payment, today(zone, now))
   check_entry_date(date, current)
   if not (current.year - max_years_back <= month.year <= current.year + 1) {
@@ -50,11 +50,11 @@ export mutation record_top_up(
   zone: ServerZone,
   now: Now,
   id: Text,
-  top_ups_so_far: Seen<Usd>,
+  changes_seen: Seen<Int>,
   payment: Payment,
 ) {
   var visible = access.managed_house(db, staff, id)
-  top_ups_so_far.check_unchanged(visible.house.book.totals().top_ups, message: may_be_the_same)
+  changes_seen.check_unchanged(visible.house.book.receipt_changes(), message: may_be_the_same)
   Payment { amount, date, note } = payment
   check_entry_date(date, today(zone, now))
   shortfall = visible.house.book.totals().shortfall()
@@ -72,6 +72,10 @@ export mutation record_top_up(
 // The page's own retries are saved once. But if its reply is lost and it's reloaded, a manager may
 // enter the payment again, and only what they typed shows that it's the same one.
 fn add_receipt(edit ledger: Book, receipt: Receipt) {
+  claim if succeeds {
+    ledger.cents_topped_up() == (old ledger).cents_topped_up() + receipt.as_top_up().units
+  }
+
   if ledger.receipts.any(earlier => is_repeat(receipt, earlier)) {
     fail calls.invalid(already_recorded)
   }

@@ -159,9 +159,9 @@ test "a payment is only taken for a repeat if it's just like one that still coun
     firm.collect(101, note: "Check 7")
     firm.top_up(100, note: "Check 7")
     same = payment_of(100, note: "Check 7")
-    manager.send(Server.receipts.record_rent(elm, Seen.of(301), month("2027-02"), same))
+    manager.send(Server.receipts.record_rent(elm, Seen.of(6), month("2027-02"), same))
     earlier = Payment { ..same, date: day("2027-02-28") }
-    manager.send(Server.receipts.record_rent(elm, Seen.of(401), month("2027-03"), earlier))
+    manager.send(Server.receipts.record_rent(elm, Seen.of(7), month("2027-03"), earlier))
     expect firm.totals().rent == 501 and firm.totals().top_ups == 100
   })
 }
@@ -184,7 +184,7 @@ test "an owner can't record or void money, and a house that has some isn't remov
     firm = open_office()
     Office { manager, ann, elm, .. } = firm
     firm.collect(100)
-    expect ann.send(rent_call(elm, 100, 5)) fails e and e.kind is :forbidden
+    expect ann.send(rent_call(elm, 1, 5)) fails e and e.kind is :forbidden
     expect ann.send(Server.receipts.record_top_up(elm, Seen.of(0), payment_of(5))) fails e
       and e.kind is :forbidden
     expect ann.send(Server.receipts.void(elm, 0)) fails e and e.kind is :forbidden

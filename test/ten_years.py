@@ -52,7 +52,7 @@ def add_old_house(cookie, owner_id, number):
     for i in range(MONTHS):
         month = f"{first_year + i // 12}-{i % 12 + 1:02}"
         rent = {"amount": 2000, "date": f"{month}-01"}
-        client.call("receipts/record_rent", id=house, rent_so_far=2000 * i, month=month, payment=rent)
+        client.call("receipts/record_rent", id=house, changes_seen=i, month=month, payment=rent)
 
     client.call("payouts/request", id=house, amount=1990 * MONTHS)
     client.call("payouts/send", id=house, number=0, note="")

@@ -11,7 +11,7 @@ import ./layout { Field }
 import ./wording { month_and_year }
 
 pub view RentForm(house: Standing, on.close) {
-  live decision = calls.deciding_on(house.totals.rent)
+  live decision = calls.deciding_on(house.receipt_changes)
   var suggested: Text = if house.rent_due > 0 { "{house.rent_due}" } else { "" }
 
   <FormDialog title="Record rent" about={house.terms.address} on.close={on.close()}>
@@ -51,7 +51,7 @@ fn months_around(today: Date) -> List<YearMonth> {
 }
 
 pub view TopUpForm(house: Standing, on.close) {
-  live decision = calls.deciding_on(house.totals.top_ups)
+  live decision = calls.deciding_on(house.receipt_changes)
   var suggested = house.totals.shortfall()
 
   <FormDialog
