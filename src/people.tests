@@ -1,5 +1,5 @@
 import test_tabs { open_tab }
-import server/scenarios { TestClient, anonymous, checkpoint }
+import server/scenarios { TestClient, anonymous, checkpoint, wait }
 import ./account { mailed_code, signed_in }
 import ./main { play }
 import ./office { table_rows }
@@ -77,5 +77,19 @@ test "a manager sends a new link, and then deletes the invitation" with scenario
     tab.click("Change ann@example.com")
     tab.click("Delete invitation")
     expect table_rows(tab) == ["Admin | admin@example.com | Admin | Active"]
+  })
+}
+
+test "sending a new link doesn't give back a role that was taken away" with scenarios, test_tabs {
+  play(() => {
+    admin = signed_in("admin")
+    admin.send(Server.people.invite("Cy", "cy@example.com", :admin))
+    tab = admin.open_tab("/people")
+    tab.click("Change cy@example.com")
+    tab.set_network(:late_request(1s))
+    tab.click("Send a new link")
+    admin.send(Server.people.set_role(id_of(admin, "cy"), :owner))
+    wait(5s)
+    expect table_rows(tab)[1] == "Cy | cy@example.com | Owner | Invited"
   })
 }
