@@ -93,3 +93,28 @@ test "sending a new link doesn't give back a role that was taken away" with scen
     expect table_rows(tab)[1] == "Cy | cy@example.com | Owner | Invited"
   })
 }
+
+type Meanwhile = demote | rename | disable | delete | accept
+
+test "a new link that's sent late undoes no change to the invitation" with scenarios, test_tabs {
+  change = each(Meanwhile.all)
+  play(() => {
+    (admin, since) = (signed_in("admin"), checkpoint())
+    admin.send(Server.people.invite("Cy", "cy@example.com", :manager))
+    (id, code, tab) = (id_of(admin, "cy"), mailed_code("cy", since), admin.open_tab("/people"))
+    tab.click("Change cy@example.com")
+    tab.set_network(:late_request(1s))
+    tab.click("Send a new link")
+    match change {
+      :demote => admin.send(Server.people.set_role(id, :owner))
+      :rename => admin.send(Server.people.invite("Cyrus", "cy@example.com", :manager))
+      :disable => admin.send(Server.people.set_disabled(id, true))
+      :delete => admin.send(Server.people.withdraw(id))
+      :accept => anonymous().send(Server.reset.set_password(code, "a-password"))
+    }
+
+    changed = admin.send(Server.people.list())
+    wait(5s)
+    expect admin.send(Server.people.list()) == changed
+  })
+}
