@@ -31,6 +31,11 @@ test "only managers can tell what an owner's email address is" with scenarios {
       () => admin.post_call(Server.people.invite("Ann", "amy@example.com", :owner)),
     )
     try_to_record_rent([bo, anonymous()], "any-house")
+    for person in admin.send(Server.people.list()) {
+      for outsider in [bo, anonymous()] {
+        expect outsider.send(Server.people.invite_again(person.id)) fails _
+      }
+    }
   })
 }
 
@@ -86,7 +91,7 @@ const only_for_managers: List<Text> = [
 // List what a lower role may use after `except`, so that a route that's added later is refused too.
 const only_for_admins = """
   /_calls/people/* except /_calls/people/list /_calls/people/invite /_calls/people/withdraw
-  /_calls/people/set_disabled
+  /_calls/people/invite_again /_calls/people/set_disabled
   """
 
 // This is called for each of two users, on one server. If the test can't make an export work, it

@@ -55,6 +55,16 @@ test "a manager can't give a role, or change their equals or an admin" with scen
   })
 }
 
+test "a manager can send a new link to an owner, and not to another manager" with scenarios {
+  play(() => {
+    (admin, (meg, _)) = (signed_in("admin"), invited("meg", :manager))
+    role: Role = each(:owner, :manager)
+    admin.send(Server.people.invite("Cy", "cy@example.com", role))
+    reply = meg.post_call(Server.people.invite_again(id_of(admin, "cy")))
+    expect reply.status() == if role is :owner { 200 } else { 403 }
+  })
+}
+
 test "an admin can disable another, even the first, but not themselves" with scenarios {
   play(() => {
     ((ann, ann_id), first) = (invited("ann", :admin), signed_in("admin"))

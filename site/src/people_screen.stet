@@ -80,7 +80,7 @@ view PeopleTable(everyone: [Person], is_admin: Bool) {
 
 view PersonMenu(person: Person, is_admin: Bool) {
   fn invite_again() {
-    await Server.people.invite(person.name, person.email, person.role)
+    await Server.people.invite_again(person.id)
     toasts.show("A new link is on its way to {person.email}.", kind: :success)
   }
 
