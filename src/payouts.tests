@@ -39,6 +39,20 @@ test "an owner requests payouts, and a manager sends one while she cancels anoth
   })
 }
 
+test "a manager is reminded of a transfer until they dismiss that" with test_tabs {
+  play(() => {
+    firm = office_with_rent()
+    firm.draw(1_100)
+    desk = firm.manager.open_tab("/")
+    desk.click("Send $1,100.00")
+    desk.click("Mark as sent")
+    wait(2m)
+    expect desk.is_visible("It's marked as sent. Now transfer $1,100.00 to ann.")
+    desk.click("Dismiss")
+    expect not desk.screen().contains("$1,100.00")
+  })
+}
+
 test "of five requests that arrive together, only those that fit are accepted" {
   play(() => {
     firm = office_with_rent()
