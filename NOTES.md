@@ -40,6 +40,6 @@ The money:
 - If an owner requests the same amount as a payout that's waiting, or that was sent less than seven days ago, they're told so, and asked whether they want another.
 - A house that was added by mistake can be removed, with its book, if it has no payouts, and all its other entries are voided, declined or withdrawn. An invitation can't be deleted while that person has a house.
 - Days and months go by the server's time zone.
-- The app moves no money. A manager marks a payout as sent, and makes the transfer at their bank. If two payouts are waiting and only one fits, either may be sent.
+- The app moves no money. A manager marks a payout as sent, and makes the transfer at their bank. A reminder stays until they dismiss it, or close or reload the tab. If two payouts are waiting and only one fits, either may be sent.
 - A statement goes by each entry's own date, so voiding a receipt or correcting a bill changes the statement for that entry's year.
 - An owner is mailed a link when a manager proposes or bills a repair, or sends or cancels a payout. Managers get no mail, and find what's waiting on their first screen.

@@ -105,6 +105,7 @@ view SendForm(house: Standing, listed: ListedPayout, on.close) {
         toasts.show(
           "It's marked as sent. Now transfer {dollars(listed.payout.amount)} to {house.owner}.",
           kind: :success,
+          duration: 0s,  // It stays, since the payout has left the list of those to send.
         )
         on.close()
       }
