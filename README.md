@@ -28,13 +28,15 @@ People join only by invitation. Admins give out roles, and any admin can demote 
 **For today's exports.** A new one has to be added to these proofs by hand.
 - No reply to an owner about houses depends on someone else's house, or on whether it exists. That covers the first screen, a house's five queries, and requesting, canceling, approving and declining, with their refusals and the rows that they save (src/privacy.stet). It says nothing of mail, of how long a reply takes, or of what a house's id shows about when it was added.
 - A call changes no house but the one that it names (src/house_calls.stet).
-- A call that succeeds saves the amount, the bill or the answer that it was given, in the entry that it names (src/promises.stet, as are the next three).
-- A request is accepted exactly when it's the owner's, is within what's free to draw, is among the first ten that day, and either matches no payout that's waiting or was sent in the last week, or is confirmed as another. That the page asks before it confirms is only tested. That the other mutations accept a valid call is only tested.
-- An approval goes through only if the totals that came with it, before and after, are the real ones. That the page showed those, and the part of this month's payout that's already sent, are only tested.
+- A call that succeeds saves the terms, the amount, the bill or the answer that it was given, in the house or the entry that it names (src/promises.stet, as are the next four).
+- A request is accepted exactly when it's the owner's, is within what's free to draw, is among the first ten that day, and either matches no payout that's waiting or was sent in the last week, or is confirmed as another. That the page asks before it confirms is only tested.
+- A manager can send any waiting payout that's covered, and void any receipt. They or the owner can cancel any waiting payout. That the other mutations accept a valid call is only tested.
+- An approval goes through only if the figures that came with it are the real ones: the totals before and after, and what's been sent this month. That the page showed those is only tested.
 - A house is only removed if it has no payouts, and its other entries are all voided, declined or withdrawn.
 
 **Of the functions that those call.**
-- What's free to draw, what can be sent and the shortfall are just what the entries add up to.
+- What's free to draw, what can be sent and the shortfall are just what the entries add up to. A waiting payout is listed as on hold exactly when it can't be sent.
+- Managers and admins have the rank that sees every house, and owners don't.
 - A repair counts as its quote while it's approved, as its bill once it's billed, and otherwise as nothing.
 - Proposing and declining move no total. Every cent of an approved quote shows as less payout or more shortfall. Withdrawing frees the quote if it was held. A first bill frees the whole quote, and a corrected one replaces the bill before it. None of these moves another total.
 - A repair can't be proposed while the very same one is waiting for an answer or a bill. Catching one that's typed a little differently, or a repeated receipt, is only tested.

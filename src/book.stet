@@ -129,6 +129,8 @@ pub fn Book.rent_for(self, month: YearMonth) -> Usd {
 }
 
 pub fn Book.sent_in(self, month: YearMonth) -> Usd {
+  claim result.units == @cents_sent_in(month.year, month.month)
+
   @payouts.sum(payout => {
     if payout.status is :sent(date) and month_of(date) == month { payout.paid() } else { 0 }
   })
@@ -151,6 +153,13 @@ pub spec fn Book.cents_promised(self) -> Int {
 
 pub spec fn Book.cents_sent(self) -> Int {
   @payouts.sum(payout => if payout.status is :sent(_) { payout.amount.units } else { 0 })
+}
+
+pub spec fn Book.cents_sent_in(self, year: Int, month: Int) -> Int {
+  @payouts.sum(payout => match payout.status {
+    :sent(date) if date.year == year and date.month == month => payout.amount.units
+    else => 0
+  })
 }
 
 pub spec fn Book.cents_quoted(self) -> Int {

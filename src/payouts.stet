@@ -16,6 +16,11 @@ import ./state { State }
 pub data ListedPayout { key number: Int, payout: Payout, is_on_hold: Bool }
 
 pub fn listed(ledger: Book) -> List<ListedPayout> {
+  claim every it in result {
+    it.is_on_hold
+      == (it.payout.status is :requested and it.payout.amount.units > ledger.cents_spare())
+  }
+
   sendable = ledger.totals().sendable()
   var found = List<ListedPayout>()
   for number, payout in ledger.payouts {

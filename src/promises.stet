@@ -31,12 +31,27 @@ pub fn show_house(user: User, db: State, call: Call) -> Standing {
   houses.one(user, db, call.zone, call.now, call.id)
 }
 
+pub fn add_house(staff: Staff, edit db: State, edit tx: Tx, owner_id: Text, typed: Terms) -> Text {
+  claim if succeeds { has_terms(db, result, typed) }
+  claim if succeeds { db.saved_book(result) == Book { reserve: typed.reserve } }
+
+  houses.add(staff, edit db, edit tx, owner_id, typed)
+}
+
 pub fn change_terms(staff: Staff, edit db: State, id: Text, was: Terms, typed: Terms) {
+  claim if succeeds { has_terms(db, id, typed) }
   claim if succeeds {
     db.saved_book(id) == Book { ..(old db).saved_book(id), reserve: typed.reserve }
   }
 
   _ = houses.change(staff, edit db, id, Edit.of(was, typed))
+}
+
+spec fn has_terms(db: State, id: Str, terms: Terms) -> Bool {
+  db.saved_house(id) is some(house)
+    and house.address == terms.address
+    and house.monthly_rent == terms.monthly_rent
+    and house.book.reserve == terms.reserve
 }
 
 pub fn remove_house(staff: Staff, edit db: State, id: Text) {
@@ -89,6 +104,9 @@ pub fn request_unawares(user: User, edit db: State, call: Call, amount: Amount) 
 }
 
 pub fn cancel_payout(user: User, edit db: State, edit tx: Tx, call: Call, number: Int) {
+  claim succeeds
+    == (((old db).houses.row(call.id)?.owner == user.id or user.role >= Role.manager.rank())
+      and (old db).saved_book(call.id).payouts.get(number)?.status == :requested)
   claim if succeeds {
     settles_just(
       (old db).saved_book(call.id),
@@ -102,6 +120,14 @@ pub fn cancel_payout(user: User, edit db: State, edit tx: Tx, call: Call, number
 }
 
 pub fn send_payout(staff: Staff, edit db: State, edit tx: Tx, call: Call, number: Int, note: Note) {
+  spec before = (old db).saved_book(call.id)
+  claim if staff.role >= Role.manager.rank() {
+    succeeds
+      == (before.payouts.get(number) is some(payout)
+        and payout.status is :requested
+        and payout.amount.units <= before.cents_spare())
+  }
+
   claim if succeeds {
     settles_just((old db).saved_book(call.id), db.saved_book(call.id), number, :sent(call.date()))
   }
@@ -139,6 +165,9 @@ pub fn top_up(staff: Staff, edit db: State, call: Call, seen: Seen<Int>, payment
 
 pub fn void_receipt(staff: Staff, edit db: State, id: Text, number: Int) {
   spec before = (old db).saved_book(id)
+
+  // Rent that has bounced can always be taken off the books, even if it's been paid out.
+  claim if staff.role >= Role.manager.rank() { succeeds == (0 <= number < before.receipts.size) }
   claim if succeeds {
     after = db.saved_book(id)
     after == Book { ..before, receipts: after.receipts }
@@ -163,7 +192,7 @@ pub fn propose_repair(staff: Staff, edit db: State, edit tx: Tx, call: Call, pro
   repairs.propose(staff, edit db, edit tx, call.zone, call.now, call.id, proposal)
 }
 
-// Both sets of totals that the owner saw are the real ones.
+// All the figures that the owner saw are the real ones.
 pub fn approve_repair(user: User, edit db: State, call: Call, seen: Seen<Preview>) {
   spec before = (old db).saved_book(call.id)
   claim if succeeds {
@@ -171,6 +200,10 @@ pub fn approve_repair(user: User, edit db: State, call: Call, seen: Seen<Preview
   }
 
   claim if succeeds { seen.value.current == before.totals() }
+  claim if succeeds {
+    seen.value.sent_this_month.units == before.cents_sent_in(call.date().year, call.date().month)
+  }
+
   claim if succeeds and db.saved_book(call.id).totals() returns totals {
     seen.value.if_approved == totals
   }

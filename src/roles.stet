@@ -11,6 +11,9 @@ pub table Role.rank(self) -> Int {
   :admin   => 5
 }
 
+// The claims about access go by rank, so without this they'd hold even if owners saw everything.
+claim every role: Role { (role.rank() >= Role.manager.rank()) == (role is not :owner) }
+
 pub fn with_rank(rank: Int) -> Role {
   Role.all.filter(role => role.rank() <= rank).max_by(role => role.rank()) else :owner
 }

@@ -161,3 +161,4 @@ fn book_in(row: Private<House>?) -> Book { house_in(row)?.book else Book { reser
 
 // For claims, which may look inside any house.
 pub spec fn State.saved_book(self, id: Str) -> Book { book_in(@houses.row(id)) }
+pub spec fn State.saved_house(self, id: Str) -> House? { house_in(@houses.row(id)) }
