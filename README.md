@@ -17,7 +17,7 @@ People join only by invitation. Admins give out roles, and any admin can demote 
 ## What's proved
 
 **For every mutation, including any that's added later.** These rules are in src/state.stet, and are also checked on each change as it runs.
-- A payout is never more than what the sum above leaves, both when it's requested and when it's sent. A top-up is never more than the shortfall. Both are proved against sums that go straight to the entries, and share no code with the app's totals.
+- A payout is never more than what the sum above leaves, both when it's requested and when it's sent. Other payouts that are waiting count against a request, but not against sending. No change adds more to the top-ups than the shortfall. Both are proved against sums that go straight to the entries, and share no code with the app's totals.
 - A repair is only billed after it was approved.
 - Each move of a repair adds one step to its history, with the new stage and the caller's name. No earlier step changes. That a step gets the right date and note is only tested.
 - Only a house's owner approves or declines its quotes, or requests its payouts.
