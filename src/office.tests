@@ -99,3 +99,16 @@ pub fn sum_lines(tab: BrowserTab, within: Str = ".standing") -> List<Text> {
   (labels, amounts) = (tab.texts(css("{within} .sum dt")), tab.texts(css("{within} .sum dd")))
   List.filled_by(labels.size, i => "{labels[i]} {amounts[i]}")
 }
+
+pub fn open_on_phone(client: TestClient, address: Str) -> BrowserTab {
+  phone = client.open_tab(address)
+  phone.resize(375, 667)
+  phone
+}
+
+// Whether the open dialog's title, and the line under it, can be read without scrolling.
+pub fn is_heading_in_view(tab: BrowserTab) -> Bool {
+  frame = tab.bounding_box(css(".form-dialog"))
+  heading = tab.bounding_box(css(".form-dialog > hgroup"))
+  0.0 <= frame.y <= heading.y and heading.y + heading.height <= frame.y + frame.height
+}

@@ -4,7 +4,9 @@ import server/scenarios { becomes_true, wait }
 import ./account { signed_in }
 import ./book { bill_of }
 import ./main { play }
-import ./office { Office, office_with_rent, proposal_of, sum_lines }
+import ./office {
+  Office, is_heading_in_view, office_with_rent, open_on_phone, proposal_of, sum_lines,
+}
 import ./payouts
 import ./people { invited }
 
@@ -273,5 +275,18 @@ test "withdrawing an approved repair frees its quote" with test_tabs {
     tab.click("Withdraw repair")
     expect tab.texts(css(".repairs .badge")) == ["Needs an answer", "Withdrawn"]
     expect sum_lines(tab).last() == "Free to draw $1,500.00"
+  })
+}
+
+test "on a phone, a long quote opens at its title, contractor and price" with test_tabs {
+  play(() => {
+    firm = office_with_rent()
+    roof = Proposal { ..proposal_of("Roof", 3_600), description: "Replace the slates. ".repeat(47) }
+    firm.manager.send(Server.repairs.propose(firm.elm, roof))
+    phone = open_on_phone(firm.ann, each("/", "/houses/{firm.elm}"))
+    phone.click("Review Roof")
+    expect phone.texts(css(".form-dialog hgroup > *"))
+      == ["Roof", "Ace Repairs quotes $3,600.00 for 12 Elm Street."]
+    expect is_heading_in_view(phone)
   })
 }
