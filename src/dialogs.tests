@@ -1,0 +1,63 @@
+// What has to be true of every dialog about a house. Add a row for each new one.
+import calls { Edit }
+import test_tabs { BrowserTab }
+import server/scenarios
+import ./account { signed_in }
+import ./book { Proposal }
+import ./houses
+import ./main { play }
+import ./office { Office, is_heading_in_view, open_on_phone, terms_for }
+import ./people { invited }
+import ./repairs
+
+with scenarios, test_tabs
+
+// A star stands for the repair's title.
+table Dialog | opener: Str          | tab: Str {
+  review     | "Review *"           | "repairs"
+  request    | "Request a payout"   | "payouts"
+  send       | "Send $10.00"        | "payouts"
+  rent       | "Record rent"        | "receipts"
+  top_up     | "Record a top-up"    | "receipts"
+  terms      | "Edit house"         | "repairs"
+  propose    | "Propose a repair"   | "repairs"
+  withdraw   | "Withdraw *"         | "repairs"
+  bill       | "Enter bill for *"   | "repairs"
+  correction | "Correct bill for *" | "repairs"
+}
+
+const longest_name: Text = "Wide Words".repeat(10)
+
+// Every text is as long as it may be.
+fn office_for(dialog: Dialog) -> Office {
+  (manager, (ann, ann_id)) = (signed_in("admin"), invited("ann"))
+  _ = ann.send(Server.account.rename(Edit.of("ann", longest_name)))
+  elm = manager.send(Server.houses.add(ann_id, terms_for(longest_name)))
+  firm = Office { manager, ann, ann_id, elm }
+  if dialog is not :top_up {
+    firm.collect(1_200)
+    firm.draw(10)
+  }
+
+  description = longest_name.repeat(10)
+  roof = Proposal { title: longest_name, contractor: longest_name, quote: 1_000_000, description }
+  manager.send(Server.repairs.propose(elm, roof))
+  if dialog is :bill | :correction { firm.approve(0) }
+  if dialog is :correction { firm.bill(0, 50) }
+  firm
+}
+
+fn open_dialog(firm: Office, dialog: Dialog) -> BrowserTab {
+  person = signed_in(if dialog is :review | :request { "ann" } else { "admin" })
+  phone = open_on_phone(person, "/houses/{firm.elm}?tab={dialog.tab}")
+  phone.click(dialog.opener.replace("*", longest_name))
+  phone
+}
+
+test "each dialog opens at its top on a phone" {
+  set_time_limit(120s)
+  dialog = each(Dialog.all)
+  play(() => {
+    expect is_heading_in_view(open_dialog(office_for(dialog), dialog))
+  })
+}
