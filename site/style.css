@@ -33,6 +33,7 @@ fieldset[name=code] { display: contents }
 .form-dialog form .columns { --column-width: 10rem; --gap: 1rem }
 .form-dialog [role=combobox] { width: 100% }
 .form-dialog > hgroup { margin-bottom: 1.25rem }
+.form-dialog h2:focus { outline: none }
 
 /* Text that someone wrote, with their line breaks. */
 .as-typed { white-space: pre-line; overflow-wrap: anywhere }

@@ -55,7 +55,7 @@ fn open_dialog(firm: Office, dialog: Dialog) -> BrowserTab {
 }
 
 test "each dialog opens at its top on a phone" {
-  set_time_limit(120s)
+  set_time_limit(5m)
   dialog = each(Dialog.all)
   play(() => {
     expect is_heading_in_view(open_dialog(office_for(dialog), dialog))

@@ -39,6 +39,7 @@ view Review(house: Standing, proposal: Proposal, preview: Preview, on.close) {
   <FormDialog
     title={proposal.title}
     about="{proposal.contractor} quotes {dollars(proposal.quote)} for {house.terms.address}."
+    starts_at_title={true}
     on.close={on.close()}
   >
     <div class="stack review">
