@@ -1,7 +1,7 @@
 // What most scenes start from. They begin on Monday, March 1, 2027.
 import calls { ExportCall, Seen }
 import test_tabs { BrowserTab, css }
-import server/scenarios { TestClient }
+import server/scenarios { TestClient, wait }
 import ../share/money { Amount }
 import ../share/totals { Totals }
 import ./account { signed_in }
@@ -80,6 +80,9 @@ pub fn Office.bill(self, number: Int, amount: Amount, on: Str = "2027-03-01") {
   seen = Seen.of(@all_repairs()[number].repair.stage)
   @manager.send(Server.repairs.enter_bill(@elm, number, seen, bill_of(amount, on), ""))
 }
+
+// Everyone has to sign in again after this.
+pub fn wait_for_last_minutes_of_march() { wait(30 * 24h + 14h + 55m) }
 
 // ## Reading a screen
 

@@ -1,10 +1,13 @@
 import tasks
 import test_tabs { BrowserTab, css }
 import server/scenarios { wait }
+import ./account { signed_in }
 import ./book { day, month }
 import ./houses
 import ./main { play }
-import ./office { Office, open_office, payment_of, rent_call, sum_lines, table_rows }
+import ./office {
+  Office, open_office, payment_of, rent_call, sum_lines, table_rows, wait_for_last_minutes_of_march,
+}
 
 with scenarios
 
@@ -32,6 +35,23 @@ test "a manager records rent in two parts, and voids one that bounced" with test
     ]
     expect owners_tab.texts(css("figcaption span")) == ["Reserve $500.00", "Free to draw $299.50"]
     expect not owners_tab.is_visible("Record rent")
+  })
+}
+
+test "a rent form that's left open over a month's last midnight is saved as it showed"
+    with test_tabs {
+  play(() => {
+    firm = open_office()
+    wait_for_last_minutes_of_march()
+    (address, opener) =
+      each(("/houses/{firm.elm}", "Record rent"), ("/", "Record $2,000.00 for 12 Elm Street"))
+    tab = signed_in("admin").open_tab(address)
+    tab.click(opener)
+    tab.type("Amount", "2000")
+    wait(10m)
+    tab.click("Record")
+    tab.visit("/houses/{firm.elm}?tab=receipts")
+    expect table_rows(tab) == ["Rent for March 2027 | Mar 31, 2027 | $2,000.00 | Void"]
   })
 }
 
