@@ -1,12 +1,14 @@
 // What has to be true of every dialog about a house. Add a row for each new one.
 import calls { Edit }
-import test_tabs { BrowserTab }
-import server/scenarios
+import test_tabs { BrowserTab, css }
+import server/scenarios { wait }
 import ./account { signed_in }
 import ./book { Proposal }
 import ./houses
 import ./main { play }
-import ./office { Office, is_heading_in_view, open_on_phone, terms_for }
+import ./office {
+  Office, is_heading_in_view, open_on_phone, terms_for, wait_for_last_minutes_of_march,
+}
 import ./people { invited }
 import ./repairs
 
@@ -60,4 +62,24 @@ test "each dialog opens at its top on a phone" {
   play(() => {
     expect is_heading_in_view(open_dialog(office_for(dialog), dialog))
   })
+}
+
+test "no dialog's fields or choices change by themselves as a month ends" {
+  set_time_limit(5m)
+  dialog = each(Dialog.all)
+  play(() => {
+    firm = office_for(dialog)
+    wait_for_last_minutes_of_march()
+    phone = open_dialog(firm, dialog)
+    shown = fields_and_choices(phone)
+    wait(10m)
+    expect phone.screen().contains("April's rent hasn't come in")
+    expect fields_and_choices(phone) == shown
+  })
+}
+
+fn fields_and_choices(tab: BrowserTab) -> List<Text> {
+  fields = ["amount", "month", "date"].map(name => css(".form-dialog [name={name}]"))
+  fields.filter(field => tab.count(field) > 0).map(field => tab.value(field))
+    + tab.texts(css(".form-dialog option"))
 }
