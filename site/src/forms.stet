@@ -37,5 +37,8 @@ pub view MoneyField(label: Str, hint: Str = "", ...input) {
 
 // The date of an entry, which the server won't let be in the future.
 pub view DateField(label: Str, today: Date, initial: Date? = none) {
-  <Field label={label} name="date" type="date" value="{initial else today}" required/>
+  // This isn't live, so that the date stays as it was shown if the form is left open overnight.
+  var suggested = initial else today
+
+  <Field label={label} name="date" type="date" value="{@suggested}" required/>
 }

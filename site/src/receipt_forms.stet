@@ -1,6 +1,6 @@
 // A manager's forms for the money that comes in.
 import calls
-import time { Date, YearMonth }
+import time { YearMonth }
 import widgets/toasts
 import ../../share/calendar { month_of }
 import ../../share/money { dollars }
@@ -13,6 +13,10 @@ import ./wording { month_and_year }
 pub view RentForm(house: Standing, on.close) {
   live decision = calls.deciding_on(house.receipt_changes)
   var suggested: Text = if house.rent_due > 0 { "{house.rent_due}" } else { "" }
+  var opened_in = month_of(house.today)
+
+  // Once another month has begun, what's due is no longer about the month in the form.
+  live hint: Text = if month_of(house.today) == @opened_in { "{dollars(house.rent_due)} is still due this month." } else { "" }
 
   <FormDialog title="Record rent" about={house.terms.address} on.close={on.close()}>
     <form
@@ -26,13 +30,13 @@ pub view RentForm(house: Standing, on.close) {
         label="Amount"
         name="amount"
         value={@suggested}
-        hint="{dollars(house.rent_due)} is still due this month."
+        hint={@hint}
       />
       <div class="columns">
         <label>
           "Rent for"
-          <select name="month" value="{month_of(house.today)}">
-            for month in months_around(house.today) key "{month}" {
+          <select name="month" value="{@opened_in}">
+            for month in months_around(@opened_in) key "{month}" {
               <option value="{month}">{month_and_year(month)}</option>
             }
           </select>
@@ -46,8 +50,8 @@ pub view RentForm(house: Standing, on.close) {
 }
 
 // Rent may come a little early, or long overdue. The latest month is first.
-fn months_around(today: Date) -> List<YearMonth> {
-  List.filled_by(16, i => 3 - i).filter_map(offset => month_of(today).plus_months(offset))
+fn months_around(month: YearMonth) -> List<YearMonth> {
+  List.filled_by(16, i => 3 - i).filter_map(offset => month.plus_months(offset))
 }
 
 pub view TopUpForm(house: Standing, on.close) {
