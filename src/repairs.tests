@@ -190,8 +190,10 @@ test "a quote that the house can't afford shows its shortfall, and is declined" 
     tab.click("Decline")
     tab.type("Tell your manager why (optional)", "Too dear")
     tab.click("Decline repair")
-    expect tab.texts(css(".history li"))
-      == ["Proposed by Admin on Mar 1, 2027", "Declined by ann on Mar 1, 2027: “Too dear”"]
+    expect tab.texts(css(".history li")) == [
+      "Proposed by Admin (manager) on Mar 1, 2027",
+      "Declined by ann (owner) on Mar 1, 2027: “Too dear”",
+    ]
     expect firm.totals().quotes == 0
   })
 }
@@ -288,5 +290,24 @@ test "on a phone, a long quote opens at its title, contractor and price" with te
     expect phone.texts(css(".form-dialog hgroup > *"))
       == ["Roof", "Ace Repairs quotes $3,600.00 for 12 Elm Street."]
     expect is_heading_in_view(phone)
+  })
+}
+
+test "a history says who was the owner and who a manager, whatever their names" with test_tabs {
+  play(() => {
+    firm = Office { ..office_with_rent(), manager: invited("meg", :manager).0 }
+    _ = firm.ann.send(Server.account.rename(calls.Edit.of("ann", "Admin")))
+    firm.approve(firm.propose("Gate", 100))
+    firm.bill(0, 90)
+    firm.manager.send(
+      Server.repairs.withdraw(firm.elm, firm.propose("Pool", 5), Seen.of(:proposed), "")
+    )
+    expect firm.manager.open_tab("/houses/{firm.elm}").texts(css(".history li")) == [
+      "Proposed by meg (manager) on Mar 1, 2027",
+      "Withdrawn by meg (manager) on Mar 1, 2027",
+      "Proposed by meg (manager) on Mar 1, 2027",
+      "Approved by Admin (owner) on Mar 1, 2027",
+      "Bill of $90.00 entered by meg (manager) on Mar 1, 2027",
+    ]
   })
 }

@@ -65,8 +65,10 @@ fn describe(step: Step) -> Text {
     :billed(bill) => "Bill of {dollars(bill.amount)} entered"
   }
 
+  // Anyone can take any name, but only the owner can answer a quote, and only a manager do the rest.
+  role = if step.stage is :approved | :declined { "owner" } else { "manager" }
   remark: Text = if step.note.is_blank() { "" } else { ": “{step.note}”" }
-  "{what} by {step.by} on {locale.date(step.date)}{remark}"
+  "{what} by {step.by} ({role}) on {locale.date(step.date)}{remark}"
 }
 
 view Cost(repair: Repair) {
