@@ -86,6 +86,7 @@ const only_for_managers: List<Text> = [
   "/_calls/repairs/propose",
   "/_calls/repairs/withdraw",
   "/_calls/repairs/enter_bill",
+  "/_calls/repairs/take_back_bill",
 ]
 
 // List what a lower role may use after `except`, so that a route that's added later is refused too.

@@ -1,6 +1,7 @@
 // A house's book, which has every entry that its figures come from. No total is saved, so none can
 // disagree with the entries. Entries are never removed, so each one's position is its number.
 import time { Date, YearMonth }
+import server/store
 import ../share/calendar { month_of }
 import ../share/money { Amount, AmountOrZero, Usd }
 import ../share/totals { Totals }
@@ -46,8 +47,13 @@ pub data Bill { amount: Amount, date: Date }
 // Only a billed repair has a bill, so a quote can't be held beside one.
 pub type Stage = proposed | approved | declined | withdrawn | billed(Bill)
 
-// `by` is the name of whoever moved the repair to this stage.
-pub data Step { stage: Stage, date: Date, by: Text, note: Note = "" }
+// What someone did to a repair. Taking back its bill leaves it approved, but isn't an approval.
+pub type Move = proposed | approved | declined | withdrawn | billed(Bill) | took_back(Bill)
+
+// `by` is the name of whoever made the move.
+pub data Step { move: Move, date: Date, by: Text, note: Note = "" }
+
+pub Step is store.Row { move as "stage" }
 
 pub data Repair { proposal: Proposal, stage: Stage, history: List<Step> = [] }
 

@@ -1,6 +1,6 @@
 // How a house's book may change. `State.rules` asks these of every change, so each compares the
 // book before and after, and doesn't know which mutation was called.
-import ./book { Book, Payout, Receipt, Repair, Stage }
+import ./book { Book, Move, Payout, Receipt, Repair, Stage }
 
 // A payout has to be covered when it's requested, and again when it's sent.
 pub fn payouts_are_covered(before: Book, after: Book) -> Bool {
@@ -36,19 +36,19 @@ pub fn repairs_go_in_order(before: Book, after: Book) -> Bool {
   true
 }
 
-// A bill may follow a bill, which corrects it.
+// A bill may be corrected by another, or be taken back, which leaves the repair approved.
 fn may_follow(old_stage: Stage?, new_stage: Stage) -> Bool {
   match old_stage {
     none => new_stage is :proposed
     some(:proposed) => new_stage is not :billed(_)
     some(:approved) => new_stage is :approved | :withdrawn | :billed(_)
-    some(:billed(_)) => new_stage is :billed(_)
+    some(:billed(_)) => new_stage is :billed(_) | :approved
     some(:declined) => new_stage is :declined
     some(:withdrawn) => new_stage is :withdrawn
   }
 }
 
-// Each move of a repair adds one step to its history, which has the new stage and the name `by`.
+// Each move of a repair adds one step to its history, which has that move and the name `by`.
 pub fn steps_are_signed(before: Book, after: Book, by: Str) -> Bool {
   claim result
     == every i in 0..after.repairs.size { is_signed(before.repairs.get(i), after.repairs[i], by) }
@@ -68,8 +68,18 @@ fn is_signed(before: read Repair?, after: Repair, by: Str) -> Bool {
   // A bill may be entered again unchanged, with a new note.
   (has_moved or after.stage is :billed(_))
     and after.history.size == steps_before + 1
-    and step.stage == after.stage
+    and step.move == move_between(before?.stage, after.stage)
     and step.by == by
+}
+
+fn move_between(old_stage: Stage?, new_stage: Stage) -> Move {
+  match new_stage {
+    :proposed => :proposed
+    :approved => if old_stage is some(:billed(bill)) { :took_back(bill) } else { :approved }
+    :declined => :declined
+    :withdrawn => :withdrawn
+    :billed(bill) => :billed(bill)
+  }
 }
 
 pub fn keeps_its_entries(before: Book, after: Book) -> Bool {
@@ -138,5 +148,5 @@ fn moves_a_repair(before: Book, after: Book, as_owner: Bool) -> Bool {
 // Approving and declining are the owner's moves, and the rest are a manager's.
 fn is_move(before: read Repair?, after: Repair, as_owner: Bool) -> Bool {
   (before?.stage != after.stage or before?.history.size != after.history.size)
-    and (after.stage is :approved | :declined) == as_owner
+    and (move_between(before?.stage, after.stage) is :approved | :declined) == as_owner
 }

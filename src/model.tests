@@ -23,6 +23,7 @@ type Action =
   | decline(Lots)
   | bill(Lots)
   | correct_bill(Lots)
+  | take_back_bill
   | withdraw
   | request(Lots)
   | send
@@ -38,6 +39,7 @@ data Model {
   receipt_count: Int = 1,
   received: List<(Int, Usd)> = [(0, 2_000)],
   approved: List<(Int, Usd)> = [],
+  quotes: Map<Int, Usd> = Map(),  // of every repair that was ever approved
   billed: List<(Int, Usd)> = [],
   payout_count: Int = 0,
   waiting: List<(Int, Usd)> = [],
@@ -71,8 +73,9 @@ fn Model.act(edit self, firm: Office, action: Action) {
       @cash -= amount
     }
     :approve(size) => {
-      number = firm.propose("Job {@approved.size}", usd(size))
+      number = firm.propose("Job {@quotes.size}", usd(size))
       firm.approve(number)
+      @quotes[number] = usd(size)
       @approved.push((number, usd(size)))
     }
     :decline(size) => ann.send(Server.repairs.decline(elm, firm.propose("Pool", usd(size)), ""))
@@ -87,6 +90,12 @@ fn Model.act(edit self, firm: Office, action: Action) {
       firm.bill(number, usd(size))
       @billed.push((number, usd(size)))
       @cash += mistaken - usd(size)
+    }
+    :take_back_bill => {
+      (number, mistaken) = @billed.pop() else return
+      firm.take_back(number)
+      @approved.push((number, @quotes.get(number) else panic("it was never approved")))
+      @cash += mistaken
     }
     :withdraw => {
       (number, _) = @approved.pop() else return

@@ -81,6 +81,11 @@ pub fn Office.bill(self, number: Int, amount: Amount, on: Str = "2027-03-01") {
   @manager.send(Server.repairs.enter_bill(@elm, number, seen, bill_of(amount, on), ""))
 }
 
+pub fn Office.take_back(self, number: Int) {
+  seen = Seen.of(@all_repairs()[number].repair.stage)
+  @manager.send(Server.repairs.take_back_bill(@elm, number, seen, ""))
+}
+
 // Everyone has to sign in again after this.
 pub fn wait_for_last_minutes_of_march() { wait(30 * 24h + 14h + 55m) }
 

@@ -13,6 +13,7 @@ import ./state { database }
 pub table News    | subject: Str {
   quote           | "A repair quote is waiting for your answer"
   bill            | "A repair has been billed"
+  bill_taken_back | "A repair's bill has been taken back"
   payout_sent     | "Your payout has been sent"
   payout_canceled | "Your payout has been canceled"
 }

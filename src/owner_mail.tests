@@ -24,6 +24,7 @@ test "an owner is mailed about what a manager does, and not about what she does"
     expect quoted.contains("https://app.example/houses/{firm.elm}")
     expect mail_after(() => firm.approve(0)) is none
     expect (mail_after(() => firm.bill(0, 600)) else "").starts_with(News.bill.subject)
+    expect (mail_after(() => firm.take_back(0)) else "").starts_with(News.bill_taken_back.subject)
 
     for _ in 0..3 { firm.draw(10) }
     sent = mail_after(() => firm.manager.send(Server.payouts.send(firm.elm, 0, ""))) else ""

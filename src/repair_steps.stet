@@ -3,7 +3,7 @@ import calls
 import time { Date }
 import unicode
 import ../share/totals { Totals }
-import ./book { Bill, Book, Note, Proposal, Repair, Stage, Step }
+import ./book { Bill, Book, Move, Note, Proposal, Repair, Stage, Step }
 
 // Who takes a step and when, and what they have to say about it.
 pub data Signature { by: Text, date: Date, note: Note = "" }
@@ -118,6 +118,13 @@ pub fn enter_bill(edit ledger: Book, number: Int, bill: Bill, signature: Signatu
   advance(edit ledger.repairs[number], :billed(bill), signature)
 }
 
+// The quote is held again, whether or not the house can afford it.
+pub fn take_back_bill(edit ledger: Book, number: Int, signature: Signature) {
+  :billed(bill) =
+    find(ledger, number).stage else fail calls.invalid("This repair has no bill to take back.")
+  advance(edit ledger.repairs[number], :took_back(bill), signature)
+}
+
 // Whether that repair is now at `stage`, and the rest of the book is as it was.
 pub spec fn moves_just(before: Book, after: Book, number: Int, stage: Stage) -> Bool {
   identical(after, Book { ..before, repairs: after.repairs })
@@ -128,13 +135,20 @@ pub spec fn moves_just(before: Book, after: Book, number: Int, stage: Stage) -> 
     }
 }
 
-fn advance(edit repair: Repair, stage: Stage, signature: Signature) {
-  repair.stage = stage
-  repair.history.push(step(stage, signature))
+fn advance(edit repair: Repair, move: Move, signature: Signature) {
+  repair.stage = match move {
+    :proposed => :proposed
+    :approved | :took_back(_) => :approved
+    :declined => :declined
+    :withdrawn => :withdrawn
+    :billed(bill) => :billed(bill)
+  }
+
+  repair.history.push(step(move, signature))
 }
 
-fn step(stage: Stage, signature: Signature) -> Step {
-  Step { stage, date: signature.date, by: signature.by, note: signature.note }
+fn step(move: Move, signature: Signature) -> Step {
+  Step { move, date: signature.date, by: signature.by, note: signature.note }
 }
 
 // Why a step can't be taken from this stage.

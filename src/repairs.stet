@@ -137,6 +137,25 @@ export mutation enter_bill(
   access.save(edit db, visible)
 }
 
+export mutation take_back_bill(
+  staff: Staff,
+  edit db: State,
+  edit tx: Tx,
+  zone: ServerZone,
+  now: Now,
+  id: Text,
+  number: Int,
+  seen: Seen<Stage>,
+  note: Note,
+) {
+  var visible = access.managed_house(db, staff, id)
+  seen.check_unchanged(repair_steps.find(visible.house.book, number).stage)
+  signature = signed(db, tx.user_id, today(zone, now), note)
+  repair_steps.take_back_bill(edit visible.house.book, number, signature)
+  owner_mail.tell(edit tx, visible, :bill_taken_back)
+  access.save(edit db, visible)
+}
+
 fn signed(db: State, user_id: Str, date: Date, note: Note = "") -> Signature {
   Signature { by: account.name_of(db, user_id), date, note }
 }

@@ -5,7 +5,7 @@ import ./account { signed_in }
 import ./book { bill_of }
 import ./main { play }
 import ./office {
-  Office, is_heading_in_view, office_with_rent, open_on_phone, proposal_of, sum_lines,
+  Office, is_heading_in_view, office_with_rent, open_on_phone, proposal_of, sum_lines, table_rows,
 }
 import ./payouts
 import ./people { invited }
@@ -309,5 +309,94 @@ test "a history says who was the owner and who a manager, whatever their names" 
       "Approved by Admin (owner) on Mar 1, 2027",
       "Bill of $90.00 entered by meg (manager) on Mar 1, 2027",
     ]
+  })
+}
+
+// ## Taking back a bill
+
+// A $1,400 roof is billed at $50 by mistake, and Ann requests all that this frees.
+fn office_with_wrong_bill() -> Office {
+  firm = office_with_rent()
+  firm.approve(firm.propose("Roof", 1_400))
+  expect firm.totals().available() == 100
+  firm.bill(0, 50)
+  firm.draw(1_450)
+  firm
+}
+
+test "a manager takes back a bill, which holds its quote again until it's billed" with test_tabs {
+  play(() => {
+    firm = office_with_wrong_bill()
+    tab = firm.ann.open_tab("/houses/{firm.elm}")
+    expect not tab.is_visible("Take back bill for Roof")
+    by_owner = Server.repairs.take_back_bill(firm.elm, 0, Seen.of(:billed(bill_of(50))), "")
+    expect firm.ann.send(by_owner) fails e and e.kind is :forbidden
+
+    desk = firm.manager.open_tab("/houses/{firm.elm}")
+    desk.click("Take back bill for Roof")
+    desk.type("Note (optional)", "Wrong repair")
+    desk.click("Take it back")
+    expect firm.totals() == Totals { rent: 2_000, reserve: 500, quotes: 1_400, requested: 1_450 }
+    expect firm.take_back(0) fails e and "{e}".contains("no bill to take back")
+
+    tab.reload()
+    expect tab.texts(css(".history li")) == [
+      "Proposed by Admin (manager) on Mar 1, 2027",
+      "Approved by ann (owner) on Mar 1, 2027",
+      "Bill of $50.00 entered by Admin (manager) on Mar 1, 2027",
+      "Bill of $50.00 taken back by Admin (manager) on Mar 1, 2027: “Wrong repair”",
+    ]
+    tab.click("Payouts")
+    expect tab.is_visible("On hold")
+    tab.click("Statement")
+    expect table_rows(tab) == ["Rent | Mar 1, 2027 | $2,000.00 | $2,000.00"]
+
+    firm.ann.send(Server.payouts.cancel(firm.elm, 0))
+    desk.click("Enter bill for Roof")
+    desk.type("Amount billed", "1300")
+    desk.click("Save bill")
+    expect firm.totals().available() == 200
+  })
+}
+
+test "a bill is taken back after what it freed was sent, and the repair can then be withdrawn" {
+  play(() => {
+    firm = office_with_wrong_bill()
+    firm.manager.send(Server.payouts.send(firm.elm, 0, ""))
+    firm.take_back(0)
+    totals = firm.totals()
+    expect totals.sent == 1_450 and totals.balance() == 550 and totals.shortfall() == 1_350
+    firm.manager.send(Server.repairs.withdraw(firm.elm, 0, Seen.of(:approved), ""))
+    expect firm.totals().available() == 50
+  })
+}
+
+test "a repair that its owner didn't approve, or that's withdrawn, has no bill to take back" {
+  play(() => {
+    firm = office_with_rent()
+    Office { manager, ann, elm, .. } = firm
+    _ = firm.propose("Gate", 100)
+    ann.send(Server.repairs.decline(elm, firm.propose("Pool", 200), ""))
+    manager.send(Server.repairs.withdraw(elm, firm.propose("Roof", 300), Seen.of(:proposed), ""))
+    before = ann.send(Server.repairs.list(elm))
+    for number in 0..3 {
+      expect firm.take_back(number) fails e and "{e}".contains("no bill to take back")
+    }
+
+    expect ann.send(Server.repairs.list(elm)) == before
+  })
+}
+
+test "two managers who take back a bill at once take it back once" {
+  play(() => {
+    firm = office_with_wrong_bill()
+    same_call = Server.repairs.take_back_bill(firm.elm, 0, Seen.of(:billed(bill_of(50))), "")
+    managers = [firm.manager, invited("meg", :manager).0]
+    simulate(only: [], () => {
+      replies = tasks.map_index(2, i => managers[i].post_call(same_call))
+      expect replies.count(reply => reply.status() == 200) == 1
+    })
+
+    expect firm.ann.send(Server.repairs.list(firm.elm))[0].repair.history.size == 4
   })
 }

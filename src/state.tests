@@ -2,7 +2,7 @@
 // would notice if a rule were weakened or removed.
 import ../share/money { Amount }
 import ./book {
-  Receipt, Repair, Stage, Step, bill_of, busy_book, day, payout_of, rent_of, repair_of,
+  Move, Receipt, Repair, Stage, Step, bill_of, busy_book, day, payout_of, rent_of, repair_of,
 }
 
 fn elm_street() -> House {
@@ -13,7 +13,15 @@ fn elm_street() -> House {
 
 // In these tests, each person's name is their id in capitals.
 fn step_by(user_id: Str, stage: Stage) -> Step {
-  Step { stage, date: day("2027-03-01"), by: user_id.upper_ascii() }
+  move: Move = match stage {
+    :proposed => :proposed
+    :approved => :approved
+    :declined => :declined
+    :withdrawn => :withdrawn
+    :billed(bill) => :billed(bill)
+  }
+
+  Step { move, date: day("2027-03-01"), by: user_id.upper_ascii() }
 }
 
 // Returns whether the rules let `user_id` make this edit, starting from a State in which Ann owns
@@ -131,6 +139,20 @@ test "a repair is proposed, then approved, and only then billed" {
   expect not may_move("ann", 1, :declined)
 }
 
+test "only a manager takes back a bill, and that's never an approval or a way round one" {
+  (who, number) = (each("ann", "meg"), each(0..5))
+  took_back = Move.took_back(bill_of(240.5, "2027-02-10"))
+  move = each(took_back, :took_back(bill_of(1)), :approved)
+  is_saved = may_write(who, it => {
+    it.repairs[number].stage = :approved
+    it.repairs[number].history.push(Step { ..step_by(who, :approved), move })
+  })
+
+  expect is_saved
+    == ((who == "meg" and number == 4 and move == took_back)
+      or (who == "ann" and number == 0 and move == :approved))
+}
+
 test "no entry is erased or rewritten" {
   expect may_write("meg", it => { it.receipts[0].is_void = true })
   expect not may_write("meg", it => { it.receipts[2].is_void = false })
@@ -148,7 +170,7 @@ test "no entry is erased or rewritten" {
 
 test "no step in a repair's history is erased or rewritten, even as a bill is corrected" {
   expect may_correct_bill(_ => {})
-  expect not may_correct_bill(step => { step.stage = :billed(bill_of(50)) })
+  expect not may_correct_bill(step => { step.move = :billed(bill_of(50)) })
   expect not may_correct_bill(step => { step.by = "MEG" })
   expect not may_correct_bill(step => { step.date = day("2027-01-01") })
   expect not may_correct_bill(step => { step.note = "Agreed by phone" })

@@ -5,10 +5,18 @@ import ./layout { Field }
 
 // A dialog opens scrolled to whatever has the focus, which is usually its first control. One that
 // has text to read before that says `starts_at_title`.
-pub view FormDialog(title: Str, about: Str = "", starts_at_title: Bool = false, on.close, children: view()) {
+pub view FormDialog(
+  title: Str,
+  about: Str = "",
+  starts_at_title: Bool = false,
+  on.close,
+  children: view(),
+) {
   <dialog.Dialog aria-label={title} class="form-dialog" on.close={on.close()}>
     <hgroup>
-      <h2 tabindex={if starts_at_title { "-1" }} autofocus={starts_at_title}>{title}</h2>
+      <h2 tabindex={if starts_at_title { "-1" }} autofocus={starts_at_title}>
+        {title}
+      </h2>
       if not about.is_empty() { <p>{about}</p> }
     </hgroup>
     children()

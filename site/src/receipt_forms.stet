@@ -16,7 +16,11 @@ pub view RentForm(house: Standing, on.close) {
   var opened_in = month_of(house.today)
 
   // Once another month has begun, what's due is no longer about the month in the form.
-  live hint: Text = if month_of(house.today) == @opened_in { "{dollars(house.rent_due)} is still due this month." } else { "" }
+  live hint: Text = if month_of(house.today) == @opened_in {
+    "{dollars(house.rent_due)} is still due this month."
+  } else {
+    ""
+  }
 
   <FormDialog title="Record rent" about={house.terms.address} on.close={on.close()}>
     <form
@@ -26,12 +30,7 @@ pub view RentForm(house: Standing, on.close) {
         on.close()
       }
     >
-      <MoneyField
-        label="Amount"
-        name="amount"
-        value={@suggested}
-        hint={@hint}
-      />
+      <MoneyField label="Amount" name="amount" value={@suggested} hint={@hint}/>
       <div class="columns">
         <label>
           "Rent for"

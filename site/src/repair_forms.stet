@@ -1,4 +1,4 @@
-// A manager's forms for proposing a repair, billing it and withdrawing it.
+// A manager's forms for proposing a repair, withdrawing it, and entering or taking back its bill.
 import calls
 import widgets/toasts
 import ../../share/money { dollars }
@@ -32,7 +32,7 @@ pub view ProposalForm(house: Standing, on.close) {
   </FormDialog>
 }
 
-type Chore = bill | withdraw
+type Chore = bill | take_back | withdraw
 
 pub view RepairButtons(house: Standing, listed: ListedRepair) {
   var chore: Chore? = none
@@ -42,6 +42,13 @@ pub view RepairButtons(house: Standing, listed: ListedRepair) {
   if house.may_manage and @stage is not (:declined | :withdrawn) {
     <div class="row buttons">
       if @stage is :billed(_) {
+        <button
+          class="ghost small"
+          aria-label="Take back bill for {@title}"
+          on.click={@chore = :take_back}
+        >
+          "Take back bill"
+        </button>
         <button
           class="ghost small"
           aria-label="Correct bill for {@title}"
@@ -63,6 +70,9 @@ pub view RepairButtons(house: Standing, listed: ListedRepair) {
   }
   if @chore == :bill {
     <BillForm house={house} listed={listed} on.close={@chore = none}/>
+  }
+  if @chore == :take_back {
+    <TakeBackForm house={house} listed={listed} on.close={@chore = none}/>
   }
   if @chore == :withdraw {
     <WithdrawForm house={house} listed={listed} on.close={@chore = none}/>
@@ -100,6 +110,26 @@ view BillForm(house: Standing, listed: ListedRepair, on.close) {
         autocomplete="off"
       />
       <FormButtons submit="Save bill" on.close={on.close()}/>
+    </form>
+  </FormDialog>
+}
+
+view TakeBackForm(house: Standing, listed: ListedRepair, on.close) {
+  live decision = calls.deciding_on(listed.repair.stage)
+
+  <FormDialog
+    title="Take back the bill for “{listed.repair.proposal.title}”?"
+    about="The bill will no longer count, and the quote of {dollars(listed.repair.proposal.quote)} will be held again."
+    on.close={on.close()}
+  >
+    <form
+      on.submit={
+        await Server.repairs.take_back_bill(house.id, listed.number, @decision.seen, form)
+        on.close()
+      }
+    >
+      <Field label="Note (optional)" name="note" autocomplete="off"/>
+      <FormButtons submit="Take it back" on.close={on.close()}/>
     </form>
   </FormDialog>
 }

@@ -57,16 +57,18 @@ view StageBadge(stage: Stage) {
 }
 
 fn describe(step: Step) -> Text {
-  what: Text = match step.stage {
+  what: Text = match step.move {
     :proposed => "Proposed"
     :approved => "Approved"
     :declined => "Declined"
     :withdrawn => "Withdrawn"
     :billed(bill) => "Bill of {dollars(bill.amount)} entered"
+    :took_back(bill) => "Bill of {dollars(bill.amount)} taken back"
   }
 
-  // Anyone can take any name, but only the owner can answer a quote, and only a manager do the rest.
-  role = if step.stage is :approved | :declined { "owner" } else { "manager" }
+  // Anyone can take any name, but only the owner can answer a quote, and only a manager do the
+  // rest.
+  role = if step.move is :approved | :declined { "owner" } else { "manager" }
   remark: Text = if step.note.is_blank() { "" } else { ": “{step.note}”" }
   "{what} by {step.by} ({role}) on {locale.date(step.date)}{remark}"
 }
