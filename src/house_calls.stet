@@ -4,7 +4,7 @@ import calls { Edit, Seen }
 import time { YearMonth }
 import server/backend { Now, ServerZone, Staff, Tx, User }
 import ../share/money { Amount }
-import ./book { Bill, Note, Proposal, Stage }
+import ./book { Bill, Note, Proposal }
 import ./houses { Terms }
 import ./payouts
 import ./receipts { Payment }
@@ -25,8 +25,8 @@ pub type StaffCall =
   | record_top_up(seen: Seen<Int>, payment: Payment)
   | void(number: Int)
   | propose(Proposal)
-  | withdraw(number: Int, seen: Seen<Stage>, note: Note)
-  | enter_bill(number: Int, seen: Seen<Stage>, bill: Bill, note: Note)
+  | withdraw(number: Int, seen: Seen<Int>, note: Note)
+  | enter_bill(number: Int, seen: Seen<Int>, bill: Bill, note: Note)
   | send(number: Int, note: Note)
 
 pub fn as_user(

@@ -99,7 +99,7 @@ fn Model.act(edit self, firm: Office, action: Action) {
     }
     :withdraw => {
       (number, _) = @approved.pop() else return
-      manager.send(Server.repairs.withdraw(elm, number, Seen.of(:approved), ""))
+      firm.withdraw(number)
     }
     :request(size) => {
       is_refused = firm.draw(usd(size)) fails _

@@ -76,13 +76,21 @@ pub fn Office.approve(self, number: Int) {
   @ann.send(Server.repairs.approve(@elm, @preview(number)))
 }
 
+fn Office.steps_seen(self, number: Int) -> Seen<Int> {
+  Seen.of(@all_repairs()[number].repair.history.size)
+}
+
+pub fn Office.withdraw(self, number: Int) {
+  @manager.send(Server.repairs.withdraw(@elm, number, @steps_seen(number), ""))
+}
+
 pub fn Office.bill(self, number: Int, amount: Amount, on: Str = "2027-03-01") {
-  seen = Seen.of(@all_repairs()[number].repair.stage)
+  seen = @steps_seen(number)
   @manager.send(Server.repairs.enter_bill(@elm, number, seen, bill_of(amount, on), ""))
 }
 
 pub fn Office.take_back(self, number: Int) {
-  seen = Seen.of(@all_repairs()[number].repair.stage)
+  seen = @steps_seen(number)
   @manager.send(Server.repairs.take_back_bill(@elm, number, seen, ""))
 }
 
@@ -119,4 +127,13 @@ pub fn is_heading_in_view(tab: BrowserTab) -> Bool {
   frame = tab.bounding_box(css(".form-dialog"))
   heading = tab.bounding_box(css(".form-dialog > hgroup"))
   0.0 <= frame.y <= heading.y and heading.y + heading.height <= frame.y + frame.height
+}
+
+// A hidden tab doesn't follow each change, and only gets their result once it's shown again.
+pub fn while_hidden(tab: BrowserTab, act: fn()) {
+  tab.hide()
+  act()
+  wait(20s)
+  tab.show()
+  wait(2s)
 }

@@ -6,7 +6,7 @@ import calls { Edit, Seen }
 import time { Date, YearMonth }
 import server/backend { Now, ServerZone, Staff, Tx, User }
 import ../share/money { Amount }
-import ./book { Bill, Book, Note, Payout, PayoutStatus, Proposal, Receipt, Source, Stage }
+import ./book { Bill, Book, Note, Payout, PayoutStatus, Proposal, Receipt, Source }
 import ./dates { today }
 import ./houses { Standing, Terms }
 import ./payouts
@@ -221,7 +221,7 @@ pub fn decline_repair(user: User, edit db: State, call: Call, number: Int, note:
 }
 
 // What a manager sends with a step that they take.
-pub data Decision { number: Int, seen: Seen<Stage>, note: Note }
+pub data Decision { number: Int, seen: Seen<Int>, note: Note }
 
 pub fn withdraw_repair(staff: Staff, edit db: State, edit tx: Tx, call: Call, decision: Decision) {
   spec before = (old db).saved_book(call.id)

@@ -7,6 +7,7 @@ import ./houses
 import ./main { play }
 import ./office {
   Office, open_office, payment_of, rent_call, sum_lines, table_rows, wait_for_last_minutes_of_march,
+  while_hidden,
 }
 
 with scenarios
@@ -143,15 +144,6 @@ test "a receipt's form is stopped once by any changes to the receipts, and by no
     tab.click("Record")
     expect firm.ann.send(Server.receipts.list(firm.elm)).size == count_before + 1
   })
-}
-
-// A hidden tab doesn't follow each change, and only gets their result once it's shown again.
-fn while_hidden(tab: BrowserTab, act: fn()) {
-  tab.hide()
-  act()
-  wait(20s)
-  tab.show()
-  wait(2s)
 }
 
 test "rent is recorded once, whatever the network does" with test_tabs {

@@ -7,7 +7,7 @@ import ../share/money { Usd }
 import ../share/totals { Totals }
 import ./access
 import ./account
-import ./book { Bill, Book, Note, Proposal, Repair, Stage }
+import ./book { Bill, Book, Note, Proposal, Repair }
 import ./dates { check_entry_date, today }
 import ./owner_mail
 import ./repair_steps { Signature, totals_if_approved }
@@ -106,11 +106,11 @@ export mutation withdraw(
   now: Now,
   id: Text,
   number: Int,
-  seen: Seen<Stage>,
+  steps_seen: Seen<Int>,
   note: Note,
 ) {
   var visible = access.managed_house(db, staff, id)
-  seen.check_unchanged(repair_steps.find(visible.house.book, number).stage)
+  check_has_not_moved(visible.house.book, number, steps_seen)
   signature = signed(db, tx.user_id, today(zone, now), note)
   repair_steps.withdraw(edit visible.house.book, number, signature)
   access.save(edit db, visible)
@@ -124,12 +124,12 @@ export mutation enter_bill(
   now: Now,
   id: Text,
   number: Int,
-  seen: Seen<Stage>,
+  steps_seen: Seen<Int>,
   bill: Bill,
   note: Note,
 ) {
   var visible = access.managed_house(db, staff, id)
-  seen.check_unchanged(repair_steps.find(visible.house.book, number).stage)
+  check_has_not_moved(visible.house.book, number, steps_seen)
   signature = signed(db, tx.user_id, today(zone, now), note)
   check_entry_date(bill.date, signature.date)
   repair_steps.enter_bill(edit visible.house.book, number, bill, signature)
@@ -145,15 +145,20 @@ export mutation take_back_bill(
   now: Now,
   id: Text,
   number: Int,
-  seen: Seen<Stage>,
+  steps_seen: Seen<Int>,
   note: Note,
 ) {
   var visible = access.managed_house(db, staff, id)
-  seen.check_unchanged(repair_steps.find(visible.house.book, number).stage)
+  check_has_not_moved(visible.house.book, number, steps_seen)
   signature = signed(db, tx.user_id, today(zone, now), note)
   repair_steps.take_back_bill(edit visible.house.book, number, signature)
   owner_mail.tell(edit tx, visible, :bill_taken_back)
   access.save(edit db, visible)
+}
+
+// This counts steps, since a repair that's billed and taken back is at the stage that it was.
+fn check_has_not_moved(ledger: Book, number: Int, steps_seen: Seen<Int>) {
+  steps_seen.check_unchanged(repair_steps.find(ledger, number).history.size)
 }
 
 fn signed(db: State, user_id: Str, date: Date, note: Note = "") -> Signature {

@@ -6,6 +6,7 @@ import ./book { bill_of }
 import ./main { play }
 import ./office {
   Office, is_heading_in_view, office_with_rent, open_on_phone, proposal_of, sum_lines, table_rows,
+  while_hidden,
 }
 import ./payouts
 import ./people { invited }
@@ -66,17 +67,17 @@ test "a screen that's out of date can't approve, decline, bill or withdraw" {
     Office { manager, ann, elm, .. } = firm
     (gate, roof) = (firm.propose("Gate", 100), firm.propose("Roof", 200))
     seen = firm.preview(gate)
-    manager.send(Server.repairs.withdraw(elm, gate, Seen.of(:proposed), ""))
+    manager.send(Server.repairs.withdraw(elm, gate, Seen.of(1), ""))
     expect ann.send(Server.repairs.approve(elm, seen)) fails e and e.message.contains("withdrawn")
 
     firm.approve(roof)
     expect ann.send(Server.repairs.decline(elm, roof, "")) fails e
       and e.message.contains("already been approved")
-    withdrawing = Server.repairs.withdraw(elm, roof, Seen.of(:proposed), "")
+    withdrawing = Server.repairs.withdraw(elm, roof, Seen.of(1), "")
     expect manager.send(withdrawing) fails e and e.code == "changed_elsewhere"
 
     firm.bill(roof, 210)
-    billing = Server.repairs.enter_bill(elm, roof, Seen.of(:approved), bill_of(220), "")
+    billing = Server.repairs.enter_bill(elm, roof, Seen.of(2), bill_of(220), "")
     expect manager.send(billing) fails e and e.code == "changed_elsewhere"
   })
 }
@@ -94,8 +95,8 @@ test "only the owner answers a quote, and only a manager does the rest" {
     firm.approve(0)
     for_managers = [
       Server.repairs.propose(elm, proposal_of("Pool", 5)),
-      Server.repairs.withdraw(elm, 0, Seen.of(:approved), ""),
-      Server.repairs.enter_bill(elm, 0, Seen.of(:approved), bill_of(1), ""),
+      Server.repairs.withdraw(elm, 0, Seen.of(2), ""),
+      Server.repairs.enter_bill(elm, 0, Seen.of(2), bill_of(1), ""),
     ]
     for call in for_managers { expect ann.send(call) fails e and e.kind is :forbidden }
   })
@@ -113,7 +114,7 @@ test "a repair can't be proposed again until it's declined, withdrawn or billed"
 
     firm.bill(boiler, 600)
     ann.send(Server.repairs.decline(elm, firm.propose("Boiler", 600), ""))
-    manager.send(Server.repairs.withdraw(elm, firm.propose("Boiler", 600), Seen.of(:proposed), ""))
+    manager.send(Server.repairs.withdraw(elm, firm.propose("Boiler", 600), Seen.of(1), ""))
     expect firm.propose("Boiler", 600) == 3
   })
 }
@@ -299,9 +300,7 @@ test "a history says who was the owner and who a manager, whatever their names" 
     _ = firm.ann.send(Server.account.rename(calls.Edit.of("ann", "Admin")))
     firm.approve(firm.propose("Gate", 100))
     firm.bill(0, 90)
-    firm.manager.send(
-      Server.repairs.withdraw(firm.elm, firm.propose("Pool", 5), Seen.of(:proposed), "")
-    )
+    firm.manager.send(Server.repairs.withdraw(firm.elm, firm.propose("Pool", 5), Seen.of(1), ""))
     expect firm.manager.open_tab("/houses/{firm.elm}").texts(css(".history li")) == [
       "Proposed by meg (manager) on Mar 1, 2027",
       "Withdrawn by meg (manager) on Mar 1, 2027",
@@ -329,7 +328,7 @@ test "a manager takes back a bill, which holds its quote again until it's billed
     firm = office_with_wrong_bill()
     tab = firm.ann.open_tab("/houses/{firm.elm}")
     expect not tab.is_visible("Take back bill for Roof")
-    by_owner = Server.repairs.take_back_bill(firm.elm, 0, Seen.of(:billed(bill_of(50))), "")
+    by_owner = Server.repairs.take_back_bill(firm.elm, 0, Seen.of(3), "")
     expect firm.ann.send(by_owner) fails e and e.kind is :forbidden
 
     desk = firm.manager.open_tab("/houses/{firm.elm}")
@@ -366,7 +365,7 @@ test "a bill is taken back after what it freed was sent, and the repair can then
     firm.take_back(0)
     totals = firm.totals()
     expect totals.sent == 1_450 and totals.balance() == 550 and totals.shortfall() == 1_350
-    firm.manager.send(Server.repairs.withdraw(firm.elm, 0, Seen.of(:approved), ""))
+    firm.withdraw(0)
     expect firm.totals().available() == 50
   })
 }
@@ -377,7 +376,7 @@ test "a repair that its owner didn't approve, or that's withdrawn, has no bill t
     Office { manager, ann, elm, .. } = firm
     _ = firm.propose("Gate", 100)
     ann.send(Server.repairs.decline(elm, firm.propose("Pool", 200), ""))
-    manager.send(Server.repairs.withdraw(elm, firm.propose("Roof", 300), Seen.of(:proposed), ""))
+    manager.send(Server.repairs.withdraw(elm, firm.propose("Roof", 300), Seen.of(1), ""))
     before = ann.send(Server.repairs.list(elm))
     for number in 0..3 {
       expect firm.take_back(number) fails e and "{e}".contains("no bill to take back")
@@ -390,7 +389,7 @@ test "a repair that its owner didn't approve, or that's withdrawn, has no bill t
 test "two managers who take back a bill at once take it back once" {
   play(() => {
     firm = office_with_wrong_bill()
-    same_call = Server.repairs.take_back_bill(firm.elm, 0, Seen.of(:billed(bill_of(50))), "")
+    same_call = Server.repairs.take_back_bill(firm.elm, 0, Seen.of(3), "")
     managers = [firm.manager, invited("meg", :manager).0]
     simulate(only: [], () => {
       replies = tasks.map_index(2, i => managers[i].post_call(same_call))
@@ -398,5 +397,34 @@ test "two managers who take back a bill at once take it back once" {
     })
 
     expect firm.ann.send(Server.repairs.list(firm.elm))[0].repair.history.size == 4
+  })
+}
+
+test "a repair's form is stopped once if the repair has moved, even back to where it was"
+    with test_tabs {
+  (opener, submit, is_billed) = each(
+    ("Enter bill for Roof", "Save bill", false),
+    ("Withdraw Roof", "Withdraw repair", false),
+    ("Correct bill for Roof", "Save bill", true),
+    ("Take back bill for Roof", "Take it back", true),
+  )
+  play(() => {
+    firm = office_with_rent()
+    firm.approve(firm.propose("Roof", 1_400))
+    if is_billed { firm.bill(0, 50) }
+    tab = firm.manager.open_tab("/houses/{firm.elm}")
+    tab.click(opener)
+    if submit == "Save bill" { tab.type("Amount billed", "60") }
+    while_hidden(tab, () => {
+      if not is_billed { firm.bill(0, 50) }
+      firm.take_back(0)
+      if is_billed { firm.bill(0, 50) }
+    })
+
+    steps = tab.count(css(".history li"))
+    tab.click(submit)
+    expect tab.count(css(".history li")) == steps
+    tab.click(submit)
+    expect tab.count(css(".history li")) == steps + 1
   })
 }

@@ -80,7 +80,7 @@ pub view RepairButtons(house: Standing, listed: ListedRepair) {
 }
 
 view BillForm(house: Standing, listed: ListedRepair, on.close) {
-  live decision = calls.deciding_on(listed.repair.stage)
+  live decision = calls.deciding_on(listed.repair.history.size)
   live earlier: Bill? = if listed.repair.stage is :billed(bill) { bill } else { none }
   live replaced = if @earlier is some(bill) {
     "bill of {dollars(bill.amount)}"
@@ -115,7 +115,7 @@ view BillForm(house: Standing, listed: ListedRepair, on.close) {
 }
 
 view TakeBackForm(house: Standing, listed: ListedRepair, on.close) {
-  live decision = calls.deciding_on(listed.repair.stage)
+  live decision = calls.deciding_on(listed.repair.history.size)
 
   <FormDialog
     title="Take back the bill for “{listed.repair.proposal.title}”?"
@@ -135,7 +135,7 @@ view TakeBackForm(house: Standing, listed: ListedRepair, on.close) {
 }
 
 view WithdrawForm(house: Standing, listed: ListedRepair, on.close) {
-  live decision = calls.deciding_on(listed.repair.stage)
+  live decision = calls.deciding_on(listed.repair.history.size)
 
   <FormDialog
     title="Withdraw “{listed.repair.proposal.title}”?"
