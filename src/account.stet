@@ -24,6 +24,13 @@ export mutation rename(user: User, edit db: State, change: Edit<UserName>) -> Us
 export query is_manager(user: User) -> Bool { access.is_manager(user) }
 export query is_admin(user: User) -> Bool { user.role >= Role.admin.rank() }
 
+// Everyone's email address, by user id. An owner's screens call this too, and get none. It's a
+// query of its own, since one that takes the State can't read the accounts.
+export query emails(user: User) -> Map<Text, Text> {
+  if not access.is_manager(user) { return Map() }
+  Map.of(database.members().list().items, member => (member.id, member.name))
+}
+
 // The page calls this twice: the first call mails a code, and the second brings it. Without that, a
 // stranger could take someone's address, and be given their records by staff who go by it. The
 // function that's passed last runs in the transaction that adds the user. It can refuse them or

@@ -18,6 +18,7 @@ pub data Terms { address: Address, monthly_rent: AmountOrZero, reserve: AmountOr
 pub data Standing {
   key id: Text,
   terms: Terms,
+  owner_id: Text,
   owner: Text,
   today: Date,
   totals: Totals,
@@ -38,6 +39,7 @@ pub fn standing(db: State, user: User, visible: Visible, date: Date) -> Standing
   Standing {
     id: visible.id,
     terms: terms_of(house),
+    owner_id: visible.owner_id,
     owner: account.name_of(db, visible.owner_id),
     today: date,
     totals: house.book.totals(),

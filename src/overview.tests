@@ -51,7 +51,7 @@ test "a manager's first screen has every house, and what's waiting" with test_ta
       "12 Elm Street | ann | $1,900.00 | $900.00 | $750.00 | Paid",
       "90 Pine Road | bo | $0.00 | $500.00 | $500.00 short | Record $2,000.00",
     ]
-    expect tab.texts(css(".to-send p")) == ["$250.00 · ann, since Mar 1"]
+    expect tab.texts(css(".to-send p")) == ["$250.00 · ann (ann@example.com), since Mar 1"]
     tab.click("To bill (2)")
     expect tab.texts(css(".to-bill p")) == ["$400.00 · Boiler", "$30.00 · Lock"]
     tab.click("With owners (1)")

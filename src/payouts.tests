@@ -1,6 +1,7 @@
 import tasks
 import test_tabs { css }
 import server/scenarios { becomes_true, kill, start, wait }
+import ./account
 import ./main { play }
 import ./office { Office, office_with_rent, sum_lines, table_rows }
 import ./people { invited }
@@ -27,7 +28,7 @@ test "an owner requests payouts, and a manager sends one while she cancels anoth
     desk.click("Send $1,100.00")
     desk.type("Reference (optional)", "ACH 881")
     desk.click("Mark as sent")
-    expect desk.is_visible("It's marked as sent. Now transfer $1,100.00 to ann.")
+    expect desk.is_visible("It's marked as sent. Now transfer $1,100.00 to ann (ann@example.com).")
     tab.click("Cancel $400.00")
     tab.click("Cancel payout")
     expect table_rows(tab) == [
@@ -47,9 +48,21 @@ test "a manager is reminded of a transfer until they dismiss that" with test_tab
     desk.click("Send $1,100.00")
     desk.click("Mark as sent")
     wait(2m)
-    expect desk.is_visible("It's marked as sent. Now transfer $1,100.00 to ann.")
+    expect desk.is_visible("It's marked as sent. Now transfer $1,100.00 to ann (ann@example.com).")
     desk.click("Dismiss")
     expect not desk.screen().contains("$1,100.00")
+  })
+}
+
+test "a manager is shown the email address of whom to pay, whatever her name" with test_tabs {
+  play(() => {
+    firm = office_with_rent()
+    _ = firm.ann.send(Server.account.rename(calls.Edit.of("ann", "Admin")))
+    firm.draw(500)
+    desk = firm.manager.open_tab(each("/", "/houses/{firm.elm}?tab=payouts"))
+    desk.click("Send $500.00")
+    expect desk.texts(css(".form-dialog h2")) == ["Send $500.00 to Admin (ann@example.com)"]
+    expect firm.ann.send(Server.account.emails()).is_empty()
   })
 }
 

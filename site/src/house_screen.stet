@@ -13,6 +13,8 @@ import ./repair_forms { ProposalForm }
 import ./repair_list { RepairList }
 import ./standing_card { StandingCard }
 import ./statement_panel { StatementPanel }
+import ./wording { payee_of }
+import ../../src/account
 import ../../src/receipts
 import ../../src/payouts
 import ../../src/repairs
@@ -31,6 +33,7 @@ view HouseScreen(id: Text, edit tab: Tab = :repairs) at "/houses/{id}" in Shell 
   live all_receipts = await Server.receipts.list(id)
   live all_payouts = await Server.payouts.list(id)
   live all_movements = await Server.movements.list(id)
+  live emails = await Server.account.emails()
 
   <title>{@house.terms.address}</title>
   <Heading house={@house}/>
@@ -52,7 +55,11 @@ view HouseScreen(id: Text, edit tab: Tab = :repairs) at "/houses/{id}" in Shell 
       match @tab {
         :repairs => <RepairList house={@house} all={@all_repairs}/>
         :receipts => <ReceiptsTable house={@house} all={@all_receipts}/>
-        :payouts => <PayoutsTable house={@house} all={@all_payouts}/>
+        :payouts => <PayoutsTable
+          house={@house}
+          payee={payee_of(@house, @emails)}
+          all={@all_payouts}
+        />
         :statement => <StatementPanel key={id} house={@house} all={@all_movements}/>
       }
     </tabs.Panel>

@@ -5,7 +5,7 @@ import ./house_forms { NewHouseForm }
 import ./houses_table { HousesTable }
 import ./overview_parts { PayoutsToSend, QuotesToAnswer, RepairsToBill, Stat }
 
-pub view ManagerHome(all: [Overview]) {
+pub view ManagerHome(all: [Overview], emails: Map<Text, Text>) {
   var is_adding = false
   live shortfall = all.sum(it => it.house.totals.shortfall())
 
@@ -28,7 +28,7 @@ pub view ManagerHome(all: [Overview]) {
       <Stat label="Payouts requested" amount={all.sum(it => it.house.totals.requested)}/>
       <Stat label="Shortfalls" amount={@shortfall} is_bad={@shortfall > 0}/>
     </dl>
-    <Trays all={all}/>
+    <Trays all={all} emails={emails}/>
     <HousesTable all={all.map(it => it.house)}/>
   }
   if @is_adding { <NewHouseForm on.close={@is_adding = false}/> }
@@ -48,7 +48,7 @@ fn count_in(tray: Tray, all: [Overview]) -> Int {
   })
 }
 
-view Trays(all: [Overview]) {
+view Trays(all: [Overview], emails: Map<Text, Text>) {
   var tray = Tray.to_send
 
   <div class="card waiting">
@@ -64,7 +64,7 @@ view Trays(all: [Overview]) {
     <tabs.Panel id="trays">
       match @tray {
         _ if count_in(@tray, all) == 0 => <p class="muted">{@tray.when_empty}</p>
-        :to_send => <PayoutsToSend all={all}/>
+        :to_send => <PayoutsToSend all={all} emails={emails}/>
         :to_bill => <RepairsToBill all={all}/>
         :to_answer => <QuotesToAnswer all={all}/>
       }

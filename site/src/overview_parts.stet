@@ -6,6 +6,7 @@ import ../../src/overview { Overview }
 import ./payout_forms { WaitingPayoutButtons }
 import ./quote_review { ReviewButton }
 import ./repair_forms { RepairButtons }
+import ./wording { payee_of }
 
 pub view Stat(label: Str, amount: Usd, is_bad: Bool = false) {
   <div><dt>{label}</dt><dd class.danger={is_bad}>{dollars(amount)}</dd></div>
@@ -37,18 +38,15 @@ pub view RepairsToBill(all: [Overview]) {
   </ul>
 }
 
-pub view PayoutsToSend(all: [Overview]) {
+pub view PayoutsToSend(all: [Overview], emails: Map<Text, Text>) {
   <ul class="list to-send">
     for it in all key it.house.id {
+      payee = payee_of(it.house, emails)
       for listed in it.to_send {
         asked = locale.date(listed.payout.requested_on, :month_and_day)
-        <Waiting
-          house={it.house}
-          title="{it.house.owner}, since {asked}"
-          amount={listed.payout.amount}
-        >
+        <Waiting house={it.house} title="{payee}, since {asked}" amount={listed.payout.amount}>
           if listed.is_on_hold { <span class="badge danger">"On hold"</span> }
-          <WaitingPayoutButtons house={it.house} listed={listed}/>
+          <WaitingPayoutButtons house={it.house} payee={payee} listed={listed}/>
         </Waiting>
       }
     }

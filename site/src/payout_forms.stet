@@ -62,7 +62,7 @@ fn request(house_id: Text, amount: Amount) -> Bool {
   true
 }
 
-pub view WaitingPayoutButtons(house: Standing, listed: ListedPayout) {
+pub view WaitingPayoutButtons(house: Standing, payee: Str, listed: ListedPayout) {
   var is_sending = false
   live amount = dollars(listed.payout.amount)
 
@@ -89,13 +89,13 @@ pub view WaitingPayoutButtons(house: Standing, listed: ListedPayout) {
     }
   </div>
   if @is_sending {
-    <SendForm house={house} listed={listed} on.close={@is_sending = false}/>
+    <SendForm house={house} payee={payee} listed={listed} on.close={@is_sending = false}/>
   }
 }
 
-view SendForm(house: Standing, listed: ListedPayout, on.close) {
+view SendForm(house: Standing, payee: Str, listed: ListedPayout, on.close) {
   <FormDialog
-    title="Send {dollars(listed.payout.amount)} to {house.owner}"
+    title="Send {dollars(listed.payout.amount)} to {payee}"
     about="This is from {house.terms.address}. Mark it as sent first, which checks that the money is still there. Then make the transfer at your bank."
     on.close={on.close()}
   >
@@ -103,7 +103,7 @@ view SendForm(house: Standing, listed: ListedPayout, on.close) {
       on.submit={
         await Server.payouts.send(house.id, listed.number, form)
         toasts.show(
-          "It's marked as sent. Now transfer {dollars(listed.payout.amount)} to {house.owner}.",
+          "It's marked as sent. Now transfer {dollars(listed.payout.amount)} to {payee}.",
           kind: :success,
           duration: 0s,  // It stays, since the payout has left the list of those to send.
         )

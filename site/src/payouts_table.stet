@@ -17,7 +17,7 @@ fn row_for(listed: ListedPayout) -> Row {
   Row { number, date: payout.requested_on, note: payout.note, amount: payout.amount }
 }
 
-pub view PayoutsTable(house: Standing, all: [ListedPayout]) {
+pub view PayoutsTable(house: Standing, payee: Str, all: [ListedPayout]) {
   live columns = [
     column("date", "Requested"),
     column("status", "Status", has_data: false),
@@ -36,7 +36,7 @@ pub view PayoutsTable(house: Standing, all: [ListedPayout]) {
         "amount" => "{dollars(row.amount)}"
         "note" => "{row.note}"
         else => if listed.payout.status is :requested {
-          <WaitingPayoutButtons house={house} listed={listed}/>
+          <WaitingPayoutButtons house={house} payee={payee} listed={listed}/>
         }
       }
     }

@@ -1,7 +1,8 @@
-// How dates and amounts are put into sentences.
+// How dates, amounts and people are put into sentences.
 import locale
 import time { Date, YearMonth }
 import ../../share/money { Usd, dollars }
+import ../../src/houses { Standing }
 
 pub fn month_name(date: Date) -> Text { locale.date(date, :month) }
 
@@ -9,4 +10,9 @@ pub fn month_and_year(month: YearMonth) -> Text { locale.date(month.first_day(),
 
 pub fn only(amount: Usd) -> Text {
   if amount == 0 { "nothing" } else { "only {dollars(amount)}" }
+}
+
+// Whom a manager is to pay. Anyone can take any name, so it's the email address that says who.
+pub fn payee_of(house: Standing, emails: Map<Text, Text>) -> Text {
+  "{house.owner} ({emails.get(house.owner_id) else "email address not loaded"})"
 }
