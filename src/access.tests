@@ -80,6 +80,7 @@ const only_for_managers: List<Text> = [
   "/_calls/houses/change",
   "/_calls/houses/remove",
   "/_calls/payouts/send",
+  "/_calls/payouts/mark_transferred",
   "/_calls/receipts/record_rent",
   "/_calls/receipts/record_top_up",
   "/_calls/receipts/void",

@@ -24,11 +24,17 @@ export mutation rename(user: User, edit db: State, change: Edit<UserName>) -> Us
 export query is_manager(user: User) -> Bool { access.is_manager(user) }
 export query is_admin(user: User) -> Bool { user.role >= Role.admin.rank() }
 
-// Everyone's email address, by user id. An owner's screens call this too, and get none. It's a
-// query of its own, since one that takes the State can't read the accounts.
+// The email addresses that the user may see, by user id: everyone's for a manager, and otherwise
+// just their own. It's a query of its own, since one that takes the State can't read the accounts.
 export query emails(user: User) -> Map<Text, Text> {
-  if not access.is_manager(user) { return Map() }
-  Map.of(database.members().list().items, member => (member.id, member.name))
+  accounts = database.members()
+  visible = if access.is_manager(user) {
+    accounts.list().items
+  } else {
+    [user.id].filter_map(id => accounts.get(id))
+  }
+
+  Map.of(visible, member => (member.id, member.name))
 }
 
 // The page calls this twice: the first call mails a code, and the second brings it. Without that, a

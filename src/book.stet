@@ -84,6 +84,10 @@ pub data Payout {
   requested_on: Date,
   status: PayoutStatus = :requested,
   note: Note = "",
+
+  // When it was marked as sent, until a manager says that the transfer is made. It's none for those
+  // that were sent before this was tracked.
+  transfer_due_since: Moment? = none,
 }
 
 pub fn Payout.waiting(self) -> Usd {

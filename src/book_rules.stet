@@ -16,6 +16,24 @@ pub fn payouts_are_covered(before: Book, after: Book) -> Bool {
   (not is_requesting or totals.requested <= left) and (not is_sending or left >= 0)
 }
 
+// A transfer becomes due when its payout is marked as sent, and at no other time.
+pub fn transfers_are_tracked(before: Book, after: Book) -> Bool {
+  claim result
+    == every i in 0..after.payouts.size { is_tracked(before.payouts.get(i), after.payouts[i]) }
+
+  for i, payout in after.payouts {
+    if not is_tracked(before.payouts.get(i), payout) { return false }
+  }
+
+  true
+}
+
+fn is_tracked(before: read Payout?, after: Payout) -> Bool {
+  becomes_sent = before?.status is not some(:sent(_)) and after.status is :sent(_)
+  becomes_due = before?.transfer_due_since is none and after.transfer_due_since is not none
+  becomes_sent == becomes_due
+}
+
 pub fn top_ups_are_needed(before: Book, after: Book) -> Bool {
   claim result
     == (after.cents_topped_up() - before.cents_topped_up() <= max(0, -before.cents_spare()))
@@ -116,7 +134,7 @@ fn is_same_payout(before: Payout, after: Payout) -> Bool {
     return after.amount == before.amount and after.requested_on == before.requested_on
   }
 
-  after == before
+  after == before or after == Payout { ..before, transfer_due_since: none }
 }
 
 // Whether the change requests a payout, or answers a quote.
@@ -130,9 +148,14 @@ pub fn needs_a_manager(before: Book, after: Book) -> Bool {
     or after.reserve != before.reserve
     or after.receipts != before.receipts
     or count_sent(after) != count_sent(before)
+    or count_to_transfer(after) != count_to_transfer(before)
 }
 
 fn count_sent(ledger: Book) -> Int { ledger.payouts.count(payout => payout.status is :sent(_)) }
+
+fn count_to_transfer(ledger: Book) -> Int {
+  ledger.payouts.count(payout => payout.transfer_due_since is not none)
+}
 
 fn moves_a_repair(before: Book, after: Book, as_owner: Bool) -> Bool {
   claim result

@@ -7,6 +7,7 @@ import ./houses { Terms }
 import ./main { play }
 import ./movements
 import ./office { Office, office_with_rent, payment_of, terms_for }
+import ./overview
 import ./payouts
 import ./receipts
 import ./repairs
@@ -27,6 +28,7 @@ type Action =
   | withdraw
   | request(Lots)
   | send
+  | transfer
   | cancel
   | set_reserve(Lots)
 
@@ -43,6 +45,7 @@ data Model {
   billed: List<(Int, Usd)> = [],
   payout_count: Int = 0,
   waiting: List<(Int, Usd)> = [],
+  to_transfer: List<(Int, Usd)> = [],
 }
 
 fn Model.spare(self) -> Usd { @cash - @reserve - @approved.sum(it => it.1) }
@@ -112,7 +115,16 @@ fn Model.act(edit self, firm: Office, action: Action) {
       (number, amount) = @waiting.pop() else return
       is_refused = manager.send(Server.payouts.send(elm, number, "")) fails _
       expect is_refused == (amount > @spare())
-      if is_refused { @waiting.push((number, amount)) } else { @cash -= amount }
+      if is_refused {
+        @waiting.push((number, amount))
+      } else {
+        @to_transfer.push((number, amount))
+        @cash -= amount
+      }
+    }
+    :transfer => {
+      (number, _) = @to_transfer.pop() else return
+      manager.send(Server.payouts.mark_transferred(elm, number))
     }
     :cancel => {
       (number, _) = @waiting.pop() else return
@@ -138,6 +150,8 @@ test "a house's figures match the model after every action" (actions: List<Actio
       expect totals.balance() == model.cash
       expect totals.available() == max(0, model.free())
       expect totals.shortfall() == max(0, -model.spare())
+      to_transfer = firm.manager.send(Server.overview.list()).flat_map(it => it.to_transfer)
+      expect to_transfer.map(it => it.number) == model.to_transfer.map(it => it.0).sorted()
     }
 
     expect statement.for_year(firm.ann.send(Server.movements.list(firm.elm)), 2027).closing

@@ -3,7 +3,7 @@ import server/backend { Now, ServerZone, User }
 import ./access
 import ./dates { today }
 import ./houses { Standing }
-import ./payouts { ListedPayout }
+import ./payouts { ListedPayout, Transfer }
 import ./repairs { ListedRepair }
 import ./state { State }
 
@@ -12,6 +12,7 @@ pub data Overview {
   to_answer: List<ListedRepair>,
   to_bill: List<ListedRepair>,
   to_send: List<ListedPayout>,
+  to_transfer: List<Transfer>,
 }
 
 export query list(user: User, db: State, zone: ServerZone, now: Now) -> List<Overview> {
@@ -24,6 +25,11 @@ export query list(user: User, db: State, zone: ServerZone, now: Now) -> List<Ove
       to_bill: all_repairs.filter(listed => listed.repair.stage is :approved),
       to_send: payouts.listed(visible.house.book)
         .filter(listed => listed.payout.status is :requested),
+      to_transfer: if access.is_manager(user) {
+        payouts.transfers_to_make(visible.house.book)
+      } else {
+        []
+      },
     }
   })
 }

@@ -29,6 +29,7 @@ test "an owner is mailed about what a manager does, and not about what she does"
     for _ in 0..3 { firm.draw(10) }
     sent = mail_after(() => firm.manager.send(Server.payouts.send(firm.elm, 0, ""))) else ""
     expect sent.starts_with(News.payout_sent.subject)
+    expect mail_after(() => firm.manager.send(Server.payouts.mark_transferred(firm.elm, 0))) is none
     canceled = mail_after(() => firm.manager.send(Server.payouts.cancel(firm.elm, 1))) else ""
     expect canceled.starts_with(News.payout_canceled.subject)
     expect mail_after(() => firm.ann.send(Server.payouts.cancel(firm.elm, 2))) is none

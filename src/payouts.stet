@@ -1,5 +1,6 @@
-// An owner requests a payout, and a manager sends it. Each mutation is one transaction, so of two
-// requests that arrive together, the second is checked against a book that has the first.
+// An owner requests a payout, and a manager sends it, and then makes its transfer. Each mutation is
+// one transaction, so of two requests that arrive together, the second is checked against a book
+// that has the first.
 import calls
 import time { Date }
 import server/backend { Now, ServerZone, Staff, Tx, User }
@@ -25,6 +26,20 @@ pub fn listed(ledger: Book) -> List<ListedPayout> {
   var found = List<ListedPayout>()
   for number, payout in ledger.payouts {
     found.push(ListedPayout { number, payout, is_on_hold: payout.waiting() > sendable })
+  }
+
+  found
+}
+
+// A payout that's marked as sent, and that a manager has still to make at the bank.
+pub data Transfer { number: Int, amount: Amount, sent_on: Date, due_since: Moment }
+
+pub fn transfers_to_make(ledger: Book) -> List<Transfer> {
+  var found = List<Transfer>()
+  for number, payout in ledger.payouts {
+    if payout.status is :sent(sent_on) and payout.transfer_due_since is some(due_since) {
+      found.push(Transfer { number, amount: payout.amount, sent_on, due_since })
+    }
   }
 
   found
@@ -133,12 +148,12 @@ export mutation send(
   note: Note,
 ) {
   var visible = access.managed_house(db, staff, id)
-  mark_sent(edit visible.house.book, number, today(zone, now), note)
+  mark_sent(edit visible.house.book, number, today(zone, now), now, note)
   owner_mail.tell(edit tx, visible, :payout_sent)
   access.save(edit db, visible)
 }
 
-fn mark_sent(edit ledger: Book, number: Int, date: Date, note: Note) {
+fn mark_sent(edit ledger: Book, number: Int, date: Date, now: Moment, note: Note) {
   spec was = (old ledger).totals()
   claim succeeds
     == ((old ledger).payouts.get(number) is some(payout)
@@ -147,7 +162,13 @@ fn mark_sent(edit ledger: Book, number: Int, date: Date, note: Note) {
   claim if succeeds and ledger.totals() returns totals { totals.shortfall() == 0 }
   claim identical(ledger, Book { ..old ledger, payouts: ledger.payouts })
   claim if succeeds {
-    sent = Payout { ..(old ledger).payouts[number], status: :sent(date), note }
+    sent = Payout {
+      ..(old ledger).payouts[number],
+      status: :sent(date),
+      note,
+      transfer_due_since: now,
+    }
+
     identical(ledger.payouts[..], (old ledger).payouts.with_item_at(number, sent))
   }
 
@@ -165,11 +186,30 @@ fn mark_sent(edit ledger: Book, number: Int, date: Date, note: Note) {
     )
   }
 
-  ledger.payouts[number] = Payout { ..ledger.payouts[number], status: :sent(date), note }
+  ledger.payouts[number] = Payout {
+    ..ledger.payouts[number],
+    status: :sent(date),
+    note,
+    transfer_due_since: now,
+  }
 }
 
+// Doing this again changes nothing, so a screen that's out of date can do no harm.
+export mutation mark_transferred(staff: Staff, edit db: State, id: Text, number: Int) {
+  var visible = access.managed_house(db, staff, id)
+  edit payout = visible.house.book.payouts.get(number) else fail calls.not_found(no_such_payout)
+  if payout.status is not :sent(_) {
+    fail calls.invalid("That payout hasn't been marked as sent.")
+  }
+
+  payout.transfer_due_since = none
+  access.save(edit db, visible)
+}
+
+const no_such_payout = "We can't find that payout."
+
 fn check_is_waiting(ledger: Book, number: Int) {
-  payout = ledger.payouts.get(number) else fail calls.not_found("We can't find that payout.")
+  payout = ledger.payouts.get(number) else fail calls.not_found(no_such_payout)
   match payout.status {
     :requested => {}
     :canceled(_) => fail calls.invalid("That payout has been canceled.")

@@ -28,7 +28,9 @@ test "an owner requests payouts, and a manager sends one while she cancels anoth
     desk.click("Send $1,100.00")
     desk.type("Reference (optional)", "ACH 881")
     desk.click("Mark as sent")
-    expect desk.is_visible("It's marked as sent. Now transfer $1,100.00 to ann (ann@example.com).")
+    expect desk.is_visible(
+      "It's marked as sent. Now transfer $1,100.00 to ann (ann@example.com), if it's still under “Transfers to make”."
+    )
     tab.click("Cancel $400.00")
     tab.click("Cancel payout")
     expect table_rows(tab) == [
@@ -48,9 +50,11 @@ test "a manager is reminded of a transfer until they dismiss that" with test_tab
     desk.click("Send $1,100.00")
     desk.click("Mark as sent")
     wait(2m)
-    expect desk.is_visible("It's marked as sent. Now transfer $1,100.00 to ann (ann@example.com).")
+    expect desk.is_visible(
+      "It's marked as sent. Now transfer $1,100.00 to ann (ann@example.com), if it's still under “Transfers to make”."
+    )
     desk.click("Dismiss")
-    expect not desk.screen().contains("$1,100.00")
+    expect not desk.screen().contains("Now transfer")
   })
 }
 
@@ -62,7 +66,7 @@ test "a manager is shown the email address of whom to pay, whatever her name" wi
     desk = firm.manager.open_tab(each("/", "/houses/{firm.elm}?tab=payouts"))
     desk.click("Send $500.00")
     expect desk.texts(css(".form-dialog h2")) == ["Send $500.00 to Admin (ann@example.com)"]
-    expect firm.ann.send(Server.account.emails()).is_empty()
+    expect firm.ann.send(Server.account.emails()).values() == ["ann@example.com"]
   })
 }
 

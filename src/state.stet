@@ -86,6 +86,13 @@ pub State is saved_state.Stored {
     kept_are_covered = tx.keeps_rule("a payout is never more than what's left", are_covered)
     proved require kept_are_covered
 
+    are_tracked = houses.all_changes(before.houses, (_, old_row, new_row) => {
+      book_rules.transfers_are_tracked(book_in(old_row), book_in(new_row))
+    })
+
+    kept_are_tracked = tx.keeps_rule("a payout that's sent has a transfer to make", are_tracked)
+    proved require kept_are_tracked
+
     are_needed = houses.all_changes(before.houses, (_, old_row, new_row) => {
       book_rules.top_ups_are_needed(book_in(old_row), book_in(new_row))
     })

@@ -105,10 +105,31 @@ test "a payout isn't sent once the money for it has gone" {
   reserve: AmountOrZero = each(1_479.5, 1_479.51)
   is_sent = may_write("meg", it => {
     it.reserve = reserve
-    it.payouts[3].status = :sent(day("2027-03-02"))
+    send_last(edit it)
   })
 
   expect is_sent == (reserve == 1_479.5)
+}
+
+fn send_last(edit ledger: Book) {
+  ledger.payouts[3].status = :sent(day("2027-03-02"))
+  ledger.payouts[3].transfer_due_since = Moment.epoch()
+}
+
+test "a payout that's sent has a transfer to make, and no other gets one" {
+  expect may_write("meg", it => send_last(edit it))
+  expect not may_write("meg", it => { it.payouts[3].status = :sent(day("2027-03-02")) })
+  expect not may_write("meg", it => { it.payouts[each(0..4)].transfer_due_since = Moment.epoch() })
+}
+
+test "only a manager says that a transfer is made" {
+  who = each("ann", "bo", "meg")
+  var due = elm_street()
+  send_last(edit due.book)
+  var made = due
+  made.book.payouts[3].transfer_due_since = none
+  expect is_allowed(who, current => current.houses.put("elm", Private("ann", made)), due)
+    == (who == "meg")
 }
 
 test "a top-up is never more than the shortfall" {
@@ -220,7 +241,7 @@ test "only a manager keeps the books" {
   expect may_move(who, 1, :withdrawn) == is_manager
   expect may_move(who, 4, :billed(bill_of(1))) == is_manager
   expect may_move(who, 4, busy_book().repairs[4].stage) == is_manager
-  expect may_write(who, it => { it.payouts[3].status = :sent(today) }) == is_manager
+  expect may_write(who, it => send_last(edit it)) == is_manager
   expect may_write(who, it => { it.payouts[3].status = :canceled(today) }) == (who != "bo")
 
   vacant = Private("ann", House { ..elm_street(), monthly_rent: 0 })

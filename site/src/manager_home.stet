@@ -3,7 +3,7 @@ import widgets/tabs
 import ../../src/overview { Overview }
 import ./house_forms { NewHouseForm }
 import ./houses_table { HousesTable }
-import ./overview_parts { PayoutsToSend, QuotesToAnswer, RepairsToBill, Stat }
+import ./overview_parts { PayoutsToSend, QuotesToAnswer, RepairsToBill, Stat, TransfersToMake }
 
 pub view ManagerHome(all: [Overview], emails: Map<Text, Text>) {
   var is_adding = false
@@ -28,6 +28,11 @@ pub view ManagerHome(all: [Overview], emails: Map<Text, Text>) {
       <Stat label="Payouts requested" amount={all.sum(it => it.house.totals.requested)}/>
       <Stat label="Shortfalls" amount={@shortfall} is_bad={@shortfall > 0}/>
     </dl>
+    if all.any(it => not it.to_transfer.is_empty()) {
+      <div class="card waiting for-you">
+        <h2>"Transfers to make"</h2><TransfersToMake all={all} emails={emails}/>
+      </div>
+    }
     <Trays all={all} emails={emails}/>
     <HousesTable all={all.map(it => it.house)}/>
   }

@@ -3,6 +3,7 @@ import locale
 import ../../share/money { Usd, dollars }
 import ../../src/houses { Standing }
 import ../../src/overview { Overview }
+import ../../src/payouts
 import ./payout_forms { WaitingPayoutButtons }
 import ./quote_review { ReviewButton }
 import ./repair_forms { RepairButtons }
@@ -49,6 +50,28 @@ pub view PayoutsToSend(all: [Overview], emails: Map<Text, Text>) {
           <WaitingPayoutButtons house={it.house} payee={payee} listed={listed}/>
         </Waiting>
       }
+    }
+  </ul>
+}
+
+// The oldest is first, whichever house it's from.
+pub view TransfersToMake(all: [Overview], emails: Map<Text, Text>) {
+  live transfers = all
+    .flat_map(it => it.to_transfer.map(transfer => (it.house, transfer)))
+    .sorted_by(((_, transfer)) => transfer.due_since)
+
+  <ul class="list to-transfer">
+    for (house, transfer) in @transfers key "{house.id}/{transfer.number}" {
+      (payee, sent) = (payee_of(house, emails), locale.date(transfer.sent_on, :month_and_day))
+      <Waiting house={house} title="{payee}, since {sent}" amount={transfer.amount}>
+        <button
+          class="small"
+          aria-label="Transfer made: {dollars(transfer.amount)} to {payee}"
+          on.click={await Server.payouts.mark_transferred(house.id, transfer.number)}
+        >
+          "Transfer made"
+        </button>
+      </Waiting>
     }
   </ul>
 }

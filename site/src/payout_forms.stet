@@ -103,9 +103,9 @@ view SendForm(house: Standing, payee: Str, listed: ListedPayout, on.close) {
       on.submit={
         await Server.payouts.send(house.id, listed.number, form)
         toasts.show(
-          "It's marked as sent. Now transfer {dollars(listed.payout.amount)} to {payee}.",
+          "It's marked as sent. Now transfer {dollars(listed.payout.amount)} to {payee}, if it's still under “Transfers to make”.",
           kind: :success,
-          duration: 0s,  // It stays, since the payout has left the list of those to send.
+          duration: 0s,  // It stays, since a house's screen doesn't list its transfers.
         )
         on.close()
       }

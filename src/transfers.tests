@@ -1,0 +1,111 @@
+// A payout that's marked as sent is listed for every manager, until one has made its transfer.
+import tasks
+import test_tabs { css }
+import server/scenarios { kill, start, wait }
+import ./houses
+import ./main { play }
+import ./movements
+import ./office { Office, office_with_rent, terms_for }
+import ./overview
+import ./payouts
+import ./people { invited }
+
+with scenarios
+
+test "a transfer is listed through a lost reply and a restart, until it's made" with test_tabs {
+  play(() => {
+    (firm, (meg, _)) = (office_with_rent(), invited("meg", :manager))
+    Office { manager, ann, elm, .. } = firm
+    firm.draw(900)
+    desk = meg.open_tab("/")
+    desk.click("Send $900.00")
+    desk.set_network(:lost_reply(1_000))
+    desk.click("Mark as sent")
+    wait(1m)
+    desk.set_network(:ok)
+    if each(false, true) {
+      kill()
+      start([])
+    }
+
+    desk.reload()
+    for tab in [desk, manager.open_tab("/")] {
+      expect tab.is_visible("Transfers to make")
+      expect tab.texts(css(".to-transfer p, .to-transfer small"))
+        == ["$900.00 · ann (ann@example.com), since Mar 1", "12 Elm Street"]
+    }
+
+    expect not ann.open_tab("/").is_visible("Transfers to make")
+    expect ann.send(Server.overview.list())[0].to_transfer.is_empty()
+    expect ann.send(Server.payouts.mark_transferred(elm, 0)) fails e and e.kind is :forbidden
+
+    (totals, statement) = (firm.totals(), ann.send(Server.movements.list(elm)))
+    desk.click("Transfer made: $900.00 to ann (ann@example.com)")
+    expect not desk.is_visible("Transfers to make")
+    expect totals.available() == 600 and firm.totals() == totals
+    expect ann.send(Server.movements.list(elm)) == statement
+  })
+}
+
+// These are sent on one day, in an order that isn't that of their houses, requests or amounts.
+fn office_with_three_transfers() -> Office {
+  (firm, (bo, bo_id)) = (office_with_rent(), invited("bo"))
+  oak = firm.manager.send(Server.houses.add(bo_id, terms_for("7 Oak Lane")))
+  Office { ..firm, ann: bo, elm: oak }.collect(2_000)
+  firm.draw(200)
+  firm.draw(300)
+  bo.send(Server.payouts.request(oak, 100))
+  for (id, number) in [(firm.elm, 1), (oak, 0), (firm.elm, 0)] {
+    firm.manager.send(Server.payouts.send(id, number, ""))
+    wait(1s)
+  }
+
+  firm
+}
+
+test "transfers are listed in the order that they were marked as sent" with test_tabs {
+  play(() => {
+    desk = office_with_three_transfers().manager.open_tab("/")
+    expect desk.texts(css(".to-transfer p")) == [
+      "$300.00 · ann (ann@example.com), since Mar 1",
+      "$100.00 · bo (bo@example.com), since Mar 1",
+      "$200.00 · ann (ann@example.com), since Mar 1",
+    ]
+  })
+}
+
+test "a double click doesn't mark the transfer that moves up under the pointer" with test_tabs {
+  play(() => {
+    desk = office_with_three_transfers().manager.open_tab("/")
+    first = css(".to-transfer li:first-child button")
+    place = desk.bounding_box(first)
+    desk.double_click(first)
+    expect desk.bounding_box(first).overlaps(place)
+    expect desk.texts(css(".to-transfer b")) == ["$100.00", "$200.00"]
+  })
+}
+
+test "two managers who mark a transfer as made at once mark just that one" {
+  play(() => {
+    firm = office_with_three_transfers()
+    managers = [firm.manager, invited("meg", :manager).0]
+    same_call = Server.payouts.mark_transferred(firm.elm, 0)
+    simulate(only: [], () => {
+      expect tasks.map_index(2, i => managers[i].post_call(same_call).status()) == [200, 200]
+    })
+
+    left = firm.manager.send(Server.overview.list()).flat_map(it => it.to_transfer)
+    expect left.map(it => it.amount) == [300, 100]
+  })
+}
+
+test "a payout that's waiting or canceled has no transfer to make" {
+  play(() => {
+    firm = office_with_rent()
+    firm.draw(900)
+    if each(false, true) { firm.ann.send(Server.payouts.cancel(firm.elm, 0)) }
+    expect firm.manager.send(Server.overview.list())[0].to_transfer.is_empty()
+    expect firm.manager.send(Server.payouts.mark_transferred(firm.elm, 0)) fails e
+      and e.message == "That payout hasn't been marked as sent."
+  })
+}
