@@ -20,7 +20,7 @@ pub data Book {
 
 // ## Money that came in
 
-// A top-up is the owner's own money, which they sent to cover a shortfall.
+// A top-up is the owner's own money, which they usually send to cover a shortfall.
 pub type Source = rent(YearMonth) | top_up
 
 pub data Receipt {
@@ -29,6 +29,7 @@ pub data Receipt {
   date: Date,
   note: Note = "",
   is_void: Bool = false,
+  is_confirmed: Bool = false,  // A manager was told that it was more than was due, and went ahead.
 }
 
 pub fn Receipt.as_rent(self) -> Usd {
@@ -135,6 +136,8 @@ pub fn Book.receipt_changes(self) -> Int { @receipts.size + @receipts.count(it =
 
 // This goes by the month that the rent pays for, and not by the day that it came.
 pub fn Book.rent_for(self, month: YearMonth) -> Usd {
+  claim result.units == @cents_of_rent_for(month)
+
   @receipts.sum(receipt => if receipt.source == :rent(month) { receipt.as_rent() } else { 0 })
 }
 
@@ -155,6 +158,14 @@ pub spec fn Book.cents_received(self) -> Int {
 
 pub spec fn Book.cents_topped_up(self) -> Int {
   @receipts.sum(it => if it.source is :top_up and not it.is_void { it.amount.units } else { 0 })
+}
+
+pub spec fn Book.cents_of_rent_for(self, month: YearMonth) -> Int {
+  @receipts.sum(it => if it.source == :rent(month) and not it.is_void {
+    it.amount.units
+  } else {
+    0
+  })
 }
 
 pub spec fn Book.cents_promised(self) -> Int {
@@ -199,7 +210,7 @@ pub spec fn Book.cents_free(self) -> Int {
   @cents_received() - @cents_for_repairs() - @reserve.units - @cents_promised()
 }
 
-// The three figures that the screens show, and that limit payouts and top-ups.
+// The three figures that the screens show, and that payouts and top-ups are checked against.
 pub proof fn figures_follow_from_entries(ledger: Book) {
   claim ledger.totals().available().units == max(0, ledger.cents_free())
   claim ledger.totals().sendable().units == max(0, ledger.cents_spare())

@@ -1,5 +1,6 @@
 // How a house's book may change. `State.rules` asks these of every change, so each compares the
 // book before and after, and doesn't know which mutation was called.
+import ../share/money { Usd }
 import ./book { Book, Move, Payout, Receipt, Repair, Stage }
 
 // A payout has to be covered when it's requested, and again when it's sent.
@@ -34,12 +35,27 @@ fn is_tracked(before: read Payout?, after: Payout) -> Bool {
   becomes_sent == becomes_due
 }
 
-pub fn top_ups_are_needed(before: Book, after: Book) -> Bool {
-  claim result
-    == (after.cents_topped_up() - before.cents_topped_up() <= max(0, -before.cents_spare()))
+// Each new receipt has to be within what was due, or else confirmed.
+pub fn receipts_are_due(before: Book, after: Book, monthly_rent: Usd) -> Bool {
+  claim result == every i in before.receipts.size..after.receipts.size {
+    after.receipts[i].is_confirmed or match after.receipts[i].source {
+      :rent(month) => after.cents_of_rent_for(month) <= monthly_rent.units
+      :top_up => after.cents_topped_up() - before.cents_topped_up() <= max(0, -before.cents_spare())
+    }
+  }
 
   was = before.totals()
-  after.totals().top_ups - was.top_ups <= was.shortfall()
+  top_ups_fit = after.totals().top_ups - was.top_ups <= was.shortfall()
+  for i in before.receipts.size..after.receipts.size {
+    is_due = match after.receipts[i].source {
+      :rent(month) => after.rent_for(month) <= monthly_rent
+      :top_up => top_ups_fit
+    }
+
+    if not (is_due or after.receipts[i].is_confirmed) { return false }
+  }
+
+  true
 }
 
 pub fn repairs_go_in_order(before: Book, after: Book) -> Bool {

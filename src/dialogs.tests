@@ -37,10 +37,8 @@ fn office_for(dialog: Dialog) -> Office {
   _ = ann.send(Server.account.rename(Edit.of("ann", longest_name)))
   elm = manager.send(Server.houses.add(ann_id, terms_for(longest_name)))
   firm = Office { manager, ann, ann_id, elm }
-  if dialog is not :top_up {
-    firm.collect(1_200)
-    firm.draw(10)
-  }
+  firm.collect(1_200)
+  firm.draw(10)
 
   description = longest_name.repeat(10)
   roof = Proposal { title: longest_name, contractor: longest_name, quote: 1_000_000, description }

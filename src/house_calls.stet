@@ -7,7 +7,7 @@ import ../share/money { Amount }
 import ./book { Bill, Note, Proposal }
 import ./houses { Terms }
 import ./payouts
-import ./receipts { Payment }
+import ./receipts { Payment, Warning }
 import ./repairs { Preview }
 import ./state { State }
 
@@ -21,8 +21,8 @@ pub type UserCall =
 pub type StaffCall =
   | change(Edit<Terms>)
   | remove
-  | record_rent(seen: Seen<Int>, month: YearMonth, payment: Payment)
-  | record_top_up(seen: Seen<Int>, payment: Payment)
+  | record_rent(seen: Seen<Int>, month: YearMonth, payment: Payment, confirmed: Warning?)
+  | record_top_up(seen: Seen<Int>, payment: Payment, confirmed: Warning?)
   | void(number: Int)
   | propose(Proposal)
   | withdraw(number: Int, seen: Seen<Int>, note: Note)
@@ -63,10 +63,19 @@ pub fn as_staff(
   match call {
     :change(terms) => _ = houses.change(staff, edit db, id, terms)
     :remove => houses.remove(staff, edit db, id)
-    :record_rent(seen, month, payment) =>
-      receipts.record_rent(staff, edit db, zone, now, id, seen, month, payment)
-    :record_top_up(seen, payment) =>
-      receipts.record_top_up(staff, edit db, zone, now, id, seen, payment)
+    :record_rent(seen, month, payment, confirmed) => receipts.record_rent(
+      staff,
+      edit db,
+      zone,
+      now,
+      id,
+      seen,
+      month,
+      payment,
+      confirmed: confirmed,
+    )
+    :record_top_up(seen, payment, confirmed) =>
+      receipts.record_top_up(staff, edit db, zone, now, id, seen, payment, confirmed: confirmed)
     :void(number) => receipts.void(staff, edit db, id, number)
     :propose(proposal) => repairs.propose(staff, edit db, edit tx, zone, now, id, proposal)
     :withdraw(number, seen, note) =>

@@ -138,6 +138,24 @@ test "a request that's confirmed as another is saved once, though its reply is l
   })
 }
 
+test "a receipt that's confirmed is saved once, though its reply is lost" with test_tabs {
+  entry = each(Entry.rent, Entry.top_up)
+  play(() => {
+    firm = open_office()
+    firm.collect(2_000)
+    tab = screen_for(firm, entry)
+    fill_in(tab, entry)
+    tab.click("Record")
+    tab.set_network(:lost_reply(1_000))
+    tab.click("Record anyway")
+    wait(1m)
+    tab.set_network(:ok)
+    tab.click("Record")
+    expect count_saved(firm, entry) == 2
+    expect tab.is_visible("Your earlier try was saved, so this one wasn't sent. Please check.")
+  })
+}
+
 fn submit_unanswered(tab: BrowserTab, entry: Entry) {
   fill_in(tab, entry)
   tab.set_network(:lost_reply(1_000))

@@ -6,7 +6,7 @@ import ../share/statement
 import ./houses { Terms }
 import ./main { play }
 import ./movements
-import ./office { Office, office_with_rent, payment_of, terms_for }
+import ./office { Office, confirming, office_with_rent, payment_of, terms_for }
 import ./overview
 import ./payouts
 import ./receipts
@@ -40,6 +40,7 @@ data Model {
   reserve: Usd = 500,
   receipt_count: Int = 1,
   received: List<(Int, Usd)> = [(0, 2_000)],
+  rent: Map<Int, Usd> = Map.of([0], number => (number, usd(8))),  // March's, by receipt
   approved: List<(Int, Usd)> = [],
   quotes: Map<Int, Usd> = Map(),  // of every repair that was ever approved
   billed: List<(Int, Usd)> = [],
@@ -62,17 +63,22 @@ fn Model.act(edit self, firm: Office, action: Action) {
   Office { manager, ann, elm, .. } = firm
   match action {
     :collect(size) => {
-      firm.collect(usd(size), note: "Check {@receipt_count}")
+      note: Text = "Check {@receipt_count}"
+      warning = confirming(confirmed => firm.collect(usd(size), note: note, confirmed: confirmed))
+      @rent[@receipt_count] = usd(size)
+      expect (warning is not none) == (@rent.values().sum(it => it) > 2_000)
       @receive(usd(size))
     }
     :top_up(size) => {
-      is_refused = firm.top_up(usd(size), note: "Check {@receipt_count}") fails _
-      expect is_refused == (usd(size) > -@spare())
-      if not is_refused { @receive(usd(size)) }
+      note: Text = "Check {@receipt_count}"
+      warning = confirming(confirmed => firm.top_up(usd(size), note: note, confirmed: confirmed))
+      expect (warning is not none) == (usd(size) > -@spare())
+      @receive(usd(size))
     }
     :bounce => {
       (number, amount) = @received.pop() else return
       manager.send(Server.receipts.void(elm, number))
+      _ = @rent.swap_remove(number)
       @cash -= amount
     }
     :approve(size) => {

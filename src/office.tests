@@ -1,14 +1,15 @@
 // What most scenes start from. They begin on Monday, March 1, 2027.
-import calls { ExportCall, Seen }
+import calls { CallError, ExportCall, Seen }
 import test_tabs { BrowserTab, css }
 import server/scenarios { TestClient, wait }
 import ../share/money { Amount }
+import ../share/refusals
 import ../share/totals { Totals }
 import ./account { signed_in }
 import ./book { Proposal, bill_of, day, month }
 import ./houses { Terms }
 import ./people { invited }
-import ./receipts { Payment }
+import ./receipts { Payment, Warning }
 import ./repairs { ListedRepair, Preview }
 import ./payouts
 
@@ -34,14 +35,33 @@ pub fn Office.totals(self) -> Totals { @ann.send(Server.houses.one(@elm)).totals
 
 fn Office.receipt_changes(self) -> Int { @ann.send(Server.houses.one(@elm)).receipt_changes }
 
-// Records rent for March.
-pub fn Office.collect(self, amount: Amount, note: Str = "") {
-  @manager.send(rent_call(@elm, @receipt_changes(), amount, note))
+pub fn Office.collect(
+  self,
+  amount: Amount,
+  note: Str = "",
+  for_month: Str = "2027-03",
+  confirmed: Warning? = none,
+) {
+  (seen, payment) = (Seen.of(@receipt_changes()), payment_of(amount, note))
+  @manager.send(
+    Server.receipts.record_rent(@elm, seen, month(for_month), payment, confirmed: confirmed)
+  )
 }
 
-pub fn Office.top_up(self, amount: Amount, note: Str = "") {
-  seen = Seen.of(@receipt_changes())
-  @manager.send(Server.receipts.record_top_up(@elm, seen, payment_of(amount, note)))
+pub fn Office.top_up(self, amount: Amount, note: Str = "", confirmed: Warning? = none) {
+  (seen, payment) = (Seen.of(@receipt_changes()), payment_of(amount, note))
+  @manager.send(Server.receipts.record_top_up(@elm, seen, payment, confirmed: confirmed))
+}
+
+// Records a receipt, and confirms it if the manager is asked. Returns what they were told.
+pub fn confirming(record: fn(Warning?) fails CallError) -> Warning? {
+  record(none) catch refusal {
+    if refusal.code != refusals.more_than_due { fail refusal }
+    record(refusal.message)
+    return refusal.message
+  }
+
+  none
 }
 
 pub fn rent_call(id: Str, changes_seen: Int, amount: Amount, note: Str = "") -> ExportCall<()> {

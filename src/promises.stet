@@ -10,7 +10,7 @@ import ./book { Bill, Book, Note, Payout, PayoutStatus, Proposal, Receipt, Sourc
 import ./dates { today }
 import ./houses { Standing, Terms }
 import ./payouts
-import ./receipts { Payment }
+import ./receipts { Payment, Warning }
 import ./repair_steps { moves_just }
 import ./repairs { Preview }
 import ./roles { Role }
@@ -137,30 +137,62 @@ pub fn send_payout(staff: Staff, edit db: State, edit tx: Tx, call: Call, number
 
 // ## Receipts
 
-pub fn collect_rent(
-  staff: Staff,
-  edit db: State,
-  call: Call,
-  seen: Seen<Int>,
-  month: YearMonth,
-  payment: Payment,
-) {
+// What a manager sends with a receipt.
+pub data Entry { seen: Seen<Int>, payment: Payment, confirmed: Warning? }
+
+pub fn collect_rent(staff: Staff, edit db: State, call: Call, month: YearMonth, entry: Entry) {
+  spec before = (old db).saved_book(call.id)
+  spec is_over = (old db).saved_house(call.id) is some(house)
+    and before.cents_of_rent_for(month) + entry.payment.amount.units > house.monthly_rent.units
   claim if succeeds {
-    adds_just((old db).saved_book(call.id), db.saved_book(call.id), :rent(month), payment)
+    adds_just(before, db.saved_book(call.id), :rent(month), entry.payment, is_over)
   }
 
-  receipts.record_rent(staff, edit db, call.zone, call.now, call.id, seen, month, payment)
+  claim if is_over and entry.confirmed is none { fails }
+
+  // Nobody unknowingly gives an owner more than a month's rent to draw for one month.
+  claim if succeeds and entry.confirmed is none {
+    db.saved_house(call.id) is some(house)
+      and house.book.cents_of_rent_for(month) <= house.monthly_rent.units
+  }
+
+  Entry { seen, payment, confirmed } = entry
+  receipts.record_rent(
+    staff,
+    edit db,
+    call.zone,
+    call.now,
+    call.id,
+    seen,
+    month,
+    payment,
+    confirmed: confirmed,
+  )
 }
 
-pub fn top_up(staff: Staff, edit db: State, call: Call, seen: Seen<Int>, payment: Payment) {
+pub fn top_up(staff: Staff, edit db: State, call: Call, entry: Entry) {
+  spec before = (old db).saved_book(call.id)
+  spec is_over = entry.payment.amount.units > -before.cents_spare()
   claim if succeeds {
-    adds_just((old db).saved_book(call.id), db.saved_book(call.id), :top_up, payment)
+    adds_just(before, db.saved_book(call.id), :top_up, entry.payment, is_over)
   }
 
-  // An owner can't pay money in, and draw it straight out again.
-  claim if succeeds { db.saved_book(call.id).cents_spare() <= 0 }
+  claim if is_over and entry.confirmed is none { fails }
 
-  receipts.record_top_up(staff, edit db, call.zone, call.now, call.id, seen, payment)
+  // Unless a manager agrees, an owner can't pay money in and draw it straight out again.
+  claim if succeeds and entry.confirmed is none { db.saved_book(call.id).cents_spare() <= 0 }
+
+  Entry { seen, payment, confirmed } = entry
+  receipts.record_top_up(
+    staff,
+    edit db,
+    call.zone,
+    call.now,
+    call.id,
+    seen,
+    payment,
+    confirmed: confirmed,
+  )
 }
 
 pub fn void_receipt(staff: Staff, edit db: State, id: Text, number: Int) {
@@ -263,10 +295,16 @@ pub fn bill_repair(
 
 // ## How a book changes
 
-spec fn adds_just(before: Book, after: Book, source: Source, payment: Payment) -> Bool {
+spec fn adds_just(
+  before: Book,
+  after: Book,
+  source: Source,
+  payment: Payment,
+  is_confirmed: Bool,
+) -> Bool {
   Payment { amount, date, note } = payment
   after == Book { ..before, receipts: after.receipts }
-    and after.receipts == before.receipts + [Receipt { source, amount, date, note }]
+    and after.receipts == before.receipts + [Receipt { source, amount, date, note, is_confirmed }]
 }
 
 spec fn settles_just(before: Book, after: Book, number: Int, status: PayoutStatus) -> Bool {

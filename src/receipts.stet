@@ -4,12 +4,17 @@ import time { Date, YearMonth }
 import unicode
 import server/backend { Now, ServerZone, Staff, User }
 import ../share/money { Amount, dollars }
+import ../share/refusals
 import ./access
 import ./book { Book, Note, Receipt }
 import ./dates { check_entry_date, max_years_back, today }
-import ./state { State }
+import ./state { House, State }
 
 pub data Payment { amount: Amount, date: Date, note: Note = "" }
+
+// What a manager is told about a receipt that's more than is due. They confirm it by sending this
+// back, so if its figures have changed by then, they're asked again.
+pub type Warning = Text
 
 // Each receipt's position in this list is its number.
 export query list(user: User, db: State, id: Text) -> List<Receipt> {
@@ -27,6 +32,7 @@ export mutation record_rent(
   changes_seen: Seen<Int>,
   month: YearMonth,
   payment: Payment,
+  confirmed: Warning? = none,
 ) {
   var visible = access.managed_house(db, staff, id)
   changes_seen.check_unchanged(visible.house.book.receipt_changes(), message: may_be_the_same)
@@ -36,7 +42,7 @@ export mutation record_rent(
     fail calls.invalid("That month is too far from now.", field: "month")
   }
 
-  add_receipt(edit visible.house.book, Receipt { source: :rent(month), amount, date, note })
+  add_receipt(edit visible.house, Receipt { source: :rent(month), amount, date, note }, confirmed)
   access.save(edit db, visible)
 }
 
@@ -52,37 +58,47 @@ export mutation record_top_up(
   id: Text,
   changes_seen: Seen<Int>,
   payment: Payment,
+  confirmed: Warning? = none,
 ) {
   var visible = access.managed_house(db, staff, id)
   changes_seen.check_unchanged(visible.house.book.receipt_changes(), message: may_be_the_same)
   Payment { amount, date, note } = payment
   check_entry_date(date, today(zone, now))
-  shortfall = visible.house.book.totals().shortfall()
-  if amount > shortfall {
-    fail calls.invalid(
-      "A top-up can't be more than the shortfall, which is {dollars(shortfall)}.",
-      field: "amount",
-    )
+  add_receipt(edit visible.house, Receipt { source: :top_up, amount, date, note }, confirmed)
+  access.save(edit db, visible)
+}
+
+fn add_receipt(edit house: House, receipt: Receipt, confirmed: Warning?) {
+  if house.book.receipts.any(earlier => is_repeat(receipt, earlier)) {
+    fail calls.invalid(already_recorded)
   }
 
-  add_receipt(edit visible.house.book, Receipt { source: :top_up, amount, date, note })
-  access.save(edit db, visible)
+  warning = warning_for(house, receipt)
+  if warning is some(message) and confirmed != warning {
+    fail calls.invalid(message).with_code(refusals.more_than_due)
+  }
+
+  house.book.receipts.push(Receipt { ..receipt, is_confirmed: warning is not none })
+}
+
+// Returns none if the receipt is no more than is due.
+fn warning_for(house: House, receipt: Receipt) -> Warning? {
+  match receipt.source {
+    :rent(month) => {
+      so_far = house.book.rent_for(month)
+      if so_far + receipt.amount <= house.monthly_rent { return none }
+      "{time.month_names[month.month - 1]} {month.year} already has {dollars(so_far)}. With this it would have {dollars(so_far + receipt.amount)}, and the monthly rent is {dollars(house.monthly_rent)}."
+    }
+    :top_up => {
+      shortfall = house.book.totals().shortfall()
+      if receipt.amount <= shortfall { return none }
+      "This is {dollars(receipt.amount - shortfall)} more than the shortfall, which is {dollars(shortfall)}."
+    }
+  }
 }
 
 // The page's own retries are saved once. But if its reply is lost and it's reloaded, a manager may
 // enter the payment again, and only what they typed shows that it's the same one.
-fn add_receipt(edit ledger: Book, receipt: Receipt) {
-  claim if succeeds {
-    ledger.cents_topped_up() == (old ledger).cents_topped_up() + receipt.as_top_up().units
-  }
-
-  if ledger.receipts.any(earlier => is_repeat(receipt, earlier)) {
-    fail calls.invalid(already_recorded)
-  }
-
-  ledger.receipts.push(receipt)
-}
-
 fn is_repeat(receipt: Receipt, earlier: Receipt) -> Bool {
   not earlier.is_void
     and earlier.source == receipt.source

@@ -3,11 +3,11 @@ import test_tabs { BrowserTab, css }
 import server/scenarios { wait }
 import ./account { signed_in }
 import ./book { day, month }
-import ./houses
+import ./houses { Terms }
 import ./main { play }
 import ./office {
-  Office, open_office, payment_of, rent_call, sum_lines, table_rows, wait_for_last_minutes_of_march,
-  while_hidden,
+  Office, confirming, office_with_rent, open_office, terms_for, payment_of, rent_call, sum_lines,
+  table_rows, wait_for_last_minutes_of_march, while_hidden,
 }
 
 with scenarios
@@ -56,7 +56,7 @@ test "a rent form that's left open over a month's last midnight is saved as it s
   })
 }
 
-test "a top-up covers a shortfall, and no more" with test_tabs {
+test "a top-up covers a shortfall with no question, and a cent more is asked about" with test_tabs {
   play(() => {
     firm = open_office()
     firm.collect(120)
@@ -65,11 +65,122 @@ test "a top-up covers a shortfall, and no more" with test_tabs {
     tab.click("Record a top-up")
     tab.type("Amount", "380.01")
     tab.click("Record")
-    expect tab.is_visible("A top-up can't be more than the shortfall, which is $380.00.")
+    expect tab.is_visible("This is $0.01 more than the shortfall, which is $380.00.")
+    tab.click("Go back")
     tab.type("Amount", "380")
     tab.click("Record")
     expect sum_lines(tab)[..2] == ["Rent collected to date $120.00", "Owner's top-ups $380.00"]
-    expect sum_lines(tab).last() == "Free to draw $0.00" and not tab.is_visible("Record a top-up")
+    expect sum_lines(tab).last() == "Free to draw $0.00"
+
+    tab.click("Record a top-up")
+    expect tab.value("Amount") == ""
+    tab.type("Amount", "25")
+    tab.click("Record")
+    expect tab.is_visible("This is $25.00 more than the shortfall, which is $0.00.")
+    tab.click("Record anyway")
+    expect sum_lines(tab).last() == "Free to draw $25.00"
+  })
+}
+
+// Rent has covered all but $100 of a shortfall of $2,100, and the manager enters a top-up for it
+// all.
+fn enter_late_top_up(firm: Office) -> BrowserTab {
+  firm.approve(firm.propose("Boiler", 1_600))
+  expect firm.totals().shortfall() == 2_100
+  firm.collect(2_000)
+  tab = firm.manager.open_tab("/houses/{firm.elm}")
+  tab.click("Record a top-up")
+  tab.type("Amount", "2100")
+  tab.click("Record")
+  expect tab.is_visible("This is $2,000.00 more than the shortfall, which is $100.00.")
+  tab
+}
+
+test "a top-up that's over the shortfall is saved only if it's confirmed" with test_tabs {
+  play(() => {
+    firm = open_office()
+    tab = enter_late_top_up(firm)
+    is_wanted = each(false, true)
+    tab.click(if is_wanted { "Record anyway" } else { "Go back" })
+    expect tab.is_visible("The top-up is recorded.") == is_wanted
+    expect firm.totals().top_ups == if is_wanted { 2_100 } else { 0 }
+    expect firm.totals().available() == if is_wanted { 2_000 } else { 0 }
+  })
+}
+
+test "a manager is asked again if the shortfall changes before they confirm" with test_tabs {
+  play(() => {
+    firm = open_office()
+    tab = enter_late_top_up(firm)
+    firm.withdraw(0)
+    tab.click("Record anyway")
+    expect tab.is_visible("This is $2,100.00 more than the shortfall, which is $0.00.")
+    expect firm.totals().top_ups == 0
+    tab.click("Record anyway")
+    expect firm.totals().top_ups == 2_100
+  })
+}
+
+test "confirming is stopped if someone records the same payment meanwhile" with test_tabs {
+  play(() => {
+    firm = open_office()
+    tab = enter_late_top_up(firm)
+    _ = confirming(confirmed => firm.top_up(2_100, note: "By post", confirmed: confirmed))
+    wait(each(0s, 20s))
+    tab.click("Record anyway")
+    expect firm.totals().top_ups == 2_100 and not tab.is_visible("Record anyway")
+  })
+}
+
+test "rent that's over the month's is saved only if it's confirmed" with test_tabs {
+  play(() => {
+    firm = open_office()
+    firm.collect(2_000, note: "Check 7")
+    tab = firm.manager.open_tab("/houses/{firm.elm}")
+    tab.click("Record rent")
+    tab.type("Amount", "2000")
+    tab.type("Note (optional)", "Check #7")
+    tab.click("Record")
+    warning = "March 2027 already has $2,000.00. With this it would have $4,000.00, and the monthly rent is $2,000.00."
+    expect tab.is_visible(warning)
+    for confirmed in [none, some(Text(warning))] {
+      expect firm.collect(2_000, note: "Check 7", confirmed: confirmed) fails e
+        and e.message == already_recorded
+    }
+
+    is_wanted = each(false, true)
+    tab.click(if is_wanted { "Record anyway" } else { "Go back" })
+    expect firm.totals().rent == if is_wanted { 4_000 } else { 2_000 }
+  })
+}
+
+test "each month's rent is compared with the present monthly rent, without what's voided" {
+  play(() => {
+    firm = office_with_rent()
+    firm.collect(1_200, for_month: "2027-04")
+    firm.collect(800, for_month: "2027-04")
+    expect firm.collect(0.01, for_month: "2027-04") fails e
+      and e.message.starts_with("April 2027 already has $2,000.00.")
+    firm.manager.send(Server.receipts.void(firm.elm, 2))
+    firm.collect(800, for_month: "2027-04")
+
+    terms = terms_for("12 Elm Street")
+    _ = firm.manager.send(Server.houses.change(firm.elm, calls.Edit.of(terms, Terms {
+      ..terms,
+      monthly_rent: 0,
+    })))
+
+    expect firm.collect(0.01, for_month: "2026-12") fails e
+      and e.message.starts_with("December 2026 already has $0.00.")
+  })
+}
+
+test "the very same top-up is refused, even if it's confirmed" {
+  play(() => {
+    firm = office_with_rent()
+    warning = confirming(confirmed => firm.top_up(100, confirmed: confirmed))
+    expect firm.top_up(100, confirmed: each(none, warning)) fails e
+      and e.message == already_recorded
   })
 }
 

@@ -93,12 +93,13 @@ pub State is saved_state.Stored {
     kept_are_tracked = tx.keeps_rule("a payout that's sent has a transfer to make", are_tracked)
     proved require kept_are_tracked
 
-    are_needed = houses.all_changes(before.houses, (_, old_row, new_row) => {
-      book_rules.top_ups_are_needed(book_in(old_row), book_in(new_row))
+    are_due = houses.all_changes(before.houses, (_, old_row, new_row) => {
+      monthly_rent = house_in(old_row)?.monthly_rent else 0
+      book_rules.receipts_are_due(book_in(old_row), book_in(new_row), monthly_rent)
     })
 
-    kept_are_needed = tx.keeps_rule("a top-up is never more than the shortfall", are_needed)
-    proved require kept_are_needed
+    kept_are_due = tx.keeps_rule("more than is due is only saved if it's confirmed", are_due)
+    proved require kept_are_due
 
     are_in_order = houses.all_changes(before.houses, (_, old_row, new_row) => {
       book_rules.repairs_go_in_order(book_in(old_row), book_in(new_row))

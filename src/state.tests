@@ -132,22 +132,30 @@ test "only a manager says that a transfer is made" {
     == (who == "meg")
 }
 
-test "a top-up is never more than the shortfall" {
+test "a top-up is only more than the shortfall if it's confirmed" {
   expect may_top_up([120.5], reserve: 2_000) and may_top_up([100, 20.5], reserve: 2_000)
   expect not may_top_up([120.51], reserve: 2_000)
   expect not may_top_up([100, 20.51], reserve: 2_000)
   expect not may_top_up([0.01], reserve: each(500, 1_879.5))
+  expect may_top_up([120.51], reserve: each(500, 2_000), is_confirmed: true)
 }
 
 // The house has $1,879.50 toward its reserve.
-fn may_top_up(amounts: [Amount], reserve: AmountOrZero) -> Bool {
+fn may_top_up(amounts: [Amount], reserve: AmountOrZero, is_confirmed: Bool = false) -> Bool {
   house = House { ..elm_street(), book: Book { ..elm_street().book, reserve } }
   var topped_up = house
   for amount in amounts {
-    topped_up.book.receipts.push(Receipt { ..rent_of(amount), source: :top_up })
+    topped_up.book.receipts.push(Receipt { ..rent_of(amount), source: :top_up, is_confirmed })
   }
 
   is_allowed("meg", current => current.houses.put("elm", Private("ann", topped_up)), house)
+}
+
+test "a month's rent only goes above the monthly rent if that's confirmed" {
+  expect may_write("meg", it => it.receipts.extend([rent_of(500), rent_of(2_000, "2027-04")]))
+  expect not may_write("meg", it => it.receipts.push(rent_of(500.01)))
+  expect not may_write("meg", it => it.receipts.extend([rent_of(250), rent_of(250.01)]))
+  expect may_write("meg", it => it.receipts.push(Receipt { ..rent_of(500.01), is_confirmed: true }))
 }
 
 test "a repair is proposed, then approved, and only then billed" {

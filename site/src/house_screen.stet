@@ -99,9 +99,7 @@ view ManagerButtons(house: Standing) {
 
   <button class.primary={not house.may_draw} on.click={@adding = :rent}>"Record rent"</button>
   <button on.click={@adding = :repair}>"Propose a repair"</button>
-  if house.totals.shortfall() > 0 {
-    <button on.click={@adding = :top_up}>"Record a top-up"</button>
-  }
+  <button on.click={@adding = :top_up}>"Record a top-up"</button>
   if @adding == :rent {
     <RentForm key={house.id} house={house} on.close={@adding = none}/>
   }

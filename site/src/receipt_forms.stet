@@ -1,11 +1,13 @@
 // A manager's forms for the money that comes in.
-import calls
+import calls { Seen }
 import time { YearMonth }
+import widgets/dialog
 import widgets/toasts
 import ../../share/calendar { month_of }
 import ../../share/money { dollars }
+import ../../share/refusals
 import ../../src/houses { Standing }
-import ../../src/receipts
+import ../../src/receipts { Payment, Warning }
 import ./forms { DateField, FormButtons, FormDialog, MoneyField }
 import ./layout { Field }
 import ./wording { month_and_year }
@@ -25,7 +27,7 @@ pub view RentForm(house: Standing, on.close) {
   <FormDialog title="Record rent" about={house.terms.address} on.close={on.close()}>
     <form
       on.submit={
-        await Server.receipts.record_rent(house.id, @decision.seen, form)
+        if not await record(house.id, @decision.seen, form) { return }
         toasts.show("The rent is recorded.", kind: :success)
         on.close()
       }
@@ -55,26 +57,56 @@ fn months_around(month: YearMonth) -> List<YearMonth> {
 
 pub view TopUpForm(house: Standing, on.close) {
   live decision = calls.deciding_on(house.receipt_changes)
-  var suggested = house.totals.shortfall()
+  live shortfall = house.totals.shortfall()
+  var suggested: Text = if @shortfall > 0 { "{@shortfall}" } else { "" }
 
   <FormDialog
     title="Record a top-up"
-    about="This is money that {house.owner} sent to cover the shortfall."
+    about="This is money that {house.owner} sent for this house."
     on.close={on.close()}
   >
     <form
       on.submit={
-        await Server.receipts.record_top_up(house.id, @decision.seen, form)
+        if not await record(house.id, @decision.seen, none, form) { return }
         toasts.show("The top-up is recorded.", kind: :success)
         on.close()
       }
     >
       <div class="columns">
-        <MoneyField label="Amount" name="amount" value="{@suggested}"/>
+        <MoneyField label="Amount" name="amount" value={@suggested}/>
         <DateField label="Received on" today={house.today}/>
       </div>
       <Field label="Note (optional)" name="note" autocomplete="off"/>
       <FormButtons submit="Record" on.close={on.close()}/>
     </form>
   </FormDialog>
+}
+
+// Records rent for `month`, or a top-up if that's none. Returns false if it's more than is due, and
+// the manager backs out.
+fn record(house_id: Text, seen: Seen<Int>, month: YearMonth?, payment: Payment) -> Bool {
+  var confirmed: Warning? = none
+  loop {
+    {
+      if month is some(paid_for) {
+        await Server.receipts.record_rent(house_id, seen, paid_for, payment, confirmed: confirmed)
+      } else {
+        await Server.receipts.record_top_up(house_id, seen, payment, confirmed: confirmed)
+      }
+    } catch error {
+      if error.code != refusals.more_than_due { fail error }
+      is_wanted = await dialog.confirm(
+        "Record {dollars(payment.amount)} anyway?",
+        detail: error.message,
+        accept: "Record anyway",
+        decline: "Go back",
+      )
+
+      if not is_wanted { return false }
+      confirmed = error.message
+      continue
+    }
+
+    return true
+  }
 }

@@ -15,7 +15,7 @@ data Row { number: Int, date: Date, title: Text, note: Text, amount: Usd, is_voi
 Row is fields.Fields
 
 fn row_for(number: Int, receipt: Receipt) -> Row {
-  Receipt { source, amount, date, note, is_void } = receipt
+  Receipt { source, amount, date, note, is_void, is_confirmed: _ } = receipt
   title: Text = if source is :rent(month) {
     "Rent for {month_and_year(month)}"
   } else {
