@@ -99,6 +99,10 @@ pub fn Payout.paid(self) -> Usd {
   if @status is :sent(_) { @amount } else { 0 }
 }
 
+pub spec fn Payout.awaits_transfer(self) -> Bool {
+  @status is :sent(_) and @transfer_due_since is not none
+}
+
 // ## Adding up
 
 pub fn Book.totals(self) -> Totals {

@@ -31,8 +31,8 @@ pub fn transfers_are_tracked(before: Book, after: Book) -> Bool {
 
 fn is_tracked(before: read Payout?, after: Payout) -> Bool {
   becomes_sent = before?.status is not some(:sent(_)) and after.status is :sent(_)
-  becomes_due = before?.transfer_due_since is none and after.transfer_due_since is not none
-  becomes_sent == becomes_due
+  is_due = after.transfer_due_since is not none
+  if becomes_sent { is_due } else { not is_due or before?.transfer_due_since is not none }
 }
 
 // Each new receipt has to be within what was due, or else confirmed.

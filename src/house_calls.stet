@@ -4,7 +4,7 @@ import calls { Edit, Seen }
 import time { YearMonth }
 import server/backend { Now, ServerZone, Staff, Tx, User }
 import ../share/money { Amount }
-import ./book { Bill, Note, Proposal }
+import ./book { Bill, Book, Note, Proposal }
 import ./houses { Terms }
 import ./payouts
 import ./receipts { Payment, Warning }
@@ -27,7 +27,9 @@ pub type StaffCall =
   | propose(Proposal)
   | withdraw(number: Int, seen: Seen<Int>, note: Note)
   | enter_bill(number: Int, seen: Seen<Int>, bill: Bill, note: Note)
+  | take_back_bill(number: Int, seen: Seen<Int>, note: Note)
   | send(number: Int, note: Note)
+  | mark_transferred(number: Int)
 
 pub fn as_user(
   user: User,
@@ -39,6 +41,7 @@ pub fn as_user(
   call: UserCall,
 ) {
   claim db.houses.differs_only_at(old db.houses, id)
+  claim keeps_transfers((old db).saved_book(id), db.saved_book(id), made: none)
 
   match call {
     :request(amount, is_another) =>
@@ -59,6 +62,8 @@ pub fn as_staff(
   call: StaffCall,
 ) {
   claim db.houses.differs_only_at(old db.houses, id)
+  spec made = if call is :mark_transferred(number) { some(number) } else { none }
+  claim keeps_transfers((old db).saved_book(id), db.saved_book(id), made: made)
 
   match call {
     :change(terms) => _ = houses.change(staff, edit db, id, terms)
@@ -82,7 +87,19 @@ pub fn as_staff(
       repairs.withdraw(staff, edit db, edit tx, zone, now, id, number, seen, note)
     :enter_bill(number, seen, bill, note) =>
       repairs.enter_bill(staff, edit db, edit tx, zone, now, id, number, seen, bill, note)
+    :take_back_bill(number, seen, note) =>
+      repairs.take_back_bill(staff, edit db, edit tx, zone, now, id, number, seen, note)
     :send(number, note) => payouts.send(staff, edit db, edit tx, zone, now, id, number, note)
+    :mark_transferred(number) => payouts.mark_transferred(staff, edit db, id, number)
+  }
+}
+
+// Whether each transfer that was due, apart from `made`, is just as it was.
+spec fn keeps_transfers(before: Book, after: Book, made: Int?) -> Bool {
+  every i in 0..before.payouts.size {
+    if before.payouts[i].awaits_transfer() and made != i {
+      after.payouts.get(i) == before.payouts[i]
+    }
   }
 }
 

@@ -35,6 +35,11 @@ pub fn listed(ledger: Book) -> List<ListedPayout> {
 pub data Transfer { number: Int, amount: Amount, sent_on: Date, due_since: Moment }
 
 pub fn transfers_to_make(ledger: Book) -> List<Transfer> {
+  claim every i in 0..ledger.payouts.size {
+    ledger.payouts[i].awaits_transfer()
+      == any it in result { it.number == i and it.amount == ledger.payouts[i].amount }
+  }
+
   var found = List<Transfer>()
   for number, payout in ledger.payouts {
     if payout.status is :sent(sent_on) and payout.transfer_due_since is some(due_since) {
@@ -102,6 +107,7 @@ fn add_request(edit ledger: Book, amount: Amount, date: Date) {
   claim if succeeds { ledger.totals().requested == was.requested + amount }
   claim identical(ledger, Book { ..old ledger, payouts: ledger.payouts })
   claim not book_rules.needs_a_manager(old ledger, ledger)
+  claim ledger.cents_sent() == (old ledger).cents_sent()
 
   // The manager never promises an owner money that they don't have, or will need for a repair.
   claim if succeeds {

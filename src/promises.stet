@@ -9,6 +9,7 @@ import ../share/money { Amount }
 import ./book { Bill, Book, Note, Payout, PayoutStatus, Proposal, Receipt, Source }
 import ./dates { today }
 import ./houses { Standing, Terms }
+import ./overview { Overview }
 import ./payouts
 import ./receipts { Payment, Warning }
 import ./repair_steps { moves_just }
@@ -132,7 +133,38 @@ pub fn send_payout(staff: Staff, edit db: State, edit tx: Tx, call: Call, number
     settles_just((old db).saved_book(call.id), db.saved_book(call.id), number, :sent(call.date()))
   }
 
+  claim if succeeds {
+    db.saved_book(call.id).payouts[number].transfer_due_since == call.now
+  }
+
   payouts.send(staff, edit db, edit tx, call.zone, call.now, call.id, number, note)
+}
+
+pub fn make_transfer(staff: Staff, edit db: State, id: Text, number: Int) {
+  spec before = (old db).saved_book(id)
+  claim if staff.role >= Role.manager.rank() {
+    succeeds == (before.payouts.get(number)?.status is some(:sent(_)))
+  }
+
+  claim if succeeds {
+    (after, made) =
+      (db.saved_book(id), Payout { ..before.payouts[number], transfer_due_since: none })
+    after == Book { ..before, payouts: after.payouts }
+      and after.payouts[..] == before.payouts.with_item_at(number, made)
+  }
+
+  payouts.mark_transferred(staff, edit db, id, number)
+}
+
+// No owner is left unpaid because a manager's first screen wasn't told of their transfer.
+pub fn show_transfers(user: User, db: State, call: Call) -> List<Overview> {
+  claim if succeeds and user.role >= Role.manager.rank() and db.houses.row(call.id) is not none {
+    any it in result {
+      it.house.id == call.id and it.to_transfer == payouts.transfers_to_make(db.saved_book(call.id))
+    }
+  }
+
+  overview.list(user, db, call.zone, call.now)
 }
 
 // ## Receipts
@@ -291,6 +323,32 @@ pub fn bill_repair(
     bill,
     note,
   )
+}
+
+pub fn take_back_bill(staff: Staff, edit db: State, edit tx: Tx, call: Call, decision: Decision) {
+  spec before = (old db).saved_book(call.id)
+
+  // Any bill can be taken back, whatever that leaves, and nothing else can.
+  claim if staff.role >= Role.manager.rank() {
+    succeeds
+      == (before.repairs.get(decision.number) is some(repair)
+        and repair.stage is :billed(_)
+        and decision.seen.value == repair.history.size)
+  }
+
+  claim if succeeds {
+    moves_just(before, db.saved_book(call.id), decision.number, :approved)
+  }
+
+  // A manager can't use it to hold an owner's money for work that isn't agreed.
+  claim every i in 0..before.repairs.size {
+    if before.repairs[i].stage is :proposed | :declined | :withdrawn {
+      db.saved_book(call.id).repairs.get(i) == before.repairs[i]
+    }
+  }
+
+  Decision { number, seen, note } = decision
+  repairs.take_back_bill(staff, edit db, edit tx, call.zone, call.now, call.id, number, seen, note)
 }
 
 // ## How a book changes

@@ -120,6 +120,16 @@ pub fn enter_bill(edit ledger: Book, number: Int, bill: Bill, signature: Signatu
 
 // The quote is held again, whether or not the house can afford it.
 pub fn take_back_bill(edit ledger: Book, number: Int, signature: Signature) {
+  spec was = (old ledger).totals()
+  claim succeeds == ((old ledger).repairs.get(number)?.stage is some(:billed(_)))
+  claim if succeeds { moves_just(old ledger, ledger, number, :approved) }
+  claim if (old ledger).repairs.get(number) is some(repair) and repair.stage is :billed(earlier) {
+    ledger.totals().bills == was.bills - earlier.amount
+      and ledger.totals().quotes == was.quotes + repair.proposal.quote
+  }
+
+  claim was == Totals { ..ledger.totals(), bills: was.bills, quotes: was.quotes }
+
   :billed(bill) =
     find(ledger, number).stage else fail calls.invalid("This repair has no bill to take back.")
   advance(edit ledger.repairs[number], :took_back(bill), signature)
