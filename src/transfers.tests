@@ -1,11 +1,13 @@
 // A payout that's marked as sent is listed for every manager, until one has made its transfer.
+import calls { Edit }
 import tasks
 import test_tabs { css }
 import server/scenarios { kill, start, wait }
+import ./account
 import ./houses
 import ./main { play }
 import ./movements
-import ./office { Office, office_with_rent, terms_for }
+import ./office { Office, office_with_rent, open_on_phone, terms_for }
 import ./overview
 import ./payouts
 import ./people { invited }
@@ -82,6 +84,19 @@ test "a double click doesn't mark the transfer that moves up under the pointer" 
     desk.double_click(first)
     expect desk.bounding_box(first).overlaps(place)
     expect desk.texts(css(".to-transfer b")) == ["$100.00", "$200.00"]
+  })
+}
+
+test "on a phone, a long name doesn't push the email address out of sight" with test_tabs {
+  play(() => {
+    firm = office_with_three_transfers()
+    _ = firm.ann.send(Server.account.rename(Edit.of("ann", "W".repeat(100))))
+    firm.draw(50)
+    phone = open_on_phone(firm.manager, "/")
+    expect not phone.overflows_horizontally(css("main"))
+    for list in [".to-transfer", ".to-send"] { expect not phone.overflows_horizontally(css(list)) }
+    phone.click("Send $50.00")
+    expect not phone.overflows_horizontally(css(".form-dialog"))
   })
 }
 

@@ -75,6 +75,13 @@ def check_office(pool):
     overview = Client(cookie).call("overview/list")
     print(f"The first screen's query took {time.monotonic() - started:.3f} s for {HOUSES} houses.")
     assert [it["house"]["totals"]["requested"] for it in overview] == [600] * HOUSES
+    assert [[due["amount"] for due in it["to_transfer"]] for it in overview] == [[1990 * MONTHS]] * HOUSES
+
+    def mark_transferred(house):
+        Client(cookie).call("payouts/mark_transferred", id=house, number=0)
+
+    list(pool.map(mark_transferred, sorted(houses * 2)))
+    assert not any(it["to_transfer"] for it in Client(cookie).call("overview/list"))
 
 
 with tempfile.TemporaryDirectory() as folder, ThreadPoolExecutor(THREADS) as threads:
