@@ -49,7 +49,6 @@ export mutation record_rent(
 const may_be_the_same =
   "Someone has just changed this house's receipts. Check that this isn't the same payment."
 
-// A top-up is limited to the shortfall, so that it never makes money to draw by itself.
 export mutation record_top_up(
   staff: Staff,
   edit db: State,
