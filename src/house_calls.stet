@@ -66,7 +66,7 @@ pub fn as_staff(
   claim keeps_transfers((old db).saved_book(id), db.saved_book(id), made: made)
 
   match call {
-    :change(terms) => _ = houses.change(staff, edit db, id, terms)
+    :change(terms) => _ = houses.change(staff, edit db, edit tx, id, terms)
     :remove => houses.remove(staff, edit db, id)
     :record_rent(seen, month, payment, confirmed) => receipts.record_rent(
       staff,

@@ -4,16 +4,23 @@ import time { Date }
 import server/backend { Now, ServerZone, Staff, Tx, User }
 import server/private_rows { Private }
 import ../share/calendar { month_of }
+import ../share/fee { FeeRate }
 import ../share/money { AmountOrZero, Usd }
 import ../share/totals { Totals }
 import ./access { Visible }
 import ./account
 import ./book { Book }
+import ./owner_mail
 import ./state { Address, House, State, address_key }
 import ./dates { today }
 
 // The part of a house that a manager types in.
-pub data Terms { address: Address, monthly_rent: AmountOrZero, reserve: AmountOrZero }
+pub data Terms {
+  address: Address,
+  monthly_rent: AmountOrZero,
+  reserve: AmountOrZero,
+  fee_rate: FeeRate,
+}
 
 pub data Standing {
   key id: Text,
@@ -31,7 +38,12 @@ pub data Standing {
 }
 
 fn terms_of(house: House) -> Terms {
-  Terms { address: house.address, monthly_rent: house.monthly_rent, reserve: house.book.reserve }
+  Terms {
+    address: house.address,
+    monthly_rent: house.monthly_rent,
+    reserve: house.book.reserve,
+    fee_rate: house.fee_rate,
+  }
 }
 
 pub fn standing(db: State, user: User, visible: Visible, date: Date) -> Standing {
@@ -64,22 +76,31 @@ export mutation add(
   terms: Terms,
 ) -> Text {
   if not db.names.has(owner_id) { fail calls.invalid("Choose an owner.", field: "owner_id") }
-  Terms { address, monthly_rent, reserve } = terms
+  Terms { address, monthly_rent, reserve, fee_rate } = terms
   check_address_is_free(db, staff, owner_id, address)
   id = tx.new_id()
-  db.houses.insert(id, Private(owner_id, House { address, monthly_rent, book: Book { reserve } }))
+  house = House { address, monthly_rent, book: Book { reserve }, fee_rate }
+  db.houses.insert(id, Private(owner_id, house))
   id
 }
 
-export mutation change(staff: Staff, edit db: State, id: Text, change: Edit<Terms>) -> Terms {
+export mutation change(
+  staff: Staff,
+  edit db: State,
+  edit tx: Tx,
+  id: Text,
+  change: Edit<Terms>,
+) -> Terms {
   var visible = access.managed_house(db, staff, id)
   terms = change.over(terms_of(visible.house))
   if address_key(terms.address) != address_key(visible.house.address) {
     check_address_is_free(db, staff, visible.owner_id, terms.address)
   }
 
+  if terms.fee_rate != visible.house.fee_rate { owner_mail.tell(edit tx, visible, :fee_rate) }
   visible.house.address = terms.address
   visible.house.monthly_rent = terms.monthly_rent
+  visible.house.fee_rate = terms.fee_rate
   visible.house.book.reserve = terms.reserve
   access.save(edit db, visible)
   terms

@@ -39,7 +39,7 @@ test "a manager adds a house, changes its reserve, and removes it" with scenario
     expect tab.is_visible("Enter an amount from $0 to $1,000,000.")
     tab.type("Standing reserve", "400")
     tab.click("Add house")
-    expect tab.is_visible("Owned by ann · $1,850.00 a month")
+    expect tab.is_visible("Owned by ann · $1,850.00 a month · 0% management fee")
     expect sum_lines(tab).last() == "Shortfall −$400.00"
     expect tab.has_text(css(".rent-due"), "With it, there would be $1,450.00 to draw.")
 

@@ -1,7 +1,8 @@
 // What most scenes start from. They begin on Monday, March 1, 2027.
-import calls { CallError, ExportCall, Seen }
+import calls { CallError, Edit, ExportCall, Seen }
 import test_tabs { BrowserTab, css }
 import server/scenarios { TestClient, wait }
+import ../share/fee { FeeRate }
 import ../share/money { Amount }
 import ../share/refusals
 import ../share/totals { Totals }
@@ -16,20 +17,29 @@ import ./payouts
 // Ann owns `elm`, which is 12 Elm Street. It rents for $2,000, and has a reserve of $500.
 pub data Office { manager: TestClient, ann: TestClient, ann_id: Text, elm: Text }
 
-pub fn open_office() -> Office {
+pub fn open_office(fee_rate: FeeRate = 0) -> Office {
   (manager, (ann, ann_id)) = (signed_in("admin"), invited("ann"))
-  elm = manager.send(Server.houses.add(ann_id, terms_for("12 Elm Street")))
+  elm = manager.send(Server.houses.add(ann_id, terms_for("12 Elm Street", fee_rate: fee_rate)))
   Office { manager, ann, ann_id, elm }
 }
 
-// March's rent has come in, so Ann can draw $1,500.
-pub fn office_with_rent() -> Office {
-  firm = open_office()
+// March's rent has come in, so Ann can draw $1,500, or $1,340 after a fee of 8%.
+pub fn office_with_rent(fee_rate: FeeRate = 0) -> Office {
+  firm = open_office(fee_rate: fee_rate)
   firm.collect(2_000)
   firm
 }
 
-pub fn terms_for(address: Str) -> Terms { Terms { address, monthly_rent: 2_000, reserve: 500 } }
+pub fn terms_for(address: Str, fee_rate: FeeRate = 0) -> Terms {
+  Terms { address, monthly_rent: 2_000, reserve: 500, fee_rate }
+}
+
+pub fn Office.terms(self) -> Terms { @ann.send(Server.houses.one(@elm)).terms }
+
+pub fn Office.set_rate(self, fee_rate: FeeRate) {
+  terms = @terms()
+  _ = @manager.send(Server.houses.change(@elm, Edit.of(terms, Terms { ..terms, fee_rate })))
+}
 
 pub fn Office.totals(self) -> Totals { @ann.send(Server.houses.one(@elm)).totals }
 

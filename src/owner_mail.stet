@@ -16,6 +16,7 @@ pub table News    | subject: Str {
   bill_taken_back | "A repair's bill has been taken back"
   payout_sent     | "Your payout has been sent"
   payout_canceled | "Your payout has been canceled"
+  fee_rate        | "The management fee for your house has changed"
 }
 
 data Letter { owner_id: Text, house_id: Text, subject: Text }

@@ -1,4 +1,6 @@
+import calls { Edit }
 import server/scenarios { Checkpoint, checkpoint, last_as_reply, wait }
+import ./houses { Terms }
 import ./main { play }
 import ./office { office_with_rent }
 import ./payouts
@@ -33,6 +35,18 @@ test "an owner is mailed about what a manager does, and not about what she does"
     canceled = mail_after(() => firm.manager.send(Server.payouts.cancel(firm.elm, 1))) else ""
     expect canceled.starts_with(News.payout_canceled.subject)
     expect mail_after(() => firm.ann.send(Server.payouts.cancel(firm.elm, 2))) is none
+  })
+}
+
+test "an owner is mailed when her fee rate changes, and not when other terms do" {
+  play(() => {
+    firm = office_with_rent(fee_rate: 8)
+    raised = mail_after(() => firm.set_rate(10)) else ""
+    expect raised.starts_with(News.fee_rate.subject)
+    expect raised.contains("https://app.example/houses/{firm.elm}")
+    no_reserve = Edit.of(firm.terms(), Terms { ..firm.terms(), reserve: 0 })
+    expect mail_after(() => _ = firm.manager.send(Server.houses.change(firm.elm, no_reserve)))
+      is none
   })
 }
 

@@ -39,13 +39,13 @@ pub fn add_house(staff: Staff, edit db: State, edit tx: Tx, owner_id: Text, type
   houses.add(staff, edit db, edit tx, owner_id, typed)
 }
 
-pub fn change_terms(staff: Staff, edit db: State, id: Text, was: Terms, typed: Terms) {
+pub fn change_terms(staff: Staff, edit db: State, edit tx: Tx, id: Text, was: Terms, typed: Terms) {
   claim if succeeds { has_terms(db, id, typed) }
   claim if succeeds {
     db.saved_book(id) == Book { ..(old db).saved_book(id), reserve: typed.reserve }
   }
 
-  _ = houses.change(staff, edit db, id, Edit.of(was, typed))
+  _ = houses.change(staff, edit db, edit tx, id, Edit.of(was, typed))
 }
 
 spec fn has_terms(db: State, id: Str, terms: Terms) -> Bool {
@@ -53,6 +53,7 @@ spec fn has_terms(db: State, id: Str, terms: Terms) -> Bool {
     and house.address == terms.address
     and house.monthly_rent == terms.monthly_rent
     and house.book.reserve == terms.reserve
+    and house.fee_rate == terms.fee_rate
 }
 
 pub fn remove_house(staff: Staff, edit db: State, id: Text) {

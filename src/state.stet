@@ -5,6 +5,7 @@ import server/members
 import server/private_rows { Private }
 import server/saved_state
 import server/store
+import ../share/fee { FeeRate }
 import ../share/money { AmountOrZero }
 import ./book { Book }
 import ./book_rules
@@ -20,8 +21,9 @@ pub type Address = Text
 // Two addresses are the same if they differ only in capitals, or in spaces at their ends.
 pub fn address_key(address: Str) -> Text { unicode.name_key(address) }
 
-// `monthly_rent` is what's expected, and is 0 while the house is vacant.
-pub data House { address: Address, monthly_rent: AmountOrZero, book: Book }
+// `monthly_rent` is what's expected, and is 0 while the house is vacant. `fee_rate` is for the
+// rent that's recorded from now on.
+pub data House { address: Address, monthly_rent: AmountOrZero, book: Book, fee_rate: FeeRate = 0 }
 
 pub type State {
   // By user id. Show these to others, and not email addresses.
@@ -138,6 +140,7 @@ pub State is saved_state.Stored {
       old_row?.owner == tx.user_id
         and house_in(new_row)?.address == house_in(old_row)?.address
         and house_in(new_row)?.monthly_rent == house_in(old_row)?.monthly_rent
+        and house_in(new_row)?.fee_rate == house_in(old_row)?.fee_rate
         and not book_rules.needs_a_manager(book_in(old_row), book_in(new_row))
     })
 

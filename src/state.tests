@@ -254,6 +254,8 @@ test "only a manager keeps the books" {
 
   vacant = Private("ann", House { ..elm_street(), monthly_rent: 0 })
   expect is_allowed(who, current => current.houses.put("elm", vacant)) == is_manager
+  dearer = Private("ann", House { ..elm_street(), fee_rate: 8 })
+  expect is_allowed(who, current => current.houses.put("elm", dearer)) == is_manager
   added = Private(who, House { ..elm_street(), address: "7 Oak Lane", book: Book { reserve: 0 } })
   expect is_allowed(who, current => current.houses.put("oak", added)) == is_manager
 }

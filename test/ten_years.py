@@ -46,7 +46,7 @@ def sign_in():
 def add_old_house(cookie, owner_id, number):
     """Each month leaves $10 in hand, so after the reserve there's $700 to draw."""
     client = Client(cookie)
-    terms = {"address": f"{number} Elm Street", "monthly_rent": 2000, "reserve": 500}
+    terms = {"address": f"{number} Elm Street", "monthly_rent": 2000, "reserve": 500, "fee_rate": 0}
     house = client.call("houses/add", owner_id=owner_id, terms=terms)
     first_year = int(client.call("houses/one", id=house)["today"][:4]) - MONTHS // 12
     for i in range(MONTHS):

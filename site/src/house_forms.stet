@@ -24,6 +24,7 @@ pub view NewHouseForm(on.close) {
       <OwnerField/>
       <MoneyField label="Monthly rent" name="monthly_rent" hint={rent_hint}/>
       <MoneyField label="Standing reserve" name="reserve" hint={reserve_hint}/>
+      <FeeField name="fee_rate" value="0"/>
       <FormButtons submit="Add house" on.close={on.close()}/>
     </form>
   </FormDialog>
@@ -54,6 +55,19 @@ view OwnerField() {
   </div>
 }
 
+view FeeField(...input) {
+  <div>
+    <label>
+      "Management fee"
+      <span class="input">
+        <input inputmode="decimal" autocomplete="off" required .../>
+        <span aria-hidden="true">"%"</span>
+      </span>
+    </label>
+    <small class="muted">"This percentage comes off the rent that's recorded from now on."</small>
+  </div>
+}
+
 pub view TermsForm(house: Standing, on.close) {
   var draft = Draft.of(house.terms)
 
@@ -76,6 +90,7 @@ pub view TermsForm(house: Standing, on.close) {
       <Field label="Address" value={edit @draft.address} required/>
       <MoneyField label="Monthly rent" value={edit @draft.monthly_rent} hint={rent_hint}/>
       <MoneyField label="Standing reserve" value={edit @draft.reserve} hint={reserve_hint}/>
+      <FeeField value={edit @draft.fee_rate}/>
       if house.may_remove {
         <p>
           <button type="button" class="link danger" on.click={await remove()}>

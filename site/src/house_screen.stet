@@ -1,6 +1,7 @@
 // One house: what can be drawn from it, and the entries in its book.
 import icons { Icon }
 import widgets/tabs
+import ../../share/fee { percent }
 import ../../share/money { dollars }
 import ../../src/houses { Standing }
 import ./house_forms { TermsForm }
@@ -79,6 +80,7 @@ view Heading(house: Standing) {
         } else {
           "{dollars(house.terms.monthly_rent)} a month"
         }
+        " · {percent(house.terms.fee_rate)} management fee"
       </p>
     </hgroup>
     if house.may_manage {
