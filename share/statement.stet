@@ -5,6 +5,7 @@ import ./money { Usd }
 pub table Kind | label: Str {
   rent         | "Rent"
   top_up       | "Top-up"
+  fee | "Management fee"
   bill         | "Repair bill"
   payout       | "Payout"
 }

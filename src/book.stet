@@ -30,6 +30,7 @@ pub data Receipt {
   note: Note = "",
   is_void: Bool = false,
   is_confirmed: Bool = false,  // A manager was told that it was more than was due, and went ahead.
+  fee: AmountOrZero = 0,  // This is saved, so that a later rate doesn't change it.
 }
 
 pub fn Receipt.as_rent(self) -> Usd {
@@ -38,6 +39,10 @@ pub fn Receipt.as_rent(self) -> Usd {
 
 pub fn Receipt.as_top_up(self) -> Usd {
   if not @is_void and @source is :top_up { @amount } else { 0 }
+}
+
+pub fn Receipt.fee_taken(self) -> Usd {
+  if @is_void { 0 } else { @fee }
 }
 
 // ## Repairs
@@ -108,6 +113,7 @@ pub spec fn Payout.awaits_transfer(self) -> Bool {
 pub fn Book.totals(self) -> Totals {
   claim result.rent.units + result.top_ups.units == @cents_received()
   claim result.top_ups.units == @cents_topped_up()
+  claim result.fees.units == @cents_in_fees()
   claim result.bills.units == @cents_billed() and result.quotes.units == @cents_quoted()
   claim result.sent.units == @cents_sent()
   claim result.sent.units + result.requested.units == @cents_promised()
@@ -119,6 +125,7 @@ pub fn Book.totals(self) -> Totals {
   Totals {
     rent: @receipts.sum(receipt => receipt.as_rent()),
     top_ups: @receipts.sum(receipt => receipt.as_top_up()),
+    fees: @receipts.sum(receipt => receipt.fee_taken()),
     bills: @repairs.sum(repair => repair.billed()),
     sent: @payouts.sum(payout => payout.paid()),
     requested: @payouts.sum(payout => payout.waiting()),
@@ -172,6 +179,13 @@ pub spec fn Book.cents_of_rent_for(self, month: YearMonth) -> Int {
   })
 }
 
+pub spec fn Book.cents_in_fees(self) -> Int {
+  @receipts.sum(receipt => if receipt.is_void { 0 } else { receipt.fee.units })
+}
+
+// What was received, less what goes to the office.
+pub spec fn Book.cents_net(self) -> Int { @cents_received() - @cents_in_fees() }
+
 pub spec fn Book.cents_promised(self) -> Int {
   @payouts.sum(payout => if payout.status is :canceled(_) { 0 } else { payout.amount.units })
 }
@@ -203,15 +217,15 @@ pub spec fn Book.cents_for_repairs(self) -> Int {
   })
 }
 
-// What was received, less the repairs, the reserve and the payouts that have been sent. It's below
-// zero if the house is short.
+// What's net, less the repairs, the reserve and the payouts that have been sent. It's below zero
+// if the house is short.
 pub spec fn Book.cents_spare(self) -> Int {
-  @cents_received() - @cents_for_repairs() - @reserve.units - @cents_sent()
+  @cents_net() - @cents_for_repairs() - @reserve.units - @cents_sent()
 }
 
 // The same, less the payouts that are waiting too.
 pub spec fn Book.cents_free(self) -> Int {
-  @cents_received() - @cents_for_repairs() - @reserve.units - @cents_promised()
+  @cents_net() - @cents_for_repairs() - @reserve.units - @cents_promised()
 }
 
 // The three figures that the screens show, and that payouts and top-ups are checked against.

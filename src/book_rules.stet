@@ -1,5 +1,6 @@
 // How a house's book may change. `State.rules` asks these of every change, so each compares the
 // book before and after, and doesn't know which mutation was called.
+import ../share/fee { FeeRate, fee_on, is_fee_on }
 import ../share/money { Usd }
 import ./book { Book, Move, Payout, Receipt, Repair, Stage }
 
@@ -11,7 +12,8 @@ pub fn payouts_are_covered(before: Book, after: Book) -> Bool {
       and (if after.cents_sent() > before.cents_sent() { after.cents_spare() >= 0 }))
 
   totals = after.totals()
-  left = totals.rent + totals.top_ups - totals.bills - totals.sent - totals.reserve - totals.quotes
+  net = totals.rent + totals.top_ups - totals.fees
+  left = net - totals.bills - totals.sent - totals.reserve - totals.quotes
   is_requesting = after.payouts.size > before.payouts.size
   is_sending = totals.sent > before.totals().sent
   (not is_requesting or totals.requested <= left) and (not is_sending or left >= 0)
@@ -53,6 +55,25 @@ pub fn receipts_are_due(before: Book, after: Book, monthly_rent: Usd) -> Bool {
     }
 
     if not (is_due or after.receipts[i].is_confirmed) { return false }
+  }
+
+  true
+}
+
+// New rent bears its fee at `rate`, and a top-up bears none. `keeps_its_entries` then fixes that.
+pub fn fees_are_at_rate(before: Book, after: Book, rate: FeeRate) -> Bool {
+  claim result == every i in before.receipts.size..after.receipts.size {
+    receipt = after.receipts[i]
+    match receipt.source {
+      :rent(_) => is_fee_on(receipt.fee.units, receipt.amount.units, rate)
+      :top_up => receipt.fee == 0
+    }
+  }
+
+  for i in before.receipts.size..after.receipts.size {
+    receipt = after.receipts[i]
+    due: Usd = if receipt.source is :top_up { 0 } else { fee_on(receipt.amount, rate) }
+    if receipt.fee != due { return false }
   }
 
   true

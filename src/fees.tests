@@ -1,10 +1,13 @@
 // The management fee: a house's rate, and what that takes from its rent.
 import calls { Edit }
+import tasks
 import test_tabs { css }
 import server/scenarios
 import ./houses { Terms }
 import ./main { play }
-import ./office { open_office }
+import ./office { confirming, office_with_rent, open_office, sum_lines, table_rows }
+import ./payouts
+import ./receipts
 
 with scenarios
 
@@ -64,5 +67,115 @@ test "the server refuses any other rate, whatever the page does" {
       "\{\"owner_id\": \"{firm.ann_id}\", \"terms\": {terms}}",
     )
     expect reply.status() == if rate is "0" | "50" | "8.25" { 200 } else { 400 }
+  })
+}
+
+// ## What it takes
+
+test "the fee comes off the money in hand, and can't be drawn" with test_tabs {
+  play(() => {
+    firm = office_with_rent(fee_rate: 8)
+    tab = firm.ann.open_tab("/houses/{firm.elm}?tab=receipts")
+    expect table_rows(tab) == ["Rent for March 2027 | Mar 1, 2027 | $2,000.00 | $160.00"]
+    expect sum_lines(tab) == [
+      "Rent collected to date $2,000.00",
+      "Management fees −$160.00",
+      "Repair bills $0.00",
+      "Payouts sent $0.00",
+      "In hand $1,840.00",
+      "Standing reserve −$500.00",
+      "Approved quotes $0.00",
+      "Free to draw $1,340.00",
+    ]
+    expect firm.draw(1_340.01) fails e and e.message.contains("more than the $1,340.00")
+    firm.draw(1_340)
+  })
+}
+
+test "of two requests that arrive together, and only fit before the fee, one is accepted" {
+  play(() => {
+    firm = office_with_rent(fee_rate: 8)
+    requests = [Server.payouts.request(firm.elm, 700), Server.payouts.request(firm.elm, 701)]
+    simulate(only: [], () => {
+      replies = tasks.map_index(2, i => firm.ann.post_call(requests[i]))
+      expect replies.count(reply => reply.status() == 200) == 1
+    })
+
+    expect firm.totals().requested == 700 or firm.totals().requested == 701
+  })
+}
+
+test "each fee is rounded down, and what's due goes by what the tenant paid" with test_tabs {
+  play(() => {
+    firm = open_office(fee_rate: 8.25)
+    firm.collect(1_234.57)
+    firm.collect(765.43)
+    house = firm.ann.send(Server.houses.one(firm.elm))
+    expect house.rent_due == 0 and house.totals.available() == 1_335.01
+    warning = confirming(confirmed => firm.collect(0.01, confirmed: confirmed)) else ""
+    expect warning.starts_with("March 2027 already has $2,000.00.")
+
+    tab = firm.ann.open_tab("/houses/{firm.elm}?tab=receipts")
+    expect table_rows(tab) == [
+      "Rent for March 2027 | Mar 1, 2027 | $0.01 | $0.00",
+      "Rent for March 2027 | Mar 1, 2027 | $765.43 | $63.14",
+      "Rent for March 2027 | Mar 1, 2027 | $1,234.57 | $101.85",
+    ]
+    tab.click("Statement")
+    expect table_rows(tab) == [
+      "Rent | Mar 1, 2027 | $1,234.57 | $1,234.57",
+      "Rent | Mar 1, 2027 | $765.43 | $2,000.00",
+      "Rent | Mar 1, 2027 | $0.01 | $2,000.01",
+      "Management fee | Mar 1, 2027 | On $1,234.57 of rent | −$101.85 | $1,898.16",
+      "Management fee | Mar 1, 2027 | On $765.43 of rent | −$63.14 | $1,835.02",
+    ]
+  })
+}
+
+test "a fee is taken from a house that's short, and a top-up bears none" with test_tabs {
+  play(() => {
+    firm = open_office(fee_rate: 8)
+    firm.collect(100)
+    expect firm.totals().shortfall() == 408
+    firm.top_up(408)
+    expect table_rows(firm.ann.open_tab("/houses/{firm.elm}?tab=receipts")) == [
+      "Owner's top-up | Mar 1, 2027 | $408.00",
+      "Rent for March 2027 | Mar 1, 2027 | $100.00 | $8.00",
+    ]
+    expect firm.totals().fees == 8 and firm.totals().shortfall() == 0
+  })
+}
+
+test "a new rate changes no earlier fee, and voiding a receipt cancels its own" {
+  play(() => {
+    firm = office_with_rent(fee_rate: 8)
+    firm.set_rate(10)
+    expect firm.totals().fees == 160 and firm.totals().available() == 1_340
+    firm.collect(2_000, for_month: "2027-04")
+    expect firm.totals().fees == 360 and firm.totals().available() == 3_140
+    firm.manager.send(Server.receipts.void(firm.elm, 0))
+    expect firm.totals().fees == 200 and firm.totals().available() == 1_300
+    firm.collect(2_000)
+    expect firm.totals().fees == 400 and firm.totals().available() == 3_100
+  })
+}
+
+test "rent bears the rate when it's saved, and not the one when its form opened" with test_tabs {
+  play(() => {
+    firm = open_office(fee_rate: 8)
+    desk = firm.manager.open_tab("/houses/{firm.elm}")
+    desk.click("Record rent")
+    firm.set_rate(10)
+    desk.click("Record")
+    expect firm.totals().fees == 200
+  })
+}
+
+test "a receipt isn't taken for a new one because the rate has changed" {
+  play(() => {
+    firm = open_office(fee_rate: 8)
+    firm.collect(100)
+    firm.set_rate(10)
+    expect firm.collect(100) fails e and e.message.contains("already been recorded")
   })
 }

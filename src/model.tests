@@ -1,6 +1,7 @@
 // Plays random histories on the real server, beside a model that only keeps running balances.
 import calls { Edit, Seen }
 import server/scenarios
+import ../share/fee { FeeRate }
 import ../share/money { Usd }
 import ../share/statement
 import ./houses { Terms }
@@ -31,15 +32,17 @@ type Action =
   | transfer
   | cancel
   | set_reserve(Lots)
+  | set_rate(FeeRate)
 
 fn usd(lots: Lots) -> Usd { Usd.units(lots * 250_00) }
 
 // Each list has its open entries' numbers and amounts.
 data Model {
-  cash: Usd = 2_000,
+  cash: Usd = 1_840,
   reserve: Usd = 500,
+  rate: FeeRate = 8,
   receipt_count: Int = 1,
-  received: List<(Int, Usd)> = [(0, 2_000)],
+  received: List<(Int, Usd)> = [(0, 1_840)],                      // less their fees
   rent: Map<Int, Usd> = Map.of([0], number => (number, usd(8))),  // March's, by receipt
   approved: List<(Int, Usd)> = [],
   quotes: Map<Int, Usd> = Map(),  // of every repair that was ever approved
@@ -67,7 +70,9 @@ fn Model.act(edit self, firm: Office, action: Action) {
       warning = confirming(confirmed => firm.collect(usd(size), note: note, confirmed: confirmed))
       @rent[@receipt_count] = usd(size)
       expect (warning is not none) == (@rent.values().sum(it => it) > 2_000)
-      @receive(usd(size))
+
+      // Each hundredth of a percent of a lot is two and a half cents.
+      @receive(usd(size) - Usd.units(size * @rate.units * 5 / 2))
     }
     :top_up(size) => {
       note: Text = "Check {@receipt_count}"
@@ -137,10 +142,14 @@ fn Model.act(edit self, firm: Office, action: Action) {
       ann.send(Server.payouts.cancel(elm, number))
     }
     :set_reserve(size) => {
-      terms = Terms { ..terms_for("12 Elm Street"), reserve: @reserve }
+      terms = Terms { ..terms_for("12 Elm Street", fee_rate: @rate), reserve: @reserve }
       @reserve = usd(size)
       change = Edit.of(terms, Terms { ..terms, reserve: @reserve })
       _ = manager.send(Server.houses.change(elm, change))
+    }
+    :set_rate(rate) => {
+      firm.set_rate(rate)
+      @rate = rate
     }
   }
 }
@@ -148,7 +157,7 @@ fn Model.act(edit self, firm: Office, action: Action) {
 test "a house's figures match the model after every action" (actions: List<Action>) with scenarios {
   set_time_limit(5m)
   play(() => {
-    firm = office_with_rent()
+    firm = office_with_rent(fee_rate: 8)
     var model = Model {}
     for action in actions {
       model.act(firm, action)

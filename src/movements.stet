@@ -1,5 +1,6 @@
 // The money that has moved in and out of a house, from which the page makes its statements.
 import server/backend { User }
+import ../share/money { dollars }
 import ../share/statement { Kind, Movement }
 import ./access
 import ./book { Book, Payout, Receipt, Repair }
@@ -11,6 +12,7 @@ export query list(user: User, db: State, id: Text) -> List<Movement> {
 
 fn all_in(ledger: Book) -> List<Movement> {
   ledger.receipts.filter_map(of_receipt)
+    + ledger.receipts.filter_map(of_fee)
     + ledger.repairs.filter_map(of_repair)
     + ledger.payouts.filter_map(of_payout)
 }
@@ -19,6 +21,12 @@ fn of_receipt(receipt: Receipt) -> Movement? {
   if receipt.is_void { return none }
   kind: Kind = if receipt.source is :top_up { :top_up } else { :rent }
   Movement { date: receipt.date, kind, detail: receipt.note, amount: receipt.amount }
+}
+
+fn of_fee(receipt: Receipt) -> Movement? {
+  if receipt.fee_taken() == 0 { return none }
+  detail: Text = "On {dollars(receipt.amount)} of rent"
+  Movement { date: receipt.date, kind: :fee, detail, amount: -receipt.fee }
 }
 
 fn of_repair(repair: Repair) -> Movement? {

@@ -32,7 +32,7 @@ test "an owner reads each year's statement, and downloads one" with scenarios, t
     tab = firm.ann.open_tab("/houses/{firm.elm}")
     tab.click("Statement")
     expect tab.texts(css(".stats dd"))
-      == ["$1,900.00", "$2,000.00", "−$640.00", "−$300.00", "$2,960.00"]
+      == ["$1,900.00", "$2,000.00", "$0.00", "−$640.00", "−$300.00", "$2,960.00"]
     expect table_rows(tab) == [
       "Repair bill | Jan 1, 2027 | Boiler (Ace Repairs) | −$640.00 | $1,260.00",
       "Rent | Mar 1, 2027 | $2,000.00 | $3,260.00",

@@ -112,7 +112,7 @@ fn add_request(edit ledger: Book, amount: Amount, date: Date) {
   // The manager never promises an owner money that they don't have, or will need for a repair.
   claim if succeeds {
     ledger.cents_promised() + ledger.cents_for_repairs() + ledger.reserve.units
-      <= ledger.cents_received()
+      <= ledger.cents_net()
   }
 
   available = ledger.totals().available()

@@ -3,6 +3,7 @@ import calls { Seen }
 import time { Date, YearMonth }
 import unicode
 import server/backend { Now, ServerZone, Staff, User }
+import ../share/fee { fee_on }
 import ../share/money { Amount, dollars }
 import ../share/refusals
 import ./access
@@ -42,7 +43,15 @@ export mutation record_rent(
     fail calls.invalid("That month is too far from now.", field: "month")
   }
 
-  add_receipt(edit visible.house, Receipt { source: :rent(month), amount, date, note }, confirmed)
+  receipt = Receipt {
+    source: :rent(month),
+    amount,
+    date,
+    note,
+    fee: fee_on(amount, visible.house.fee_rate),
+  }
+
+  add_receipt(edit visible.house, receipt, confirmed)
   access.save(edit db, visible)
 }
 

@@ -31,8 +31,8 @@ test "a manager records rent in two parts, and voids one that bounced" with test
     tab.click("Void it")
     owners_tab = ann.open_tab("/houses/{elm}?tab=receipts")
     expect table_rows(owners_tab) == [
-      "Rent for March 2027 | Mar 1, 2027 | $799.50",
-      "Rent for March 2027 | Feb 27, 2027 | Check 7 | $1,200.50 | Voided",
+      "Rent for March 2027 | Mar 1, 2027 | $799.50 | $0.00",
+      "Rent for March 2027 | Feb 27, 2027 | Check 7 | $1,200.50 | $0.00 | Voided",
     ]
     expect owners_tab.texts(css("figcaption span")) == ["Reserve $500.00", "Free to draw $299.50"]
     expect not owners_tab.is_visible("Record rent")
@@ -52,7 +52,7 @@ test "a rent form that's left open over a month's last midnight is saved as it s
     wait(10m)
     tab.click("Record")
     tab.visit("/houses/{firm.elm}?tab=receipts")
-    expect table_rows(tab) == ["Rent for March 2027 | Mar 31, 2027 | $2,000.00 | Void"]
+    expect table_rows(tab) == ["Rent for March 2027 | Mar 31, 2027 | $2,000.00 | $0.00 | Void"]
   })
 }
 

@@ -103,6 +103,14 @@ pub State is saved_state.Stored {
     kept_are_due = tx.keeps_rule("more than is due is only saved if it's confirmed", are_due)
     proved require kept_are_due
 
+    are_at_rate = houses.all_changes(before.houses, (_, old_row, new_row) => {
+      fee_rate = house_in(old_row)?.fee_rate else 0
+      book_rules.fees_are_at_rate(book_in(old_row), book_in(new_row), fee_rate)
+    })
+
+    kept_are_at_rate = tx.keeps_rule("only rent bears a fee, at its house's rate", are_at_rate)
+    proved require kept_are_at_rate
+
     are_in_order = houses.all_changes(before.houses, (_, old_row, new_row) => {
       book_rules.repairs_go_in_order(book_in(old_row), book_in(new_row))
     })

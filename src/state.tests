@@ -2,7 +2,8 @@
 // would notice if a rule were weakened or removed.
 import ../share/money { Amount }
 import ./book {
-  Move, Receipt, Repair, Stage, Step, bill_of, busy_book, day, payout_of, rent_of, repair_of,
+  Move, Receipt, Repair, Source, Stage, Step, bill_of, busy_book, day, payout_of, rent_of,
+  repair_of,
 }
 
 fn elm_street() -> House {
@@ -158,6 +159,27 @@ test "a month's rent only goes above the monthly rent if that's confirmed" {
   expect may_write("meg", it => it.receipts.push(Receipt { ..rent_of(500.01), is_confirmed: true }))
 }
 
+test "only rent bears a fee, at its house's rate" {
+  source = each(Source.top_up, rent_of(1).source)
+  fee: AmountOrZero = each(0, 101.84, 101.85, 101.86)
+  house = House { ..elm_street(), fee_rate: 8.25 }
+  var paid = house
+  paid.book.receipts.push(Receipt { ..rent_of(1_234.57), source, fee, is_confirmed: true })
+  expect is_allowed("meg", current => current.houses.put("elm", Private("ann", paid)), house)
+    == (fee == if source is :top_up { 0 } else { 101.85 })
+}
+
+test "a payout isn't requested out of the office's fees" {
+  amount: Amount = each(819.5, 819.51)
+  var house = elm_street()
+  house.book.receipts[0].fee = 160
+  house.book.receipts[2].fee = 39.92  // This one is voided.
+  var drawn = house
+  drawn.book.payouts.push(payout_of(amount))
+  expect is_allowed("ann", current => current.houses.put("elm", Private("ann", drawn)), house)
+    == (amount == 819.5)
+}
+
 test "a repair is proposed, then approved, and only then billed" {
   billed = Stage.billed(bill_of(50))
   expect may_move("meg", each(1, 4), billed)
@@ -186,6 +208,7 @@ test "no entry is erased or rewritten" {
   expect may_write("meg", it => { it.receipts[0].is_void = true })
   expect not may_write("meg", it => { it.receipts[2].is_void = false })
   expect not may_write("meg", it => { it.receipts[0].amount = 1 })
+  expect not may_write("meg", it => { it.receipts[0].fee = 1 })
   expect not may_write("meg", it => it.receipts.truncate(3))
   expect not may_write("meg", it => { it.repairs[1].proposal.quote = 1 })
   expect not may_write("ann", it => { it.payouts[3].amount = 9_000 })

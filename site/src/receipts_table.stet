@@ -10,19 +10,19 @@ import ../../src/houses { Standing }
 import ../../src/receipts
 import ./wording { month_and_year }
 
-data Row { number: Int, date: Date, title: Text, note: Text, amount: Usd, is_void: Bool }
+data Row { number: Int, date: Date, title: Text, note: Text, amount: Usd, fee: Usd?, is_void: Bool }
 
 Row is fields.Fields
 
 fn row_for(number: Int, receipt: Receipt) -> Row {
-  Receipt { source, amount, date, note, is_void, is_confirmed: _ } = receipt
+  Receipt { source, amount, date, note, is_void, is_confirmed: _, fee } = receipt
   title: Text = if source is :rent(month) {
     "Rent for {month_and_year(month)}"
   } else {
     "Owner's top-up"
   }
 
-  Row { number, date, title, note, amount, is_void }
+  Row { number, date, title, note, amount, fee: if source is :rent(_) { fee } else { none }, is_void }
 }
 
 pub view ReceiptsTable(house: Standing, all: [Receipt]) {
@@ -32,6 +32,7 @@ pub view ReceiptsTable(house: Standing, all: [Receipt]) {
     column("date", "Received"),
     column("note", "Note", sortable: false, cell_class: "wrap"),
     column("amount", "Amount"),
+    column("fee", "Fee"),
     data_table.actions_column("Actions", width: 90),
   ]
   live table = data_table.table(@rows, row => "{row.number}", @columns, default_sort: "-date")
@@ -39,11 +40,8 @@ pub view ReceiptsTable(house: Standing, all: [Receipt]) {
   <data_table.Table table={@table} label="Money in" empty="No rent has been recorded yet.">
     view cell(row, field) {
       match field {
-        "amount" => if row.is_void {
-          <del>{dollars(row.amount)}</del>
-        } else {
-          {dollars(row.amount)}
-        }
+        "amount" => <EntryAmount amount={row.amount} is_void={row.is_void}/>
+        "fee" => if row.fee is some(fee) { <EntryAmount amount={fee} is_void={row.is_void}/> }
         "date" => "{locale.date(row.date)}"
         "actions" => <VoidButton house={house} row={row}/>
         else => "{@table.cell_text(row, field)}"
@@ -51,6 +49,10 @@ pub view ReceiptsTable(house: Standing, all: [Receipt]) {
     }
   </data_table.Table>
   if @table.page_count > 1 { <data_table.Footer table={@table}/> }
+}
+
+view EntryAmount(amount: Usd, is_void: Bool) {
+  if is_void { <del>{dollars(amount)}</del> } else { {dollars(amount)} }
 }
 
 view VoidButton(house: Standing, row: Row) {

@@ -29,6 +29,7 @@ pub view StatementPanel(house: Standing, all: [Movement]) {
       <Stat label="Brought forward" amount={@shown.opening}/>
       <Stat label="Rent" amount={@shown.total(:rent)}/>
       if @shown.total(:top_up) > 0 { <Stat label="Top-ups" amount={@shown.total(:top_up)}/> }
+      <Stat label="Management fees" amount={@shown.total(:fee)}/>
       <Stat label="Repair bills" amount={@shown.total(:bill)}/>
       <Stat label="Payouts" amount={@shown.total(:payout)}/>
       <Stat label="Left in hand" amount={@shown.closing}/>
