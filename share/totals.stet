@@ -1,5 +1,6 @@
 // A house's money, added up, and the figures that follow from it.
-import ./money { Usd }
+import ./fee { FeeRate, fee_on }
+import ./money { AmountOrZero, Usd }
 
 pub data Totals {
   rent: Usd = 0,  // all that the tenant paid, before fees
@@ -24,6 +25,11 @@ pub fn Totals.sendable(self) -> Usd { max(0, @balance() - @held()) }
 pub fn Totals.available(self) -> Usd { max(0, @balance() - @held() - @requested) }
 
 pub fn Totals.shortfall(self) -> Usd { max(0, @held() - @balance()) }
+
+// What the totals would be if this much rent were recorded at this rate.
+pub fn Totals.with_rent(self, rent: AmountOrZero, rate: FeeRate) -> Totals {
+  Totals { ..self, rent: @rent + rent, fees: @fees + fee_on(rent, rate) }
+}
 
 // Drawing all that's offered never leaves a house short, and a cent more would.
 pub proof fn offers_just_what_is_spare(totals: Totals) {

@@ -3,6 +3,7 @@ import calls { Edit }
 import tasks
 import test_tabs { css }
 import server/scenarios
+import ../share/money { Amount }
 import ./houses { Terms }
 import ./main { play }
 import ./office { confirming, office_with_rent, open_office, sum_lines, table_rows }
@@ -177,5 +178,43 @@ test "a receipt isn't taken for a new one because the rate has changed" {
     firm.collect(100)
     firm.set_rate(10)
     expect firm.collect(100) fails e and e.message.contains("already been recorded")
+  })
+}
+
+// ## Forecasts
+
+test "an owner is told what the rent would leave after its fee" with test_tabs {
+  play(() => {
+    firm = open_office(fee_rate: 8)
+    _ = firm.propose("Roof", 3_400)
+    tab = firm.ann.open_tab(each("/", "/houses/{firm.elm}"))
+    expect tab.texts(css(".rent-due"))
+      == ["$2,000.00 of March's rent hasn't come in. With it, there would be $1,340.00 to draw."]
+    tab.click("Review Roof")
+    expect tab.has_text(css(".verdict"), "$3,900.00 short. 3 months' rent would cover that")
+    expect tab.has_text(css(".review .rent-due"), "the house would still be $2,060.00 short.")
+  })
+}
+
+test "a forecast puts the present rate on just the rent that's still due" with test_tabs {
+  play(() => {
+    firm = open_office(fee_rate: 8)
+    firm.collect(1_000)
+    firm.set_rate(10)
+    expect firm.ann.open_tab("/").has_text(css(".rent-due"), "there would be $1,320.00 to draw.")
+    firm.collect(1_000, note: "The rest")
+    expect firm.totals().available() == 1_320
+  })
+}
+
+test "a month's rent covers a shortfall only as far as what's left after its fee" with test_tabs {
+  quote: Amount = each(1_340, 1_340.01)
+  period = if quote == 1_340 { "A month's" } else { "2 months'" }
+  play(() => {
+    firm = open_office(fee_rate: 8)
+    _ = firm.propose("Roof", quote)
+    tab = firm.ann.open_tab("/")
+    tab.click("Review Roof")
+    expect tab.has_text(css(".verdict"), "{period} rent would cover that")
   })
 }

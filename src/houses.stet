@@ -29,7 +29,7 @@ pub data Standing {
   owner: Text,
   today: Date,
   totals: Totals,
-  rent_due: Usd,  // the part of this month's that hasn't come in
+  rent_due: AmountOrZero,  // the part of this month's that hasn't come in
   sent_this_month: Usd,
   receipt_changes: Int,
   may_draw: Bool,

@@ -2,10 +2,11 @@
 // only Approve button.
 import calls
 import widgets/toasts
+import ../../share/fee { fee_on }
 import ../../share/money { Usd, dollars }
 import ../../share/totals { Totals }
 import ../../src/book { Proposal }
-import ../../src/houses { Standing }
+import ../../src/houses { Standing, Terms }
 import ../../src/repairs { ListedRepair, Preview }
 import ./forms { FormButtons, FormDialog }
 import ./layout { Field }
@@ -106,7 +107,7 @@ view Effects(house: Standing, preview: Preview) {
       ", and leaves no shortfall."
     } else {
       ", and the house would be {dollars(@approved.shortfall())} short. "
-      {how_to_cover(@approved.shortfall(), house.terms.monthly_rent)}
+      {how_to_cover(@approved.shortfall(), house.terms)}
     }
   </p>
   if @approved.requested > @approved.sendable() {
@@ -117,12 +118,13 @@ view Effects(house: Standing, preview: Preview) {
   <RentDue house={house} totals={@approved} opening="With it and this repair"/>
 }
 
-fn how_to_cover(shortfall: Usd, monthly_rent: Usd) -> Text {
-  if monthly_rent <= 0 {
+fn how_to_cover(shortfall: Usd, terms: Terms) -> Text {
+  if terms.monthly_rent <= 0 {
     return "It's vacant, so you'd need to send your manager a top-up."
   }
 
-  months = shortfall.units.ceil_div(monthly_rent.units)
+  after_fee = terms.monthly_rent - fee_on(terms.monthly_rent, terms.fee_rate)
+  months = shortfall.units.ceil_div(after_fee.units)
   period: Text = if months == 1 { "A month's" } else { "{months} months'" }
   "{period} rent would cover that, or you can send your manager a top-up."
 }

@@ -41,7 +41,7 @@ pub view Warnings(totals: Totals) {
 
 // Says what `totals` would leave once the rest of this month's rent has come in.
 pub view RentDue(house: Standing, totals: Totals, opening: Str) {
-  live with_rent = Totals { ..totals, rent: totals.rent + house.rent_due }
+  live with_rent = totals.with_rent(house.rent_due, house.terms.fee_rate)
 
   if house.rent_due > 0 {
     <p class="muted rent-due">
