@@ -1,5 +1,6 @@
 import test_tabs { css }
 import server/scenarios { anonymous, start }
+import ../share/money { Amount }
 import ./book { day }
 import ./main { play }
 import ./office { Office, office_with_rent, open_office, sum_lines, terms_for }
@@ -110,6 +111,25 @@ test "each part of a house's bar is as wide as its amount" with scenarios, test_
     })
 
     expect drawn == ["25% from 0%", "20% from 25%", "12.5% from 45%", "42.5% from 57.5%"]
+  })
+}
+
+test "the bar's key says how much of the reserve or the repairs is covered"
+    with scenarios, test_tabs {
+  play(() => {
+    firm = open_office()
+    firm.approve(firm.propose("Roof", 1_400))
+    var keys = List<Text>()
+    for amount in [Amount(300), 800, 800] {
+      firm.collect(amount, note: "Check {keys.size}")
+      keys.push(firm.ann.open_tab("/").texts(css("figcaption span")).join(" | "))
+    }
+
+    expect keys == [
+      "Reserve $300.00 of $500.00 | Short $1,600.00",
+      "Reserve $500.00 | Repairs $600.00 of $1,400.00 | Short $800.00",
+      "Reserve $500.00 | Repairs $1,400.00",
+    ]
   })
 }
 

@@ -183,7 +183,7 @@ test "a quote that the house can't afford shows its shortfall, and is declined" 
     tab.click("Review Roof")
     expect tab.texts(css(".outlook strong")) == ["$1,500.00", "$0.00"]
     expect tab.texts(css(".if-approved figcaption span"))
-      == ["Reserve $500.00", "Repairs $1,500.00", "Short $2,100.00"]
+      == ["Reserve $500.00", "Repairs $1,500.00 of $3,600.00", "Short $2,100.00"]
     expect tab.has_text(css(".verdict"), "takes $1,500.00 off March's payout")
     expect tab.has_text(css(".verdict"), "$2,100.00 short. 2 months' rent would cover that")
     expect tab.has_text(css(".puts-on-hold"), "You've requested $300.00, but nothing could be")

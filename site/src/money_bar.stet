@@ -10,15 +10,16 @@ table Purpose | label: Str {
   shortfall   | "Short"
 }
 
-data Share { key purpose: Purpose, amount: Usd }
+// `needed` is what there should be, where the money in hand may not stretch to that.
+data Share { key purpose: Purpose, amount: Usd, needed: Usd = 0 }
 
 // Money fills the reserve first, then the approved repairs, and then the payouts that are waiting.
 fn shares_of(totals: Totals) -> List<Share> {
   in_hand = max(0, totals.balance())
   in_reserve = min(in_hand, totals.reserve)
   shares = [
-    Share { purpose: :reserve, amount: in_reserve },
-    Share { purpose: :repairs, amount: min(in_hand - in_reserve, totals.quotes) },
+    Share { purpose: :reserve, amount: in_reserve, needed: totals.reserve },
+    Share { purpose: :repairs, amount: min(in_hand - in_reserve, totals.quotes), needed: totals.quotes },
     Share { purpose: :requested, amount: min(totals.sendable(), totals.requested) },
     Share { purpose: :available, amount: totals.available() },
     Share { purpose: :shortfall, amount: totals.shortfall() },
@@ -49,6 +50,7 @@ pub view MoneyBar(totals: Totals) {
       for share in @shares {
         <span class="for-{share.purpose.name}">
           "{share.purpose.label} " <b>{dollars(share.amount)}</b>
+          if share.amount < share.needed { " of {dollars(share.needed)}" }
         </span>
       }
     </figcaption>
