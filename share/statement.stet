@@ -1,13 +1,27 @@
 // A year's statement for a house, which has all the money that really moved.
 import time { Date }
+import ./cost_kind { CostKind }
 import ./money { Usd }
 
-pub table Kind | label: Str {
-  rent         | "Rent"
-  top_up       | "Top-up"
-  fee | "Management fee"
-  bill         | "Repair bill"
-  payout       | "Payout"
+pub type Kind = rent | top_up | fee | cost(CostKind) | bill | payout
+
+pub table Kind.label(self) -> Str {
+  :rent => "Rent"
+  :top_up => "Top-up"
+  :fee => "Management fee"
+  :cost(kind) => kind.label
+  :bill => "Repair bill"
+  :payout => "Payout"
+}
+
+// Within a day, money that came in is listed before money that went out.
+table Kind.place_in_day(self) -> Int {
+  :rent => 0
+  :top_up => 1
+  :fee => 2
+  :cost(_) => 3
+  :bill => 4
+  :payout => 5
 }
 
 // `amount` is below zero for money that went out.
@@ -17,10 +31,9 @@ pub data Line { movement: Movement, balance: Usd }
 
 pub data Statement { opening: Usd, lines: List<Line>, closing: Usd }
 
-// Within a day, money that came in is listed before money that went out.
 pub fn for_year(movements: [Movement], year: Int) -> Statement {
   opening = movements.filter(it => it.date.year < year).sum(it => it.amount)
-  in_order = movements.filter(it => it.date.year == year).sorted_by(it => (it.date, Int(it.kind)))
+  in_order = movements.filter(it => it.date.year == year).sorted_by(it => (it.date, it.kind.place_in_day()))
   var balance = opening, lines = List<Line>()
   for movement in in_order {
     balance += movement.amount

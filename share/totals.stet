@@ -6,6 +6,7 @@ pub data Totals {
   rent: Usd = 0,  // all that the tenant paid, before fees
   top_ups: Usd = 0,
   fees: Usd = 0,
+  costs: Usd = 0,
   bills: Usd = 0,
   sent: Usd = 0,       // payouts that have gone to the owner
   requested: Usd = 0,  // payouts that are waiting to go
@@ -14,7 +15,7 @@ pub data Totals {
 }
 
 // The money that the manager has in hand for the house.
-pub fn Totals.balance(self) -> Usd { @rent + @top_ups - @fees - @bills - @sent }
+pub fn Totals.balance(self) -> Usd { @rent + @top_ups - @fees - @costs - @bills - @sent }
 
 pub fn Totals.held(self) -> Usd { @reserve + @quotes }
 
@@ -35,7 +36,7 @@ pub fn Totals.with_rent(self, rent: AmountOrZero, rate: FeeRate) -> Totals {
 pub proof fn offers_just_what_is_spare(totals: Totals) {
   require totals.requested >= 0
 
-  spec money_in = totals.rent + totals.top_ups - totals.fees
+  spec money_in = totals.rent + totals.top_ups - totals.fees - totals.costs
   spec spoken_for = totals.bills + totals.sent + totals.requested + totals.reserve + totals.quotes
   claim totals.available() == if money_in > spoken_for { money_in - spoken_for } else { 0 }
   claim totals.available() == 0 or totals.shortfall() == 0

@@ -3,8 +3,9 @@ import server/scenarios { TestClient, anonymous }
 import server/two_worlds
 import ./account { joined, signed_in }
 import ./main { play }
-import ./office { Office, open_office, payment_of, rent_call, terms_for }
+import ./office { Office, cost_of, open_office, payment_of, rent_call, terms_for }
 import ./people { invited }
+import ./costs { NewCost }
 import ./houses
 import ./payouts
 
@@ -76,6 +77,8 @@ fn try_to_record_rent(outsiders: [TestClient], id: Str) {
 
 const only_for_managers: List<Text> = [
   "/_calls/people/*",
+  "/_calls/costs/record",
+  "/_calls/costs/void",
   "/_calls/houses/add",
   "/_calls/houses/change",
   "/_calls/houses/remove",
@@ -116,7 +119,9 @@ fn set_up_users(name: Str) -> Customer {
 
 fn fill_book(firm: Office, name: Str) {
   firm.top_up(5)
-  firm.collect(2_000)
+  firm.set_rate(8)
+  firm.collect(2_000, note: "{name}'s tenant")
+  firm.pay(NewCost { ..cost_of(60), payee: "{name}'s county" })
   firm.ann.send(Server.payouts.request(firm.elm, 10))
   firm.draw(20)
   firm.manager.send(Server.payouts.send(firm.elm, 1, "To {name}'s bank"))

@@ -3,6 +3,7 @@
 import time { Date, YearMonth }
 import server/store
 import ../share/calendar { month_of }
+import ../share/cost_kind { CostKind }
 import ../share/money { Amount, AmountOrZero, Usd }
 import ../share/totals { Totals }
 
@@ -16,6 +17,7 @@ pub data Book {
   receipts: List<Receipt> = [],
   repairs: List<Repair> = [],
   payouts: List<Payout> = [],
+  costs: List<Cost> = [],
 }
 
 // ## Money that came in
@@ -43,6 +45,21 @@ pub fn Receipt.as_top_up(self) -> Usd {
 
 pub fn Receipt.fee_taken(self) -> Usd {
   if @is_void { 0 } else { @fee }
+}
+
+// ## Running costs
+
+pub data Cost {
+  kind: CostKind,
+  payee: Name,
+  amount: Amount,
+  date: Date,
+  note: Note = "",
+  is_void: Bool = false,
+}
+
+pub fn Cost.paid(self) -> Usd {
+  if @is_void { 0 } else { @amount }
 }
 
 // ## Repairs
@@ -113,7 +130,7 @@ pub spec fn Payout.awaits_transfer(self) -> Bool {
 pub fn Book.totals(self) -> Totals {
   claim result.rent.units + result.top_ups.units == @cents_received()
   claim result.top_ups.units == @cents_topped_up()
-  claim result.fees.units == @cents_in_fees()
+  claim result.fees.units == @cents_in_fees() and result.costs.units == @cents_in_costs()
   claim result.bills.units == @cents_billed() and result.quotes.units == @cents_quoted()
   claim result.sent.units == @cents_sent()
   claim result.sent.units + result.requested.units == @cents_promised()
@@ -126,6 +143,7 @@ pub fn Book.totals(self) -> Totals {
     rent: @receipts.sum(receipt => receipt.as_rent()),
     top_ups: @receipts.sum(receipt => receipt.as_top_up()),
     fees: @receipts.sum(receipt => receipt.fee_taken()),
+    costs: @costs.sum(cost => cost.paid()),
     bills: @repairs.sum(repair => repair.billed()),
     sent: @payouts.sum(payout => payout.paid()),
     requested: @payouts.sum(payout => payout.waiting()),
@@ -138,6 +156,7 @@ pub fn Book.totals(self) -> Totals {
 pub fn Book.is_blank(self) -> Bool {
   @payouts.is_empty()
     and @receipts.all(receipt => receipt.is_void)
+    and @costs.all(cost => cost.is_void)
     and @repairs.all(repair => repair.stage is :withdrawn | :declined)
 }
 
@@ -183,8 +202,12 @@ pub spec fn Book.cents_in_fees(self) -> Int {
   @receipts.sum(receipt => if receipt.is_void { 0 } else { receipt.fee.units })
 }
 
-// What was received, less what goes to the office.
-pub spec fn Book.cents_net(self) -> Int { @cents_received() - @cents_in_fees() }
+pub spec fn Book.cents_in_costs(self) -> Int {
+  @costs.sum(cost => if cost.is_void { 0 } else { cost.amount.units })
+}
+
+// What was received, less the fees and the running costs.
+pub spec fn Book.cents_net(self) -> Int { @cents_received() - @cents_in_fees() - @cents_in_costs() }
 
 pub spec fn Book.cents_promised(self) -> Int {
   @payouts.sum(payout => if payout.status is :canceled(_) { 0 } else { payout.amount.units })

@@ -2,7 +2,7 @@
 // book before and after, and doesn't know which mutation was called.
 import ../share/fee { FeeRate, fee_on, is_fee_on }
 import ../share/money { Usd }
-import ./book { Book, Move, Payout, Receipt, Repair, Stage }
+import ./book { Book, Cost, Move, Payout, Receipt, Repair, Stage }
 
 // A payout has to be covered when it's requested, and again when it's sent.
 pub fn payouts_are_covered(before: Book, after: Book) -> Bool {
@@ -12,7 +12,7 @@ pub fn payouts_are_covered(before: Book, after: Book) -> Bool {
       and (if after.cents_sent() > before.cents_sent() { after.cents_spare() >= 0 }))
 
   totals = after.totals()
-  net = totals.rent + totals.top_ups - totals.fees
+  net = totals.rent + totals.top_ups - totals.fees - totals.costs
   left = net - totals.bills - totals.sent - totals.reserve - totals.quotes
   is_requesting = after.payouts.size > before.payouts.size
   is_sending = totals.sent > before.totals().sent
@@ -139,6 +139,7 @@ fn move_between(old_stage: Stage?, new_stage: Stage) -> Move {
 
 pub fn keeps_its_entries(before: Book, after: Book) -> Bool {
   all_kept(before.receipts, after.receipts, is_same_receipt)
+    and all_kept(before.costs, after.costs, is_same_cost)
     and all_kept(before.repairs, after.repairs, is_same_repair)
     and all_kept(before.payouts, after.payouts, is_same_payout)
 }
@@ -157,6 +158,10 @@ fn all_kept<T>(before: [T], after: [T], is_same: pure fn(T, T) -> Bool) -> Bool 
 
 fn is_same_receipt(before: Receipt, after: Receipt) -> Bool {
   after == before or after == Receipt { ..before, is_void: true }
+}
+
+fn is_same_cost(before: Cost, after: Cost) -> Bool {
+  after == before or after == Cost { ..before, is_void: true }
 }
 
 // Its history is the only record of who approved it, and of a bill's earlier amounts.
@@ -184,6 +189,7 @@ pub fn needs_a_manager(before: Book, after: Book) -> Bool {
   moves_a_repair(before, after, as_owner: false)
     or after.reserve != before.reserve
     or after.receipts != before.receipts
+    or after.costs != before.costs
     or count_sent(after) != count_sent(before)
     or count_to_transfer(after) != count_to_transfer(before)
 }

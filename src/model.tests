@@ -4,10 +4,11 @@ import server/scenarios
 import ../share/fee { FeeRate }
 import ../share/money { Usd }
 import ../share/statement
+import ./costs { NewCost }
 import ./houses { Terms }
 import ./main { play }
 import ./movements
-import ./office { Office, confirming, office_with_rent, payment_of, terms_for }
+import ./office { Office, confirming, cost_of, office_with_rent, payment_of, terms_for }
 import ./overview
 import ./payouts
 import ./receipts
@@ -21,6 +22,8 @@ type Action =
   | collect(Lots)
   | top_up(Lots)
   | bounce
+  | pay(Lots)
+  | void_cost
   | approve(Lots)
   | decline(Lots)
   | bill(Lots)
@@ -44,6 +47,8 @@ data Model {
   receipt_count: Int = 1,
   received: List<(Int, Usd)> = [(0, 1_840)],                      // less their fees
   rent: Map<Int, Usd> = Map.of([0], number => (number, usd(8))),  // March's, by receipt
+  cost_count: Int = 0,
+  paid: List<(Int, Usd)> = [],
   approved: List<(Int, Usd)> = [],
   quotes: Map<Int, Usd> = Map(),  // of every repair that was ever approved
   billed: List<(Int, Usd)> = [],
@@ -85,6 +90,17 @@ fn Model.act(edit self, firm: Office, action: Action) {
       manager.send(Server.receipts.void(elm, number))
       _ = @rent.swap_remove(number)
       @cash -= amount
+    }
+    :pay(size) => {
+      firm.pay(NewCost { ..cost_of(usd(size)), note: "Bill {@cost_count}" })
+      @paid.push((@cost_count, usd(size)))
+      @cost_count += 1
+      @cash -= usd(size)
+    }
+    :void_cost => {
+      (number, amount) = @paid.pop() else return
+      manager.send(Server.costs.void(elm, number))
+      @cash += amount
     }
     :approve(size) => {
       number = firm.propose("Job {@quotes.size}", usd(size))

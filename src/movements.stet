@@ -3,7 +3,7 @@ import server/backend { User }
 import ../share/money { dollars }
 import ../share/statement { Kind, Movement }
 import ./access
-import ./book { Book, Payout, Receipt, Repair }
+import ./book { Book, Cost, Payout, Receipt, Repair }
 import ./state { State }
 
 export query list(user: User, db: State, id: Text) -> List<Movement> {
@@ -13,6 +13,7 @@ export query list(user: User, db: State, id: Text) -> List<Movement> {
 fn all_in(ledger: Book) -> List<Movement> {
   ledger.receipts.filter_map(of_receipt)
     + ledger.receipts.filter_map(of_fee)
+    + ledger.costs.filter_map(of_cost)
     + ledger.repairs.filter_map(of_repair)
     + ledger.payouts.filter_map(of_payout)
 }
@@ -27,6 +28,11 @@ fn of_fee(receipt: Receipt) -> Movement? {
   if receipt.fee_taken() == 0 { return none }
   detail: Text = "On {dollars(receipt.amount)} of rent"
   Movement { date: receipt.date, kind: :fee, detail, amount: -receipt.fee }
+}
+
+fn of_cost(cost: Cost) -> Movement? {
+  if cost.is_void { return none }
+  Movement { date: cost.date, kind: :cost(cost.kind), detail: cost.payee, amount: -cost.amount }
 }
 
 fn of_repair(repair: Repair) -> Movement? {

@@ -8,6 +8,7 @@ import ../share/refusals
 import ../share/totals { Totals }
 import ./account { signed_in }
 import ./book { Proposal, bill_of, day, month }
+import ./costs { NewCost }
 import ./houses { Terms }
 import ./people { invited }
 import ./receipts { Payment, Warning }
@@ -81,6 +82,12 @@ pub fn rent_call(id: Str, changes_seen: Int, amount: Amount, note: Str = "") -> 
 pub fn payment_of(amount: Amount, note: Str = "") -> Payment {
   Payment { amount, date: day("2027-03-01"), note }
 }
+
+pub fn cost_of(amount: Amount) -> NewCost {
+  NewCost { kind: :property_tax, payee: "Lake County", amount, date: day("2027-03-01") }
+}
+
+pub fn Office.pay(self, cost: NewCost) { @manager.send(Server.costs.record(@elm, cost)) }
 
 pub fn Office.draw(self, amount: Amount) {
   @ann.send(Server.payouts.request(@elm, amount, is_another: true))

@@ -17,6 +17,7 @@ pub table News    | subject: Str {
   payout_sent     | "Your payout has been sent"
   payout_canceled | "Your payout has been canceled"
   fee_rate        | "The management fee for your house has changed"
+  cost            | "A running cost has been recorded for your house"
 }
 
 data Letter { owner_id: Text, house_id: Text, subject: Text }

@@ -1,8 +1,9 @@
 import calls { Edit }
 import server/scenarios { Checkpoint, checkpoint, last_as_reply, wait }
+import ./costs
 import ./houses { Terms }
 import ./main { play }
-import ./office { office_with_rent }
+import ./office { cost_of, office_with_rent }
 import ./payouts
 import ./people
 
@@ -27,6 +28,9 @@ test "an owner is mailed about what a manager does, and not about what she does"
     expect mail_after(() => firm.approve(0)) is none
     expect (mail_after(() => firm.bill(0, 600)) else "").starts_with(News.bill.subject)
     expect (mail_after(() => firm.take_back(0)) else "").starts_with(News.bill_taken_back.subject)
+
+    expect (mail_after(() => firm.pay(cost_of(50))) else "").starts_with(News.cost.subject)
+    expect mail_after(() => firm.manager.send(Server.costs.void(firm.elm, 0))) is none
 
     for _ in 0..3 { firm.draw(10) }
     sent = mail_after(() => firm.manager.send(Server.payouts.send(firm.elm, 0, ""))) else ""

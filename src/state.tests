@@ -2,7 +2,7 @@
 // would notice if a rule were weakened or removed.
 import ../share/money { Amount }
 import ./book {
-  Move, Receipt, Repair, Source, Stage, Step, bill_of, busy_book, day, payout_of, rent_of,
+  Cost, Move, Receipt, Repair, Source, Stage, Step, bill_of, busy_book, day, payout_of, rent_of,
   repair_of,
 }
 
@@ -178,6 +178,45 @@ test "a payout isn't requested out of the office's fees" {
   drawn.book.payouts.push(payout_of(amount))
   expect is_allowed("ann", current => current.houses.put("elm", Private("ann", drawn)), house)
     == (amount == 819.5)
+}
+
+fn tax_of(amount: Amount) -> Cost {
+  Cost { kind: :property_tax, payee: "Lake County", amount, date: day("2027-03-01") }
+}
+
+// The house starts with a cost of $100 and another that's voided, so $879.50 can be drawn.
+fn may_write_with_costs(user_id: Str, make_edit: fn(edit Book)) -> Bool {
+  var house = elm_street()
+  house.book.costs = [tax_of(100), Cost { ..tax_of(7), is_void: true }]
+  var edited = house
+  make_edit(edit edited.book)
+  is_allowed(user_id, current => current.houses.put("elm", Private("ann", edited)), house)
+}
+
+test "a payout isn't requested out of what's gone on running costs" {
+  expect may_write_with_costs("ann", it => it.payouts.push(payout_of(879.5)))
+  expect not may_write_with_costs("ann", it => it.payouts.push(payout_of(879.51)))
+}
+
+test "only a manager records or voids a cost" {
+  who = each("ann", "bo", "meg")
+  expect may_write_with_costs(who, it => it.costs.push(tax_of(9_000))) == (who == "meg")
+  expect may_write_with_costs(who, it => { it.costs[0].is_void = true }) == (who == "meg")
+}
+
+test "no cost is erased or rewritten" {
+  expect not may_write_with_costs("meg", it => { it.costs[0].amount = 1 })
+  expect not may_write_with_costs("meg", it => { it.costs[0].kind = :insurance })
+  expect not may_write_with_costs("meg", it => { it.costs[1].is_void = false })
+  expect not may_write_with_costs("meg", it => it.costs.truncate(1))
+
+  is_void = each(false, true)
+  house = House {
+    ..elm_street(),
+    book: Book { reserve: 0, costs: [Cost { ..tax_of(50), is_void }] },
+  }
+
+  expect is_allowed("meg", current => current.houses.remove("elm"), house) == is_void
 }
 
 test "a repair is proposed, then approved, and only then billed" {

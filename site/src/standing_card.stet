@@ -60,6 +60,7 @@ view Sum(totals: Totals) {
     <Line label="Rent collected to date" amount={totals.rent}/>
     if totals.top_ups > 0 { <Line label="Owner's top-ups" amount={totals.top_ups}/> }
     if totals.fees > 0 { <Line label="Management fees" amount={-totals.fees}/> }
+    if totals.costs > 0 { <Line label="Running costs" amount={-totals.costs}/> }
     <Line label="Repair bills" amount={-totals.bills}/>
     <Line label="Payouts sent" amount={-totals.sent}/>
     <Line label="In hand" amount={totals.balance()} class="total"/>

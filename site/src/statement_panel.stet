@@ -47,7 +47,7 @@ fn row_for(number: Int, line: Line) -> Row {
   Movement { date, kind, detail, amount } = line.movement
   Row {
     number,
-    kind: kind.label,
+    kind: kind.label(),
     date: locale.date(date),
     detail,
     amount: dollars(amount),
@@ -77,7 +77,7 @@ fn download(shown: Statement, name: Str) {
   sheet.write_row(["Date", "Entry", "Detail", "Amount (USD)", "In hand (USD)"])
   for line in shown.lines {
     Movement { date, kind, detail, amount } = line.movement
-    sheet.write_row(["{date}", kind.label, detail, "{amount}", "{line.balance}"])
+    sheet.write_row(["{date}", kind.label(), detail, "{amount}", "{line.balance}"])
   }
 
   // Excel needs the byte-order mark to read accented letters.

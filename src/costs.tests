@@ -1,0 +1,112 @@
+import tasks
+import server/scenarios
+import ./book { day }
+import ./houses
+import ./main { play }
+import ./office { Office, cost_of, office_with_rent, open_office }
+import ./payouts
+import ./people { invited }
+
+with scenarios
+
+test "a cost is accepted though it leaves a shortfall, and holds a payout until it's voided" {
+  play(() => {
+    firm = office_with_rent(fee_rate: 8)
+    Office { manager, ann, elm, .. } = firm
+    firm.draw(1_340)
+    firm.pay(cost_of(1_900))
+    expect firm.totals().balance() == -60 and firm.totals().shortfall() == 560
+    expect ann.send(Server.payouts.list(elm))[0].is_on_hold
+    expect manager.send(Server.payouts.send(elm, 0, "")) fails e and e.message.contains("on hold")
+    firm.top_up(560)
+    expect firm.totals().fees == 160 and firm.totals().shortfall() == 0
+
+    for _ in 0..2 { manager.send(Server.costs.void(elm, 0)) }
+    expect ann.send(Server.costs.list(elm)).map(it => it.is_void) == [true]
+    expect firm.totals().balance() == 2_400 and firm.totals().available() == 560
+    manager.send(Server.payouts.send(elm, 0, ""))
+  })
+}
+
+test "a cost is only taken for a repeat if it's just like one that still counts" {
+  play(() => {
+    firm = open_office()
+    tax = NewCost { ..cost_of(1_900), note: "First half" }
+    firm.pay(tax)
+    for same in [
+      tax,
+      NewCost { ..tax, payee: " lake county" },
+      NewCost { ..tax, note: "FIRST HALF " },
+    ] {
+      expect firm.pay(same) fails e and e.message == already_recorded
+    }
+
+    firm.manager.send(Server.costs.void(firm.elm, 0))
+    firm.pay(tax)
+    firm.pay(NewCost { ..tax, kind: :utilities })
+    firm.pay(NewCost { ..tax, payee: "Cook County" })
+    firm.pay(NewCost { ..tax, amount: 1_900.01 })
+    firm.pay(NewCost { ..tax, date: day("2027-02-28") })
+    firm.pay(NewCost { ..tax, note: "Second half" })
+    expect firm.totals().costs == 11_400.01
+  })
+}
+
+test "a cost can't be dated tomorrow, or over ten years back" {
+  play(() => {
+    firm = open_office()
+    for date in ["2027-03-02", "2016-12-31"] {
+      expect firm.pay(NewCost { ..cost_of(1_900), date: day(date) }) fails e and e.kind is :invalid
+    }
+
+    firm.pay(NewCost { ..cost_of(1_900), date: day("2017-01-01") })
+  })
+}
+
+test "an owner can't record or void a cost, and sees only her own houses'" {
+  play(() => {
+    (firm, (bo, _)) = (open_office(), invited("bo"))
+    Office { manager, ann, elm, .. } = firm
+    firm.pay(cost_of(50))
+    expect ann.send(Server.costs.record(elm, cost_of(5))) fails e and e.kind is :forbidden
+    expect ann.send(Server.costs.void(elm, 0)) fails e and e.kind is :forbidden
+    expect bo.send(Server.costs.list(elm)) fails e and e.kind is :not_found
+    expect manager.send(Server.costs.void(elm, each(-1, 1))) fails e and e.kind is :not_found
+    expect ann.send(Server.costs.list(elm)).map(it => it.amount) == [50]
+  })
+}
+
+test "a house with a cost isn't removed until that's voided" {
+  play(() => {
+    firm = open_office()
+    Office { manager, elm, .. } = firm
+    firm.pay(NewCost { ..cost_of(50), kind: :utilities })
+    expect not manager.send(Server.houses.one(elm)).may_remove
+    expect manager.send(Server.houses.remove(elm)) fails e and e.message.contains("has entries")
+    manager.send(Server.costs.void(elm, 0))
+    manager.send(Server.houses.remove(elm))
+  })
+}
+
+test "two managers who record the same cost at once record it once" {
+  play(() => {
+    firm = open_office()
+    managers = [firm.manager, invited("meg", :manager).0]
+    same_cost = Server.costs.record(firm.elm, cost_of(400))
+    simulate(only: [], () => _ = tasks.map_index(2, i => managers[i].post_call(same_cost)))
+    expect firm.totals().costs == 400
+  })
+}
+
+test "a payout that's sent as a cost arrives either goes first or is put on hold" {
+  play(() => {
+    firm = office_with_rent(fee_rate: 8)
+    firm.draw(1_340)
+    both = [Server.costs.record(firm.elm, cost_of(1)), Server.payouts.send(firm.elm, 0, "")]
+    simulate(only: [], () => {
+      replies = tasks.map_index(2, i => firm.manager.post_call(both[i]))
+      is_held = replies[1].contains("can only spare $1,339.00")
+      expect firm.totals().costs == 1 and firm.totals().sent == if is_held { 0 } else { 1_340 }
+    })
+  })
+}
