@@ -1,11 +1,13 @@
 import tasks
-import server/scenarios
+import test_tabs { css }
+import server/scenarios { becomes_true }
 import ./book { day }
 import ./houses
 import ./main { play }
-import ./office { Office, cost_of, office_with_rent, open_office }
+import ./office { Office, cost_of, office_with_rent, open_office, sum_lines, table_rows }
 import ./payouts
 import ./people { invited }
+import ./repairs
 
 with scenarios
 
@@ -108,5 +110,56 @@ test "a payout that's sent as a cost arrives either goes first or is put on hold
       is_held = replies[1].contains("can only spare $1,339.00")
       expect firm.totals().costs == 1 and firm.totals().sent == if is_held { 0 } else { 1_340 }
     })
+  })
+}
+
+// ## Through the page
+
+test "a manager records a cost and voids it, and its owner sees both" with test_tabs {
+  play(() => {
+    firm = office_with_rent(fee_rate: 8)
+    desk = firm.manager.open_tab("/houses/{firm.elm}?tab=costs")
+    expect desk.is_visible("No cost has been recorded yet.")
+    desk.click("Record a cost")
+    expect desk.texts(css(".form-dialog option"))
+      == ["Choose one", "Property tax", "Insurance", "Utilities", "Association dues"]
+    desk.type("Paid to", "Lake County")
+    desk.type("Amount", "1,900")
+    desk.type("Paid on", "2027-02-26")
+    desk.type("Note (optional)", "First half")
+    desk.click("Record")
+    expect desk.count(css(".field-error")) == 1 and firm.totals().costs == 0
+    desk.type("Kind", "Property tax")
+    desk.click("Record")
+
+    tab = firm.ann.open_tab("/houses/{firm.elm}?tab=costs")
+    row = "Property tax | Feb 26, 2027 | Lake County | First half | $1,900.00"
+    expect table_rows(tab) == [row] and not tab.is_visible("Record a cost")
+    expect sum_lines(tab)[1..3] == ["Management fees −$160.00", "Running costs −$1,900.00"]
+    expect sum_lines(tab)[5] == "In hand −$60.00" and sum_lines(tab).last() == "Shortfall −$560.00"
+
+    desk.click("Void $1,900.00")
+    desk.click("Void it")
+    tab.reload()
+    expect table_rows(tab) == ["{row} | Voided"]
+    expect sum_lines(tab)[2..5] == ["Repair bills $0.00", "Payouts sent $0.00", "In hand $1,840.00"]
+  })
+}
+
+test "a cost changes what an owner is shown before approving" with test_tabs {
+  play(() => {
+    firm = office_with_rent(fee_rate: 8)
+    seen = firm.preview(firm.propose("Boiler", 1_000))
+    tab = firm.ann.open_tab("/houses/{firm.elm}")
+    tab.click("Review Boiler")
+    expect tab.texts(css(".outlook strong")) == ["$1,340.00", "$340.00"]
+
+    firm.pay(NewCost { ..cost_of(400), kind: :insurance, payee: "Acme Mutual" })
+    expect firm.ann.send(Server.repairs.approve(firm.elm, seen)) fails e
+      and e.message.starts_with("The figures have changed")
+    expect becomes_true(15s, () => tab.has_text(css(".verdict"), "would be $60.00 short"))
+    expect tab.texts(css(".outlook strong")) == ["$940.00", "$0.00"]
+    expect tab.texts(css(".if-approved figcaption span"))
+      == ["Reserve $500.00", "Repairs $940.00 of $1,000.00", "Short $60.00"]
   })
 }

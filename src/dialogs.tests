@@ -21,6 +21,7 @@ table Dialog | opener: Str            | tab: Str {
   send       | "Send $10.00"          | "payouts"
   rent       | "Record rent"          | "receipts"
   top_up     | "Record a top-up"      | "receipts"
+  cost       | "Record a cost"        | "costs"
   terms      | "Edit house"           | "repairs"
   propose    | "Propose a repair"     | "repairs"
   withdraw   | "Withdraw *"           | "repairs"

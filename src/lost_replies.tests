@@ -2,9 +2,10 @@
 import calls { Seen }
 import test_tabs { BrowserTab, css }
 import server/scenarios { TestClient, kill, start, wait }
+import ./costs
 import ./houses
 import ./main { play }
-import ./office { Office, open_office, payment_of, proposal_of, rent_call, terms_for }
+import ./office { Office, cost_of, open_office, payment_of, proposal_of, rent_call, terms_for }
 import ./overview
 import ./payouts
 import ./receipts
@@ -15,6 +16,7 @@ with scenarios
 table Entry | opener: Str        | submit: Str {
   rent      | "Record rent"      | "Record"
   top_up    | "Record a top-up"  | "Record"
+  cost      | "Record a cost"    | "Record"
   repair    | "Propose a repair" | "Propose"
   payout    | "Request a payout" | "Request"
   house     | "Add a house"      | "Add house"
@@ -42,6 +44,10 @@ fn fill_in(tab: BrowserTab, entry: Entry) {
     tab.type("What needs doing", "Boiler")
     tab.type("Contractor", "Ace Heating")
     tab.type("Quote", "100")
+  } else if entry is :cost {
+    tab.type("Kind", "Property tax")
+    tab.type("Paid to", "Lake County")
+    tab.type("Amount", "100")
   } else if entry is :house {
     tab.type("Address", "7 Oak Lane")
     tab.type(css("[role=combobox]"), "ann")
@@ -58,6 +64,7 @@ fn send_entry(client: TestClient, firm: Office, entry: Entry) {
   match entry {
     :rent => client.send(rent_call(id, 0, 100))
     :top_up => client.send(Server.receipts.record_top_up(id, Seen.of(0), payment_of(100)))
+    :cost => client.send(Server.costs.record(id, cost_of(100)))
     :repair => client.send(Server.repairs.propose(id, proposal_of("Boiler", 100)))
     :payout => client.send(Server.payouts.request(id, 100))
     :house => _ = client.send(Server.houses.add(firm.ann_id, terms_for("7 Oak Lane")))
@@ -67,6 +74,7 @@ fn send_entry(client: TestClient, firm: Office, entry: Entry) {
 fn count_saved(firm: Office, entry: Entry) -> Int {
   match entry {
     :rent | :top_up => firm.ann.send(Server.receipts.list(firm.elm)).size
+    :cost => firm.ann.send(Server.costs.list(firm.elm)).size
     :repair => firm.ann.send(Server.repairs.list(firm.elm)).size
     :payout => firm.ann.send(Server.payouts.list(firm.elm)).size
     :house => firm.ann.send(Server.overview.list()).count(it => it.house.id != firm.elm)
@@ -100,7 +108,7 @@ test "pressing again, after the page has given up on a reply, saves nothing more
     // call.
     expect tab.is_visible(match entry {
       :rent | :top_up => "Your earlier try was saved, so this one wasn't sent. Please check."
-      :repair | :payout | :house =>
+      :cost | :repair | :payout | :house =>
         "That was the same as your earlier try, so it's been saved only once."
     })
   })

@@ -2,8 +2,9 @@ import calls { Seen }
 import test_tabs { css }
 import server/scenarios
 import ./book { day, month }
+import ./costs { NewCost }
 import ./main { play }
-import ./office { Office, office_with_rent, table_rows }
+import ./office { Office, cost_of, office_with_rent, stat_lines, table_rows }
 import ./payouts
 import ./receipts { Payment }
 
@@ -46,5 +47,67 @@ test "an owner reads each year's statement, and downloads one" with scenarios, t
 
     tab.type("Year", "2026")
     expect table_rows(tab) == ["Rent | Dec 31, 2026 | $1,900.00 | $1,900.00"]
+  })
+}
+
+test "a statement and its download have the rent in full, its fee and each cost"
+    with scenarios, test_tabs {
+  play(() => {
+    firm = office_with_rent(fee_rate: 8)
+    firm.pay(NewCost { ..cost_of(400), kind: :insurance, payee: "Acme Mutual" })
+    tab = firm.ann.open_tab("/houses/{firm.elm}?tab=statement")
+    expect stat_lines(tab) == [
+      "Brought forward $0.00",
+      "Rent $2,000.00",
+      "Management fees −$160.00",
+      "Insurance −$400.00",
+      "Repair bills $0.00",
+      "Payouts $0.00",
+      "Left in hand $1,440.00",
+    ]
+    expect table_rows(tab) == [
+      "Rent | Mar 1, 2027 | $2,000.00 | $2,000.00",
+      "Management fee | Mar 1, 2027 | On $2,000.00 of rent | −$160.00 | $1,840.00",
+      "Insurance | Mar 1, 2027 | Acme Mutual | −$400.00 | $1,440.00",
+    ]
+
+    tab.click("Download")
+    expect tab.downloads()[0].text().replace(`"`, "").lines()[1..] == [
+      "2027-03-01,Rent,,2000.00,2000.00",
+      "2027-03-01,Management fee,On $2,000.00 of rent,-160.00,1840.00",
+      "2027-03-01,Insurance,Acme Mutual,-400.00,1440.00",
+    ]
+  })
+}
+
+test "each year totals its own fees and kinds of cost, without what's voided"
+    with scenarios, test_tabs {
+  play(() => {
+    firm = office_with_rent(fee_rate: 8)
+    early = Payment { amount: 1_000, date: day("2026-12-31") }
+    firm.manager.send(Server.receipts.record_rent(firm.elm, Seen.of(1), month("2027-01"), early))
+    firm.manager.send(Server.receipts.void(firm.elm, 0))
+    firm.pay(NewCost { ..cost_of(7), kind: :insurance })
+    firm.manager.send(Server.costs.void(firm.elm, 0))
+    firm.pay(NewCost { ..cost_of(300), date: day("2026-06-01") })
+    firm.pay(NewCost { ..cost_of(11), kind: :association_dues })
+    firm.pay(NewCost { ..cost_of(20), kind: :utilities })
+    firm.pay(NewCost { ..cost_of(25), kind: :utilities })
+
+    tab = firm.ann.open_tab("/houses/{firm.elm}?tab=statement")
+    expect stat_lines(tab)[..5] == [
+      "Brought forward $620.00",
+      "Rent $0.00",
+      "Management fees $0.00",
+      "Utilities −$45.00",
+      "Association dues −$11.00",
+    ]
+    tab.type("Year", "2026")
+    expect stat_lines(tab)[1..5] == [
+      "Rent $1,000.00",
+      "Management fees −$80.00",
+      "Property tax −$300.00",
+      "Repair bills $0.00",
+    ]
   })
 }

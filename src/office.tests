@@ -153,6 +153,12 @@ pub fn sum_lines(tab: BrowserTab, within: Str = ".standing") -> List<Text> {
   List.filled_by(labels.size, i => "{labels[i]} {amounts[i]}")
 }
 
+// The figures in a row of stats, such as "Rent $5.00".
+pub fn stat_lines(tab: BrowserTab) -> List<Text> {
+  (labels, amounts) = (tab.texts(css(".stats dt")), tab.texts(css(".stats dd")))
+  List.filled_by(labels.size, i => "{labels[i]} {amounts[i]}")
+}
+
 pub fn open_on_phone(client: TestClient, address: Str) -> BrowserTab {
   phone = client.open_tab(address)
   phone.resize(375, 667)

@@ -4,6 +4,8 @@ import widgets/tabs
 import ../../share/fee { percent }
 import ../../share/money { dollars }
 import ../../src/houses { Standing }
+import ./cost_form { CostForm }
+import ./costs_table { CostsTable }
 import ./house_forms { TermsForm }
 import ./layout { Shell }
 import ./payout_forms { RequestButton }
@@ -16,6 +18,7 @@ import ./standing_card { StandingCard }
 import ./statement_panel { StatementPanel }
 import ./wording { payee_of }
 import ../../src/account
+import ../../src/costs
 import ../../src/receipts
 import ../../src/payouts
 import ../../src/repairs
@@ -24,6 +27,7 @@ import ../../src/movements
 table Tab   | label: Str {
   repairs   | "Repairs"
   receipts  | "Money in"
+  costs | "Costs"
   payouts   | "Payouts"
   statement | "Statement"
 }
@@ -32,6 +36,7 @@ view HouseScreen(id: Text, edit tab: Tab = :repairs) at "/houses/{id}" in Shell 
   live house = await Server.houses.one(id)
   live all_repairs = await Server.repairs.list(id)
   live all_receipts = await Server.receipts.list(id)
+  live all_costs = await Server.costs.list(id)
   live all_payouts = await Server.payouts.list(id)
   live all_movements = await Server.movements.list(id)
   live emails = await Server.account.emails()
@@ -56,6 +61,7 @@ view HouseScreen(id: Text, edit tab: Tab = :repairs) at "/houses/{id}" in Shell 
       match @tab {
         :repairs => <RepairList house={@house} all={@all_repairs}/>
         :receipts => <ReceiptsTable house={@house} all={@all_receipts}/>
+        :costs => <CostsTable house={@house} all={@all_costs}/>
         :payouts => <PayoutsTable
           house={@house}
           payee={payee_of(@house, @emails)}
@@ -94,7 +100,7 @@ view Heading(house: Standing) {
   }
 }
 
-type Entry = rent | top_up | repair
+type Entry = rent | top_up | repair | cost
 
 view ManagerButtons(house: Standing) {
   var adding: Entry? = none
@@ -102,10 +108,12 @@ view ManagerButtons(house: Standing) {
   <button class.primary={not house.may_draw} on.click={@adding = :rent}>"Record rent"</button>
   <button on.click={@adding = :repair}>"Propose a repair"</button>
   <button on.click={@adding = :top_up}>"Record a top-up"</button>
+  <button on.click={@adding = :cost}>"Record a cost"</button>
   if @adding == :rent {
     <RentForm key={house.id} house={house} on.close={@adding = none}/>
   }
   if @adding == :repair { <ProposalForm house={house} on.close={@adding = none}/> }
+  if @adding == :cost { <CostForm key={house.id} house={house} on.close={@adding = none}/> }
   if @adding == :top_up {
     <TopUpForm key={house.id} house={house} on.close={@adding = none}/>
   }

@@ -3,11 +3,11 @@ import fields
 import locale
 import time { Date }
 import extra/data_table { column }
-import widgets/dialog
-import ../../share/money { Usd, dollars }
+import ../../share/money { Usd }
 import ../../src/book { Receipt }
 import ../../src/houses { Standing }
 import ../../src/receipts
+import ./entry_cells { EntryAmount, VoidButton }
 import ./wording { month_and_year }
 
 data Row { number: Int, date: Date, title: Text, note: Text, amount: Usd, fee: Usd?, is_void: Bool }
@@ -43,33 +43,17 @@ pub view ReceiptsTable(house: Standing, all: [Receipt]) {
         "amount" => <EntryAmount amount={row.amount} is_void={row.is_void}/>
         "fee" => if row.fee is some(fee) { <EntryAmount amount={fee} is_void={row.is_void}/> }
         "date" => "{locale.date(row.date)}"
-        "actions" => <VoidButton house={house} row={row}/>
+        "actions" => <VoidButton
+          noun="receipt"
+          when="it was a mistake, or the payment bounced"
+          amount={row.amount}
+          is_void={row.is_void}
+          may_void={house.may_manage}
+          on.void={await Server.receipts.void(house.id, row.number)}
+        />
         else => "{@table.cell_text(row, field)}"
       }
     }
   </data_table.Table>
   if @table.page_count > 1 { <data_table.Footer table={@table}/> }
-}
-
-view EntryAmount(amount: Usd, is_void: Bool) {
-  if is_void { <del>{dollars(amount)}</del> } else { {dollars(amount)} }
-}
-
-view VoidButton(house: Standing, row: Row) {
-  fn void() {
-    question = "Void this receipt for {dollars(row.amount)}?"
-    detail =
-      "Do this if it was a mistake, or the payment bounced. It stays listed, but no longer counts."
-    if await dialog.confirm(question, detail: detail, accept: "Void it", is_destructive: true) {
-      await Server.receipts.void(house.id, row.number)
-    }
-  }
-
-  if row.is_void {
-    <span class="badge">"Voided"</span>
-  } else if house.may_manage {
-    <button class="small" aria-label="Void {dollars(row.amount)}" on.click={await void()}>
-      "Void"
-    </button>
-  }
 }

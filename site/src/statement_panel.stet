@@ -4,6 +4,7 @@ import fields
 import icons { Icon }
 import locale
 import extra/data_table { column }
+import ../../share/cost_kind { CostKind }
 import ../../share/money { dollars }
 import ../../share/statement { Line, Movement, Statement }
 import ../../src/houses { Standing }
@@ -30,6 +31,9 @@ pub view StatementPanel(house: Standing, all: [Movement]) {
       <Stat label="Rent" amount={@shown.total(:rent)}/>
       if @shown.total(:top_up) > 0 { <Stat label="Top-ups" amount={@shown.total(:top_up)}/> }
       <Stat label="Management fees" amount={@shown.total(:fee)}/>
+      for kind in CostKind.all if @shown.total(:cost(kind)) < 0 {
+        <Stat label={kind.label} amount={@shown.total(:cost(kind))}/>
+      }
       <Stat label="Repair bills" amount={@shown.total(:bill)}/>
       <Stat label="Payouts" amount={@shown.total(:payout)}/>
       <Stat label="Left in hand" amount={@shown.closing}/>
