@@ -79,6 +79,7 @@ const only_for_managers: List<Text> = [
   "/_calls/people/*",
   "/_calls/costs/record",
   "/_calls/costs/void",
+  "/_calls/fee_list/*",
   "/_calls/houses/add",
   "/_calls/houses/change",
   "/_calls/houses/remove",

@@ -4,6 +4,7 @@ import server/http
 import ./account
 import ./account_mail
 import ./costs
+import ./fee_list
 import ./houses
 import ./movements
 import ./overview
@@ -26,6 +27,7 @@ pub fn config() -> http.Config {
 pub fn add(edit router: backend.Router) {
   account.add_routes(edit router)
   costs.add_routes(edit router)
+  fee_list.add_routes(edit router)
   houses.add_routes(edit router)
   movements.add_routes(edit router)
   overview.add_routes(edit router)

@@ -4,6 +4,7 @@ import calls { CallError }
 import site
 import ./layout { Layout, Porch }
 import ./account_screen
+import ./fees_screen
 import ./home_screen
 import ./house_screen
 import ./people_screen

@@ -47,6 +47,9 @@ pub view Shell(children: view()) in Layout {
           <Icon name={icons.house}/>"Houses"
         </a>
         if @is_manager {
+          <a href="/fees" aria-current={if @section == "fees" { "page" }}>
+            <Icon name={icons.percent}/>"Fees"
+          </a>
           <a href="/people" aria-current={if @section == "people" { "page" }}>
             <Icon name={icons.users}/>"People"
           </a>
