@@ -6,22 +6,22 @@ import ./money { Usd }
 pub type Kind = rent | top_up | fee | cost(CostKind) | bill | payout
 
 pub table Kind.label(self) -> Str {
-  :rent => "Rent"
-  :top_up => "Top-up"
-  :fee => "Management fee"
+  :rent       => "Rent"
+  :top_up     => "Top-up"
+  :fee        => "Management fee"
   :cost(kind) => kind.label
-  :bill => "Repair bill"
-  :payout => "Payout"
+  :bill       => "Repair bill"
+  :payout     => "Payout"
 }
 
 // Within a day, money that came in is listed before money that went out.
 table Kind.place_in_day(self) -> Int {
-  :rent => 0
-  :top_up => 1
-  :fee => 2
+  :rent    => 0
+  :top_up  => 1
+  :fee     => 2
   :cost(_) => 3
-  :bill => 4
-  :payout => 5
+  :bill    => 4
+  :payout  => 5
 }
 
 // `amount` is below zero for money that went out.
@@ -33,7 +33,8 @@ pub data Statement { opening: Usd, lines: List<Line>, closing: Usd }
 
 pub fn for_year(movements: [Movement], year: Int) -> Statement {
   opening = movements.filter(it => it.date.year < year).sum(it => it.amount)
-  in_order = movements.filter(it => it.date.year == year).sorted_by(it => (it.date, it.kind.place_in_day()))
+  in_order =
+    movements.filter(it => it.date.year == year).sorted_by(it => (it.date, it.kind.place_in_day()))
   var balance = opening, lines = List<Line>()
   for movement in in_order {
     balance += movement.amount

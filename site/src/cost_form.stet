@@ -10,6 +10,7 @@ pub view CostForm(house: Standing, on.close) {
   <FormDialog title="Record a cost" about={house.terms.address} on.close={on.close()}>
     <form
       on.submit={
+        // allow(unchecked-edit): This adds a cost, and its date is only a suggestion.
         await Server.costs.record(house.id, form)
         toasts.show("The cost is recorded.", kind: :success)
         on.close()

@@ -9,7 +9,15 @@ import ../../src/costs
 import ../../src/houses { Standing }
 import ./entry_cells { EntryAmount, VoidButton }
 
-data Row { number: Int, kind: Text, date: Date, payee: Text, note: Text, amount: Usd, is_void: Bool }
+data Row {
+  number: Int,
+  kind: Text,
+  date: Date,
+  payee: Text,
+  note: Text,
+  amount: Usd,
+  is_void: Bool,
+}
 
 Row is fields.Fields
 

@@ -19,6 +19,8 @@ pub view VoidButton(noun: Str, when: Str, amount: Usd, is_void: Bool, may_void: 
   if is_void {
     <span class="badge">"Voided"</span>
   } else if may_void {
-    <button class="small" aria-label="Void {dollars(amount)}" on.click={await void()}>"Void"</button>
+    <button class="small" aria-label="Void {dollars(amount)}" on.click={await void()}>
+      "Void"
+    </button>
   }
 }

@@ -27,7 +27,7 @@ import ../../src/movements
 table Tab   | label: Str {
   repairs   | "Repairs"
   receipts  | "Money in"
-  costs | "Costs"
+  costs     | "Costs"
   payouts   | "Payouts"
   statement | "Statement"
 }
@@ -113,7 +113,9 @@ view ManagerButtons(house: Standing) {
     <RentForm key={house.id} house={house} on.close={@adding = none}/>
   }
   if @adding == :repair { <ProposalForm house={house} on.close={@adding = none}/> }
-  if @adding == :cost { <CostForm key={house.id} house={house} on.close={@adding = none}/> }
+  if @adding == :cost {
+    <CostForm key={house.id} house={house} on.close={@adding = none}/>
+  }
   if @adding == :top_up {
     <TopUpForm key={house.id} house={house} on.close={@adding = none}/>
   }

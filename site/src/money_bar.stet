@@ -19,7 +19,11 @@ fn shares_of(totals: Totals) -> List<Share> {
   in_reserve = min(in_hand, totals.reserve)
   shares = [
     Share { purpose: :reserve, amount: in_reserve, needed: totals.reserve },
-    Share { purpose: :repairs, amount: min(in_hand - in_reserve, totals.quotes), needed: totals.quotes },
+    Share {
+      purpose: :repairs,
+      amount: min(in_hand - in_reserve, totals.quotes),
+      needed: totals.quotes,
+    },
     Share { purpose: :requested, amount: min(totals.sendable(), totals.requested) },
     Share { purpose: :available, amount: totals.available() },
     Share { purpose: :shortfall, amount: totals.shortfall() },

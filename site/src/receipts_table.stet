@@ -22,7 +22,15 @@ fn row_for(number: Int, receipt: Receipt) -> Row {
     "Owner's top-up"
   }
 
-  Row { number, date, title, note, amount, fee: if source is :rent(_) { fee } else { none }, is_void }
+  Row {
+    number,
+    date,
+    title,
+    note,
+    amount,
+    fee: if source is :rent(_) { fee } else { none },
+    is_void,
+  }
 }
 
 pub view ReceiptsTable(house: Standing, all: [Receipt]) {
