@@ -32,7 +32,7 @@ pub data Receipt {
   note: Note = "",
   is_void: Bool = false,
   is_confirmed: Bool = false,  // A manager was told that it was more than was due, and went ahead.
-  fee: AmountOrZero = 0,  // This is saved, so that a later rate doesn't change it.
+  fee: AmountOrZero = 0,       // This is saved, so that a later rate doesn't change it.
 }
 
 pub fn Receipt.as_rent(self) -> Usd {
@@ -200,6 +200,23 @@ pub spec fn Book.cents_of_rent_for(self, month: YearMonth) -> Int {
 
 pub spec fn Book.cents_in_fees(self) -> Int {
   @receipts.sum(receipt => if receipt.is_void { 0 } else { receipt.fee.units })
+}
+
+spec fn Receipt.counts_in(self, month: YearMonth) -> Bool {
+  not @is_void and @date.year == month.year and @date.month == month.month
+}
+
+// These two go by the day that the rent came.
+pub spec fn Book.cents_of_rent_in(self, month: YearMonth) -> Int {
+  @receipts.sum(it => if it.counts_in(month) and it.source is :rent(_) {
+    it.amount.units
+  } else {
+    0
+  })
+}
+
+pub spec fn Book.cents_of_fees_in(self, month: YearMonth) -> Int {
+  @receipts.sum(it => if it.counts_in(month) { it.fee.units } else { 0 })
 }
 
 pub spec fn Book.cents_in_costs(self) -> Int {

@@ -27,6 +27,10 @@ export query for_month(
 
 // This goes by the day that the rent came, and not by the month that it pays for.
 fn fees_of(db: State, visible: Visible, month: YearMonth) -> HouseFees {
+  claim result.id == visible.id
+  claim result.rent.units == visible.house.book.cents_of_rent_in(month)
+  claim result.fees.units == visible.house.book.cents_of_fees_in(month)
+
   received = visible.house.book.receipts.filter(receipt => month_of(receipt.date) == month)
   HouseFees {
     id: visible.id,

@@ -5,6 +5,7 @@ import time { YearMonth }
 import server/backend { Now, ServerZone, Staff, Tx, User }
 import ../share/money { Amount }
 import ./book { Bill, Book, Note, Proposal }
+import ./costs { NewCost }
 import ./houses { Terms }
 import ./payouts
 import ./receipts { Payment, Warning }
@@ -24,6 +25,8 @@ pub type StaffCall =
   | record_rent(seen: Seen<Int>, month: YearMonth, payment: Payment, confirmed: Warning?)
   | record_top_up(seen: Seen<Int>, payment: Payment, confirmed: Warning?)
   | void(number: Int)
+  | record_cost(NewCost)
+  | void_cost(number: Int)
   | propose(Proposal)
   | withdraw(number: Int, seen: Seen<Int>, note: Note)
   | enter_bill(number: Int, seen: Seen<Int>, bill: Bill, note: Note)
@@ -64,6 +67,9 @@ pub fn as_staff(
   claim db.houses.differs_only_at(old db.houses, id)
   spec made = if call is :mark_transferred(number) { some(number) } else { none }
   claim keeps_transfers((old db).saved_book(id), db.saved_book(id), made: made)
+  claim if call is not (:change(_) | :remove) {
+    db.saved_house(id)?.fee_rate == (old db).saved_house(id)?.fee_rate
+  }
 
   match call {
     :change(terms) => _ = houses.change(staff, edit db, edit tx, id, terms)
@@ -82,6 +88,8 @@ pub fn as_staff(
     :record_top_up(seen, payment, confirmed) =>
       receipts.record_top_up(staff, edit db, zone, now, id, seen, payment, confirmed: confirmed)
     :void(number) => receipts.void(staff, edit db, id, number)
+    :record_cost(cost) => costs.record(staff, edit db, edit tx, zone, now, id, cost)
+    :void_cost(number) => costs.void(staff, edit db, id, number)
     :propose(proposal) => repairs.propose(staff, edit db, edit tx, zone, now, id, proposal)
     :withdraw(number, seen, note) =>
       repairs.withdraw(staff, edit db, edit tx, zone, now, id, number, seen, note)

@@ -3,7 +3,8 @@ import server/backend { Now, ServerZone, Tx, User }
 import server/private_rows { Private }
 import ../share/statement { Movement }
 import ./access
-import ./book { Receipt }
+import ./book { Cost, Receipt }
+import ./costs
 import ./house_calls { UserCall }
 import ./houses { Standing }
 import ./movements
@@ -15,11 +16,12 @@ import ./roles { Role }
 import ./state { House, State }
 
 // Every query that names a house. Add a case for each new one.
-pub type Query = house | receipts | repairs | payouts | movements
+pub type Query = house | receipts | costs | repairs | payouts | movements
 
 type Reply =
   | house(Standing)
   | receipts(List<Receipt>)
+  | costs(List<Cost>)
   | repairs(List<ListedRepair>)
   | payouts(List<ListedPayout>)
   | movements(List<Movement>)
@@ -28,6 +30,7 @@ fn reply_to(user: User, db: State, zone: ServerZone, now: Now, id: Text, asked: 
   match asked {
     :house => :house(houses.one(user, db, zone, now, id))
     :receipts => :receipts(receipts.list(user, db, id))
+    :costs => :costs(costs.list(user, db, id))
     :repairs => :repairs(repairs.list(user, db, zone, now, id))
     :payouts => :payouts(payouts.list(user, db, id))
     :movements => :movements(movements.list(user, db, id))

@@ -4,10 +4,14 @@
 // claims in place of the exports' code.
 import calls { Edit, Seen }
 import time { Date, YearMonth }
+import unicode
 import server/backend { Now, ServerZone, Staff, Tx, User }
-import ../share/money { Amount }
-import ./book { Bill, Book, Note, Payout, PayoutStatus, Proposal, Receipt, Source }
+import ../share/fee { is_fee_on }
+import ../share/money { Amount, AmountOrZero }
+import ./book { Bill, Book, Cost, Note, Payout, PayoutStatus, Proposal, Receipt, Source }
+import ./costs { NewCost }
 import ./dates { today }
+import ./fee_list { FeeList }
 import ./houses { Standing, Terms }
 import ./overview { Overview }
 import ./payouts
@@ -61,6 +65,7 @@ pub fn remove_house(staff: Staff, edit db: State, id: Text) {
   claim if succeeds {
     before.payouts.size == 0
       and (every receipt in before.receipts { receipt.is_void })
+      and (every cost in before.costs { cost.is_void })
       and (every repair in before.repairs { repair.stage is :declined | :withdrawn })
   }
 
@@ -178,7 +183,16 @@ pub fn collect_rent(staff: Staff, edit db: State, call: Call, month: YearMonth, 
   spec is_over = (old db).saved_house(call.id) is some(house)
     and before.cents_of_rent_for(month) + entry.payment.amount.units > house.monthly_rent.units
   claim if succeeds {
-    adds_just(before, db.saved_book(call.id), :rent(month), entry.payment, is_over)
+    fee = db.saved_book(call.id).receipts[before.receipts.size].fee
+    adds_just(before, db.saved_book(call.id), :rent(month), entry.payment, fee, is_over)
+      and (old db).saved_house(call.id) is some(house)
+      and is_fee_on(fee.units, entry.payment.amount.units, house.fee_rate)
+  }
+
+  // A forecast comes true, if its rent is recorded in one receipt before the rate changes.
+  claim if succeeds and (old db).saved_house(call.id) is some(house) {
+    db.saved_book(call.id).totals()
+      == before.totals().with_rent(entry.payment.amount, house.fee_rate)
   }
 
   claim if is_over and entry.confirmed is none { fails }
@@ -207,7 +221,7 @@ pub fn top_up(staff: Staff, edit db: State, call: Call, entry: Entry) {
   spec before = (old db).saved_book(call.id)
   spec is_over = entry.payment.amount.units > -before.cents_spare()
   claim if succeeds {
-    adds_just(before, db.saved_book(call.id), :top_up, entry.payment, is_over)
+    adds_just(before, db.saved_book(call.id), :top_up, entry.payment, 0, is_over)
   }
 
   claim if is_over and entry.confirmed is none { fails }
@@ -240,7 +254,81 @@ pub fn void_receipt(staff: Staff, edit db: State, id: Text, number: Int) {
       and after.receipts[number].is_void
   }
 
+  // The office keeps no fee on rent that didn't come, and loses no other.
+  claim if succeeds and not before.receipts[number].is_void {
+    db.saved_book(id).cents_in_fees() == before.cents_in_fees() - before.receipts[number].fee.units
+  }
+
   receipts.void(staff, edit db, id, number)
+}
+
+// The office is shown the fees of every house that had rent in that month, and no others.
+pub fn show_fees(staff: Staff, db: State, call: Call, month: YearMonth) -> FeeList {
+  claim if succeeds {
+    every it in result.houses {
+      it.rent.units == db.saved_book(it.id).cents_of_rent_in(month)
+        and it.fees.units == db.saved_book(it.id).cents_of_fees_in(month)
+        and it.rent > 0
+    }
+  }
+
+  claim if succeeds and staff.role >= Role.manager.rank() {
+    if db.saved_book(call.id).cents_of_rent_in(month) > 0 {
+      any it in result.houses { it.id == call.id }
+    }
+  }
+
+  // No house is listed twice, which would have the office pay itself twice.
+  claim if succeeds { result.houses.strictly_sorted((a, b) => a.id < b.id) }
+
+  fee_list.for_month(staff, db, call.zone, call.now, month)
+}
+
+// ## Running costs
+
+pub fn record_cost(staff: Staff, edit db: State, edit tx: Tx, call: Call, cost: NewCost) {
+  spec before = (old db).saved_book(call.id)
+  spec is_a_repeat = any earlier in before.costs {
+    not earlier.is_void
+      and (earlier.kind, earlier.amount, earlier.date) == (cost.kind, cost.amount, cost.date)
+      and unicode.name_key(earlier.payee) == unicode.name_key(cost.payee)
+      and unicode.name_key(earlier.note) == unicode.name_key(cost.note)
+  }
+
+  // The house's money has no say in this.
+  claim if staff.role >= Role.manager.rank() {
+    succeeds
+      == ((old db).houses.row(call.id) is not none
+        and cost.date <= call.date()
+        and cost.date.year >= call.date().year - 10
+        and not is_a_repeat)
+  }
+
+  claim if succeeds {
+    (NewCost { kind, payee, amount, date, note }, after) = (cost, db.saved_book(call.id))
+    after == Book { ..before, costs: after.costs }
+      and after.costs == before.costs + [Cost { kind, payee, amount, date, note }]
+  }
+
+  // The owner is charged just once, and can't draw what the office has spent.
+  claim if succeeds {
+    db.saved_book(call.id).cents_free() == before.cents_free() - cost.amount.units
+  }
+
+  costs.record(staff, edit db, edit tx, call.zone, call.now, call.id, cost)
+}
+
+pub fn void_cost(staff: Staff, edit db: State, id: Text, number: Int) {
+  spec before = (old db).saved_book(id)
+  claim if staff.role >= Role.manager.rank() { succeeds == (0 <= number < before.costs.size) }
+  claim if succeeds {
+    after = db.saved_book(id)
+    after == Book { ..before, costs: after.costs }
+      and after.costs[..]
+        == before.costs.with_item_at(number, Cost { ..before.costs[number], is_void: true })
+  }
+
+  costs.void(staff, edit db, id, number)
 }
 
 // ## Repairs
@@ -359,11 +447,13 @@ spec fn adds_just(
   after: Book,
   source: Source,
   payment: Payment,
+  fee: AmountOrZero,
   is_confirmed: Bool,
 ) -> Bool {
   Payment { amount, date, note } = payment
   after == Book { ..before, receipts: after.receipts }
-    and after.receipts == before.receipts + [Receipt { source, amount, date, note, is_confirmed }]
+    and after.receipts
+      == before.receipts + [Receipt { source, amount, date, note, is_confirmed, fee }]
 }
 
 spec fn settles_just(before: Book, after: Book, number: Int, status: PayoutStatus) -> Bool {

@@ -146,9 +146,7 @@ pub State is saved_state.Stored {
 
     is_owners_own = houses.all_changes(before.houses, (_, old_row, new_row) => {
       old_row?.owner == tx.user_id
-        and house_in(new_row)?.address == house_in(old_row)?.address
-        and house_in(new_row)?.monthly_rent == house_in(old_row)?.monthly_rent
-        and house_in(new_row)?.fee_rate == house_in(old_row)?.fee_rate
+        and keeps_its_terms(old_row, new_row)
         and not book_rules.needs_a_manager(book_in(old_row), book_in(new_row))
     })
 
@@ -171,6 +169,14 @@ pub State is saved_state.Stored {
 fn house_in(row: Private<House>?) -> House? {
   stored = try row
   stored.read(private_rows.read_as(stored.owner))
+}
+
+fn keeps_its_terms(old_row: Private<House>?, new_row: Private<House>?) -> Bool {
+  before = house_in(old_row) else return false
+  after = house_in(new_row) else return false
+  after.address == before.address
+    and after.monthly_rent == before.monthly_rent
+    and after.fee_rate == before.fee_rate
 }
 
 fn address_in(row: Private<House>?) -> Text? { house_in(row).map(it => address_key(it.address)) }
