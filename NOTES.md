@@ -1,12 +1,15 @@
 # Notes
 
 ## Open questions
-None.
+The ticket for deposits leaves three cases open. Each is refused for now, so that a repair still counts as just its quote, its bill or nothing, and no owner is offered money that a contractor has.
+- **May a deposit be more than the quote?** For now, the manager proposes the repair again at its new price, or enters the payment as the bill.
+- **May a bill be less than the deposit?** The app couldn't tell whether the difference had come back. For now, once it has, the manager takes the deposit back, records the part that was kept, and enters the bill.
+- **May a repair be withdrawn while it has a deposit?** For now, the manager takes the deposit back first if it was refunded, or enters it as the bill if the contractor keeps it.
 
 ## Rules that always hold
 Who may do what:
 - An **owner** sees only their own houses, and only those houses' rates, fees and costs. Only they can approve or decline a quote for one, or request a payout from it.
-- A **manager** sees every house. Only a manager can add or change a house, set its reserve or its fee rate, record or void money that came in or a running cost, get the list of fees, propose or withdraw a repair, enter or take back a bill, or mark a payout as sent or its transfer as made. Managers invite owners.
+- A **manager** sees every house. Only a manager can add or change a house, set its reserve or its fee rate, record or void money that came in or a running cost, get the list of fees, propose or withdraw a repair, record or take back a deposit, enter or take back a bill, or mark a payout as sent or its transfer as made. Managers invite owners.
 - An **admin** is a manager who also gives out roles.
 - A manager who owns a house is both, for that house, and may keep its book.
 - The owner or a manager can cancel a payout that hasn't been sent.
@@ -18,6 +21,9 @@ The money:
 - No top-up over the shortfall, and no rent that takes its month above the house's present monthly rent, is saved unless a manager confirmed it. Voided receipts don't count.
 - A payout that's marked as sent is listed as a transfer to make, until a manager says that it's made.
 - A repair counts as its quote or its bill, never both. It counts as nothing until it's approved, or once it's declined or withdrawn.
+- A deposit is a part of its repair's quote, and then of its bill, so it's never more than either, and is never counted on top. It comes off the money in hand, and the rest of the quote stays held.
+- A repair has one deposit at a time, which is only recorded or taken back while the repair is approved and not billed.
+- A house's statement lines, over all years, add up to its money in hand.
 - No repair is billed unless its owner approved it.
 - Taking back a bill leaves the repair counting as just its quote, and never lets a manager approve a repair that its owner didn't. It never reads as an approval.
 - Nobody approves a repair without being shown what it does to this month's payout, and any shortfall. If those figures have changed since, the approval is refused.
@@ -42,10 +48,12 @@ The money:
 - Money is counted for each house, so one's shortfall holds back nothing in another.
 - A waiting payout that no longer fits is on hold. If two wait and only one fits, either may go first.
 - An owner may approve a repair that the house can't afford yet, and a bill may be more than its quote. Either can leave a shortfall, which includes refilling the reserve.
-- To change a quote, a manager withdraws the repair and proposes it again. An owner can't take back an approval, since the work may have begun, but a manager can withdraw the repair until it's billed. After that, the bill can be corrected or taken back.
-- A repair whose bill is taken back is approved again, and can be billed or withdrawn. That's allowed even if it leaves a shortfall, puts a payout on hold, or the same repair has been proposed again since.
+- To change a quote, a manager withdraws the repair and proposes it again. An owner can't take back an approval, since the work may have begun, but a manager can withdraw the repair until it's billed, unless it has a deposit. After that, the bill can be corrected or taken back.
+- A repair whose bill is taken back is approved again, with any deposit that it had, and can be billed or withdrawn as before. That's allowed even if it leaves a shortfall, puts a payout on hold, or the same repair has been proposed again since.
+- A deposit is accepted even if the house is short. Neither recording one nor taking it back changes what can be drawn. One that's taken back stays only in the repair's history, which also has its note.
+- A bill is for the whole job, including any deposit. It may be dated before the deposit.
 - A receipt that was a mistake, or that bounced, is voided. It stays listed, and no longer counts.
-- A receipt, a cost or a bill can't be dated in the future, or more than ten calendar years back. Rent can be for a month as far back as that, or up to the end of next year.
+- A receipt, a cost, a deposit or a bill can't be dated in the future, or more than ten calendar years back. Rent can be for a month as far back as that, or up to the end of next year.
 - If someone else records or voids any of a house's receipts while a manager's form for its rent or a top-up is open, their first press is stopped, in case it's the same payment.
 - A receipt is refused if one that isn't voided has the same kind, month, amount, date and note. So a second, equal payment on one day needs a note of its own. Confirming doesn't get past this.
 - Before confirming, a manager is told how far a top-up is over the shortfall, or how much rent the month has already. If that changes before they answer, they're asked again.
@@ -60,5 +68,6 @@ The money:
 - "Transfers to make" is on every manager's first screen while there are any, in the order that they were marked as sent. "Transfer made" changes no figure or statement, sends no mail, does nothing the second time, and can't be undone. A transfer that the bank rejects just stays listed. Payouts that were sent before transfers were tracked count as made.
 - Anyone can take any name. So wherever a manager is told whom to pay, the owner's email address is beside their name. A step in a repair's history says "(owner)" if it approved or declined, and otherwise "(manager)".
 - A statement and its download show rent in full. Each fee above $0 has a line on its receipt's date, and each cost has one with its kind and payee. The statement totals the year's fees, even at $0, and each kind of cost that the year has.
-- A statement goes by each entry's own date, so voiding a receipt or a cost, or correcting or taking back a bill, changes the statement for that entry's year.
-- An owner is mailed a link when a manager proposes or bills a repair, takes back a bill, sends or cancels a payout, changes the fee rate or records a cost. Adding a house or voiding an entry sends no mail. Managers get no mail, and find what's waiting on their first screen.
+- A deposit has a line in the statement on the day that it was paid, and the bill's line has what was left to pay, even if that's $0. Both count as "Repair bills", there and in the house's sum, where "Approved quotes" is what's still held.
+- A statement goes by each entry's own date, so voiding a receipt or a cost, taking back a deposit, or correcting or taking back a bill, changes the statement for that entry's year.
+- An owner is mailed a link when a manager proposes or bills a repair, takes back a bill, records or takes back a deposit, sends or cancels a payout, changes the fee rate or records a cost. Adding a house or voiding an entry sends no mail. Managers get no mail, and find what's waiting on their first screen.
