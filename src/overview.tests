@@ -63,6 +63,21 @@ test "a manager's first screen has every house, and what's waiting" with test_ta
   })
 }
 
+test "a payout that's on hold has its badge right after its words" with test_tabs {
+  play(() => {
+    firm = office_with_rent()
+    firm.draw(1_400)
+    firm.draw(100)
+    firm.approve(firm.propose("Boiler", 400))
+    tab = firm.manager.open_tab("/")
+    expect tab.texts(css(".to-send p")) == [
+      "$1,400.00 · ann (ann@example.com), since Mar 1 On hold",
+      "$100.00 · ann (ann@example.com), since Mar 1",
+    ]
+    expect tab.texts(css(".to-send p > .badge")) == ["On hold"]
+  })
+}
+
 test "with no houses, each person is told what comes next" with test_tabs {
   play(() => {
     expect signed_in("admin").open_tab("/").is_visible("Invite an owner")

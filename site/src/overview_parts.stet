@@ -45,8 +45,12 @@ pub view PayoutsToSend(all: [Overview], emails: Map<Text, Text>) {
       payee = payee_of(it.house, emails)
       for listed in it.to_send {
         asked = locale.date(listed.payout.requested_on, :month_and_day)
-        <Waiting house={it.house} title="{payee}, since {asked}" amount={listed.payout.amount}>
-          if listed.is_on_hold { <span class="badge danger">"On hold"</span> }
+        <Waiting
+          house={it.house}
+          title="{payee}, since {asked}"
+          amount={listed.payout.amount}
+          is_on_hold={listed.is_on_hold}
+        >
           <WaitingPayoutButtons house={it.house} payee={payee} listed={listed}/>
         </Waiting>
       }
@@ -76,10 +80,13 @@ pub view TransfersToMake(all: [Overview], emails: Map<Text, Text>) {
   </ul>
 }
 
-view Waiting(house: Standing, title: Str, amount: Usd, children: view()) {
+view Waiting(house: Standing, title: Str, amount: Usd, is_on_hold: Bool = false, children: view()) {
   <li>
     <div>
-      <p><b>{dollars(amount)}</b>" · {title}"</p>
+      <p>
+        <b>{dollars(amount)}</b>" · {title}"
+        if is_on_hold { " " <span class="badge danger">"On hold"</span> }
+      </p>
       <small><a href="/houses/{house.id}">{house.terms.address}</a></small>
     </div>
     children()
