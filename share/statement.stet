@@ -3,13 +3,14 @@ import time { Date }
 import ./cost_kind { CostKind }
 import ./money { Usd }
 
-pub type Kind = rent | top_up | fee | cost(CostKind) | bill | payout
+pub type Kind = rent | top_up | fee | cost(CostKind) | deposit | bill | payout
 
 pub table Kind.label(self) -> Str {
   :rent       => "Rent"
   :top_up     => "Top-up"
   :fee        => "Management fee"
   :cost(kind) => kind.label
+  :deposit => "Repair deposit"
   :bill       => "Repair bill"
   :payout     => "Payout"
 }
@@ -20,8 +21,9 @@ table Kind.place_in_day(self) -> Int {
   :top_up  => 1
   :fee     => 2
   :cost(_) => 3
-  :bill    => 4
-  :payout  => 5
+  :deposit => 4
+  :bill    => 5
+  :payout  => 6
 }
 
 // `amount` is below zero for money that went out.

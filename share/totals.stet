@@ -7,11 +7,11 @@ pub data Totals {
   top_ups: Usd = 0,
   fees: Usd = 0,
   costs: Usd = 0,
-  bills: Usd = 0,
+  bills: Usd = 0,  // and the deposits on repairs that aren't yet billed
   sent: Usd = 0,       // payouts that have gone to the owner
   requested: Usd = 0,  // payouts that are waiting to go
   reserve: Usd = 0,
-  quotes: Usd = 0,  // of the repairs that are approved, and not yet billed
+  quotes: Usd = 0,  // of the repairs that are approved, and not yet billed, less their deposits
 }
 
 // The money that the manager has in hand for the house.

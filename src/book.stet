@@ -65,32 +65,59 @@ pub fn Cost.paid(self) -> Usd {
 // ## Repairs
 
 pub data Proposal { title: Name, contractor: Name, quote: Amount, description: Note = "" }
+pub data Deposit { amount: Amount, date: Date }
+
+// This is for the whole job, including any deposit.
 pub data Bill { amount: Amount, date: Date }
 
 // Only a billed repair has a bill, so a quote can't be held beside one.
 pub type Stage = proposed | approved | declined | withdrawn | billed(Bill)
 
 // What someone did to a repair. Taking back its bill leaves it approved, but isn't an approval.
-pub type Move = proposed | approved | declined | withdrawn | billed(Bill) | took_back(Bill)
+pub type Move =
+  | proposed
+  | approved
+  | declined
+  | withdrawn
+  | billed(Bill)
+  | took_back(Bill)
+  | paid_deposit(Deposit)
+  | took_back_deposit(Deposit)
 
 // `by` is the name of whoever made the move.
 pub data Step { move: Move, date: Date, by: Text, note: Note = "" }
 
 pub Step is store.Row { move as "stage" }
 
-pub data Repair { proposal: Proposal, stage: Stage, history: List<Step> = [] }
+// A deposit is a part of the quote, and then of the bill.
+pub data Repair {
+  proposal: Proposal,
+  stage: Stage,
+  history: List<Step> = [],
+  deposit: Deposit? = none,
+}
+  where deposit is not some(part)
+    or (part.amount <= proposal.quote and match stage {
+      :approved => true
+      :billed(bill) => part.amount <= bill.amount
+      :proposed | :declined | :withdrawn => false
+    })
+
+pub fn Repair.deposited(self) -> Usd { @deposit?.amount else 0 }
 
 pub fn Repair.held(self) -> Usd {
-  if @stage is :approved { @proposal.quote } else { 0 }
+  if @stage is :approved { @proposal.quote - @deposited() } else { 0 }
 }
 
-pub fn Repair.billed(self) -> Usd {
-  if @stage is :billed(bill) { bill.amount } else { 0 }
+pub fn Repair.paid(self) -> Usd {
+  if @stage is :billed(bill) { bill.amount } else { @deposited() }
 }
 
 pub proof fn counts_as_quote_or_bill(repair: Repair) {
-  claim repair.held() == 0 or repair.billed() == 0
-  claim repair.held() + repair.billed() == match repair.stage {
+  claim if repair.deposit is none { repair.held() == 0 or repair.paid() == 0 }
+  claim if repair.stage is :billed(_) { repair.held() == 0 }
+  claim repair.held() >= 0 and repair.paid() >= (repair.deposit?.amount else 0)
+  claim repair.held() + repair.paid() == match repair.stage {
     :approved => repair.proposal.quote
     :billed(bill) => bill.amount
     :proposed | :declined | :withdrawn => 0
@@ -131,7 +158,8 @@ pub fn Book.totals(self) -> Totals {
   claim result.rent.units + result.top_ups.units == @cents_received()
   claim result.top_ups.units == @cents_topped_up()
   claim result.fees.units == @cents_in_fees() and result.costs.units == @cents_in_costs()
-  claim result.bills.units == @cents_billed() and result.quotes.units == @cents_quoted()
+  claim result.bills.units == @cents_billed() + @cents_on_deposit()
+  claim result.quotes.units == @cents_quoted() - @cents_on_deposit()
   claim result.sent.units == @cents_sent()
   claim result.sent.units + result.requested.units == @cents_promised()
   claim result.reserve == @reserve
@@ -144,7 +172,7 @@ pub fn Book.totals(self) -> Totals {
     top_ups: @receipts.sum(receipt => receipt.as_top_up()),
     fees: @receipts.sum(receipt => receipt.fee_taken()),
     costs: @costs.sum(cost => cost.paid()),
-    bills: @repairs.sum(repair => repair.billed()),
+    bills: @repairs.sum(repair => repair.paid()),
     sent: @payouts.sum(payout => payout.paid()),
     requested: @payouts.sum(payout => payout.waiting()),
     reserve: @reserve,
@@ -247,6 +275,15 @@ pub spec fn Book.cents_quoted(self) -> Int {
 
 pub spec fn Book.cents_billed(self) -> Int {
   @repairs.sum(repair => if repair.stage is :billed(bill) { bill.amount.units } else { 0 })
+}
+
+// These are the deposits that aren't yet part of a bill.
+pub spec fn Book.cents_on_deposit(self) -> Int {
+  @repairs.sum(it => if it.stage is :approved and it.deposit is some(deposit) {
+    deposit.amount.units
+  } else {
+    0
+  })
 }
 
 pub spec fn Book.cents_for_repairs(self) -> Int {

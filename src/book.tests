@@ -12,6 +12,10 @@ pub fn repair_of(quote: Amount, stage: Stage) -> Repair {
 
 pub fn bill_of(amount: Amount, on: Str = "2027-03-01") -> Bill { Bill { amount, date: day(on) } }
 
+pub fn deposit_of(amount: Amount, on: Str = "2027-03-01") -> Deposit {
+  Deposit { amount, date: day(on) }
+}
+
 pub fn payout_of(amount: Amount, status: PayoutStatus = :requested) -> Payout {
   Payout { amount, requested_on: day("2027-02-20"), status }
 }
@@ -56,6 +60,14 @@ test "each entry counts toward its own total, or toward none" {
 
   expect totals.balance() == 2_179.5 and totals.held() == 800
   expect totals.sendable() == 1_379.5 and totals.available() == 979.5 and totals.shortfall() == 0
+}
+
+test "a deposit is paid out of its quote, and is then part of its bill" {
+  var book = busy_book()
+  book.repairs[1].deposit = deposit_of(120)
+  book.repairs[4].deposit = deposit_of(45)
+  expect book.totals() == Totals { ..busy_book().totals(), bills: 360.5, quotes: 180 }
+  expect book.totals().balance() == 2_059.5 and book.totals().available() == 979.5
 }
 
 test "a new house is short of its whole reserve" {

@@ -103,6 +103,25 @@ fn may_follow(old_stage: Stage?, new_stage: Stage) -> Bool {
   }
 }
 
+// A deposit is only recorded or taken back while its repair stays approved, and is never replaced.
+pub fn deposits_go_in_order(before: Book, after: Book) -> Bool {
+  claim result
+    == every i in 0..after.repairs.size { deposit_may_follow(before.repairs.get(i), after.repairs[i]) }
+
+  for i, repair in after.repairs {
+    if not deposit_may_follow(before.repairs.get(i), repair) { return false }
+  }
+
+  true
+}
+
+fn deposit_may_follow(before: read Repair?, after: Repair) -> Bool {
+  if before?.deposit == after.deposit { return true }
+  before?.stage == :approved
+    and after.stage is :approved
+    and (before?.deposit is none or after.deposit is none)
+}
+
 // Each move of a repair adds one step to its history, which has that move and the name `by`.
 pub fn steps_are_signed(before: Book, after: Book, by: Str) -> Bool {
   claim result
@@ -116,21 +135,30 @@ pub fn steps_are_signed(before: Book, after: Book, by: Str) -> Bool {
 }
 
 fn is_signed(before: read Repair?, after: Repair, by: Str) -> Bool {
-  (steps_before, has_moved) = (before?.history.size else 0, before?.stage != after.stage)
-  if after.history.size == steps_before { return not has_moved }
+  steps_before = before?.history.size else 0
+  if after.history.size == steps_before { return not has_moved(before, after) }
   step = after.history.last() else return false
 
   // A bill may be entered again unchanged, with a new note.
-  (has_moved or after.stage is :billed(_))
+  (has_moved(before, after) or after.stage is :billed(_))
     and after.history.size == steps_before + 1
-    and step.move == move_between(before?.stage, after.stage)
+    and step.move == move_between(before, after)
     and step.by == by
 }
 
-fn move_between(old_stage: Stage?, new_stage: Stage) -> Move {
-  match new_stage {
+fn has_moved(before: read Repair?, after: Repair) -> Bool {
+  before?.stage != after.stage or before?.deposit != after.deposit
+}
+
+fn move_between(before: read Repair?, after: Repair) -> Move {
+  if before?.deposit != after.deposit {
+    if after.deposit is some(deposit) { return :paid_deposit(deposit) }
+    if before?.deposit is some(deposit) { return :took_back_deposit(deposit) }
+  }
+
+  match after.stage {
     :proposed => :proposed
-    :approved => if old_stage is some(:billed(bill)) { :took_back(bill) } else { :approved }
+    :approved => if before?.stage is some(:billed(bill)) { :took_back(bill) } else { :approved }
     :declined => :declined
     :withdrawn => :withdrawn
     :billed(bill) => :billed(bill)
@@ -213,6 +241,6 @@ fn moves_a_repair(before: Book, after: Book, as_owner: Bool) -> Bool {
 
 // Approving and declining are the owner's moves, and the rest are a manager's.
 fn is_move(before: read Repair?, after: Repair, as_owner: Bool) -> Bool {
-  (before?.stage != after.stage or before?.history.size != after.history.size)
-    and (move_between(before?.stage, after.stage) is :approved | :declined) == as_owner
+  (has_moved(before, after) or before?.history.size != after.history.size)
+    and (move_between(before, after) is :approved | :declined) == as_owner
 }

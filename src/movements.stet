@@ -14,7 +14,8 @@ fn all_in(ledger: Book) -> List<Movement> {
   ledger.receipts.filter_map(of_receipt)
     + ledger.receipts.filter_map(of_fee)
     + ledger.costs.filter_map(of_cost)
-    + ledger.repairs.filter_map(of_repair)
+    + ledger.repairs.filter_map(of_deposit)
+    + ledger.repairs.filter_map(of_bill)
     + ledger.payouts.filter_map(of_payout)
 }
 
@@ -35,11 +36,18 @@ fn of_cost(cost: Cost) -> Movement? {
   Movement { date: cost.date, kind: :cost(cost.kind), detail: cost.payee, amount: -cost.amount }
 }
 
-fn of_repair(repair: Repair) -> Movement? {
-  :billed(bill) = repair.stage else return none
-  detail: Text = "{repair.proposal.title} ({repair.proposal.contractor})"
-  Movement { date: bill.date, kind: :bill, detail, amount: -bill.amount }
+fn of_deposit(repair: Repair) -> Movement? {
+  deposit = try repair.deposit
+  Movement { date: deposit.date, kind: :deposit, detail: job_of(repair), amount: -deposit.amount }
 }
+
+fn of_bill(repair: Repair) -> Movement? {
+  :billed(bill) = repair.stage else return none
+  left_to_pay = bill.amount - repair.deposited()
+  Movement { date: bill.date, kind: :bill, detail: job_of(repair), amount: -left_to_pay }
+}
+
+fn job_of(repair: Repair) -> Text { "{repair.proposal.title} ({repair.proposal.contractor})" }
 
 fn of_payout(payout: Payout) -> Movement? {
   :sent(date) = payout.status else return none

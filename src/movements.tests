@@ -1,7 +1,7 @@
 import calls { Seen }
 import test_tabs { css }
 import server/scenarios
-import ./book { day, month }
+import ./book { bill_of, day, deposit_of, month, repair_of }
 import ./costs { NewCost }
 import ./main { play }
 import ./office { Office, cost_of, office_with_rent, stat_lines, table_rows }
@@ -11,6 +11,18 @@ import ./receipts { Payment }
 test "the last statement ends with the money that's in hand" (ledger: Book) {
   last_year = all_in(ledger).map(it => it.date.year).max() else 2027
   expect statement.for_year(all_in(ledger), last_year).closing == ledger.totals().balance()
+}
+
+test "a deposit is listed on its own date, and its bill has what was left to pay" {
+  (paid_on, billed, first, second) = each(
+    ("2027-02-01", bill_of(450), "Repair deposit -400.00", "Repair bill -50.00"),
+    ("2027-03-01", bill_of(400), "Repair deposit -400.00", "Repair bill 0.00"),
+    ("2027-03-01", bill_of(450, "2027-02-01"), "Repair bill -50.00", "Repair deposit -400.00"),
+  )
+  repair = Repair { ..repair_of(1_000, :billed(billed)), deposit: deposit_of(400, paid_on) }
+  shown = statement.for_year(all_in(Book { reserve: 0, repairs: [repair] }), 2027)
+  expect shown.lines.map(it => "{it.movement.kind.label()} {it.movement.amount}") == [first, second]
+  expect shown.closing == -billed.amount
 }
 
 // December's rent is recorded last, and a quote and a request are left waiting.

@@ -148,7 +148,7 @@ pub spec fn moves_just(before: Book, after: Book, number: Int, stage: Stage) -> 
 fn advance(edit repair: Repair, move: Move, signature: Signature) {
   repair.stage = match move {
     :proposed => :proposed
-    :approved | :took_back(_) => :approved
+    :approved | :took_back(_) | :paid_deposit(_) | :took_back_deposit(_) => :approved
     :declined => :declined
     :withdrawn => :withdrawn
     :billed(bill) => :billed(bill)

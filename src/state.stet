@@ -119,6 +119,14 @@ pub State is saved_state.Stored {
       tx.keeps_rule("a repair is proposed, then approved, and only then billed", are_in_order)
     proved require kept_are_in_order
 
+    are_unbilled = houses.all_changes(before.houses, (_, old_row, new_row) => {
+      book_rules.deposits_go_in_order(book_in(old_row), book_in(new_row))
+    })
+
+    kept_are_unbilled =
+      tx.keeps_rule("a repair has one deposit at a time, between approval and bill", are_unbilled)
+    proved require kept_are_unbilled
+
     are_kept = houses.all_changes(before.houses, (_, old_row, new_row) => {
       if new_row is none { return book_in(old_row).is_blank() }
       book_rules.keeps_its_entries(book_in(old_row), book_in(new_row))

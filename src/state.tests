@@ -2,8 +2,8 @@
 // would notice if a rule were weakened or removed.
 import ../share/money { Amount }
 import ./book {
-  Cost, Move, Receipt, Repair, Source, Stage, Step, bill_of, busy_book, day, payout_of, rent_of,
-  repair_of,
+  Cost, Deposit, Move, Receipt, Repair, Source, Stage, Step, bill_of, busy_book, day, deposit_of,
+  payout_of, rent_of, repair_of,
 }
 
 fn elm_street() -> House {
@@ -241,6 +241,44 @@ test "only a manager takes back a bill, and that's never an approval or a way ro
   expect is_saved
     == ((who == "meg" and number == 4 and move == took_back)
       or (who == "ann" and number == 0 and move == :approved))
+}
+
+// Moves a repair that has a quote of $300 from one stage and deposit to another, with these steps.
+fn may_change_deposit(
+  user_id: Str,
+  before: (Stage, Deposit?),
+  after: (Stage, Deposit?),
+  moves: [Move],
+) -> Bool {
+  var house = elm_street()
+  house.book.repairs[1] = Repair { ..repair_of(300, before.0), deposit: before.1 }
+  history = moves.map(move => Step { ..step_by(user_id, :approved), move })
+  var edited = house
+  edited.book.repairs[1] = Repair { ..repair_of(300, after.0), deposit: after.1, history }
+  is_allowed(user_id, current => current.houses.put("elm", Private("ann", edited)), house)
+}
+
+test "only a manager records a deposit or takes one back, with a step that says so" {
+  (who, deposit) = (each("ann", "bo", "meg"), deposit_of(100))
+  (paid, took_back) = (Move.paid_deposit(deposit), Move.took_back_deposit(deposit))
+  moves: List<Move> = each([paid], [took_back], [], [:approved], [:paid_deposit(deposit_of(1))])
+  expect may_change_deposit(who, (:approved, none), (:approved, deposit), moves)
+    == (who == "meg" and moves == [paid])
+  expect may_change_deposit(who, (:approved, deposit), (:approved, none), moves)
+    == (who == "meg" and moves == [took_back])
+}
+
+test "a repair has one deposit at a time, between approval and bill" {
+  (deposit, billed) = (deposit_of(100), Stage.billed(bill_of(300)))
+  (paid, took_back) = (Move.paid_deposit(deposit), Move.took_back_deposit(deposit))
+  expect not may_change_deposit("meg", (:approved, deposit_of(1)), (:approved, deposit), [paid])
+  expect not may_change_deposit("meg", (:proposed, none), (:approved, deposit), [paid])
+  expect not may_change_deposit("meg", (:approved, deposit), (:withdrawn, none), [took_back])
+
+  (was, becomes) = (each(Stage.approved, billed), each(Stage.approved, billed))
+  is_unbilled = was is :approved and becomes is :approved
+  expect may_change_deposit("meg", (was, none), (becomes, deposit), [paid]) == is_unbilled
+  expect may_change_deposit("meg", (was, deposit), (becomes, none), [took_back]) == is_unbilled
 }
 
 test "no entry is erased or rewritten" {

@@ -64,6 +64,8 @@ fn describe(step: Step) -> Text {
     :withdrawn => "Withdrawn"
     :billed(bill) => "Bill of {dollars(bill.amount)} entered"
     :took_back(bill) => "Bill of {dollars(bill.amount)} taken back"
+    :paid_deposit(deposit) => "Deposit of {dollars(deposit.amount)} recorded"
+    :took_back_deposit(deposit) => "Deposit of {dollars(deposit.amount)} taken back"
   }
 
   // Anyone can take any name, but only the owner can answer a quote, and only a manager do the

@@ -34,7 +34,7 @@ pub view StatementPanel(house: Standing, all: [Movement]) {
       for kind in CostKind.all if @shown.total(:cost(kind)) < 0 {
         <Stat label={kind.label} amount={@shown.total(:cost(kind))}/>
       }
-      <Stat label="Repair bills" amount={@shown.total(:bill)}/>
+      <Stat label="Repair bills" amount={@shown.total(:deposit) + @shown.total(:bill)}/>
       <Stat label="Payouts" amount={@shown.total(:payout)}/>
       <Stat label="Left in hand" amount={@shown.closing}/>
     </dl>
