@@ -90,6 +90,8 @@ const only_for_managers: List<Text> = [
   "/_calls/receipts/void",
   "/_calls/repairs/propose",
   "/_calls/repairs/withdraw",
+  "/_calls/repairs/record_deposit",
+  "/_calls/repairs/take_back_deposit",
   "/_calls/repairs/enter_bill",
   "/_calls/repairs/take_back_bill",
 ]
@@ -128,4 +130,7 @@ fn fill_book(firm: Office, name: Str) {
   firm.manager.send(Server.payouts.send(firm.elm, 1, "To {name}'s bank"))
   _ = firm.propose("{name}'s gate", 30)
   firm.approve(firm.propose("{name}'s roof", 40))
+  porch = firm.propose("{name}'s porch", 50)
+  firm.approve(porch)
+  firm.pay_deposit(porch, 15)
 }

@@ -7,7 +7,7 @@ import ../share/money { Amount }
 import ../share/refusals
 import ../share/totals { Totals }
 import ./account { signed_in }
-import ./book { Proposal, bill_of, day, month }
+import ./book { Proposal, bill_of, day, deposit_of, month }
 import ./costs { NewCost }
 import ./houses { Terms }
 import ./people { invited }
@@ -119,6 +119,16 @@ fn Office.steps_seen(self, number: Int) -> Seen<Int> {
 
 pub fn Office.withdraw(self, number: Int) {
   @manager.send(Server.repairs.withdraw(@elm, number, @steps_seen(number), ""))
+}
+
+pub fn Office.pay_deposit(self, number: Int, amount: Amount, on: Str = "2027-03-01") {
+  seen = @steps_seen(number)
+  @manager.send(Server.repairs.record_deposit(@elm, number, seen, deposit_of(amount, on), ""))
+}
+
+pub fn Office.take_back_deposit(self, number: Int) {
+  seen = @steps_seen(number)
+  @manager.send(Server.repairs.take_back_deposit(@elm, number, seen, ""))
 }
 
 pub fn Office.bill(self, number: Int, amount: Amount, on: Str = "2027-03-01") {

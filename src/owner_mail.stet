@@ -10,14 +10,16 @@ import ./access { Visible }
 import ./mail_settings { Mailer }
 import ./state { database }
 
-pub table News    | subject: Str {
-  quote           | "A repair quote is waiting for your answer"
-  bill            | "A repair has been billed"
-  bill_taken_back | "A repair's bill has been taken back"
-  payout_sent     | "Your payout has been sent"
-  payout_canceled | "Your payout has been canceled"
-  fee_rate        | "The management fee for your house has changed"
-  cost            | "A running cost has been recorded for your house"
+pub table News       | subject: Str {
+  quote              | "A repair quote is waiting for your answer"
+  deposit            | "A deposit has been paid for a repair"
+  deposit_taken_back | "A repair's deposit has been taken back"
+  bill               | "A repair has been billed"
+  bill_taken_back    | "A repair's bill has been taken back"
+  payout_sent        | "Your payout has been sent"
+  payout_canceled    | "Your payout has been canceled"
+  fee_rate           | "The management fee for your house has changed"
+  cost               | "A running cost has been recorded for your house"
 }
 
 data Letter { owner_id: Text, house_id: Text, subject: Text }

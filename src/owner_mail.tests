@@ -26,6 +26,9 @@ test "an owner is mailed about what a manager does, and not about what she does"
     expect quoted.starts_with(News.quote.subject)
     expect quoted.contains("https://app.example/houses/{firm.elm}")
     expect mail_after(() => firm.approve(0)) is none
+    expect (mail_after(() => firm.pay_deposit(0, 400)) else "").starts_with(News.deposit.subject)
+    refunded = mail_after(() => firm.take_back_deposit(0)) else ""
+    expect refunded.starts_with(News.deposit_taken_back.subject)
     expect (mail_after(() => firm.bill(0, 600)) else "").starts_with(News.bill.subject)
     expect (mail_after(() => firm.take_back(0)) else "").starts_with(News.bill_taken_back.subject)
 

@@ -2,8 +2,9 @@
 import calls
 import time { Date }
 import unicode
+import ../share/money { dollars }
 import ../share/totals { Totals }
-import ./book { Bill, Book, Move, Note, Proposal, Repair, Stage, Step }
+import ./book { Bill, Book, Deposit, Move, Note, Proposal, Repair, Stage, Step }
 
 // Who takes a step and when, and what they have to say about it.
 pub data Signature { by: Text, date: Date, note: Note = "" }
@@ -81,51 +82,118 @@ pub fn decline(edit ledger: Book, number: Int, signature: Signature) {
 pub fn withdraw(edit ledger: Book, number: Int, signature: Signature) {
   spec was = (old ledger).totals()
   spec old_stage = (old ledger).repairs.get(number)?.stage
-  claim succeeds == (old_stage is some(:proposed | :approved))
+  spec has_deposit = (old ledger).repairs.get(number)?.deposit is not none
+  claim succeeds == (old_stage is some(:proposed | :approved) and not has_deposit)
   claim if succeeds { moves_just(old ledger, ledger, number, :withdrawn) }
 
   // It frees the quote if that was held, and no other total moves.
   claim ledger.totals() == Totals { ..was, quotes: ledger.totals().quotes }
   claim was.quotes - ledger.totals().quotes
-    == if old_stage == :approved { ledger.repairs[number].proposal.quote } else { 0 }
+    == if old_stage == :approved and not has_deposit { ledger.repairs[number].proposal.quote } else { 0 }
 
   stage = find(ledger, number).stage
   if stage is not (:proposed | :approved) { fail calls.invalid(why_not(stage)) }
+
+  // A withdrawn repair counts as nothing, so the owner would be offered what the contractor has.
+  if ledger.repairs[number].deposit is not none { fail calls.invalid(settle_deposit_first) }
   advance(edit ledger.repairs[number], :withdrawn, signature)
 }
 
-// The bill takes the place of the quote, or of an earlier bill that was wrong.
+const settle_deposit_first =
+  "This repair has a deposit. Take that back first if it was refunded, or enter it as the bill if the contractor keeps it."
+
+// The deposit moves from what's held to what's paid, so the owner can draw just what they could.
+pub fn record_deposit(edit ledger: Book, number: Int, deposit: Deposit, signature: Signature) {
+  spec was = (old ledger).totals()
+  claim succeeds
+    == ((old ledger).repairs.get(number) is some(repair)
+      and repair.stage is :approved
+      and repair.deposit is none
+      and deposit.amount <= repair.proposal.quote)
+  claim if succeeds { sets_just_deposit(old ledger, ledger, number, deposit) }
+  claim if succeeds {
+    ledger.totals().bills == was.bills + deposit.amount
+      and ledger.totals().quotes == was.quotes - deposit.amount
+  }
+
+  claim was == Totals { ..ledger.totals(), bills: was.bills, quotes: was.quotes }
+
+  repair = find(ledger, number)
+  if repair.stage is not :approved { fail calls.invalid(why_not(repair.stage)) }
+  if repair.deposit is some(earlier) {
+    fail calls.invalid("A deposit of {dollars(earlier.amount)} has already been recorded for this repair.")
+  }
+
+  if deposit.amount > repair.proposal.quote {
+    fail calls.invalid(
+      "That's more than the quote of {dollars(repair.proposal.quote)} that the owner approved.",
+      field: "amount",
+    )
+  }
+
+  advance(edit ledger.repairs[number], :paid_deposit(deposit), signature)
+}
+
+pub fn take_back_deposit(edit ledger: Book, number: Int, signature: Signature) {
+  spec was = (old ledger).totals()
+  spec earlier = (old ledger).repairs.get(number)?.deposit
+  claim succeeds == ((old ledger).repairs.get(number)?.stage == :approved and earlier is not none)
+  claim if succeeds { sets_just_deposit(old ledger, ledger, number, none) }
+  claim if succeeds and earlier is some(deposit) {
+    ledger.totals().bills == was.bills - deposit.amount
+      and ledger.totals().quotes == was.quotes + deposit.amount
+  }
+
+  claim was == Totals { ..ledger.totals(), bills: was.bills, quotes: was.quotes }
+
+  repair = find(ledger, number)
+  deposit = repair.deposit else fail calls.invalid("This repair has no deposit to take back.")
+  if repair.stage is not :approved { fail calls.invalid(why_not(repair.stage)) }
+  advance(edit ledger.repairs[number], :took_back_deposit(deposit), signature)
+}
+
+// The bill takes the place of the quote and any deposit, or of an earlier bill that was wrong.
 pub fn enter_bill(edit ledger: Book, number: Int, bill: Bill, signature: Signature) {
   spec was = (old ledger).totals()
-  claim if (old ledger).repairs.get(number) is some(repair) and repair.stage is :approved {
-    succeeds
-      and ledger.totals().quotes == was.quotes - repair.proposal.quote
-      and ledger.totals().bills == was.bills + bill.amount
+  spec deposited = (old ledger).repairs.get(number)?.deposit?.amount else 0
+  claim if succeeds and (old ledger).repairs[number].stage is :approved {
+    ledger.totals().quotes == was.quotes - (ledger.repairs[number].proposal.quote - deposited)
+      and ledger.totals().bills == was.bills + bill.amount - deposited
   }
 
   // A correction isn't added to the earlier bill, and doesn't free the quote a second time.
-  claim if (old ledger).repairs.get(number)?.stage is some(:billed(earlier)) {
+  claim if succeeds and (old ledger).repairs[number].stage is :billed(earlier) {
     ledger.totals().bills == was.bills - earlier.amount + bill.amount
       and ledger.totals().quotes == was.quotes
   }
 
-  claim succeeds == ((old ledger).repairs.get(number)?.stage is some(:approved | :billed(_)))
+  claim succeeds == ((old ledger).repairs.get(number)?.stage is some(:approved | :billed(_)) and bill.amount >= deposited)
   claim if succeeds { moves_just(old ledger, ledger, number, :billed(bill)) }
   claim was == Totals { ..ledger.totals(), bills: was.bills, quotes: was.quotes }
 
   stage = find(ledger, number).stage
   if stage is not (:approved | :billed(_)) { fail calls.invalid(why_not(stage)) }
+
+  // A smaller bill would put some of the deposit back in hand, whether or not it was refunded.
+  if ledger.repairs[number].deposit is some(deposit) and bill.amount < deposit.amount {
+    fail calls.invalid(
+      "That's less than the deposit of {dollars(deposit.amount)}. Enter the bill for the whole job. If some of the deposit was refunded, first take it back, and record the part that was kept.",
+      field: "amount",
+    )
+  }
+
   advance(edit ledger.repairs[number], :billed(bill), signature)
 }
 
-// The quote is held again, whether or not the house can afford it.
+// Any deposit stays paid. The rest of the quote is held again, even if the house can't afford it.
 pub fn take_back_bill(edit ledger: Book, number: Int, signature: Signature) {
   spec was = (old ledger).totals()
   claim succeeds == ((old ledger).repairs.get(number)?.stage is some(:billed(_)))
   claim if succeeds { moves_just(old ledger, ledger, number, :approved) }
   claim if (old ledger).repairs.get(number) is some(repair) and repair.stage is :billed(earlier) {
-    ledger.totals().bills == was.bills - earlier.amount
-      and ledger.totals().quotes == was.quotes + repair.proposal.quote
+    deposited = repair.deposit?.amount else 0
+    ledger.totals().bills == was.bills - earlier.amount + deposited
+      and ledger.totals().quotes == was.quotes + repair.proposal.quote - deposited
   }
 
   claim was == Totals { ..ledger.totals(), bills: was.bills, quotes: was.quotes }
@@ -135,11 +203,23 @@ pub fn take_back_bill(edit ledger: Book, number: Int, signature: Signature) {
   advance(edit ledger.repairs[number], :took_back(bill), signature)
 }
 
-// Whether that repair is now at `stage`, and the rest of the book is as it was.
+// Whether that repair is now at `stage`, and its deposit and the rest of the book are as they were.
 pub spec fn moves_just(before: Book, after: Book, number: Int, stage: Stage) -> Bool {
+  changes_just(before, after, number)
+    and after.repairs.get(number)?.stage == stage
+    and after.repairs.get(number)?.deposit == before.repairs.get(number)?.deposit
+}
+
+// Whether that repair is approved and has `deposit`, and the rest of the book is as it was.
+pub spec fn sets_just_deposit(before: Book, after: Book, number: Int, deposit: Deposit?) -> Bool {
+  changes_just(before, after, number)
+    and after.repairs.get(number)?.stage == :approved
+    and after.repairs.get(number)?.deposit == deposit
+}
+
+spec fn changes_just(before: Book, after: Book, number: Int) -> Bool {
   identical(after, Book { ..before, repairs: after.repairs })
     and after.repairs.size == before.repairs.size
-    and after.repairs.get(number)?.stage == stage
     and every i in 0..before.repairs.size {
       i == number or identical(after.repairs[i], before.repairs[i])
     }
@@ -154,6 +234,8 @@ fn advance(edit repair: Repair, move: Move, signature: Signature) {
     :billed(bill) => :billed(bill)
   }
 
+  if move is :paid_deposit(deposit) { repair.deposit = deposit }
+  if move is :took_back_deposit(_) { repair.deposit = none }
   repair.history.push(step(move, signature))
 }
 

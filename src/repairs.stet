@@ -1,4 +1,5 @@
-// A manager proposes a repair, its owner approves or declines it, and a manager enters its bill.
+// A manager proposes a repair, its owner approves or declines it, and a manager records any
+// deposit and enters its bill.
 import calls { Seen }
 import time { Date }
 import server/backend { Now, ServerZone, Staff, Tx, User }
@@ -7,7 +8,7 @@ import ../share/money { Usd }
 import ../share/totals { Totals }
 import ./access
 import ./account
-import ./book { Bill, Book, Note, Proposal, Repair }
+import ./book { Bill, Book, Deposit, Note, Proposal, Repair }
 import ./dates { check_entry_date, today }
 import ./owner_mail
 import ./repair_steps { Signature, totals_if_approved }
@@ -113,6 +114,46 @@ export mutation withdraw(
   check_has_not_moved(visible.house.book, number, steps_seen)
   signature = signed(db, tx.user_id, today(zone, now), note)
   repair_steps.withdraw(edit visible.house.book, number, signature)
+  access.save(edit db, visible)
+}
+
+export mutation record_deposit(
+  staff: Staff,
+  edit db: State,
+  edit tx: Tx,
+  zone: ServerZone,
+  now: Now,
+  id: Text,
+  number: Int,
+  steps_seen: Seen<Int>,
+  deposit: Deposit,
+  note: Note,
+) {
+  var visible = access.managed_house(db, staff, id)
+  check_has_not_moved(visible.house.book, number, steps_seen)
+  signature = signed(db, tx.user_id, today(zone, now), note)
+  check_entry_date(deposit.date, signature.date)
+  repair_steps.record_deposit(edit visible.house.book, number, deposit, signature)
+  owner_mail.tell(edit tx, visible, :deposit)
+  access.save(edit db, visible)
+}
+
+export mutation take_back_deposit(
+  staff: Staff,
+  edit db: State,
+  edit tx: Tx,
+  zone: ServerZone,
+  now: Now,
+  id: Text,
+  number: Int,
+  steps_seen: Seen<Int>,
+  note: Note,
+) {
+  var visible = access.managed_house(db, staff, id)
+  check_has_not_moved(visible.house.book, number, steps_seen)
+  signature = signed(db, tx.user_id, today(zone, now), note)
+  repair_steps.take_back_deposit(edit visible.house.book, number, signature)
+  owner_mail.tell(edit tx, visible, :deposit_taken_back)
   access.save(edit db, visible)
 }
 
