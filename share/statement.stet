@@ -10,7 +10,7 @@ pub table Kind.label(self) -> Str {
   :top_up     => "Top-up"
   :fee        => "Management fee"
   :cost(kind) => kind.label
-  :deposit => "Repair deposit"
+  :deposit    => "Repair deposit"
   :bill       => "Repair bill"
   :payout     => "Payout"
 }

@@ -7,7 +7,7 @@ pub data Totals {
   top_ups: Usd = 0,
   fees: Usd = 0,
   costs: Usd = 0,
-  bills: Usd = 0,  // and the deposits on repairs that aren't yet billed
+  bills: Usd = 0,      // and the deposits on repairs that aren't yet billed
   sent: Usd = 0,       // payouts that have gone to the owner
   requested: Usd = 0,  // payouts that are waiting to go
   reserve: Usd = 0,

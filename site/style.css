@@ -71,5 +71,12 @@ fieldset[name=code] { display: contents }
 .for-you { border-inline-start: 4px solid var(--warning-mark) }
 .buttons { flex-wrap: nowrap; align-self: center; justify-content: end }
 
+/* On a phone, a repair's three buttons need a line of their own. */
+@media (width < 40rem) {
+  .to-bill > li { flex-wrap: wrap; row-gap: 0.25rem }
+  .to-bill > li > div:first-child { flex-basis: 100% }
+  :is(.to-bill, .repairs) .buttons { flex: 1 1 auto; flex-wrap: wrap }
+}
+
 .statement select { flex: none; width: 7rem }
 .statement .stats dd { font-size: 1.375rem }

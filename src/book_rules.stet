@@ -105,8 +105,9 @@ fn may_follow(old_stage: Stage?, new_stage: Stage) -> Bool {
 
 // A deposit is only recorded or taken back while its repair stays approved, and is never replaced.
 pub fn deposits_go_in_order(before: Book, after: Book) -> Bool {
-  claim result
-    == every i in 0..after.repairs.size { deposit_may_follow(before.repairs.get(i), after.repairs[i]) }
+  claim result == every i in 0..after.repairs.size {
+    deposit_may_follow(before.repairs.get(i), after.repairs[i])
+  }
 
   for i, repair in after.repairs {
     if not deposit_may_follow(before.repairs.get(i), repair) { return false }

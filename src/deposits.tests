@@ -1,12 +1,15 @@
 // A deposit that's paid to a contractor before the bill.
 import calls { Seen }
 import tasks
-import server/scenarios
+import test_tabs { BrowserTab, css }
+import server/scenarios { wait }
 import ../share/totals { Totals }
-import ./book { deposit_of }
+import ./book { bill_of, deposit_of }
 import ./main { play }
 import ./movements
-import ./office { Office, office_with_rent }
+import ./office {
+  Office, office_with_rent, open_on_phone, stat_lines, sum_lines, table_rows, while_hidden,
+}
 import ./people { invited }
 import ./repairs
 
@@ -59,7 +62,7 @@ test "of a deposit and a bill or a withdrawal that arrive together, one is saved
     sent = [
       Server.repairs.record_deposit(firm.elm, 0, Seen.of(2), deposit_of(400), ""),
       if is_billing {
-        Server.repairs.enter_bill(firm.elm, 0, Seen.of(2), book.bill_of(600), "")
+        Server.repairs.enter_bill(firm.elm, 0, Seen.of(2), bill_of(600), "")
       } else {
         Server.repairs.withdraw(firm.elm, 0, Seen.of(2), "")
       },
@@ -124,5 +127,197 @@ test "a repair isn't withdrawn until its deposit is taken back" {
     firm.take_back_deposit(0)
     firm.withdraw(0)
     expect firm.totals() == Totals { rent: 2_000, fees: 160, reserve: 500 }
+  })
+}
+
+// ## Through the page
+
+fn open_house(firm: Office) -> BrowserTab { firm.manager.open_tab("/houses/{firm.elm}") }
+
+fn fill_in_deposit(tab: BrowserTab, amount: Str) {
+  tab.click("Record deposit for Roof")
+  tab.type("Amount paid", amount)
+}
+
+test "a manager records a deposit, and its owner sees what's paid and what's held" with test_tabs {
+  play(() => {
+    firm = office_with_roof()
+    expect not firm.ann.open_tab("/houses/{firm.elm}").is_visible("Record deposit for Roof")
+    desk = firm.manager.open_tab("/")
+    desk.click("To bill (1)")
+    fill_in_deposit(desk, "400")
+    desk.type("Note (optional)", "Check 114")
+    desk.click("Save deposit")
+    expect desk.texts(css(".to-bill p")) == ["$1,000.00 · Roof, $400.00 paid as a deposit"]
+    expect not desk.is_visible("Record deposit for Roof")
+
+    tab = firm.ann.open_tab("/houses/{firm.elm}")
+    expect not tab.is_visible("Take back deposit for Roof")
+    expect tab.texts(css(".cost p > *"))
+      == ["$1,000.00", "$400.00 paid as a deposit", "$600.00 held until it's billed"]
+    expect tab.texts(css(".history li")).last()
+      == "Deposit of $400.00 recorded by meg (manager) on Mar 1, 2027: “Check 114”"
+    expect sum_lines(tab)[2..] == [
+      "Repair bills −$400.00",
+      "Payouts sent $0.00",
+      "In hand $1,440.00",
+      "Standing reserve −$500.00",
+      "Approved quotes −$600.00",
+      "Free to draw $340.00",
+    ]
+
+    tab.click("Statement")
+    expect table_rows(tab)[2..]
+      == ["Repair deposit | Mar 1, 2027 | Roof (Ace Repairs) | −$400.00 | $1,440.00"]
+    expect stat_lines(tab)[3..]
+      == ["Repair bills −$400.00", "Payouts $0.00", "Left in hand $1,440.00"]
+  })
+}
+
+test "the bill is entered for the whole job, and its line has what was left" with test_tabs {
+  play(() => {
+    firm = office_with_roof()
+    firm.pay_deposit(0, 400)
+    tab = open_house(firm)
+    tab.click("Enter bill for Roof")
+    expect tab.texts(css(".form-dialog hgroup p")) == [
+      "This bill takes the place of the quote of $1,000.00. Enter it for the whole job, including the deposit of $400.00 that was paid on Mar 1, 2027.",
+    ]
+    tab.type("Amount billed", "1100")
+    tab.click("Save bill")
+    expect tab.texts(css(".cost p > *"))
+      == ["$1,100.00", "including a deposit of $400.00", "$100.00 over the quote"]
+    expect figures(firm) == "740.00 in hand, 0.00 held, 240.00 to draw"
+    expect sum_lines(tab)[2] == "Repair bills −$1,100.00"
+    expect not tab.is_visible("Take back deposit for Roof")
+
+    tab.click("Take back bill for Roof")
+    expect tab.has_text(
+      css(".form-dialog"),
+      "$400.00 still will, and the other $600.00 of the quote",
+    )
+    tab.click("Cancel")
+
+    tab.click("Statement")
+    expect stat_lines(tab)[3] == "Repair bills −$1,100.00"
+    expect table_rows(tab)[2..] == [
+      "Repair deposit | Mar 1, 2027 | Roof (Ace Repairs) | −$400.00 | $1,440.00",
+      "Repair bill | Mar 1, 2027 | Roof (Ace Repairs) | −$700.00 | $740.00",
+    ]
+    tab.click("Download")
+    expect tab.downloads()[0].text().replace(`"`, "").lines()[3..] == [
+      "2027-03-01,Repair deposit,Roof (Ace Repairs),-400.00,1440.00",
+      "2027-03-01,Repair bill,Roof (Ace Repairs),-700.00,740.00",
+    ]
+  })
+}
+
+test "a deposit and its bill are each in their own year's statement" with test_tabs {
+  play(() => {
+    firm = office_with_roof()
+    tab = open_house(firm)
+    fill_in_deposit(tab, "400")
+    tab.type("Paid on", "2026-12-20")
+    tab.click("Save deposit")
+    firm.bill(0, 1_000)
+    tab.visit("/houses/{firm.elm}?tab=statement")
+    expect stat_lines(tab) == [
+      "Brought forward −$400.00",
+      "Rent $2,000.00",
+      "Management fees −$160.00",
+      "Repair bills −$600.00",
+      "Payouts $0.00",
+      "Left in hand $840.00",
+    ]
+    tab.type("Year", "2026")
+    expect stat_lines(tab)[3..]
+      == ["Repair bills −$400.00", "Payouts $0.00", "Left in hand −$400.00"]
+  })
+}
+
+test "a manager takes back a deposit, and the history has both steps" with test_tabs {
+  play(() => {
+    firm = office_with_roof()
+    firm.pay_deposit(0, 400)
+    tab = open_house(firm)
+    tab.click("Take back deposit for Roof")
+    tab.type("Note (optional)", "Refunded")
+    tab.click("Take it back")
+    expect tab.texts(css(".cost p > *")) == ["$1,000.00", "held until it's billed"]
+    expect tab.texts(css(".history li"))[2..] == [
+      "Deposit of $400.00 recorded by meg (manager) on Mar 1, 2027",
+      "Deposit of $400.00 taken back by meg (manager) on Mar 1, 2027: “Refunded”",
+    ]
+  })
+}
+
+test "a deposit of $0 is refused by the form and by the server" with test_tabs {
+  play(() => {
+    firm = office_with_roof()
+    tab = open_house(firm)
+    fill_in_deposit(tab, "0")
+    tab.click("Save deposit")
+    expect tab.is_visible("Enter an amount from $0.01 to $1,000,000.")
+    reply = firm.manager.post(
+      "/_calls/repairs/record_deposit",
+      `{"id":"ID","number":0,"steps_seen":2,"deposit":{"amount":0,"date":"2027-03-01"},"note":""}`.replace(
+        "ID",
+        firm.elm,
+      ),
+    )
+    expect reply.contains("Enter an amount from")
+    expect figures(firm) == "1840.00 in hand, 1000.00 held, 340.00 to draw"
+  })
+}
+
+test "a form is stopped once if the deposit has been replaced since it opened" with test_tabs {
+  (opener, submit) =
+    each(("Take back deposit for Roof", "Take it back"), ("Enter bill for Roof", "Save bill"))
+  play(() => {
+    firm = office_with_roof()
+    firm.pay_deposit(0, 400)
+    tab = open_house(firm)
+    tab.click(opener)
+    if submit == "Save bill" { tab.type("Amount billed", "1000") }
+    while_hidden(tab, () => {
+      firm.take_back_deposit(0)
+      firm.pay_deposit(0, 300)
+    })
+
+    tab.click(submit)
+    expect tab.count(css(".history li")) == 5 and tab.has_text(css(".form-dialog"), "$300.00")
+    tab.click(submit)
+    expect tab.count(css(".history li")) == 6
+  })
+}
+
+test "a deposit is saved once, though its reply is lost and it's sent again" with test_tabs {
+  play(() => {
+    firm = office_with_roof()
+    tab = open_house(firm)
+    fill_in_deposit(tab, "400")
+    tab.set_network(:lost_reply(1_000))
+    tab.click("Save deposit")
+    wait(1m)
+    tab.set_network(:ok)
+    tab.click("Save deposit")
+    expect tab.is_visible("Your earlier try was saved, so this one wasn't sent. Please check.")
+    expect figures(firm) == "1440.00 in hand, 600.00 held, 340.00 to draw"
+  })
+}
+
+test "on a phone, a repair's buttons fit, and don't cover its words" with test_tabs {
+  set_time_limit(120s)
+  is_first_screen = each(false, true)
+  play(() => {
+    firm = office_with_roof()
+    firm.pay_deposit(0, 400)
+    phone = open_on_phone(firm.manager, if is_first_screen { "/" } else { "/houses/{firm.elm}" })
+    if is_first_screen { phone.click("To bill (1)") }
+    words = phone.bounding_box(css(".to-bill p, .cost > p"))
+    for label in ["Withdraw Roof", "Take back deposit for Roof", "Enter bill for Roof"] {
+      button = phone.bounding_box(label)
+      expect button.y >= words.y + words.height and 0.0 <= button.x <= 375.0 - button.width
+    }
   })
 }

@@ -15,19 +15,21 @@ import ./repairs
 with scenarios, test_tabs
 
 // A star stands for the repair's title.
-table Dialog | opener: Str            | tab: Str {
-  review     | "Review *"             | "repairs"
-  request    | "Request a payout"     | "payouts"
-  send       | "Send $10.00"          | "payouts"
-  rent       | "Record rent"          | "receipts"
-  top_up     | "Record a top-up"      | "receipts"
-  cost       | "Record a cost"        | "costs"
-  terms      | "Edit house"           | "repairs"
-  propose    | "Propose a repair"     | "repairs"
-  withdraw   | "Withdraw *"           | "repairs"
-  bill       | "Enter bill for *"     | "repairs"
-  correction | "Correct bill for *"   | "repairs"
-  take_back  | "Take back bill for *" | "repairs"
+table Dialog | opener: Str               | tab: Str {
+  review     | "Review *"                | "repairs"
+  request    | "Request a payout"        | "payouts"
+  send       | "Send $10.00"             | "payouts"
+  rent       | "Record rent"             | "receipts"
+  top_up     | "Record a top-up"         | "receipts"
+  cost       | "Record a cost"           | "costs"
+  terms      | "Edit house"              | "repairs"
+  propose    | "Propose a repair"        | "repairs"
+  withdraw   | "Withdraw *"              | "repairs"
+  deposit    | "Record deposit for *"    | "repairs"
+  refund     | "Take back deposit for *" | "repairs"
+  bill       | "Enter bill for *"        | "repairs"
+  correction | "Correct bill for *"      | "repairs"
+  take_back  | "Take back bill for *"    | "repairs"
 }
 
 const longest_name: Text = "Wide Words".repeat(10)
@@ -44,7 +46,8 @@ fn office_for(dialog: Dialog) -> Office {
   description = longest_name.repeat(10)
   roof = Proposal { title: longest_name, contractor: longest_name, quote: 1_000_000, description }
   manager.send(Server.repairs.propose(elm, roof))
-  if dialog is :bill | :correction | :take_back { firm.approve(0) }
+  if dialog is :deposit | :refund | :bill | :correction | :take_back { firm.approve(0) }
+  if dialog is :refund | :bill | :correction | :take_back { firm.pay_deposit(0, 20) }
   if dialog is :correction | :take_back { firm.bill(0, 50) }
   firm
 }

@@ -89,7 +89,11 @@ pub fn withdraw(edit ledger: Book, number: Int, signature: Signature) {
   // It frees the quote if that was held, and no other total moves.
   claim ledger.totals() == Totals { ..was, quotes: ledger.totals().quotes }
   claim was.quotes - ledger.totals().quotes
-    == if old_stage == :approved and not has_deposit { ledger.repairs[number].proposal.quote } else { 0 }
+    == if old_stage == :approved and not has_deposit {
+      ledger.repairs[number].proposal.quote
+    } else {
+      0
+    }
 
   stage = find(ledger, number).stage
   if stage is not (:proposed | :approved) { fail calls.invalid(why_not(stage)) }
@@ -99,8 +103,7 @@ pub fn withdraw(edit ledger: Book, number: Int, signature: Signature) {
   advance(edit ledger.repairs[number], :withdrawn, signature)
 }
 
-const settle_deposit_first =
-  "This repair has a deposit. Take that back first if it was refunded, or enter it as the bill if the contractor keeps it."
+const settle_deposit_first = "This repair has a deposit. Take that back first if it was refunded, or enter it as the bill if the contractor keeps it."
 
 // The deposit moves from what's held to what's paid, so the owner can draw just what they could.
 pub fn record_deposit(edit ledger: Book, number: Int, deposit: Deposit, signature: Signature) {
@@ -121,7 +124,9 @@ pub fn record_deposit(edit ledger: Book, number: Int, deposit: Deposit, signatur
   repair = find(ledger, number)
   if repair.stage is not :approved { fail calls.invalid(why_not(repair.stage)) }
   if repair.deposit is some(earlier) {
-    fail calls.invalid("A deposit of {dollars(earlier.amount)} has already been recorded for this repair.")
+    fail calls.invalid(
+      "A deposit of {dollars(earlier.amount)} has already been recorded for this repair."
+    )
   }
 
   if deposit.amount > repair.proposal.quote {
@@ -167,7 +172,9 @@ pub fn enter_bill(edit ledger: Book, number: Int, bill: Bill, signature: Signatu
       and ledger.totals().quotes == was.quotes
   }
 
-  claim succeeds == ((old ledger).repairs.get(number)?.stage is some(:approved | :billed(_)) and bill.amount >= deposited)
+  claim succeeds
+    == ((old ledger).repairs.get(number)?.stage is some(:approved | :billed(_))
+      and bill.amount >= deposited)
   claim if succeeds { moves_just(old ledger, ledger, number, :billed(bill)) }
   claim was == Totals { ..ledger.totals(), bills: was.bills, quotes: was.quotes }
 

@@ -405,6 +405,7 @@ test "a repair's form is stopped once if the repair has moved, even back to wher
   (opener, submit, is_billed) = each(
     ("Enter bill for Roof", "Save bill", false),
     ("Withdraw Roof", "Withdraw repair", false),
+    ("Record deposit for Roof", "Save deposit", false),
     ("Correct bill for Roof", "Save bill", true),
     ("Take back bill for Roof", "Take it back", true),
   )
@@ -415,6 +416,7 @@ test "a repair's form is stopped once if the repair has moved, even back to wher
     tab = firm.manager.open_tab("/houses/{firm.elm}")
     tab.click(opener)
     if submit == "Save bill" { tab.type("Amount billed", "60") }
+    if submit == "Save deposit" { tab.type("Amount paid", "60") }
     while_hidden(tab, () => {
       if not is_billed { firm.bill(0, 50) }
       firm.take_back(0)

@@ -31,7 +31,8 @@ pub view RepairsToBill(all: [Overview]) {
     for it in all key it.house.id {
       for listed in it.to_bill {
         proposal = listed.repair.proposal
-        <Waiting house={it.house} title={proposal.title} amount={proposal.quote}>
+        paid = listed.repair.deposit.map(deposit => ", {dollars(deposit.amount)} paid as a deposit")
+        <Waiting house={it.house} title="{proposal.title}{paid else ""}" amount={proposal.quote}>
           <RepairButtons house={it.house} listed={listed}/>
         </Waiting>
       }

@@ -1,10 +1,12 @@
 // A manager's forms for proposing a repair, withdrawing it, and entering or taking back its bill.
 import calls
+import locale
 import widgets/toasts
 import ../../share/money { dollars }
 import ../../src/book { Bill }
 import ../../src/houses { Standing }
 import ../../src/repairs { ListedRepair }
+import ./deposit_forms { DepositForm, TakeBackDepositForm }
 import ./forms { DateField, FormButtons, FormDialog, MoneyField }
 import ./layout { Field }
 
@@ -32,7 +34,7 @@ pub view ProposalForm(house: Standing, on.close) {
   </FormDialog>
 }
 
-type Chore = bill | take_back | withdraw
+type Chore = deposit | take_back_deposit | bill | take_back | withdraw
 
 pub view RepairButtons(house: Standing, listed: ListedRepair) {
   var chore: Chore? = none
@@ -62,11 +64,34 @@ pub view RepairButtons(house: Standing, listed: ListedRepair) {
         </button>
       }
       if @stage is :approved {
+        if listed.repair.deposit is none {
+          <button
+            class="ghost small"
+            aria-label="Record deposit for {@title}"
+            on.click={@chore = :deposit}
+          >
+            "Record deposit"
+          </button>
+        } else {
+          <button
+            class="ghost small"
+            aria-label="Take back deposit for {@title}"
+            on.click={@chore = :take_back_deposit}
+          >
+            "Take back deposit"
+          </button>
+        }
         <button class="small" aria-label="Enter bill for {@title}" on.click={@chore = :bill}>
           "Enter bill"
         </button>
       }
     </div>
+  }
+  if @chore == :deposit {
+    <DepositForm house={house} listed={listed} on.close={@chore = none}/>
+  }
+  if @chore == :take_back_deposit {
+    <TakeBackDepositForm house={house} listed={listed} on.close={@chore = none}/>
   }
   if @chore == :bill {
     <BillForm house={house} listed={listed} on.close={@chore = none}/>
@@ -88,9 +113,15 @@ view BillForm(house: Standing, listed: ListedRepair, on.close) {
     "quote of {dollars(listed.repair.proposal.quote)}"
   }
 
+  live whole_job: Text = if listed.repair.deposit is some(deposit) {
+    " Enter it for the whole job, including the deposit of {dollars(deposit.amount)} that was paid on {locale.date(deposit.date)}."
+  } else {
+    ""
+  }
+
   <FormDialog
     title={listed.repair.proposal.title}
-    about="This bill takes the place of the {@replaced}."
+    about="This bill takes the place of the {@replaced}.{@whole_job}"
     on.close={on.close()}
   >
     <form
@@ -116,10 +147,16 @@ view BillForm(house: Standing, listed: ListedRepair, on.close) {
 
 view TakeBackForm(house: Standing, listed: ListedRepair, on.close) {
   live decision = calls.deciding_on(listed.repair.history.size)
+  live quote = listed.repair.proposal.quote
+  live effect: Text = if listed.repair.deposit is some(deposit) {
+    "The bill will no longer count. The deposit of {dollars(deposit.amount)} still will, and the other {dollars(@quote - deposit.amount)} of the quote will be held again."
+  } else {
+    "The bill will no longer count, and the quote of {dollars(@quote)} will be held again."
+  }
 
   <FormDialog
     title="Take back the bill for “{listed.repair.proposal.title}”?"
-    about="The bill will no longer count, and the quote of {dollars(listed.repair.proposal.quote)} will be held again."
+    about={@effect}
     on.close={on.close()}
   >
     <form

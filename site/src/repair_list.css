@@ -23,6 +23,6 @@ ul, ol { margin: 0; padding: 0; list-style: none }
 
 @media (width < 40rem) {
   .repairs > li { flex-direction: column }
-  .cost { grid-auto-flow: column; align-items: center; justify-content: space-between }
+  .cost { display: flex; flex-wrap: wrap; align-items: center; justify-content: space-between }
   .cost > p { text-align: start }
 }

@@ -84,11 +84,20 @@ view Cost(repair: Repair) {
         <b>{dollars(@quote)}</b> <small>"quoted, not held yet"</small>
       }
       :approved => {
-        <b>{dollars(@quote)}</b> <small>"held until it's billed"</small>
+        <b>{dollars(@quote)}</b>
+        if repair.deposit is some(deposit) {
+          <small>"{dollars(deposit.amount)} paid as a deposit"</small>
+          <small>"{dollars(@quote - deposit.amount)} held until it's billed"</small>
+        } else {
+          <small>"held until it's billed"</small>
+        }
       }
       :declined | :withdrawn => { <del>{dollars(@quote)}</del> <small>"not counted"</small> }
       :billed(bill) => {
         <b>{dollars(bill.amount)}</b>
+        if repair.deposit is some(deposit) {
+          <small>"including a deposit of {dollars(deposit.amount)}"</small>
+        }
         if bill.amount > @quote {
           <small class="danger">"{dollars(bill.amount - @quote)} over the quote"</small>
         } else if bill.amount < @quote {
