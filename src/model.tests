@@ -26,6 +26,8 @@ type Action =
   | void_cost
   | approve(Lots)
   | decline(Lots)
+  | deposit(Lots)
+  | take_back_deposit
   | bill(Lots)
   | correct_bill(Lots)
   | take_back_bill
@@ -49,7 +51,8 @@ data Model {
   rent: Map<Int, Usd> = Map.of([0], number => (number, usd(8))),  // March's, by receipt
   cost_count: Int = 0,
   paid: List<(Int, Usd)> = [],
-  approved: List<(Int, Usd)> = [],
+  approved: List<(Int, Usd)> = [],  // with what's still held
+  deposits: Map<Int, Usd> = Map(),
   quotes: Map<Int, Usd> = Map(),  // of every repair that was ever approved
   billed: List<(Int, Usd)> = [],
   payout_count: Int = 0,
@@ -60,6 +63,8 @@ data Model {
 fn Model.spare(self) -> Usd { @cash - @reserve - @approved.sum(it => it.1) }
 
 fn Model.free(self) -> Usd { @spare() - @waiting.sum(it => it.1) }
+
+fn Model.deposit_on(self, number: Int) -> Usd { @deposits.get(number) else 0 }
 
 fn Model.receive(edit self, amount: Usd) {
   @received.push((@receipt_count, amount))
@@ -109,27 +114,52 @@ fn Model.act(edit self, firm: Office, action: Action) {
       @approved.push((number, usd(size)))
     }
     :decline(size) => ann.send(Server.repairs.decline(elm, firm.propose("Pool", usd(size)), ""))
-    :bill(size) => {
-      (number, _) = @approved.pop() else return
-      firm.bill(number, usd(size))
-      @billed.push((number, usd(size)))
+    :deposit(size) => {
+      (number, held) = @approved.last() else return
+      is_refused = firm.pay_deposit(number, usd(size)) fails _
+      expect is_refused == (@deposits.has(number) or usd(size) > held)
+      if is_refused { return }
+      @approved[@approved.size - 1].1 -= usd(size)
+      @deposits[number] = usd(size)
       @cash -= usd(size)
     }
+    :take_back_deposit => {
+      (number, _) = @approved.last() else return
+      expect (firm.take_back_deposit(number) fails _) == not @deposits.has(number)
+      refund = @deposits.swap_remove(number) else return
+      @approved[@approved.size - 1].1 += refund
+      @cash += refund
+    }
+    :bill(size) => {
+      (number, _) = @approved.last() else return
+      is_refused = firm.bill(number, usd(size)) fails _
+      expect is_refused == (usd(size) < @deposit_on(number))
+      if is_refused { return }
+      _ = @approved.pop()
+      @billed.push((number, usd(size)))
+      @cash -= usd(size) - @deposit_on(number)
+    }
     :correct_bill(size) => {
-      (number, mistaken) = @billed.pop() else return
-      firm.bill(number, usd(size))
+      (number, mistaken) = @billed.last() else return
+      is_refused = firm.bill(number, usd(size)) fails _
+      expect is_refused == (usd(size) < @deposit_on(number))
+      if is_refused { return }
+      _ = @billed.pop()
       @billed.push((number, usd(size)))
       @cash += mistaken - usd(size)
     }
     :take_back_bill => {
       (number, mistaken) = @billed.pop() else return
       firm.take_back(number)
-      @approved.push((number, @quotes.get(number) else panic("it was never approved")))
-      @cash += mistaken
+      quote = @quotes.get(number) else panic("it was never approved")
+      @approved.push((number, quote - @deposit_on(number)))
+      @cash += mistaken - @deposit_on(number)
     }
     :withdraw => {
-      (number, _) = @approved.pop() else return
-      firm.withdraw(number)
+      (number, _) = @approved.last() else return
+      is_refused = firm.withdraw(number) fails _
+      expect is_refused == @deposits.has(number)
+      if not is_refused { _ = @approved.pop() }
     }
     :request(size) => {
       is_refused = firm.draw(usd(size)) fails _
@@ -172,6 +202,17 @@ fn Model.act(edit self, firm: Office, action: Action) {
 
 test "a house's figures match the model after every action" (actions: List<Action>) with scenarios {
   set_time_limit(5m)
+  check_against_model(actions)
+}
+
+// Among so many kinds of action, a random history seldom takes one repair through several steps.
+test "a repair with a deposit matches the model through any three steps" with scenarios {
+  set_time_limit(5m)
+  steps: List<Action> = [:deposit(3), :take_back_deposit, :bill(2), :take_back_bill, :withdraw]
+  check_against_model([:approve(4), :deposit(2), each(steps), each(steps), each(steps)])
+}
+
+fn check_against_model(actions: [Action]) {
   play(() => {
     firm = office_with_rent(fee_rate: 8)
     var model = Model {}
