@@ -1,6 +1,6 @@
 #!/usr/bin/env python3
-"""Puts ten years of rent and costs through the built server, and then races requests on its
-real cores, which the simulated scenes can't do."""
+"""Puts ten years of rent, costs and repairs through the built server, and then races requests on
+its real cores, which the simulated scenes can't do."""
 import tempfile
 import time
 from concurrent.futures import ThreadPoolExecutor
@@ -10,6 +10,16 @@ from built_server import Client, running_in, sign_in
 HOUSES = 40
 MONTHS = 120
 THREADS = 8
+
+
+def add_repair(client, house, number, date):
+    """It costs $90, of which $40 is a deposit."""
+    proposal = {"title": "Gutters", "contractor": "Ace Repairs", "quote": 80}
+    client.call("repairs/propose", id=house, proposal=proposal)
+    client.call("repairs/approve", id=house, seen=client.call("repairs/list", id=house)[number]["preview"])
+    step = {"id": house, "number": number, "note": ""}
+    client.call("repairs/record_deposit", **step, steps_seen=2, deposit={"amount": 40, "date": date})
+    client.call("repairs/enter_bill", **step, steps_seen=3, bill={"amount": 90, "date": date})
 
 
 def add_old_house(cookie, owner_id, number):
@@ -24,8 +34,10 @@ def add_old_house(cookie, owner_id, number):
         client.call("receipts/record_rent", id=house, changes_seen=i, month=month, payment=rent)
         water = {"kind": "utilities", "payee": "City Water", "amount": 40, "date": f"{month}-01"}
         client.call("costs/record", id=house, cost=water)
+        if i % 3 == 0:
+            add_repair(client, house, i // 3, f"{month}-01")
 
-    client.call("payouts/request", id=house, amount=1790 * MONTHS)
+    client.call("payouts/request", id=house, amount=1760 * MONTHS)
     client.call("payouts/send", id=house, number=0, note="")
     return house
 
@@ -46,7 +58,10 @@ def check_office(pool):
     overview = Client(cookie).call("overview/list")
     print(f"The first screen's query took {time.monotonic() - started:.3f} s for {HOUSES} houses.")
     assert [it["house"]["totals"]["requested"] for it in overview] == [600] * HOUSES
-    assert [[due["amount"] for due in it["to_transfer"]] for it in overview] == [[1790 * MONTHS]] * HOUSES
+    assert [[due["amount"] for due in it["to_transfer"]] for it in overview] == [[1760 * MONTHS]] * HOUSES
+
+    for house in houses:
+        assert sum(it["amount"] for it in Client(cookie).call("movements/list", id=house)) == 10 * MONTHS
 
     last_year = int(overview[0]["house"]["today"][:4]) - 1
     fees = Client(cookie).call("fee_list/for_month", month=f"{last_year}-12")["houses"]
