@@ -34,6 +34,11 @@ pub data Line { movement: Movement, balance: Usd }
 pub data Statement { opening: Usd, lines: List<Line>, closing: Usd }
 
 pub fn for_year(movements: [Movement], year: Int) -> Statement {
+  claim result.opening.units == cents_in(movements.filter(it => it.date.year < year))
+  claim result.lines.sum(it => it.movement.amount.units)
+    == cents_in(movements.filter(it => it.date.year == year))
+  claim result.closing.units == cents_in(movements.filter(it => it.date.year <= year))
+
   opening = movements.filter(it => it.date.year < year).sum(it => it.amount)
   in_order =
     movements.filter(it => it.date.year == year).sorted_by(it => (it.date, it.kind.place_in_day()))
@@ -45,6 +50,8 @@ pub fn for_year(movements: [Movement], year: Int) -> Statement {
 
   Statement { opening, lines, closing: balance }
 }
+
+pub spec fn cents_in(movements: [Movement]) -> Int { movements.sum(it => it.amount.units) }
 
 pub fn Statement.total(self, kind: Kind) -> Usd {
   @lines.filter(line => line.movement.kind == kind).sum(line => line.movement.amount)

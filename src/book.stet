@@ -294,6 +294,11 @@ pub spec fn Book.cents_for_repairs(self) -> Int {
   })
 }
 
+// What's net, less all that has been paid to contractors and to the owner.
+pub spec fn Book.cents_in_hand(self) -> Int {
+  @cents_net() - @cents_billed() - @cents_on_deposit() - @cents_sent()
+}
+
 // What's net, less the repairs, the reserve and the payouts that have been sent. It's below zero
 // if the house is short.
 pub spec fn Book.cents_spare(self) -> Int {
@@ -305,8 +310,9 @@ pub spec fn Book.cents_free(self) -> Int {
   @cents_net() - @cents_for_repairs() - @reserve.units - @cents_promised()
 }
 
-// The three figures that the screens show, and that payouts and top-ups are checked against.
+// The figures that the screens show, and that payouts and top-ups are checked against.
 pub proof fn figures_follow_from_entries(ledger: Book) {
+  claim ledger.totals().balance().units == ledger.cents_in_hand()
   claim ledger.totals().available().units == max(0, ledger.cents_free())
   claim ledger.totals().sendable().units == max(0, ledger.cents_spare())
   claim ledger.totals().shortfall().units == max(0, -ledger.cents_spare())

@@ -4,7 +4,7 @@ import calls { Edit, Seen }
 import time { YearMonth }
 import server/backend { Now, ServerZone, Staff, Tx, User }
 import ../share/money { Amount }
-import ./book { Bill, Book, Note, Proposal }
+import ./book { Bill, Book, Deposit, Note, Proposal }
 import ./costs { NewCost }
 import ./houses { Terms }
 import ./payouts
@@ -29,6 +29,8 @@ pub type StaffCall =
   | void_cost(number: Int)
   | propose(Proposal)
   | withdraw(number: Int, seen: Seen<Int>, note: Note)
+  | record_deposit(number: Int, seen: Seen<Int>, deposit: Deposit, note: Note)
+  | take_back_deposit(number: Int, seen: Seen<Int>, note: Note)
   | enter_bill(number: Int, seen: Seen<Int>, bill: Bill, note: Note)
   | take_back_bill(number: Int, seen: Seen<Int>, note: Note)
   | send(number: Int, note: Note)
@@ -93,6 +95,10 @@ pub fn as_staff(
     :propose(proposal) => repairs.propose(staff, edit db, edit tx, zone, now, id, proposal)
     :withdraw(number, seen, note) =>
       repairs.withdraw(staff, edit db, edit tx, zone, now, id, number, seen, note)
+    :record_deposit(number, seen, deposit, note) =>
+      repairs.record_deposit(staff, edit db, edit tx, zone, now, id, number, seen, deposit, note)
+    :take_back_deposit(number, seen, note) =>
+      repairs.take_back_deposit(staff, edit db, edit tx, zone, now, id, number, seen, note)
     :enter_bill(number, seen, bill, note) =>
       repairs.enter_bill(staff, edit db, edit tx, zone, now, id, number, seen, bill, note)
     :take_back_bill(number, seen, note) =>

@@ -1,7 +1,7 @@
 // The money that has moved in and out of a house, from which the page makes its statements.
 import server/backend { User }
 import ../share/money { dollars }
-import ../share/statement { Kind, Movement }
+import ../share/statement { Kind, Movement, cents_in }
 import ./access
 import ./book { Book, Cost, Payout, Receipt, Repair }
 import ./state { State }
@@ -11,12 +11,26 @@ export query list(user: User, db: State, id: Text) -> List<Movement> {
 }
 
 fn all_in(ledger: Book) -> List<Movement> {
-  ledger.receipts.filter_map(of_receipt)
-    + ledger.receipts.filter_map(of_fee)
-    + ledger.costs.filter_map(of_cost)
-    + ledger.repairs.filter_map(of_deposit)
-    + ledger.repairs.filter_map(of_bill)
-    + ledger.payouts.filter_map(of_payout)
+  claim cents_in(result) == ledger.cents_in_hand()
+
+  receipts = ledger.receipts.filter_map(of_receipt)
+  fees = ledger.receipts.filter_map(of_fee)
+  costs = ledger.costs.filter_map(of_cost)
+  deposits = ledger.repairs.filter_map(of_deposit)
+  bills = ledger.repairs.filter_map(of_bill)
+  payouts = ledger.payouts.filter_map(of_payout)
+  prove cents_in(receipts) == ledger.cents_received()
+  prove cents_in(fees) == -ledger.cents_in_fees()
+  prove cents_in(costs) == -ledger.cents_in_costs()
+  spec deposited = ledger.repairs.sum(it => it.deposited().units)
+  spec paid = ledger.repairs.sum(it => it.paid().units)
+  spec left_to_pay = ledger.repairs.sum(it => it.paid().units - it.deposited().units)
+  prove cents_in(deposits) == -deposited
+  prove cents_in(bills) == -left_to_pay
+  prove left_to_pay == paid - deposited
+  prove paid == ledger.cents_billed() + ledger.cents_on_deposit()
+  prove cents_in(payouts) == -ledger.cents_sent()
+  receipts + fees + costs + deposits + bills + payouts
 }
 
 fn of_receipt(receipt: Receipt) -> Movement? {

@@ -8,15 +8,17 @@ import unicode
 import server/backend { Now, ServerZone, Staff, Tx, User }
 import ../share/fee { is_fee_on }
 import ../share/money { Amount, AmountOrZero }
-import ./book { Bill, Book, Cost, Note, Payout, PayoutStatus, Proposal, Receipt, Source }
+import ../share/statement { Statement }
+import ./book { Bill, Book, Cost, Deposit, Note, Payout, PayoutStatus, Proposal, Receipt, Source }
 import ./costs { NewCost }
 import ./dates { today }
 import ./fee_list { FeeList }
 import ./houses { Standing, Terms }
+import ./movements
 import ./overview { Overview }
 import ./payouts
 import ./receipts { Payment, Warning }
-import ./repair_steps { moves_just }
+import ./repair_steps { moves_just, sets_just_deposit }
 import ./repairs { Preview }
 import ./roles { Role }
 import ./state { State }
@@ -70,6 +72,18 @@ pub fn remove_house(staff: Staff, edit db: State, id: Text) {
   }
 
   houses.remove(staff, edit db, id)
+}
+
+// A year's statement brings forward the earlier years' lines, and the last ends at what's in hand.
+pub fn show_statement(user: User, db: State, id: Text, year: Int) -> Statement {
+  spec ledger = db.saved_book(id)
+  claim if succeeds
+      and movements.list(user, db, id) returns all
+      and all.all(it => it.date.year <= year) {
+    result.closing.units == ledger.cents_in_hand()
+  }
+
+  statement.for_year(movements.list(user, db, id), year)
 }
 
 // ## Payouts
@@ -382,8 +396,98 @@ pub fn withdraw_repair(staff: Staff, edit db: State, edit tx: Tx, call: Call, de
     moves_just(before, db.saved_book(call.id), decision.number, :withdrawn)
   }
 
+  // Money that a contractor has is never put back in the owner's hand.
+  claim db.saved_book(call.id).cents_in_hand() == before.cents_in_hand()
+
   Decision { number, seen, note } = decision
   repairs.withdraw(staff, edit db, edit tx, call.zone, call.now, call.id, number, seen, note)
+}
+
+pub fn record_deposit(
+  staff: Staff,
+  edit db: State,
+  edit tx: Tx,
+  call: Call,
+  decision: Decision,
+  deposit: Deposit,
+) {
+  spec before = (old db).saved_book(call.id)
+
+  // The house's money has no say in this.
+  claim if staff.role >= Role.manager.rank() {
+    succeeds
+      == (before.repairs.get(decision.number) is some(repair)
+        and repair.stage is :approved
+        and repair.deposit is none
+        and decision.seen.value == repair.history.size
+        and deposit.amount <= repair.proposal.quote
+        and deposit.date <= call.date()
+        and deposit.date.year >= call.date().year - 10)
+  }
+
+  claim if succeeds {
+    sets_just_deposit(before, db.saved_book(call.id), decision.number, deposit)
+  }
+
+  // The money in hand follows the bank's, and the owner isn't offered the rest of the quote.
+  claim if succeeds {
+    db.saved_book(call.id).cents_in_hand() == before.cents_in_hand() - deposit.amount.units
+      and db.saved_book(call.id).cents_free() == before.cents_free()
+  }
+
+  Decision { number, seen, note } = decision
+  repairs.record_deposit(
+    staff,
+    edit db,
+    edit tx,
+    call.zone,
+    call.now,
+    call.id,
+    number,
+    seen,
+    deposit,
+    note,
+  )
+}
+
+pub fn take_back_deposit(
+  staff: Staff,
+  edit db: State,
+  edit tx: Tx,
+  call: Call,
+  decision: Decision,
+) {
+  spec before = (old db).saved_book(call.id)
+  claim if staff.role >= Role.manager.rank() {
+    succeeds
+      == (before.repairs.get(decision.number) is some(repair)
+        and repair.stage is :approved
+        and repair.deposit is not none
+        and decision.seen.value == repair.history.size)
+  }
+
+  claim if succeeds {
+    sets_just_deposit(before, db.saved_book(call.id), decision.number, none)
+  }
+
+  // What comes back is held for the repair, and isn't offered to the owner.
+  claim if succeeds and before.repairs[decision.number].deposit is some(deposit) {
+    db.saved_book(call.id).cents_in_hand() == before.cents_in_hand() + deposit.amount.units
+      and db.saved_book(call.id).cents_free() == before.cents_free()
+  }
+
+  Decision { number, seen, note } = decision
+  repairs.take_back_deposit(
+    staff,
+    edit db,
+    edit tx,
+    call.zone,
+    call.now,
+    call.id,
+    number,
+    seen,
+    note,
+  )
 }
 
 pub fn bill_repair(

@@ -5,6 +5,7 @@ import unicode
 import ../share/money { dollars }
 import ../share/totals { Totals }
 import ./book { Bill, Book, Deposit, Move, Note, Proposal, Repair, Stage, Step }
+import ./book_rules
 
 // Who takes a step and when, and what they have to say about it.
 pub data Signature { by: Text, date: Date, note: Note = "" }
@@ -114,6 +115,7 @@ pub fn record_deposit(edit ledger: Book, number: Int, deposit: Deposit, signatur
       and repair.deposit is none
       and deposit.amount <= repair.proposal.quote)
   claim if succeeds { sets_just_deposit(old ledger, ledger, number, deposit) }
+  claim ledger.cents_for_repairs() == (old ledger).cents_for_repairs()
   claim if succeeds {
     ledger.totals().bills == was.bills + deposit.amount
       and ledger.totals().quotes == was.quotes - deposit.amount
@@ -144,6 +146,13 @@ pub fn take_back_deposit(edit ledger: Book, number: Int, signature: Signature) {
   spec earlier = (old ledger).repairs.get(number)?.deposit
   claim succeeds == ((old ledger).repairs.get(number)?.stage == :approved and earlier is not none)
   claim if succeeds { sets_just_deposit(old ledger, ledger, number, none) }
+  claim ledger.cents_for_repairs() == (old ledger).cents_for_repairs()
+  claim book_rules.steps_are_signed(old ledger, ledger, signature.by)
+  claim not book_rules.needs_the_owner(old ledger, ledger)
+  claim if succeeds and earlier is some(deposit) {
+    ledger.cents_in_hand() == (old ledger).cents_in_hand() + deposit.amount.units
+  }
+
   claim if succeeds and earlier is some(deposit) {
     ledger.totals().bills == was.bills - deposit.amount
       and ledger.totals().quotes == was.quotes + deposit.amount
