@@ -23,44 +23,62 @@ People join only by invitation. Admins give out roles, and any admin can demote 
 
 ## What's proved
 
-**For every mutation, including any that's added later.** These rules are in src/state.stet, and are also checked on each change as it runs.
-- A payout is never more than what the sum above leaves, both when it's requested and when it's sent. Other payouts that are waiting count against a request, but not against sending.
-- A top-up that's over the shortfall, or rent that takes its month above the monthly rent, is only saved if it's marked as confirmed. This rule and the one above are proved against sums that go straight to the entries, and share no code with the app's totals.
-- New rent bears a fee of its amount times the house's rate at that moment, rounded down to a cent. A top-up bears none.
+The proofs are about what the server saves and answers. That a screen shows those answers, or asks before it confirms something, is only tested. So is that a valid call is accepted, unless a rule below says that it is.
+
+### For every change, including any that a later feature makes
+
+These rules are in src/state.stet, and are also checked on each change as it runs.
+- A payout is never more than the sum at the top of this page leaves, both when it's requested and when it's sent. Other waiting payouts count against a request, but not against sending.
+- A top-up that's over the shortfall, or rent that takes its month above the monthly rent, is only saved if it's marked as confirmed.
+- New rent bears a fee at the house's rate at that moment, rounded down to a cent. A top-up bears none.
 - A payout that's marked as sent gets a transfer to make, and no other does.
-- A repair is only billed after it was approved. Only a billed repair can go back to approved, and its history has that as a bill taken back, and not as an approval.
-- A deposit is only recorded or taken back while its repair is approved and not billed, and one never replaces another.
-- Each move of a repair, including recording or taking back a deposit, adds one step to its history, with that move and the caller's name. No earlier step changes. That a step gets the right date and note is only tested.
+- A repair is only billed after it was approved. Only a billed repair can go back to approved, and its history shows that as a bill taken back.
+- A deposit is only recorded or taken back while its repair is approved and not billed. One deposit never replaces another.
+- Each thing that's done to a repair, or to its deposit, adds one step to its history, saying what was done and by whom. No earlier step changes. A step's date and note are only tested.
 - Only a house's owner approves or declines its quotes, or requests its payouts.
-- Only a manager changes its terms, including its fee rate, records or voids a receipt or a cost, proposes, withdraws or bills a repair, takes back a bill, records or takes back a deposit, sends a payout or says that its transfer is made.
-- A house never changes owner, the amount of a quote or a payout never changes, and a sent payout stays sent. Nothing about a receipt, its fee or a cost ever changes, except that it can be voided. No entry is erased, unless its whole house is removed.
+- Only a manager changes a house's address, rent, reserve or fee rate, or records or voids a receipt or a cost. Only a manager proposes or withdraws a repair, records or takes back a deposit or a bill, sends a payout or marks its transfer as made.
+- A house never changes owner, the amount of a quote or a payout never changes, and a sent payout stays sent. A receipt, its fee or a cost can be voided, but never edited. No entry is erased, unless its whole house is removed.
 - No change touches two houses.
 
-**For today's exports.** A new one has to be added to these proofs by hand.
-- No reply to an owner about houses depends on someone else's house, or on whether it exists. That covers the first screen, a house's six queries, and requesting, canceling, approving and declining, with their refusals and the rows that they save (src/privacy.stet). It says nothing of mail, of how long a reply takes, or of what a house's id shows about when it was added.
-- A call changes no house but the one that it names, a rate changes only when its house is edited, and a transfer stays due through every call but "Transfer made" for that very payout (src/house_calls.stet).
-- A call that succeeds saves the terms, the amount, the cost, the deposit, the bill or the answer that it was given, in the house or the entry that it names (src/promises.stet, as are the next eleven).
-- A request is accepted exactly when it's the owner's, is within what's free to draw, is among the first ten that day, and either matches no payout that's waiting or was sent in the last week, or is confirmed as another. That the page asks before it confirms is only tested.
-- Rent or a top-up that's more than is due is refused unless the call brings a confirmation. That this has to be the warning with today's figures, that the page shows it first, and that a confirmed one is accepted, are only tested.
-- Recording rent leaves just the totals that a forecast for that amount gives. That the page gives the forecast the rent that's due and the present rate, and its count of months, are only tested.
-- A manager's cost for a house is accepted exactly when its date is allowed and it repeats none that still counts, whatever money the house has.
-- A manager's deposit is accepted exactly when its repair is approved, has no bill or deposit, and hasn't moved since their screen showed it, its date is allowed, and it's within the quote. They can take back any deposit on a repair that isn't billed, unless their screen is behind. Each moves the money in hand by the deposit's amount, and leaves what's free to draw as it was. Withdrawing a repair never changes the money in hand.
-- A house's statement for a year that no entry comes after ends at its money in hand.
-- The query for a month's fees has each house with rent received in that month once, and no other, with that rent and its fees, and without voided receipts. Its addresses, owners and totals, and that an owner is refused it, are only tested.
-- The query for a manager's first screen has every transfer that's due, with its amount. Their order, and that the page shows them, are only tested.
-- A manager can send any waiting payout that's covered, mark any sent one's transfer as made, which changes nothing else in the book, and void any receipt or cost. They can take back any bill, unless their screen is behind. They or the owner can cancel any waiting payout. That the other mutations accept a valid call is only tested.
-- An approval goes through only if the figures that came with it are the real ones: the totals before and after, and what's been sent this month. That the page showed those is only tested.
+### For what the app does today
+
+A new query or mutation has to be added by hand to these proofs, in src/privacy.stet, src/house_calls.stet and src/promises.stet. Other claims are beside the functions that they're about.
+
+**Houses**
+- Managers and admins can open every house, and an owner only their own.
+- Nothing that an owner is told about houses, even in a refusal, depends on someone else's house, or on whether it exists. Nor does anything that they save. This leaves out mail, how long a reply takes, and what a house's id shows about when it was added.
+- A call that succeeds saves the terms, amount, cost, deposit, bill or answer that it was given, in the house or the entry that it names. It changes no other house.
+- Of the things that only a manager can do, just editing a house changes its fee rate.
 - A house is only removed if it has no payouts, and its other entries are all voided, declined or withdrawn.
 
-**Of the functions that those call.**
-- The money in hand, what's free to draw, what can be sent and the shortfall are just what the entries add up to, in which a fee counts exactly as long as its receipt does. A waiting payout is listed as on hold exactly when it can't be sent.
-- A house's statement lines, over all years, add up to its money in hand. Each year's lines add up to that year's part of them, and the earlier years' are brought forward. Each line's own date, words and amount, the totals by kind, and that the page offers every year, are only tested.
-- A fee is never more than half of its rent.
-- Managers and admins have the rank that sees every house, and owners don't.
+**The figures**
+- The money in hand, what's free to draw, what can be sent and the shortfall are just what the entries add up to.
+- A fee counts exactly as long as its receipt does, and is never more than half of the rent.
+- A house's statement lines, over all years, add up to its money in hand. Each year starts from what the earlier years left, and the latest ends at the money in hand. Each line's own date, words, amount and running balance are only tested, as are the totals by kind.
+- A month's list of fees has each house that received rent in that month, once, with that rent and its fees. It leaves out voided receipts. Its addresses, owners and totals, and that an owner is refused it, are only tested.
+
+**Rent and costs**
+- Rent or a top-up that's more than is due is refused unless it comes with a confirmation. That the confirmation has to match the present figures is only tested, as is refusing a repeated receipt.
+- Recording an amount of rent leaves just the totals that were forecast for that amount. How much rent is still due, and how many months' rent would cover a shortfall, are only tested.
+- A manager's cost is accepted exactly when its date is allowed and it repeats none that still counts, however little money the house has.
+- A manager can void any receipt or cost.
+
+**Repairs**
 - A repair counts as its quote while it's approved, as its bill once it's billed, and otherwise as nothing. A deposit is a part of that, and is never counted on top.
-- Proposing and declining move no total. Every cent of an approved quote shows as less payout or more shortfall. Withdrawing frees the quote if it was held. A deposit moves its amount from what's held to what's paid, and taking it back undoes that. A first bill frees what was still held and takes the place of any deposit, and a corrected one replaces the bill before it. Taking a bill back removes it, leaves any deposit paid, and holds the rest of the quote again. None of these moves another total.
-- A bill that's less than its deposit is refused, and so is withdrawing a repair that has one.
-- A repair can't be proposed while the very same one is waiting for an answer or a bill. Catching one that's typed a little differently, or a repeated receipt, is only tested.
+- A repair can't be proposed while the very same one is waiting for an answer or a bill. Catching one that differs in capitals or in spaces at the ends is only tested.
+- An approval goes through only if the figures that came with it are the real ones: the totals before and after, and what's been sent this month.
+- Proposing or declining a repair changes no total. Every cent of an approved quote shows as less payout or more shortfall.
+- Withdrawing a repair frees its quote, if that was held, and changes no other total. It's refused if the repair has a deposit.
+- A deposit is accepted exactly when its repair is approved and has no bill or deposit, its date is allowed, and it's within the quote. It moves its amount from what's held to what's paid, and taking it back undoes that. Neither changes what's free to draw.
+- A bill takes the place of the quote and any deposit, or of the bill that it corrects. It's refused if it's less than the deposit. Taking it back leaves any deposit paid, and holds the rest of the quote again. No other total changes.
+- A manager can take back any bill, or any deposit on a repair that isn't billed. Those, and a new deposit, are refused if the repair has changed since their screen showed it.
+
+**Payouts**
+- A request is accepted exactly when it's the owner's, is within what's free to draw, and is among the house's first ten that day. If it equals a payout that's waiting or was sent in the last week, it also has to be confirmed as another.
+- A manager can send any waiting payout that's covered. They or the owner can cancel any waiting payout.
+- In the list of payouts, a waiting one is marked as on hold exactly when it can't be sent. That the list has every payout is only tested.
+- A transfer stays due until a manager marks that very one as made. They always can, and it changes nothing else in the book.
+- A manager's list of transfers has every one that's due, with its amount. Whom it says to pay, that it has each just once, and their order, are only tested.
 
 The proofs take Stet's store and accounts on trust, including who the caller is, and that changes happen one at a time. They say nothing of a call that panics, which saves nothing. The rules are about changes, so they don't check rows that an earlier release saved.
 
