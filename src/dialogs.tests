@@ -1,15 +1,19 @@
 // What has to be true of every dialog about a house. Add a row for each new one.
 import calls { Edit }
-import test_tabs { BrowserTab, css }
+import test_tabs { BrowserTab, css, role }
 import server/scenarios { wait }
-import ./account { signed_in }
+import ./account { end_session, sign_in_again, signed_in }
 import ./book { Proposal }
-import ./houses
+import ./costs
+import ./houses { Terms }
 import ./main { play }
 import ./office {
-  Office, is_heading_in_view, open_on_phone, terms_for, wait_for_last_minutes_of_march,
+  Office, cost_of, is_heading_in_view, open_on_phone, terms_for, wait_for_last_minutes_of_march,
 }
+import ./overview
+import ./payouts
 import ./people { invited }
+import ./receipts
 import ./repairs
 
 with scenarios, test_tabs
@@ -46,10 +50,14 @@ fn office_for(dialog: Dialog) -> Office {
   description = longest_name.repeat(10)
   roof = Proposal { title: longest_name, contractor: longest_name, quote: 1_000_000, description }
   manager.send(Server.repairs.propose(elm, roof))
+  ready_repair_for(firm, dialog)
+  firm
+}
+
+fn ready_repair_for(firm: Office, dialog: Dialog) {
   if dialog is :deposit | :refund | :bill | :correction | :take_back { firm.approve(0) }
   if dialog is :refund | :bill | :correction | :take_back { firm.pay_deposit(0, 20) }
   if dialog is :correction | :take_back { firm.bill(0, 50) }
-  firm
 }
 
 fn open_dialog(firm: Office, dialog: Dialog) -> BrowserTab {
@@ -85,4 +93,110 @@ fn fields_and_choices(tab: BrowserTab) -> List<Text> {
   fields = ["amount", "month", "date"].map(name => css(".form-dialog [name={name}]"))
   fields.filter(field => tab.count(field) > 0).map(field => tab.value(field))
     + tab.texts(css(".form-dialog option"))
+}
+
+// ## Signing in again
+
+// What another manager does while the dialog is open.
+type Meanwhile = rent | cost | reserve | rate | payout | new_repair | other_repair | this_repair
+
+// With `is_undone`, they then put things back as they were, if that can be done.
+fn interfere(firm: Office, change: Meanwhile, is_undone: Bool) {
+  Office { manager, elm, .. } = firm
+  terms = manager.send(Server.houses.one(elm)).terms
+  edited = if change is :rate {
+    Terms { ..terms, fee_rate: 9 }
+  } else {
+    Terms { ..terms, reserve: 9 }
+  }
+
+  match change {
+    :rent => firm.collect(7)
+    :cost => firm.pay(cost_of(7))
+    :reserve | :rate => _ = manager.send(Server.houses.change(elm, Edit.of(terms, edited)))
+    :payout => manager.send(Server.payouts.cancel(elm, 1))
+    :new_repair => _ = firm.propose("Pool", 7)
+    :other_repair => firm.bill(1, 7)
+    :this_repair => _ = firm.bill(0, 70) fails _ and firm.withdraw(0) fails _
+  }
+
+  wait(3s)
+  if not is_undone { return }
+  match change {
+    :rent => manager.send(Server.receipts.void(elm, 1))
+    :cost => manager.send(Server.costs.void(elm, 0))
+    :reserve | :rate => _ = manager.send(Server.houses.change(elm, Edit.of(edited, terms)))
+    :payout => {}
+    :new_repair => firm.withdraw(2)
+    :other_repair => firm.take_back(1)
+    :this_repair => _ = firm.take_back(0) fails _
+  }
+
+  wait(3s)
+}
+
+// `name` both manages and owns a house, so they can open every dialog. Returns whether each of two
+// presses saved anything.
+fn presses(
+  name: Str,
+  dialog: Dialog,
+  change: Meanwhile?,
+  is_undone: Bool,
+  is_signed_out: Bool,
+) -> List<Bool> {
+  (manager, (person, person_id)) = (signed_in("admin"), invited(name, :manager))
+  elm = manager.send(Server.houses.add(person_id, terms_for("12 Elm Street")))
+  own = Office { manager, ann: person, ann_id: person_id, elm }
+  own.collect(1_200)
+  own.draw(10)
+  own.draw(11)
+  _ = own.propose("Roof", 100)
+  own.approve(own.propose("Gate", 30))
+  ready_repair_for(own, dialog)
+
+  tab = person.open_tab("/houses/{elm}?tab={dialog.tab}")
+  tab.click(dialog.opener.replace("*", "Roof"))
+  fill_in(tab)
+  if is_signed_out { end_session(tab, name) }
+  firm = Office { ..own, ann: manager }
+  if change is some(made) { interfere(firm, made, is_undone) }
+  if is_signed_out { sign_in_again(tab, name) }
+
+  var are_saved = List<Bool>()
+  submit = css(".form-dialog .primary")
+  while are_saved.size < 2 and tab.count(submit) > 0 {
+    before = manager.send(Server.overview.list())
+    tab.click(submit)
+    wait(1s)
+    if tab.is_visible("Record anyway") { tab.click("Record anyway") }
+    are_saved.push(manager.send(Server.overview.list()) != before)
+  }
+
+  tab.close()
+  are_saved
+}
+
+fn fill_in(tab: BrowserTab) {
+  for label in ["Amount", "Amount paid", "Amount billed", "Quote", "Monthly rent"] {
+    if tab.count(role(:field, label)) > 0 { tab.type(role(:field, label), "100") }
+  }
+
+  for label in ["What needs doing", "Contractor", "Paid to", "Kind"] {
+    if tab.count(role(:field, label)) > 0 { tab.type(role(:field, label), "Insurance") }
+  }
+}
+
+test "if nothing changed, each dialog's first press works after signing in again" {
+  set_time_limit(5m)
+  dialog = each(Dialog.all)
+  play(() => { expect presses("meg", dialog, none, false, true) == [true] })
+}
+
+test "each dialog's presses are stopped after signing in again just as if the session had lasted" {
+  set_time_limit(10m)
+  (dialog, change, is_undone) = (each(Dialog.all), each(Meanwhile.all), each(false, true))
+  play(() => {
+    expect presses("meg", dialog, change, is_undone, true)
+      == presses("max", dialog, change, is_undone, false)
+  })
 }
