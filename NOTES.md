@@ -28,6 +28,7 @@ The money:
 - Taking back a bill leaves the repair counting as just its quote, and never lets a manager approve a repair that its owner didn't. It never reads as an approval.
 - Nobody approves a repair without being shown what it does to this month's payout, and any shortfall. If those figures have changed since, the approval is refused.
 - Each step of a repair is added to its history, under the name that whoever took it had then. No step is ever erased or rewritten.
+- Signing in again never lets through a press that someone else's change would have stopped, even if that change has been undone since. If nothing changed, the first press works.
 - Nothing is recorded twice because a reply was lost, even if the very same entry is typed again.
 - An owner never gets two books for one address.
 - A call about one house leaves every other house as it was.

@@ -1,3 +1,13 @@
 // The codes of the refusals that the page answers with a question.
 pub const repeated_request = "repeated_request"
 pub const more_than_due = "more_than_due"
+
+// Why a press is stopped by someone else's change, whether the server or the page notices it.
+pub const may_be_the_same =
+  "Someone has just changed this house's receipts. Check that this isn't the same payment."
+
+pub const figures_have_changed =
+  "The figures have changed since you saw them. Look again before you approve."
+
+pub const repair_has_changed =
+  "This repair has changed since you saw it. Look again before you save."

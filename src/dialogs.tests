@@ -193,7 +193,7 @@ test "if nothing changed, each dialog's first press works after signing in again
 }
 
 test "each dialog's presses are stopped after signing in again just as if the session had lasted" {
-  set_time_limit(10m)
+  set_time_limit(5m)
   (dialog, change, is_undone) = (each(Dialog.all), each(Meanwhile.all), each(false, true))
   play(() => {
     expect presses("meg", dialog, change, is_undone, true)

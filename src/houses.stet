@@ -32,6 +32,7 @@ pub data Standing {
   rent_due: AmountOrZero,  // the part of this month's that hasn't come in
   sent_this_month: Usd,
   receipt_changes: Int,
+  figure_changes: Int,  // This goes up whenever `totals` changes.
   may_draw: Bool,
   may_manage: Bool,
   may_remove: Bool,
@@ -58,6 +59,7 @@ pub fn standing(db: State, user: User, visible: Visible, date: Date) -> Standing
     rent_due: max(0, house.monthly_rent - house.book.rent_for(month)),
     sent_this_month: house.book.sent_in(month),
     receipt_changes: house.book.receipt_changes(),
+    figure_changes: house.book.entry_changes() + house.reserve_changes,
     may_draw: access.is_owner(user, visible),
     may_manage: access.is_manager(user),
     may_remove: access.is_manager(user) and house.book.is_blank(),
@@ -98,6 +100,7 @@ export mutation change(
   }
 
   if terms.fee_rate != visible.house.fee_rate { owner_mail.tell(edit tx, visible, :fee_rate) }
+  if terms.reserve != visible.house.book.reserve { visible.house.reserve_changes += 1 }
   visible.house.address = terms.address
   visible.house.monthly_rent = terms.monthly_rent
   visible.house.fee_rate = terms.fee_rate

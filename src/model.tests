@@ -5,7 +5,7 @@ import ../share/fee { FeeRate }
 import ../share/money { Usd }
 import ../share/statement
 import ./costs { NewCost }
-import ./houses { Terms }
+import ./houses { Standing, Terms }
 import ./main { play }
 import ./movements
 import ./office { Office, confirming, cost_of, office_with_rent, payment_of, terms_for }
@@ -217,8 +217,10 @@ fn check_against_model(actions: [Action]) {
     firm = office_with_rent(fee_rate: 8)
     var model = Model {}
     for action in actions {
+      before = firm.ann.send(Server.houses.one(firm.elm))
       model.act(firm, action)
-      totals = firm.totals()
+      Standing { totals, figure_changes, .. } = firm.ann.send(Server.houses.one(firm.elm))
+      expect figure_changes - before.figure_changes >= if totals == before.totals { 0 } else { 1 }
       expect totals.balance() == model.cash
       expect totals.available() == max(0, model.free())
       expect totals.shortfall() == max(0, -model.spare())

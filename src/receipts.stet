@@ -5,7 +5,7 @@ import unicode
 import server/backend { Now, ServerZone, Staff, User }
 import ../share/fee { fee_on }
 import ../share/money { Amount, dollars }
-import ../share/refusals
+import ../share/refusals { may_be_the_same }
 import ./access
 import ./book { Book, Note, Receipt }
 import ./dates { check_entry_date, max_years_back, today }
@@ -54,9 +54,6 @@ export mutation record_rent(
   add_receipt(edit visible.house, receipt, confirmed)
   access.save(edit db, visible)
 }
-
-const may_be_the_same =
-  "Someone has just changed this house's receipts. Check that this isn't the same payment."
 
 export mutation record_top_up(
   staff: Staff,

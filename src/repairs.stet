@@ -5,6 +5,7 @@ import time { Date }
 import server/backend { Now, ServerZone, Staff, Tx, User }
 import ../share/calendar { month_of }
 import ../share/money { Usd }
+import ../share/refusals { figures_have_changed }
 import ../share/totals { Totals }
 import ./access
 import ./account
@@ -81,9 +82,6 @@ export mutation approve(
   repair_steps.approve(edit visible.house.book, number, signed(db, user.id, date))
   access.save(edit db, visible)
 }
-
-const figures_have_changed =
-  "The figures have changed since you saw them. Look again before you approve."
 
 export mutation decline(
   user: User,

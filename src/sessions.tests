@@ -1,7 +1,7 @@
 // A form that's open as its session ends comes back once the person has signed in again.
 import test_tabs { css }
-import server/scenarios
-import ./account { end_session, sign_in_again }
+import server/scenarios { anonymous, as_user, wait }
+import ./account { end_session, sign_in_again, sign_in_by_form, signed_in }
 import ./houses
 import ./main { play }
 import ./office { cost_of, office_with_rent, open_office }
@@ -65,5 +65,44 @@ test "a bill doesn't replace one that was entered while the manager was signed o
     expect tab.has_text(css(".form-dialog"), "takes the place of the bill of $1,300.00")
     tab.click("Save bill")
     expect firm.totals().bills == 1_000
+  })
+}
+
+type WayBack = after_a_wrong_password | in_another_tab | twice | after_a_press | from_a_question
+
+test "however the manager comes to sign in again, their first press is stopped" {
+  way = each(WayBack.all)
+  play(() => {
+    (firm, (meg, _)) = (open_office(), invited("meg", :manager))
+    tab = meg.open_tab("/")
+    tab.click("Record $2,000.00 for 12 Elm Street")
+    tab.type("Amount", if way is :from_a_question { "2500" } else { "1000" })
+    tab.type("Note (optional)", "Check 55")
+    if way is :from_a_question { tab.click("Record") }
+    if way is :after_a_press {
+      tab.set_network(:offline)
+      signed_in("meg").send(Server.account.change_password("a-password", "another-password"))
+      tab.click("Record")
+      tab.set_network(:ok)
+      wait(10s)
+    } else {
+      end_session(tab, "meg")
+    }
+
+    firm.collect(1_000)
+    if way is :after_a_wrong_password { sign_in_by_form(tab, "meg", "a-wrong-one") }
+    sign_in_again(if way is :in_another_tab { meg.open_tab("/") } else { tab }, "meg")
+    if way is :twice {
+      signing_in = Server.account.sign_in("meg@example.com", "another-password")
+      phone = as_user("megs-phone").with_login(anonymous().post_call(signing_in))
+      phone.send(Server.account.change_password("another-password", "a-password"))
+      wait(5s)
+      sign_in_by_form(tab, "meg", "a-password")
+    }
+
+    wait(5s)
+    tab.click(if way is :from_a_question { "Record anyway" } else { "Record" })
+    expect tab.has_text(css(".form-error"), "Check that this isn't the same payment.")
+    expect firm.totals().rent == 1_000
   })
 }

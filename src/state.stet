@@ -22,8 +22,15 @@ pub type Address = Text
 pub fn address_key(address: Str) -> Text { unicode.name_key(address) }
 
 // `monthly_rent` is what's expected, and is 0 while the house is vacant. `fee_rate` is for the
-// rent that's recorded from now on.
-pub data House { address: Address, monthly_rent: AmountOrZero, book: Book, fee_rate: FeeRate = 0 }
+// rent that's recorded from now on. `reserve_changes` is a count, since the book has no entry for
+// one.
+pub data House {
+  address: Address,
+  monthly_rent: AmountOrZero,
+  book: Book,
+  fee_rate: FeeRate = 0,
+  reserve_changes: Int = 0,
+}
 
 pub type State {
   // By user id. Show these to others, and not email addresses.

@@ -1,13 +1,14 @@
 // A manager's forms for recording the deposit on a repair, and taking it back.
-import calls
 import ../../share/money { dollars }
+import ../../share/refusals
 import ../../src/houses { Standing }
 import ../../src/repairs { ListedRepair }
+import ./decisions { deciding_on }
 import ./forms { DateField, FormButtons, FormDialog, MoneyField }
 import ./layout { Field }
 
 pub view DepositForm(house: Standing, listed: ListedRepair, on.close) {
-  live decision = calls.deciding_on(listed.repair.history.size)
+  live decision = deciding_on(listed.repair.history.size, refusals.repair_has_changed)
   live proposal = listed.repair.proposal
 
   <FormDialog
@@ -17,7 +18,7 @@ pub view DepositForm(house: Standing, listed: ListedRepair, on.close) {
   >
     <form
       on.submit={
-        await Server.repairs.record_deposit(house.id, listed.number, @decision.seen, form)
+        await Server.repairs.record_deposit(house.id, listed.number, @decision.seen(), form)
         on.close()
       }
     >
@@ -32,7 +33,7 @@ pub view DepositForm(house: Standing, listed: ListedRepair, on.close) {
 }
 
 pub view TakeBackDepositForm(house: Standing, listed: ListedRepair, on.close) {
-  live decision = calls.deciding_on(listed.repair.history.size)
+  live decision = deciding_on(listed.repair.history.size, refusals.repair_has_changed)
   live proposal = listed.repair.proposal
   live effect: Text = if listed.repair.deposit is some(deposit) {
     "Do this if the {dollars(deposit.amount)} was a mistake or was refunded. It will no longer count, and the whole quote of {dollars(@proposal.quote)} will be held again."
@@ -47,7 +48,7 @@ pub view TakeBackDepositForm(house: Standing, listed: ListedRepair, on.close) {
   >
     <form
       on.submit={
-        await Server.repairs.take_back_deposit(house.id, listed.number, @decision.seen, form)
+        await Server.repairs.take_back_deposit(house.id, listed.number, @decision.seen(), form)
         on.close()
       }
     >

@@ -1,13 +1,14 @@
 // Where an owner sees what a quote would do to their money, and answers it. This has the page's
 // only Approve button.
-import calls
 import widgets/toasts
 import ../../share/fee { fee_on }
 import ../../share/money { Usd, dollars }
+import ../../share/refusals
 import ../../share/totals { Totals }
 import ../../src/book { Proposal }
 import ../../src/houses { Standing, Terms }
 import ../../src/repairs { ListedRepair, Preview }
+import ./decisions { deciding_on }
 import ./forms { FormButtons, FormDialog }
 import ./layout { Field }
 import ./money_bar { MoneyBar }
@@ -29,11 +30,11 @@ pub view ReviewButton(house: Standing, listed: ListedRepair) {
 }
 
 view Review(house: Standing, proposal: Proposal, preview: Preview, on.close) {
-  live decision = calls.deciding_on(preview)
+  live decision = deciding_on(preview, refusals.figures_have_changed, changes: house.figure_changes)
   var is_declining = false
 
   fn approve() {
-    await Server.repairs.approve(house.id, @decision.seen)
+    await Server.repairs.approve(house.id, @decision.seen())
     toasts.show("Approved. {dollars(proposal.quote)} is held until the bill comes.", kind: :success)
   }
 

@@ -8,12 +8,13 @@ import ../../share/money { dollars }
 import ../../share/refusals
 import ../../src/houses { Standing }
 import ../../src/receipts { Payment, Warning }
+import ./decisions { deciding_on }
 import ./forms { DateField, FormButtons, FormDialog, MoneyField }
 import ./layout { Field }
 import ./wording { month_and_year }
 
 pub view RentForm(house: Standing, on.close) {
-  live decision = calls.deciding_on(house.receipt_changes)
+  live decision = deciding_on(house.receipt_changes, refusals.may_be_the_same)
   var suggested: Text = if house.rent_due > 0 { "{house.rent_due}" } else { "" }
   var opened_in = month_of(house.today)
 
@@ -27,7 +28,7 @@ pub view RentForm(house: Standing, on.close) {
   <FormDialog title="Record rent" about={house.terms.address} on.close={on.close()}>
     <form
       on.submit={
-        if not await record(house.id, @decision.seen, form) { return }
+        if not await record(house.id, @decision.seen(), form) { return }
         toasts.show("The rent is recorded.", kind: :success)
         on.close()
       }
@@ -56,7 +57,7 @@ fn months_around(month: YearMonth) -> List<YearMonth> {
 }
 
 pub view TopUpForm(house: Standing, on.close) {
-  live decision = calls.deciding_on(house.receipt_changes)
+  live decision = deciding_on(house.receipt_changes, refusals.may_be_the_same)
   live shortfall = house.totals.shortfall()
   var suggested: Text = if @shortfall > 0 { "{@shortfall}" } else { "" }
 
@@ -67,7 +68,7 @@ pub view TopUpForm(house: Standing, on.close) {
   >
     <form
       on.submit={
-        if not await record(house.id, @decision.seen, none, form) { return }
+        if not await record(house.id, @decision.seen(), none, form) { return }
         toasts.show("The top-up is recorded.", kind: :success)
         on.close()
       }

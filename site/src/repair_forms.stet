@@ -1,11 +1,12 @@
 // A manager's forms for proposing a repair, withdrawing it, and entering or taking back its bill.
-import calls
 import locale
 import widgets/toasts
 import ../../share/money { dollars }
+import ../../share/refusals
 import ../../src/book { Bill }
 import ../../src/houses { Standing }
 import ../../src/repairs { ListedRepair }
+import ./decisions { deciding_on }
 import ./deposit_forms { DepositForm, TakeBackDepositForm }
 import ./forms { DateField, FormButtons, FormDialog, MoneyField }
 import ./layout { Field }
@@ -105,7 +106,7 @@ pub view RepairButtons(house: Standing, listed: ListedRepair) {
 }
 
 view BillForm(house: Standing, listed: ListedRepair, on.close) {
-  live decision = calls.deciding_on(listed.repair.history.size)
+  live decision = deciding_on(listed.repair.history.size, refusals.repair_has_changed)
   live earlier: Bill? = if listed.repair.stage is :billed(bill) { bill } else { none }
   live replaced = if @earlier is some(bill) {
     "bill of {dollars(bill.amount)}"
@@ -126,7 +127,7 @@ view BillForm(house: Standing, listed: ListedRepair, on.close) {
   >
     <form
       on.submit={
-        await Server.repairs.enter_bill(house.id, listed.number, @decision.seen, form)
+        await Server.repairs.enter_bill(house.id, listed.number, @decision.seen(), form)
         on.close()
       }
     >
@@ -146,7 +147,7 @@ view BillForm(house: Standing, listed: ListedRepair, on.close) {
 }
 
 view TakeBackForm(house: Standing, listed: ListedRepair, on.close) {
-  live decision = calls.deciding_on(listed.repair.history.size)
+  live decision = deciding_on(listed.repair.history.size, refusals.repair_has_changed)
   live quote = listed.repair.proposal.quote
   live effect: Text = if listed.repair.deposit is some(deposit) {
     "The bill will no longer count. The deposit of {dollars(deposit.amount)} still will, and the other {dollars(@quote - deposit.amount)} of the quote will be held again."
@@ -161,7 +162,7 @@ view TakeBackForm(house: Standing, listed: ListedRepair, on.close) {
   >
     <form
       on.submit={
-        await Server.repairs.take_back_bill(house.id, listed.number, @decision.seen, form)
+        await Server.repairs.take_back_bill(house.id, listed.number, @decision.seen(), form)
         on.close()
       }
     >
@@ -172,7 +173,7 @@ view TakeBackForm(house: Standing, listed: ListedRepair, on.close) {
 }
 
 view WithdrawForm(house: Standing, listed: ListedRepair, on.close) {
-  live decision = calls.deciding_on(listed.repair.history.size)
+  live decision = deciding_on(listed.repair.history.size, refusals.repair_has_changed)
 
   <FormDialog
     title="Withdraw “{listed.repair.proposal.title}”?"
@@ -181,7 +182,7 @@ view WithdrawForm(house: Standing, listed: ListedRepair, on.close) {
   >
     <form
       on.submit={
-        await Server.repairs.withdraw(house.id, listed.number, @decision.seen, form)
+        await Server.repairs.withdraw(house.id, listed.number, @decision.seen(), form)
         on.close()
       }
     >
