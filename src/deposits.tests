@@ -212,6 +212,46 @@ test "the bill is entered for the whole job, and its line has what was left" wit
   })
 }
 
+fn enter_bill(tab: BrowserTab, opener: Str, amount: Str) {
+  tab.click("{opener} for Roof")
+  tab.type("Amount billed", amount)
+  tab.click("Save bill")
+}
+
+test "a bill under the quote is asked about, in case it's only the balance" with test_tabs {
+  play(() => {
+    firm = office_with_roof()
+    firm.pay_deposit(0, 400)
+    tab = open_house(firm)
+    enter_bill(tab, "Enter bill", "600")
+    expect figures(firm) == "1440.00 in hand, 600.00 held, 340.00 to draw"
+    expect tab.is_visible(
+      "The whole job would cost $600.00, which leaves $200.00 to pay after the deposit of $400.00. If $600.00 is only the balance, go back and enter $1,000.00."
+    )
+    tab.click("Go back")
+    expect figures(firm) == "1440.00 in hand, 600.00 held, 340.00 to draw"
+    expect tab.value("Amount billed") == "600"
+
+    tab.type("Amount billed", "1000")
+    tab.click("Save bill")
+    expect figures(firm) == "840.00 in hand, 0.00 held, 340.00 to draw"
+
+    enter_bill(tab, "Correct bill", "999.99")
+    expect figures(firm) == "840.00 in hand, 0.00 held, 340.00 to draw"
+    tab.click("Save anyway")
+    expect figures(firm) == "840.01 in hand, 0.00 held, 340.01 to draw"
+    expect tab.count(css("dialog")) == 0
+  })
+}
+
+test "with no deposit, a bill under the quote is saved with no question" with test_tabs {
+  play(() => {
+    firm = office_with_roof()
+    enter_bill(open_house(firm), "Enter bill", "600")
+    expect figures(firm) == "1240.00 in hand, 0.00 held, 740.00 to draw"
+  })
+}
+
 test "a deposit and its bill are each in their own year's statement" with test_tabs {
   play(() => {
     firm = office_with_roof()
