@@ -85,7 +85,14 @@ pub type Move =
   | took_back_deposit(Deposit)
 
 // `by` is the name of whoever made the move.
-pub data Step { move: Move, date: Date, by: Text, note: Note = "" }
+pub data Step {
+  move: Move,
+  date: Date,
+  by: Text,
+  note: Note = "",
+  // They were told that its bill might be just the balance, and went ahead.
+  is_confirmed: Bool = false,
+}
 
 pub Step is store.Row { move as "stage" }
 

@@ -123,6 +123,26 @@ fn deposit_may_follow(before: read Repair?, after: Repair) -> Bool {
     and (before?.deposit is none or after.deposit is none)
 }
 
+// After a deposit, a bill under the quote may be just the balance, so it has to be confirmed.
+pub fn low_bills_are_confirmed(before: Book, after: Book) -> Bool {
+  claim result == every i in 0..after.repairs.size {
+    is_confirmed_if_low(before.repairs.get(i), after.repairs[i])
+  }
+
+  for i, repair in after.repairs {
+    if not is_confirmed_if_low(before.repairs.get(i), repair) { return false }
+  }
+
+  true
+}
+
+fn is_confirmed_if_low(before: read Repair?, after: Repair) -> Bool {
+  :billed(bill) = after.stage else return true
+  is_new = has_moved(before, after) or before?.history.size != after.history.size
+  is_low = after.deposit is not none and bill.amount < after.proposal.quote
+  not (is_new and is_low) or after.history.last()?.is_confirmed == true
+}
+
 // Each move of a repair adds one step to its history, which has that move and the name `by`.
 pub fn steps_are_signed(before: Book, after: Book, by: Str) -> Bool {
   claim result

@@ -134,6 +134,14 @@ pub State is saved_state.Stored {
       tx.keeps_rule("a repair has one deposit at a time, between approval and bill", are_unbilled)
     proved require kept_are_unbilled
 
+    are_confirmed = houses.all_changes(before.houses, (_, old_row, new_row) => {
+      book_rules.low_bills_are_confirmed(book_in(old_row), book_in(new_row))
+    })
+
+    kept_are_confirmed =
+      tx.keeps_rule("after a deposit, a bill under the quote has to be confirmed", are_confirmed)
+    proved require kept_are_confirmed
+
     are_kept = houses.all_changes(before.houses, (_, old_row, new_row) => {
       if new_row is none { return book_in(old_row).is_blank() }
       book_rules.keeps_its_entries(book_in(old_row), book_in(new_row))

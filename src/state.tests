@@ -281,6 +281,31 @@ test "a repair has one deposit at a time, between approval and bill" {
   expect may_change_deposit("meg", (was, deposit), (becomes, none), [took_back]) == is_unbilled
 }
 
+test "after a deposit, a bill under the quote has to be confirmed" {
+  (deposit, is_confirmed) = (each(none, some(deposit_of(100))), each(false, true))
+  amount: Amount = each(100, 299.99, 300, 300.01)
+  was = each(Stage.approved, :billed(bill_of(300)), :billed(bill_of(amount)))
+  var house = elm_street()
+  house.book.repairs[1] = Repair { ..repair_of(300, was), deposit }
+  var billed = house
+  edit repair = billed.book.repairs[1]
+  repair.stage = :billed(bill_of(amount))
+  repair.history.push(Step { ..step_by("meg", repair.stage), is_confirmed })
+  expect is_allowed("meg", current => current.houses.put("elm", Private("ann", billed)), house)
+    == (deposit is none or amount >= 300 or is_confirmed)
+}
+
+test "a low bill that was saved before they were asked about doesn't stop other changes" {
+  var house = elm_street()
+  house.book.repairs[1] = Repair {
+    ..repair_of(300, :billed(bill_of(200))),
+    deposit: deposit_of(100),
+  }
+
+  vacant = Private("ann", House { ..house, monthly_rent: 0 })
+  expect is_allowed("meg", current => current.houses.put("elm", vacant), house)
+}
+
 test "no entry is erased or rewritten" {
   expect may_write("meg", it => { it.receipts[0].is_void = true })
   expect not may_write("meg", it => { it.receipts[2].is_void = false })
