@@ -22,6 +22,7 @@ The money:
 - A payout that's marked as sent is listed as a transfer to make, until a manager says that it's made.
 - A repair counts as its quote or its bill, never both. It counts as nothing until it's approved, or once it's declined or withdrawn.
 - A deposit is a part of its repair's quote, and then of its bill, so it's never more than either, and is never counted on top. It comes off the money in hand, and the rest of the quote stays held.
+- On a repair with a deposit, no bill or correction under the quote is saved unless a manager confirmed it.
 - A repair has one deposit at a time, which is only recorded or taken back while the repair is approved and not billed.
 - A house's statement lines, over all years, add up to its money in hand.
 - No repair is billed unless its owner approved it.
@@ -52,7 +53,7 @@ The money:
 - To change a quote, a manager withdraws the repair and proposes it again. An owner can't take back an approval, since the work may have begun, but a manager can withdraw the repair until it's billed, unless it has a deposit. After that, the bill can be corrected or taken back.
 - A repair whose bill is taken back is approved again, with any deposit that it had, and can be billed or withdrawn as before. That's allowed even if it leaves a shortfall, puts a payout on hold, or the same repair has been proposed again since.
 - A deposit is accepted even if the house is short. Neither recording one nor taking it back changes what can be drawn. One that's taken back stays only in the repair's history, which also has its note.
-- A bill is for the whole job, including any deposit. It may be dated before the deposit.
+- A bill is for the whole job, including any deposit. It may be dated before the deposit. Before confirming one that's under the quote, a manager is told what the whole job would cost, what that leaves to pay, and what to enter if it's only the balance.
 - A receipt that was a mistake, or that bounced, is voided. It stays listed, and no longer counts.
 - A receipt, a cost, a deposit or a bill can't be dated in the future, or more than ten calendar years back. Rent can be for a month as far back as that, or up to the end of next year.
 - If someone else records or voids any of a house's receipts while a manager's form for its rent or a top-up is open, their first press is stopped, in case it's the same payment.

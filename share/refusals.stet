@@ -1,6 +1,7 @@
 // The codes of the refusals that the page answers with a question.
 pub const repeated_request = "repeated_request"
 pub const more_than_due = "more_than_due"
+pub const under_the_quote = "under_the_quote"
 
 // Why a press is stopped by someone else's change, whether the server or the page notices it.
 pub const may_be_the_same =

@@ -8,7 +8,8 @@ import ./book { bill_of, deposit_of }
 import ./main { play }
 import ./movements
 import ./office {
-  Office, office_with_rent, open_on_phone, stat_lines, sum_lines, table_rows, while_hidden,
+  Office, confirming, office_with_rent, open_on_phone, stat_lines, sum_lines, table_rows,
+  while_hidden,
 }
 import ./people { invited }
 import ./repairs
@@ -111,10 +112,22 @@ test "a deposit stays paid as its bill is entered, corrected and taken back" {
     expect firm.take_back_deposit(0) fails e and "{e}".contains("already been billed")
     expect firm.bill(0, 399.99) fails e and "{e}".contains("less than the deposit of $400.00")
     expect figures(firm) == "740.00 in hand, 0.00 held, 240.00 to draw"
-    firm.bill(0, 400)
+    _ = confirming(confirmed => firm.bill(0, 400, confirmed: confirmed))
     expect figures(firm) == "1440.00 in hand, 0.00 held, 940.00 to draw"
     firm.take_back(0)
     expect figures(firm) == "1440.00 in hand, 600.00 held, 340.00 to draw"
+  })
+}
+
+test "confirming one bill doesn't confirm another, or one that's under the deposit" {
+  play(() => {
+    firm = office_with_roof()
+    firm.pay_deposit(0, 400)
+    warning = confirming(confirmed => firm.bill(0, 600, confirmed: confirmed))
+    expect firm.bill(0, 601, confirmed: each(warning, some("yes"))) fails e
+      and e.message.starts_with("The whole job would cost $601.00")
+    expect firm.bill(0, 300, confirmed: warning) fails e and "{e}".contains("less than the deposit")
+    expect figures(firm) == "1240.00 in hand, 0.00 held, 740.00 to draw"
   })
 }
 
@@ -241,6 +254,19 @@ test "a bill under the quote is asked about, in case it's only the balance" with
     tab.click("Save anyway")
     expect figures(firm) == "840.01 in hand, 0.00 held, 340.01 to draw"
     expect tab.count(css("dialog")) == 0
+  })
+}
+
+test "confirming a bill is stopped if someone enters another meanwhile" with test_tabs {
+  play(() => {
+    firm = office_with_roof()
+    firm.pay_deposit(0, 400)
+    tab = open_house(firm)
+    enter_bill(tab, "Enter bill", "600")
+    firm.bill(0, 1_300)
+    wait(each(0s, 20s))
+    tab.click("Save anyway")
+    expect firm.totals().bills == 1_300 and tab.count(css(".form-error")) == 1
   })
 }
 

@@ -8,7 +8,8 @@ import ./costs
 import ./houses { Terms }
 import ./main { play }
 import ./office {
-  Office, cost_of, is_heading_in_view, open_on_phone, terms_for, wait_for_last_minutes_of_march,
+  Office, confirming, cost_of, is_heading_in_view, open_on_phone, terms_for,
+  wait_for_last_minutes_of_march,
 }
 import ./overview
 import ./payouts
@@ -57,7 +58,9 @@ fn office_for(dialog: Dialog) -> Office {
 fn ready_repair_for(firm: Office, dialog: Dialog) {
   if dialog is :deposit | :refund | :bill | :correction | :take_back { firm.approve(0) }
   if dialog is :refund | :bill | :correction | :take_back { firm.pay_deposit(0, 20) }
-  if dialog is :correction | :take_back { firm.bill(0, 50) }
+  if dialog is :correction | :take_back {
+    _ = confirming(confirmed => firm.bill(0, 50, confirmed: confirmed))
+  }
 }
 
 fn open_dialog(firm: Office, dialog: Dialog) -> BrowserTab {
@@ -117,7 +120,7 @@ fn interfere(firm: Office, change: Meanwhile, is_undone: Bool) {
     :payout => manager.send(Server.payouts.cancel(elm, 1))
     :new_repair => _ = firm.propose("Pool", 7)
     :other_repair => firm.bill(1, 7)
-    :this_repair => _ = firm.bill(0, 70) fails _ and firm.withdraw(0) fails _
+    :this_repair => _ = firm.bill(0, 170) fails _ and firm.withdraw(0) fails _
   }
 
   wait(3s)

@@ -31,7 +31,7 @@ pub type StaffCall =
   | withdraw(number: Int, seen: Seen<Int>, note: Note)
   | record_deposit(number: Int, seen: Seen<Int>, deposit: Deposit, note: Note)
   | take_back_deposit(number: Int, seen: Seen<Int>, note: Note)
-  | enter_bill(number: Int, seen: Seen<Int>, bill: Bill, note: Note)
+  | enter_bill(number: Int, seen: Seen<Int>, bill: Bill, note: Note, confirmed: Warning?)
   | take_back_bill(number: Int, seen: Seen<Int>, note: Note)
   | send(number: Int, note: Note)
   | mark_transferred(number: Int)
@@ -99,8 +99,19 @@ pub fn as_staff(
       repairs.record_deposit(staff, edit db, edit tx, zone, now, id, number, seen, deposit, note)
     :take_back_deposit(number, seen, note) =>
       repairs.take_back_deposit(staff, edit db, edit tx, zone, now, id, number, seen, note)
-    :enter_bill(number, seen, bill, note) =>
-      repairs.enter_bill(staff, edit db, edit tx, zone, now, id, number, seen, bill, note)
+    :enter_bill(number, seen, bill, note, confirmed) => repairs.enter_bill(
+      staff,
+      edit db,
+      edit tx,
+      zone,
+      now,
+      id,
+      number,
+      seen,
+      bill,
+      note,
+      confirmed: confirmed,
+    )
     :take_back_bill(number, seen, note) =>
       repairs.take_back_bill(staff, edit db, edit tx, zone, now, id, number, seen, note)
     :send(number, note) => payouts.send(staff, edit db, edit tx, zone, now, id, number, note)

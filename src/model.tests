@@ -72,6 +72,19 @@ fn Model.receive(edit self, amount: Usd) {
   @cash += amount
 }
 
+// Returns whether it was saved. The manager confirms it if they're asked.
+fn Model.bill(self, firm: Office, number: Int, amount: Usd) -> Bool {
+  if amount < @deposit_on(number) {
+    expect firm.bill(number, amount) fails e and e.code is none
+    return false
+  }
+
+  quote = @quotes.get(number) else panic("it was never approved")
+  warning = confirming(confirmed => firm.bill(number, amount, confirmed: confirmed))
+  expect (warning is not none) == (@deposits.has(number) and amount < quote)
+  true
+}
+
 fn Model.act(edit self, firm: Office, action: Action) {
   Office { manager, ann, elm, .. } = firm
   match action {
@@ -132,18 +145,14 @@ fn Model.act(edit self, firm: Office, action: Action) {
     }
     :bill(size) => {
       (number, _) = @approved.last() else return
-      is_refused = firm.bill(number, usd(size)) fails _
-      expect is_refused == (usd(size) < @deposit_on(number))
-      if is_refused { return }
+      if not @bill(firm, number, usd(size)) { return }
       _ = @approved.pop()
       @billed.push((number, usd(size)))
       @cash -= usd(size) - @deposit_on(number)
     }
     :correct_bill(size) => {
       (number, mistaken) = @billed.last() else return
-      is_refused = firm.bill(number, usd(size)) fails _
-      expect is_refused == (usd(size) < @deposit_on(number))
-      if is_refused { return }
+      if not @bill(firm, number, usd(size)) { return }
       _ = @billed.pop()
       @billed.push((number, usd(size)))
       @cash += mistaken - usd(size)

@@ -64,10 +64,14 @@ pub fn Office.top_up(self, amount: Amount, note: Str = "", confirmed: Warning? =
   @manager.send(Server.receipts.record_top_up(@elm, seen, payment, confirmed: confirmed))
 }
 
-// Records a receipt, and confirms it if the manager is asked. Returns what they were told.
+// Records a receipt or a bill, and confirms it if the manager is asked. Returns what they were
+// told.
 pub fn confirming(record: fn(Warning?) fails CallError) -> Warning? {
   record(none) catch refusal {
-    if refusal.code != refusals.more_than_due { fail refusal }
+    if refusal.code != refusals.more_than_due and refusal.code != refusals.under_the_quote {
+      fail refusal
+    }
+
     record(refusal.message)
     return refusal.message
   }
@@ -131,9 +135,15 @@ pub fn Office.take_back_deposit(self, number: Int) {
   @manager.send(Server.repairs.take_back_deposit(@elm, number, seen, ""))
 }
 
-pub fn Office.bill(self, number: Int, amount: Amount, on: Str = "2027-03-01") {
-  seen = @steps_seen(number)
-  @manager.send(Server.repairs.enter_bill(@elm, number, seen, bill_of(amount, on), ""))
+pub fn Office.bill(
+  self,
+  number: Int,
+  amount: Amount,
+  on: Str = "2027-03-01",
+  confirmed: Warning? = none,
+) {
+  (seen, bill) = (@steps_seen(number), bill_of(amount, on))
+  @manager.send(Server.repairs.enter_bill(@elm, number, seen, bill, "", confirmed: confirmed))
 }
 
 pub fn Office.take_back(self, number: Int) {

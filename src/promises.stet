@@ -497,10 +497,30 @@ pub fn bill_repair(
   call: Call,
   decision: Decision,
   bill: Bill,
+  confirmed: Warning?,
 ) {
   spec before = (old db).saved_book(call.id)
   claim if succeeds {
     moves_just(before, db.saved_book(call.id), decision.number, :billed(bill))
+  }
+
+  // With no confirmation, any bill is taken but one that's under the quote after a deposit.
+  claim if staff.role >= Role.manager.rank() and confirmed is none {
+    succeeds
+      == (before.repairs.get(decision.number) is some(repair)
+        and repair.stage is (:approved | :billed(_))
+        and decision.seen.value == repair.history.size
+        and (repair.deposit is none or bill.amount >= repair.proposal.quote)
+        and bill.date <= call.date()
+        and bill.date.year >= call.date().year - 10)
+  }
+
+  // Unless a manager agrees, billing a repair never offers its owner the deposit that was spent.
+  claim if confirmed is none
+      and before.repairs.get(decision.number) is some(repair)
+      and repair.stage is :approved
+      and repair.deposit is not none {
+    db.saved_book(call.id).cents_free() <= before.cents_free()
   }
 
   Decision { number, seen, note } = decision
@@ -515,6 +535,7 @@ pub fn bill_repair(
     seen,
     bill,
     note,
+    confirmed: confirmed,
   )
 }
 

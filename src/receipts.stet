@@ -13,7 +13,7 @@ import ./state { House, State }
 
 pub data Payment { amount: Amount, date: Date, note: Note = "" }
 
-// What a manager is told about a receipt that's more than is due. They confirm it by sending this
+// What a manager is told about an entry that may be a mistake. They confirm it by sending this
 // back, so if its figures have changed by then, they're asked again.
 pub type Warning = Text
 

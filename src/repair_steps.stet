@@ -3,12 +3,14 @@ import calls
 import time { Date }
 import unicode
 import ../share/money { dollars }
+import ../share/refusals
 import ../share/totals { Totals }
 import ./book { Bill, Book, Deposit, Move, Note, Proposal, Repair, Stage, Step }
 import ./book_rules
+import ./receipts { Warning }
 
 // Who takes a step and when, and what they have to say about it.
-pub data Signature { by: Text, date: Date, note: Note = "" }
+pub data Signature { by: Text, date: Date, note: Note = "", is_confirmed: Bool = false }
 
 pub fn find(ledger: Book, number: Int) -> read Repair {
   ledger.repairs.get(number) else fail calls.not_found("We can't find that repair.")
@@ -167,7 +169,13 @@ pub fn take_back_deposit(edit ledger: Book, number: Int, signature: Signature) {
 }
 
 // The bill takes the place of the quote and any deposit, or of an earlier bill that was wrong.
-pub fn enter_bill(edit ledger: Book, number: Int, bill: Bill, signature: Signature) {
+pub fn enter_bill(
+  edit ledger: Book,
+  number: Int,
+  bill: Bill,
+  signature: Signature,
+  confirmed: Warning?,
+) {
   spec was = (old ledger).totals()
   spec deposited = (old ledger).repairs.get(number)?.deposit?.amount else 0
   claim if succeeds and (old ledger).repairs[number].stage is :approved {
@@ -183,7 +191,9 @@ pub fn enter_bill(edit ledger: Book, number: Int, bill: Bill, signature: Signatu
 
   claim succeeds
     == ((old ledger).repairs.get(number)?.stage is some(:approved | :billed(_))
-      and bill.amount >= deposited)
+      and bill.amount >= deposited
+      and (warning_for((old ledger).repairs[number], bill) is none
+        or confirmed == warning_for((old ledger).repairs[number], bill)))
   claim if succeeds { moves_just(old ledger, ledger, number, :billed(bill)) }
   claim was == Totals { ..ledger.totals(), bills: was.bills, quotes: was.quotes }
 
@@ -198,7 +208,24 @@ pub fn enter_bill(edit ledger: Book, number: Int, bill: Bill, signature: Signatu
     )
   }
 
-  advance(edit ledger.repairs[number], :billed(bill), signature)
+  warning = warning_for(ledger.repairs[number], bill)
+  if warning is some(message) and confirmed != warning {
+    fail calls.invalid(message).with_code(refusals.under_the_quote)
+  }
+
+  signed = Signature { ..signature, is_confirmed: warning is not none }
+  advance(edit ledger.repairs[number], :billed(bill), signed)
+}
+
+// A contractor's last invoice often shows just the balance. If that were taken for the whole job,
+// the owner would be offered the deposit, which has been spent.
+fn warning_for(repair: Repair, bill: Bill) -> Warning? {
+  claim (result is none) == (repair.deposit is none or bill.amount >= repair.proposal.quote)
+
+  deposit = (try repair.deposit).amount
+  if bill.amount >= repair.proposal.quote { return none }
+  (entered, left, whole) = (bill.amount, bill.amount - deposit, bill.amount + deposit)
+  "The whole job would cost {dollars(entered)}, which leaves {dollars(left)} to pay after the deposit of {dollars(deposit)}. If {dollars(entered)} is only the balance, go back and enter {dollars(whole)}."
 }
 
 // Any deposit stays paid. The rest of the quote is held again, even if the house can't afford it.
@@ -256,7 +283,13 @@ fn advance(edit repair: Repair, move: Move, signature: Signature) {
 }
 
 fn step(move: Move, signature: Signature) -> Step {
-  Step { move, date: signature.date, by: signature.by, note: signature.note }
+  Step {
+    move,
+    date: signature.date,
+    by: signature.by,
+    note: signature.note,
+    is_confirmed: signature.is_confirmed,
+  }
 }
 
 // Why a step can't be taken from this stage.

@@ -12,6 +12,7 @@ import ./account
 import ./book { Bill, Book, Deposit, Note, Proposal, Repair }
 import ./dates { check_entry_date, today }
 import ./owner_mail
+import ./receipts { Warning }
 import ./repair_steps { Signature, totals_if_approved }
 import ./state { State }
 
@@ -166,12 +167,13 @@ export mutation enter_bill(
   steps_seen: Seen<Int>,
   bill: Bill,
   note: Note,
+  confirmed: Warning? = none,
 ) {
   var visible = access.managed_house(db, staff, id)
   check_has_not_moved(visible.house.book, number, steps_seen)
   signature = signed(db, tx.user_id, today(zone, now), note)
   check_entry_date(bill.date, signature.date)
-  repair_steps.enter_bill(edit visible.house.book, number, bill, signature)
+  repair_steps.enter_bill(edit visible.house.book, number, bill, signature, confirmed)
   owner_mail.tell(edit tx, visible, :bill)
   access.save(edit db, visible)
 }

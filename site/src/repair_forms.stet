@@ -1,9 +1,11 @@
 // A manager's forms for proposing a repair, withdrawing it, and entering or taking back its bill.
+import calls { Seen }
 import locale
+import widgets/dialog
 import widgets/toasts
 import ../../share/money { dollars }
 import ../../share/refusals
-import ../../src/book { Bill }
+import ../../src/book { Bill, Note }
 import ../../src/houses { Standing }
 import ../../src/repairs { ListedRepair }
 import ./decisions { deciding_on }
@@ -126,10 +128,7 @@ view BillForm(house: Standing, listed: ListedRepair, on.close) {
     on.close={on.close()}
   >
     <form
-      on.submit={
-        await Server.repairs.enter_bill(house.id, listed.number, @decision.seen(), form)
-        on.close()
-      }
+      on.submit={if await save_bill(house.id, listed.number, @decision.seen(), form) { on.close() }}
     >
       <div class="columns">
         <MoneyField label="Amount billed" name="amount"/>
@@ -144,6 +143,24 @@ view BillForm(house: Standing, listed: ListedRepair, on.close) {
       <FormButtons submit="Save bill" on.close={on.close()}/>
     </form>
   </FormDialog>
+}
+
+// Returns false if it may be just the balance, and the manager goes back.
+fn save_bill(house_id: Text, number: Int, seen: Seen<Int>, bill: Bill, note: Note) -> Bool {
+  await Server.repairs.enter_bill(house_id, number, seen, bill, note) catch error {
+    if error.code != refusals.under_the_quote { fail error }
+    is_wanted = await dialog.confirm(
+      "Is {dollars(bill.amount)} for the whole job?",
+      detail: error.message,
+      accept: "Save anyway",
+      decline: "Go back",
+    )
+
+    if not is_wanted { return false }
+    await Server.repairs.enter_bill(house_id, number, seen, bill, note, confirmed: error.message)
+  }
+
+  true
 }
 
 view TakeBackForm(house: Standing, listed: ListedRepair, on.close) {
