@@ -278,6 +278,45 @@ test "with no deposit, a bill under the quote is saved with no question" with te
   })
 }
 
+test "a manager is told at once that a repair with a deposit can't be withdrawn" with test_tabs {
+  play(() => {
+    firm = office_with_roof()
+    firm.pay_deposit(0, 400)
+    tab = open_house(firm)
+    tab.click("Withdraw Roof")
+    expect tab.texts(css(".form-dialog hgroup > *")) == [
+      "“Roof” can't be withdrawn yet",
+      "This repair has a deposit. Take that back first if it was refunded, or enter it as the bill if the contractor keeps it.",
+    ]
+    tab.click("Close")
+    expect tab.count(css("dialog")) == 0
+  })
+}
+
+test "a correction to less than the deposit says to take back the bill first" with test_tabs {
+  play(() => {
+    firm = office_with_roof()
+    firm.pay_deposit(0, 400)
+    tab = open_house(firm)
+    enter_bill(tab, "Enter bill", "1100")
+    enter_bill(tab, "Correct bill", "300")
+    expect tab.has_text(css(".field-error"), "first take back the bill and then the deposit")
+    expect not tab.is_visible("Save anyway")
+    tab.click("Cancel")
+
+    for opener in ["Take back bill for Roof", "Take back deposit for Roof"] {
+      tab.click(opener)
+      tab.click("Take it back")
+    }
+
+    fill_in_deposit(tab, "300")
+    tab.click("Save deposit")
+    enter_bill(tab, "Enter bill", "300")
+    tab.click("Save anyway")
+    expect figures(firm) == "1540.00 in hand, 0.00 held, 1040.00 to draw"
+  })
+}
+
 test "a deposit and its bill are each in their own year's statement" with test_tabs {
   play(() => {
     firm = office_with_roof()
