@@ -317,6 +317,52 @@ test "a correction to less than the deposit says to take back the bill first" wi
   })
 }
 
+type Progress = proposed | approved | deposit_paid | refunded | billed | unbilled
+
+// Adds a second repair, and takes it that far.
+fn gate_at(firm: Office, progress: Progress) -> Int {
+  gate = firm.propose("Gate", 200)
+  if progress is not :proposed { firm.approve(gate) }
+  if progress is not (:proposed | :approved) { firm.pay_deposit(gate, 80) }
+  if progress is :refunded { firm.take_back_deposit(gate) }
+  if progress is :billed | :unbilled { firm.bill(gate, 200) }
+  if progress is :unbilled { firm.take_back(gate) }
+  gate
+}
+
+test "a withdrawal is offered, with its promise, exactly when it would work" with test_tabs {
+  progress = each(Progress.all)
+  play(() => {
+    firm = office_with_roof()
+    gate = gate_at(firm, progress)
+    tab = open_house(firm)
+    if tab.is_visible("Withdraw Gate") { tab.click("Withdraw Gate") }
+    is_promised = tab.screen().contains("Nothing will be held for it")
+    expect tab.is_visible("Withdraw repair") == is_promised
+    expect (firm.withdraw(gate) fails _) == not is_promised
+  })
+}
+
+test "whatever a bill under the deposit says to take back can be, in that order" {
+  progress = each(Progress.deposit_paid, :billed, :unbilled)
+  play(() => {
+    firm = office_with_roof()
+    gate = gate_at(firm, progress)
+    var advice = ""
+    firm.bill(gate, 50) catch refusal {
+      advice = Text(refusal.message.cut_text(" first ").1 else "")
+    }
+
+    for word in advice.replace(",", "").split(' ') {
+      if word == "bill" { firm.take_back(gate) }
+      if word == "deposit" or word == "it" { firm.take_back_deposit(gate) }
+    }
+
+    firm.pay_deposit(gate, 50)
+    _ = confirming(confirmed => firm.bill(gate, 50, confirmed: confirmed))
+  })
+}
+
 test "a deposit and its bill are each in their own year's statement" with test_tabs {
   play(() => {
     firm = office_with_roof()
