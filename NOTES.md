@@ -1,10 +1,7 @@
 # Notes
 
 ## Open questions
-The ticket for deposits leaves three cases open. Each is refused for now, so that a repair still counts as just its quote, its bill or nothing, and no owner is offered money that a contractor has.
-- **May a deposit be more than the quote?** For now, the manager proposes the repair again at its new price, or enters the payment as the bill.
-- **May a bill be less than the deposit?** The app couldn't tell whether the difference had come back. For now, once it has, the manager takes the deposit back, records the part that was kept, and enters the bill.
-- **May a repair be withdrawn while it has a deposit?** For now, the manager takes the deposit back first if it was refunded, or enters it as the bill if the contractor keeps it.
+There are none.
 
 ## Rules that always hold
 Who may do what:
@@ -52,6 +49,7 @@ The money:
 - An owner may approve a repair that the house can't afford yet, and a bill may be more than its quote. Either can leave a shortfall, which includes refilling the reserve.
 - To change a quote, a manager withdraws the repair and proposes it again. An owner can't take back an approval, since the work may have begun, but a manager can withdraw the repair until it's billed, unless it has a deposit. After that, the bill can be corrected or taken back.
 - A repair whose bill is taken back is approved again, with any deposit that it had, and can be billed or withdrawn as before. That's allowed even if it leaves a shortfall, puts a payout on hold, or the same repair has been proposed again since.
+- A deposit over the quote, a bill under the deposit, and withdrawing a repair that has a deposit are each refused. "Withdraw" says so as it opens. A bill under the deposit is refused with no question, and says what to take back first: any bill, and then the deposit.
 - A deposit is accepted even if the house is short. Neither recording one nor taking it back changes what can be drawn. One that's taken back stays only in the repair's history, which also has its note.
 - A bill is for the whole job, including any deposit. It may be dated before the deposit. Before confirming one that's under the quote, a manager is told what the whole job would cost, what that leaves to pay, and what to enter if it's only the balance.
 - A receipt that was a mistake, or that bounced, is voided. It stays listed, and no longer counts.

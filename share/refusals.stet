@@ -12,3 +12,6 @@ pub const figures_have_changed =
 
 pub const repair_has_changed =
   "This repair has changed since you saw it. Look again before you save."
+
+// Why a repair can't be withdrawn, which its dialog says before the server has to.
+pub const settle_deposit_first = "This repair has a deposit. Take that back first if it was refunded, or enter it as the bill if the contractor keeps it."

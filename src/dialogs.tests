@@ -30,6 +30,7 @@ table Dialog | opener: Str               | tab: Str {
   terms      | "Edit house"              | "repairs"
   propose    | "Propose a repair"        | "repairs"
   withdraw   | "Withdraw *"              | "repairs"
+  refusal    | "Withdraw *"              | "repairs"
   deposit    | "Record deposit for *"    | "repairs"
   refund     | "Take back deposit for *" | "repairs"
   bill       | "Enter bill for *"        | "repairs"
@@ -56,8 +57,8 @@ fn office_for(dialog: Dialog) -> Office {
 }
 
 fn ready_repair_for(firm: Office, dialog: Dialog) {
-  if dialog is :deposit | :refund | :bill | :correction | :take_back { firm.approve(0) }
-  if dialog is :refund | :bill | :correction | :take_back { firm.pay_deposit(0, 20) }
+  if dialog is :refusal | :deposit | :refund | :bill | :correction | :take_back { firm.approve(0) }
+  if dialog is :refusal | :refund | :bill | :correction | :take_back { firm.pay_deposit(0, 20) }
   if dialog is :correction | :take_back {
     _ = confirming(confirmed => firm.bill(0, 50, confirmed: confirmed))
   }
@@ -191,7 +192,7 @@ fn fill_in(tab: BrowserTab) {
 
 test "if nothing changed, each dialog's first press works after signing in again" {
   set_time_limit(5m)
-  dialog = each(Dialog.all)
+  dialog = each(Dialog.all.filter(it => it is not :refusal))  // That one has nothing to save.
   play(() => { expect presses("meg", dialog, none, false, true) == [true] })
 }
 

@@ -102,11 +102,12 @@ pub fn withdraw(edit ledger: Book, number: Int, signature: Signature) {
   if stage is not (:proposed | :approved) { fail calls.invalid(why_not(stage)) }
 
   // A withdrawn repair counts as nothing, so the owner would be offered what the contractor has.
-  if ledger.repairs[number].deposit is not none { fail calls.invalid(settle_deposit_first) }
+  if ledger.repairs[number].deposit is not none {
+    fail calls.invalid(refusals.settle_deposit_first)
+  }
+
   advance(edit ledger.repairs[number], :withdrawn, signature)
 }
-
-const settle_deposit_first = "This repair has a deposit. Take that back first if it was refunded, or enter it as the bill if the contractor keeps it."
 
 // The deposit moves from what's held to what's paid, so the owner can draw just what they could.
 pub fn record_deposit(edit ledger: Book, number: Int, deposit: Deposit, signature: Signature) {
@@ -202,8 +203,9 @@ pub fn enter_bill(
 
   // A smaller bill would put some of the deposit back in hand, whether or not it was refunded.
   if ledger.repairs[number].deposit is some(deposit) and bill.amount < deposit.amount {
+    what = if stage is :billed(_) { "back the bill and then the deposit" } else { "it back" }
     fail calls.invalid(
-      "That's less than the deposit of {dollars(deposit.amount)}. Enter the bill for the whole job. If some of the deposit was refunded, first take it back, and record the part that was kept.",
+      "That's less than the deposit of {dollars(deposit.amount)}. Enter the bill for the whole job. If some of the deposit was refunded, first take {what}, and record the part that was kept.",
       field: "amount",
     )
   }

@@ -192,6 +192,16 @@ view TakeBackForm(house: Standing, listed: ListedRepair, on.close) {
 view WithdrawForm(house: Standing, listed: ListedRepair, on.close) {
   live decision = deciding_on(listed.repair.history.size, refusals.repair_has_changed)
 
+  if listed.repair.deposit is not none {
+    <FormDialog
+      title="“{listed.repair.proposal.title}” can't be withdrawn yet"
+      about={refusals.settle_deposit_first}
+      on.close={on.close()}
+    >
+      <footer><button on.click={on.close()}>"Close"</button></footer>
+    </FormDialog>
+    return
+  }
   <FormDialog
     title="Withdraw “{listed.repair.proposal.title}”?"
     about="Nothing will be held for it, and it can't be billed. For a new quote, propose it again."
