@@ -1,7 +1,7 @@
 // A payout that's marked as sent is listed for every manager, until one has made its transfer.
 import calls { Edit }
 import tasks
-import test_tabs { css }
+import test_tabs { BrowserTab, css }
 import server/scenarios { kill, start, wait }
 import ./account
 import ./houses
@@ -11,6 +11,7 @@ import ./office { Office, office_with_rent, open_on_phone, terms_for }
 import ./overview
 import ./payouts
 import ./people { invited }
+import ./receipts
 
 with scenarios
 
@@ -47,6 +48,35 @@ test "a transfer is listed through a lost reply and a restart, until it's made" 
     expect totals.available() == 600 and firm.totals() == totals
     expect ann.send(Server.movements.list(elm)) == statement
   })
+}
+
+test "a transfer warns every manager for as long as its house is short" with test_tabs {
+  play(() => {
+    firm = Office { ..office_with_rent(fee_rate: 8), manager: invited("meg", :manager).0 }
+    firm.draw(1_340)
+    firm.manager.send(Server.payouts.send(firm.elm, 0, ""))
+    desks = [firm.manager.open_tab("/"), invited("max", :manager).0.open_tab("/")]
+    expect_transfer(desks, [])
+    firm.manager.send(Server.receipts.void(firm.elm, 0))
+    expect_transfer(desks, ["This house is $1,840.00 short. Check before you make this transfer."])
+    firm.collect(1_000)
+    expect_transfer(desks, ["This house is $920.00 short. Check before you make this transfer."])
+    firm.collect(1_000, note: "Check 2")
+    expect_transfer(desks, [])
+
+    firm.manager.send(Server.receipts.void(firm.elm, 1))
+    wait(5s)
+    desks[0].click("Transfer made: $1,340.00 to ann (ann@example.com)")
+    expect not desks[0].is_visible("Transfers to make") and firm.totals().sent == 1_340
+  })
+}
+
+fn expect_transfer(desks: [BrowserTab], warnings: List<Text>) {
+  wait(5s)
+  for desk in desks {
+    expect desk.texts(css(".to-transfer b")) == ["$1,340.00"]
+    expect desk.texts(css(".to-transfer .shortfall")) == warnings
+  }
 }
 
 // These are sent on one day, in an order that isn't that of their houses, requests or amounts.
