@@ -1,8 +1,9 @@
 // Plays random histories on the real server, beside a model that only keeps running balances.
 import calls { Edit, Seen }
+import test_tabs { css }
 import server/scenarios
 import ../share/fee { FeeRate }
-import ../share/money { Usd }
+import ../share/money { Usd, dollars }
 import ../share/statement
 import ./costs { NewCost }
 import ./houses { Standing, Terms }
@@ -11,6 +12,7 @@ import ./movements
 import ./office { Office, confirming, cost_of, office_with_rent, payment_of, terms_for }
 import ./overview
 import ./payouts
+import ./people { invited }
 import ./receipts
 import ./repairs
 
@@ -219,6 +221,28 @@ test "a repair with a deposit matches the model through any three steps" with sc
   set_time_limit(5m)
   steps: List<Action> = [:deposit(3), :take_back_deposit, :bill(2), :take_back_bill, :withdraw]
   check_against_model([:approve(4), :deposit(2), each(steps), each(steps), each(steps)])
+}
+
+// Bo's house is never short, so its transfer never warns.
+test "each transfer says how short its house is, whatever made it so" (actions: List<Action>)
+    with scenarios, test_tabs {
+  set_time_limit(5m)
+  play(() => {
+    (firm, (bo, bo_id)) = (office_with_rent(fee_rate: 8), invited("bo"))
+    oak = firm.manager.send(Server.houses.add(bo_id, terms_for("7 Oak Lane")))
+    Office { ..firm, ann: bo, elm: oak }.collect(2_000)
+    bo.send(Server.payouts.request(oak, 100))
+    firm.manager.send(Server.payouts.send(oak, 0, ""))
+
+    var model = Model {}
+    first: List<Action> = [:request(2), :send, :request(3), :send]
+    for action in first + actions { model.act(firm, action) }
+    desk = firm.manager.open_tab("/")
+    warned = if model.spare() < 0 { model.to_transfer.size } else { 0 }
+    expect desk.count(css(".to-transfer li")) == model.to_transfer.size + 1
+    expect desk.count(css(".to-transfer li"), showing: "short") == warned
+    expect desk.count(css(".to-transfer li"), showing: "{dollars(-model.spare())} short") == warned
+  })
 }
 
 fn check_against_model(actions: [Action]) {
