@@ -16,7 +16,7 @@ The money:
 - A rent receipt's fee is its amount times the house's rate at the moment that it's saved, rounded down to a cent. The fee never changes, and counts exactly as long as the receipt does. A top-up bears none.
 - An owner can request all that the app says they can draw, in up to ten requests a day for each house.
 - No top-up over the shortfall, and no rent that takes its month above the house's present monthly rent, is saved unless a manager confirmed it. Voided receipts don't count.
-- A payout that's marked as sent is listed as a transfer to make, until a manager says that it's made.
+- A payout that's marked as sent is listed as a transfer to make, until a manager says that it's made. While its house has a shortfall, it has a warning there with that amount, and can still be marked as made.
 - A repair counts as its quote or its bill, never both. It counts as nothing until it's approved, or once it's declined or withdrawn.
 - A deposit is a part of its repair's quote, and then of its bill, so it's never more than either, and is never counted on top. It comes off the money in hand, and the rest of the quote stays held.
 - On a repair with a deposit, no bill or correction under the quote is saved unless a manager confirmed it.

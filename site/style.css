@@ -69,6 +69,7 @@ fieldset[name=code] { display: contents }
 .waiting { display: grid; gap: 0.5rem; margin-block: 1.75rem; padding-bottom: 0.75rem }
 .waiting [role=tabpanel] { max-height: 20rem; overflow-y: auto }
 .for-you { border-inline-start: 4px solid var(--warning-mark) }
+.to-transfer .shortfall { margin-top: 0.375rem; padding: 0.375rem 0.75rem }
 .buttons { flex-wrap: nowrap; align-self: center; justify-content: end }
 
 /* On a phone, a repair's three buttons need a line of their own. */

@@ -68,7 +68,12 @@ pub view TransfersToMake(all: [Overview], emails: Map<Text, Text>) {
   <ul class="list to-transfer">
     for (house, transfer) in @transfers key "{house.id}/{transfer.number}" {
       (payee, sent) = (payee_of(house, emails), locale.date(transfer.sent_on, :month_and_day))
-      <Waiting house={house} title="{payee}, since {sent}" amount={transfer.amount}>
+      <Waiting
+        house={house}
+        title="{payee}, since {sent}"
+        amount={transfer.amount}
+        shortfall={house.totals.shortfall()}
+      >
         <button
           class="small"
           aria-label="Transfer made: {dollars(transfer.amount)} to {payee}"
@@ -81,7 +86,14 @@ pub view TransfersToMake(all: [Overview], emails: Map<Text, Text>) {
   </ul>
 }
 
-view Waiting(house: Standing, title: Str, amount: Usd, is_on_hold: Bool = false, children: view()) {
+view Waiting(
+  house: Standing,
+  title: Str,
+  amount: Usd,
+  is_on_hold: Bool = false,
+  shortfall: Usd = 0,
+  children: view(),
+) {
   <li>
     <div>
       <p>
@@ -89,6 +101,11 @@ view Waiting(house: Standing, title: Str, amount: Usd, is_on_hold: Bool = false,
         if is_on_hold { " " <span class="badge danger">"On hold"</span> }
       </p>
       <small><a href="/houses/{house.id}">{house.terms.address}</a></small>
+      if shortfall > 0 {
+        <p class="alert danger shortfall">
+          "This house is {dollars(shortfall)} short. Check before you make this transfer."
+        </p>
+      }
     </div>
     children()
   </li>
