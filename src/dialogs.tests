@@ -16,6 +16,7 @@ import ./payouts
 import ./people { invited }
 import ./receipts
 import ./repairs
+import ./typed_text { expect_order_kept, unruly_texts }
 
 with scenarios, test_tabs
 
@@ -40,17 +41,17 @@ table Dialog | opener: Str               | tab: Str {
 
 const longest_name: Text = "Wide Words".repeat(10)
 
-// Every text is as long as it may be.
-fn office_for(dialog: Dialog) -> Office {
+// Every name and title is `typed`, which is otherwise as long as it may be.
+fn office_for(dialog: Dialog, typed: Text = longest_name) -> Office {
   (manager, (ann, ann_id)) = (signed_in("admin"), invited("ann"))
-  _ = ann.send(Server.account.rename(Edit.of("ann", longest_name)))
-  elm = manager.send(Server.houses.add(ann_id, terms_for(longest_name)))
+  _ = ann.send(Server.account.rename(Edit.of("ann", typed)))
+  elm = manager.send(Server.houses.add(ann_id, terms_for(typed)))
   firm = Office { manager, ann, ann_id, elm }
   firm.collect(1_200)
   firm.draw(10)
 
-  description = longest_name.repeat(10)
-  roof = Proposal { title: longest_name, contractor: longest_name, quote: 1_000_000, description }
+  description = if typed == longest_name { typed.repeat(10) } else { typed }
+  roof = Proposal { title: typed, contractor: typed, quote: 1_000_000, description }
   manager.send(Server.repairs.propose(elm, roof))
   ready_repair_for(firm, dialog)
   firm
@@ -64,10 +65,10 @@ fn ready_repair_for(firm: Office, dialog: Dialog) {
   }
 }
 
-fn open_dialog(firm: Office, dialog: Dialog) -> BrowserTab {
+fn open_dialog(firm: Office, dialog: Dialog, typed: Text = longest_name) -> BrowserTab {
   person = signed_in(if dialog is :review | :request { "ann" } else { "admin" })
   phone = open_on_phone(person, "/houses/{firm.elm}?tab={dialog.tab}")
-  phone.click(dialog.opener.replace("*", longest_name))
+  phone.click(dialog.opener.replace("*", typed))
   phone
 }
 
@@ -90,6 +91,18 @@ test "no dialog's fields or choices change by themselves as a month ends" {
     wait(10m)
     expect phone.screen().contains("April's rent hasn't come in")
     expect fields_and_choices(phone) == shown
+  })
+}
+
+test "nothing that was typed reorders a dialog, or what follows it" {
+  set_time_limit(5m)
+  (dialog, typed) = (each(Dialog.all), each(unruly_texts))
+  play(() => {
+    phone = open_dialog(office_for(dialog, typed: typed), dialog, typed: typed)
+    expect_order_kept(phone)
+    fill_in(phone)
+    if dialog is not :refusal { phone.click(css(".form-dialog .primary")) }
+    expect_order_kept(phone)
   })
 }
 
