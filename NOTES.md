@@ -28,6 +28,7 @@ The money:
 - Each step of a repair is added to its history, under the name that whoever took it had then. No step is ever erased or rewritten.
 - Signing in again never lets through a press that someone else's change would have stopped, even if that change has been undone since. If nothing changed, the first press works.
 - Nothing is recorded twice because a reply was lost, even if the very same entry is typed again.
+- What someone typed never reverses or reorders anything outside itself, on any screen, whenever it was saved. So wherever a manager is told whom to pay, the owner's real email address can be read.
 - An owner never gets two books for one address.
 - A call about one house leaves every other house as it was.
 - A house never changes owner, no entry is erased from its book, and the amount of a receipt, a cost, a quote or a payout never changes. A payout that was sent stays sent.
@@ -67,6 +68,7 @@ The money:
 - The app moves no money. A manager marks a payout as sent, and makes the transfer at their bank. A reminder stays until they dismiss it, or close or reload the tab.
 - "Transfers to make" is on every manager's first screen while there are any, in the order that they were marked as sent. "Transfer made" changes no figure or statement, sends no mail, does nothing the second time, and can't be undone. A transfer that the bank rejects just stays listed. Payouts that were sent before transfers were tracked count as made.
 - Anyone can take any name. So wherever a manager is told whom to pay, the owner's email address is beside their name. A step in a repair's history says "(owner)" if it approved or declined, and otherwise "(manager)".
+- Hebrew, Arabic and the like are accepted, and each line of them reads in the direction of its first letter. Invisible codes that force a direction, such as U+202E, are saved as they were typed, but left out of what's shown and of the statement's download.
 - A statement and its download show rent in full. Each fee above $0 has a line on its receipt's date, and each cost has one with its kind and payee. The statement totals the year's fees, even at $0, and each kind of cost that the year has.
 - A deposit has a line in the statement on the day that it was paid, and the bill's line has what was left to pay, even if that's $0. Both count as "Repair bills", there and in the house's sum, where "Approved quotes" is what's still held.
 - A statement goes by each entry's own date, so voiding a receipt or a cost, taking back a deposit, or correcting or taking back a bill, changes the statement for that entry's year.

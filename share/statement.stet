@@ -26,7 +26,7 @@ table Kind.place_in_day(self) -> Int {
   :payout  => 6
 }
 
-// `amount` is below zero for money that went out.
+// `amount` is below zero for money that went out. What was typed in `detail` is already isolated.
 pub data Movement { date: Date, kind: Kind, detail: Text, amount: Usd }
 
 pub data Line { movement: Movement, balance: Usd }

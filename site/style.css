@@ -8,6 +8,7 @@
 .problem { justify-items: center; padding: 15vh 1rem; text-align: center }
 .account { max-width: 30rem }
 .alert { max-width: none }
+.alert.at-foot { position: fixed; z-index: 100; inset: auto 1rem 1rem; max-width: 32rem; margin-inline: auto; overflow-wrap: anywhere }
 
 /* The screens for visitors. */
 .porch { max-width: 27rem; padding-top: 10vh }

@@ -1,5 +1,6 @@
 // The money that has moved in and out of a house, from which the page makes its statements.
 import server/backend { User }
+import ../share/direction { isolated }
 import ../share/money { dollars }
 import ../share/statement { Kind, Movement, cents_in }
 import ./access
@@ -36,7 +37,7 @@ fn all_in(ledger: Book) -> List<Movement> {
 fn of_receipt(receipt: Receipt) -> Movement? {
   if receipt.is_void { return none }
   kind: Kind = if receipt.source is :top_up { :top_up } else { :rent }
-  Movement { date: receipt.date, kind, detail: receipt.note, amount: receipt.amount }
+  Movement { date: receipt.date, kind, detail: isolated(receipt.note), amount: receipt.amount }
 }
 
 fn of_fee(receipt: Receipt) -> Movement? {
@@ -47,7 +48,12 @@ fn of_fee(receipt: Receipt) -> Movement? {
 
 fn of_cost(cost: Cost) -> Movement? {
   if cost.is_void { return none }
-  Movement { date: cost.date, kind: :cost(cost.kind), detail: cost.payee, amount: -cost.amount }
+  Movement {
+    date: cost.date,
+    kind: :cost(cost.kind),
+    detail: isolated(cost.payee),
+    amount: -cost.amount,
+  }
 }
 
 fn of_deposit(repair: Repair) -> Movement? {
@@ -61,9 +67,11 @@ fn of_bill(repair: Repair) -> Movement? {
   Movement { date: bill.date, kind: :bill, detail: job_of(repair), amount: -left_to_pay }
 }
 
-fn job_of(repair: Repair) -> Text { "{repair.proposal.title} ({repair.proposal.contractor})" }
+fn job_of(repair: Repair) -> Text {
+  "{isolated(repair.proposal.title)} ({isolated(repair.proposal.contractor)})"
+}
 
 fn of_payout(payout: Payout) -> Movement? {
   :sent(date) = payout.status else return none
-  Movement { date, kind: :payout, detail: payout.note, amount: -payout.amount }
+  Movement { date, kind: :payout, detail: isolated(payout.note), amount: -payout.amount }
 }

@@ -4,6 +4,7 @@ import calls { Edit, Seen }
 import test_tabs { BrowserTab, css }
 import unicode
 import server/scenarios { wait }
+import ../share/direction { isolated }
 import ../share/money { Usd }
 import ./account
 import ./book { Proposal, bill_of, deposit_of }
@@ -46,6 +47,26 @@ pub fn keeps_its_order(shown: Str) -> Bool {
 
 fn is_the_apps(c: Char) -> Bool {
   c is 'a'..='z' | 'A'..='Z' | '$' | '(' | ')' | '·' | '“' | '”'
+}
+
+// Every code for a direction, every end of a paragraph, and some of what's written between them.
+const pieces: List<Text> = "\u{202a} \u{202b} \u{202c} \u{202d} \u{202e} \u{2066} \u{2067} \u{2068} \u{2069} \u{200e} \u{200f} \u{61c} \n \r \u{1c} \u{1e} \u{85} \u{2029} \t ש م \u{fb1d} \u{fefc} \u{1e900} ٣ 3 , é".split_text(
+  " "
+).map(it => Text(it))
+
+test "any text keeps to itself once it's isolated, and loses no letter" (picks: List<u8>) {
+  typed = picks.map(pick => pieces[Int(pick) % pieces.size]).join("")
+  expect keeps_its_order("Owned by {isolated(typed)} · $2,000.00 a month")
+  expect letters_of(isolated(typed)) == letters_of(typed)
+}
+
+fn letters_of(text: Str) -> Text {
+  var letters = ""
+  for c in text.chars {
+    if not unicode.is_default_ignorable(c) { letters.push_char(c) }
+  }
+
+  letters
 }
 
 pub fn expect_order_kept(tab: BrowserTab) {
@@ -125,7 +146,35 @@ fn managers_paths(firm: Office) -> List<(Text, List<Text>)> {
   ]
 }
 
-test "nor does it reorder the question about someone else's edit" with scenarios, test_tabs {
+test "an owner with a Hebrew name can be found and chosen" with scenarios, test_tabs {
+  play(() => {
+    firm = open_office()
+    _ = firm.ann.send(Server.account.rename(Edit.of("ann", "שרה לוי")))
+    tab = firm.manager.open_tab("/")
+    tab.click("Add a house")
+    tab.type("Address", "7 Oak Lane")
+    tab.type("Owner", "שרה ל")
+    tab.press("enter")
+    tab.type("Monthly rent", "900")
+    tab.type("Standing reserve", "0")
+    tab.click("Add house")
+    expect tab.has_text(css("main hgroup p"), "Owned by \u{2068}שרה לוי\u{2069} · $900.00 a month")
+  })
+}
+
+test "a statement's download has the words with no codes around them" with scenarios, test_tabs {
+  play(() => {
+    firm = open_office()
+    firm.collect(2_000, note: "שרה\u{202e}")
+    tab = firm.ann.open_tab("/houses/{firm.elm}?tab=statement")
+    tab.click("Download")
+    expect tab.downloads()[0].text().replace(`"`, "").lines()[1]
+      == "2027-03-01,Rent,שרה,2000.00,2000.00"
+  })
+}
+
+test "nothing that was typed reorders the question about someone else's edit"
+    with scenarios, test_tabs {
   (typed, is_address) = (each(unruly_texts), each(false, true))
   play(() => {
     firm = open_office()
@@ -148,7 +197,8 @@ test "nor does it reorder the question about someone else's edit" with scenarios
   })
 }
 
-test "nor the notice that quotes a note whose form has gone" with scenarios, test_tabs {
+test "nothing that was typed reorders the notice that quotes a note whose form has gone"
+    with scenarios, test_tabs {
   typed = each(unruly_texts)
   play(() => {
     firm = open_office()

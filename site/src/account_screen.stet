@@ -2,7 +2,7 @@
 import editing { Draft }
 import widgets/toasts
 import ../../src/account { UserName }
-import ./layout { Field, Shell }
+import ./layout { Field, QuotingNotices, Shell }
 
 view AccountScreen() at "/account" in Shell {
   live name = await Server.account.my_name()
@@ -28,6 +28,7 @@ view NameForm(name: UserName) {
     }
   >
     <Field label="Name" value={edit @draft} required autocomplete="name"/>
+    <QuotingNotices/>
     <button>"Change name"</button>
   </form>
 }

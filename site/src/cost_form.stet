@@ -1,13 +1,14 @@
 // A manager's form for a running cost that the office has paid.
 import widgets/toasts
 import ../../share/cost_kind { CostKind }
+import ../../share/direction { isolated }
 import ../../src/costs
 import ../../src/houses { Standing }
 import ./forms { DateField, FormButtons, FormDialog, MoneyField }
 import ./layout { Field }
 
 pub view CostForm(house: Standing, on.close) {
-  <FormDialog title="Record a cost" about={house.terms.address} on.close={on.close()}>
+  <FormDialog title="Record a cost" about={isolated(house.terms.address)} on.close={on.close()}>
     <form
       on.submit={
         // allow(unchecked-edit): This adds a cost, and its date is only a suggestion.

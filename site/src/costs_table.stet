@@ -3,6 +3,7 @@ import fields
 import locale
 import time { Date }
 import extra/data_table { column }
+import ../../share/direction { isolated }
 import ../../share/money { Usd }
 import ../../src/book { Cost }
 import ../../src/costs
@@ -51,7 +52,7 @@ pub view CostsTable(house: Standing, all: [Cost]) {
           may_void={house.may_manage}
           on.void={await Server.costs.void(house.id, row.number)}
         />
-        else => "{@table.cell_text(row, field)}"
+        else => "{isolated(@table.cell_text(row, field))}"
       }
     }
   </data_table.Table>

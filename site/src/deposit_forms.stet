@@ -1,4 +1,5 @@
 // A manager's forms for recording the deposit on a repair, and taking it back.
+import ../../share/direction { isolated }
 import ../../share/money { dollars }
 import ../../share/refusals
 import ../../src/houses { Standing }
@@ -12,7 +13,7 @@ pub view DepositForm(house: Standing, listed: ListedRepair, on.close) {
   live proposal = listed.repair.proposal
 
   <FormDialog
-    title="Record a deposit on “{@proposal.title}”"
+    title="Record a deposit on “{isolated(@proposal.title)}”"
     about="It comes off the money in hand, and the rest of the {dollars(@proposal.quote)} quote stays held."
     on.close={on.close()}
   >
@@ -42,7 +43,7 @@ pub view TakeBackDepositForm(house: Standing, listed: ListedRepair, on.close) {
   }
 
   <FormDialog
-    title="Take back the deposit on “{@proposal.title}”?"
+    title="Take back the deposit on “{isolated(@proposal.title)}”?"
     about={@effect}
     on.close={on.close()}
   >

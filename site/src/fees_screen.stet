@@ -4,6 +4,7 @@ import fields
 import router
 import time { YearMonth }
 import extra/data_table { column }
+import ../../share/direction { isolated }
 import ../../share/money { Usd, dollars }
 import ../../src/fee_list { HouseFees }
 import ./layout { Shell }
@@ -58,8 +59,10 @@ view FeesTable(all: [HouseFees]) {
   <data_table.Table table={@table} label="Fees" empty="No rent was received in this month.">
     view cell(row, field) {
       match field {
-        "address" => <a class="address" href="/houses/{row.id}?tab=receipts">{row.address}</a>
-        "owner" => "{row.owner}"
+        "address" => <a class="address" href="/houses/{row.id}?tab=receipts">
+          {isolated(row.address)}
+        </a>
+        "owner" => "{isolated(row.owner)}"
         "rent" => "{dollars(row.rent)}"
         else => "{dollars(row.fees)}"
       }

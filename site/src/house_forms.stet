@@ -4,10 +4,11 @@ import router
 import text_search
 import widgets/combobox
 import widgets/dialog
+import ../../share/direction { isolated }
 import ../../src/houses { Standing }
 import ../../src/people
 import ./forms { FormButtons, FormDialog, MoneyField }
-import ./layout { Field }
+import ./layout { Field, QuotingNotices }
 
 const rent_hint = "Enter 0 while the house is vacant."
 const reserve_hint = "This much is always held back from payouts."
@@ -36,7 +37,10 @@ view OwnerField() {
   live options = @everyone.map(
     found => found
       .filter(person => not person.is_disabled)
-      .map(person => combobox.Option { value: person.id, label: "{person.name} ({person.email})" })
+      .map(person => combobox.Option {
+        value: person.id,
+        label: "{isolated(person.name)} ({isolated(person.email)})",
+      })
       .filter(option => text_search.contains(option.label, @search))
   )
 
@@ -72,7 +76,7 @@ pub view TermsForm(house: Standing, on.close) {
   var draft = Draft.of(house.terms)
 
   fn remove() {
-    question = "Remove {house.terms.address}?"
+    question = "Remove {isolated(house.terms.address)}?"
     if not await dialog.confirm(question, accept: "Remove", is_destructive: true) { return }
     await Server.houses.remove(house.id)
     router.push("/")
@@ -88,6 +92,7 @@ pub view TermsForm(house: Standing, on.close) {
       }
     >
       <Field label="Address" value={edit @draft.address} required/>
+      <QuotingNotices/>
       <MoneyField label="Monthly rent" value={edit @draft.monthly_rent} hint={rent_hint}/>
       <MoneyField label="Standing reserve" value={edit @draft.reserve} hint={reserve_hint}/>
       <FeeField value={edit @draft.fee_rate}/>

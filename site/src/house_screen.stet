@@ -1,6 +1,7 @@
 // One house: what can be drawn from it, and the entries in its book.
 import icons { Icon }
 import widgets/tabs
+import ../../share/direction { isolated }
 import ../../share/fee { percent }
 import ../../share/money { dollars }
 import ../../src/houses { Standing }
@@ -41,7 +42,7 @@ view HouseScreen(id: Text, edit tab: Tab = :repairs) at "/houses/{id}" in Shell 
   live all_movements = await Server.movements.list(id)
   live emails = await Server.account.emails()
 
-  <title>{@house.terms.address}</title>
+  <title>{isolated(@house.terms.address)}</title>
   <Heading house={@house}/>
   <StandingCard house={@house}>
     if @house.may_draw { <RequestButton house={@house} class="primary"/> }
@@ -78,9 +79,9 @@ view Heading(house: Standing) {
 
   <header>
     <hgroup>
-      <h1>{house.terms.address}</h1>
+      <h1>{isolated(house.terms.address)}</h1>
       <p>
-        "Owned by {house.owner} · "
+        "Owned by {isolated(house.owner)} · "
         if house.terms.monthly_rent == 0 {
           "Vacant"
         } else {

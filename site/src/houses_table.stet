@@ -1,6 +1,7 @@
 // Every house, for a manager to search, and to record the month's rent from.
 import fields
 import extra/data_table { column }
+import ../../share/direction { isolated }
 import ../../share/money { Usd, dollars }
 import ../../src/houses { Standing }
 import ./receipt_forms { RentForm }
@@ -44,8 +45,8 @@ pub view HousesTable(all: [Standing]) {
   <data_table.DataTable table={@table} label="Houses">
     view cell(row, field) {
       match field {
-        "address" => <a class="address" href="/houses/{row.id}">{row.address}</a>
-        "owner" => "{row.owner}"
+        "address" => <a class="address" href="/houses/{row.id}">{isolated(row.address)}</a>
+        "owner" => "{isolated(row.owner)}"
         "balance" => "{dollars(row.balance)}"
         "held" => "{dollars(row.held)}"
         "spare" if row.spare < 0 => <span class="danger">"{dollars(-row.spare)} short"</span>

@@ -1,9 +1,11 @@
 // The frames that go around the screens.
 import avatar { Avatar }
 import icons { Icon }
+import notices { Notices }
 import router
 import widgets/dialog
 import widgets/toasts
+import ../../share/direction { isolated }
 import ../../src/account
 import ./sign_in { SignInAgain }
 
@@ -59,15 +61,37 @@ pub view Shell(children: view()) in Layout {
         </a>
       </nav>
       <div class="row">
-        <span class="row wide-only"><Avatar name={@name}/>{@name}</span>
+        <span class="row wide-only"><Avatar name={@name}/>{isolated(@name)}</span>
         // This waits for unfinished saves itself, and holds even if the tab is closed meanwhile.
         <button class="ghost small" on.click={Server.sign_out("/")}>"Sign out"</button>
       </div>
     </header>
     <main class="flow">children()</main>
   </div>
+  <QuotingNotices is_status={true}/>
   <dialog.ConfirmDialog/>
   <toasts.ToastList/>
+}
+
+// Some of Stet's own notices quote what was typed, in the middle of a sentence. This draws those
+// whose quote has to be isolated, and the rest go where they otherwise would.
+pub view QuotingNotices(is_status: Bool = false) {
+  <Notices status={is_status} class="alert warning" class.at-foot={is_status}>
+    view show(notice) {
+      message = with_quote_isolated(notice.text)
+      if message != notice.text {
+        <p>{message}</p>
+        <notices.Buttons notice={notice}/>
+      }
+    }
+  </Notices>
+}
+
+fn with_quote_isolated(message: Str) -> Text {
+  (before, some(rest)) = message.cut_text("“") else return message
+  parts = rest.split_text("”")
+  if parts.size < 2 { return message }
+  "{before}“{isolated(parts[..parts.size - 1].join("”"))}”{parts[parts.size - 1]}"
 }
 
 view Brand() {

@@ -1,5 +1,6 @@
 // The figures and the lists of things to do that the first screen is made of.
 import locale
+import ../../share/direction { isolated }
 import ../../share/money { Usd, dollars }
 import ../../src/houses { Standing }
 import ../../src/overview { Overview }
@@ -18,7 +19,7 @@ pub view QuotesToAnswer(all: [Overview]) {
     for it in all key it.house.id {
       for listed in it.to_answer {
         proposal = listed.repair.proposal
-        <Waiting house={it.house} title={proposal.title} amount={proposal.quote}>
+        <Waiting house={it.house} title={isolated(proposal.title)} amount={proposal.quote}>
           <ReviewButton house={it.house} listed={listed}/>
         </Waiting>
       }
@@ -32,7 +33,11 @@ pub view RepairsToBill(all: [Overview]) {
       for listed in it.to_bill {
         proposal = listed.repair.proposal
         paid = listed.repair.deposit.map(deposit => ", {dollars(deposit.amount)} paid as a deposit")
-        <Waiting house={it.house} title="{proposal.title}{paid else ""}" amount={proposal.quote}>
+        <Waiting
+          house={it.house}
+          title="{isolated(proposal.title)}{paid else ""}"
+          amount={proposal.quote}
+        >
           <RepairButtons house={it.house} listed={listed}/>
         </Waiting>
       }
@@ -100,7 +105,7 @@ view Waiting(
         <b>{dollars(amount)}</b>" · {title}"
         if is_on_hold { " " <span class="badge danger">"On hold"</span> }
       </p>
-      <small><a href="/houses/{house.id}">{house.terms.address}</a></small>
+      <small><a href="/houses/{house.id}">{isolated(house.terms.address)}</a></small>
       if shortfall > 0 {
         <p class="alert danger shortfall">
           "This house is {dollars(shortfall)} short. Check before you make this transfer."

@@ -1,4 +1,5 @@
 // What an owner can draw from each of their houses, and the quotes that need their answer.
+import ../../share/direction { isolated }
 import ../../share/money { dollars }
 import ../../src/houses { Standing }
 import ../../src/overview { Overview }
@@ -40,7 +41,7 @@ view HouseCard(house: Standing) {
   live available = house.totals.available()
 
   <div class="card stack">
-    <h2><a class="address" href="/houses/{house.id}">{house.terms.address}</a></h2>
+    <h2><a class="address" href="/houses/{house.id}">{isolated(house.terms.address)}</a></h2>
     <div class="headline">
       <p>"You can draw"</p>
       <strong class.nothing={@available == 0}>{dollars(@available)}</strong>

@@ -1,6 +1,7 @@
 // Requesting a payout, and sending or canceling one that's waiting.
 import widgets/dialog
 import widgets/toasts
+import ../../share/direction { isolated }
 import ../../share/money { Amount, dollars }
 import ../../share/refusals
 import ../../src/houses { Standing }
@@ -23,7 +24,7 @@ view RequestForm(house: Standing, on.close) {
   // This isn't live, so that someone else's change can't alter the amount just before it's sent.
   var suggested = house.totals.available()
 
-  <FormDialog title="Request a payout" about={house.terms.address} on.close={on.close()}>
+  <FormDialog title="Request a payout" about={isolated(house.terms.address)} on.close={on.close()}>
     <form
       on.submit={
         // allow(unchecked-edit): This adds a request, and its amount is only a suggestion.
@@ -96,7 +97,7 @@ pub view WaitingPayoutButtons(house: Standing, payee: Str, listed: ListedPayout)
 view SendForm(house: Standing, payee: Str, listed: ListedPayout, on.close) {
   <FormDialog
     title="Send {dollars(listed.payout.amount)} to {payee}"
-    about="This is from {house.terms.address}. Mark it as sent first, which checks that the money is still there. Then make the transfer at your bank."
+    about="This is from {isolated(house.terms.address)}. Mark it as sent first, which checks that the money is still there. Then make the transfer at your bank."
     on.close={on.close()}
   >
     <form

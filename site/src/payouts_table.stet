@@ -3,6 +3,7 @@ import fields
 import locale
 import time { Date }
 import extra/data_table { column }
+import ../../share/direction { isolated }
 import ../../share/money { Usd, dollars }
 import ../../src/houses { Standing }
 import ../../src/payouts { ListedPayout }
@@ -34,7 +35,7 @@ pub view PayoutsTable(house: Standing, payee: Str, all: [ListedPayout]) {
         "date" => "{locale.date(row.date)}"
         "status" => <Status listed={listed}/>
         "amount" => "{dollars(row.amount)}"
-        "note" => "{row.note}"
+        "note" => "{isolated(row.note)}"
         else => if listed.payout.status is :requested {
           <WaitingPayoutButtons house={house} payee={payee} listed={listed}/>
         }

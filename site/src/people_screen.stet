@@ -4,6 +4,7 @@ import icons { Icon }
 import extra/data_table { column }
 import widgets/menus
 import widgets/toasts
+import ../../share/direction { isolated }
 import ../../src/account
 import ../../src/people { Person }
 import ../../src/roles { Role }
@@ -70,7 +71,7 @@ view PeopleTable(everyone: [Person], is_admin: Bool) {
   <data_table.DataTable table={@table} label="People">
     view cell(row, field) {
       if field != "actions" {
-        {@table.cell_text(row, field)}
+        {isolated(@table.cell_text(row, field))}
       } else if everyone.first_where(it => it.id == row.id) is some(person) and person.may_change {
         <PersonMenu person={person} is_admin={is_admin}/>
       }
@@ -81,7 +82,7 @@ view PeopleTable(everyone: [Person], is_admin: Bool) {
 view PersonMenu(person: Person, is_admin: Bool) {
   fn invite_again() {
     await Server.people.invite_again(person.id)
-    toasts.show("A new link is on its way to {person.email}.", kind: :success)
+    toasts.show("A new link is on its way to {isolated(person.email)}.", kind: :success)
   }
 
   <menus.Menu class="ghost icon small" aria-label="Change {person.email}">

@@ -1,6 +1,7 @@
 // Where an owner sees what a quote would do to their money, and answers it. This has the page's
 // only Approve button.
 import widgets/toasts
+import ../../share/direction { isolated }
 import ../../share/fee { fee_on }
 import ../../share/money { Usd, dollars }
 import ../../share/refusals
@@ -39,13 +40,15 @@ view Review(house: Standing, proposal: Proposal, preview: Preview, on.close) {
   }
 
   <FormDialog
-    title={proposal.title}
-    about="{proposal.contractor} quotes {dollars(proposal.quote)} for {house.terms.address}."
+    title={isolated(proposal.title)}
+    about="{isolated(proposal.contractor)} quotes {dollars(proposal.quote)} for {isolated(house.terms.address)}."
     starts_at_title={true}
     on.close={on.close()}
   >
     <div class="stack review">
-      if not proposal.description.is_blank() { <p class="as-typed">{proposal.description}</p> }
+      if not proposal.description.is_blank() {
+        <p class="as-typed">{isolated(proposal.description)}</p>
+      }
       <div class="columns">
         <Outlook
           title="As things stand"

@@ -4,6 +4,7 @@ import time { YearMonth }
 import widgets/dialog
 import widgets/toasts
 import ../../share/calendar { month_of }
+import ../../share/direction { isolated }
 import ../../share/money { dollars }
 import ../../share/refusals
 import ../../src/houses { Standing }
@@ -25,7 +26,7 @@ pub view RentForm(house: Standing, on.close) {
     ""
   }
 
-  <FormDialog title="Record rent" about={house.terms.address} on.close={on.close()}>
+  <FormDialog title="Record rent" about={isolated(house.terms.address)} on.close={on.close()}>
     <form
       on.submit={
         if not await record(house.id, @decision.seen(), form) { return }
@@ -63,7 +64,7 @@ pub view TopUpForm(house: Standing, on.close) {
 
   <FormDialog
     title="Record a top-up"
-    about="This is money that {house.owner} sent for this house."
+    about="This is money that {isolated(house.owner)} sent for this house."
     on.close={on.close()}
   >
     <form

@@ -3,6 +3,7 @@ import fields
 import locale
 import time { Date }
 import extra/data_table { column }
+import ../../share/direction { isolated }
 import ../../share/money { Usd }
 import ../../src/book { Receipt }
 import ../../src/houses { Standing }
@@ -59,7 +60,7 @@ pub view ReceiptsTable(house: Standing, all: [Receipt]) {
           may_void={house.may_manage}
           on.void={await Server.receipts.void(house.id, row.number)}
         />
-        else => "{@table.cell_text(row, field)}"
+        else => "{isolated(@table.cell_text(row, field))}"
       }
     }
   </data_table.Table>

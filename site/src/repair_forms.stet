@@ -3,6 +3,7 @@ import calls { Seen }
 import locale
 import widgets/dialog
 import widgets/toasts
+import ../../share/direction { isolated }
 import ../../share/money { dollars }
 import ../../share/refusals
 import ../../src/book { Bill, Note }
@@ -16,13 +17,13 @@ import ./layout { Field }
 pub view ProposalForm(house: Standing, on.close) {
   <FormDialog
     title="Propose a repair"
-    about="Nothing is held back until {house.owner} approves it."
+    about="Nothing is held back until {isolated(house.owner)} approves it."
     on.close={on.close()}
   >
     <form
       on.submit={
         await Server.repairs.propose(house.id, form)
-        toasts.show("The quote is waiting for {house.owner}.", kind: :success)
+        toasts.show("The quote is waiting for {isolated(house.owner)}.", kind: :success)
         on.close()
       }
     >
@@ -123,7 +124,7 @@ view BillForm(house: Standing, listed: ListedRepair, on.close) {
   }
 
   <FormDialog
-    title={listed.repair.proposal.title}
+    title={isolated(listed.repair.proposal.title)}
     about="This bill takes the place of the {@replaced}.{@whole_job}"
     on.close={on.close()}
   >
@@ -173,7 +174,7 @@ view TakeBackForm(house: Standing, listed: ListedRepair, on.close) {
   }
 
   <FormDialog
-    title="Take back the bill for “{listed.repair.proposal.title}”?"
+    title="Take back the bill for “{isolated(listed.repair.proposal.title)}”?"
     about={@effect}
     on.close={on.close()}
   >
@@ -194,7 +195,7 @@ view WithdrawForm(house: Standing, listed: ListedRepair, on.close) {
 
   if listed.repair.deposit is not none {
     <FormDialog
-      title="“{listed.repair.proposal.title}” can't be withdrawn yet"
+      title="“{isolated(listed.repair.proposal.title)}” can't be withdrawn yet"
       about={refusals.settle_deposit_first}
       on.close={on.close()}
     >
@@ -203,7 +204,7 @@ view WithdrawForm(house: Standing, listed: ListedRepair, on.close) {
     return
   }
   <FormDialog
-    title="Withdraw “{listed.repair.proposal.title}”?"
+    title="Withdraw “{isolated(listed.repair.proposal.title)}”?"
     about="Nothing will be held for it, and it can't be billed. For a new quote, propose it again."
     on.close={on.close()}
   >

@@ -1,5 +1,6 @@
 // A house's repairs: those that are waiting or under way, and then those that are over.
 import locale
+import ../../share/direction { isolated }
 import ../../share/money { dollars }
 import ../../src/book { Repair, Stage, Step }
 import ../../src/houses { Standing }
@@ -29,10 +30,12 @@ view RepairRow(house: Standing, listed: ListedRepair) {
 
   <li tabindex="-1">
     <div class="about">
-      <div class="row"><h3>{@proposal.title}</h3><StageBadge stage={listed.repair.stage}/></div>
+      <div class="row">
+        <h3>{isolated(@proposal.title)}</h3><StageBadge stage={listed.repair.stage}/>
+      </div>
       <p class="as-typed">
-        {@proposal.contractor}
-        if not @proposal.description.is_blank() { " · {@proposal.description}" }
+        {isolated(@proposal.contractor)}
+        if not @proposal.description.is_blank() { " · {isolated(@proposal.description)}" }
       </p>
       <ol class="history">
         for i, step in listed.repair.history key i { <li>{describe(step)}</li> }
@@ -71,8 +74,8 @@ fn describe(step: Step) -> Text {
   // Anyone can take any name, but only the owner can answer a quote, and only a manager do the
   // rest.
   role = if step.move is :approved | :declined { "owner" } else { "manager" }
-  remark: Text = if step.note.is_blank() { "" } else { ": “{step.note}”" }
-  "{what} by {step.by} ({role}) on {locale.date(step.date)}{remark}"
+  remark: Text = if step.note.is_blank() { "" } else { ": “{isolated(step.note)}”" }
+  "{what} by {isolated(step.by)} ({role}) on {locale.date(step.date)}{remark}"
 }
 
 view Cost(repair: Repair) {

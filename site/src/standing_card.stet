@@ -1,4 +1,5 @@
 // What can be drawn from a house, beside the sum that it comes from.
+import ../../share/direction { isolated }
 import ../../share/money { Usd, dollars }
 import ../../share/totals { Totals }
 import ../../src/houses { Standing }
@@ -13,7 +14,7 @@ pub view StandingCard(house: Standing, children: view()) {
     <div class="stack">
       <div class="headline">
         <p>
-          if house.may_draw { "You can draw" } else { "{house.owner} can draw" }
+          if house.may_draw { "You can draw" } else { "{isolated(house.owner)} can draw" }
         </p>
         <strong class.nothing={@totals.available() == 0}>{dollars(@totals.available())}</strong>
       </div>

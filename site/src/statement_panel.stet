@@ -5,6 +5,7 @@ import icons { Icon }
 import locale
 import extra/data_table { column }
 import ../../share/cost_kind { CostKind }
+import ../../share/direction { without_direction_codes }
 import ../../share/money { dollars }
 import ../../share/statement { Line, Movement, Statement }
 import ../../src/houses { Standing }
@@ -81,7 +82,13 @@ fn download(shown: Statement, name: Str) {
   sheet.write_row(["Date", "Entry", "Detail", "Amount (USD)", "In hand (USD)"])
   for line in shown.lines {
     Movement { date, kind, detail, amount } = line.movement
-    sheet.write_row(["{date}", kind.label(), detail, "{amount}", "{line.balance}"])
+    sheet.write_row([
+      "{date}",
+      kind.label(),
+      without_direction_codes(detail),
+      "{amount}",
+      "{line.balance}",
+    ])
   }
 
   // Excel needs the byte-order mark to read accented letters.

@@ -1,6 +1,7 @@
 // How dates, amounts and people are put into sentences.
 import locale
 import time { Date, YearMonth }
+import ../../share/direction { isolated }
 import ../../share/money { Usd, dollars }
 import ../../src/houses { Standing }
 
@@ -14,5 +15,6 @@ pub fn only(amount: Usd) -> Text {
 
 // Whom a manager is to pay. Anyone can take any name, so it's the email address that says who.
 pub fn payee_of(house: Standing, emails: Map<Text, Text>) -> Text {
-  "{house.owner} ({emails.get(house.owner_id) else "email address not loaded"})"
+  email = emails.get(house.owner_id) else "email address not loaded"
+  "{isolated(house.owner)} ({isolated(email)})"
 }
