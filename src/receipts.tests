@@ -56,6 +56,30 @@ test "a rent form that's left open over a month's last midnight is saved as it s
   })
 }
 
+test "rent is recorded for any month that's allowed, and shows as paid once that comes"
+    with test_tabs {
+  play(() => {
+    firm = open_office(fee_rate: 8)
+    tab = firm.manager.open_tab("/houses/{firm.elm}?tab=receipts")
+    for chosen in ["2017-01", "2028-12", "2027-07"] {
+      tab.click("Record rent")
+      expect tab.value("Rent for") == "2027-03"
+      tab.type("Rent for", chosen)
+      tab.click("Record")
+    }
+
+    expect tab.texts(css("tbody tr > :first-child"))
+      == ["Rent for July 2027", "Rent for December 2028", "Rent for January 2017"]
+    expect firm.collect(2_000, for_month: each("2016-12", "2029-01")) fails e
+      and e.message == "That month is too far from now."
+
+    tab.close()
+    wait(122 * 24h)
+    desk = signed_in("admin").open_tab("/")
+    expect desk.is_visible("Paid")
+  })
+}
+
 test "a top-up covers a shortfall with no question, and a cent more is asked about" with test_tabs {
   play(() => {
     firm = open_office()
