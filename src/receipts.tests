@@ -80,6 +80,28 @@ test "rent is recorded for any month that's allowed, and shows as paid once that
   })
 }
 
+test "the months that are offered for rent are just those that the server takes" with test_tabs {
+  set_time_limit(120s)
+  (days, present) = each((0, "2027-03"), (305, "2027-12"), (306, "2028-01"))
+  play(() => {
+    elm = open_office().elm
+    wait(days * 24h)
+    manager = signed_in("admin")
+    var taken = List<Text>()
+    for tried in month("2015-01").through(month("2031-12")) {
+      rent = Server.receipts.record_rent(elm, Seen.of(taken.size), tried, payment_of(5))
+      if manager.post_call(rent).status() == 200 {
+        taken.push("{time.month_names[tried.month - 1]} {tried.year}")
+      }
+    }
+
+    tab = manager.open_tab("/houses/{elm}")
+    tab.click("Record rent")
+    expect tab.value("Rent for") == present
+    expect tab.texts(css("[name=month] option")) == taken.reversed() and taken.size == 12 * 12
+  })
+}
+
 test "a top-up covers a shortfall with no question, and a cent more is asked about" with test_tabs {
   play(() => {
     firm = open_office()
