@@ -54,7 +54,7 @@ The money:
 - A deposit is accepted even if the house is short. Neither recording one nor taking it back changes what can be drawn. One that's taken back stays only in the repair's history, which also has its note.
 - A bill is for the whole job, including any deposit. It may be dated before the deposit. Before confirming one that's under the quote, a manager is told what the whole job would cost, what that leaves to pay, and what to enter if it's only the balance.
 - A receipt that was a mistake, or that bounced, is voided. It stays listed, and no longer counts.
-- A receipt, a cost, a deposit or a bill can't be dated in the future, or more than ten calendar years back. Rent can be for a month as far back as that, or up to the end of next year.
+- A receipt, a cost, a deposit or a bill can't be dated in the future, or more than ten calendar years back. Rent can be for a month as far back as that, or up to the end of next year. "Rent for" offers all of those, and starts at the present one.
 - If someone else records or voids any of a house's receipts while a manager's form for its rent or a top-up is open, their first press is stopped, in case it's the same payment.
 - A receipt is refused if one that isn't voided has the same kind, month, amount, date and note. So a second, equal payment on one day needs a note of its own. Confirming doesn't get past this.
 - Before confirming, a manager is told how far a top-up is over the shortfall, or how much rent the month has already. If that changes before they answer, they're asked again.

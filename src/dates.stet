@@ -2,13 +2,11 @@
 import calls
 import time { Date }
 import server/backend { ServerZone }
+import ../share/calendar { max_years_back }
 
 // Days and months begin by the office's clock, which the setting TZ chooses, so that an owner who
 // is abroad sees the same figures as their manager.
 pub fn today(zone: ServerZone, now: Moment) -> Date { zone.to_local(now).date }
-
-// A year that's further back than this is taken for a slip in typing.
-pub const max_years_back = 10
 
 pub fn check_entry_date(date: Date, current: Date) {
   if date > current {

@@ -3,12 +3,13 @@ import calls { Seen }
 import time { Date, YearMonth }
 import unicode
 import server/backend { Now, ServerZone, Staff, User }
+import ../share/calendar { rent_years }
 import ../share/fee { fee_on }
 import ../share/money { Amount, dollars }
 import ../share/refusals { may_be_the_same }
 import ./access
 import ./book { Book, Note, Receipt }
-import ./dates { check_entry_date, max_years_back, today }
+import ./dates { check_entry_date, today }
 import ./state { House, State }
 
 pub data Payment { amount: Amount, date: Date, note: Note = "" }
@@ -39,7 +40,8 @@ export mutation record_rent(
   changes_seen.check_unchanged(visible.house.book.receipt_changes(), message: may_be_the_same)
   (Payment { amount, date, note }, current) = (payment, today(zone, now))
   check_entry_date(date, current)
-  if not (current.year - max_years_back <= month.year <= current.year + 1) {
+  (first_year, last_year) = rent_years(current.year)
+  if not (first_year <= month.year <= last_year) {
     fail calls.invalid("That month is too far from now.", field: "month")
   }
 

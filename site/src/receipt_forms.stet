@@ -3,7 +3,7 @@ import calls { Seen }
 import time { YearMonth }
 import widgets/dialog
 import widgets/toasts
-import ../../share/calendar { month_of }
+import ../../share/calendar { month_of, rent_years }
 import ../../share/direction { isolated }
 import ../../share/money { dollars }
 import ../../share/refusals
@@ -39,7 +39,7 @@ pub view RentForm(house: Standing, on.close) {
         <label>
           "Rent for"
           <select name="month" value="{@opened_in}">
-            for month in months_around(@opened_in) key "{month}" {
+            for month in rent_months(@opened_in.year) key "{month}" {
               <option value="{month}">{month_and_year(month)}</option>
             }
           </select>
@@ -52,9 +52,10 @@ pub view RentForm(house: Standing, on.close) {
   </FormDialog>
 }
 
-// Rent may come a little early, or long overdue. The latest month is first.
-fn months_around(month: YearMonth) -> List<YearMonth> {
-  List.filled_by(16, i => 3 - i).filter_map(offset => month.plus_months(offset))
+// The latest is first.
+fn rent_months(this_year: Int) -> List<YearMonth> {
+  (first, last) = rent_years(this_year)
+  YearMonth { year: first, month: 1 }.through(YearMonth { year: last, month: 12 }).reversed()
 }
 
 pub view TopUpForm(house: Standing, on.close) {
