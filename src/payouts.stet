@@ -138,7 +138,9 @@ export mutation cancel(
 ) {
   var visible = access.house(db, user, id)
   check_is_waiting(visible.house.book, number)
+  spec before = visible.house.book
   visible.house.book.payouts[number].status = :canceled(today(zone, now))
+  prove book_rules.keeps_its_entries(before, visible.house.book)
   if not access.is_owner(user, visible) { owner_mail.tell(edit tx, visible, :payout_canceled) }
   access.save(edit db, visible)
 }
