@@ -4,20 +4,27 @@ A property manager's portal. Managers record each house's rent and running costs
 
     rent and top-ups − fees − running costs − bills − earlier payouts − the reserve − approved quotes
 
-A top-up is money that the owner sends, usually to cover a shortfall. The fee is the office's share of each rent receipt, at a rate that's set for each house, and managers find each month's under Fees. Running costs are the property tax, insurance, utilities and association dues that the office has paid. A deposit is the part of an approved quote that a contractor has been paid before the bill, so it counts with the bills, and just the rest of the quote is held. Owners get a mail when something happens, and a statement for each year. The app keeps the books, and moves no money, so a payout that's marked as sent stays under "Transfers to make" until a manager has made it at the bank. NOTES.md has the rules.
+A top-up is money that the owner sends, usually to cover a shortfall. The fee is the office's share of each rent receipt, at a rate that's set for each house, and managers find each month's under Fees. Running costs are the property tax, insurance, utilities and association dues that the office has paid. A deposit is the part of an approved quote that a contractor has been paid before the bill, so it counts with the bills, and just the rest of the quote is held. Owners get a mail when something happens, and a statement for each year. The app keeps the books, and moves no money, so a payout that's marked as sent stays under "Transfers to make" until a manager has made it at the bank, with a warning while its house is short. NOTES.md has the rules.
 
 ## Limits
 
 - Money is counted for each house, so one's shortfall holds back nothing in another.
-- A sold house is added again for its buyer, and only the seller can draw from the old book.
-- A repair has one deposit at a time, which can't be more than its quote or its bill. It has to be taken back before the repair is withdrawn.
+- A sold house is added again for its buyer, and only the seller can draw from the old book. Nothing stops one check from being recorded in both, so set the old book's rent to 0.
+- A repair has one deposit at a time, which can't be more than its quote or its bill. It has to be taken back before the repair is withdrawn, and one that's taken back leaves its year's statement. A second payment before the bill has to be merged with the first.
+- After a deposit, only a bill under the quote is asked about. One at or over the quote is saved with no question, even if it's only the balance, or is far too large.
+- A payment or a cost that's entered again with another note or payee, such as "Check #7" for "Check 7", counts twice. It's only asked about if it's more than is due, which a cost never is.
+- Rent that's voided and entered again bears the present fee rate, and not the one that it had.
+- Only this month's rent shows as due, so an earlier month that was missed isn't flagged.
+- Every manager sees a transfer until it's marked as made, so two could each make it. "Transfer made" can't be undone, and nor can sending a payout whose rent then bounces.
+- Check an owner's email address before adding their house. It can't be changed, and whoever gets the invitation can request the house's money.
+- Only an owner can request a payout, so a disabled owner's money stays in the book until they can sign in again.
 - The app doesn't track which fees the office has paid itself. A past month's list changes if its rent is voided or entered late.
 
 ## Starting it
 
     ADMIN_EMAIL=you@example.com ADMIN_PASSWORD=a-long-password stet run --watch
 
-Sign in at http://127.0.0.1:8081. Invite an owner under People, add their house, and record its rent. To see the owner's side, open their invitation's link, which `stet run` prints, in a private window. That command and `stet test` need Node 22.15 or later, and the tests of layout and of choosing a month need Chromium.
+Sign in at http://127.0.0.1:8081. Invite an owner under People, add their house, and record its rent. To see the owner's side, open their invitation's link, which `stet run` prints, in a private window. That command and `stet test` need Node 22.15 or later, and the tests of layout, of choosing a month and of the order that names are drawn in need Chromium.
 
 People join only by invitation. Admins give out roles, and any admin can demote or disable the others.
 
@@ -34,6 +41,7 @@ These rules are in src/state.stet, and are also checked on each change as it run
 - A payout that's marked as sent gets a transfer to make, and no other does.
 - A repair is only billed after it was approved. Only a billed repair can go back to approved, and its history shows that as a bill taken back.
 - A deposit is only recorded or taken back while its repair is approved and not billed. One deposit never replaces another.
+- On a repair with a deposit, a bill or a correction that's under the quote is only saved if it's marked as confirmed.
 - Each thing that's done to a repair, or to its deposit, adds one step to its history, saying what was done and by whom. No earlier step changes. A step's date and note are only tested.
 - Only a house's owner approves or declines its quotes, or requests its payouts.
 - Only a manager changes a house's address, rent, reserve or fee rate, or records or voids a receipt or a cost. Only a manager proposes or withdraws a repair, records or takes back a deposit or a bill, sends a payout or marks its transfer as made.
@@ -71,6 +79,7 @@ A new query or mutation has to be added by hand to these proofs, in src/privacy.
 - Withdrawing a repair frees its quote, if that was held, and changes no other total. It's refused if the repair has a deposit.
 - A deposit is accepted exactly when its repair is approved and has no bill or deposit, its date is allowed, and it's within the quote. It moves its amount from what's held to what's paid, and taking it back undoes that. Neither changes what's free to draw.
 - A bill takes the place of the quote and any deposit, or of the bill that it corrects. It's refused if it's less than the deposit. Taking it back leaves any deposit paid, and holds the rest of the quote again. No other total changes.
+- With no confirmation, a manager's bill is accepted exactly when its repair is approved or billed and hasn't changed since their screen showed it, its date is allowed, and it isn't under the quote after a deposit. So the first bill after a deposit never adds to what's free to draw, unless it's confirmed. The figures in the question are only tested.
 - A manager can take back any bill, or any deposit on a repair that isn't billed. Those, and a new deposit, are refused if the repair has changed since their screen showed it.
 
 **Payouts**
@@ -91,7 +100,10 @@ A repair's type also checks, whenever one is changed, that its deposit is within
 Nothing about the page, the statement's download, the mail or the dates is proved. `stet test --thorough --scripts` covers:
 - the screens' figures, lists and bars, against answers that were worked out by hand;
 - that each dialog about one house opens at its top on a phone, and keeps its dates past midnight (src/dialogs.tests);
+- that after signing in again, each of those dialogs is stopped by someone else's change just as if the session had lasted (src/dialogs.tests and src/sessions.tests);
 - that a manager sees the email address of whom to pay, and an owner gets nobody else's;
+- that nothing typed reorders the words around it, on each screen and in each of those dialogs (src/typed_text.tests), and as Chromium draws a name (test/drawn_order.py);
+- that each transfer says how short its house is, and that the rent form offers just the months that the server takes;
 - requests that arrive together, screens that are out of date, crashes and restarts;
 - that a lost reply or a second press doesn't repeat rent, a top-up, a cost, a repair, a payout request or a house, and that each is stopped if it's typed again after a reload (src/lost_replies.tests), and that neither repeats a deposit (src/deposits.tests);
 - that no export, including those for accounts, tells an owner anything about another's house, or that there is one (src/access.tests);
@@ -101,7 +113,7 @@ Nothing about the page, the statement's download, the mail or the dates is prove
 
 ## The code
 
-Start at src/book.stet, which has a house's entries, and share/totals.stet, which has the sum. A house and its whole book are one private row. src/book_rules.stet says how a book may change, and src/access.stet who may open one. Most other files in src/ export what the screens in site/src/ call. Run `stet accept` after changing a saved type.
+Start at src/book.stet, which has a house's entries, and share/totals.stet, which has the sum. A house and its whole book are one private row. src/book_rules.stet says how a book may change, and src/access.stet who may open one. Most other files in src/ export what the screens in site/src/ call. site/src/decisions.stet stops a press that follows someone else's change, and share/direction.stet keeps typed text to itself. Run `stet accept` after changing a saved type.
 
 The page uses Stet's look, data_table, dialog, toasts, tabs, menus, combobox and icons. Repairs are a list and not a data_table, since each has a description and a history of several lines. The bar is drawn by hand, since there's no part for charts.
 
