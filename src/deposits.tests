@@ -293,6 +293,19 @@ test "a manager is told at once that a repair with a deposit can't be withdrawn"
   })
 }
 
+test "an open form for withdrawing gives way when someone records a deposit" with test_tabs {
+  play(() => {
+    firm = office_with_roof()
+    tab = open_house(firm)
+    tab.click("Withdraw Roof")
+    expect tab.is_visible("Withdraw repair")
+    firm.managed_by("max").pay_deposit(0, 400)
+    wait(5s)
+    expect tab.texts(css(".form-dialog h2")) == ["“Roof” can't be withdrawn yet"]
+    expect not tab.is_visible("Withdraw repair")
+  })
+}
+
 test "a correction to less than the deposit says to take back the bill first" with test_tabs {
   play(() => {
     firm = office_with_roof()
@@ -399,6 +412,25 @@ test "a manager takes back a deposit, and the history has both steps" with test_
       "Deposit of $400.00 recorded by meg (manager) on Mar 1, 2027",
       "Deposit of $400.00 taken back by meg (manager) on Mar 1, 2027: “Refunded”",
     ]
+  })
+}
+
+test "a deposit that someone else has just taken back isn't taken back again" with test_tabs {
+  play(() => {
+    firm = office_with_roof()
+    firm.pay_deposit(0, 400)
+    tab = open_house(firm)
+    tab.click("Take back deposit for Roof")
+    firm.managed_by("max").take_back_deposit(0)
+    wait(5s)
+    expect tab.texts(css(".form-dialog hgroup p")) == ["It has already been taken back."]
+    for _ in 0..2 {
+      tab.click("Take it back")
+      expect tab.count(css(".history li")) == 4
+    }
+
+    expect tab.texts(css(".form-error")) == ["This repair has no deposit to take back."]
+    expect figures(firm) == "1840.00 in hand, 1000.00 held, 340.00 to draw"
   })
 }
 

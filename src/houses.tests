@@ -3,7 +3,7 @@ import server/scenarios { anonymous, start }
 import ../share/money { Amount }
 import ./book { day }
 import ./main { play }
-import ./office { Office, office_with_rent, open_office, sum_lines, terms_for }
+import ./office { Office, office_with_rent, open_office, sum_lines, table_rows, terms_for }
 import ./people { invited }
 import ./overview
 
@@ -53,6 +53,27 @@ test "a manager adds a house, changes its reserve, and removes it" with scenario
     tab.click("Remove this house")
     tab.click("Remove")
     expect tab.texts(css(".address")) == ["12 Elm Street"]
+  })
+}
+
+test "a house with no rent is vacant, and only a top-up can cover its shortfall"
+    with scenarios, test_tabs {
+  play(() => {
+    firm = office_with_rent(fee_rate: 8).managed_by("meg")
+    desk = firm.manager.open_tab("/houses/{firm.elm}")
+    desk.click("Edit house")
+    desk.type("Monthly rent", "0")
+    desk.click("Save")
+    expect desk.is_visible("Owned by ann · Vacant · 8% management fee")
+    desk.visit("/")
+    expect table_rows(desk) == ["12 Elm Street | ann | $1,840.00 | $500.00 | $1,340.00 | Vacant"]
+
+    _ = firm.propose("Roof", 1_500)
+    tab = firm.ann.open_tab("/")
+    tab.click("Review Roof")
+    expect tab.texts(css(".verdict")) == [
+      "Approving takes $1,340.00 off March's payout, and the house would be $160.00 short. It's vacant, so you'd need to send your manager a top-up.",
+    ]
   })
 }
 

@@ -123,3 +123,23 @@ test "each year totals its own fees and kinds of cost, without what's voided"
     ]
   })
 }
+
+test "a long statement shows 100 lines at a time, but totals and downloads them all"
+    with scenarios, test_tabs {
+  set_time_limit(120s)
+  play(() => {
+    firm = office_with_rent(fee_rate: 8).managed_by("meg")
+    for i in 0..101 { firm.pay(NewCost { ..cost_of(1), note: "Bill {i}" }) }
+    tab = firm.ann.open_tab("/houses/{firm.elm}?tab=statement")
+    rows = table_rows(tab)
+    expect rows.size == 100
+    expect rows.last() == "Property tax | Mar 1, 2027 | Lake County | −$1.00 | $1,742.00"
+    expect stat_lines(tab).last() == "Left in hand $1,739.00"
+
+    tab.click("Download")
+    lines = tab.downloads()[0].text().replace(`"`, "").lines().map(line => Text(line))
+    expect lines[0].ends_with("Date,Entry,Detail,Amount (USD),In hand (USD)")
+    expect lines.size == 1 + 103
+    expect lines.last() == "2027-03-01,Property tax,Lake County,-1.00,1739.00"
+  })
+}

@@ -31,16 +31,22 @@ pub fn office_with_rent(fee_rate: FeeRate = 0) -> Office {
   firm
 }
 
+// The same office, with a new manager in the admin's place.
+pub fn Office.managed_by(self, name: Str) -> Office {
+  Office { ..self, manager: invited(name, :manager).0 }
+}
+
 pub fn terms_for(address: Str, fee_rate: FeeRate = 0) -> Terms {
   Terms { address, monthly_rent: 2_000, reserve: 500, fee_rate }
 }
 
 pub fn Office.terms(self) -> Terms { @ann.send(Server.houses.one(@elm)).terms }
 
-pub fn Office.set_rate(self, fee_rate: FeeRate) {
-  terms = @terms()
-  _ = @manager.send(Server.houses.change(@elm, Edit.of(terms, Terms { ..terms, fee_rate })))
+pub fn Office.set_terms(self, terms: Terms) {
+  _ = @manager.send(Server.houses.change(@elm, Edit.of(@terms(), terms)))
 }
+
+pub fn Office.set_rate(self, fee_rate: FeeRate) { @set_terms(Terms { ..@terms(), fee_rate }) }
 
 pub fn Office.totals(self) -> Totals { @ann.send(Server.houses.one(@elm)).totals }
 

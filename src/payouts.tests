@@ -3,7 +3,7 @@ import test_tabs { css }
 import server/scenarios { becomes_true, kill, start, wait }
 import ./account
 import ./main { play }
-import ./office { Office, office_with_rent, sum_lines, table_rows }
+import ./office { Office, cost_of, office_with_rent, sum_lines, table_rows }
 import ./people { invited }
 import ./receipts
 
@@ -164,6 +164,24 @@ test "a payout is on hold from when its rent bounces until that's made good" wit
     expect becomes_true(15s, () => desk.is_visible("Send $1,500.00"))
     expect desk.count(css(".on-hold")) == 0
     manager.send(Server.payouts.send(elm, 0, ""))
+  })
+}
+
+test "of two payouts that each fit alone, either can be sent, which puts the other on hold"
+    with test_tabs {
+  (sent, other) = each(("$700.00", "$600.00"), ("$600.00", "$700.00"))
+  play(() => {
+    firm = office_with_rent(fee_rate: 8).managed_by("meg")
+    firm.draw(700)
+    firm.draw(600)
+    firm.pay(cost_of(500))
+    desk = firm.manager.open_tab("/")
+    expect not desk.is_visible("On hold") and desk.is_visible("Send {other}")
+    desk.click("Send {sent}")
+    desk.click("Mark as sent")
+    expect desk.texts(css(".to-send p")) == ["{other} · ann (ann@example.com), since Mar 1 On hold"]
+    expect not desk.is_visible("Send {other}")
+    expect desk.texts(css(".to-transfer p")) == ["{sent} · ann (ann@example.com), since Mar 1"]
   })
 }
 

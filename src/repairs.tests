@@ -3,6 +3,7 @@ import test_tabs { css }
 import server/scenarios { becomes_true, wait }
 import ./account { signed_in }
 import ./book { bill_of }
+import ./houses { Terms }
 import ./main { play }
 import ./office {
   Office, is_heading_in_view, office_with_rent, open_on_phone, proposal_of, sum_lines, table_rows,
@@ -232,6 +233,35 @@ test "Approve is stopped once if the figures change while the owner is looking" 
   })
 }
 
+test "a new fee and monthly rent don't stop Approve" with test_tabs {
+  play(() => {
+    firm = office_with_rent(fee_rate: 8).managed_by("meg")
+    _ = firm.propose("Roof", 1_000)
+    tab = firm.ann.open_tab("/houses/{firm.elm}")
+    tab.click("Review Roof")
+    firm.set_terms(Terms { ..firm.terms(), fee_rate: 10, monthly_rent: 2_100 })
+    expect becomes_true(15s, () => tab.screen().contains("$2,100.00 a month · 10% management fee"))
+    tab.click("Approve")
+    expect firm.totals().quotes == 1_000 and sum_lines(tab).last() == "Free to draw $340.00"
+  })
+}
+
+test "a new reserve stops Approve once, and shows the shortfall" with test_tabs {
+  play(() => {
+    firm = office_with_rent(fee_rate: 8).managed_by("meg")
+    _ = firm.propose("Roof", 1_000)
+    tab = firm.ann.open_tab("/houses/{firm.elm}")
+    tab.click("Review Roof")
+    firm.set_terms(Terms { ..firm.terms(), reserve: 900 })
+    wait(each(0s, 20s))
+    tab.click("Approve")
+    expect firm.totals().quotes == 0
+    expect tab.has_text(css(".verdict"), "the house would be $60.00 short")
+    tab.click("Approve")
+    expect firm.totals().quotes == 1_000
+  })
+}
+
 test "a manager proposes a repair, enters its bill, and corrects that" with test_tabs {
   play(() => {
     firm = office_with_rent()
@@ -311,6 +341,20 @@ test "a history says who was the owner and who a manager, whatever their names" 
   })
 }
 
+test "each step keeps the name that its manager had then" with test_tabs {
+  play(() => {
+    firm = office_with_rent(fee_rate: 8).managed_by("meg")
+    firm.approve(firm.propose("Roof", 1_000))
+    _ = firm.manager.send(Server.account.rename(calls.Edit.of("meg", "Meg Lee")))
+    firm.pay_deposit(0, 400)
+    expect firm.ann.open_tab("/houses/{firm.elm}").texts(css(".history li")) == [
+      "Proposed by meg (manager) on Mar 1, 2027",
+      "Approved by ann (owner) on Mar 1, 2027",
+      "Deposit of $400.00 recorded by Meg Lee (manager) on Mar 1, 2027",
+    ]
+  })
+}
+
 // ## Taking back a bill
 
 // A $1,400 roof is billed at $50 by mistake, and Ann requests all that this frees.
@@ -367,6 +411,24 @@ test "a bill is taken back after what it freed was sent, and the repair can then
     expect totals.sent == 1_450 and totals.balance() == 550 and totals.shortfall() == 1_350
     firm.withdraw(0)
     expect firm.totals().available() == 50
+  })
+}
+
+test "a bill is taken back after the same repair was approved again, and both are held" {
+  play(() => {
+    firm = office_with_rent(fee_rate: 8).managed_by("meg")
+    first = firm.propose("Roof", 1_000)
+    firm.approve(first)
+    firm.bill(first, 900)
+    second = firm.propose("Roof", 1_000)
+    firm.approve(second)
+    expect firm.totals().shortfall() == 560
+
+    firm.take_back(first)
+    totals = firm.totals()
+    expect totals.balance() == 1_840 and totals.quotes == 2_000 and totals.shortfall() == 660
+    firm.withdraw(second)
+    expect firm.totals().available() == 340
   })
 }
 
