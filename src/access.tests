@@ -3,7 +3,7 @@ import server/scenarios { TestClient, anonymous }
 import server/two_worlds
 import ./account { joined, signed_in }
 import ./main { play }
-import ./office { Office, cost_of, open_office, payment_of, rent_call, terms_for }
+import ./office { Office, bos_house, cost_of, office_of, open_office, rent_call, terms_for }
 import ./people { invited }
 import ./costs { NewCost }
 import ./houses
@@ -43,14 +43,13 @@ test "only managers can tell what an owner's email address is" with scenarios {
 test "an owner can't tell what goes on at someone else's house" with scenarios {
   set_time_limit(5m)
   two_worlds.run(play, worlds => {
-    (firm, (bo, bo_id)) = (open_office(), invited("bo"))
-    _ = firm.manager.send(Server.houses.add(bo_id, terms_for("7 Oak Lane")))
-    _ = worlds.secretly(owner: firm.ann, outsiders: [bo, anonymous()], () => {
+    (firm, bo) = (open_office(), bos_house().owner)
+    _ = worlds.secretly(owner: firm.owner, outsiders: [bo, anonymous()], () => {
       fill_book(firm, "ann")
-      firm.ann.post_call(Server.payouts.request(firm.elm, 5))
+      firm.owner.post_call(Server.payouts.request(firm.house_id, 5))
     })
 
-    try_to_record_rent([bo, anonymous()], firm.elm)
+    try_to_record_rent([bo, anonymous()], firm.house_id)
   })
 }
 
@@ -58,15 +57,14 @@ test "an owner can't tell what goes on at someone else's house" with scenarios {
 test "an owner can't tell that someone else has a house" with scenarios {
   set_time_limit(5m)
   two_worlds.run(play, worlds => {
-    (manager, (ann, ann_id), (bo, bo_id)) = (signed_in("admin"), invited("ann"), invited("bo"))
-    oak = manager.send(Server.houses.add(bo_id, terms_for("7 Oak Lane")))
-    fill_book(Office { manager, ann: bo, ann_id: bo_id, elm: oak }, "bo")
-    _ = worlds.secretly(owner: ann, outsiders: [bo, anonymous()], () => {
-      manager.post_call(Server.houses.add(ann_id, terms_for("12 Elm Street")))
+    ((ann, ann_id), oak) = (invited("ann"), bos_house())
+    fill_book(oak, "bo")
+    _ = worlds.secretly(owner: ann, outsiders: [oak.owner, anonymous()], () => {
+      oak.manager.post_call(Server.houses.add(ann_id, terms_for("12 Elm Street")))
     })
 
-    try_to_record_rent([bo, anonymous()], oak)
-    bo.send(Server.payouts.request(oak, 5))
+    try_to_record_rent([oak.owner, anonymous()], oak.house_id)
+    oak.owner.send(Server.payouts.request(oak.house_id, 5))
   })
 }
 
@@ -105,18 +103,17 @@ const only_for_admins = """
 // This is called for each of two users, on one server. If the test can't make an export work, it
 // prints a line to add here, and a release waits for that.
 fn set_up_users(name: Str) -> Customer {
-  ((user, user_id), signed_out, admin) = (invited(name), joined("old-{name}"), signed_in("admin"))
+  (firm, signed_out) = (office_of(name, terms_for("{name} Street")), joined("old-{name}"))
   expect signed_out.post("/_calls/sign_out", "").status() == 204
   ((clerk, _), (leaver, leaver_id)) =
     (invited("clerk-{name}", :manager), invited("left-{name}", :manager))
-  elm = admin.send(Server.houses.add(user_id, terms_for("{name} Street")))
-  fill_book(Office { manager: admin, ann: user, ann_id: user_id, elm }, name)
+  fill_book(firm, name)
   Customer {
-    people: [user],
-    staff: [copy admin, copy clerk],  // They may see every user's data.
+    people: [firm.owner],
+    staff: [copy firm.manager, copy clerk],  // They may see every user's data.
     staff_only: only_for_managers,
     refused: [(signed_out, "/_calls/account/my_name"), (clerk, only_for_admins)],
-    leavers: [(leaver, admin.new_call(Server.people.set_disabled(leaver_id, true)))],
+    leavers: [(leaver, firm.manager.new_call(Server.people.set_disabled(leaver_id, true)))],
   }
 }
 
@@ -125,9 +122,9 @@ fn fill_book(firm: Office, name: Str) {
   firm.set_rate(8)
   firm.collect(2_000, note: "{name}'s tenant")
   firm.pay(NewCost { ..cost_of(60), payee: "{name}'s county" })
-  firm.ann.send(Server.payouts.request(firm.elm, 10))
+  firm.owner.send(Server.payouts.request(firm.house_id, 10))
   firm.draw(20)
-  firm.manager.send(Server.payouts.send(firm.elm, 1, "To {name}'s bank"))
+  firm.manager.send(Server.payouts.send(firm.house_id, 1, "To {name}'s bank"))
   _ = firm.propose("{name}'s gate", 30)
   firm.approve(firm.propose("{name}'s roof", 40))
   porch = firm.propose("{name}'s porch", 50)

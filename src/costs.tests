@@ -14,19 +14,20 @@ with scenarios
 test "a cost is accepted though it leaves a shortfall, and holds a payout until it's voided" {
   play(() => {
     firm = office_with_rent(fee_rate: 8)
-    Office { manager, ann, elm, .. } = firm
+    Office { manager, owner, house_id, .. } = firm
     firm.draw(1_340)
     firm.pay(cost_of(1_900))
     expect firm.totals().balance() == -60 and firm.totals().shortfall() == 560
-    expect ann.send(Server.payouts.list(elm))[0].is_on_hold
-    expect manager.send(Server.payouts.send(elm, 0, "")) fails e and e.message.contains("on hold")
+    expect owner.send(Server.payouts.list(house_id))[0].is_on_hold
+    expect manager.send(Server.payouts.send(house_id, 0, "")) fails e
+      and e.message.contains("on hold")
     firm.top_up(560)
     expect firm.totals().fees == 160 and firm.totals().shortfall() == 0
 
-    for _ in 0..2 { manager.send(Server.costs.void(elm, 0)) }
-    expect ann.send(Server.costs.list(elm)).map(it => it.is_void) == [true]
+    for _ in 0..2 { manager.send(Server.costs.void(house_id, 0)) }
+    expect owner.send(Server.costs.list(house_id)).map(it => it.is_void) == [true]
     expect firm.totals().balance() == 2_400 and firm.totals().available() == 560
-    manager.send(Server.payouts.send(elm, 0, ""))
+    manager.send(Server.payouts.send(house_id, 0, ""))
   })
 }
 
@@ -43,7 +44,7 @@ test "a cost is only taken for a repeat if it's just like one that still counts"
       expect firm.pay(same) fails e and e.message == already_recorded
     }
 
-    firm.manager.send(Server.costs.void(firm.elm, 0))
+    firm.manager.send(Server.costs.void(firm.house_id, 0))
     firm.pay(tax)
     firm.pay(NewCost { ..tax, kind: :utilities })
     firm.pay(NewCost { ..tax, payee: "Cook County" })
@@ -68,25 +69,26 @@ test "a cost can't be dated tomorrow, or over ten years back" {
 test "an owner can't record or void a cost, and sees only her own houses'" {
   play(() => {
     (firm, (bo, _)) = (open_office(), invited("bo"))
-    Office { manager, ann, elm, .. } = firm
+    Office { manager, owner, house_id, .. } = firm
     firm.pay(cost_of(50))
-    expect ann.send(Server.costs.record(elm, cost_of(5))) fails e and e.kind is :forbidden
-    expect ann.send(Server.costs.void(elm, 0)) fails e and e.kind is :forbidden
-    expect bo.send(Server.costs.list(elm)) fails e and e.kind is :not_found
-    expect manager.send(Server.costs.void(elm, each(-1, 1))) fails e and e.kind is :not_found
-    expect ann.send(Server.costs.list(elm)).map(it => it.amount) == [50]
+    expect owner.send(Server.costs.record(house_id, cost_of(5))) fails e and e.kind is :forbidden
+    expect owner.send(Server.costs.void(house_id, 0)) fails e and e.kind is :forbidden
+    expect bo.send(Server.costs.list(house_id)) fails e and e.kind is :not_found
+    expect manager.send(Server.costs.void(house_id, each(-1, 1))) fails e and e.kind is :not_found
+    expect owner.send(Server.costs.list(house_id)).map(it => it.amount) == [50]
   })
 }
 
 test "a house with a cost isn't removed until that's voided" {
   play(() => {
     firm = open_office()
-    Office { manager, elm, .. } = firm
+    Office { manager, house_id, .. } = firm
     firm.pay(NewCost { ..cost_of(50), kind: :utilities })
-    expect not manager.send(Server.houses.one(elm)).may_remove
-    expect manager.send(Server.houses.remove(elm)) fails e and e.message.contains("has entries")
-    manager.send(Server.costs.void(elm, 0))
-    manager.send(Server.houses.remove(elm))
+    expect not manager.send(Server.houses.one(house_id)).may_remove
+    expect manager.send(Server.houses.remove(house_id)) fails e
+      and e.message.contains("has entries")
+    manager.send(Server.costs.void(house_id, 0))
+    manager.send(Server.houses.remove(house_id))
   })
 }
 
@@ -94,7 +96,7 @@ test "two managers who record the same cost at once record it once" {
   play(() => {
     firm = open_office()
     managers = [firm.manager, invited("meg", :manager).0]
-    same_cost = Server.costs.record(firm.elm, cost_of(400))
+    same_cost = Server.costs.record(firm.house_id, cost_of(400))
     simulate(only: [], () => _ = tasks.map_index(2, i => managers[i].post_call(same_cost)))
     expect firm.totals().costs == 400
   })
@@ -104,7 +106,10 @@ test "a payout that's sent as a cost arrives either goes first or is put on hold
   play(() => {
     firm = office_with_rent(fee_rate: 8)
     firm.draw(1_340)
-    both = [Server.costs.record(firm.elm, cost_of(1)), Server.payouts.send(firm.elm, 0, "")]
+    both = [
+      Server.costs.record(firm.house_id, cost_of(1)),
+      Server.payouts.send(firm.house_id, 0, ""),
+    ]
     simulate(only: [], () => {
       replies = tasks.map_index(2, i => firm.manager.post_call(both[i]))
       is_held = replies[1].contains("can only spare $1,339.00")
@@ -118,7 +123,7 @@ test "a payout that's sent as a cost arrives either goes first or is put on hold
 test "a manager records a cost and voids it, and its owner sees both" with test_tabs {
   play(() => {
     firm = office_with_rent(fee_rate: 8)
-    desk = firm.manager.open_tab("/houses/{firm.elm}?tab=costs")
+    desk = firm.manager.open_tab("/houses/{firm.house_id}?tab=costs")
     expect desk.is_visible("No cost has been recorded yet.")
     desk.click("Record a cost")
     expect desk.texts(css(".form-dialog option"))
@@ -132,7 +137,7 @@ test "a manager records a cost and voids it, and its owner sees both" with test_
     desk.type("Kind", "Property tax")
     desk.click("Record")
 
-    tab = firm.ann.open_tab("/houses/{firm.elm}?tab=costs")
+    tab = firm.owner.open_tab("/houses/{firm.house_id}?tab=costs")
     row = "Property tax | Feb 26, 2027 | Lake County | First half | $1,900.00"
     expect table_rows(tab) == [row] and not tab.is_visible("Record a cost")
     expect sum_lines(tab)[1..3] == ["Management fees −$160.00", "Running costs −$1,900.00"]
@@ -150,12 +155,12 @@ test "a cost changes what an owner is shown before approving" with test_tabs {
   play(() => {
     firm = office_with_rent(fee_rate: 8)
     seen = firm.preview(firm.propose("Boiler", 1_000))
-    tab = firm.ann.open_tab("/houses/{firm.elm}")
+    tab = firm.owner.open_tab("/houses/{firm.house_id}")
     tab.click("Review Boiler")
     expect tab.texts(css(".outlook strong")) == ["$1,340.00", "$340.00"]
 
     firm.pay(NewCost { ..cost_of(400), kind: :insurance, payee: "Acme Mutual" })
-    expect firm.ann.send(Server.repairs.approve(firm.elm, seen)) fails e
+    expect firm.owner.send(Server.repairs.approve(firm.house_id, seen)) fails e
       and e.message.starts_with("The figures have changed")
     expect becomes_true(15s, () => tab.has_text(css(".verdict"), "would be $60.00 short"))
     expect tab.texts(css(".outlook strong")) == ["$940.00", "$0.00"]

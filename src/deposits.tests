@@ -18,7 +18,7 @@ with scenarios
 
 // Ann has approved a roof for $1,000, so $1,840 is in hand and she can draw $340. Meg manages it.
 fn office_with_roof() -> Office {
-  firm = Office { ..office_with_rent(fee_rate: 8), manager: invited("meg", :manager).0 }
+  firm = office_with_rent(fee_rate: 8).managed_by("meg")
   firm.approve(firm.propose("Roof", 1_000))
   firm
 }
@@ -32,7 +32,7 @@ fn figures(firm: Office) -> Text {
 test "of two deposits that arrive together one is saved, and it's taken back before another" {
   play(() => {
     firm = office_with_roof()
-    same_call = Server.repairs.record_deposit(firm.elm, 0, Seen.of(2), deposit_of(400), "")
+    same_call = Server.repairs.record_deposit(firm.house_id, 0, Seen.of(2), deposit_of(400), "")
     managers = [firm.manager, invited("max", :manager).0]
     simulate(only: [], () => {
       replies = tasks.map_index(2, i => managers[i].post_call(same_call))
@@ -40,15 +40,16 @@ test "of two deposits that arrive together one is saved, and it's taken back bef
     })
 
     expect firm.pay_deposit(0, 100) fails e and "{e}".contains("$400.00 has already been recorded")
-    by_owner = Server.repairs.take_back_deposit(firm.elm, 0, Seen.of(3), "")
-    expect firm.ann.send(by_owner) fails e and e.kind is :forbidden
+    by_owner = Server.repairs.take_back_deposit(firm.house_id, 0, Seen.of(3), "")
+    expect firm.owner.send(by_owner) fails e and e.kind is :forbidden
     expect figures(firm) == "1440.00 in hand, 600.00 held, 340.00 to draw"
 
     firm.take_back_deposit(0)
     expect firm.take_back_deposit(0) fails e and "{e}".contains("no deposit to take back")
     expect figures(firm) == "1840.00 in hand, 1000.00 held, 340.00 to draw"
-    expect firm.ann.send(Server.movements.list(firm.elm)).map(it => it.kind) == [:rent, :fee]
-    expect firm.ann.send(Server.repairs.list(firm.elm))[0].repair.history[2..].map(it => it.move)
+    expect firm.owner.send(Server.movements.list(firm.house_id)).map(it => it.kind) == [:rent, :fee]
+    expect firm.owner.send(Server.repairs.list(firm.house_id))[0].repair.history[2..]
+        .map(it => it.move)
       == [:paid_deposit(deposit_of(400)), :took_back_deposit(deposit_of(400))]
 
     firm.pay_deposit(0, 300)
@@ -61,11 +62,11 @@ test "of a deposit and a bill or a withdrawal that arrive together, one is saved
   play(() => {
     firm = office_with_roof()
     sent = [
-      Server.repairs.record_deposit(firm.elm, 0, Seen.of(2), deposit_of(400), ""),
+      Server.repairs.record_deposit(firm.house_id, 0, Seen.of(2), deposit_of(400), ""),
       if is_billing {
-        Server.repairs.enter_bill(firm.elm, 0, Seen.of(2), bill_of(600), "")
+        Server.repairs.enter_bill(firm.house_id, 0, Seen.of(2), bill_of(600), "")
       } else {
-        Server.repairs.withdraw(firm.elm, 0, Seen.of(2), "")
+        Server.repairs.withdraw(firm.house_id, 0, Seen.of(2), "")
       },
     ]
     simulate(only: [], () => {
@@ -78,17 +79,17 @@ test "of a deposit and a bill or a withdrawal that arrive together, one is saved
 test "a deposit that isn't a manager's, or has a wrong date, amount or repair, changes nothing" {
   play(() => {
     firm = office_with_roof()
-    Office { ann, elm, .. } = firm
+    Office { owner, house_id, .. } = firm
     (waiting, declined) = (firm.propose("Gate", 500), firm.propose("Pool", 500))
     (withdrawn, billed) = (firm.propose("Shed", 500), firm.propose("Lock", 500))
-    ann.send(Server.repairs.decline(elm, declined, ""))
+    owner.send(Server.repairs.decline(house_id, declined, ""))
     firm.withdraw(withdrawn)
     firm.approve(billed)
     firm.bill(billed, 500)
-    before = (firm.totals(), ann.send(Server.repairs.list(elm)))
+    before = (firm.totals(), owner.send(Server.repairs.list(house_id)))
 
-    by_owner = Server.repairs.record_deposit(elm, 0, Seen.of(2), deposit_of(400), "")
-    expect ann.send(by_owner) fails e and e.kind is :forbidden
+    by_owner = Server.repairs.record_deposit(house_id, 0, Seen.of(2), deposit_of(400), "")
+    expect owner.send(by_owner) fails e and e.kind is :forbidden
     expect firm.pay_deposit(0, 400, on: "2027-03-02") fails e and "{e}".contains("hasn't come yet")
     expect firm.pay_deposit(0, 400, on: "2016-12-31") fails e and "{e}".contains("10 years ago")
     expect firm.pay_deposit(0, 1_000.01) fails e and "{e}".contains("more than the quote")
@@ -96,7 +97,7 @@ test "a deposit that isn't a manager's, or has a wrong date, amount or repair, c
     expect firm.pay_deposit(declined, 400) fails e and "{e}".contains("has been declined")
     expect firm.pay_deposit(withdrawn, 400) fails e and "{e}".contains("has been withdrawn")
     expect firm.pay_deposit(billed, 400) fails e and "{e}".contains("already been billed")
-    expect (firm.totals(), ann.send(Server.repairs.list(elm))) == before
+    expect (firm.totals(), owner.send(Server.repairs.list(house_id))) == before
 
     firm.pay_deposit(0, 1_000, on: "2017-01-01")
     expect figures(firm) == "340.00 in hand, 0.00 held, 0.00 to draw"
@@ -114,7 +115,7 @@ test "a deposit stays paid as its bill is entered, corrected and taken back" {
     expect figures(firm) == "740.00 in hand, 0.00 held, 240.00 to draw"
     _ = confirming(confirmed => firm.bill(0, 400, confirmed: confirmed))
     expect figures(firm) == "1440.00 in hand, 0.00 held, 940.00 to draw"
-    firm.take_back(0)
+    firm.take_back_bill(0)
     expect figures(firm) == "1440.00 in hand, 600.00 held, 340.00 to draw"
   })
 }
@@ -145,7 +146,7 @@ test "a repair isn't withdrawn until its deposit is taken back" {
 
 // ## Through the page
 
-fn open_house(firm: Office) -> BrowserTab { firm.manager.open_tab("/houses/{firm.elm}") }
+fn open_house(firm: Office) -> BrowserTab { firm.manager.open_tab("/houses/{firm.house_id}") }
 
 fn fill_in_deposit(tab: BrowserTab, amount: Str) {
   tab.click("Record deposit for Roof")
@@ -155,7 +156,7 @@ fn fill_in_deposit(tab: BrowserTab, amount: Str) {
 test "a manager records a deposit, and its owner sees what's paid and what's held" with test_tabs {
   play(() => {
     firm = office_with_roof()
-    expect not firm.ann.open_tab("/houses/{firm.elm}").is_visible("Record deposit for Roof")
+    expect not firm.owner.open_tab("/houses/{firm.house_id}").is_visible("Record deposit for Roof")
     desk = firm.manager.open_tab("/")
     desk.click("To bill (1)")
     fill_in_deposit(desk, "400")
@@ -164,7 +165,7 @@ test "a manager records a deposit, and its owner sees what's paid and what's hel
     expect desk.texts(css(".to-bill p")) == ["$1,000.00 · Roof, $400.00 paid as a deposit"]
     expect not desk.is_visible("Record deposit for Roof")
 
-    tab = firm.ann.open_tab("/houses/{firm.elm}")
+    tab = firm.owner.open_tab("/houses/{firm.house_id}")
     expect not tab.is_visible("Take back deposit for Roof")
     expect tab.texts(css(".cost p > *"))
       == ["$1,000.00", "$400.00 paid as a deposit", "$600.00 held until it's billed"]
@@ -339,7 +340,7 @@ fn gate_at(firm: Office, progress: Progress) -> Int {
   if progress is not (:proposed | :approved) { firm.pay_deposit(gate, 80) }
   if progress is :refunded { firm.take_back_deposit(gate) }
   if progress is :billed | :unbilled { firm.bill(gate, 200) }
-  if progress is :unbilled { firm.take_back(gate) }
+  if progress is :unbilled { firm.take_back_bill(gate) }
   gate
 }
 
@@ -367,7 +368,7 @@ test "whatever a bill under the deposit says to take back can be, in that order"
     }
 
     for word in advice.replace(",", "").split(' ') {
-      if word == "bill" { firm.take_back(gate) }
+      if word == "bill" { firm.take_back_bill(gate) }
       if word == "deposit" or word == "it" { firm.take_back_deposit(gate) }
     }
 
@@ -384,7 +385,7 @@ test "a deposit and its bill are each in their own year's statement" with test_t
     tab.type("Paid on", "2026-12-20")
     tab.click("Save deposit")
     firm.bill(0, 1_000)
-    tab.visit("/houses/{firm.elm}?tab=statement")
+    tab.visit("/houses/{firm.house_id}?tab=statement")
     expect stat_lines(tab) == [
       "Brought forward −$400.00",
       "Rent $2,000.00",
@@ -445,7 +446,7 @@ test "a deposit of $0 is refused by the form and by the server" with test_tabs {
       "/_calls/repairs/record_deposit",
       `{"id":"ID","number":0,"steps_seen":2,"deposit":{"amount":0,"date":"2027-03-01"},"note":""}`.replace(
         "ID",
-        firm.elm,
+        firm.house_id,
       ),
     )
     expect reply.contains("Enter an amount from")
@@ -495,7 +496,8 @@ test "on a phone, a repair's buttons fit, and don't cover its words" with test_t
   play(() => {
     firm = office_with_roof()
     firm.pay_deposit(0, 400)
-    phone = open_on_phone(firm.manager, if is_first_screen { "/" } else { "/houses/{firm.elm}" })
+    phone =
+      open_on_phone(firm.manager, if is_first_screen { "/" } else { "/houses/{firm.house_id}" })
     if is_first_screen { phone.click("To bill (1)") }
     words = phone.bounding_box(css(".to-bill p, .cost > p"))
     for label in ["Withdraw Roof", "Take back deposit for Roof", "Enter bill for Roof"] {

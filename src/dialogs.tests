@@ -8,12 +8,11 @@ import ./costs
 import ./houses { Terms }
 import ./main { play }
 import ./office {
-  Office, confirming, cost_of, is_heading_in_view, open_on_phone, terms_for,
+  Office, confirming, cost_of, is_heading_in_view, office_of, open_on_phone, terms_for,
   wait_for_last_minutes_of_march,
 }
 import ./overview
 import ./payouts
-import ./people { invited }
 import ./receipts
 import ./repairs
 import ./typed_text { expect_order_kept, unruly_texts }
@@ -43,16 +42,14 @@ const longest_name: Text = "Wide Words".repeat(10)
 
 // Every name and title is `typed`, which is otherwise as long as it may be.
 fn office_for(dialog: Dialog, typed: Text = longest_name) -> Office {
-  (manager, (ann, ann_id)) = (signed_in("admin"), invited("ann"))
-  _ = ann.send(Server.account.rename(Edit.of("ann", typed)))
-  elm = manager.send(Server.houses.add(ann_id, terms_for(typed)))
-  firm = Office { manager, ann, ann_id, elm }
+  firm = office_of("ann", terms_for(typed))
+  _ = firm.owner.send(Server.account.rename(Edit.of("ann", typed)))
   firm.collect(1_200)
   firm.draw(10)
 
   description = if typed == longest_name { typed.repeat(10) } else { typed }
   roof = Proposal { title: typed, contractor: typed, quote: 1_000_000, description }
-  manager.send(Server.repairs.propose(elm, roof))
+  firm.manager.send(Server.repairs.propose(firm.house_id, roof))
   ready_repair_for(firm, dialog)
   firm
 }
@@ -67,7 +64,7 @@ fn ready_repair_for(firm: Office, dialog: Dialog) {
 
 fn open_dialog(firm: Office, dialog: Dialog, typed: Text = longest_name) -> BrowserTab {
   person = signed_in(if dialog is :review | :request { "ann" } else { "admin" })
-  phone = open_on_phone(person, "/houses/{firm.elm}?tab={dialog.tab}")
+  phone = open_on_phone(person, "/houses/{firm.house_id}?tab={dialog.tab}")
   phone.click(dialog.opener.replace("*", typed))
   phone
 }
@@ -119,8 +116,8 @@ type Meanwhile = rent | cost | reserve | rate | payout | new_repair | other_repa
 
 // With `is_undone`, they then put things back as they were, if that can be done.
 fn interfere(firm: Office, change: Meanwhile, is_undone: Bool) {
-  Office { manager, elm, .. } = firm
-  terms = manager.send(Server.houses.one(elm)).terms
+  Office { manager, house_id, .. } = firm
+  terms = manager.send(Server.houses.one(house_id)).terms
   edited = if change is :rate {
     Terms { ..terms, fee_rate: 9 }
   } else {
@@ -130,8 +127,8 @@ fn interfere(firm: Office, change: Meanwhile, is_undone: Bool) {
   match change {
     :rent => firm.collect(7)
     :cost => firm.pay(cost_of(7))
-    :reserve | :rate => _ = manager.send(Server.houses.change(elm, Edit.of(terms, edited)))
-    :payout => manager.send(Server.payouts.cancel(elm, 1))
+    :reserve | :rate => _ = manager.send(Server.houses.change(house_id, Edit.of(terms, edited)))
+    :payout => manager.send(Server.payouts.cancel(house_id, 1))
     :new_repair => _ = firm.propose("Pool", 7)
     :other_repair => firm.bill(1, 7)
     :this_repair => _ = firm.bill(0, 170) fails _ and firm.withdraw(0) fails _
@@ -140,13 +137,13 @@ fn interfere(firm: Office, change: Meanwhile, is_undone: Bool) {
   wait(3s)
   if not is_undone { return }
   match change {
-    :rent => manager.send(Server.receipts.void(elm, 1))
-    :cost => manager.send(Server.costs.void(elm, 0))
-    :reserve | :rate => _ = manager.send(Server.houses.change(elm, Edit.of(edited, terms)))
+    :rent => manager.send(Server.receipts.void(house_id, 1))
+    :cost => manager.send(Server.costs.void(house_id, 0))
+    :reserve | :rate => _ = manager.send(Server.houses.change(house_id, Edit.of(edited, terms)))
     :payout => {}
     :new_repair => firm.withdraw(2)
-    :other_repair => firm.take_back(1)
-    :this_repair => _ = firm.take_back(0) fails _
+    :other_repair => firm.take_back_bill(1)
+    :this_repair => _ = firm.take_back_bill(0) fails _
   }
 
   wait(3s)
@@ -161,32 +158,29 @@ fn presses(
   is_undone: Bool,
   is_signed_out: Bool,
 ) -> List<Bool> {
-  (manager, (person, person_id)) = (signed_in("admin"), invited(name, :manager))
-  elm = manager.send(Server.houses.add(person_id, terms_for("12 Elm Street")))
-  own = Office { manager, ann: person, ann_id: person_id, elm }
-  own.collect(1_200)
-  own.draw(10)
-  own.draw(11)
-  _ = own.propose("Roof", 100)
-  own.approve(own.propose("Gate", 30))
-  ready_repair_for(own, dialog)
+  firm = office_of(name, terms_for("12 Elm Street"), role: :manager)
+  firm.collect(1_200)
+  firm.draw(10)
+  firm.draw(11)
+  _ = firm.propose("Roof", 100)
+  firm.approve(firm.propose("Gate", 30))
+  ready_repair_for(firm, dialog)
 
-  tab = person.open_tab("/houses/{elm}?tab={dialog.tab}")
+  tab = firm.owner.open_tab("/houses/{firm.house_id}?tab={dialog.tab}")
   tab.click(dialog.opener.replace("*", "Roof"))
   fill_in(tab)
   if is_signed_out { end_session(tab, name) }
-  firm = Office { ..own, ann: manager }
   if change is some(made) { interfere(firm, made, is_undone) }
   if is_signed_out { sign_in_again(tab, name) }
 
   var are_saved = List<Bool>()
   submit = css(".form-dialog .primary")
   while are_saved.size < 2 and tab.count(submit) > 0 {
-    before = manager.send(Server.overview.list())
+    before = firm.manager.send(Server.overview.list())
     tab.click(submit)
     wait(1s)
     if tab.is_visible("Record anyway") { tab.click("Record anyway") }
-    are_saved.push(manager.send(Server.overview.list()) != before)
+    are_saved.push(firm.manager.send(Server.overview.list()) != before)
   }
 
   tab.close()

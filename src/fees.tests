@@ -27,18 +27,19 @@ test "a manager gives a new house a rate, which its owner sees and can't change"
     desk.type("Management fee", "8")
     desk.click("Add house")
 
-    tab = firm.ann.open_tab("/")
+    tab = firm.owner.open_tab("/")
     tab.click("7 Oak Lane")
     expect tab.is_visible("Owned by ann · $2,000.00 a month · 8% management fee")
     change = Edit.of(firm.terms(), Terms { ..firm.terms(), fee_rate: 1 })
-    expect firm.ann.send(Server.houses.change(firm.elm, change)) fails e and e.kind is :forbidden
+    expect firm.owner.send(Server.houses.change(firm.house_id, change)) fails e
+      and e.kind is :forbidden
   })
 }
 
 test "the form takes a rate from 0% to 50%, with two decimals at most" with test_tabs {
   play(() => {
     firm = open_office(fee_rate: 8)
-    desk = firm.manager.open_tab("/houses/{firm.elm}")
+    desk = firm.manager.open_tab("/houses/{firm.house_id}")
     for rate in ["0", "50", "8.25"] {
       desk.click("Edit house")
       desk.type("Management fee", rate)
@@ -65,7 +66,7 @@ test "the server refuses any other rate, whatever the page does" {
       `{"address": "7 Oak Lane", "monthly_rent": 2000, "reserve": 0, "fee_rate": ` + rate + "}"
     reply = firm.manager.post(
       "/_calls/houses/add",
-      "\{\"owner_id\": \"{firm.ann_id}\", \"terms\": {terms}}",
+      "\{\"owner_id\": \"{firm.owner_id}\", \"terms\": {terms}}",
     )
     expect reply.status() == if rate is "0" | "50" | "8.25" { 200 } else { 400 }
   })
@@ -76,7 +77,7 @@ test "the server refuses any other rate, whatever the page does" {
 test "the fee comes off the money in hand, and can't be drawn" with test_tabs {
   play(() => {
     firm = office_with_rent(fee_rate: 8)
-    tab = firm.ann.open_tab("/houses/{firm.elm}?tab=receipts")
+    tab = firm.owner.open_tab("/houses/{firm.house_id}?tab=receipts")
     expect table_rows(tab) == ["Rent for March 2027 | Mar 1, 2027 | $2,000.00 | $160.00"]
     expect sum_lines(tab) == [
       "Rent collected to date $2,000.00",
@@ -96,9 +97,12 @@ test "the fee comes off the money in hand, and can't be drawn" with test_tabs {
 test "of two requests that arrive together, and only fit before the fee, one is accepted" {
   play(() => {
     firm = office_with_rent(fee_rate: 8)
-    requests = [Server.payouts.request(firm.elm, 700), Server.payouts.request(firm.elm, 701)]
+    requests = [
+      Server.payouts.request(firm.house_id, 700),
+      Server.payouts.request(firm.house_id, 701),
+    ]
     simulate(only: [], () => {
-      replies = tasks.map_index(2, i => firm.ann.post_call(requests[i]))
+      replies = tasks.map_index(2, i => firm.owner.post_call(requests[i]))
       expect replies.count(reply => reply.status() == 200) == 1
     })
 
@@ -111,12 +115,12 @@ test "each fee is rounded down, and what's due goes by what the tenant paid" wit
     firm = open_office(fee_rate: 8.25)
     firm.collect(1_234.57)
     firm.collect(765.43)
-    house = firm.ann.send(Server.houses.one(firm.elm))
+    house = firm.owner.send(Server.houses.one(firm.house_id))
     expect house.rent_due == 0 and house.totals.available() == 1_335.01
     warning = confirming(confirmed => firm.collect(0.01, confirmed: confirmed)) else ""
     expect warning.starts_with("March 2027 already has $2,000.00.")
 
-    tab = firm.ann.open_tab("/houses/{firm.elm}?tab=receipts")
+    tab = firm.owner.open_tab("/houses/{firm.house_id}?tab=receipts")
     expect table_rows(tab) == [
       "Rent for March 2027 | Mar 1, 2027 | $0.01 | $0.00",
       "Rent for March 2027 | Mar 1, 2027 | $765.43 | $63.14",
@@ -139,7 +143,7 @@ test "a fee is taken from a house that's short, and a top-up bears none" with te
     firm.collect(100)
     expect firm.totals().shortfall() == 408
     firm.top_up(408)
-    expect table_rows(firm.ann.open_tab("/houses/{firm.elm}?tab=receipts")) == [
+    expect table_rows(firm.owner.open_tab("/houses/{firm.house_id}?tab=receipts")) == [
       "Owner's top-up | Mar 1, 2027 | $408.00",
       "Rent for March 2027 | Mar 1, 2027 | $100.00 | $8.00",
     ]
@@ -154,7 +158,7 @@ test "a new rate changes no earlier fee, and voiding a receipt cancels its own" 
     expect firm.totals().fees == 160 and firm.totals().available() == 1_340
     firm.collect(2_000, for_month: "2027-04")
     expect firm.totals().fees == 360 and firm.totals().available() == 3_140
-    firm.manager.send(Server.receipts.void(firm.elm, 0))
+    firm.manager.send(Server.receipts.void(firm.house_id, 0))
     expect firm.totals().fees == 200 and firm.totals().available() == 1_300
     firm.collect(2_000)
     expect firm.totals().fees == 400 and firm.totals().available() == 3_100
@@ -164,7 +168,7 @@ test "a new rate changes no earlier fee, and voiding a receipt cancels its own" 
 test "rent bears the rate when it's saved, and not the one when its form opened" with test_tabs {
   play(() => {
     firm = open_office(fee_rate: 8)
-    desk = firm.manager.open_tab("/houses/{firm.elm}")
+    desk = firm.manager.open_tab("/houses/{firm.house_id}")
     desk.click("Record rent")
     firm.set_rate(10)
     desk.click("Record")
@@ -187,7 +191,7 @@ test "an owner is told what the rent would leave after its fee" with test_tabs {
   play(() => {
     firm = open_office(fee_rate: 8)
     _ = firm.propose("Roof", 3_400)
-    tab = firm.ann.open_tab(each("/", "/houses/{firm.elm}"))
+    tab = firm.owner.open_tab(each("/", "/houses/{firm.house_id}"))
     expect tab.texts(css(".rent-due"))
       == ["$2,000.00 of March's rent hasn't come in. With it, there would be $1,340.00 to draw."]
     tab.click("Review Roof")
@@ -201,7 +205,7 @@ test "a forecast puts the present rate on just the rent that's still due" with t
     firm = open_office(fee_rate: 8)
     firm.collect(1_000)
     firm.set_rate(10)
-    expect firm.ann.open_tab("/").has_text(css(".rent-due"), "there would be $1,320.00 to draw.")
+    expect firm.owner.open_tab("/").has_text(css(".rent-due"), "there would be $1,320.00 to draw.")
     firm.collect(1_000, note: "The rest")
     expect firm.totals().available() == 1_320
   })
@@ -213,7 +217,7 @@ test "a month's rent covers a shortfall only as far as what's left after its fee
   play(() => {
     firm = open_office(fee_rate: 8)
     _ = firm.propose("Roof", quote)
-    tab = firm.ann.open_tab("/")
+    tab = firm.owner.open_tab("/")
     tab.click("Review Roof")
     expect tab.has_text(css(".verdict"), "{period} rent would cover that")
   })

@@ -3,15 +3,16 @@ import server/scenarios { anonymous, start }
 import ../share/money { Amount }
 import ./book { day }
 import ./main { play }
-import ./office { Office, office_with_rent, open_office, sum_lines, table_rows, terms_for }
+import ./office {
+  Office, bos_house, office_of, office_with_rent, open_office, sum_lines, table_rows, terms_for,
+}
 import ./people { invited }
 import ./overview
 
 test "an owner's list has only their houses, and a manager's has all" with scenarios, test_tabs {
   play(() => {
-    (Office { manager, ann, .. }, (_, bo_id)) = (open_office(), invited("bo"))
-    _ = manager.send(Server.houses.add(bo_id, terms_for("7 Oak Lane")))
-    expect ann.open_tab("/").texts(css(".address")) == ["12 Elm Street"]
+    (Office { manager, owner, .. }, _) = (open_office(), bos_house())
+    expect owner.open_tab("/").texts(css(".address")) == ["12 Elm Street"]
     expect manager.open_tab("/").texts(css(".address")) == ["7 Oak Lane", "12 Elm Street"]
     expect anonymous().send(Server.overview.list()) fails e and e.kind is :signed_out
   })
@@ -19,9 +20,9 @@ test "an owner's list has only their houses, and a manager's has all" with scena
 
 test "only a manager adds a house, and only for someone who has an account" with scenarios {
   play(() => {
-    Office { manager, ann, ann_id, .. } = open_office()
+    Office { manager, owner, owner_id, .. } = open_office()
     terms = terms_for("7 Oak Lane")
-    expect ann.send(Server.houses.add(ann_id, terms)) fails e and e.kind is :forbidden
+    expect owner.send(Server.houses.add(owner_id, terms)) fails e and e.kind is :forbidden
     expect manager.send(Server.houses.add("nobody", terms)) fails e
       and e.message == "Choose an owner."
   })
@@ -60,7 +61,7 @@ test "a house with no rent is vacant, and only a top-up can cover its shortfall"
     with scenarios, test_tabs {
   play(() => {
     firm = office_with_rent(fee_rate: 8).managed_by("meg")
-    desk = firm.manager.open_tab("/houses/{firm.elm}")
+    desk = firm.manager.open_tab("/houses/{firm.house_id}")
     desk.click("Edit house")
     desk.type("Monthly rent", "0")
     desk.click("Save")
@@ -69,7 +70,7 @@ test "a house with no rent is vacant, and only a top-up can cover its shortfall"
     expect table_rows(desk) == ["12 Elm Street | ann | $1,840.00 | $500.00 | $1,340.00 | Vacant"]
 
     _ = firm.propose("Roof", 1_500)
-    tab = firm.ann.open_tab("/")
+    tab = firm.owner.open_tab("/")
     tab.click("Review Roof")
     expect tab.texts(css(".verdict")) == [
       "Approving takes $1,340.00 off March's payout, and the house would be $160.00 short. It's vacant, so you'd need to send your manager a top-up.",
@@ -79,8 +80,8 @@ test "a house with no rent is vacant, and only a top-up can cover its shortfall"
 
 test "a house can't be given the address of its owner's other house" with scenarios, test_tabs {
   play(() => {
-    (Office { manager, ann_id, .. }, (_, bo_id)) = (open_office(), invited("bo"))
-    oak = manager.send(Server.houses.add(ann_id, terms_for("7 oak lane")))
+    Office { manager, owner_id, .. } = open_office()
+    oak = manager.send(Server.houses.add(owner_id, terms_for("7 oak lane")))
     tab = manager.open_tab("/houses/{oak}")
     tab.click("Edit house")
     tab.type("Address", "12 elm street ")
@@ -91,19 +92,19 @@ test "a house can't be given the address of its owner's other house" with scenar
     expect tab.texts(css("h1")) == ["7 Oak Lane"]
 
     // A house that's sold gets a new book under its new owner.
-    _ = manager.send(Server.houses.add(bo_id, terms_for("12 Elm Street")))
+    _ = office_of("bo", terms_for("12 Elm Street"))
   })
 }
 
 test "an owner can't change their house, or open someone else's" with scenarios, test_tabs {
   play(() => {
-    (Office { ann, elm, .. }, (bo, _)) = (open_office(), invited("bo"))
+    (Office { owner, house_id, .. }, (bo, _)) = (open_office(), invited("bo"))
     terms = terms_for("12 Elm Street")
     no_reserve = Edit.of(terms, Terms { ..terms, reserve: 0 })
-    expect not ann.open_tab("/houses/{elm}").is_visible("Edit house")
-    expect ann.send(Server.houses.change(elm, no_reserve)) fails e and e.kind is :forbidden
-    expect ann.send(Server.houses.remove(elm)) fails e and e.kind is :forbidden
-    expect bo.open_tab("/houses/{elm}").is_visible("We can't find that house.")
+    expect not owner.open_tab("/houses/{house_id}").is_visible("Edit house")
+    expect owner.send(Server.houses.change(house_id, no_reserve)) fails e and e.kind is :forbidden
+    expect owner.send(Server.houses.remove(house_id)) fails e and e.kind is :forbidden
+    expect bo.open_tab("/houses/{house_id}").is_visible("We can't find that house.")
   })
 }
 
@@ -125,7 +126,7 @@ test "each part of a house's bar is as wide as its amount" with scenarios, test_
     firm = office_with_rent()
     firm.draw(250)
     firm.approve(firm.propose("Boiler", 400))
-    tab = firm.ann.open_tab("/houses/{firm.elm}")
+    tab = firm.owner.open_tab("/houses/{firm.house_id}")
     drawn = ["reserve", "repairs", "requested", "available"].map(purpose => {
       part = css("rect.for-{purpose}")
       "{tab.attribute(part, "width") else ""} from {tab.attribute(part, "x") else ""}"
@@ -143,7 +144,7 @@ test "the bar's key says how much of the reserve or the repairs is covered"
     var keys = List<Text>()
     for amount in [Amount(300), 800, 800] {
       firm.collect(amount, note: "Check {keys.size}")
-      keys.push(firm.ann.open_tab("/").texts(css("figcaption span")).join(" | "))
+      keys.push(firm.owner.open_tab("/").texts(css("figcaption span")).join(" | "))
     }
 
     expect keys == [
@@ -158,7 +159,7 @@ test "a month begins by the office's clock, and not by UTC" with scenarios {
   play(() => {
     firm = office_with_rent()
     start(["TZ=HST10"])
-    house = firm.ann.send(Server.houses.one(firm.elm))
+    house = firm.owner.send(Server.houses.one(firm.house_id))
     expect house.today == day("2027-02-28") and house.rent_due == 2_000
   })
 }

@@ -30,12 +30,12 @@ fn office_for(entry: Entry) -> Office {
 }
 
 fn author(firm: Office, entry: Entry) -> TestClient {
-  if entry is :payout { firm.ann } else { firm.manager }
+  if entry is :payout { firm.owner } else { firm.manager }
 }
 
 fn screen_for(firm: Office, entry: Entry) -> BrowserTab {
   if entry is :house { return firm.manager.open_tab("/") }
-  author(firm, entry).open_tab("/houses/{firm.elm}")
+  author(firm, entry).open_tab("/houses/{firm.house_id}")
 }
 
 fn fill_in(tab: BrowserTab, entry: Entry) {
@@ -60,24 +60,24 @@ fn fill_in(tab: BrowserTab, entry: Entry) {
 }
 
 fn send_entry(client: TestClient, firm: Office, entry: Entry) {
-  id = firm.elm
+  id = firm.house_id
   match entry {
     :rent => client.send(rent_call(id, 0, 100))
     :top_up => client.send(Server.receipts.record_top_up(id, Seen.of(0), payment_of(100)))
     :cost => client.send(Server.costs.record(id, cost_of(100)))
     :repair => client.send(Server.repairs.propose(id, proposal_of("Boiler", 100)))
     :payout => client.send(Server.payouts.request(id, 100))
-    :house => _ = client.send(Server.houses.add(firm.ann_id, terms_for("7 Oak Lane")))
+    :house => _ = client.send(Server.houses.add(firm.owner_id, terms_for("7 Oak Lane")))
   }
 }
 
 fn count_saved(firm: Office, entry: Entry) -> Int {
   match entry {
-    :rent | :top_up => firm.ann.send(Server.receipts.list(firm.elm)).size
-    :cost => firm.ann.send(Server.costs.list(firm.elm)).size
-    :repair => firm.ann.send(Server.repairs.list(firm.elm)).size
-    :payout => firm.ann.send(Server.payouts.list(firm.elm)).size
-    :house => firm.ann.send(Server.overview.list()).count(it => it.house.id != firm.elm)
+    :rent | :top_up => firm.owner.send(Server.receipts.list(firm.house_id)).size
+    :cost => firm.owner.send(Server.costs.list(firm.house_id)).size
+    :repair => firm.owner.send(Server.repairs.list(firm.house_id)).size
+    :payout => firm.owner.send(Server.payouts.list(firm.house_id)).size
+    :house => firm.owner.send(Server.overview.list()).count(it => it.house.id != firm.house_id)
   }
 }
 
@@ -133,7 +133,7 @@ test "a request that's confirmed as another is saved once, though its reply is l
   play(() => {
     firm = office_for(:payout)
     firm.draw(100)
-    tab = firm.ann.open_tab("/houses/{firm.elm}")
+    tab = firm.owner.open_tab("/houses/{firm.house_id}")
     fill_in(tab, :payout)
     tab.click("Request")
     tab.set_network(:lost_reply(1_000))

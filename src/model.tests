@@ -9,10 +9,9 @@ import ./costs { NewCost }
 import ./houses { Standing, Terms }
 import ./main { play }
 import ./movements
-import ./office { Office, confirming, cost_of, office_with_rent, payment_of, terms_for }
+import ./office { Office, bos_house, confirming, cost_of, office_with_rent, terms_for }
 import ./overview
 import ./payouts
-import ./people { invited }
 import ./receipts
 import ./repairs
 
@@ -88,7 +87,7 @@ fn Model.bill(self, firm: Office, number: Int, amount: Usd) -> Bool {
 }
 
 fn Model.act(edit self, firm: Office, action: Action) {
-  Office { manager, ann, elm, .. } = firm
+  Office { manager, owner, house_id, .. } = firm
   match action {
     :collect(size) => {
       note: Text = "Check {@receipt_count}"
@@ -107,7 +106,7 @@ fn Model.act(edit self, firm: Office, action: Action) {
     }
     :bounce => {
       (number, amount) = @received.pop() else return
-      manager.send(Server.receipts.void(elm, number))
+      manager.send(Server.receipts.void(house_id, number))
       _ = @rent.swap_remove(number)
       @cash -= amount
     }
@@ -119,7 +118,7 @@ fn Model.act(edit self, firm: Office, action: Action) {
     }
     :void_cost => {
       (number, amount) = @paid.pop() else return
-      manager.send(Server.costs.void(elm, number))
+      manager.send(Server.costs.void(house_id, number))
       @cash += amount
     }
     :approve(size) => {
@@ -128,7 +127,8 @@ fn Model.act(edit self, firm: Office, action: Action) {
       @quotes[number] = usd(size)
       @approved.push((number, usd(size)))
     }
-    :decline(size) => ann.send(Server.repairs.decline(elm, firm.propose("Pool", usd(size)), ""))
+    :decline(size) =>
+      owner.send(Server.repairs.decline(house_id, firm.propose("Pool", usd(size)), ""))
     :deposit(size) => {
       (number, held) = @approved.last() else return
       is_refused = firm.pay_deposit(number, usd(size)) fails _
@@ -161,7 +161,7 @@ fn Model.act(edit self, firm: Office, action: Action) {
     }
     :take_back_bill => {
       (number, mistaken) = @billed.pop() else return
-      firm.take_back(number)
+      firm.take_back_bill(number)
       quote = @quotes.get(number) else panic("it was never approved")
       @approved.push((number, quote - @deposit_on(number)))
       @cash += mistaken - @deposit_on(number)
@@ -181,7 +181,7 @@ fn Model.act(edit self, firm: Office, action: Action) {
     }
     :send => {
       (number, amount) = @waiting.pop() else return
-      is_refused = manager.send(Server.payouts.send(elm, number, "")) fails _
+      is_refused = manager.send(Server.payouts.send(house_id, number, "")) fails _
       expect is_refused == (amount > @spare())
       if is_refused {
         @waiting.push((number, amount))
@@ -192,17 +192,17 @@ fn Model.act(edit self, firm: Office, action: Action) {
     }
     :transfer => {
       (number, _) = @to_transfer.pop() else return
-      manager.send(Server.payouts.mark_transferred(elm, number))
+      manager.send(Server.payouts.mark_transferred(house_id, number))
     }
     :cancel => {
       (number, _) = @waiting.pop() else return
-      ann.send(Server.payouts.cancel(elm, number))
+      owner.send(Server.payouts.cancel(house_id, number))
     }
     :set_reserve(size) => {
       terms = Terms { ..terms_for("12 Elm Street", fee_rate: @rate), reserve: @reserve }
       @reserve = usd(size)
       change = Edit.of(terms, Terms { ..terms, reserve: @reserve })
-      _ = manager.send(Server.houses.change(elm, change))
+      _ = manager.send(Server.houses.change(house_id, change))
     }
     :set_rate(rate) => {
       firm.set_rate(rate)
@@ -228,11 +228,10 @@ test "each transfer says how short its house is, whatever made it so" (actions: 
     with scenarios, test_tabs {
   set_time_limit(5m)
   play(() => {
-    (firm, (bo, bo_id)) = (office_with_rent(fee_rate: 8), invited("bo"))
-    oak = firm.manager.send(Server.houses.add(bo_id, terms_for("7 Oak Lane")))
-    Office { ..firm, ann: bo, elm: oak }.collect(2_000)
-    bo.send(Server.payouts.request(oak, 100))
-    firm.manager.send(Server.payouts.send(oak, 0, ""))
+    (firm, oak) = (office_with_rent(fee_rate: 8), bos_house())
+    oak.collect(2_000)
+    oak.draw(100)
+    oak.manager.send(Server.payouts.send(oak.house_id, 0, ""))
 
     var model = Model {}
     first: List<Action> = [:request(2), :send, :request(3), :send]
@@ -250,9 +249,9 @@ fn check_against_model(actions: [Action]) {
     firm = office_with_rent(fee_rate: 8)
     var model = Model {}
     for action in actions {
-      before = firm.ann.send(Server.houses.one(firm.elm))
+      before = firm.owner.send(Server.houses.one(firm.house_id))
       model.act(firm, action)
-      Standing { totals, figure_changes, .. } = firm.ann.send(Server.houses.one(firm.elm))
+      Standing { totals, figure_changes, .. } = firm.owner.send(Server.houses.one(firm.house_id))
       expect figure_changes - before.figure_changes >= if totals == before.totals { 0 } else { 1 }
       expect totals.balance() == model.cash
       expect totals.available() == max(0, model.free())
@@ -261,7 +260,7 @@ fn check_against_model(actions: [Action]) {
       expect to_transfer.map(it => it.number) == model.to_transfer.map(it => it.0).sorted()
     }
 
-    expect statement.for_year(firm.ann.send(Server.movements.list(firm.elm)), 2027).closing
+    expect statement.for_year(firm.owner.send(Server.movements.list(firm.house_id)), 2027).closing
       == model.cash
   })
 }

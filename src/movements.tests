@@ -30,19 +30,19 @@ fn office_with_two_years() -> Office {
   firm = office_with_rent()
   firm.draw(300)
   firm.draw(7)
-  firm.manager.send(Server.payouts.send(firm.elm, 0, "=ACH"))
+  firm.manager.send(Server.payouts.send(firm.house_id, 0, "=ACH"))
   firm.approve(firm.propose("Gate", 50))
   firm.approve(firm.propose("Boiler", 600))
   firm.bill(1, 640, on: "2027-01-01")
   late = Payment { amount: 1_900, date: day("2026-12-31") }
-  firm.manager.send(Server.receipts.record_rent(firm.elm, Seen.of(1), month("2026-12"), late))
+  firm.manager.send(Server.receipts.record_rent(firm.house_id, Seen.of(1), month("2026-12"), late))
   firm
 }
 
 test "an owner reads each year's statement, and downloads one" with scenarios, test_tabs {
   play(() => {
     firm = office_with_two_years()
-    tab = firm.ann.open_tab("/houses/{firm.elm}")
+    tab = firm.owner.open_tab("/houses/{firm.house_id}")
     tab.click("Statement")
     expect tab.texts(css(".stats dd"))
       == ["$1,900.00", "$2,000.00", "$0.00", "−$640.00", "−$300.00", "$2,960.00"]
@@ -67,7 +67,7 @@ test "a statement and its download have the rent in full, its fee and each cost"
   play(() => {
     firm = office_with_rent(fee_rate: 8)
     firm.pay(NewCost { ..cost_of(400), kind: :insurance, payee: "Acme Mutual" })
-    tab = firm.ann.open_tab("/houses/{firm.elm}?tab=statement")
+    tab = firm.owner.open_tab("/houses/{firm.house_id}?tab=statement")
     expect stat_lines(tab) == [
       "Brought forward $0.00",
       "Rent $2,000.00",
@@ -97,16 +97,18 @@ test "each year totals its own fees and kinds of cost, without what's voided"
   play(() => {
     firm = office_with_rent(fee_rate: 8)
     early = Payment { amount: 1_000, date: day("2026-12-31") }
-    firm.manager.send(Server.receipts.record_rent(firm.elm, Seen.of(1), month("2027-01"), early))
-    firm.manager.send(Server.receipts.void(firm.elm, 0))
+    firm.manager.send(
+      Server.receipts.record_rent(firm.house_id, Seen.of(1), month("2027-01"), early)
+    )
+    firm.manager.send(Server.receipts.void(firm.house_id, 0))
     firm.pay(NewCost { ..cost_of(7), kind: :insurance })
-    firm.manager.send(Server.costs.void(firm.elm, 0))
+    firm.manager.send(Server.costs.void(firm.house_id, 0))
     firm.pay(NewCost { ..cost_of(300), date: day("2026-06-01") })
     firm.pay(NewCost { ..cost_of(11), kind: :association_dues })
     firm.pay(NewCost { ..cost_of(20), kind: :utilities })
     firm.pay(NewCost { ..cost_of(25), kind: :utilities })
 
-    tab = firm.ann.open_tab("/houses/{firm.elm}?tab=statement")
+    tab = firm.owner.open_tab("/houses/{firm.house_id}?tab=statement")
     expect stat_lines(tab)[..5] == [
       "Brought forward $620.00",
       "Rent $0.00",
@@ -130,7 +132,7 @@ test "a long statement shows 100 lines at a time, but totals and downloads them 
   play(() => {
     firm = office_with_rent(fee_rate: 8).managed_by("meg")
     for i in 0..101 { firm.pay(NewCost { ..cost_of(1), note: "Bill {i}" }) }
-    tab = firm.ann.open_tab("/houses/{firm.elm}?tab=statement")
+    tab = firm.owner.open_tab("/houses/{firm.house_id}?tab=statement")
     rows = table_rows(tab)
     expect rows.size == 100
     expect rows.last() == "Property tax | Mar 1, 2027 | Lake County | −$1.00 | $1,742.00"

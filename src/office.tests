@@ -14,15 +14,24 @@ import ./people { invited }
 import ./receipts { Payment, Warning }
 import ./repairs { ListedRepair, Preview }
 import ./payouts
+import ./roles { Role }
 
-// Ann owns `elm`, which is 12 Elm Street. It rents for $2,000, and has a reserve of $500.
-pub data Office { manager: TestClient, ann: TestClient, ann_id: Text, elm: Text }
+// One house, with its owner and a manager.
+pub data Office { manager: TestClient, owner: TestClient, owner_id: Text, house_id: Text }
 
-pub fn open_office(fee_rate: FeeRate = 0) -> Office {
-  (manager, (ann, ann_id)) = (signed_in("admin"), invited("ann"))
-  elm = manager.send(Server.houses.add(ann_id, terms_for("12 Elm Street", fee_rate: fee_rate)))
-  Office { manager, ann, ann_id, elm }
+// The admin invites `name`, adds a house for them, and manages it.
+pub fn office_of(name: Str, terms: Terms, role: Role = :owner) -> Office {
+  (manager, (owner, owner_id)) = (signed_in("admin"), invited(name, role))
+  Office { manager, owner, owner_id, house_id: manager.send(Server.houses.add(owner_id, terms)) }
 }
+
+// Ann owns 12 Elm Street. It rents for $2,000, and has a reserve of $500.
+pub fn open_office(fee_rate: FeeRate = 0) -> Office {
+  office_of("ann", terms_for("12 Elm Street", fee_rate: fee_rate))
+}
+
+// Bo is a second owner, whose house is on the same terms.
+pub fn bos_house() -> Office { office_of("bo", terms_for("7 Oak Lane")) }
 
 // March's rent has come in, so Ann can draw $1,500, or $1,340 after a fee of 8%.
 pub fn office_with_rent(fee_rate: FeeRate = 0) -> Office {
@@ -40,17 +49,22 @@ pub fn terms_for(address: Str, fee_rate: FeeRate = 0) -> Terms {
   Terms { address, monthly_rent: 2_000, reserve: 500, fee_rate }
 }
 
-pub fn Office.terms(self) -> Terms { @ann.send(Server.houses.one(@elm)).terms }
+// ## Doing things to the house
+// Each step reads what it needs as whoever takes it, so it works while the other is signed out.
+
+pub fn Office.terms(self) -> Terms { @manager.send(Server.houses.one(@house_id)).terms }
 
 pub fn Office.set_terms(self, terms: Terms) {
-  _ = @manager.send(Server.houses.change(@elm, Edit.of(@terms(), terms)))
+  _ = @manager.send(Server.houses.change(@house_id, Edit.of(@terms(), terms)))
 }
 
 pub fn Office.set_rate(self, fee_rate: FeeRate) { @set_terms(Terms { ..@terms(), fee_rate }) }
 
-pub fn Office.totals(self) -> Totals { @ann.send(Server.houses.one(@elm)).totals }
+pub fn Office.totals(self) -> Totals { @owner.send(Server.houses.one(@house_id)).totals }
 
-fn Office.receipt_changes(self) -> Int { @ann.send(Server.houses.one(@elm)).receipt_changes }
+fn Office.receipt_changes(self) -> Int {
+  @manager.send(Server.houses.one(@house_id)).receipt_changes
+}
 
 pub fn Office.collect(
   self,
@@ -61,13 +75,13 @@ pub fn Office.collect(
 ) {
   (seen, payment) = (Seen.of(@receipt_changes()), payment_of(amount, note))
   @manager.send(
-    Server.receipts.record_rent(@elm, seen, month(for_month), payment, confirmed: confirmed)
+    Server.receipts.record_rent(@house_id, seen, month(for_month), payment, confirmed: confirmed)
   )
 }
 
 pub fn Office.top_up(self, amount: Amount, note: Str = "", confirmed: Warning? = none) {
   (seen, payment) = (Seen.of(@receipt_changes()), payment_of(amount, note))
-  @manager.send(Server.receipts.record_top_up(@elm, seen, payment, confirmed: confirmed))
+  @manager.send(Server.receipts.record_top_up(@house_id, seen, payment, confirmed: confirmed))
 }
 
 // Records a receipt or a bill, and confirms it if the manager is asked. Returns what they were
@@ -97,30 +111,31 @@ pub fn cost_of(amount: Amount) -> NewCost {
   NewCost { kind: :property_tax, payee: "Lake County", amount, date: day("2027-03-01") }
 }
 
-pub fn Office.pay(self, cost: NewCost) { @manager.send(Server.costs.record(@elm, cost)) }
+pub fn Office.pay(self, cost: NewCost) { @manager.send(Server.costs.record(@house_id, cost)) }
 
 pub fn Office.draw(self, amount: Amount) {
-  @ann.send(Server.payouts.request(@elm, amount, is_another: true))
+  @owner.send(Server.payouts.request(@house_id, amount, is_another: true))
 }
 
 pub fn proposal_of(title: Str, quote: Amount) -> Proposal {
   Proposal { title, contractor: "Ace Repairs", quote }
 }
 
-fn Office.all_repairs(self) -> List<ListedRepair> { @ann.send(Server.repairs.list(@elm)) }
+fn Office.all_repairs(self) -> List<ListedRepair> { @manager.send(Server.repairs.list(@house_id)) }
 
 // Returns the repair's number.
 pub fn Office.propose(self, title: Str, quote: Amount) -> Int {
-  @manager.send(Server.repairs.propose(@elm, proposal_of(title, quote)))
+  @manager.send(Server.repairs.propose(@house_id, proposal_of(title, quote)))
   @all_repairs().size - 1
 }
 
 pub fn Office.preview(self, number: Int) -> Seen<Preview> {
-  Seen.of(@all_repairs()[number].preview else panic("it isn't waiting for an answer"))
+  listed = @owner.send(Server.repairs.list(@house_id))
+  Seen.of(listed[number].preview else panic("it isn't waiting for an answer"))
 }
 
 pub fn Office.approve(self, number: Int) {
-  @ann.send(Server.repairs.approve(@elm, @preview(number)))
+  @owner.send(Server.repairs.approve(@house_id, @preview(number)))
 }
 
 fn Office.steps_seen(self, number: Int) -> Seen<Int> {
@@ -128,17 +143,17 @@ fn Office.steps_seen(self, number: Int) -> Seen<Int> {
 }
 
 pub fn Office.withdraw(self, number: Int) {
-  @manager.send(Server.repairs.withdraw(@elm, number, @steps_seen(number), ""))
+  @manager.send(Server.repairs.withdraw(@house_id, number, @steps_seen(number), ""))
 }
 
 pub fn Office.pay_deposit(self, number: Int, amount: Amount, on: Str = "2027-03-01") {
   seen = @steps_seen(number)
-  @manager.send(Server.repairs.record_deposit(@elm, number, seen, deposit_of(amount, on), ""))
+  @manager.send(Server.repairs.record_deposit(@house_id, number, seen, deposit_of(amount, on), ""))
 }
 
 pub fn Office.take_back_deposit(self, number: Int) {
   seen = @steps_seen(number)
-  @manager.send(Server.repairs.take_back_deposit(@elm, number, seen, ""))
+  @manager.send(Server.repairs.take_back_deposit(@house_id, number, seen, ""))
 }
 
 pub fn Office.bill(
@@ -149,12 +164,12 @@ pub fn Office.bill(
   confirmed: Warning? = none,
 ) {
   (seen, bill) = (@steps_seen(number), bill_of(amount, on))
-  @manager.send(Server.repairs.enter_bill(@elm, number, seen, bill, "", confirmed: confirmed))
+  @manager.send(Server.repairs.enter_bill(@house_id, number, seen, bill, "", confirmed: confirmed))
 }
 
-pub fn Office.take_back(self, number: Int) {
+pub fn Office.take_back_bill(self, number: Int) {
   seen = @steps_seen(number)
-  @manager.send(Server.repairs.take_back_bill(@elm, number, seen, ""))
+  @manager.send(Server.repairs.take_back_bill(@house_id, number, seen, ""))
 }
 
 // Everyone has to sign in again after this.

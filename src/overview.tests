@@ -2,34 +2,34 @@ import test_tabs { css }
 import server/scenarios
 import ./account { signed_in }
 import ./main { play }
-import ./office { Office, office_with_rent, table_rows, terms_for }
+import ./office { Office, office_of, office_with_rent, table_rows, terms_for }
 import ./people { invited }
 
 with scenarios
 
 // Ann has $750 to draw from Elm Street, and Oak Lane is $80 short. Bo's house has had no rent.
 fn busy_office() -> Office {
-  (firm, (_, bo_id)) = (office_with_rent(), invited("bo"))
+  firm = office_with_rent()
   firm.draw(100)
-  firm.manager.send(Server.payouts.send(firm.elm, 0, ""))
+  firm.manager.send(Server.payouts.send(firm.house_id, 0, ""))
   firm.draw(250)
   firm.approve(firm.propose("Boiler", 400))
 
   oak = Office {
     ..firm,
-    elm: firm.manager.send(Server.houses.add(firm.ann_id, terms_for("7 Oak Lane"))),
+    house_id: firm.manager.send(Server.houses.add(firm.owner_id, terms_for("7 Oak Lane"))),
   }
 
   oak.collect(450)
   oak.approve(oak.propose("Lock", 30))
   _ = oak.propose("Fence", 900)
-  _ = firm.manager.send(Server.houses.add(bo_id, terms_for("90 Pine Road")))
+  _ = office_of("bo", terms_for("90 Pine Road"))
   firm
 }
 
 test "an owner's first screen adds up her own houses, and has her quotes" with test_tabs {
   play(() => {
-    tab = busy_office().ann.open_tab("/")
+    tab = busy_office().owner.open_tab("/")
     expect tab.texts(css(".stats dd")) == ["$750.00", "$250.00", "$100.00", "$430.00", "$80.00"]
     expect tab.texts(css(".headline strong")) == ["$750.00", "$0.00"]
     expect tab.texts(css(".to-answer p")) == ["$900.00 · Fence"]

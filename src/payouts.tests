@@ -11,8 +11,8 @@ with scenarios
 
 test "an owner requests payouts, and a manager sends one while she cancels another" with test_tabs {
   play(() => {
-    Office { manager, ann, elm, .. } = office_with_rent()
-    tab = ann.open_tab("/houses/{elm}?tab=payouts")
+    Office { manager, owner, house_id, .. } = office_with_rent()
+    tab = owner.open_tab("/houses/{house_id}?tab=payouts")
     tab.click("Request a payout")
     tab.type("Amount", "1500.01")
     tab.click("Request")
@@ -24,7 +24,7 @@ test "an owner requests payouts, and a manager sends one while she cancels anoth
     expect tab.is_disabled("Request a payout") and not tab.is_visible("Send $400.00")
     expect sum_lines(tab)[6..] == ["Payouts requested −$1,500.00", "Free to draw $0.00"]
 
-    desk = manager.open_tab("/houses/{elm}?tab=payouts")
+    desk = manager.open_tab("/houses/{house_id}?tab=payouts")
     desk.click("Send $1,100.00")
     desk.type("Reference (optional)", "ACH 881")
     desk.click("Mark as sent")
@@ -61,21 +61,21 @@ test "a manager is reminded of a transfer until they dismiss that" with test_tab
 test "a manager is shown the email address of whom to pay, whatever her name" with test_tabs {
   play(() => {
     firm = office_with_rent()
-    _ = firm.ann.send(Server.account.rename(calls.Edit.of("ann", "Admin")))
+    _ = firm.owner.send(Server.account.rename(calls.Edit.of("ann", "Admin")))
     firm.draw(500)
-    desk = firm.manager.open_tab(each("/", "/houses/{firm.elm}?tab=payouts"))
+    desk = firm.manager.open_tab(each("/", "/houses/{firm.house_id}?tab=payouts"))
     desk.click("Send $500.00")
     expect desk.texts(css(".form-dialog h2")) == ["Send $500.00 to Admin (ann@example.com)"]
-    expect firm.ann.send(Server.account.emails()).values() == ["ann@example.com"]
+    expect firm.owner.send(Server.account.emails()).values() == ["ann@example.com"]
   })
 }
 
 test "of five requests that arrive together, only those that fit are accepted" {
   play(() => {
     firm = office_with_rent()
-    another = Server.payouts.request(firm.elm, 600, is_another: true)
+    another = Server.payouts.request(firm.house_id, 600, is_another: true)
     simulate(only: [], () => {
-      replies = tasks.map_index(5, _ => firm.ann.post_call(another))
+      replies = tasks.map_index(5, _ => firm.owner.post_call(another))
       expect replies.count(reply => reply.status() == 200) == 2
     })
 
@@ -88,7 +88,7 @@ test "an owner is asked before an equal request is added, and may still have it"
     firm = office_with_rent()
     firm.draw(500)
     firm.draw(500)
-    tab = firm.ann.open_tab("/houses/{firm.elm}")
+    tab = firm.owner.open_tab("/houses/{firm.house_id}")
     tab.click("Request a payout")
     tab.click("Request")
     expect tab.is_visible("$500.00 has already been requested 2 times for this house.")
@@ -103,23 +103,23 @@ test "an owner is asked before an equal request is added, and may still have it"
 
 test "a payout stops counting as a repeat once it's canceled, or a week after it's sent" {
   play(() => {
-    Office { manager, ann, elm, .. } = office_with_rent()
-    request = Server.payouts.request(elm, 100)
-    ann.send(request)
-    ann.send(Server.payouts.cancel(elm, 0))
-    ann.send(request)
-    manager.send(Server.payouts.send(elm, 1, ""))
+    Office { manager, owner, house_id, .. } = office_with_rent()
+    request = Server.payouts.request(house_id, 100)
+    owner.send(request)
+    owner.send(Server.payouts.cancel(house_id, 0))
+    owner.send(request)
+    manager.send(Server.payouts.send(house_id, 1, ""))
     wait(144h)
-    expect ann.send(request) fails e and e.code == refusals.repeated_request
+    expect owner.send(request) fails e and e.code == refusals.repeated_request
     wait(24h)
-    ann.send(request)
+    owner.send(request)
   })
 }
 
 test "a request that another device overtakes is told what's left" with test_tabs {
   play(() => {
     firm = office_with_rent()
-    phone = firm.ann.open_tab("/houses/{firm.elm}")
+    phone = firm.owner.open_tab("/houses/{firm.house_id}")
     phone.click("Request a payout")
     phone.set_network(:late_request(2s))
     phone.click("Request")
@@ -135,9 +135,9 @@ test "a request that another device overtakes is told what's left" with test_tab
 test "a request is saved once, even if the server crashes or its disk fails" {
   play(() => {
     firm = office_with_rent()
-    same_call = firm.ann.with_header("idempotency-key", "first-request")
-    _ = simulate(() => same_call.post_call(Server.payouts.request(firm.elm, 600)))
-    same_call.send(Server.payouts.request(firm.elm, 600))
+    same_call = firm.owner.with_header("idempotency-key", "first-request")
+    _ = simulate(() => same_call.post_call(Server.payouts.request(firm.house_id, 600)))
+    same_call.send(Server.payouts.request(firm.house_id, 600))
     kill()
     start([])
     expect firm.totals().requested == 600
@@ -147,14 +147,14 @@ test "a request is saved once, even if the server crashes or its disk fails" {
 test "a payout is on hold from when its rent bounces until that's made good" with test_tabs {
   play(() => {
     firm = office_with_rent()
-    Office { manager, elm, .. } = firm
+    Office { manager, house_id, .. } = firm
     firm.draw(1_500)
-    manager.send(Server.receipts.void(elm, 0))
+    manager.send(Server.receipts.void(house_id, 0))
     firm.collect(1_999.99)
-    desk = manager.open_tab("/houses/{elm}?tab=payouts")
+    desk = manager.open_tab("/houses/{house_id}?tab=payouts")
     expect desk.is_visible("On hold") and not desk.is_visible("Send $1,500.00")
     expect sum_lines(desk).last() == "Toward the $1,500.00 requested $1,499.99"
-    expect manager.send(Server.payouts.send(elm, 0, "")) fails e
+    expect manager.send(Server.payouts.send(house_id, 0, "")) fails e
       and e.message.contains("can only spare $1,499.99")
     expect desk.has_text(
       css(".on-hold"),
@@ -163,7 +163,7 @@ test "a payout is on hold from when its rent bounces until that's made good" wit
     firm.collect(0.01)
     expect becomes_true(15s, () => desk.is_visible("Send $1,500.00"))
     expect desk.count(css(".on-hold")) == 0
-    manager.send(Server.payouts.send(elm, 0, ""))
+    manager.send(Server.payouts.send(house_id, 0, ""))
   })
 }
 
@@ -192,10 +192,10 @@ test "a payout that's sent and canceled at once ends up as just one of those" {
     simulate(only: [], () => {
       replies = tasks.map_index(2, i => {
         if i == 0 {
-          return firm.manager.post_call(Server.payouts.send(firm.elm, 0, ""))
+          return firm.manager.post_call(Server.payouts.send(firm.house_id, 0, ""))
         }
 
-        firm.ann.post_call(Server.payouts.cancel(firm.elm, 0))
+        firm.owner.post_call(Server.payouts.cancel(firm.house_id, 0))
       })
 
       if replies[0].status() == 200 {
@@ -210,12 +210,12 @@ test "a payout that's sent and canceled at once ends up as just one of those" {
 test "only the owner requests, only a manager sends, and a stranger can do nothing" {
   play(() => {
     (firm, (bo, _)) = (office_with_rent(), invited("bo"))
-    Office { manager, ann, elm, .. } = firm
+    Office { manager, owner, house_id, .. } = firm
     firm.draw(5)
-    expect manager.send(Server.payouts.request(elm, 5)) fails e and e.kind is :forbidden
-    expect ann.send(Server.payouts.send(elm, 0, "")) fails e and e.kind is :forbidden
-    expect bo.send(Server.payouts.request(elm, 5)) fails e and e.kind is :not_found
-    expect bo.send(Server.payouts.cancel(elm, 0)) fails e and e.kind is :not_found
+    expect manager.send(Server.payouts.request(house_id, 5)) fails e and e.kind is :forbidden
+    expect owner.send(Server.payouts.send(house_id, 0, "")) fails e and e.kind is :forbidden
+    expect bo.send(Server.payouts.request(house_id, 5)) fails e and e.kind is :not_found
+    expect bo.send(Server.payouts.cancel(house_id, 0)) fails e and e.kind is :not_found
   })
 }
 

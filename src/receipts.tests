@@ -14,8 +14,8 @@ with scenarios
 
 test "a manager records rent in two parts, and voids one that bounced" with test_tabs {
   play(() => {
-    Office { manager, ann, elm, .. } = open_office()
-    tab = manager.open_tab("/houses/{elm}?tab=receipts")
+    Office { manager, owner, house_id, .. } = open_office()
+    tab = manager.open_tab("/houses/{house_id}?tab=receipts")
     expect tab.is_visible("No rent has been recorded yet.")
     tab.click("Record rent")
     tab.type("Amount", "1,200.50")
@@ -29,7 +29,7 @@ test "a manager records rent in two parts, and voids one that bounced" with test
 
     tab.click("Void $1,200.50")
     tab.click("Void it")
-    owners_tab = ann.open_tab("/houses/{elm}?tab=receipts")
+    owners_tab = owner.open_tab("/houses/{house_id}?tab=receipts")
     expect table_rows(owners_tab) == [
       "Rent for March 2027 | Mar 1, 2027 | $799.50 | $0.00",
       "Rent for March 2027 | Feb 27, 2027 | Check 7 | $1,200.50 | $0.00 | Voided",
@@ -45,13 +45,13 @@ test "a rent form that's left open over a month's last midnight is saved as it s
     firm = open_office()
     wait_for_last_minutes_of_march()
     (address, opener) =
-      each(("/houses/{firm.elm}", "Record rent"), ("/", "Record $2,000.00 for 12 Elm Street"))
+      each(("/houses/{firm.house_id}", "Record rent"), ("/", "Record $2,000.00 for 12 Elm Street"))
     tab = signed_in("admin").open_tab(address)
     tab.click(opener)
     tab.type("Amount", "2000")
     wait(10m)
     tab.click("Record")
-    tab.visit("/houses/{firm.elm}?tab=receipts")
+    tab.visit("/houses/{firm.house_id}?tab=receipts")
     expect table_rows(tab) == ["Rent for March 2027 | Mar 31, 2027 | $2,000.00 | $0.00 | Void"]
   })
 }
@@ -60,7 +60,7 @@ test "rent is recorded for any month that's allowed, and shows as paid once that
     with test_tabs {
   play(() => {
     firm = open_office(fee_rate: 8)
-    tab = firm.manager.open_tab("/houses/{firm.elm}?tab=receipts")
+    tab = firm.manager.open_tab("/houses/{firm.house_id}?tab=receipts")
     for chosen in ["2017-01", "2028-12", "2027-07"] {
       tab.click("Record rent")
       expect tab.value("Rent for") == "2027-03"
@@ -84,18 +84,18 @@ test "the months that are offered for rent are just those that the server takes"
   set_time_limit(120s)
   (days, present) = each((0, "2027-03"), (305, "2027-12"), (306, "2028-01"))
   play(() => {
-    elm = open_office().elm
+    house_id = open_office().house_id
     wait(days * 24h)
     manager = signed_in("admin")
     var taken = List<Text>()
     for tried in month("2015-01").through(month("2031-12")) {
-      rent = Server.receipts.record_rent(elm, Seen.of(taken.size), tried, payment_of(5))
+      rent = Server.receipts.record_rent(house_id, Seen.of(taken.size), tried, payment_of(5))
       if manager.post_call(rent).status() == 200 {
         taken.push("{time.month_names[tried.month - 1]} {tried.year}")
       }
     }
 
-    tab = manager.open_tab("/houses/{elm}")
+    tab = manager.open_tab("/houses/{house_id}")
     tab.click("Record rent")
     expect tab.value("Rent for") == present
     expect tab.texts(css("[name=month] option")) == taken.reversed() and taken.size == 12 * 12
@@ -106,7 +106,7 @@ test "a top-up covers a shortfall with no question, and a cent more is asked abo
   play(() => {
     firm = open_office()
     firm.collect(120)
-    tab = firm.manager.open_tab("/houses/{firm.elm}")
+    tab = firm.manager.open_tab("/houses/{firm.house_id}")
     expect tab.has_text(css(".shortfall"), "This house is $380.00 short.")
     tab.click("Record a top-up")
     tab.type("Amount", "380.01")
@@ -134,7 +134,7 @@ fn enter_late_top_up(firm: Office) -> BrowserTab {
   firm.approve(firm.propose("Boiler", 1_600))
   expect firm.totals().shortfall() == 2_100
   firm.collect(2_000)
-  tab = firm.manager.open_tab("/houses/{firm.elm}")
+  tab = firm.manager.open_tab("/houses/{firm.house_id}")
   tab.click("Record a top-up")
   tab.type("Amount", "2100")
   tab.click("Record")
@@ -182,7 +182,7 @@ test "rent that's over the month's is saved only if it's confirmed" with test_ta
   play(() => {
     firm = open_office()
     firm.collect(2_000, note: "Check 7")
-    tab = firm.manager.open_tab("/houses/{firm.elm}")
+    tab = firm.manager.open_tab("/houses/{firm.house_id}")
     tab.click("Record rent")
     tab.type("Amount", "2000")
     tab.type("Note (optional)", "Check #7")
@@ -207,11 +207,11 @@ test "each month's rent is compared with the present monthly rent, without what'
     firm.collect(800, for_month: "2027-04")
     expect firm.collect(0.01, for_month: "2027-04") fails e
       and e.message.starts_with("April 2027 already has $2,000.00.")
-    firm.manager.send(Server.receipts.void(firm.elm, 2))
+    firm.manager.send(Server.receipts.void(firm.house_id, 2))
     firm.collect(800, for_month: "2027-04")
 
     terms = terms_for("12 Elm Street")
-    _ = firm.manager.send(Server.houses.change(firm.elm, calls.Edit.of(terms, Terms {
+    _ = firm.manager.send(Server.houses.change(firm.house_id, calls.Edit.of(terms, Terms {
       ..terms,
       monthly_rent: 0,
     })))
@@ -233,8 +233,9 @@ test "the very same top-up is refused, even if it's confirmed" {
 test "two managers who record the same check at once record it once" {
   play(() => {
     firm = open_office()
-    firm.manager.send(rent_call(firm.elm, 0, 2_000))
-    expect firm.manager.send(rent_call(firm.elm, 0, 2_000)) fails e and e.message == may_be_the_same
+    firm.manager.send(rent_call(firm.house_id, 0, 2_000))
+    expect firm.manager.send(rent_call(firm.house_id, 0, 2_000)) fails e
+      and e.message == may_be_the_same
     expect firm.totals().rent == 2_000
   })
 }
@@ -242,7 +243,7 @@ test "two managers who record the same check at once record it once" {
 test "two managers who record the same top-up at once record it once" {
   play(() => {
     firm = open_office()
-    same_top_up = Server.receipts.record_top_up(firm.elm, Seen.of(0), payment_of(100))
+    same_top_up = Server.receipts.record_top_up(firm.house_id, Seen.of(0), payment_of(100))
     simulate(only: [], () => _ = tasks.map_index(2, _ => firm.manager.post_call(same_top_up)))
     expect firm.totals().top_ups == 100
   })
@@ -252,11 +253,11 @@ test "two managers who record the replacement for a bounced check record it once
   play(() => {
     firm = open_office()
     firm.collect(2_000, note: "Check 7")
-    tab = firm.manager.open_tab("/houses/{firm.elm}")
+    tab = firm.manager.open_tab("/houses/{firm.house_id}")
     tab.click("Record rent")
     tab.type("Amount", "2000")
     while_hidden(tab, () => {
-      firm.manager.send(Server.receipts.void(firm.elm, 0))
+      firm.manager.send(Server.receipts.void(firm.house_id, 0))
       firm.collect(2_000, note: "Check 8")
     })
 
@@ -276,7 +277,7 @@ test "a receipt's form is stopped once by any changes to the receipts, and by no
     firm = open_office()
     firm.collect(100)
     firm.top_up(100)
-    tab = firm.manager.open_tab("/houses/{firm.elm}")
+    tab = firm.manager.open_tab("/houses/{firm.house_id}")
     tab.click(opener)
     tab.type("Amount", "100")
     while_hidden(tab, () => {
@@ -284,29 +285,29 @@ test "a receipt's form is stopped once by any changes to the receipts, and by no
         match change {
           :rent => firm.collect(100, note: "Check {i}")
           :top_up => firm.top_up(100, note: "Check {i}")
-          :void_rent => firm.manager.send(Server.receipts.void(firm.elm, 0))
-          :void_top_up => firm.manager.send(Server.receipts.void(firm.elm, 1))
+          :void_rent => firm.manager.send(Server.receipts.void(firm.house_id, 0))
+          :void_top_up => firm.manager.send(Server.receipts.void(firm.house_id, 1))
           :repair => firm.approve(firm.propose("Job {i}", 100))
         }
       }
     })
 
-    count_before = firm.ann.send(Server.receipts.list(firm.elm)).size
+    count_before = firm.owner.send(Server.receipts.list(firm.house_id)).size
     tab.type("Note (optional)", "By post")
     if changes.any(change => change is not :repair) {
       tab.click("Record")
-      expect firm.ann.send(Server.receipts.list(firm.elm)).size == count_before
+      expect firm.owner.send(Server.receipts.list(firm.house_id)).size == count_before
     }
 
     tab.click("Record")
-    expect firm.ann.send(Server.receipts.list(firm.elm)).size == count_before + 1
+    expect firm.owner.send(Server.receipts.list(firm.house_id)).size == count_before + 1
   })
 }
 
 test "rent is recorded once, whatever the network does" with test_tabs {
   play(() => {
     firm = open_office()
-    tab = firm.manager.open_tab("/houses/{firm.elm}")
+    tab = firm.manager.open_tab("/houses/{firm.house_id}")
     tab.click("Record rent")
     tab.set_network(each(:lost_request(1), :lost_reply(1), :repeat(5s)))
     tab.click("Record")
@@ -318,32 +319,32 @@ test "rent is recorded once, whatever the network does" with test_tabs {
 test "a payment is only taken for a repeat if it's just like one that still counts" {
   play(() => {
     firm = open_office()
-    Office { manager, elm, .. } = firm
+    Office { manager, house_id, .. } = firm
     firm.collect(100, note: "Check 7")
     expect firm.collect(100, note: " check 7 ") fails e and "{e}".contains(already_recorded)
-    manager.send(Server.receipts.void(elm, 0))
+    manager.send(Server.receipts.void(house_id, 0))
     firm.collect(100, note: "Check 7")
 
     firm.collect(100, note: "Check 8")
     firm.collect(101, note: "Check 7")
     firm.top_up(100, note: "Check 7")
     same = payment_of(100, note: "Check 7")
-    manager.send(Server.receipts.record_rent(elm, Seen.of(6), month("2027-02"), same))
+    manager.send(Server.receipts.record_rent(house_id, Seen.of(6), month("2027-02"), same))
     earlier = Payment { ..same, date: day("2027-02-28") }
-    manager.send(Server.receipts.record_rent(elm, Seen.of(7), month("2027-03"), earlier))
+    manager.send(Server.receipts.record_rent(house_id, Seen.of(7), month("2027-03"), earlier))
     expect firm.totals().rent == 501 and firm.totals().top_ups == 100
   })
 }
 
 test "a receipt can't be dated tomorrow, or in a mistyped year" {
   play(() => {
-    Office { manager, elm, .. } = open_office()
+    Office { manager, house_id, .. } = open_office()
     payment = Payment { amount: 5, date: day(each("2027-03-02", "0027-03-01")) }
-    rent = Server.receipts.record_rent(elm, Seen.of(0), month("2027-03"), payment)
+    rent = Server.receipts.record_rent(house_id, Seen.of(0), month("2027-03"), payment)
     expect manager.send(rent) fails e and e.kind is :invalid
-    expect manager.send(Server.receipts.record_top_up(elm, Seen.of(0), payment)) fails e
+    expect manager.send(Server.receipts.record_top_up(house_id, Seen.of(0), payment)) fails e
       and e.kind is :invalid
-    far_off = Server.receipts.record_rent(elm, Seen.of(0), month("9999-12"), payment_of(5))
+    far_off = Server.receipts.record_rent(house_id, Seen.of(0), month("9999-12"), payment_of(5))
     expect manager.send(far_off) fails e and e.message == "That month is too far from now."
   })
 }
@@ -351,13 +352,14 @@ test "a receipt can't be dated tomorrow, or in a mistyped year" {
 test "an owner can't record or void money, and a house that has some isn't removed" {
   play(() => {
     firm = open_office()
-    Office { manager, ann, elm, .. } = firm
+    Office { manager, owner, house_id, .. } = firm
     firm.collect(100)
-    expect ann.send(rent_call(elm, 1, 5)) fails e and e.kind is :forbidden
-    expect ann.send(Server.receipts.record_top_up(elm, Seen.of(0), payment_of(5))) fails e
+    expect owner.send(rent_call(house_id, 1, 5)) fails e and e.kind is :forbidden
+    expect owner.send(Server.receipts.record_top_up(house_id, Seen.of(0), payment_of(5))) fails e
       and e.kind is :forbidden
-    expect ann.send(Server.receipts.void(elm, 0)) fails e and e.kind is :forbidden
-    expect manager.send(Server.receipts.void(elm, 1)) fails e and e.kind is :not_found
-    expect manager.send(Server.houses.remove(elm)) fails e and e.message.contains("has entries")
+    expect owner.send(Server.receipts.void(house_id, 0)) fails e and e.kind is :forbidden
+    expect manager.send(Server.receipts.void(house_id, 1)) fails e and e.kind is :not_found
+    expect manager.send(Server.houses.remove(house_id)) fails e
+      and e.message.contains("has entries")
   })
 }

@@ -33,7 +33,7 @@ test "an approval is refused if the figures aren't those that the owner saw" {
     firm = office_with_rent()
     seen = firm.preview(firm.propose("Boiler", 600))
     firm.draw(1_000)
-    expect firm.ann.send(Server.repairs.approve(firm.elm, seen)) fails e
+    expect firm.owner.send(Server.repairs.approve(firm.house_id, seen)) fails e
       and e.message == figures_have_changed
     expect firm.totals().quotes == 0
   })
@@ -43,9 +43,12 @@ test "an approval and a request that arrive together don't both get the same mon
   play(() => {
     firm = office_with_rent()
     seen = firm.preview(firm.propose("Boiler", 600))
-    sent = [Server.repairs.approve(firm.elm, seen), Server.payouts.request(firm.elm, 1_500)]
+    sent = [
+      Server.repairs.approve(firm.house_id, seen),
+      Server.payouts.request(firm.house_id, 1_500),
+    ]
     simulate(only: [], () => {
-      replies = tasks.map_index(2, i => firm.ann.post_call(sent[i]))
+      replies = tasks.map_index(2, i => firm.owner.post_call(sent[i]))
       expect replies.count(reply => reply.status() == 200) == 1
     })
   })
@@ -56,7 +59,7 @@ test "a repair isn't billed before it's approved, or once it's declined" {
     firm = office_with_rent()
     boiler = firm.propose("Boiler", 600)
     expect firm.bill(boiler, 600) fails e and "{e}".contains("hasn't approved this repair yet")
-    firm.ann.send(Server.repairs.decline(firm.elm, boiler, ""))
+    firm.owner.send(Server.repairs.decline(firm.house_id, boiler, ""))
     expect firm.bill(boiler, 600) fails e and "{e}".contains("has been declined")
     expect firm.totals().available() == 1_500
   })
@@ -65,20 +68,21 @@ test "a repair isn't billed before it's approved, or once it's declined" {
 test "a screen that's out of date can't approve, decline, bill or withdraw" {
   play(() => {
     firm = office_with_rent()
-    Office { manager, ann, elm, .. } = firm
+    Office { manager, owner, house_id, .. } = firm
     (gate, roof) = (firm.propose("Gate", 100), firm.propose("Roof", 200))
     seen = firm.preview(gate)
-    manager.send(Server.repairs.withdraw(elm, gate, Seen.of(1), ""))
-    expect ann.send(Server.repairs.approve(elm, seen)) fails e and e.message.contains("withdrawn")
+    manager.send(Server.repairs.withdraw(house_id, gate, Seen.of(1), ""))
+    expect owner.send(Server.repairs.approve(house_id, seen)) fails e
+      and e.message.contains("withdrawn")
 
     firm.approve(roof)
-    expect ann.send(Server.repairs.decline(elm, roof, "")) fails e
+    expect owner.send(Server.repairs.decline(house_id, roof, "")) fails e
       and e.message.contains("already been approved")
-    withdrawing = Server.repairs.withdraw(elm, roof, Seen.of(1), "")
+    withdrawing = Server.repairs.withdraw(house_id, roof, Seen.of(1), "")
     expect manager.send(withdrawing) fails e and e.code == "changed_elsewhere"
 
     firm.bill(roof, 210)
-    billing = Server.repairs.enter_bill(elm, roof, Seen.of(2), bill_of(220), "")
+    billing = Server.repairs.enter_bill(house_id, roof, Seen.of(2), bill_of(220), "")
     expect manager.send(billing) fails e and e.code == "changed_elsewhere"
   })
 }
@@ -86,36 +90,39 @@ test "a screen that's out of date can't approve, decline, bill or withdraw" {
 test "only the owner answers a quote, and only a manager does the rest" {
   play(() => {
     (firm, (bo, _)) = (office_with_rent(), invited("bo"))
-    Office { manager, ann, elm, .. } = firm
+    Office { manager, owner, house_id, .. } = firm
     seen = firm.preview(firm.propose("Boiler", 600))
-    for answer in [Server.repairs.approve(elm, seen), Server.repairs.decline(elm, 0, "")] {
+    for answer in [
+      Server.repairs.approve(house_id, seen),
+      Server.repairs.decline(house_id, 0, ""),
+    ] {
       expect manager.send(answer) fails e and e.kind is :forbidden
       expect bo.send(answer) fails e and e.kind is :not_found
     }
 
     firm.approve(0)
     for_managers = [
-      Server.repairs.propose(elm, proposal_of("Pool", 5)),
-      Server.repairs.withdraw(elm, 0, Seen.of(2), ""),
-      Server.repairs.enter_bill(elm, 0, Seen.of(2), bill_of(1), ""),
+      Server.repairs.propose(house_id, proposal_of("Pool", 5)),
+      Server.repairs.withdraw(house_id, 0, Seen.of(2), ""),
+      Server.repairs.enter_bill(house_id, 0, Seen.of(2), bill_of(1), ""),
     ]
-    for call in for_managers { expect ann.send(call) fails e and e.kind is :forbidden }
+    for call in for_managers { expect owner.send(call) fails e and e.kind is :forbidden }
   })
 }
 
 test "a repair can't be proposed again until it's declined, withdrawn or billed" {
   play(() => {
     firm = office_with_rent()
-    Office { manager, ann, elm, .. } = firm
-    again = Server.repairs.propose(elm, proposal_of(" boiler ", 600))
+    Office { manager, owner, house_id, .. } = firm
+    again = Server.repairs.propose(house_id, proposal_of(" boiler ", 600))
     boiler = firm.propose("Boiler", 600)
     expect manager.send(again) fails e and e.message.contains("already been proposed")
     firm.approve(boiler)
     expect manager.send(again) fails e and e.message.contains("already been proposed")
 
     firm.bill(boiler, 600)
-    ann.send(Server.repairs.decline(elm, firm.propose("Boiler", 600), ""))
-    manager.send(Server.repairs.withdraw(elm, firm.propose("Boiler", 600), Seen.of(1), ""))
+    owner.send(Server.repairs.decline(house_id, firm.propose("Boiler", 600), ""))
+    manager.send(Server.repairs.withdraw(house_id, firm.propose("Boiler", 600), Seen.of(1), ""))
     expect firm.propose("Boiler", 600) == 3
   })
 }
@@ -124,7 +131,7 @@ test "another job, price or contractor isn't taken for a repeat" {
   play(() => {
     firm = office_with_rent()
     rival = Proposal { title: "Boiler", contractor: "Best Heating", quote: 600 }
-    firm.manager.send(Server.repairs.propose(firm.elm, rival))
+    firm.manager.send(Server.repairs.propose(firm.house_id, rival))
     expect firm.propose("Boiler", 600) == 1
     expect firm.propose("Boiler", 599) == 2
     expect firm.propose("Gate", 600) == 3
@@ -134,14 +141,14 @@ test "another job, price or contractor isn't taken for a repeat" {
 test "two managers who propose the same repair at once propose it once" {
   play(() => {
     firm = office_with_rent()
-    same_repair = Server.repairs.propose(firm.elm, proposal_of("Boiler", 600))
+    same_repair = Server.repairs.propose(firm.house_id, proposal_of("Boiler", 600))
     managers = [firm.manager, invited("meg", :manager).0]
     simulate(only: [], () => {
       replies = tasks.map_index(2, i => managers[i].post_call(same_repair))
       expect replies.count(reply => reply.contains("already been proposed")) == 1
     })
 
-    expect firm.ann.send(Server.repairs.list(firm.elm)).size == 1
+    expect firm.owner.send(Server.repairs.list(firm.house_id)).size == 1
   })
 }
 
@@ -159,12 +166,12 @@ test "an owner sees what a quote would take off this month's payout, and approve
   play(() => {
     firm = office_with_rent()
     firm.draw(200)
-    firm.manager.send(Server.payouts.send(firm.elm, 0, ""))
+    firm.manager.send(Server.payouts.send(firm.house_id, 0, ""))
     firm.approve(firm.propose("Gate", 50))
     _ = firm.propose("Boiler", 600)
-    expect not firm.manager.open_tab("/houses/{firm.elm}").is_visible("Review Boiler")
+    expect not firm.manager.open_tab("/houses/{firm.house_id}").is_visible("Review Boiler")
 
-    tab = firm.ann.open_tab("/houses/{firm.elm}")
+    tab = firm.owner.open_tab("/houses/{firm.house_id}")
     tab.click("Review Boiler")
     expect tab.texts(css(".outlook strong")) == ["$1,450.00", "$850.00"]
     expect tab.texts(css(".if-approved figcaption span"))
@@ -180,7 +187,7 @@ test "a quote that the house can't afford shows its shortfall, and is declined" 
     firm = office_with_rent()
     firm.draw(300)
     _ = firm.propose("Roof", 3_600)
-    tab = firm.ann.open_tab("/houses/{firm.elm}")
+    tab = firm.owner.open_tab("/houses/{firm.house_id}")
     tab.click("Review Roof")
     expect tab.texts(css(".outlook strong")) == ["$1,500.00", "$0.00"]
     expect tab.texts(css(".if-approved figcaption span"))
@@ -205,10 +212,10 @@ test "last month's payouts aren't part of this month's, and rent that's due is s
   play(() => {
     firm = office_with_rent()
     firm.draw(1_400)
-    firm.manager.send(Server.payouts.send(firm.elm, 0, ""))
+    firm.manager.send(Server.payouts.send(firm.house_id, 0, ""))
     _ = firm.propose("Boiler", 600)
     wait(744h)
-    tab = signed_in("ann").open_tab("/houses/{firm.elm}")
+    tab = signed_in("ann").open_tab("/houses/{firm.house_id}")
     tab.click("Review Boiler")
     expect tab.texts(css(".outlook strong")) == ["$100.00", "$0.00"]
     expect tab.texts(css(".review .rent-due")) == [
@@ -222,7 +229,7 @@ test "Approve is stopped once if the figures change while the owner is looking" 
     firm = office_with_rent()
     firm.approve(firm.propose("Gate", 50))
     _ = firm.propose("Boiler", 600)
-    tab = firm.ann.open_tab("/houses/{firm.elm}")
+    tab = firm.owner.open_tab("/houses/{firm.house_id}")
     tab.click("Review Boiler")
     firm.bill(0, 1_000)
     expect becomes_true(15s, () => tab.has_text(css(".verdict"), "$100.00 short"))
@@ -237,7 +244,7 @@ test "a new fee and monthly rent don't stop Approve" with test_tabs {
   play(() => {
     firm = office_with_rent(fee_rate: 8).managed_by("meg")
     _ = firm.propose("Roof", 1_000)
-    tab = firm.ann.open_tab("/houses/{firm.elm}")
+    tab = firm.owner.open_tab("/houses/{firm.house_id}")
     tab.click("Review Roof")
     firm.set_terms(Terms { ..firm.terms(), fee_rate: 10, monthly_rent: 2_100 })
     expect becomes_true(15s, () => tab.screen().contains("$2,100.00 a month · 10% management fee"))
@@ -250,7 +257,7 @@ test "a new reserve stops Approve once, and shows the shortfall" with test_tabs 
   play(() => {
     firm = office_with_rent(fee_rate: 8).managed_by("meg")
     _ = firm.propose("Roof", 1_000)
-    tab = firm.ann.open_tab("/houses/{firm.elm}")
+    tab = firm.owner.open_tab("/houses/{firm.house_id}")
     tab.click("Review Roof")
     firm.set_terms(Terms { ..firm.terms(), reserve: 900 })
     wait(each(0s, 20s))
@@ -265,7 +272,7 @@ test "a new reserve stops Approve once, and shows the shortfall" with test_tabs 
 test "a manager proposes a repair, enters its bill, and corrects that" with test_tabs {
   play(() => {
     firm = office_with_rent()
-    tab = firm.manager.open_tab("/houses/{firm.elm}")
+    tab = firm.manager.open_tab("/houses/{firm.house_id}")
     tab.click("Propose a repair")
     tab.type("What needs doing", "Boiler")
     tab.type("Contractor", "Ace Heating")
@@ -274,7 +281,7 @@ test "a manager proposes a repair, enters its bill, and corrects that" with test
     expect not tab.is_visible("Enter bill for Boiler")
     firm.approve(0)
     expect becomes_true(15s, () => tab.is_visible("Enter bill for Boiler"))
-    expect not firm.ann.open_tab("/houses/{firm.elm}").is_visible("Enter bill for Boiler")
+    expect not firm.owner.open_tab("/houses/{firm.house_id}").is_visible("Enter bill for Boiler")
 
     tab.click("Enter bill for Boiler")
     tab.type("Amount billed", "5400")
@@ -303,7 +310,7 @@ test "withdrawing an approved repair frees its quote" with test_tabs {
     firm = office_with_rent()
     _ = firm.propose("Gate", 50)
     firm.approve(firm.propose("Boiler", 600))
-    tab = firm.manager.open_tab("/houses/{firm.elm}")
+    tab = firm.manager.open_tab("/houses/{firm.house_id}")
     tab.click("Withdraw Boiler")
     tab.click("Withdraw repair")
     expect tab.texts(css(".repairs .badge")) == ["Needs an answer", "Withdrawn"]
@@ -315,8 +322,8 @@ test "on a phone, a long quote opens at its title, contractor and price" with te
   play(() => {
     firm = office_with_rent()
     roof = Proposal { ..proposal_of("Roof", 3_600), description: "Replace the slates. ".repeat(47) }
-    firm.manager.send(Server.repairs.propose(firm.elm, roof))
-    phone = open_on_phone(firm.ann, each("/", "/houses/{firm.elm}"))
+    firm.manager.send(Server.repairs.propose(firm.house_id, roof))
+    phone = open_on_phone(firm.owner, each("/", "/houses/{firm.house_id}"))
     phone.click("Review Roof")
     expect phone.texts(css(".form-dialog hgroup > *"))
       == ["Roof", "Ace Repairs quotes $3,600.00 for 12 Elm Street."]
@@ -326,12 +333,14 @@ test "on a phone, a long quote opens at its title, contractor and price" with te
 
 test "a history says who was the owner and who a manager, whatever their names" with test_tabs {
   play(() => {
-    firm = Office { ..office_with_rent(), manager: invited("meg", :manager).0 }
-    _ = firm.ann.send(Server.account.rename(calls.Edit.of("ann", "Admin")))
+    firm = office_with_rent().managed_by("meg")
+    _ = firm.owner.send(Server.account.rename(calls.Edit.of("ann", "Admin")))
     firm.approve(firm.propose("Gate", 100))
     firm.bill(0, 90)
-    firm.manager.send(Server.repairs.withdraw(firm.elm, firm.propose("Pool", 5), Seen.of(1), ""))
-    expect firm.manager.open_tab("/houses/{firm.elm}").texts(css(".history li")) == [
+    firm.manager.send(
+      Server.repairs.withdraw(firm.house_id, firm.propose("Pool", 5), Seen.of(1), "")
+    )
+    expect firm.manager.open_tab("/houses/{firm.house_id}").texts(css(".history li")) == [
       "Proposed by meg (manager) on Mar 1, 2027",
       "Withdrawn by meg (manager) on Mar 1, 2027",
       "Proposed by meg (manager) on Mar 1, 2027",
@@ -347,7 +356,7 @@ test "each step keeps the name that its manager had then" with test_tabs {
     firm.approve(firm.propose("Roof", 1_000))
     _ = firm.manager.send(Server.account.rename(calls.Edit.of("meg", "Meg Lee")))
     firm.pay_deposit(0, 400)
-    expect firm.ann.open_tab("/houses/{firm.elm}").texts(css(".history li")) == [
+    expect firm.owner.open_tab("/houses/{firm.house_id}").texts(css(".history li")) == [
       "Proposed by meg (manager) on Mar 1, 2027",
       "Approved by ann (owner) on Mar 1, 2027",
       "Deposit of $400.00 recorded by Meg Lee (manager) on Mar 1, 2027",
@@ -370,17 +379,17 @@ fn office_with_wrong_bill() -> Office {
 test "a manager takes back a bill, which holds its quote again until it's billed" with test_tabs {
   play(() => {
     firm = office_with_wrong_bill()
-    tab = firm.ann.open_tab("/houses/{firm.elm}")
+    tab = firm.owner.open_tab("/houses/{firm.house_id}")
     expect not tab.is_visible("Take back bill for Roof")
-    by_owner = Server.repairs.take_back_bill(firm.elm, 0, Seen.of(3), "")
-    expect firm.ann.send(by_owner) fails e and e.kind is :forbidden
+    by_owner = Server.repairs.take_back_bill(firm.house_id, 0, Seen.of(3), "")
+    expect firm.owner.send(by_owner) fails e and e.kind is :forbidden
 
-    desk = firm.manager.open_tab("/houses/{firm.elm}")
+    desk = firm.manager.open_tab("/houses/{firm.house_id}")
     desk.click("Take back bill for Roof")
     desk.type("Note (optional)", "Wrong repair")
     desk.click("Take it back")
     expect firm.totals() == Totals { rent: 2_000, reserve: 500, quotes: 1_400, requested: 1_450 }
-    expect firm.take_back(0) fails e and "{e}".contains("no bill to take back")
+    expect firm.take_back_bill(0) fails e and "{e}".contains("no bill to take back")
 
     tab.reload()
     expect tab.texts(css(".history li")) == [
@@ -394,7 +403,7 @@ test "a manager takes back a bill, which holds its quote again until it's billed
     tab.click("Statement")
     expect table_rows(tab) == ["Rent | Mar 1, 2027 | $2,000.00 | $2,000.00"]
 
-    firm.ann.send(Server.payouts.cancel(firm.elm, 0))
+    firm.owner.send(Server.payouts.cancel(firm.house_id, 0))
     desk.click("Enter bill for Roof")
     desk.type("Amount billed", "1300")
     desk.click("Save bill")
@@ -405,8 +414,8 @@ test "a manager takes back a bill, which holds its quote again until it's billed
 test "a bill is taken back after what it freed was sent, and the repair can then be withdrawn" {
   play(() => {
     firm = office_with_wrong_bill()
-    firm.manager.send(Server.payouts.send(firm.elm, 0, ""))
-    firm.take_back(0)
+    firm.manager.send(Server.payouts.send(firm.house_id, 0, ""))
+    firm.take_back_bill(0)
     totals = firm.totals()
     expect totals.sent == 1_450 and totals.balance() == 550 and totals.shortfall() == 1_350
     firm.withdraw(0)
@@ -424,7 +433,7 @@ test "a bill is taken back after the same repair was approved again, and both ar
     firm.approve(second)
     expect firm.totals().shortfall() == 560
 
-    firm.take_back(first)
+    firm.take_back_bill(first)
     totals = firm.totals()
     expect totals.balance() == 1_840 and totals.quotes == 2_000 and totals.shortfall() == 660
     firm.withdraw(second)
@@ -435,30 +444,30 @@ test "a bill is taken back after the same repair was approved again, and both ar
 test "a repair that its owner didn't approve, or that's withdrawn, has no bill to take back" {
   play(() => {
     firm = office_with_rent()
-    Office { manager, ann, elm, .. } = firm
+    Office { manager, owner, house_id, .. } = firm
     _ = firm.propose("Gate", 100)
-    ann.send(Server.repairs.decline(elm, firm.propose("Pool", 200), ""))
-    manager.send(Server.repairs.withdraw(elm, firm.propose("Roof", 300), Seen.of(1), ""))
-    before = ann.send(Server.repairs.list(elm))
+    owner.send(Server.repairs.decline(house_id, firm.propose("Pool", 200), ""))
+    manager.send(Server.repairs.withdraw(house_id, firm.propose("Roof", 300), Seen.of(1), ""))
+    before = owner.send(Server.repairs.list(house_id))
     for number in 0..3 {
-      expect firm.take_back(number) fails e and "{e}".contains("no bill to take back")
+      expect firm.take_back_bill(number) fails e and "{e}".contains("no bill to take back")
     }
 
-    expect ann.send(Server.repairs.list(elm)) == before
+    expect owner.send(Server.repairs.list(house_id)) == before
   })
 }
 
 test "two managers who take back a bill at once take it back once" {
   play(() => {
     firm = office_with_wrong_bill()
-    same_call = Server.repairs.take_back_bill(firm.elm, 0, Seen.of(3), "")
+    same_call = Server.repairs.take_back_bill(firm.house_id, 0, Seen.of(3), "")
     managers = [firm.manager, invited("meg", :manager).0]
     simulate(only: [], () => {
       replies = tasks.map_index(2, i => managers[i].post_call(same_call))
       expect replies.count(reply => reply.status() == 200) == 1
     })
 
-    expect firm.ann.send(Server.repairs.list(firm.elm))[0].repair.history.size == 4
+    expect firm.owner.send(Server.repairs.list(firm.house_id))[0].repair.history.size == 4
   })
 }
 
@@ -475,13 +484,13 @@ test "a repair's form is stopped once if the repair has moved, even back to wher
     firm = office_with_rent()
     firm.approve(firm.propose("Roof", 1_400))
     if is_billed { firm.bill(0, 50) }
-    tab = firm.manager.open_tab("/houses/{firm.elm}")
+    tab = firm.manager.open_tab("/houses/{firm.house_id}")
     tab.click(opener)
     if submit == "Save bill" { tab.type("Amount billed", "60") }
     if submit == "Save deposit" { tab.type("Amount paid", "60") }
     while_hidden(tab, () => {
       if not is_billed { firm.bill(0, 50) }
-      firm.take_back(0)
+      firm.take_back_bill(0)
       if is_billed { firm.bill(0, 50) }
     })
 

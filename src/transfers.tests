@@ -4,10 +4,9 @@ import tasks
 import test_tabs { BrowserTab, css }
 import server/scenarios { kill, start, wait }
 import ./account
-import ./houses
 import ./main { play }
 import ./movements
-import ./office { Office, office_with_rent, open_on_phone, terms_for }
+import ./office { Office, bos_house, office_with_rent, open_on_phone }
 import ./overview
 import ./payouts
 import ./people { invited }
@@ -18,7 +17,7 @@ with scenarios
 test "a transfer is listed through a lost reply and a restart, until it's made" with test_tabs {
   play(() => {
     (firm, (meg, _)) = (office_with_rent(), invited("meg", :manager))
-    Office { manager, ann, elm, .. } = firm
+    Office { manager, owner, house_id, .. } = firm
     firm.draw(900)
     desk = meg.open_tab("/")
     desk.click("Send $900.00")
@@ -38,33 +37,33 @@ test "a transfer is listed through a lost reply and a restart, until it's made" 
         == ["$900.00 · ann (ann@example.com), since Mar 1", "12 Elm Street"]
     }
 
-    expect not ann.open_tab("/").is_visible("Transfers to make")
-    expect ann.send(Server.overview.list())[0].to_transfer.is_empty()
-    expect ann.send(Server.payouts.mark_transferred(elm, 0)) fails e and e.kind is :forbidden
+    expect not owner.open_tab("/").is_visible("Transfers to make")
+    expect owner.send(Server.overview.list())[0].to_transfer.is_empty()
+    expect owner.send(Server.payouts.mark_transferred(house_id, 0)) fails e and e.kind is :forbidden
 
-    (totals, statement) = (firm.totals(), ann.send(Server.movements.list(elm)))
+    (totals, statement) = (firm.totals(), owner.send(Server.movements.list(house_id)))
     desk.click("Transfer made: $900.00 to ann (ann@example.com)")
     expect not desk.is_visible("Transfers to make")
     expect totals.available() == 600 and firm.totals() == totals
-    expect ann.send(Server.movements.list(elm)) == statement
+    expect owner.send(Server.movements.list(house_id)) == statement
   })
 }
 
 test "a transfer warns every manager for as long as its house is short" with test_tabs {
   play(() => {
-    firm = Office { ..office_with_rent(fee_rate: 8), manager: invited("meg", :manager).0 }
+    firm = office_with_rent(fee_rate: 8).managed_by("meg")
     firm.draw(1_340)
-    firm.manager.send(Server.payouts.send(firm.elm, 0, ""))
+    firm.manager.send(Server.payouts.send(firm.house_id, 0, ""))
     desks = [firm.manager.open_tab("/"), invited("max", :manager).0.open_tab("/")]
     expect_transfer(desks, [])
-    firm.manager.send(Server.receipts.void(firm.elm, 0))
+    firm.manager.send(Server.receipts.void(firm.house_id, 0))
     expect_transfer(desks, ["This house is $1,840.00 short. Check before you make this transfer."])
     firm.collect(1_000)
     expect_transfer(desks, ["This house is $920.00 short. Check before you make this transfer."])
     firm.collect(1_000, note: "Check 2")
     expect_transfer(desks, [])
 
-    firm.manager.send(Server.receipts.void(firm.elm, 1))
+    firm.manager.send(Server.receipts.void(firm.house_id, 1))
     wait(5s)
     desks[0].click("Transfer made: $1,340.00 to ann (ann@example.com)")
     expect not desks[0].is_visible("Transfers to make") and firm.totals().sent == 1_340
@@ -81,13 +80,12 @@ fn expect_transfer(desks: [BrowserTab], warnings: List<Text>) {
 
 // These are sent on one day, in an order that isn't that of their houses, requests or amounts.
 fn office_with_three_transfers() -> Office {
-  (firm, (bo, bo_id)) = (office_with_rent(), invited("bo"))
-  oak = firm.manager.send(Server.houses.add(bo_id, terms_for("7 Oak Lane")))
-  Office { ..firm, ann: bo, elm: oak }.collect(2_000)
+  (firm, oak) = (office_with_rent(), bos_house())
+  oak.collect(2_000)
   firm.draw(200)
   firm.draw(300)
-  bo.send(Server.payouts.request(oak, 100))
-  for (id, number) in [(firm.elm, 1), (oak, 0), (firm.elm, 0)] {
+  oak.draw(100)
+  for (id, number) in [(firm.house_id, 1), (oak.house_id, 0), (firm.house_id, 0)] {
     firm.manager.send(Server.payouts.send(id, number, ""))
     wait(1s)
   }
@@ -120,7 +118,7 @@ test "a double click doesn't mark the transfer that moves up under the pointer" 
 test "on a phone, a long name doesn't push the email address out of sight" with test_tabs {
   play(() => {
     firm = office_with_three_transfers()
-    _ = firm.ann.send(Server.account.rename(Edit.of("ann", "W".repeat(100))))
+    _ = firm.owner.send(Server.account.rename(Edit.of("ann", "W".repeat(100))))
     firm.draw(50)
     phone = open_on_phone(firm.manager, "/")
     expect not phone.overflows_horizontally(css("main"))
@@ -134,7 +132,7 @@ test "two managers who mark a transfer as made at once mark just that one" {
   play(() => {
     firm = office_with_three_transfers()
     managers = [firm.manager, invited("meg", :manager).0]
-    same_call = Server.payouts.mark_transferred(firm.elm, 0)
+    same_call = Server.payouts.mark_transferred(firm.house_id, 0)
     simulate(only: [], () => {
       expect tasks.map_index(2, i => managers[i].post_call(same_call).status()) == [200, 200]
     })
@@ -148,9 +146,9 @@ test "a payout that's waiting or canceled has no transfer to make" {
   play(() => {
     firm = office_with_rent()
     firm.draw(900)
-    if each(false, true) { firm.ann.send(Server.payouts.cancel(firm.elm, 0)) }
+    if each(false, true) { firm.owner.send(Server.payouts.cancel(firm.house_id, 0)) }
     expect firm.manager.send(Server.overview.list())[0].to_transfer.is_empty()
-    expect firm.manager.send(Server.payouts.mark_transferred(firm.elm, 0)) fails e
+    expect firm.manager.send(Server.payouts.mark_transferred(firm.house_id, 0)) fails e
       and e.message == "That payout hasn't been marked as sent."
   })
 }

@@ -77,10 +77,10 @@ pub fn expect_order_kept(tab: BrowserTab) {
 // Every list has a row, and everything that can be typed is `typed`.
 fn office_with(typed: Text) -> Office {
   firm = open_office(fee_rate: 8)
-  Office { manager, ann, elm, .. } = firm
-  _ = ann.send(Server.account.rename(Edit.of("ann", typed)))
+  Office { manager, owner, house_id, .. } = firm
+  _ = owner.send(Server.account.rename(Edit.of("ann", typed)))
   _ = manager.send(Server.account.rename(Edit.of("Admin", typed)))
-  _ = manager.send(Server.houses.change(elm, Edit.of(firm.terms(), Terms {
+  _ = manager.send(Server.houses.change(house_id, Edit.of(firm.terms(), Terms {
     ..firm.terms(),
     address: typed,
   })))
@@ -96,16 +96,16 @@ fn office_with(typed: Text) -> Office {
       description: typed,
     }
 
-    manager.send(Server.repairs.propose(elm, job))
+    manager.send(Server.repairs.propose(house_id, job))
     if i == 0 { continue }
     firm.approve(i)
-    manager.send(Server.repairs.record_deposit(elm, i, Seen.of(2), deposit_of(5), typed))
+    manager.send(Server.repairs.record_deposit(house_id, i, Seen.of(2), deposit_of(5), typed))
   }
 
   firm.bill(2, 20)
   firm.draw(100)
   firm.draw(200)
-  manager.send(Server.payouts.send(elm, 0, typed))
+  manager.send(Server.payouts.send(house_id, 0, typed))
   firm
 }
 
@@ -115,9 +115,9 @@ test "nothing that was typed reorders any screen" with scenarios, test_tabs {
   play(() => {
     firm = office_with(typed)
     tabs = ["repairs", "receipts", "costs", "payouts", "statement"]
-    for person in [firm.ann, firm.manager] {
+    for person in [firm.owner, firm.manager] {
       tab = person.open_tab("/")
-      for address in ["/", "/account"] + tabs.map(name => "/houses/{firm.elm}?tab={name}") {
+      for address in ["/", "/account"] + tabs.map(name => "/houses/{firm.house_id}?tab={name}") {
         tab.visit(address)
         expect_order_kept(tab)
       }
@@ -149,7 +149,7 @@ fn managers_paths(firm: Office) -> List<(Text, List<Text>)> {
 test "an owner with a Hebrew name can be found and chosen" with scenarios, test_tabs {
   play(() => {
     firm = open_office()
-    _ = firm.ann.send(Server.account.rename(Edit.of("ann", "שרה לוי")))
+    _ = firm.owner.send(Server.account.rename(Edit.of("ann", "שרה לוי")))
     tab = firm.manager.open_tab("/")
     tab.click("Add a house")
     tab.type("Address", "7 Oak Lane")
@@ -166,7 +166,7 @@ test "a statement's download has the words with no codes around them" with scena
   play(() => {
     firm = open_office()
     firm.collect(2_000, note: "שרה\u{202e}")
-    tab = firm.ann.open_tab("/houses/{firm.elm}?tab=statement")
+    tab = firm.owner.open_tab("/houses/{firm.house_id}?tab=statement")
     tab.click("Download")
     expect tab.downloads()[0].text().replace(`"`, "").lines()[1]
       == "2027-03-01,Rent,שרה,2000.00,2000.00"
@@ -178,11 +178,11 @@ test "nothing that was typed reorders the question about someone else's edit"
   (typed, is_address) = (each(unruly_texts), each(false, true))
   play(() => {
     firm = open_office()
-    tab = firm.manager.open_tab(if is_address { "/houses/{firm.elm}" } else { "/account" })
+    tab = firm.manager.open_tab(if is_address { "/houses/{firm.house_id}" } else { "/account" })
     if is_address { tab.click("Edit house") }
     tab.type(if is_address { "Address" } else { "Name" }, "Mine")
     terms = firm.terms()
-    _ = firm.manager.send(Server.houses.change(firm.elm, Edit.of(terms, Terms {
+    _ = firm.manager.send(Server.houses.change(firm.house_id, Edit.of(terms, Terms {
       ..terms,
       address: typed,
     })))
@@ -203,7 +203,7 @@ test "nothing that was typed reorders the notice that quotes a note whose form h
   play(() => {
     firm = open_office()
     _ = firm.propose("Roof", 100)
-    tab = firm.ann.open_tab("/")
+    tab = firm.owner.open_tab("/")
     tab.click("Review Roof")
     tab.click("Decline")
     tab.type("Tell your manager why (optional)", typed)
