@@ -1,4 +1,3 @@
-import tasks
 import test_tabs { css }
 import server/scenarios { becomes_true }
 import ./book { day }
@@ -7,6 +6,7 @@ import ./main { play }
 import ./office { Office, cost_of, office_with_rent, open_office, sum_lines, table_rows }
 import ./payouts
 import ./people { invited }
+import ./races { race, race_two_managers }
 import ./repairs
 
 with scenarios
@@ -95,9 +95,7 @@ test "a house with a cost isn't removed until that's voided" {
 test "two managers who record the same cost at once record it once" {
   play(() => {
     firm = open_office()
-    managers = [firm.manager, invited("meg", :manager).0]
-    same_cost = Server.costs.record(firm.house_id, cost_of(400))
-    simulate(only: [], () => _ = tasks.map_index(2, i => managers[i].post_call(same_cost)))
+    _ = race_two_managers(firm, Server.costs.record(firm.house_id, cost_of(400)))
     expect firm.totals().costs == 400
   })
 }
@@ -106,15 +104,12 @@ test "a payout that's sent as a cost arrives either goes first or is put on hold
   play(() => {
     firm = office_with_rent(fee_rate: 8)
     firm.draw(1_340)
-    both = [
-      Server.costs.record(firm.house_id, cost_of(1)),
-      Server.payouts.send(firm.house_id, 0, ""),
-    ]
-    simulate(only: [], () => {
-      replies = tasks.map_index(2, i => firm.manager.post_call(both[i]))
-      is_held = replies[1].contains("can only spare $1,339.00")
-      expect firm.totals().costs == 1 and firm.totals().sent == if is_held { 0 } else { 1_340 }
-    })
+    replies = race([
+      (firm.manager, Server.costs.record(firm.house_id, cost_of(1))),
+      (firm.manager, Server.payouts.send(firm.house_id, 0, "")),
+    ])
+    is_held = replies[1].contains("can only spare $1,339.00")
+    expect firm.totals().costs == 1 and firm.totals().sent == if is_held { 0 } else { 1_340 }
   })
 }
 

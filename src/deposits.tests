@@ -1,6 +1,5 @@
 // A deposit that's paid to a contractor before the bill.
 import calls { Seen }
-import tasks
 import test_tabs { BrowserTab, css }
 import server/scenarios { wait }
 import ../share/totals { Totals }
@@ -11,7 +10,7 @@ import ./office {
   Office, confirming, office_with_rent, open_on_phone, stat_lines, sum_lines, table_rows,
   while_hidden,
 }
-import ./people { invited }
+import ./races { count_accepted, race, race_two_managers }
 import ./repairs
 
 with scenarios
@@ -33,11 +32,7 @@ test "of two deposits that arrive together one is saved, and it's taken back bef
   play(() => {
     firm = office_with_roof()
     same_call = Server.repairs.record_deposit(firm.house_id, 0, Seen.of(2), deposit_of(400), "")
-    managers = [firm.manager, invited("max", :manager).0]
-    simulate(only: [], () => {
-      replies = tasks.map_index(2, i => managers[i].post_call(same_call))
-      expect replies.count(reply => reply.status() == 200) == 1
-    })
+    expect count_accepted(race_two_managers(firm, same_call)) == 1
 
     expect firm.pay_deposit(0, 100) fails e and "{e}".contains("$400.00 has already been recorded")
     by_owner = Server.repairs.take_back_deposit(firm.house_id, 0, Seen.of(3), "")
@@ -61,18 +56,14 @@ test "of a deposit and a bill or a withdrawal that arrive together, one is saved
   is_billing = each(false, true)
   play(() => {
     firm = office_with_roof()
-    sent = [
-      Server.repairs.record_deposit(firm.house_id, 0, Seen.of(2), deposit_of(400), ""),
-      if is_billing {
-        Server.repairs.enter_bill(firm.house_id, 0, Seen.of(2), bill_of(600), "")
-      } else {
-        Server.repairs.withdraw(firm.house_id, 0, Seen.of(2), "")
-      },
-    ]
-    simulate(only: [], () => {
-      replies = tasks.map_index(2, i => firm.manager.post_call(sent[i]))
-      expect replies.count(reply => reply.status() == 200) == 1
-    })
+    deposit = Server.repairs.record_deposit(firm.house_id, 0, Seen.of(2), deposit_of(400), "")
+    rival = if is_billing {
+      Server.repairs.enter_bill(firm.house_id, 0, Seen.of(2), bill_of(600), "")
+    } else {
+      Server.repairs.withdraw(firm.house_id, 0, Seen.of(2), "")
+    }
+
+    expect count_accepted(race([(firm.manager, deposit), (firm.manager, rival)])) == 1
   })
 }
 

@@ -1,6 +1,5 @@
 // The management fee: a house's rate, and what that takes from its rent.
 import calls { Edit }
-import tasks
 import test_tabs { css }
 import server/scenarios
 import ../share/money { Amount }
@@ -8,6 +7,7 @@ import ./houses { Terms }
 import ./main { play }
 import ./office { confirming, office_with_rent, open_office, sum_lines, table_rows }
 import ./payouts
+import ./races { count_accepted, race }
 import ./receipts
 
 with scenarios
@@ -97,15 +97,11 @@ test "the fee comes off the money in hand, and can't be drawn" with test_tabs {
 test "of two requests that arrive together, and only fit before the fee, one is accepted" {
   play(() => {
     firm = office_with_rent(fee_rate: 8)
-    requests = [
-      Server.payouts.request(firm.house_id, 700),
-      Server.payouts.request(firm.house_id, 701),
-    ]
-    simulate(only: [], () => {
-      replies = tasks.map_index(2, i => firm.owner.post_call(requests[i]))
-      expect replies.count(reply => reply.status() == 200) == 1
-    })
-
+    replies = race([
+      (firm.owner, Server.payouts.request(firm.house_id, 700)),
+      (firm.owner, Server.payouts.request(firm.house_id, 701)),
+    ])
+    expect count_accepted(replies) == 1
     expect firm.totals().requested == 700 or firm.totals().requested == 701
   })
 }

@@ -1,10 +1,10 @@
-import tasks
 import test_tabs { css }
 import server/scenarios { becomes_true, kill, start, wait }
 import ./account
 import ./main { play }
 import ./office { Office, cost_of, office_with_rent, sum_lines, table_rows }
 import ./people { invited }
+import ./races { count_accepted, race }
 import ./receipts
 
 with scenarios
@@ -74,11 +74,7 @@ test "of five requests that arrive together, only those that fit are accepted" {
   play(() => {
     firm = office_with_rent()
     another = Server.payouts.request(firm.house_id, 600, is_another: true)
-    simulate(only: [], () => {
-      replies = tasks.map_index(5, _ => firm.owner.post_call(another))
-      expect replies.count(reply => reply.status() == 200) == 2
-    })
-
+    expect count_accepted(race(List.filled(5, (firm.owner, another)))) == 2
     expect firm.totals().requested == 1_200
   })
 }
@@ -189,21 +185,15 @@ test "a payout that's sent and canceled at once ends up as just one of those" {
   play(() => {
     firm = office_with_rent()
     firm.draw(900)
-    simulate(only: [], () => {
-      replies = tasks.map_index(2, i => {
-        if i == 0 {
-          return firm.manager.post_call(Server.payouts.send(firm.house_id, 0, ""))
-        }
-
-        firm.owner.post_call(Server.payouts.cancel(firm.house_id, 0))
-      })
-
-      if replies[0].status() == 200 {
-        expect replies[1].contains("already been sent") and firm.totals().available() == 600
-      } else {
-        expect replies[0].contains("has been canceled") and firm.totals().available() == 1_500
-      }
-    })
+    replies = race([
+      (firm.manager, Server.payouts.send(firm.house_id, 0, "")),
+      (firm.owner, Server.payouts.cancel(firm.house_id, 0)),
+    ])
+    if replies[0].status() == 200 {
+      expect replies[1].contains("already been sent") and firm.totals().available() == 600
+    } else {
+      expect replies[0].contains("has been canceled") and firm.totals().available() == 1_500
+    }
   })
 }
 

@@ -1,4 +1,3 @@
-import tasks
 import test_tabs { BrowserTab, css }
 import server/scenarios { wait }
 import ./account { signed_in }
@@ -9,6 +8,7 @@ import ./office {
   Office, confirming, office_with_rent, open_office, terms_for, payment_of, rent_call, sum_lines,
   table_rows, wait_for_last_minutes_of_march, while_hidden,
 }
+import ./races { race }
 
 with scenarios
 
@@ -244,7 +244,7 @@ test "two managers who record the same top-up at once record it once" {
   play(() => {
     firm = open_office()
     same_top_up = Server.receipts.record_top_up(firm.house_id, Seen.of(0), payment_of(100))
-    simulate(only: [], () => _ = tasks.map_index(2, _ => firm.manager.post_call(same_top_up)))
+    _ = race([(firm.manager, same_top_up), (firm.manager, same_top_up)])
     expect firm.totals().top_ups == 100
   })
 }

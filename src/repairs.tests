@@ -1,4 +1,3 @@
-import tasks
 import test_tabs { css }
 import server/scenarios { becomes_true, wait }
 import ./account { signed_in }
@@ -11,6 +10,7 @@ import ./office {
 }
 import ./payouts
 import ./people { invited }
+import ./races { count_accepted, race, race_two_managers }
 
 with scenarios
 
@@ -43,14 +43,11 @@ test "an approval and a request that arrive together don't both get the same mon
   play(() => {
     firm = office_with_rent()
     seen = firm.preview(firm.propose("Boiler", 600))
-    sent = [
-      Server.repairs.approve(firm.house_id, seen),
-      Server.payouts.request(firm.house_id, 1_500),
-    ]
-    simulate(only: [], () => {
-      replies = tasks.map_index(2, i => firm.owner.post_call(sent[i]))
-      expect replies.count(reply => reply.status() == 200) == 1
-    })
+    replies = race([
+      (firm.owner, Server.repairs.approve(firm.house_id, seen)),
+      (firm.owner, Server.payouts.request(firm.house_id, 1_500)),
+    ])
+    expect count_accepted(replies) == 1
   })
 }
 
@@ -142,12 +139,8 @@ test "two managers who propose the same repair at once propose it once" {
   play(() => {
     firm = office_with_rent()
     same_repair = Server.repairs.propose(firm.house_id, proposal_of("Boiler", 600))
-    managers = [firm.manager, invited("meg", :manager).0]
-    simulate(only: [], () => {
-      replies = tasks.map_index(2, i => managers[i].post_call(same_repair))
-      expect replies.count(reply => reply.contains("already been proposed")) == 1
-    })
-
+    replies = race_two_managers(firm, same_repair)
+    expect replies.count(reply => reply.contains("already been proposed")) == 1
     expect firm.owner.send(Server.repairs.list(firm.house_id)).size == 1
   })
 }
@@ -461,12 +454,7 @@ test "two managers who take back a bill at once take it back once" {
   play(() => {
     firm = office_with_wrong_bill()
     same_call = Server.repairs.take_back_bill(firm.house_id, 0, Seen.of(3), "")
-    managers = [firm.manager, invited("meg", :manager).0]
-    simulate(only: [], () => {
-      replies = tasks.map_index(2, i => managers[i].post_call(same_call))
-      expect replies.count(reply => reply.status() == 200) == 1
-    })
-
+    expect count_accepted(race_two_managers(firm, same_call)) == 1
     expect firm.owner.send(Server.repairs.list(firm.house_id))[0].repair.history.size == 4
   })
 }

@@ -1,6 +1,5 @@
 // A payout that's marked as sent is listed for every manager, until one has made its transfer.
 import calls { Edit }
-import tasks
 import test_tabs { BrowserTab, css }
 import server/scenarios { kill, start, wait }
 import ./account
@@ -10,6 +9,7 @@ import ./office { Office, bos_house, office_with_rent, open_on_phone }
 import ./overview
 import ./payouts
 import ./people { invited }
+import ./races { count_accepted, race_two_managers }
 import ./receipts
 
 with scenarios
@@ -131,12 +131,8 @@ test "on a phone, a long name doesn't push the email address out of sight" with 
 test "two managers who mark a transfer as made at once mark just that one" {
   play(() => {
     firm = office_with_three_transfers()
-    managers = [firm.manager, invited("meg", :manager).0]
     same_call = Server.payouts.mark_transferred(firm.house_id, 0)
-    simulate(only: [], () => {
-      expect tasks.map_index(2, i => managers[i].post_call(same_call).status()) == [200, 200]
-    })
-
+    expect count_accepted(race_two_managers(firm, same_call)) == 2
     left = firm.manager.send(Server.overview.list()).flat_map(it => it.to_transfer)
     expect left.map(it => it.amount) == [300, 100]
   })
