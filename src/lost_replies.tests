@@ -3,9 +3,12 @@ import calls { Seen }
 import test_tabs { BrowserTab, css }
 import server/scenarios { TestClient, kill, start, wait }
 import ./costs
+import ./forms { Form, fill_in, get_ready_for, open_form, submit_button }
 import ./houses
 import ./main { play }
-import ./office { Office, cost_of, open_office, payment_of, proposal_of, rent_call, terms_for }
+import ./office {
+  Office, cost_of, office_with_rent, open_office, payment_of, proposal_of, rent_call, terms_for,
+}
 import ./overview
 import ./payouts
 import ./receipts
@@ -13,117 +16,105 @@ import ./repairs
 
 with scenarios
 
-table Entry | opener: Str        | submit: Str {
-  rent      | "Record rent"      | "Record"
-  top_up    | "Record a top-up"  | "Record"
-  cost      | "Record a cost"    | "Record"
-  repair    | "Propose a repair" | "Propose"
-  payout    | "Request a payout" | "Request"
-  house     | "Add a house"      | "Add house"
-}
+// A deposit isn't here, since a repair has room for only one. deposits.tests loses its reply.
+const forms_that_add: List<Form> = [:rent, :top_up, :cost, :propose, :request, :new_house]
 
-// Each entry is for $100, and the house has room for several, so no limit would stop a second one.
-fn office_for(entry: Entry) -> Office {
+// The house has room for several entries of $100, so no limit or question would stop a second one.
+fn office_with_room(form: Form) -> Office {
   firm = open_office()
-  if entry is :payout { firm.collect(2_000) }
+  get_ready_for(firm, form)
+  if form is :top_up { firm.pay(cost_of(1_200)) }  // That leaves it $500 short.
   firm
 }
 
-fn author(firm: Office, entry: Entry) -> TestClient {
-  if entry is :payout { firm.owner } else { firm.manager }
+fn author(firm: Office, form: Form) -> TestClient {
+  if form.is_the_owners() { firm.owner } else { firm.manager }
 }
 
-fn screen_for(firm: Office, entry: Entry) -> BrowserTab {
-  if entry is :house { return firm.manager.open_tab("/") }
-  author(firm, entry).open_tab("/houses/{firm.house_id}")
+fn tab_with_filled_in(firm: Office, form: Form) -> BrowserTab {
+  tab = author(firm, form).open_tab(form.address(firm))
+  open_form(tab, form)
+  fill_in(tab, form)
+  tab
 }
 
-fn fill_in(tab: BrowserTab, entry: Entry) {
-  tab.click(entry.opener)
-  if entry is :repair {
-    tab.type("What needs doing", "Boiler")
-    tab.type("Contractor", "Ace Heating")
-    tab.type("Quote", "100")
-  } else if entry is :cost {
-    tab.type("Kind", "Property tax")
-    tab.type("Paid to", "Lake County")
-    tab.type("Amount", "100")
-  } else if entry is :house {
-    tab.type("Address", "7 Oak Lane")
-    tab.type(css("[role=combobox]"), "ann")
-    tab.press("enter")
-    tab.type("Monthly rent", "100")
-    tab.type("Standing reserve", "100")
-  } else {
-    tab.type("Amount", "100")
-  }
-}
-
-fn send_entry(client: TestClient, firm: Office, entry: Entry) {
+// Makes the form's call with no page.
+fn send_entry(client: TestClient, firm: Office, form: Form) {
   id = firm.house_id
-  match entry {
-    :rent => client.send(rent_call(id, 0, 100))
-    :top_up => client.send(Server.receipts.record_top_up(id, Seen.of(0), payment_of(100)))
+  match form {
+    :rent => client.send(rent_call(id, 1, 100))
+    :top_up => client.send(Server.receipts.record_top_up(id, Seen.of(1), payment_of(100)))
     :cost => client.send(Server.costs.record(id, cost_of(100)))
-    :repair => client.send(Server.repairs.propose(id, proposal_of("Boiler", 100)))
-    :payout => client.send(Server.payouts.request(id, 100))
-    :house => _ = client.send(Server.houses.add(firm.owner_id, terms_for("7 Oak Lane")))
+    :propose => client.send(Server.repairs.propose(id, proposal_of("Boiler", 100)))
+    :request => client.send(Server.payouts.request(id, 100))
+    :new_house => _ = client.send(Server.houses.add(firm.owner_id, terms_for("7 Oak Lane")))
+    else => panic("that form adds nothing")
   }
 }
 
-fn count_saved(firm: Office, entry: Entry) -> Int {
-  match entry {
+// How many there are of what the form adds.
+fn count_saved(firm: Office, form: Form) -> Int {
+  match form {
     :rent | :top_up => firm.owner.send(Server.receipts.list(firm.house_id)).size
     :cost => firm.owner.send(Server.costs.list(firm.house_id)).size
-    :repair => firm.owner.send(Server.repairs.list(firm.house_id)).size
-    :payout => firm.owner.send(Server.payouts.list(firm.house_id)).size
-    :house => firm.owner.send(Server.overview.list()).count(it => it.house.id != firm.house_id)
+    :propose => firm.owner.send(Server.repairs.list(firm.house_id)).size
+    :request => firm.owner.send(Server.payouts.list(firm.house_id)).size
+    :new_house => firm.owner.send(Server.overview.list()).size
+    else => panic("that form adds nothing")
   }
+}
+
+// The press is saved, but no reply comes until the page has given up.
+fn press_unanswered(tab: BrowserTab, button: Str) {
+  tab.set_network(:lost_reply(1_000))
+  tab.click(button)
+  wait(1m)
+  expect tab.is_visible("This may or may not have been saved. Please check.")
+  tab.set_network(:ok)
 }
 
 test "one press saves one entry, whatever the network does" with test_tabs {
   set_time_limit(120s)
-  entry = each(Entry.all)
+  form = each(forms_that_add)
   play(() => {
-    firm = office_for(entry)
-    tab = screen_for(firm, entry)
-    fill_in(tab, entry)
+    firm = office_with_room(form)
+    (before, tab) = (count_saved(firm, form), tab_with_filled_in(firm, form))
     tab.set_network(each(:lost_request(1), :lost_reply(1), :repeat(5s)))
-    tab.click(entry.submit)
+    tab.click(submit_button)
     wait(45s)
-    expect count_saved(firm, entry) == 1 and tab.count(css(".form-dialog")) == 0
+    expect count_saved(firm, form) == before + 1 and tab.count(css(".form-dialog")) == 0
   })
 }
 
 test "pressing again, after the page has given up on a reply, saves nothing more" with test_tabs {
-  entry = each(Entry.all)
+  form = each(forms_that_add)
   play(() => {
-    firm = office_for(entry)
-    tab = screen_for(firm, entry)
-    submit_unanswered(tab, entry)
-    tab.click(entry.submit)
-    expect count_saved(firm, entry) == 1
+    firm = office_with_room(form)
+    (before, tab) = (count_saved(firm, form), tab_with_filled_in(firm, form))
+    press_unanswered(tab, submit_button)
+    tab.click(submit_button)
+    expect count_saved(firm, form) == before + 1
 
     // A receipt's call counts the changes so far, which have grown, so it isn't quite the same
     // call.
-    expect tab.is_visible(match entry {
+    expect tab.is_visible(match form {
       :rent | :top_up => "Your earlier try was saved, so this one wasn't sent. Please check."
-      :cost | :repair | :payout | :house =>
-        "That was the same as your earlier try, so it's been saved only once."
+      else => "That was the same as your earlier try, so it's been saved only once."
     })
   })
 }
 
 test "an entry that's typed again after a reload is stopped" with test_tabs {
-  entry = each(Entry.all)
+  form = each(forms_that_add)
   play(() => {
-    firm = office_for(entry)
-    tab = screen_for(firm, entry)
-    submit_unanswered(tab, entry)
+    firm = office_with_room(form)
+    (before, tab) = (count_saved(firm, form), tab_with_filled_in(firm, form))
+    press_unanswered(tab, submit_button)
     tab.reload()
-    fill_in(tab, entry)
-    tab.click(entry.submit)
-    expect count_saved(firm, entry) == 1
+    open_form(tab, form)
+    fill_in(tab, form)
+    tab.click(submit_button)
+    expect count_saved(firm, form) == before + 1
     expect tab.texts(css("dialog")).any(text => text.contains("has already been"))
   })
 }
@@ -131,57 +122,40 @@ test "an entry that's typed again after a reload is stopped" with test_tabs {
 test "a request that's confirmed as another is saved once, though its reply is lost"
     with test_tabs {
   play(() => {
-    firm = office_for(:payout)
+    firm = office_with_rent()
     firm.draw(100)
-    tab = firm.owner.open_tab("/houses/{firm.house_id}")
-    fill_in(tab, :payout)
+    tab = tab_with_filled_in(firm, :request)
     tab.click("Request")
-    tab.set_network(:lost_reply(1_000))
-    tab.click("Request another")
-    wait(1m)
-    tab.set_network(:ok)
+    press_unanswered(tab, "Request another")
     tab.click("Request")
-    expect count_saved(firm, :payout) == 2
+    expect count_saved(firm, :request) == 2
     expect tab.is_visible("Your earlier try was saved, so this one wasn't sent. Please check.")
   })
 }
 
 test "a receipt that's confirmed is saved once, though its reply is lost" with test_tabs {
-  entry = each(Entry.rent, Entry.top_up)
+  form = each(Form.rent, Form.top_up)
   play(() => {
-    firm = open_office()
-    firm.collect(2_000)
-    tab = screen_for(firm, entry)
-    fill_in(tab, entry)
+    firm = office_with_rent()
+    tab = tab_with_filled_in(firm, form)
     tab.click("Record")
-    tab.set_network(:lost_reply(1_000))
-    tab.click("Record anyway")
-    wait(1m)
-    tab.set_network(:ok)
+    press_unanswered(tab, "Record anyway")
     tab.click("Record")
-    expect count_saved(firm, entry) == 2
+    expect count_saved(firm, form) == 2
     expect tab.is_visible("Your earlier try was saved, so this one wasn't sent. Please check.")
   })
 }
 
-fn submit_unanswered(tab: BrowserTab, entry: Entry) {
-  fill_in(tab, entry)
-  tab.set_network(:lost_reply(1_000))
-  tab.click(entry.submit)
-  wait(1m)
-  expect tab.is_visible("This may or may not have been saved. Please check.")
-  tab.set_network(:ok)
-}
-
 test "a call that's sent again after a restart succeeds, and saves nothing more" {
-  entry = each(Entry.all)
+  form = each(forms_that_add)
   play(() => {
-    firm = office_for(entry)
-    same_key = author(firm, entry).with_header("idempotency-key", "first-try")
-    send_entry(same_key, firm, entry)
+    firm = office_with_room(form)
+    before = count_saved(firm, form)
+    same_key = author(firm, form).with_header("idempotency-key", "first-try")
+    send_entry(same_key, firm, form)
     kill()
     start([])
-    send_entry(same_key, firm, entry)
-    expect count_saved(firm, entry) == 1
+    send_entry(same_key, firm, form)
+    expect count_saved(firm, form) == before + 1
   })
 }
