@@ -26,7 +26,6 @@
 .sign-in-again[open] { display: grid; gap: 1rem }
 .sign-in-again > .row { order: -1 }
 .sign-in-again::backdrop { background: var(--background) }
-fieldset[name=code] { display: contents }
 
 /* A dialog may be drawn in a table's cell, and mustn't inherit that cell's alignment. */
 .form-dialog { width: 30rem; text-align: start; white-space: normal }

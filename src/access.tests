@@ -1,7 +1,7 @@
 import server/access_test { Customer }
 import server/scenarios { TestClient, anonymous }
 import server/two_worlds
-import ./account { joined, signed_in }
+import ./account { signed_in }
 import ./main { play }
 import ./office { Office, bos_house, cost_of, office_of, open_office, rent_call, terms_for }
 import ./people { invited }
@@ -103,7 +103,7 @@ const only_for_admins = """
 // This is called for each of two users, on one server. If the test can't make an export work, it
 // prints a line to add here, and a release waits for that.
 fn set_up_users(name: Str) -> Customer {
-  (firm, signed_out) = (office_of(name, terms_for("{name} Street")), joined("old-{name}"))
+  (firm, (signed_out, _)) = (office_of(name, terms_for("{name} Street")), invited("old-{name}"))
   expect signed_out.post("/_calls/sign_out", "").status() == 204
   ((clerk, _), (leaver, leaver_id)) =
     (invited("clerk-{name}", :manager), invited("left-{name}", :manager))

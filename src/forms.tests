@@ -42,7 +42,9 @@ pub fn get_ready_for(firm: Office, form: Form, repair: Proposal = proposal_of("R
   has_deposit = is_billed or form is (:cannot_withdraw | :take_back_deposit | :bill)
   if has_deposit or form is :deposit { firm.approve(0) }
   if has_deposit { firm.pay_deposit(0, 20) }
-  if is_billed { _ = confirming(confirmed => firm.bill(0, 50, confirmed: confirmed)) }
+  if is_billed {
+    _ = confirming(confirmed => firm.bill(0, 50, confirmed: confirmed))
+  }
 }
 
 pub fn open_form(tab: BrowserTab, form: Form, title: Str = "Roof") {
