@@ -8,9 +8,10 @@ import ./book { Bill, Book, Deposit, Note, Proposal }
 import ./costs { NewCost }
 import ./houses { Terms }
 import ./payouts
-import ./receipts { Payment, Warning }
+import ./receipts { Payment }
 import ./repairs { Preview }
 import ./state { State }
+import ./warnings { Warning }
 
 // Anyone who is signed in can make these calls.
 pub type UserCall =

@@ -11,10 +11,11 @@ import ./book { Proposal, bill_of, day, deposit_of, month }
 import ./costs { NewCost }
 import ./houses { Terms }
 import ./people { invited }
-import ./receipts { Payment, Warning }
+import ./receipts { Payment }
 import ./repairs { ListedRepair, Preview }
 import ./payouts
 import ./roles { Role }
+import ./warnings { Warning }
 
 // One house, with its owner and a manager.
 pub data Office { manager: TestClient, owner: TestClient, owner_id: Text, house_id: Text }

@@ -17,11 +17,12 @@ import ./houses { Standing, Terms }
 import ./movements
 import ./overview { Overview }
 import ./payouts
-import ./receipts { Payment, Warning }
+import ./receipts { Payment }
 import ./repair_steps { moves_just, sets_just_deposit }
 import ./repairs { Preview }
 import ./roles { Role }
 import ./state { State }
+import ./warnings { Warning }
 
 // Which house a call is about, and when it's made.
 pub data Call { id: Text, zone: ServerZone, now: Now }

@@ -11,12 +11,9 @@ import ./access
 import ./book { Book, Note, Receipt }
 import ./dates { check_entry_date, today }
 import ./state { House, State }
+import ./warnings { Warning, check_is_confirmed }
 
 pub data Payment { amount: Amount, date: Date, note: Note = "" }
-
-// What a manager is told about an entry that may be a mistake. They confirm it by sending this
-// back, so if its figures have changed by then, they're asked again.
-pub type Warning = Text
 
 // Each receipt's position in this list is its number.
 export query list(user: User, db: State, id: Text) -> List<Receipt> {
@@ -81,10 +78,7 @@ fn add_receipt(edit house: House, receipt: Receipt, confirmed: Warning?) {
   }
 
   warning = warning_for(house, receipt)
-  if warning is some(message) and confirmed != warning {
-    fail calls.invalid(message).with_code(refusals.more_than_due)
-  }
-
+  check_is_confirmed(warning, confirmed, refusals.more_than_due)
   house.book.receipts.push(Receipt { ..receipt, is_confirmed: warning is not none })
 }
 

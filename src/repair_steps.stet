@@ -7,10 +7,10 @@ import ../share/refusals
 import ../share/totals { Totals }
 import ./book { Bill, Book, Deposit, Move, Note, Proposal, Repair, Stage, Step }
 import ./book_rules
-import ./receipts { Warning }
+import ./warnings { Warning, check_is_confirmed }
 
 // Who takes a step and when, and what they have to say about it.
-pub data Signature { by: Text, date: Date, note: Note = "", is_confirmed: Bool = false }
+pub data Signature { by: Text, date: Date, note: Note = "" }
 
 pub fn find(ledger: Book, number: Int) -> read Repair {
   ledger.repairs.get(number) else fail calls.not_found("We can't find that repair.")
@@ -211,12 +211,8 @@ pub fn enter_bill(
   }
 
   warning = warning_for(ledger.repairs[number], bill)
-  if warning is some(message) and confirmed != warning {
-    fail calls.invalid(message).with_code(refusals.under_the_quote)
-  }
-
-  signed = Signature { ..signature, is_confirmed: warning is not none }
-  advance(edit ledger.repairs[number], :billed(bill), signed)
+  check_is_confirmed(warning, confirmed, refusals.under_the_quote)
+  advance(edit ledger.repairs[number], :billed(bill), signature, is_confirmed: warning is not none)
 }
 
 // A contractor's last invoice often shows just the balance. If that were taken for the whole job,
@@ -270,7 +266,7 @@ spec fn changes_just(before: Book, after: Book, number: Int) -> Bool {
     }
 }
 
-fn advance(edit repair: Repair, move: Move, signature: Signature) {
+fn advance(edit repair: Repair, move: Move, signature: Signature, is_confirmed: Bool = false) {
   repair.stage = match move {
     :proposed => :proposed
     :approved | :took_back(_) | :paid_deposit(_) | :took_back_deposit(_) => :approved
@@ -281,17 +277,11 @@ fn advance(edit repair: Repair, move: Move, signature: Signature) {
 
   if move is :paid_deposit(deposit) { repair.deposit = deposit }
   if move is :took_back_deposit(_) { repair.deposit = none }
-  repair.history.push(step(move, signature))
+  repair.history.push(Step { ..step(move, signature), is_confirmed })
 }
 
 fn step(move: Move, signature: Signature) -> Step {
-  Step {
-    move,
-    date: signature.date,
-    by: signature.by,
-    note: signature.note,
-    is_confirmed: signature.is_confirmed,
-  }
+  Step { move, date: signature.date, by: signature.by, note: signature.note }
 }
 
 // Why a step can't be taken from this stage.

@@ -12,9 +12,9 @@ import ./account
 import ./book { Bill, Book, Deposit, Note, Proposal, Repair }
 import ./dates { check_entry_date, today }
 import ./owner_mail
-import ./receipts { Warning }
 import ./repair_steps { Signature, totals_if_approved }
 import ./state { State }
+import ./warnings { Warning }
 
 // What approving a repair would do. An approval brings this back, to show what the owner saw.
 pub data Preview { number: Int, sent_this_month: Usd, current: Totals, if_approved: Totals }

@@ -8,6 +8,7 @@ import ../../src/houses { Standing }
 import ../../src/payouts { ListedPayout }
 import ./forms { FormButtons, FormDialog, MoneyField }
 import ./layout { Field }
+import ./questions { Question, save_or_ask }
 
 pub view RequestButton(house: Standing, ...button) {
   var is_open = false
@@ -47,20 +48,16 @@ view RequestForm(house: Standing, on.close) {
 
 // Returns false if it was a repeat, which the owner didn't want.
 fn request(house_id: Text, amount: Amount) -> Bool {
-  await Server.payouts.request(house_id, amount) catch error {
-    if error.code != refusals.repeated_request { fail error }
-    is_wanted = await dialog.confirm(
-      "Request another {dollars(amount)}?",
-      detail: error.message,
-      accept: "Request another",
-      decline: "No, that's all",
-    )
-
-    if not is_wanted { return false }
-    await Server.payouts.request(house_id, amount, is_another: true)
+  question = Question {
+    code: refusals.repeated_request,
+    title: "Request another {dollars(amount)}?",
+    accept: "Request another",
+    decline: "No, that's all",
   }
 
-  true
+  await save_or_ask(question, confirmed => {
+    await Server.payouts.request(house_id, amount, is_another: confirmed is not none)
+  })
 }
 
 pub view WaitingPayoutButtons(house: Standing, payee: Str, listed: ListedPayout) {

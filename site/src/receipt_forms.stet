@@ -1,17 +1,17 @@
 // A manager's forms for the money that comes in.
 import calls { Seen }
 import time { YearMonth }
-import widgets/dialog
 import widgets/toasts
 import ../../share/calendar { month_of, rent_years }
 import ../../share/direction { isolated }
 import ../../share/money { dollars }
 import ../../share/refusals
 import ../../src/houses { Standing }
-import ../../src/receipts { Payment, Warning }
+import ../../src/receipts { Payment }
 import ./decisions { deciding_on }
 import ./forms { DateField, FormButtons, FormDialog, MoneyField }
 import ./layout { Field }
+import ./questions { Question, save_or_ask }
 import ./wording { month_and_year }
 
 pub view RentForm(house: Standing, on.close) {
@@ -29,7 +29,7 @@ pub view RentForm(house: Standing, on.close) {
   <FormDialog title="Record rent" about={isolated(house.terms.address)} on.close={on.close()}>
     <form
       on.submit={
-        if not await record(house.id, @decision.seen(), form) { return }
+        if not await record_rent(house.id, @decision.seen(), form) { return }
         toasts.show("The rent is recorded.", kind: :success)
         on.close()
       }
@@ -52,6 +52,12 @@ pub view RentForm(house: Standing, on.close) {
   </FormDialog>
 }
 
+fn record_rent(house_id: Text, seen: Seen<Int>, month: YearMonth, payment: Payment) -> Bool {
+  await save_or_ask(if_more_than_due(payment), confirmed => {
+    await Server.receipts.record_rent(house_id, seen, month, payment, confirmed: confirmed)
+  })
+}
+
 // The latest is first.
 fn rent_months(this_year: Int) -> List<YearMonth> {
   (first, last) = rent_years(this_year)
@@ -70,7 +76,7 @@ pub view TopUpForm(house: Standing, on.close) {
   >
     <form
       on.submit={
-        if not await record(house.id, @decision.seen(), none, form) { return }
+        if not await record_top_up(house.id, @decision.seen(), form) { return }
         toasts.show("The top-up is recorded.", kind: :success)
         on.close()
       }
@@ -85,31 +91,16 @@ pub view TopUpForm(house: Standing, on.close) {
   </FormDialog>
 }
 
-// Records rent for `month`, or a top-up if that's none. Returns false if it's more than is due, and
-// the manager backs out.
-fn record(house_id: Text, seen: Seen<Int>, month: YearMonth?, payment: Payment) -> Bool {
-  var confirmed: Warning? = none
-  loop {
-    {
-      if month is some(paid_for) {
-        await Server.receipts.record_rent(house_id, seen, paid_for, payment, confirmed: confirmed)
-      } else {
-        await Server.receipts.record_top_up(house_id, seen, payment, confirmed: confirmed)
-      }
-    } catch error {
-      if error.code != refusals.more_than_due { fail error }
-      is_wanted = await dialog.confirm(
-        "Record {dollars(payment.amount)} anyway?",
-        detail: error.message,
-        accept: "Record anyway",
-        decline: "Go back",
-      )
+fn record_top_up(house_id: Text, seen: Seen<Int>, payment: Payment) -> Bool {
+  await save_or_ask(if_more_than_due(payment), confirmed => {
+    await Server.receipts.record_top_up(house_id, seen, payment, confirmed: confirmed)
+  })
+}
 
-      if not is_wanted { return false }
-      confirmed = error.message
-      continue
-    }
-
-    return true
+fn if_more_than_due(payment: Payment) -> Question {
+  Question {
+    code: refusals.more_than_due,
+    title: "Record {dollars(payment.amount)} anyway?",
+    accept: "Record anyway",
   }
 }

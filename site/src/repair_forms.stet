@@ -1,7 +1,6 @@
 // A manager's forms for proposing a repair, withdrawing it, and entering or taking back its bill.
 import calls { Seen }
 import locale
-import widgets/dialog
 import widgets/toasts
 import ../../share/direction { isolated }
 import ../../share/money { dollars }
@@ -13,6 +12,7 @@ import ./decisions { deciding_on }
 import ./deposit_forms { DepositForm, TakeBackDepositForm }
 import ./forms { DateField, FormButtons, FormDialog, MoneyField }
 import ./layout { Field }
+import ./questions { Question, save_or_ask }
 
 pub view ProposalForm(house: Standing, on.close) {
   <FormDialog
@@ -148,20 +148,15 @@ view BillForm(house: Standing, listed: ListedRepair, on.close) {
 
 // Returns false if it may be just the balance, and the manager goes back.
 fn save_bill(house_id: Text, number: Int, seen: Seen<Int>, bill: Bill, note: Note) -> Bool {
-  await Server.repairs.enter_bill(house_id, number, seen, bill, note) catch error {
-    if error.code != refusals.under_the_quote { fail error }
-    is_wanted = await dialog.confirm(
-      "Is {dollars(bill.amount)} for the whole job?",
-      detail: error.message,
-      accept: "Save anyway",
-      decline: "Go back",
-    )
-
-    if not is_wanted { return false }
-    await Server.repairs.enter_bill(house_id, number, seen, bill, note, confirmed: error.message)
+  question = Question {
+    code: refusals.under_the_quote,
+    title: "Is {dollars(bill.amount)} for the whole job?",
+    accept: "Save anyway",
   }
 
-  true
+  await save_or_ask(question, confirmed => {
+    await Server.repairs.enter_bill(house_id, number, seen, bill, note, confirmed: confirmed)
+  })
 }
 
 view TakeBackForm(house: Standing, listed: ListedRepair, on.close) {
