@@ -1,6 +1,6 @@
 // A manager proposes a repair, its owner approves or declines it, and a manager records any
 // deposit and enters its bill.
-import calls { Seen }
+import calls { CallError, Seen }
 import time { Date }
 import server/backend { Now, ServerZone, Staff, Tx, User }
 import ../share/calendar { month_of }
@@ -11,7 +11,7 @@ import ./access
 import ./account
 import ./book { Bill, Book, Deposit, Note, Proposal, Repair }
 import ./dates { check_entry_date, today }
-import ./owner_mail
+import ./owner_mail { News }
 import ./repair_steps { Signature, totals_if_approved }
 import ./state { State }
 import ./warnings { Warning }
@@ -98,6 +98,33 @@ export mutation decline(
   access.save(edit db, visible)
 }
 
+fn signed(db: State, user_id: Str, date: Date, note: Note = "") -> Signature {
+  Signature { by: account.name_of(db, user_id), date, note }
+}
+
+// ## A manager's steps after proposing
+
+// What comes with each of them. `steps_seen` is the size of the history that their screen showed.
+data StepCall { id: Text, number: Int, steps_seen: Seen<Int>, note: Note, date: Date }
+
+// Has `step` edit the house's book, saves that, and mails any `news` to the owner.
+fn take_step(
+  staff: Staff,
+  edit db: State,
+  edit tx: Tx,
+  call: StepCall,
+  news: News?,
+  step: fn(edit Book, Signature) fails CallError,
+) {
+  var visible = access.managed_house(db, staff, call.id)
+
+  // This counts steps, since a repair that's billed and taken back is at the stage that it was.
+  call.steps_seen.check_unchanged(repair_steps.find(visible.house.book, call.number).history.size)
+  step(edit visible.house.book, signed(db, tx.user_id, call.date, call.note))
+  if news is some(subject) { owner_mail.tell(edit tx, visible, subject) }
+  access.save(edit db, visible)
+}
+
 export mutation withdraw(
   staff: Staff,
   edit db: State,
@@ -109,11 +136,10 @@ export mutation withdraw(
   steps_seen: Seen<Int>,
   note: Note,
 ) {
-  var visible = access.managed_house(db, staff, id)
-  check_has_not_moved(visible.house.book, number, steps_seen)
-  signature = signed(db, tx.user_id, today(zone, now), note)
-  repair_steps.withdraw(edit visible.house.book, number, signature)
-  access.save(edit db, visible)
+  call = StepCall { id, number, steps_seen, note, date: today(zone, now) }
+  take_step(staff, edit db, edit tx, call, news: none, (ledger, signature) => {
+    repair_steps.withdraw(edit ledger, number, signature)
+  })
 }
 
 export mutation record_deposit(
@@ -128,13 +154,11 @@ export mutation record_deposit(
   deposit: Deposit,
   note: Note,
 ) {
-  var visible = access.managed_house(db, staff, id)
-  check_has_not_moved(visible.house.book, number, steps_seen)
-  signature = signed(db, tx.user_id, today(zone, now), note)
-  check_entry_date(deposit.date, signature.date)
-  repair_steps.record_deposit(edit visible.house.book, number, deposit, signature)
-  owner_mail.tell(edit tx, visible, :deposit)
-  access.save(edit db, visible)
+  call = StepCall { id, number, steps_seen, note, date: today(zone, now) }
+  take_step(staff, edit db, edit tx, call, news: :deposit, (ledger, signature) => {
+    check_entry_date(deposit.date, signature.date)
+    repair_steps.record_deposit(edit ledger, number, deposit, signature)
+  })
 }
 
 export mutation take_back_deposit(
@@ -148,12 +172,10 @@ export mutation take_back_deposit(
   steps_seen: Seen<Int>,
   note: Note,
 ) {
-  var visible = access.managed_house(db, staff, id)
-  check_has_not_moved(visible.house.book, number, steps_seen)
-  signature = signed(db, tx.user_id, today(zone, now), note)
-  repair_steps.take_back_deposit(edit visible.house.book, number, signature)
-  owner_mail.tell(edit tx, visible, :deposit_taken_back)
-  access.save(edit db, visible)
+  call = StepCall { id, number, steps_seen, note, date: today(zone, now) }
+  take_step(staff, edit db, edit tx, call, news: :deposit_taken_back, (ledger, signature) => {
+    repair_steps.take_back_deposit(edit ledger, number, signature)
+  })
 }
 
 export mutation enter_bill(
@@ -169,13 +191,11 @@ export mutation enter_bill(
   note: Note,
   confirmed: Warning? = none,
 ) {
-  var visible = access.managed_house(db, staff, id)
-  check_has_not_moved(visible.house.book, number, steps_seen)
-  signature = signed(db, tx.user_id, today(zone, now), note)
-  check_entry_date(bill.date, signature.date)
-  repair_steps.enter_bill(edit visible.house.book, number, bill, signature, confirmed)
-  owner_mail.tell(edit tx, visible, :bill)
-  access.save(edit db, visible)
+  call = StepCall { id, number, steps_seen, note, date: today(zone, now) }
+  take_step(staff, edit db, edit tx, call, news: :bill, (ledger, signature) => {
+    check_entry_date(bill.date, signature.date)
+    repair_steps.enter_bill(edit ledger, number, bill, signature, confirmed)
+  })
 }
 
 export mutation take_back_bill(
@@ -189,19 +209,8 @@ export mutation take_back_bill(
   steps_seen: Seen<Int>,
   note: Note,
 ) {
-  var visible = access.managed_house(db, staff, id)
-  check_has_not_moved(visible.house.book, number, steps_seen)
-  signature = signed(db, tx.user_id, today(zone, now), note)
-  repair_steps.take_back_bill(edit visible.house.book, number, signature)
-  owner_mail.tell(edit tx, visible, :bill_taken_back)
-  access.save(edit db, visible)
-}
-
-// This counts steps, since a repair that's billed and taken back is at the stage that it was.
-fn check_has_not_moved(ledger: Book, number: Int, steps_seen: Seen<Int>) {
-  steps_seen.check_unchanged(repair_steps.find(ledger, number).history.size)
-}
-
-fn signed(db: State, user_id: Str, date: Date, note: Note = "") -> Signature {
-  Signature { by: account.name_of(db, user_id), date, note }
+  call = StepCall { id, number, steps_seen, note, date: today(zone, now) }
+  take_step(staff, edit db, edit tx, call, news: :bill_taken_back, (ledger, signature) => {
+    repair_steps.take_back_bill(edit ledger, number, signature)
+  })
 }
