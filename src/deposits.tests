@@ -298,6 +298,22 @@ test "an open form for withdrawing gives way when someone records a deposit" wit
   })
 }
 
+test "a form for withdrawing is stopped once if a deposit has come and gone" with test_tabs {
+  play(() => {
+    firm = office_with_roof()
+    tab = open_house(firm)
+    tab.click("Withdraw Roof")
+    firm.pay_deposit(0, 400)
+    wait(5s)
+    firm.take_back_deposit(0)
+    wait(5s)
+    tab.click("Withdraw repair")
+    expect firm.totals().quotes == 1_000
+    tab.click("Withdraw repair")
+    expect firm.totals().quotes == 0
+  })
+}
+
 test "a correction to less than the deposit says to take back the bill first" with test_tabs {
   play(() => {
     firm = office_with_roof()
