@@ -42,9 +42,7 @@ pub view ChoreForm(chore: Chore, house: Standing, listed: ListedRepair, on.close
       about={effect_of_taking_back_bill(listed.repair)}
       submit="Take it back"
       decision={@decision}
-      on.save={
-        await Server.repairs.take_back_bill(house.id, listed.number, value.seen, value.note)
-      }
+      on.save={await Server.repairs.take_back_bill(house.id, listed.number, value.seen, value.note)}
       on.close={on.close()}
     />
     :withdraw if listed.repair.deposit is none => <NoteForm
