@@ -94,6 +94,7 @@ pub data Step {
   is_confirmed: Bool = false,
 }
 
+// Earlier builds saved `move` under the name "stage". This keeps that name, so their data opens.
 pub Step is store.Row { move as "stage" }
 
 // A deposit is a part of the quote, and then of the bill.
@@ -198,18 +199,6 @@ pub fn Book.is_blank(self) -> Bool {
 // How many times a receipt has been recorded or voided. Unlike a total, this never goes back to
 // what it was.
 pub fn Book.receipt_changes(self) -> Int { @receipts.size + @receipts.count(it => it.is_void) }
-
-// The same for every entry that moves a total. A repair only does so once it has been approved.
-pub fn Book.entry_changes(self) -> Int {
-  @receipt_changes()
-    + @costs.sum(cost => if cost.is_void { 2 } else { 1 })
-    + @payouts.sum(payout => if payout.status is :requested { 1 } else { 2 })
-    + @repairs.sum(it => if it.history.any(step => step.move is :approved) {
-      it.history.size
-    } else {
-      0
-    })
-}
 
 // This goes by the month that the rent pays for, and not by the day that it came.
 pub fn Book.rent_for(self, month: YearMonth) -> Usd {

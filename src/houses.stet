@@ -31,7 +31,7 @@ pub data Standing {
   totals: Totals,
   rent_due: AmountOrZero,  // the part of this month's that hasn't come in
   sent_this_month: Usd,
-  receipt_changes: Int,
+  receipt_changes: Int,  // This goes up whenever a receipt is recorded or voided.
   figure_changes: Int,  // This goes up whenever `totals` changes.
   may_draw: Bool,
   may_manage: Bool,
@@ -47,6 +47,24 @@ fn terms_of(house: House) -> Terms {
   }
 }
 
+// How many times anything that moves a total has happened. A total can change and change back, but
+// this only goes up, so a quote that was open while its owner was signed out can tell.
+fn figure_changes_of(house: House) -> Int {
+  Book { costs, payouts, repairs, .. } = house.book
+
+  // Each of these moves a total as it's added, and once more if it's voided, sent or canceled.
+  cost_changes = costs.size + costs.count(cost => cost.is_void)
+  payout_changes = payouts.size + payouts.count(payout => payout.status is not :requested)
+
+  // A repair counts as nothing until it's approved, so the steps of any other are left out.
+  repair_changes = repairs.sum(repair => {
+    if repair.history.any(step => step.move is :approved) { repair.history.size } else { 0 }
+  })
+
+  entry_changes = house.book.receipt_changes() + cost_changes + payout_changes + repair_changes
+  entry_changes + house.reserve_changes
+}
+
 pub fn standing(db: State, user: User, visible: Visible, date: Date) -> Standing {
   (house, month) = (visible.house, month_of(date))
   Standing {
@@ -59,7 +77,7 @@ pub fn standing(db: State, user: User, visible: Visible, date: Date) -> Standing
     rent_due: max(0, house.monthly_rent - house.book.rent_for(month)),
     sent_this_month: house.book.sent_in(month),
     receipt_changes: house.book.receipt_changes(),
-    figure_changes: house.book.entry_changes() + house.reserve_changes,
+    figure_changes: figure_changes_of(house),
     may_draw: access.is_owner(user, visible),
     may_manage: access.is_manager(user),
     may_remove: access.is_manager(user) and house.book.is_blank(),

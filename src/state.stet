@@ -22,8 +22,8 @@ pub type Address = Text
 pub fn address_key(address: Str) -> Text { unicode.name_key(address) }
 
 // `monthly_rent` is what's expected, and is 0 while the house is vacant. `fee_rate` is for the
-// rent that's recorded from now on. `reserve_changes` is a count, since the book has no entry for
-// one.
+// rent that's recorded from now on. `reserve_changes` counts the edits to the reserve, which leave
+// no entry in the book, for `figure_changes_of` in houses.stet.
 pub data House {
   address: Address,
   monthly_rent: AmountOrZero,
@@ -33,7 +33,8 @@ pub data House {
 }
 
 pub type State {
-  // By user id. Show these to others, and not email addresses.
+  // By user id. Anyone can take any name, so a manager who's told whom to pay is also shown the
+  // email address, from `account.emails`. An owner is never shown anyone else's.
   pub names: store.Table<Text, UserName> = store.Table(),
 
   // By id. Each row belongs to the house's owner, and only access.stet can open it for a caller.

@@ -51,12 +51,10 @@ pub view PayoutsToSend(all: [Overview], emails: Map<Text, Text>) {
       payee = payee_of(it.house, emails)
       for listed in it.to_send {
         asked = locale.date(listed.payout.requested_on, :month_and_day)
-        <Waiting
-          house={it.house}
-          title="{payee}, since {asked}"
-          amount={listed.payout.amount}
-          is_on_hold={listed.is_on_hold}
-        >
+        <Waiting house={it.house} title="{payee}, since {asked}" amount={listed.payout.amount}>
+          view after_title() {
+            if listed.is_on_hold { " " <span class="badge danger">"On hold"</span> }
+          }
           <WaitingPayoutButtons house={it.house} payee={payee} listed={listed}/>
         </Waiting>
       }
@@ -73,12 +71,8 @@ pub view TransfersToMake(all: [Overview], emails: Map<Text, Text>) {
   <ul class="list to-transfer">
     for (house, transfer) in @transfers key "{house.id}/{transfer.number}" {
       (payee, sent) = (payee_of(house, emails), locale.date(transfer.sent_on, :month_and_day))
-      <Waiting
-        house={house}
-        title="{payee}, since {sent}"
-        amount={transfer.amount}
-        shortfall={house.totals.shortfall()}
-      >
+      <Waiting house={house} title="{payee}, since {sent}" amount={transfer.amount}>
+        view under_address() { <ShortfallWarning shortfall={house.totals.shortfall()}/> }
         <button
           class="small"
           aria-label="Transfer made: {dollars(transfer.amount)} to {payee}"
@@ -91,26 +85,30 @@ pub view TransfersToMake(all: [Overview], emails: Map<Text, Text>) {
   </ul>
 }
 
+// A payout that's marked as sent can't be put on hold, so all that a shortfall can do is warn.
+view ShortfallWarning(shortfall: Usd) {
+  if shortfall > 0 {
+    <p class="alert danger shortfall">
+      "This house is {dollars(shortfall)} short. Check before you make this transfer."
+    </p>
+  }
+}
+
+// A row of any of these lists. `children` are its buttons, and a list can add words of its own in
+// the two other places.
 view Waiting(
   house: Standing,
   title: Str,
   amount: Usd,
-  is_on_hold: Bool = false,
-  shortfall: Usd = 0,
+  after_title: view(),
+  under_address: view(),
   children: view(),
 ) {
   <li>
     <div>
-      <p>
-        <b>{dollars(amount)}</b>" · {title}"
-        if is_on_hold { " " <span class="badge danger">"On hold"</span> }
-      </p>
+      <p><b>{dollars(amount)}</b>" · {title}" after_title()</p>
       <small><a href="/houses/{house.id}">{isolated(house.terms.address)}</a></small>
-      if shortfall > 0 {
-        <p class="alert danger shortfall">
-          "This house is {dollars(shortfall)} short. Check before you make this transfer."
-        </p>
-      }
+      under_address()
     </div>
     children()
   </li>
