@@ -32,7 +32,7 @@ pub data Standing {
   rent_due: AmountOrZero,  // the part of this month's that hasn't come in
   sent_this_month: Usd,
   receipt_changes: Int,  // This goes up whenever a receipt is recorded or voided.
-  figure_changes: Int,  // This goes up whenever `totals` changes.
+  figure_changes: Int,   // This goes up whenever `totals` changes.
   may_draw: Bool,
   may_manage: Bool,
   may_remove: Bool,

@@ -1,5 +1,5 @@
 // Plays random histories on the real server, beside a model that only keeps running balances.
-import calls { Edit, Seen }
+import calls { Edit }
 import test_tabs { css }
 import server/scenarios
 import ../share/fee { FeeRate }

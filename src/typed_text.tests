@@ -7,11 +7,11 @@ import server/scenarios { wait }
 import ../share/direction { isolated }
 import ../share/money { Usd }
 import ./account
-import ./book { Proposal, bill_of, deposit_of }
+import ./book { Proposal, deposit_of }
 import ./costs { NewCost }
 import ./houses { Terms }
 import ./main { play }
-import ./office { Office, cost_of, open_office, terms_for }
+import ./office { Office, cost_of, open_office }
 import ./payouts
 import ./people
 import ./repairs
